@@ -1,0 +1,114 @@
+// Counts working backups. A function has N of them if it would still work after any N more
+// failures, so two ways that share a part don't back each other up.
+import ./faults { Fault, is_met, is_working, works }
+import ./plant { Function, Need, PartId, Way, most_backups }
+
+// The count is `lost` if the function doesn't work at all, and it stops at `most_backups`.
+pub const lost = -1
+pub type Backups = Int where lost <= it <= most_backups
+
+pub spec fn outlasts(function: Function, faults: [Fault], failures: Int) -> Bool {
+  every failed: List<PartId> { failed.size > failures or works(function, faults, failed) }
+}
+
+pub fn count(function: Function, faults: [Fault]) -> Backups {
+  claim every failures in 0..=most_backups {
+    (result >= failures) == outlasts(function, faults, failures)
+  }
+
+  for failures in 0..=most_backups {
+    if not withstands(function, faults, failures) { return failures - 1 }
+  }
+
+  most_backups
+}
+
+pub fn has_enough(function: Function, faults: [Fault]) -> Bool {
+  claim result == outlasts(function, faults, function.required)
+
+  withstands(function, faults, function.required)
+}
+
+// The parts whose failure alone would stop a function that's still working.
+pub fn critical_parts(function: Function, faults: [Fault]) -> List<PartId> {
+  claim every part: PartId {
+    result.has(part) == (works(function, faults, []) and not works(function, faults, [part]))
+  }
+
+  if not works(function, faults, []) { return [] }
+  suspects = Set.of(
+    function.needs.flat_map(need => need.ways.flat_map(way => way.parts))
+      + faults.flat_map(fault => fault.relies_on)
+  )
+  suspects.keys().filter(part => not works(function, faults, [part]))
+}
+
+fn withstands(function: Function, faults: [Fault], failures: Size) -> Bool {
+  claim result == outlasts(function, faults, failures)
+
+  for need in function.needs {
+    if find_break(need, faults, [], failures) is not none { return false }
+  }
+
+  true
+}
+
+// Looks for up to `more` failures that, added to `failed`, would leave a need unmet. They would
+// have to stop every working way, so it's enough to try the weak points of just one.
+fn find_break(need: Need, faults: [Fault], failed: [PartId], more: Size) -> List<PartId>? {
+  claim if result is some(found) {
+    found.size <= failed.size + more and not is_met(need, faults, found)
+  }
+
+  claim if result is none {
+    every worse: List<PartId> {
+      if is_within(worse, failed, more) { is_met(need, faults, worse) }
+    }
+  }
+
+  way = need.ways.first_where(way => is_working(way, faults, failed)) else return copy failed
+  points = weak_points(way, faults)
+  if more > 0 {
+    for at, part in points {
+      invariant every tried in points[..at] {
+        every worse: List<PartId> {
+          if is_within(worse, failed + [tried], more - 1) { is_met(need, faults, worse) }
+        }
+      }
+
+      if find_break(need, faults, failed + [part], more - 1) is some(found) { return found }
+    }
+  }
+
+  prove every worse: List<PartId> {
+    if is_within(worse, failed, more) { is_met(need, faults, worse) }
+  } by {
+    only_weak_points_matter(way, faults, failed, worse)
+    if points.first_where(part => worse.has(part)) is some(hit) { one_less(worse, failed, hit) }
+  }
+
+  none
+}
+
+spec fn is_within(worse: [PartId], failed: [PartId], more: Int) -> Bool {
+  worse.count(part => not failed.has(part)) <= more
+}
+
+// The parts whose failure would stop a way: its own, and those that its measures rely on.
+fn weak_points(way: Way, faults: [Fault]) -> List<PartId> {
+  way.parts + faults
+    .filter(fault => fault.is_covered and way.parts.has(fault.part))
+    .flat_map(fault => fault.relies_on)
+}
+
+proof fn only_weak_points_matter(way: Way, faults: [Fault], failed: [PartId], worse: [PartId]) {
+  require is_working(way, faults, failed)
+  claim every part in weak_points(way, faults) { not failed.has(part) }
+  claim is_working(way, faults, worse) or weak_points(way, faults).any(part => worse.has(part))
+}
+
+proof fn one_less(worse: [PartId], failed: [PartId], hit: PartId) {
+  require worse.has(hit) and not failed.has(hit)
+  claim worse.count(part => not (failed + [hit]).has(part))
+    < worse.count(part => not failed.has(part))
+}
