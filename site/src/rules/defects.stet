@@ -1,0 +1,151 @@
+// One defect, and what each decision does to it. The logbook says whether a decision is allowed.
+import json { Json }
+import ./days { Day }
+import ./faults { Fault }
+import ./plant { PartId }
+
+pub data Report { ticket: Text, title: Text, part: PartId, date: Day }
+
+// A deferral or a measure lasts through the night before `until`, and has expired on that morning.
+pub data Deferral { made: Day, until: Day, reason: Text }
+pub data Measure { what: Text, relies_on: List<PartId>, until: Day }
+
+pub type Plan = undecided | fix_on(Day) | deferred | done_on(Day)
+
+pub data Defect {
+  report: Report,
+  plan: Plan = :undecided,
+  measure: Measure? = none,
+  deferrals: List<Deferral> = [],
+  extensions: Int = 0,
+}
+
+pub Report is Json
+pub Deferral is Json
+pub Measure is Json
+pub Plan is Json
+pub Defect is Json
+
+pub type Decision =
+  | fix_today
+  | defer(until: Day, reason: Text)
+  | cover(Measure)
+  | record_measure(Measure)  // The measure counts, but the defect stays in the queue.
+  | remove_measure
+  | send_back
+  | correct(title: Text, part: PartId)
+  | mark_done
+  | reopen
+
+pub table Standing | label: Str {
+  queued           | "To decide"
+  fixing           | "Fixing today"
+  deferred         | "Deferred"
+  repaired         | "Repaired"
+}
+
+// The date that a decision puts the repair off to, if it's a deferral.
+pub fn Decision.defers_until(self) -> Day? {
+  match self {
+    :defer(until, _) => until
+    :cover(measure) => measure.until
+    else => none
+  }
+}
+
+pub fn Defect.is_open(self) -> Bool { @plan is not :done_on(_) }
+
+// When the latest deferral ends, or ended.
+pub fn Defect.due(self) -> Day? { @deferrals.last()?.until }
+
+// This is worked out from the date, so an expired deferral is back in the queue without anything
+// having to run, however long the page was closed.
+pub fn Defect.standing(self, today: Day) -> Standing {
+  claim (result == :repaired) == (@plan is :done_on(_))
+  claim (result == :fixing) == (@plan == :fix_on(today))
+  claim (result == :deferred) == (@plan == :deferred and @due() is some(due) and today < due)
+
+  match @plan {
+    :done_on(_) => :repaired
+    :fix_on(day) if day == today => :fixing
+    :deferred if @due() is some(due) and today < due => :deferred
+    else => :queued
+  }
+}
+
+pub fn Defect.has_expired(self, today: Day) -> Bool {
+  @plan == :deferred and @standing(today) == :queued
+}
+
+pub fn Defect.measure_on(self, night: Day) -> read Measure? {
+  if @measure is some(measure) and night < measure.until { measure } else { none }
+}
+
+pub fn Defect.fault(self, night: Day) -> Fault {
+  claim result.part == @report.part
+  claim result.is_covered == (@measure is some(measure) and night < measure.until)
+  claim if result.is_covered { result.relies_on == @measure?.relies_on }
+
+  measure = @measure_on(night) else return Fault { part: @report.part }
+  Fault { part: @report.part, is_covered: true, relies_on: measure.relies_on }
+}
+
+// Nothing rewrites when a defect was reported, or the deferrals that it has had.
+pub spec fn keeps_history(was: Defect, now: Defect) -> Bool {
+  now.report.ticket == was.report.ticket
+    and now.report.date == was.report.date
+    and now.extensions >= was.extensions
+    and now.deferrals.size >= was.deferrals.size
+    and now.deferrals[..was.deferrals.size] == was.deferrals
+}
+
+pub fn Defect.after(self, decision: Decision, today: Day) -> Defect {
+  claim keeps_history(self, result)
+  claim if @is_open() { result.is_open() == (decision != :mark_done) }
+  claim if decision.defers_until() is some(until) {
+    result.plan == :deferred
+      and result.due() == until
+      and result.extensions == @extensions + if @due() is some(due) and until > due { 1 } else { 0 }
+  } else {
+    result.extensions == @extensions and result.deferrals == @deferrals
+  }
+
+  // Only a deferral defers. Any other decision ends one, unless it just rewords the title.
+  claim if result.plan == :deferred and decision.defers_until() is none {
+    @plan == :deferred and result.report.part == @report.part and result.measure == @measure
+  }
+
+  match decision {
+    :fix_today => Defect { ..self, plan: :fix_on(today) }
+    :defer(until, reason) => @deferred(Deferral { made: today, until, reason }, none)
+    :cover(measure) =>
+      @deferred(Deferral { made: today, until: measure.until, reason: measure.what }, measure)
+    :record_measure(measure) => Defect { ..@undeferred(), measure }
+    :remove_measure => Defect { ..@undeferred(), measure: none }
+    :send_back | :reopen => Defect { ..self, plan: :undecided }
+    :correct(title, part) => @corrected(title, part)
+    :mark_done => Defect { ..self, plan: :done_on(today), measure: none }
+  }
+}
+
+fn Defect.deferred(self, deferral: Deferral, take measure: Measure?) -> Defect {
+  is_extension = @due() is some(due) and deferral.until > due
+  Defect {
+    ..self,
+    plan: :deferred,
+    measure,
+    deferrals: @deferrals + [deferral],
+    extensions: if is_extension { @extensions + 1 } else { @extensions },
+  }
+}
+
+// A deferral was tested for one part and one measure, so it ends when either changes.
+fn Defect.undeferred(self) -> Defect {
+  Defect { ..self, plan: if @plan == :deferred { :undecided } else { @plan } }
+}
+
+fn Defect.corrected(self, title: Str, part: PartId) -> Defect {
+  report = Report { ..@report, title, part }
+  if part == @report.part { return Defect { ..self, report } }
+  Defect { ..@undeferred(), report, measure: none }
+}
