@@ -37,3 +37,31 @@ pub fn depends_on(function: Function, part: PartId, faults: [Fault]) -> Bool {
   function.uses(part)
     or faults.any(fault => function.uses(fault.part) and fault.relies_on.has(part))
 }
+
+// A deferral is only tested against the functions that depend on its part. This shows that the
+// others can't be hurt by it.
+pub proof fn others_are_unharmed(
+  function: Function,
+  part: PartId,
+  faults: [Fault],
+  failed: [PartId],
+) {
+  require not depends_on(function, part, faults)
+  claim works(function, faults, failed)
+    == works(function, faults.filter(fault => fault.part != part), failed)
+
+  rest = faults.filter(fault => fault.part != part)
+  prove every other: PartId {
+    other == part or is_sound(other, faults) == is_sound(other, rest)
+  }
+
+  prove every used: PartId {
+    if function.uses(used) { serves(used, faults, failed) == serves(used, rest, failed) }
+  }
+
+  prove every need in function.needs {
+    every way in need.ways {
+      is_working(way, faults, failed) == is_working(way, rest, failed)
+    }
+  }
+}
