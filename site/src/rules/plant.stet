@@ -1,6 +1,7 @@
 // What the observatory's vital functions depend on. A function has several needs, each of which can
 // be met in one or more ways, and a way takes all of its parts. Ways may share parts.
 import json { Json }
+import text_search
 
 pub const most_backups = 3
 
@@ -29,3 +30,44 @@ pub Function is Json
 pub fn Need.uses(self, part: PartId) -> Bool { @ways.any(way => way.parts.has(part)) }
 
 pub fn Function.uses(self, part: PartId) -> Bool { @needs.any(need => need.uses(part)) }
+
+pub data Part { key id: PartId, name: Text }
+
+// An id is never used twice, so an old defect can't come to stand for a new part.
+pub data Plant { parts: List<Part> = [], functions: List<Function> = [], next_id: Int = 0 }
+
+pub Part is Json
+pub Plant is Json
+
+// People type the same name in different ways, so case, accents and extra spaces don't count.
+pub fn name_key(name: Str) -> Text { text_search.fold(tidy(name)) }
+
+pub fn tidy(text: Str) -> Text { text.words().list().join(" ") }
+
+pub fn Plant.part_name(self, id: PartId) -> Text {
+  @parts.first_where(part => part.id == id)?.name else "Unknown equipment"
+}
+
+pub fn Plant.find_part(self, name: Str) -> PartId? {
+  wanted = name_key(name)
+  @parts.first_where(part => name_key(part.name) == wanted)?.id
+}
+
+pub fn Plant.find_or_add_part(edit self, name: Str) -> PartId {
+  if @find_part(name) is some(id) { return id }
+  id = @new_id()
+  @parts.push(Part { id, name: tidy(name) })
+  id
+}
+
+pub fn Plant.new_id(edit self) -> Int {
+  @next_id += 1
+  @next_id - 1
+}
+
+test "a part is found however its name is typed" {
+  var plant = Plant {}
+  id = plant.find_or_add_part(" Cúpula  motor ")
+  expect plant.find_or_add_part("cupula MOTOR") == id and plant.part_name(id) == "Cúpula motor"
+  expect plant.find_or_add_part("Cúpula motor 2") != id
+}
