@@ -1,0 +1,155 @@
+// Explains the logbook's answer to a proposed deferral: which defects combine, and what would help.
+// The answer itself always comes from the logbook.
+import ./backups { Backups }
+import ./days { Day }
+import ./defects { Decision, Measure }
+import ./faults { Fault, depends_on }
+import ./logbook { DefectId, Logbook, Refusal }
+import ./plant { Function, PartId }
+
+pub type Cause =
+  | by_design                 // The function is short even with nothing broken.
+  | alone                     // This defect is enough.
+  | combined(List<DefectId>)  // It takes this defect and all of these.
+  | others(List<DefectId>)    // These are enough without it.
+
+// One function's backups as more and more defects are counted. It has a cause if it's left short.
+pub data Impact {
+  function: Function,
+  alone: Backups,
+  with_deferred: Backups,
+  with_open: Backups,
+  cause: Cause?,
+  critical: List<PartId>,
+}
+
+pub data Assessment {
+  refusal: Refusal?,
+  // What would be broken on the deferral's last night.
+  faults: List<Fault> = [],
+  // Those that are left short come first.
+  impacts: List<Impact> = [],
+  // Finishing any one of these repairs would allow the deferral.
+  unblocking_repairs: List<DefectId> = [],
+  // So would ending it by this date.
+  latest_date: Day? = none,
+}
+
+data Other { id: DefectId, fault: Fault, is_deferred: Bool }
+
+pub fn assess(
+  book: Logbook,
+  id: DefectId,
+  decision: Decision,
+  functions: [Function],
+  today: Day,
+) -> Assessment {
+  refusal = book.refusal(id, decision, functions, today)
+  until = decision.defers_until() else return Assessment { refusal }
+  if refusal is some(why) and why != :too_few_backups { return Assessment { refusal } }
+
+  own = book.defects[id].after(decision, today).fault(today)
+  others = others_on(book, id, until - 1, today)
+  tonight = faults_of(others_on(book, id, today, today))
+  impacts = functions
+    .filter(function => depends_on(function, own.part, tonight))
+    .map(function => impact_on(function, own, others))
+    .sorted_by(impact => impact.cause is none)
+
+  var assessment = Assessment { refusal, faults: faults_of(others) + [own], impacts }
+  if refusal is none { return assessment }
+  assessment.unblocking_repairs = others
+    .map(other => other.id)
+    .filter(other => would_unblock(book, other, id, decision, functions, today))
+  assessment.latest_date = latest_date(book, id, decision, functions, today)
+  assessment
+}
+
+fn others_on(book: Logbook, id: DefectId, night: Day, today: Day) -> List<Other> {
+  var others = List<Other>()
+  for other, defect in book.defects {
+    if other == id or not defect.is_open() { continue }
+    others.push(Other {
+      id: other,
+      fault: defect.fault(night),
+      is_deferred: defect.standing(today) == :deferred,
+    })
+  }
+
+  others
+}
+
+fn faults_of(others: [Other]) -> List<Fault> { others.map(other => other.fault) }
+
+fn impact_on(function: Function, own: Fault, others: [Other]) -> Impact {
+  all = faults_of(others) + [own]
+  Impact {
+    function,
+    alone: backups.count(function, [own]),
+    with_deferred: backups.count(
+      function,
+      faults_of(others.filter(other => other.is_deferred)) + [own],
+    ),
+    with_open: backups.count(function, all),
+    cause: if not backups.has_enough(function, all) {
+      cause_of(function, own, others)
+    } else {
+      none
+    },
+    critical: backups.critical_parts(function, all),
+  }
+}
+
+// Drops each defect that the shortage doesn't need. Those that aren't deferred are dropped first,
+// so that a combination of deferrals is named whenever there is one.
+fn cause_of(function: Function, own: Fault, others: [Other]) -> Cause {
+  if not backups.has_enough(function, []) { return :by_design }
+  if not backups.has_enough(function, [own]) { return :alone }
+
+  all = faults_of(others) + [own]
+  var needed = others.filter(other => depends_on(function, other.fault.part, all))
+  for candidate in needed.sorted_by(other => other.is_deferred) {
+    rest = needed.filter(other => other.id != candidate.id)
+    if not backups.has_enough(function, faults_of(rest) + [own]) { needed = rest }
+  }
+
+  ids = needed.map(other => other.id)
+  if backups.has_enough(function, faults_of(needed)) { :combined(ids) } else { :others(ids) }
+}
+
+fn would_unblock(
+  book: Logbook,
+  repair: DefectId,
+  id: DefectId,
+  decision: Decision,
+  functions: [Function],
+  today: Day,
+) -> Bool {
+  var repaired = copy book
+  repaired.decide(repair, :mark_done, functions, today) catch _ {
+    panic("an open defect can be marked done")
+  }
+
+  repaired.refusal(id, decision, functions, today) is none
+}
+
+// The answer can only change on a day when a measure runs out, so those are the dates to try.
+fn latest_date(
+  book: Logbook,
+  id: DefectId,
+  decision: Decision,
+  functions: [Function],
+  today: Day,
+) -> Day? {
+  wanted = try decision.defers_until()
+  book.defects
+    .filter_map(defect => defect.measure_on(today)?.until)
+    .filter(
+      day => day < wanted and book.refusal(id, ending(decision, day), functions, today) is none
+    )
+    .max()
+}
+
+fn ending(decision: Decision, until: Day) -> Decision {
+  if decision is :cover(measure) { :cover(Measure { ..measure, until }) } else { :defer(until, "") }
+}
