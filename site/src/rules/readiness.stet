@@ -1,0 +1,32 @@
+// How a function stands against what the crew requires of it, and the words for that.
+import ./backups { Backups }
+import ./plant { Required }
+
+pub table Level | label: Str    | tone: Literal {
+  lost          | "Not working" | "danger"
+  short         | "Short"       | "danger"
+  ready         | "Ready"       | "success"
+}
+
+pub fn level(count: Backups, required: Required) -> Level {
+  claim (result == :ready) == (count >= required)
+
+  if count == backups.lost { :lost } else if count < required { :short } else { :ready }
+}
+
+pub table describe(count: Backups) -> Str {
+  -1   => "not working"
+  0    => "no backup"
+  1    => "1 backup"
+  2    => "2 backups"
+  else => "3+ backups"
+}
+
+// "a", "a and b", "a, b and c".
+pub fn in_words(items: [Text], last_word: Str = "and") -> Text {
+  if items.size < 2 { return items.join("") }
+  "{items[..items.size - 1].join(", ")} {last_word} {items[items.size - 1]}"
+}
+
+expect level(0, 0) == :ready and level(-1, 0) == :lost and level(1, 2) == :short
+expect in_words(["a"]) == "a" and in_words(["a", "b", "c"], last_word: "or") == "a, b or c"

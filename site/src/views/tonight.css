@@ -1,0 +1,33 @@
+.tonight {
+  display: grid;
+  grid-template-columns: repeat(auto-fit, minmax(13rem, 1fr));
+  gap: 0.6rem;
+  margin: 0;
+  padding: 0;
+  list-style: none;
+}
+
+.tile {
+  display: grid;
+  gap: 0.15rem;
+  margin: 0;
+  padding: 0.55rem 0.8rem;
+  border: 1px solid var(--level-edge);
+  border-radius: var(--radius);
+  background: var(--level-wash);
+}
+
+.reading { display: flex; align-items: center; gap: 0.5rem; }
+.count { color: var(--level); font-weight: 600; }
+.count::first-letter { text-transform: uppercase; }
+small { margin-inline-start: auto; color: var(--muted-foreground); }
+
+.lamps { display: inline-flex; gap: 3px; }
+.lamps i { width: 0.7rem; height: 0.7rem; border: 1.5px dashed var(--level); border-radius: 50%; }
+.lamps i:first-child { border-radius: 2px; }
+.lamps .lit { border-style: solid; background: var(--level); }
+
+@media (max-width: 44rem) {
+  .tonight { display: flex; overflow-x: auto; }
+  .tile { flex: 0 0 13rem; }
+}
