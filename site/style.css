@@ -24,3 +24,6 @@ main { display: grid; grid-template-columns: minmax(0, 1fr); gap: 1rem; padding:
   --level-wash: color-mix(in srgb, var(--level) 7%, var(--paper));
   --level-edge: color-mix(in srgb, var(--level) 35%, var(--paper));
 }
+
+.panel { padding: 1.1rem 1.25rem; border: 1px solid var(--border); border-radius: calc(var(--radius) * 1.4); background: var(--paper); }
+.ticket { font-weight: 600; font-variant-numeric: tabular-nums; color: var(--foreground); }

@@ -1,0 +1,137 @@
+// Puts an assessment into the sentences that the crew reads.
+import ./assessment { Assessment, Cause, Impact }
+import ./backups
+import ./days { Day }
+import ./defects { Defect }
+import ./logbook { DefectId, Logbook }
+import ./plant { Plant }
+import ./readiness { describe, in_words }
+
+pub data Verdict { is_yes: Bool, headline: Text, reasons: List<Text>, advice: List<Text> = [] }
+
+pub fn verdict(
+  found: Assessment,
+  id: DefectId,
+  until: Day,
+  book: Logbook,
+  plant: Plant,
+  today: Day,
+) -> Verdict {
+  claim result.is_yes == (found.refusal is none)
+
+  part = plant.part_name(book.defects[id].report.part)
+  refusal = found.refusal else {
+    reason = if found.impacts.is_empty() {
+      "No vital function depends on {part}."
+    } else {
+      "Every function that depends on {part} keeps its backups, with all open defects counted."
+    }
+
+    return Verdict {
+      is_yes: true,
+      headline: "Yes, it can wait until {days.short(until, today)}.",
+      reasons: [reason],
+    }
+  }
+
+  if refusal != :too_few_backups {
+    return Verdict { is_yes: false, headline: refusal.message, reasons: [] }
+  }
+
+  Verdict {
+    is_yes: false,
+    headline: if found.latest_date is some(day) {
+      "Only until {days.short(day, today)}."
+    } else {
+      "No, it can't wait."
+    },
+    reasons: found.impacts.filter_map(
+      impact => explain(impact, try impact.cause, book, plant, today)
+    ),
+    advice: advice(found, book, today),
+  }
+}
+
+fn explain(impact: Impact, cause: Cause, book: Logbook, plant: Plant, today: Day) -> Text {
+  name = "“{impact.function.name}”"
+  left = if impact.with_open == backups.lost {
+    "stops {name}"
+  } else {
+    "leaves {name} with {describe(impact.with_open)}"
+  }
+
+  sentence = match cause {
+    :by_design => "{name} has too few backups even with nothing broken."
+    :alone if impact.alone == backups.lost => "On its own it stops {name}."
+    :alone => "On its own it leaves {name} with {describe(impact.alone)}."
+    :combined(ids) =>
+      "It's harmless on its own, but together with {named(ids, book, plant, today)} it {left}."
+    :others(ids) =>
+      "{name} depends on this, and is short anyway because of {named(ids, book, plant, today)}."
+  }
+
+  "{sentence} The crew requires {impact.function.required.with_noun("backup")}."
+}
+
+fn named(ids: [DefectId], book: Logbook, plant: Plant, today: Day) -> Text {
+  in_words(ids.map(id => {
+    defect = book.defects[id]
+    "{defect.report.ticket} ({plant.part_name(defect.report.part)}, {state(defect, today)})"
+  }))
+}
+
+fn state(defect: Defect, today: Day) -> Text {
+  if defect.measure_on(today) is some(measure) {
+    return "covered until {days.short(measure.until, today)}"
+  }
+
+  match defect.standing(today) {
+    :deferred => "already deferred"
+    :fixing => "not yet marked done"
+    else => "still in the queue"
+  }
+}
+
+fn advice(found: Assessment, book: Logbook, today: Day) -> List<Text> {
+  var lines = List<Text>()
+  if found.latest_date is some(day) {
+    lines.push(
+      "It's safe only while a temporary measure lasts, and that ends on {days.short(day, today)}."
+    )
+  }
+
+  tickets = found.unblocking_repairs.map(id => book.defects[id].report.ticket)
+  if not tickets.is_empty() {
+    lines.push(
+      "It could wait once {in_words(tickets, last_word: "or")} is repaired and marked done."
+    )
+  }
+
+  lines
+}
+
+// One line on where a defect stands, and why.
+pub fn status(defect: Defect, today: Day) -> Text {
+  due = days.short(defect.due() else today, today)
+  match defect.plan {
+    :done_on(day) => "Repaired on {days.short(day, today)}"
+    :fix_on(day) if day == today => "Being fixed today, and not yet done"
+    :fix_on(day) => "Was to be fixed on {days.short(day, today)}, but wasn't marked done"
+    :deferred if defect.has_expired(today) => "Deferral expired on {due}"
+    :deferred if defect.measure is not none => "Covered until {due}"
+    :deferred => "Deferred until {due}"
+    :undecided => "Waiting for a decision"
+  }
+}
+
+// What a defect carries with it each time that it comes back.
+pub fn past(defect: Defect, today: Day) -> Text {
+  var facts = List<Text>()
+  facts.push("reported {days.short(defect.report.date, today)}")
+  if defect.deferrals.first() is some(first) {
+    facts.push("first due {days.short(first.until, today)}")
+    facts.push(defect.extensions.with_noun("extension"))
+  }
+
+  facts.join(", ")
+}

@@ -1,0 +1,47 @@
+// The lists down the side of the queue screen.
+import ../desk
+import ../rules/defects { Standing }
+import ../rules/logbook { DefectId }
+import ../rules/queue { Entry }
+import ../rules/verdict
+
+pub view QueueList(standing: Standing, entries: [Entry], current: DefectId?, on.pick: DefectId) {
+  <section class="queue-{standing.name}">
+    <h2>{standing.label} <span class="badge">"{entries.size}"</span></h2>
+    if entries.is_empty() { <p class="muted">"Nothing is waiting."</p> }
+    <ul>
+      for entry in entries {
+        <li>
+          <button
+            class="plain entry"
+            aria-current={if current == entry.id { "true" }}
+            on.click={on.pick(entry.id)}
+          >
+            <Summary entry={entry} standing={standing}/>
+          </button>
+        </li>
+      }
+    </ul>
+  </section>
+}
+
+view Summary(entry: Entry, standing: Standing) {
+  live report = entry.defect.report
+
+  <span class="top">
+    <strong>{desk.plant.part_name(@report.part)}</strong>
+    match standing {
+      :queued if entry.can_wait => <span class="badge success">"Can wait"</span>
+      :queued | :fixing if not entry.can_wait => <span class="badge danger">"Can't wait"</span>
+      :deferred if not entry.can_wait => <span class="badge warning">"At risk"</span>
+      else => {}
+    }
+  </span>
+  <small><span class="ticket">{@report.ticket}</span>" {@report.title}"</small>
+  if entry.defect.plan != :undecided and standing is :queued | :deferred {
+    <small class="state" class.returned={standing == :queued}>
+      {verdict.status(entry.defect, desk.today)}
+      if entry.defect.extensions > 0 { " · {entry.defect.extensions.with_noun("extension")}" }
+    </small>
+  }
+}

@@ -1,0 +1,56 @@
+// The main screen: the queue, and the defect that's up.
+import ./defect_case { Case }
+import ./queue_list { QueueList }
+import ../desk
+import ../rules/defects { Standing }
+import ../rules/logbook { DefectId }
+import ../rules/queue { Entry }
+
+var picked: DefectId? = none
+
+pub live queued = listed(:queued)
+live fixing = listed(:fixing)
+live deferred = listed(:deferred)
+live repaired = listed(:repaired).filter(entry => entry.defect.plan == :done_on(desk.today))
+
+// Unless the crew has picked one, the defect at the head of the queue is up.
+live current: DefectId? = if @picked is some(id) and id < desk.logbook.defects.size {
+  id
+} else {
+  @queued.first()?.id
+}
+
+fn listed(standing: Standing) -> List<Entry> {
+  queue.entries(desk.logbook, standing, desk.plant.functions, desk.today)
+}
+
+pub fn pick(id: DefectId) {
+  @picked = id
+  Window.focus("case")
+}
+
+pub view QueueScreen() {
+  <div class="desk">
+    <div class="lists">
+      <QueueList standing={:queued} entries={@queued} current={@current} on.pick={pick(value)}/>
+      for (standing, entries) in [
+        (Standing.fixing, @fixing),
+        (Standing.deferred, @deferred),
+        (Standing.repaired, @repaired),
+      ]
+          key standing {
+        if not entries.is_empty() {
+          <QueueList
+            standing={standing}
+            entries={entries}
+            current={@current}
+            on.pick={pick(value)}
+          />
+        }
+      }
+    </div>
+    if @current is some(id) and desk.logbook.defects.get(id) is some(defect) {
+      <Case key={id} id={id} defect={defect}/>
+    }
+  </div>
+}

@@ -1,0 +1,20 @@
+// Steps that the page tests share.
+import test_tabs { BrowserTab, css, open_blank_tab, wait }
+
+// Opens the example at 10:00 in Chile, on Monday 1 March 2027.
+pub fn open_example() -> BrowserTab {
+  tab = open_blank_tab()
+  wait(13h)
+  tab.visit("/")
+  tab
+}
+
+pub fn pick(tab: BrowserTab, ticket: Str) { tab.click(css(".entry .ticket", text: ticket)) }
+
+pub fn tickets(tab: BrowserTab, standing: Str) -> List<Text> {
+  tab.texts(css(".queue-{standing} .ticket"))
+}
+
+pub fn tiles(tab: BrowserTab) -> List<Text> { tab.texts(css(".tile .count")) }
+
+pub fn headline(tab: BrowserTab) -> Text { tab.texts(css(".answer h3")).join("|") }
