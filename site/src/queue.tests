@@ -44,3 +44,15 @@ test "a defect that nothing depends on says so" {
   pick(tab, "D-115")
   expect tab.texts(css(".reason")) == ["No vital function depends on Control room heater."]
 }
+
+test "the circuit shows which parts are out, and which ways still work" {
+  tab = open_example()
+  expect tab.texts(css(".is-broken .label"))
+    == ["Diesel generator", "Auxiliary shutter motor", "Portable shutter winch"]
+  expect tab.texts(css(".is-critical .label")) == ["Main shutter motor"]
+  expect tab.texts(css(".focus .label")) == ["Portable shutter winch"]
+  expect tab.texts(css(".way.live .label")) == [
+    "Grid feed", "Transfer switch", "Dome UPS", "Main shutter motor", "Dome PLC", "Summit network",
+    "Wired pendant",
+  ]
+}

@@ -4,7 +4,7 @@ import test_tabs { BrowserTab, css, open_blank_tab, wait }
 // Opens the example at 10:00 in Chile, on Monday 1 March 2027.
 pub fn open_example() -> BrowserTab {
   tab = open_blank_tab()
-  wait(13h)
+  wait(4h)
   tab.visit("/")
   tab
 }

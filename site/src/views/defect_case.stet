@@ -1,4 +1,5 @@
 // One defect, as it comes up for a decision.
+import ./circuit { Circuit }
 import ./evidence { Answer, Working }
 import ../desk
 import ../rules/assessment
@@ -21,7 +22,14 @@ pub view Case(id: DefectId, defect: Defect) {
     </header>
     <Answer verdict={verdict.verdict(@found, id, @until, desk.logbook, desk.plant, desk.today)}/>
     for impact in @found.impacts key impact.function.id {
-      <Working impact={impact} plant={desk.plant}></Working>
+      <Working impact={impact} plant={desk.plant}>
+        <Circuit
+          function={impact.function}
+          faults={@found.faults}
+          plant={desk.plant}
+          focus={[defect.report.part]}
+        />
+      </Working>
     }
   </article>
 }

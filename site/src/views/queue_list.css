@@ -5,6 +5,7 @@ li { margin: 0; min-width: 0; }
 
 .entry {
   display: grid;
+  grid-template-columns: minmax(0, 1fr);
   gap: 0.05rem;
   width: 100%;
   padding: 0.45rem 0.7rem;
