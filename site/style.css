@@ -27,3 +27,7 @@ main { display: grid; grid-template-columns: minmax(0, 1fr); gap: 1rem; padding:
 
 .panel { padding: 1.1rem 1.25rem; border: 1px solid var(--border); border-radius: calc(var(--radius) * 1.4); background: var(--paper); }
 .ticket { font-weight: 600; font-variant-numeric: tabular-nums; color: var(--foreground); }
+
+/* A labelled widget, which can't go inside a <label>. */
+.field { display: grid; grid-template-columns: minmax(0, 1fr); gap: 0.3rem; }
+.field > span:first-child { font-weight: 500; }

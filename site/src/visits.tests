@@ -18,3 +18,21 @@ pub fn tickets(tab: BrowserTab, standing: Str) -> List<Text> {
 pub fn tiles(tab: BrowserTab) -> List<Text> { tab.texts(css(".tile .count")) }
 
 pub fn headline(tab: BrowserTab) -> Text { tab.texts(css(".answer h3")).join("|") }
+
+pub fn put_off(tab: BrowserTab, ticket: Str, until: Str) {
+  pick(tab, ticket)
+  tab.type("Until", until)
+  tab.type("Reason", "Part on order")
+  tab.click("Defer it")
+}
+
+pub fn finish(tab: BrowserTab, ticket: Str) {
+  pick(tab, ticket)
+  tab.click("Fix today")
+  tab.click("Mark done")
+}
+
+pub fn add_chip(tab: BrowserTab, field: Str, name: Str) {
+  tab.type(css("input[aria-label='{field}']"), name)
+  tab.press("enter")
+}

@@ -110,7 +110,7 @@ fn cause_of(function: Function, own: Fault, others: [Other]) -> Cause {
   var needed = others.filter(other => depends_on(function, other.fault.part, all))
   for candidate in needed.sorted_by(other => other.is_deferred) {
     rest = needed.filter(other => other.id != candidate.id)
-    if not backups.has_enough(function, faults_of(rest) + [own]) { needed = rest }
+    if not backups.has_enough(function, faults_of(rest) + [copy own]) { needed = rest }
   }
 
   ids = needed.map(other => other.id)

@@ -1,7 +1,7 @@
 // An invented observatory, for a first visit. Its past is played through the logbook's own rules,
 // so each deferral in it was safe on the day that it was made.
 import ./days { Day }
-import ./defects { Decision, Measure, Report }
+import ./defects { Measure, Report }
 import ./logbook { DefectId }
 import ./observatory { Observatory }
 import ./plant { Function, Need, Plant, Required, Role, Way }
@@ -118,26 +118,22 @@ fn report(
   site.logbook.report(Report { ticket, title, part: id, date })
 }
 
-fn decide(edit site: Observatory, day: Day, id: DefectId, decision: Decision) {
-  site.logbook.decide(id, decision, site.plant.functions, day)
-}
-
 fn play_recent_weeks(edit site: Observatory, today: Day) {
   pump = report(edit site, today - 34, "D-081", "Oil pump 2", "Shaft seal is weeping oil")
-  decide(edit site, today - 34, pump, :defer(today - 20, "Seal kit on order"))
-  decide(edit site, today - 20, pump, :defer(today - 7, "Wrong seal kit delivered"))
+  site.decide(pump, :defer(today - 20, "Seal kit on order"), today - 34)
+  site.decide(pump, :defer(today - 7, "Wrong seal kit delivered"), today - 20)
 
   motor =
     report(edit site, today - 12, "D-097", "Auxiliary shutter motor", "Motor trips on overload")
-  decide(edit site, today - 12, motor, :defer(today + 9, "Being rewound in La Serena"))
-  decide(edit site, today - 7, pump, :defer(today, "Seal kit held in customs"))
+  site.decide(motor, :defer(today + 9, "Being rewound in La Serena"), today - 12)
+  site.decide(pump, :defer(today, "Seal kit held in customs"), today - 7)
 
   radio = report(edit site, today - 6, "D-102", "VHF repeater", "Antenna bent by high wind")
-  decide(edit site, today - 6, radio, :defer(today + 12, "Needs a climber and a calm day"))
+  site.decide(radio, :defer(today + 12, "Needs a climber and a calm day"), today - 6)
 
   generator =
     report(edit site, today - 4, "D-105", "Diesel generator", "Starter motor won't engage")
-  decide(edit site, today - 4, generator, :defer(today + 5, "Contractor booked"))
+  site.decide(generator, :defer(today + 5, "Contractor booked"), today - 4)
 
   sensor =
     report(edit site, today - 2, "D-108", "Roof rain sensor", "Cable chewed through by a vizcacha")
@@ -148,7 +144,7 @@ fn play_recent_weeks(edit site: Observatory, today: Day) {
     until: today + 3,
   }
 
-  decide(edit site, today - 2, sensor, :cover(rounds))
+  site.decide(sensor, :cover(rounds), today - 2)
 
   report(edit site, today, "D-111", "Portable shutter winch", "Winch cable is frayed")
   report(edit site, today, "D-112", "Nitrogen dewar", "Dewar has lost its vacuum")

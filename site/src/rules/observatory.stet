@@ -1,7 +1,8 @@
 // Everything that the crew keeps.
 import json { Json }
 import ./days { Day }
-import ./logbook { Logbook }
+import ./defects { Decision }
+import ./logbook { DefectId, Logbook }
 import ./plant { Plant }
 
 // The day crew's own words in the handover. They're for one night only.
@@ -19,3 +20,7 @@ pub data Observatory {
 
 pub Note is Json
 pub Observatory is Json
+
+pub fn Observatory.decide(edit self, id: DefectId, decision: Decision, today: Day) {
+  @logbook.decide(id, decision, @plant.functions, today)
+}

@@ -2,7 +2,7 @@
 import ./assessment { Assessment, Cause, Impact }
 import ./backups
 import ./days { Day }
-import ./defects { Defect }
+import ./defects { Decision, Defect }
 import ./logbook { DefectId, Logbook }
 import ./plant { Plant }
 import ./readiness { describe, in_words }
@@ -12,13 +12,15 @@ pub data Verdict { is_yes: Bool, headline: Text, reasons: List<Text>, advice: Li
 pub fn verdict(
   found: Assessment,
   id: DefectId,
-  until: Day,
+  deferral: Decision,
   book: Logbook,
   plant: Plant,
   today: Day,
 ) -> Verdict {
   claim result.is_yes == (found.refusal is none)
 
+  until = days.short(deferral.defers_until() else today, today)
+  yes = if deferral is :cover(_) { "With this measure, it can wait" } else { "Yes, it can wait" }
   part = plant.part_name(book.defects[id].report.part)
   refusal = found.refusal else {
     reason = if found.impacts.is_empty() {
@@ -27,11 +29,7 @@ pub fn verdict(
       "Every function that depends on {part} keeps its backups, with all open defects counted."
     }
 
-    return Verdict {
-      is_yes: true,
-      headline: "Yes, it can wait until {days.short(until, today)}.",
-      reasons: [reason],
-    }
+    return Verdict { is_yes: true, headline: "{yes} until {until}.", reasons: [reason] }
   }
 
   if refusal != :too_few_backups {
@@ -42,6 +40,8 @@ pub fn verdict(
     is_yes: false,
     headline: if found.latest_date is some(day) {
       "Only until {days.short(day, today)}."
+    } else if deferral is :cover(_) {
+      "No, this measure isn't enough."
     } else {
       "No, it can't wait."
     },

@@ -43,7 +43,7 @@ ul:not(:has(.live)) { --good: var(--dead); }
 .part { display: flex; align-items: center; gap: 0.3rem; padding: 0.12rem 0.3rem; border-radius: 0.3rem; font-size: 0.88rem; line-height: 1.25; text-align: start; }
 .part > :global(svg) { flex: none; width: 0.95rem; height: 0.95rem; color: var(--tone, var(--good)); }
 .label { flex: 1; overflow-wrap: anywhere; }
-.part small { flex: 0 1 min-content; color: var(--tone); font-size: 0.72rem; font-weight: 600; text-align: end; line-height: 1; }
+.part small { flex: 0 0 min-content; overflow-wrap: normal; color: var(--tone); font-size: 0.72rem; font-weight: 600; text-align: end; line-height: 1; }
 .part:not(.is-sound) { background: color-mix(in srgb, var(--tone) 14%, var(--paper)); }
 .is-broken { --tone: var(--bad); }
 .is-critical, .is-covered_critical { --tone: var(--caution); }

@@ -1,35 +1,116 @@
-// One defect, as it comes up for a decision.
+// One defect, as it comes up for a decision. The answer follows the form as it's filled in.
 import ./circuit { Circuit }
+import ./decision_form { DecisionForm }
 import ./evidence { Answer, Working }
+import ../decisions
 import ../desk
-import ../rules/assessment
+import ../rules/assessment { Assessment }
+import ../rules/days
 import ../rules/defects { Defect }
 import ../rules/logbook { DefectId }
-import ../rules/verdict
+import ../rules/plant { Plant }
+import ../rules/proposal { Proposal }
+import ../rules/verdict { Verdict }
 
-pub view Case(id: DefectId, defect: Defect) {
-  live until = desk.today + 7
-  live found =
-    assessment.assess(desk.logbook, id, :defer(@until, ""), desk.plant.functions, desk.today)
+// The plant includes any new equipment that the form names.
+data Trial { plant: Plant, found: Assessment, verdict: Verdict }
 
-  <article class="case panel" id="case" tabindex="-1">
-    <header>
-      <h2>"{desk.plant.part_name(defect.report.part)}: {defect.report.title}"</h2>
-      <p class="facts">
-        <span class="ticket">{defect.report.ticket}</span>
-        " {verdict.status(defect, desk.today)} · {verdict.past(defect, desk.today)}"
-      </p>
-    </header>
-    <Answer verdict={verdict.verdict(@found, id, @until, desk.logbook, desk.plant, desk.today)}/>
-    for impact in @found.impacts key impact.function.id {
-      <Working impact={impact} plant={desk.plant}>
-        <Circuit
-          function={impact.function}
-          faults={@found.faults}
-          plant={desk.plant}
-          focus={[defect.report.part]}
+fn try_out(id: DefectId, proposal: Proposal) -> Trial {
+  var plant = copy desk.plant
+  deferral = proposal.deferral(edit plant) else :defer(desk.today, "")
+  found = assessment.assess(desk.logbook, id, deferral, plant.functions, desk.today)
+  Trial {
+    plant,
+    found,
+    verdict: verdict.verdict(found, id, deferral, desk.logbook, plant, desk.today),
+  }
+}
+
+pub view Case(id: DefectId, defect: Defect, on.settle) {
+  var proposal = Proposal(defect, desk.plant, desk.today)
+  live trial = try_out(id, @proposal)
+
+  <article class="case" id="case" tabindex="-1">
+    <div class="panel summary">
+      <header>
+        <h2>"{desk.plant.part_name(defect.report.part)}: {defect.report.title}"</h2>
+        <p class="facts">
+          <span class="ticket">{defect.report.ticket}</span>
+          " {verdict.status(defect, desk.today)} · {verdict.past(defect, desk.today)}"
+        </p>
+      </header>
+      if defect.is_open() { <Answer verdict={@trial.verdict}/> }
+    </div>
+    <aside class="panel choices">
+      if defect.is_open() {
+        <DecisionForm
+          id={id}
+          defect={defect}
+          proposal={edit @proposal}
+          refusal={@trial.found.refusal}
+          on.settle={on.settle()}
         />
-      </Working>
+      }
+      <History defect={defect}/>
+      <Amendments id={id} defect={defect}/>
+    </aside>
+    if not @trial.found.impacts.is_empty() {
+      <div class="panel impacts">
+        for impact in @trial.found.impacts key impact.function.id {
+          <Working impact={impact} plant={@trial.plant}>
+            <Circuit
+              function={impact.function}
+              faults={@trial.found.faults}
+              plant={@trial.plant}
+              focus={[defect.report.part]}
+            />
+          </Working>
+        }
+      </div>
     }
   </article>
+}
+
+view History(defect: Defect) {
+  if defect.measure_on(desk.today) is some(measure) {
+    <section class="measure">
+      <h3>"Measure in place"</h3>
+      <p>"{measure.what}, until {days.short(measure.until, desk.today)}"</p>
+    </section>
+  }
+  if not defect.deferrals.is_empty() {
+    <section>
+      <h3>"Deferrals"</h3>
+      <ol class="history">
+        for i, deferral in defect.deferrals key i {
+          <li>
+            <strong>
+              "{days.short(deferral.made, desk.today)} to {days.short(deferral.until, desk.today)}"
+            </strong>
+            " {deferral.reason}"
+          </li>
+        }
+      </ol>
+    </section>
+  }
+}
+
+view Amendments(id: DefectId, defect: Defect) {
+  live standing = defect.standing(desk.today)
+
+  <div class="amendments">
+    if @standing == :repaired {
+      <button on.click={_ = decisions.make(id, :reopen)}>"Reopen, the repair didn't hold"</button>
+    }
+    if @standing is :fixing | :deferred {
+      <button class="link" on.click={_ = decisions.make(id, :send_back)}>
+        "Back to the queue"
+      </button>
+    }
+    if defect.measure_on(desk.today) is not none {
+      <button class="link" on.click={_ = decisions.make(id, :remove_measure)}>
+        "Remove the measure"
+      </button>
+    }
+  </div>
 }

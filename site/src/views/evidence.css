@@ -33,5 +33,4 @@ h3, p { margin: 0; }
 .ladder li:first-child { padding-left: 0.8rem; clip-path: polygon(0 0, calc(100% - 0.7rem) 0, 100% 50%, calc(100% - 0.7rem) 100%, 0 100%); }
 .ladder li:last-child { margin: 0; }
 .reading { display: flex; flex-wrap: wrap; align-items: center; gap: 0 0.5rem; color: var(--level); }
-.reading strong::first-letter { text-transform: uppercase; }
 .critical strong { color: var(--caution); }

@@ -22,3 +22,6 @@ li { margin: 0; min-width: 0; }
 .top .badge { flex: none; }
 small { color: var(--muted-foreground); }
 .returned { color: var(--caution); font-weight: 600; }
+
+li:has(.done) .entry { border-end-start-radius: 0; border-end-end-radius: 0; }
+.done { width: 100%; border-top: 0; border-start-start-radius: 0; border-start-end-radius: 0; color: var(--good); }

@@ -1,4 +1,6 @@
 // The lists down the side of the queue screen.
+import icons { Icon }
+import ../decisions
 import ../desk
 import ../rules/defects { Standing }
 import ../rules/logbook { DefectId }
@@ -19,6 +21,15 @@ pub view QueueList(standing: Standing, entries: [Entry], current: DefectId?, on.
           >
             <Summary entry={entry} standing={standing}/>
           </button>
+          if standing == :fixing {
+            <button
+              class="small done"
+              aria-label="Mark {entry.defect.report.ticket} done"
+              on.click={_ = decisions.make(entry.id, :mark_done)}
+            >
+              <Icon name={icons.check}/>"Mark done"
+            </button>
+          }
         </li>
       }
     </ul>

@@ -1,4 +1,5 @@
 // The main screen: the queue, and the defect that's up.
+import icons { Icon }
 import ./defect_case { Case }
 import ./queue_list { QueueList }
 import ../desk
@@ -20,12 +21,24 @@ live current: DefectId? = if @picked is some(id) and id < desk.logbook.defects.s
   @queued.first()?.id
 }
 
+// The defect that's up stays up, even if the queue is reordered while its form is half filled in.
+task hold_current {
+  restart on @current, @picked
+
+  @picked = @current
+}
+
 fn listed(standing: Standing) -> List<Entry> {
   queue.entries(desk.logbook, standing, desk.plant.functions, desk.today)
 }
 
 pub fn pick(id: DefectId) {
   @picked = id
+  Window.focus("case")
+}
+
+fn call_next() {
+  @picked = none
   Window.focus("case")
 }
 
@@ -50,7 +63,22 @@ pub view QueueScreen() {
       }
     </div>
     if @current is some(id) and desk.logbook.defects.get(id) is some(defect) {
-      <Case key={id} id={id} defect={defect}/>
+      // The form starts over when the defect or the day changes, and not when something else does.
+      <Case key={(id, defect, desk.today)} id={id} defect={defect} on.settle={call_next()}/>
+    } else {
+      <AllDecided/>
+    }
+  </div>
+}
+
+view AllDecided() {
+  <div class="panel empty" id="case" tabindex="-1">
+    <Icon name={icons.telescope}/>
+    <h2>"Nothing left to decide"</h2>
+    if not @fixing.is_empty() {
+      <p>
+        "{@fixing.size.with_noun("repair")} still to finish. A part counts as out until its repair is marked done."
+      </p>
     }
   </div>
 }

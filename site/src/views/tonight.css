@@ -19,7 +19,6 @@
 
 .reading { display: flex; align-items: center; gap: 0.5rem; }
 .count { color: var(--level); font-weight: 600; }
-.count::first-letter { text-transform: uppercase; }
 small { margin-inline-start: auto; color: var(--muted-foreground); }
 
 .lamps { display: inline-flex; gap: 3px; }

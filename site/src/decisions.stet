@@ -1,0 +1,46 @@
+// Carries out the crew's decisions, and tells them what happened.
+import widgets/toasts
+import ./desk
+import ./rules/days
+import ./rules/defects { Decision }
+import ./rules/logbook { DefectId }
+import ./rules/plant { Plant }
+import ./rules/proposal { Proposal }
+
+// Returns false if the logbook refused.
+pub fn make(id: DefectId, decision: Decision) -> Bool { make_with(id, (edit _) => decision) }
+
+// With `measure_only`, a cover's measure is recorded and nothing is deferred.
+pub fn defer(id: DefectId, proposal: Proposal, measure_only: Bool = false) -> Bool {
+  make_with(id, (edit plant) => {
+    deferral = proposal.deferral(edit plant) else panic("the form isn't sent without a date")
+    if measure_only and deferral is :cover(measure) { :record_measure(measure) } else { deferral }
+  })
+}
+
+fn make_with(id: DefectId, choose: pure fn(edit Plant) -> Decision) -> Bool {
+  decision = desk.change((edit site, today) => {
+    chosen = choose(edit site.plant)
+    site.decide(id, chosen, today)
+    chosen
+  }) catch refusal {
+    toasts.show(refusal.message, kind: :error)
+    return false
+  }
+
+  toasts.show("{desk.logbook.defects[id].report.ticket} {outcome(decision)}.", duration: 3s)
+  true
+}
+
+fn outcome(decision: Decision) -> Text {
+  match decision {
+    :fix_today => "is to be fixed today"
+    :defer(until, _) => "is deferred until {days.short(until, desk.today)}"
+    :cover(measure) => "is covered until {days.short(measure.until, desk.today)}"
+    :record_measure(_) => "has a measure, but isn't deferred"
+    :remove_measure => "no longer has a measure"
+    :send_back | :reopen => "is back in the queue"
+    :correct(_, _) => "is corrected"
+    :mark_done => "is done"
+  }
+}

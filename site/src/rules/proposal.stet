@@ -1,0 +1,45 @@
+// What the decision form holds, which may be only half filled in.
+import time
+import ./days { Day }
+import ./defects { Decision, Defect, Measure }
+import ./plant { Plant, tidy }
+
+pub table Choice | label: Str {
+  fix            | "Fix today"
+  defer          | "Defer"
+  cover          | "Cover"
+}
+
+// Equipment is held by name, since a measure may bring in some that the plant doesn't have yet.
+pub data Proposal {
+  choice: Choice,
+  until: time.Date?,
+  reason: Text = "",
+  measure: Text = "",
+  relies_on: List<Text> = [],
+}
+
+// A week more than the defect already has, with the measure that it last had.
+pub fn Proposal.new(defect: Defect, plant: Plant, today: Day) -> Proposal {
+  from = if defect.standing(today) == :deferred { defect.due() else today } else { today }
+  until = days.date(from).plus_days(7)
+  measure = defect.measure else return Proposal { choice: :defer, until }
+  Proposal {
+    choice: :cover,
+    until,
+    measure: measure.what,
+    relies_on: measure.relies_on.map(part => plant.part_name(part)),
+  }
+}
+
+// The deferral to test. While "Fix today" is chosen it's a plain one, to show why that's needed.
+pub fn Proposal.deferral(self, edit plant: Plant) -> Decision? {
+  until = (try @until).day_number()
+  if @choice != :cover { return :defer(until, tidy(@reason)) }
+  relies_on = @relies_on.map(name => plant.find_or_add_part(name))
+  :cover(Measure { what: tidy(@measure), relies_on, until })
+}
+
+pub fn Proposal.is_explained(self) -> Bool {
+  not (if @choice == :cover { @measure } else { @reason }).is_blank()
+}
