@@ -1,14 +1,19 @@
 import icons { Icon }
+import site
 import widgets/toasts
 import ./desk
+import ./screens { Screen }
+import ./views/handover_screen { HandoverScreen }
 import ./views/masthead { Masthead }
 import ./views/queue_screen { QueueScreen }
 import ./views/tonight { Tonight }
 
+const config = site.Config { base: "./" }
+
 view Page() {
   <div>
     <Masthead>
-      <nav></nav>
+      <Navigation/>
       <div class="tools">
         <button class="ghost small" disabled={not desk.can_undo} on.click={desk.undo_last()}>
           <Icon name={icons.undo_2}/>"Undo"
@@ -16,9 +21,24 @@ view Page() {
       </div>
     </Masthead>
     <main>
-      <Tonight/>
-      <QueueScreen/>
+      match screens.current {
+        :queue => {
+          <Tonight/>
+          <QueueScreen/>
+        }
+        :handover => <HandoverScreen/>
+      }
     </main>
     <toasts.ToastList/>
   </div>
+}
+
+view Navigation() {
+  <nav aria-label="Screens">
+    for screen in Screen.all {
+      <a href="?screen={screen.name}" aria-current={if screen == screens.current { "page" }}>
+        {screen.label}
+      </a>
+    }
+  </nav>
 }

@@ -4,7 +4,7 @@ import extra/undo
 import ./clock
 import ./rules/days { Day }
 import ./rules/example
-import ./rules/observatory { Observatory }
+import ./rules/observatory { Note, Observatory }
 
 var history = undo.History<Observatory>.new(max_steps: 50)
 
@@ -36,8 +36,11 @@ pub fn change<R: Owned, E>(make_change: pure fn(edit Observatory, Day) -> R fail
 
 pub fn undo_last() {
   var restored = copy @site
-  if @history.undo(edit restored) { @saved.set(restored) }
+  if @history.undo(edit restored) { @saved.set(Observatory { ..restored, note: @site.note }) }
 }
+
+// The note is saved at every key, so it stays out of Undo's history.
+pub fn write_note(note: Note) { @saved.change(it => it.note = copy note) }
 
 // The example is saved at once, or its dates would slide along with the calendar.
 task keep_example {

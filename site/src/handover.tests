@@ -1,0 +1,84 @@
+import test_tabs { BrowserTab, css, wait }
+import ./visits { finish, open_example, pick }
+
+with test_tabs
+
+fn lines(tab: BrowserTab, section: Str) -> List<Text> { tab.texts(css(".handover-{section} li")) }
+
+test "the handover names what's short, what's critical and what's left" {
+  tab = open_example()
+  tab.click("Handover")
+  expect tab.texts(css(".headline.level-short")) == [
+    "“Close the dome”, “Keep the camera cold” and “Call for help” have fewer working backups than the crew requires.",
+  ]
+  expect tab.texts(css(".handover-functions .flagged")) == [
+    "Close the dome: no backup, 1 required",
+    "Keep the camera cold: no backup, 1 required",
+    "Call for help: 1 backup, 2 required",
+  ]
+  expect lines(tab, "critical") == [
+    "Main shutter motor: would stop “Close the dome”",
+    "Glycol chiller: would stop “Keep the camera cold”",
+  ]
+  expect lines(tab, "left")[..2] == [
+    "Close the dome / Power: Grid feed + Transfer switch, then Dome UPS (Holds enough for two closings)",
+    "Close the dome / Drive: only Main shutter motor",
+  ]
+  expect lines(tab, "left")[4]
+    == "Watch the weather / Rain: Weather mast + Summit network, then the cover for Roof rain sensor"
+  expect lines(tab, "measures") == [
+    "D-108 Roof rain sensor: Night assistant checks outside every 20 minutes, until 4 Mar. Relies on Handheld weather meter.",
+  ]
+  expect lines(tab, "unsettled").size == 6 and lines(tab, "deferred").size == 4
+  expect lines(tab, "deferred")[0]
+    == "D-097 Auxiliary shutter motor: Motor trips on overload. Deferred until 10 Mar (Being rewound in La Serena); reported 17 Feb, first due 10 Mar, 0 extensions."
+}
+
+test "the handover is clear only when the last repair is marked done" {
+  tab = open_example()
+  finish(tab, "D-111")
+  finish(tab, "D-112")
+  pick(tab, "D-113")
+  tab.click("Fix today")
+  tab.click("Add to today's repairs")
+  tab.click("Handover")
+  expect tab.texts(css(".headline"))
+    == ["“Call for help” has fewer working backups than the crew requires."]
+  expect tab.has_text(css(".handover-unsettled"), "Being fixed today, and not yet done")
+
+  tab.back()
+  tab.click("Mark D-113 done")
+  tab.click("Handover")
+  expect tab.texts(css(".headline.level-ready"))
+    == ["Every vital function has the backups that the crew requires."]
+  expect lines(tab, "critical") == ["None: no single failure would stop a function that's working"]
+  expect lines(tab, "repaired").size == 3
+}
+
+test "the copied and downloaded text has the crew's note" {
+  tab = open_example()
+  tab.click("Handover")
+  tab.type("A note for tonight", "Ice on the catwalk.")
+  tab.type("From", "Inés")
+  tab.click("Copy")
+  tab.click("Download")
+  text = tab.copied() else ""
+  expect text.starts_with("NIGHT HANDOVER\nCerro Vizcacha, night of Mon 1 Mar 2027\n")
+  expect text.contains("\n- Inés: Ice on the catwalk.\n")
+  expect text.contains("\n! Main shutter motor: would stop “Close the dome”\n")
+  expect tab.downloads().map(file => (file.name, file.text()))
+    == [("handover-2027-03-01.txt", text)]
+}
+
+test "the note outlasts Undo, a reload and midnight, but not the night" {
+  tab = open_example()
+  finish(tab, "D-111")
+  tab.click("Handover")
+  tab.type("A note for tonight", "Ice.")
+  tab.click("Undo")
+  tab.reload()
+  wait(18h)
+  expect lines(tab, "note") == ["Note: Ice."]
+  wait(5h)
+  expect lines(tab, "note").is_empty() and tab.value("A note for tonight") == ""
+}
