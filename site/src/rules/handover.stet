@@ -5,8 +5,8 @@ import ./days { Day }
 import ./defects { Defect, Standing }
 import ./faults { Fault, is_sound, is_working }
 import ./observatory { Observatory }
-import ./plant { PartId, Plant, Way }
-import ./readiness { describe, in_words }
+import ./plant { Function, PartId, Plant, Way }
+import ./readiness { Level, describe, in_words }
 import ./verdict
 
 pub data Line { lead: Text, text: Text, is_warning: Bool = false }
@@ -16,7 +16,6 @@ pub data Handover { title: Text, headline: Text, is_ready: Bool, sections: List<
 pub fn write(site: Observatory, night: Day) -> Handover {
   faults = site.logbook.faults(night)
   functions = site.plant.functions
-  short = functions.filter(function => not backups.has_enough(function, faults))
   sections = [
     Section { name: "note", title: "From the day crew", lines: note(site, night) },
     Section { name: "functions", title: "Vital functions", lines: standings(site.plant, faults) },
@@ -38,8 +37,9 @@ pub fn write(site: Observatory, night: Day) -> Handover {
 
   Handover {
     title: "{site.name}, night of {days.full(night)}",
-    headline: headline(short.map(function => "“{function.name}”"), functions.size),
-    is_ready: short.is_empty() and not functions.is_empty(),
+    headline: headline(functions, faults),
+    is_ready: not functions.is_empty()
+      and functions.all(function => backups.has_enough(function, faults)),
     sections: sections.filter(section => not section.lines.is_empty()),
   }
 }
@@ -56,16 +56,36 @@ pub fn Handover.as_text(self) -> Text {
   text
 }
 
-fn headline(short: [Text], function_count: Int) -> Text {
-  if function_count == 0 {
+fn headline(functions: [Function], faults: [Fault]) -> Text {
+  if functions.is_empty() {
     return "No vital functions have been described, so nothing has been tested."
   }
 
-  if short.is_empty() {
+  var sentences = List<Text>()
+  if at_level(:lost, functions, faults) is some(subject) {
+    sentences.push("{subject} stopped working.")
+  }
+
+  if at_level(:short, functions, faults) is some(subject) {
+    sentences.push("{subject} fewer working backups than the crew requires.")
+  }
+
+  if sentences.is_empty() {
     return "Every vital function has the backups that the crew requires."
   }
 
-  "{in_words(short)} {if short.size == 1 { "has" } else { "have" }} fewer working backups than the crew requires."
+  sentences.join(" ")
+}
+
+// The start of a sentence about the functions at one level, up to its "has" or "have".
+fn at_level(level: Level, functions: [Function], faults: [Fault]) -> Text? {
+  found = functions
+    .filter(
+      function => readiness.level(backups.count(function, faults), function.required) == level
+    )
+    .map(function => "“{function.name}”")
+  if found.is_empty() { return none }
+  "{in_words(found)} {if found.size == 1 { "has" } else { "have" }}"
 }
 
 fn note(site: Observatory, night: Day) -> List<Line> {
@@ -128,7 +148,8 @@ fn what_is_left(plant: Plant, faults: [Fault]) -> List<Line> {
         else => left.join(", then ")
       }
 
-      lines.push(Line { lead: "{function.name} / {need.name}", text, is_warning: left.size < 2 })
+      is_short = not backups.has_enough(Function { ..function, needs: [need] }, faults)
+      lines.push(Line { lead: "{function.name} / {need.name}", text, is_warning: is_short })
     }
   }
 

@@ -1,0 +1,58 @@
+import ./defects { Measure }
+import ./fixtures {
+  battery, cooler, crank, functions, kettle, logbook_of, motor, spare_cooler, today,
+}
+import ./plant { Part }
+
+fn site_with(parts: [PartId]) -> Observatory {
+  names = List.filled_by(9, id => Part { id, name: "P{id}" })
+  Observatory {
+    name: "Test",
+    plant: Plant { parts: names, functions: functions() },
+    logbook: logbook_of(parts),
+  }
+}
+
+fn section(site: Observatory, name: Str) -> List<Text> {
+  lines = write(site, today).sections.filter(it => it.name == name).flat_map(it => it.lines)
+  lines.map(line => "{if line.is_warning { "! " } else { "" }}{line.lead}: {line.text}")
+}
+
+test "a function that has stopped leads the headline" {
+  site = site_with([crank, cooler, spare_cooler])
+  expect write(site, today).headline
+    == "“Cool the camera” has stopped working. “Close the dome” has fewer working backups than the crew requires."
+  expect section(site, "left")
+    == ["! Close the dome / Drive: only P0", "! Cool the camera / Cold: nothing works"]
+}
+
+test "two ways that share a part are flagged, though both work" {
+  expect section(site_with([battery]), "left")
+    == ["! Close the dome / Power: P2 + P5, then P3 + P5"]
+}
+
+test "a measure and what it relies on can be the critical failures" {
+  var site = site_with([crank, motor])
+  site.decide(
+    0,
+    :record_measure(Measure { what: "Winch", relies_on: [kettle], until: today + 2 }),
+    today,
+  )
+  expect section(site, "critical")
+    == ["! The cover for P1: would stop “Close the dome”", "! P8: would stop “Close the dome”"]
+}
+
+test "a measure that has lost what it relies on is flagged" {
+  var site = site_with([crank, kettle])
+  site.decide(
+    0,
+    :record_measure(Measure { what: "Winch", relies_on: [kettle], until: today + 2 }),
+    today,
+  )
+  expect section(site, "measures")
+    == ["! D-0 P1: Winch, until 10 Jan. Relies on P8. It doesn't count tonight, without P8."]
+}
+
+test "an observatory with no functions isn't called ready" {
+  expect not write(Observatory { name: "Empty" }, today).is_ready
+}
