@@ -31,3 +31,7 @@ main { display: grid; grid-template-columns: minmax(0, 1fr); gap: 1rem; padding:
 /* A labelled widget, which can't go inside a <label>. */
 .field { display: grid; grid-template-columns: minmax(0, 1fr); gap: 0.3rem; }
 .field > span:first-child { font-weight: 500; }
+
+.screen-header { display: flex; flex-wrap: wrap; align-items: center; justify-content: space-between; gap: 0.5rem 1rem; }
+.screen-header h2 { margin: 0; font-size: 1.35rem; }
+.screen-header p { margin: 0; color: var(--muted-foreground); }

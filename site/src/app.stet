@@ -3,6 +3,7 @@ import site
 import widgets/toasts
 import ./desk
 import ./screens { Screen }
+import ./views/functions_screen { FunctionsScreen }
 import ./views/handover_screen { HandoverScreen }
 import ./views/masthead { Masthead }
 import ./views/queue_screen { QueueScreen }
@@ -26,6 +27,7 @@ view Page() {
           <Tonight/>
           <QueueScreen/>
         }
+        :functions => <FunctionsScreen/>
         :handover => <HandoverScreen/>
       }
     </main>

@@ -3,6 +3,7 @@ import router
 
 pub table Screen | label: Str {
   queue          | "Queue"
+  functions      | "Functions"
   handover       | "Handover"
 }
 

@@ -1,0 +1,70 @@
+// Every vital function as a circuit, where pressing a part shows what its failure would do.
+import icons { Icon }
+import ./circuit { Circuit }
+import ./tonight { Lamps }
+import ../desk
+import ../rules/backups
+import ../rules/faults { Fault, serves }
+import ../rules/plant { Function, PartId }
+import ../rules/readiness
+
+pub view FunctionsScreen() {
+  var imagined = List<PartId>()
+  live faults = desk.faults + @imagined.map(part => Fault { part })
+
+  fn toggle(part: PartId) {
+    if @imagined.has(part) {
+      @imagined.retain(other => other != part)
+    } else if serves(part, desk.faults, []) {
+      @imagined.push(part)
+    }
+  }
+
+  <header class="screen-header">
+    <div>
+      <h2>"What each function depends on"</h2>
+      <p>
+        "A function works while a solid path crosses its circuit. Press any part to see what its failure would do tonight."
+      </p>
+    </div>
+  </header>
+  <div class="functions">
+    for function in desk.plant.functions {
+      <Card function={function} faults={@faults} imagined={@imagined} on.press={toggle(value)}/>
+    }
+  </div>
+  if not @imagined.is_empty() {
+    <div class="pretending" role="status">
+      <Icon name={icons.flask_conical}/>
+      <span>
+        "Imagining the loss of {readiness.in_words(@imagined.map(part => desk.plant.part_name(part)))}"
+      </span>
+      <button class="small" on.click={@imagined = []}>"Stop imagining"</button>
+    </div>
+  }
+}
+
+view Card(function: Function, faults: [Fault], imagined: [PartId], on.press: PartId) {
+  live count = backups.count(function, faults)
+
+  <section
+    class="panel function"
+    style.flex="{function.needs.size} 1 {function.needs.size * 14 + 3}rem"
+    aria-label={function.name}
+  >
+    <header class="level-{readiness.level(@count, function.required).name}">
+      <h3>{function.name}</h3>
+      <Lamps count={@count} required={function.required}/>
+      <strong class="count">{readiness.describe(@count)}</strong>
+      <small class="muted">"needs {function.required}"</small>
+    </header>
+    <Circuit
+      function={function}
+      faults={faults}
+      plant={desk.plant}
+      focus={imagined}
+      is_playable={true}
+      on.press={on.press(value)}
+    />
+  </section>
+}
