@@ -35,3 +35,6 @@ main { display: grid; grid-template-columns: minmax(0, 1fr); gap: 1rem; padding:
 .screen-header { display: flex; flex-wrap: wrap; align-items: center; justify-content: space-between; gap: 0.5rem 1rem; }
 .screen-header h2 { margin: 0; font-size: 1.35rem; }
 .screen-header p { margin: 0; color: var(--muted-foreground); }
+
+dialog.wide-dialog { width: min(58rem, 100vw - 1rem); max-width: none; }
+:root:has(:modal) { overflow: hidden; }

@@ -1,5 +1,6 @@
 import icons { Icon }
 import site
+import widgets/dialog
 import widgets/toasts
 import ./desk
 import ./screens { Screen }
@@ -31,6 +32,7 @@ view Page() {
         :handover => <HandoverScreen/>
       }
     </main>
+    <dialog.ConfirmDialog/>
     <toasts.ToastList/>
   </div>
 }

@@ -1,5 +1,5 @@
 import test_tabs { BrowserTab, css }
-import ./visits { open_example, tiles }
+import ./visits { add_chip, headline, open_example, pick, tickets, tiles }
 
 with test_tabs
 
@@ -26,4 +26,62 @@ test "an imagined failure reaches every function that shares the part, and isn't
   expect counts(tab) == ["no backup", "no backup", "no backup", "1 backup", "1 backup"]
   tab.click("Queue")
   expect tiles(tab)[2] == "1 backup"
+}
+
+test "a new function is described, and deferrals are then tested against it" {
+  tab = open_example()
+  tab.click("Functions")
+  tab.click("Add a function")
+  tab.click("Save")
+  expect tab.texts(css(".preview")) == ["Name the function."]
+  tab.type("Function", "Keep the crew warm")
+  tab.type("Name of need 1", "Heat")
+  expect tab.texts(css(".preview")) == ["List the equipment for each way to meet “Heat”."]
+
+  add_chip(tab, "Equipment for way 1.1", "control room heater")
+  expect tab.texts(css(".preview"))
+    == ["With nothing broken, it has no backup. It can't do without Control room heater."]
+  add_chip(tab, "Equipment for way 1.2", "Paraffin stove")
+  expect tab.texts(css(".preview")) == ["With nothing broken, it has 1 backup."]
+  tab.click("Save")
+
+  tab.click("Queue")
+  pick(tab, "D-115")
+  expect tiles(tab)[5] == "no backup" and headline(tab) == "No, it can't wait."
+}
+
+test "the crew decides how many backups are required" {
+  tab = open_example()
+  tab.click("Functions")
+  tab.click("Edit Call for help")
+  tab.type("Backups required", "1")
+  tab.click("Save")
+  tab.click("Queue")
+  pick(tab, "D-113")
+  expect headline(tab) == "Yes, it can wait until 8 Mar."
+}
+
+test "removing a way leaves the others as they were, and Escape asks before it discards" {
+  tab = open_example()
+  tab.click("Functions")
+  tab.click("Edit Close the dome")
+  tab.click("Remove way 1.2")
+  expect tab.value("Note on way 1.2") == "Holds enough for two closings"
+  tab.press_in("Function", "escape")
+  tab.click("Keep editing")
+  expect not tab.is_visible("Remove way 1.3")
+  tab.click("Cancel")
+  tab.click("Discard")
+  tab.click("Edit Close the dome")
+  expect tab.is_visible("Remove way 1.3")
+}
+
+test "deleting a function keeps its defects" {
+  tab = open_example()
+  tab.click("Functions")
+  tab.click("Edit Close the dome")
+  tab.click("Delete function")
+  tab.click("Delete")
+  tab.click("Queue")
+  expect tiles(tab).size == 4 and tickets(tab, "queued").has("D-111")
 }

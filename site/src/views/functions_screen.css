@@ -2,6 +2,7 @@
 .function { display: grid; grid-template: auto 1fr / minmax(0, 1fr); gap: 0.6rem; min-width: 0; }
 .function header { display: flex; flex-wrap: wrap; align-items: center; gap: 0.2rem 0.5rem; }
 h3 { margin: 0 0.5rem 0 0; font-size: 1.15rem; overflow-wrap: anywhere; }
+header .ghost { margin-inline-start: auto; }
 .count { color: var(--level); }
 
 .pretending {

@@ -1,15 +1,18 @@
 // Every vital function as a circuit, where pressing a part shows what its failure would do.
 import icons { Icon }
 import ./circuit { Circuit }
+import ./function_editor { FunctionEditor }
 import ./tonight { Lamps }
 import ../desk
 import ../rules/backups
 import ../rules/faults { Fault, serves }
+import ../rules/outline { Outline }
 import ../rules/plant { Function, PartId }
 import ../rules/readiness
 
 pub view FunctionsScreen() {
   var imagined = List<PartId>()
+  var editing: Outline? = none
   live faults = desk.faults + @imagined.map(part => Fault { part })
 
   fn toggle(part: PartId) {
@@ -27,10 +30,27 @@ pub view FunctionsScreen() {
         "A function works while a solid path crosses its circuit. Press any part to see what its failure would do tonight."
       </p>
     </div>
+    <button class="primary" on.click={@editing = Outline.blank()}>
+      <Icon name={icons.plus}/>"Add a function"
+    </button>
   </header>
+  if desk.plant.functions.is_empty() {
+    <p class="panel empty">
+      "Start with something that must never fail, such as closing the dome, and list what it depends on."
+    </p>
+  }
+  if @editing is some(outline) {
+    <FunctionEditor initial={outline} on.close={@editing = none}/>
+  }
   <div class="functions">
     for function in desk.plant.functions {
-      <Card function={function} faults={@faults} imagined={@imagined} on.press={toggle(value)}/>
+      <Card
+        function={function}
+        faults={@faults}
+        imagined={@imagined}
+        on.press={toggle(value)}
+        on.revise={@editing = Outline.of(function, desk.plant)}
+      />
     }
   </div>
   if not @imagined.is_empty() {
@@ -44,7 +64,7 @@ pub view FunctionsScreen() {
   }
 }
 
-view Card(function: Function, faults: [Fault], imagined: [PartId], on.press: PartId) {
+view Card(function: Function, faults: [Fault], imagined: [PartId], on.press: PartId, on.revise) {
   live count = backups.count(function, faults)
 
   <section
@@ -57,6 +77,9 @@ view Card(function: Function, faults: [Fault], imagined: [PartId], on.press: Par
       <Lamps count={@count} required={function.required}/>
       <strong class="count">{readiness.describe(@count)}</strong>
       <small class="muted">"needs {function.required}"</small>
+      <button class="ghost small" aria-label="Edit {function.name}" on.click={on.revise()}>
+        <Icon name={icons.pencil}/>"Edit"
+      </button>
     </header>
     <Circuit
       function={function}
