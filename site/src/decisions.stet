@@ -3,8 +3,9 @@ import widgets/toasts
 import ./desk
 import ./rules/days
 import ./rules/defects { Decision }
+import ./rules/intake { Slip }
 import ./rules/logbook { DefectId }
-import ./rules/plant { Plant }
+import ./rules/plant { Plant, tidy }
 import ./rules/proposal { Proposal }
 
 // Returns false if the logbook refused.
@@ -16,6 +17,10 @@ pub fn defer(id: DefectId, proposal: Proposal, measure_only: Bool = false) -> Bo
     deferral = proposal.deferral(edit plant) else panic("the form isn't sent without a date")
     if measure_only and deferral is :cover(measure) { :record_measure(measure) } else { deferral }
   })
+}
+
+pub fn correct(id: DefectId, slip: Slip) -> Bool {
+  make_with(id, (edit plant) => :correct(tidy(slip.title), plant.find_or_add_part(slip.equipment)))
 }
 
 fn make_with(id: DefectId, choose: pure fn(edit Plant) -> Decision) -> Bool {

@@ -36,3 +36,10 @@ pub fn add_chip(tab: BrowserTab, field: Str, name: Str) {
   tab.type(css("input[aria-label='{field}']"), name)
   tab.press("enter")
 }
+
+pub fn report(tab: BrowserTab, equipment: Str, title: Str) {
+  tab.click("Report a defect")
+  tab.type(css("input[aria-label='Equipment']"), equipment)
+  tab.type("What's wrong", title)
+  tab.click("Add to the queue")
+}

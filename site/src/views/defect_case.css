@@ -20,7 +20,6 @@ section { padding-top: 0.7rem; border-top: 1px solid var(--border); font-size: 0
 .history { margin: 0.3rem 0 0; padding: 0; list-style: none; }
 .history li { margin: 0; padding: 0.15rem 0 0.15rem 0.7rem; border-inline-start: 2px solid var(--primary); color: var(--muted-foreground); }
 .history strong { display: block; color: var(--foreground); font-weight: 500; }
-.amendments:empty { display: none; }
 .amendments { display: flex; flex-wrap: wrap; gap: 0.2rem 1rem; font-size: 0.9rem; }
 
 @media (max-width: 80rem) {

@@ -2,11 +2,13 @@
 import ./circuit { Circuit }
 import ./decision_form { DecisionForm }
 import ./evidence { Answer, Working }
+import ./slip_dialog { CorrectionDialog }
 import ../decisions
 import ../desk
 import ../rules/assessment { Assessment }
 import ../rules/days
 import ../rules/defects { Defect }
+import ../rules/intake { Slip }
 import ../rules/logbook { DefectId }
 import ../rules/plant { Plant }
 import ../rules/proposal { Proposal }
@@ -96,6 +98,7 @@ view History(defect: Defect) {
 }
 
 view Amendments(id: DefectId, defect: Defect) {
+  var is_correcting = false
   live standing = defect.standing(desk.today)
 
   <div class="amendments">
@@ -112,5 +115,15 @@ view Amendments(id: DefectId, defect: Defect) {
         "Remove the measure"
       </button>
     }
+    if defect.is_open() {
+      <button class="link" on.click={@is_correcting = true}>"Correct the report"</button>
+    }
   </div>
+  if @is_correcting {
+    <CorrectionDialog
+      id={id}
+      initial={Slip.of(defect, desk.plant)}
+      on.close={@is_correcting = false}
+    />
+  }
 }

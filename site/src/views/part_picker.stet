@@ -12,7 +12,7 @@ pub view PartPicker(label: Str, edit names: List<Text>, except: Str = "") {
 
   <MultiSelect
     aria-label={label}
-    placeholder="Type or pick equipment"
+    placeholder={if @names.is_empty() { "Type or pick equipment" }}
     allows_custom={true}
     no_options="Press Enter to add it as new equipment"
     chosen={@names.map(name => option(name))}

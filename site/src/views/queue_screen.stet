@@ -2,6 +2,7 @@
 import icons { Icon }
 import ./defect_case { Case }
 import ./queue_list { QueueList }
+import ./slip_dialog { ReportDialog }
 import ../desk
 import ../rules/defects { Standing }
 import ../rules/logbook { DefectId }
@@ -45,6 +46,7 @@ fn call_next() {
 pub view QueueScreen() {
   <div class="desk">
     <div class="lists">
+      <Intake/>
       <QueueList standing={:queued} entries={@queued} current={@current} on.pick={pick(value)}/>
       for (standing, entries) in [
         (Standing.fixing, @fixing),
@@ -69,6 +71,23 @@ pub view QueueScreen() {
       <AllDecided/>
     }
   </div>
+}
+
+view Intake() {
+  var is_reporting = false
+
+  <div class="intake">
+    <button on.click={@is_reporting = true}><Icon name={icons.plus}/>"Report a defect"</button>
+  </div>
+  if @is_reporting {
+    <ReportDialog
+      on.filed={
+        @is_reporting = false
+        pick(value)
+      }
+      on.close={@is_reporting = false}
+    />
+  }
 }
 
 view AllDecided() {

@@ -1,0 +1,43 @@
+// A defect as someone writes it down, before it's in the logbook.
+import time
+import ./days { Day }
+import ./defects { Defect, Report }
+import ./logbook { DefectId, Logbook }
+import ./observatory { Observatory }
+import ./plant { Plant, tidy }
+
+// The ticket may be left blank.
+pub data Slip { ticket: Text = "", equipment: Text = "", title: Text = "", date: time.Date? }
+
+pub fn Slip.of(defect: Defect, plant: Plant) -> Slip {
+  report = defect.report
+  Slip {
+    ticket: report.ticket,
+    equipment: plant.part_name(report.part),
+    title: report.title,
+    date: days.date(report.date),
+  }
+}
+
+pub fn Slip.problem(self, today: Day) -> Str? {
+  if @equipment.is_blank() { return "Say which equipment is out." }
+  if @title.is_blank() { return "Say what's wrong with it." }
+  date = @date else return "Give the date it was reported, as in 2027-01-08."
+
+  // Before 08:00 the calendar is a day ahead of the working day.
+  if date.day_number() > today + 1 { "The date it was reported is in the future." } else { none }
+}
+
+pub fn Slip.file_in(self, edit site: Observatory) -> ignorable DefectId {
+  date = @date else panic("a slip is checked before it's filed")
+  ticket = if @ticket.is_blank() { local_ticket(site.logbook) } else { tidy(@ticket) }
+  part = site.plant.find_or_add_part(@equipment)
+  site.logbook.report(Report { ticket, title: tidy(@title), part, date: date.day_number() })
+}
+
+// These have a prefix of their own, so that they don't take a number that a tracker will use later.
+fn local_ticket(book: Logbook) -> Text {
+  var number = 1
+  while book.has_ticket("LOCAL-{number}") { number += 1 }
+  "LOCAL-{number}"
+}
