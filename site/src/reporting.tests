@@ -41,3 +41,33 @@ test "a deferral can't be moved onto other equipment" {
   expect tickets(tab, "queued").has("D-102") and headline(tab) == "No, it can't wait."
   expect tiles(tab)[1] == "not working" and tiles(tab)[4] == "2 backups"
 }
+
+test "a list with a misspelled name is held until the crew says what it means" {
+  tab = open_example()
+  tab.click("Load a list")
+  tab.add_file(
+    "open.csv",
+    "text/csv",
+    "ticket,equipment,defect\nD-097,Auxiliary shutter motor,Trips\nD-130,Ion pump,Noisy\nD-131,Main shuter motor,Smoke\n".bytes,
+  )
+  tab.drop_files(css(".drop-zone"), ["open.csv"])
+  expect tab.texts(css(".finding")) == ["Already loaded", "New", "Unknown name"]
+  expect tab.is_disabled("Load 1 defect") and tab.is_visible("1 row needs attention first.")
+
+  tab.type("Equipment on line 4", "Main shutter motor")
+  tab.click("Load 2 defects")
+  expect tickets(tab, "queued").size == 8 and tiles(tab)[0] == "not working"
+  tab.click("Undo")
+  expect tickets(tab, "queued").size == 6
+}
+
+test "the sample loads, and a list with no headings doesn't" {
+  tab = open_example()
+  tab.click("Load a list")
+  tab.type(css("dialog textarea"), "Ion pump,Noisy")
+  expect tab.has_text(css("dialog"), "The first line has to name the columns")
+  tab.type(css("dialog textarea"), "")
+  tab.click("Try a sample")
+  tab.click("Load 2 defects")
+  expect tickets(tab, "queued").has("D-121")
+}

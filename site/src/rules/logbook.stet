@@ -29,8 +29,8 @@ pub table Refusal | message: Str {
 
 pub fn Logbook.new() -> Logbook { Logbook { defects: [] } }
 
-pub fn Logbook.has_ticket(self, ticket: Str) -> Bool {
-  @defects.any(defect => text_search.equals_no_case(defect.report.ticket, ticket))
+pub fn Logbook.with_ticket(self, ticket: Str) -> read Defect? {
+  @defects.first_where(defect => text_search.equals_no_case(defect.report.ticket, ticket))
 }
 
 pub fn Logbook.report(edit self, report: Report) -> ignorable DefectId {
@@ -40,7 +40,7 @@ pub fn Logbook.report(edit self, report: Report) -> ignorable DefectId {
     @defects == old @defects + [Defect { report }]
   }
 
-  if @has_ticket(report.ticket) { fail Refusal.ticket_taken }
+  if @with_ticket(report.ticket) is not none { fail Refusal.ticket_taken }
   @defects.push(Defect { report })
   @defects.size - 1
 }

@@ -1,6 +1,7 @@
 // The main screen: the queue, and the defect that's up.
 import icons { Icon }
 import ./defect_case { Case }
+import ./load_dialog { LoadDialog }
 import ./queue_list { QueueList }
 import ./slip_dialog { ReportDialog }
 import ../desk
@@ -75,10 +76,13 @@ pub view QueueScreen() {
 
 view Intake() {
   var is_reporting = false
+  var is_loading = false
 
   <div class="intake">
     <button on.click={@is_reporting = true}><Icon name={icons.plus}/>"Report a defect"</button>
+    <button on.click={@is_loading = true}><Icon name={icons.upload}/>"Load a list"</button>
   </div>
+  if @is_loading { <LoadDialog on.close={@is_loading = false}/> }
   if @is_reporting {
     <ReportDialog
       on.filed={

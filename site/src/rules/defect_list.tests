@@ -1,0 +1,79 @@
+import ./example
+import ./fixtures { today }
+
+fn findings(text: Str) -> List<Finding> {
+  review(text, Map(), example.observatory(today), today).map(row => row.finding)
+}
+
+test "a Spanish spreadsheet is read, with its dates" {
+  var site = example.observatory(today)
+  text = "\u{feff}Folio;Equipo;Descripción;Fecha;Notas\r\nOT-1;ion PUMP;\"Ruido; leve\";2026-12-30;x\r\n;;;;\r\n"
+  expect load(text, Map(), edit site, today) == 1
+  report = site.logbook.defects[10].report
+  expect (report.ticket, report.title, report.date) == ("OT-1", "Ruido; leve", today - 9)
+  expect site.plant.part_name(report.part) == "Ion pump"
+}
+
+test "loading a list again changes nothing, so no deferral loses its history" {
+  var site = example.observatory(today)
+  text = "ticket,equipment,defect\nD-081,Oil pump 2,Reworded\n,Ion pump,Noisy\n,Ion pump,Noisy\n"
+  expect load(text, Map(), edit site, today) == 1
+  once = copy site
+  expect load(text, Map(), edit site, today) == 0 and site == once
+  expect site.logbook.defects[0] == example.observatory(today).logbook.defects[0]
+}
+
+test "each kind of bad row is pointed out" {
+  expect findings(
+    "id,part,title,date\nD-081,Ion pump,x,\n1,Ion pump,,\n2,Ion pump,x,08/01/2027\n3,Ion pump,x,2028-01-01\n4,Ion pmp,x,"
+  )
+    == [
+      :problem("That ticket is already used for Oil pump 2."),
+      :problem("Say what's wrong with it."),
+      :problem("Give the date it was reported, as in 2027-01-08."),
+      :problem("The date it was reported is in the future."),
+      :unknown_equipment,
+    ]
+  expect findings("Ion pump,Noisy") fails Unreadable { .. }
+  expect findings("equipment,defect\nIon pump,Noisy,and hot") fails Unreadable { .. }
+}
+
+type Ticket = blank | new | taken
+type Equipment = known | unknown | matched
+
+test "a list is loaded whole or not at all" (rows: List<(Ticket, Equipment, Bool)>) {
+  var text = "ticket,equipment,defect\n"
+  for (ticket, equipment, is_noisy) in rows {
+    id = match ticket {
+      :blank => ""
+      :new => "LOCAL-1"
+      :taken => "D-081"
+    }
+
+    name = match equipment {
+      :known => "Oil pump 2"
+      :unknown => "Oil pmp"
+      :matched => "Bomba"
+    }
+
+    text.add("{id},{name},{if is_noisy { "Noisy" } else { "Hot" }}\n")
+  }
+
+  before = example.observatory(today)
+  var site = copy before
+  added = load(
+    text,
+    Map.of(["Bomba"], name => (name_key(name), "Ion pump")),
+    edit site,
+    today,
+  ) catch _ {
+    expect site == before
+    return
+  }
+
+  expect site.logbook.defects.size == 10 + added and site.plant == before.plant
+  expect rows.all(row => row.1 != :unknown)
+  has_ion_fault =
+    site.logbook.faults(today).any(fault => fault.part == site.plant.find_part("Ion pump"))
+  expect has_ion_fault == rows.any(row => row.1 == :matched)
+}

@@ -1,0 +1,139 @@
+// The dialog for loading the open defects, which shows what it makes of each row first.
+import uploads
+import widgets/dialog
+import widgets/toasts
+import ../desk
+import ../rules/defect_list { Matches, Row }
+import ../rules/plant { name_key }
+
+const sample = "ticket,equipment,defect,reported\nD-120,Ion pump,Pressure is creeping up,\nD-121,Dome UPS,Fails its load test,\n"
+
+fn review(text: Str, matches: Matches) -> (List<Row>, Text?) {
+  if text.is_blank() { return ([], none) }
+  rows = defect_list.review(text, matches, desk.site, desk.today) catch unreadable {
+    return ([], unreadable.message)
+  }
+
+  (rows, none)
+}
+
+pub view LoadDialog(on.close) {
+  var text = ""
+  var matches: Matches = Map()
+  live reviewed = review(@text, @matches)
+  live rows = @reviewed.0
+  live fresh = @rows.count(row => row.finding == :fresh)
+  live unclear = @rows.count(row => not row.is_understood())
+
+  action open(files: List<File>) {
+    restart if running
+
+    file = files.first() else return
+    match await Files.read_text(file) {
+      some(contents) => @text = contents
+      none => toasts.show(
+        "That file isn't UTF-8 text. Save it as “CSV UTF-8”, or paste its cells.",
+        kind: :error,
+      )
+    }
+  }
+
+  fn load() {
+    (list, chosen) = (copy @text, copy @matches)
+    added = desk.change(
+      (edit site, today) => defect_list.load(list, chosen, edit site, today)
+    ) catch unreadable {
+      return toasts.show(unreadable.message, kind: :error)
+    }
+
+    toasts.show("{added.with_noun("defect")} added to the queue.", kind: :success)
+    on.close()
+  }
+
+  <dialog.AlertDialog class="wide-dialog" aria-label="Load the open defects" on.close={on.close()}>
+    <div class="stack">
+      <h2>"Load the open defects"</h2>
+      <uploads.DropZone on.files={open(value)}>
+        <label>
+          "Paste cells or CSV, or drop a file here"
+          <textarea
+            autofocus
+            rows="5"
+            spellcheck="false"
+            placeholder={sample}
+            value={edit @text}
+          ></textarea>
+        </label>
+      </uploads.DropZone>
+      <div class="row">
+        <uploads.FileButton accept=".csv,.tsv,.txt" multiple={false} on.files={open(value)}>
+          "Choose a file"
+        </uploads.FileButton>
+        if desk.site.is_example and @text.is_blank() {
+          <button class="ghost" on.click={@text = sample}>"Try a sample"</button>
+        }
+        <small class="muted">
+          "The columns are equipment and defect, and optionally ticket and reported."
+        </small>
+      </div>
+      if @reviewed.1 is some(message) { <p class="danger" role="alert">{message}</p> }
+      <ul class="list rows">
+        for row in @rows { <Reviewed row={row} matches={edit @matches}/> }
+      </ul>
+      <footer class="row">
+        if @unclear > 0 {
+          <span class="danger" role="status">
+            "{@unclear.with_noun("row needs", "rows need")} attention first."
+          </span>
+        }
+        <button class="end" on.click={on.close()}>"Cancel"</button>
+        <button class="primary" disabled={@fresh == 0 or @unclear > 0} on.click={load()}>
+          "Load {@fresh.with_noun("defect")}"
+        </button>
+      </footer>
+    </div>
+  </dialog.AlertDialog>
+}
+
+view Reviewed(row: Row, edit matches: Matches) {
+  live name = row.slip.equipment
+
+  fn choose(equipment: Str) {
+    if equipment.is_empty() {
+      _ = @matches.swap_remove(name_key(@name))
+    } else {
+      @matches[name_key(@name)] = equipment
+    }
+  }
+
+  <li>
+    <div>
+      "{@name}: {row.slip.title}"
+      <small>
+        "Line {row.line}" if not row.slip.ticket.is_empty() { " · {row.slip.ticket}" }
+      </small>
+    </div>
+    if row.finding == :unknown_equipment or @matches.has(name_key(@name)) {
+      <select
+        aria-label="Equipment on line {row.line}"
+        value={@matches.get(name_key(@name)) else ""}
+        on.change={choose(value)}
+      >
+        <option value="">"Which equipment is this?"</option>
+        <option value={@name}>"New equipment, which nothing depends on"</option>
+        for part in desk.plant.parts.sorted_by(part => name_key(part.name)) {
+          <option value={part.name}>{part.name}</option>
+        }
+      </select>
+    }
+    match row.finding {
+      :fresh => <span class="finding badge success">"New"</span>
+      :unknown_equipment => <span class="finding badge warning">"Unknown name"</span>
+      :known(true) => <span class="finding badge">"Already loaded"</span>
+      :known(false) => <span class="finding badge warning">
+        "Marked done here. Reopen it if it isn't"
+      </span>
+      :problem(text) => <span class="finding danger">{text}</span>
+    }
+  </li>
+}
