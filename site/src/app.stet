@@ -6,6 +6,7 @@ import ./desk
 import ./screens { Screen }
 import ./views/functions_screen { FunctionsScreen }
 import ./views/handover_screen { HandoverScreen }
+import ./views/logbook_screen { LogbookScreen }
 import ./views/masthead { Masthead }
 import ./views/queue_screen { QueueScreen }
 import ./views/tonight { Tonight }
@@ -29,6 +30,7 @@ view Page() {
           <QueueScreen/>
         }
         :functions => <FunctionsScreen/>
+        :logbook => <LogbookScreen/>
         :handover => <HandoverScreen/>
       }
     </main>

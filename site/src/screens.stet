@@ -4,6 +4,7 @@ import router
 pub table Screen | label: Str {
   queue          | "Queue"
   functions      | "Functions"
+  logbook        | "Logbook"
   handover       | "Handover"
 }
 
