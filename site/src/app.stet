@@ -9,6 +9,7 @@ import ./views/handover_screen { HandoverScreen }
 import ./views/logbook_screen { LogbookScreen }
 import ./views/masthead { Masthead }
 import ./views/queue_screen { QueueScreen }
+import ./views/setup { ExampleNotice, Setup, SetupButton }
 import ./views/tonight { Tonight }
 
 const config = site.Config { base: "./" }
@@ -21,9 +22,16 @@ view Page() {
         <button class="ghost small" disabled={not desk.can_undo} on.click={desk.undo_last()}>
           <Icon name={icons.undo_2}/>"Undo"
         </button>
+        <SetupButton/>
       </div>
     </Masthead>
     <main>
+      if desk.is_unreadable {
+        <p class="alert danger" role="alert">
+          "What this browser had saved can't be read, so this is the example. Restore a backup from Observatory."
+        </p>
+      }
+      if desk.site.is_example { <ExampleNotice/> }
       match screens.current {
         :queue => {
           <Tonight/>
@@ -34,6 +42,7 @@ view Page() {
         :handover => <HandoverScreen/>
       }
     </main>
+    <Setup/>
     <dialog.ConfirmDialog/>
     <toasts.ToastList/>
   </div>

@@ -17,6 +17,7 @@ pub live logbook = @site.logbook
 pub live today: Day = clock.today + @site.days_skipped
 pub live faults = @logbook.faults(@today)
 
+pub live is_unreadable = @saved.is_unreadable
 pub live can_undo = @history.can_undo()
 
 // Every change goes through here. It's given the day as it is at this moment, since the last tick
@@ -36,7 +37,9 @@ pub fn change<R: Owned, E>(make_change: pure fn(edit Observatory, Day) -> R fail
 
 pub fn undo_last() {
   var restored = copy @site
-  if @history.undo(edit restored) { @saved.set(Observatory { ..restored, note: @site.note }) }
+  if not @history.undo(edit restored) { return }
+  if restored.name == @site.name { restored.note = @site.note }
+  @saved.set(restored)
 }
 
 // The note is saved at every key, so it stays out of Undo's history.

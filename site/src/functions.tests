@@ -85,3 +85,28 @@ test "deleting a function keeps its defects" {
   tab.click("Queue")
   expect tiles(tab).size == 4 and tickets(tab, "queued").has("D-111")
 }
+
+test "renamed equipment keeps its defects, and can't take another's name" {
+  tab = open_example()
+  tab.click("Functions")
+  expect tab.texts(css("tbody tr:first-child td"))[..3]
+    == ["Auxiliary shutter motor", "Close the dome", "D-097"]
+  tab.click("Rename Auxiliary shutter motor")
+  tab.type("New name", "dome ups")
+  expect tab.is_disabled("Rename")
+  tab.type("New name", "Motor B")
+  tab.click("Rename")
+  tab.click("Queue")
+  expect tab.has_text(css(".reason"), "D-097 (Motor B, already deferred)")
+}
+
+test "equipment can be removed only when nothing refers to it" {
+  tab = open_example()
+  tab.click("Functions")
+  expect not tab.is_visible("Remove Dome PLC")
+  tab.click("Edit Close the dome")
+  tab.click("Remove need 3")
+  tab.click("Save")
+  tab.click("Remove Dome PLC")
+  expect not tab.is_visible("Rename Dome PLC") and tab.is_visible("Rename Dome UPS")
+}

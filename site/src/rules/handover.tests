@@ -54,5 +54,5 @@ test "a measure that has lost what it relies on is flagged" {
 }
 
 test "an observatory with no functions isn't called ready" {
-  expect not write(Observatory { name: "Empty" }, today).is_ready
+  expect not write(Observatory("Empty"), today).is_ready
 }

@@ -3,24 +3,48 @@ import json { Json }
 import ./days { Day }
 import ./defects { Decision }
 import ./logbook { DefectId, Logbook }
-import ./plant { Plant }
+import ./plant { PartId, Plant }
 
 // The day crew's own words in the handover. They're for one night only.
 pub data Note { night: Day, text: Text = "", author: Text = "" }
 
+pub type DaysSkipped = Int where 0 <= it <= 9999
+
 pub data Observatory {
   name: Text,
-  plant: Plant = Plant {},
-  logbook: Logbook = Logbook(),
+  plant: Plant,
+  logbook: Logbook,
   note: Note? = none,
   // Only the example's calendar can be moved on, to watch deferrals expire.
   is_example: Bool = false,
-  days_skipped: Size = 0,
+  days_skipped: DaysSkipped = 0,
 }
 
 pub Note is Json
 pub Observatory is Json
 
+pub fn Observatory.new(name: Str, plant: Plant = Plant {}) -> Observatory {
+  Observatory { name, plant, logbook: Logbook() }
+}
+
 pub fn Observatory.decide(edit self, id: DefectId, decision: Decision, today: Day) {
   @logbook.decide(id, decision, @plant.functions, today)
+}
+
+pub fn Observatory.refers_to(self, part: PartId) -> Bool {
+  @plant.functions.any(function => function.uses(part))
+    or @logbook.defects.any(
+      defect => defect.report.part == part or (defect.measure?.relies_on.has(part) else false)
+    )
+}
+
+pub fn Observatory.remove_part(edit self, id: PartId) {
+  if not @refers_to(id) { @plant.parts.retain(part => part.id != id) }
+}
+
+// A file that's been edited by hand could give two things one id.
+pub fn from_backup(text: Str) -> Observatory? {
+  site = try json.try_decode<Observatory>(text)
+  ids = site.plant.parts.map(part => part.id) + site.plant.functions.map(function => function.id)
+  if Set.of(ids).size == ids.size and ids.all(id => id < site.plant.next_id) { site } else { none }
 }

@@ -60,6 +60,16 @@ pub fn Plant.find_or_add_part(edit self, name: Str) -> PartId {
   id
 }
 
+// Returns false if the name is blank, or is another part's.
+pub fn Plant.rename_part(edit self, id: PartId, name: Str) -> Bool {
+  if name.is_blank() or (@find_part(name) is some(other) and other != id) { return false }
+  for edit part in @parts {
+    if part.id == id { part.name = tidy(name) }
+  }
+
+  true
+}
+
 pub fn Plant.new_id(edit self) -> Int {
   @next_id += 1
   @next_id - 1

@@ -1,6 +1,7 @@
 // Every vital function as a circuit, where pressing a part shows what its failure would do.
 import icons { Icon }
 import ./circuit { Circuit }
+import ./equipment { Equipment }
 import ./function_editor { FunctionEditor }
 import ./tonight { Lamps }
 import ../desk
@@ -53,6 +54,7 @@ pub view FunctionsScreen() {
       />
     }
   </div>
+  <Equipment/>
   if not @imagined.is_empty() {
     <div class="pretending" role="status">
       <Icon name={icons.flask_conical}/>
@@ -69,7 +71,7 @@ view Card(function: Function, faults: [Fault], imagined: [PartId], on.press: Par
 
   <section
     class="panel function"
-    style.flex="{function.needs.size} 1 {function.needs.size * 14 + 3}rem"
+    style.flex="{function.needs.size} 1 {function.needs.size * 13 + 4}rem"
     aria-label={function.name}
   >
     <header class="level-{readiness.level(@count, function.required).name}">

@@ -7,7 +7,7 @@
   padding: 1rem var(--gutter) 0;
   color: #f6f1ff;
   background:
-    radial-gradient(ellipse 34rem 8rem at calc(100% - 24rem) 100%, #f7954fcc, #c9557355 55%, transparent),
+    radial-gradient(ellipse 34rem 8rem at calc(100% - 26rem) 100%, #f7954fcc, #c9557355 55%, transparent),
     linear-gradient(#151538, #2f2660);
 }
 
@@ -18,7 +18,7 @@ p { margin: 0; }
 .name p, small { color: #d3cbf0; }
 .countdown { display: grid; align-content: start; text-align: end; font-variant-numeric: tabular-nums; }
 
-.mountain { position: absolute; z-index: -1; inset: auto 11rem 0 auto; height: 100%; max-height: 8rem; }
+.mountain { position: absolute; z-index: -1; inset: auto 13rem 0 auto; height: 100%; max-height: 8rem; }
 .stars { fill: white; opacity: 0.25; }
 .night .stars { opacity: 0.9; }
 .sun { fill: #ffe2a3; filter: drop-shadow(0 0 8px #ffb35c); }

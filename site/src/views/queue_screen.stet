@@ -11,7 +11,7 @@ import ../rules/queue { Entry }
 
 var picked: DefectId? = none
 
-pub live queued = listed(:queued)
+live queued = listed(:queued)
 live fixing = listed(:fixing)
 live deferred = listed(:deferred)
 live repaired = listed(:repaired).filter(entry => entry.defect.plan == :done_on(desk.today))
@@ -39,7 +39,7 @@ pub fn pick(id: DefectId) {
   Window.focus("case")
 }
 
-fn call_next() {
+pub fn call_next() {
   @picked = none
   Window.focus("case")
 }
@@ -98,10 +98,20 @@ view AllDecided() {
   <div class="panel empty" id="case" tabindex="-1">
     <Icon name={icons.telescope}/>
     <h2>"Nothing left to decide"</h2>
-    if not @fixing.is_empty() {
+    if desk.plant.functions.is_empty() {
       <p>
-        "{@fixing.size.with_noun("repair")} still to finish. A part counts as out until its repair is marked done."
+        "Describe the vital functions first, so that there's something to test a deferral against."
       </p>
+      <a class="button primary" href="?screen=functions">"Describe a function"</a>
+    } else if desk.logbook.defects.is_empty() {
+      <p>"Report a defect, or load the list of open ones."</p>
+    } else {
+      if not @fixing.is_empty() {
+        <p>
+          "{@fixing.size.with_noun("repair")} still to finish. A part counts as out until its repair is marked done."
+        </p>
+      }
+      <a class="button primary" href="?screen=handover">"Read the handover"</a>
     }
   </div>
 }

@@ -1,0 +1,80 @@
+import test_tabs { BrowserTab, css, open_blank_tab }
+import ./visits { finish, headline, open_example, pick, put_off, report, tickets, tiles }
+
+with test_tabs
+
+fn start_own(tab: BrowserTab, keeps_plant: Bool) {
+  tab.click("Start your own")
+  tab.type("Name of the new observatory", "El Sauce")
+  if not keeps_plant { tab.click("Keep these functions and equipment") }
+  tab.click("Start")
+  tab.click("Replace")
+}
+
+test "from an empty logbook, the second of two harmless deferrals is refused" {
+  tab = open_example()
+  start_own(tab, true)
+  expect tab.is_visible("Report a defect, or load the list of open ones.")
+    and not tab.is_visible("Skip to tomorrow")
+  report(tab, "Grid feed", "Pole down")
+  put_off(tab, "LOCAL-1", "2027-03-05")
+  expect tab.is_visible("Read the handover")
+
+  report(tab, "Diesel generator", "No fuel")
+  expect headline(tab) == "No, it can't wait."
+  expect tab.texts(css(".critical strong")) == ["Dome UPS", "Instrument UPS"]
+}
+
+test "a blank observatory says where to begin on every screen" {
+  tab = open_example()
+  start_own(tab, false)
+  expect tab.has_text(css(".empty"), "Start with something that must never fail")
+  tab.click("Queue")
+  expect tab.is_visible("Describe a function")
+  tab.click("Logbook")
+  expect tab.is_visible("Nothing is deferred.")
+  tab.click("Handover")
+  expect tab.is_visible("No vital functions have been described, so nothing has been tested.")
+  tab.click("Undo")
+  expect tab.texts(css("#today")) == ["Cerro Vizcacha · Mon 1 Mar 2027"]
+}
+
+test "skipping days brings back unfinished repairs and expired measures" {
+  tab = open_example()
+  tab.click("Fix today")
+  tab.click("Add to today's repairs")
+  for _ in 0..3 { tab.click("Skip to tomorrow") }
+  expect tickets(tab, "fixing").is_empty() and tickets(tab, "queued").has("D-108")
+  pick(tab, "D-111")
+  expect tab.has_text(css(".facts"), "Was to be fixed on 1 Mar, but wasn't marked done")
+
+  start_own(tab, true)
+  expect tab.texts(css("#today")) == ["El Sauce · Mon 1 Mar 2027"]
+}
+
+test "a backup restores everything, and another file is refused" {
+  tab = open_example()
+  finish(tab, "D-111")
+  tab.click("Observatory")
+  tab.click("Download a backup")
+  tab.add_file("backup.json", "application/json", tab.downloads()[0].body)
+  tab.add_file("other.json", "application/json", `{"name": "Not one"}`.bytes)
+  tab.click("Open a fresh example")
+  tab.click("Replace")
+  expect tiles(tab)[0] == "no backup"
+
+  tab.click("Observatory")
+  tab.type(css("input[type=file]"), "other.json")
+  expect tab.is_visible("That file isn't a backup from this page.")
+  tab.type(css("input[type=file]"), "backup.json")
+  tab.click("Replace")
+  expect tiles(tab)[0] == "1 backup" and tickets(tab, "repaired") == ["D-111"]
+}
+
+test "saved data that can't be read is reported, and isn't overwritten" {
+  tab = open_example()
+  tab.store(:local, "observatory", "damaged")
+  tab.reload()
+  expect tab.has_text(css(".alert"), "can't be read")
+    and tab.stored(:local, "observatory") == "damaged"
+}

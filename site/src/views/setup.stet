@@ -1,0 +1,135 @@
+// Naming the observatory, backing it up, and starting again.
+import browser
+import icons { Icon }
+import json
+import uploads
+import widgets/dialog
+import widgets/toasts
+import ./queue_screen
+import ../clock
+import ../desk
+import ../rules/days
+import ../rules/example
+import ../rules/observatory { DaysSkipped, Observatory }
+import ../rules/plant { Plant, tidy }
+import ../screens
+
+var is_open = false
+
+fn replace_with(next: Observatory) {
+  desk.change((edit site, _) => site = copy next)
+  @is_open = false
+  queue_screen.call_next()
+  screens.go_to(if next.plant.functions.is_empty() { :functions } else { :queue })
+}
+
+fn ask_to_replace(next: Observatory) {
+  detail = "This replaces {desk.site.name} and its logbook, which has {desk.logbook.defects.size.with_noun("defect")}."
+  if await dialog.confirm(
+    "Open {next.name}?",
+    detail: detail,
+    accept: "Replace",
+    is_destructive: true,
+  ) {
+    replace_with(next)
+  }
+}
+
+action restore(files: List<File>) {
+  skip if running
+
+  text = await Files.read_text(files.first() else return)
+  match observatory.from_backup(text else "") {
+    some(restored) => await ask_to_replace(restored)
+    none => toasts.show("That file isn't a backup from this page.", kind: :error)
+  }
+}
+
+fn download_backup() {
+  Files.download(File([json.encode(desk.site)], "observatory-{days.date(desk.today)}.json"))
+}
+
+fn rename(name: Str) {
+  if not name.is_blank() { desk.change((edit site, _) => site.name = tidy(name)) }
+}
+
+fn skip_a_day() {
+  desk.change(
+    (edit site, _) => site.days_skipped =
+      DaysSkipped.of(site.days_skipped + 1) else site.days_skipped
+  )
+  queue_screen.call_next()
+}
+
+pub view SetupButton() {
+  <button class="ghost small" on.click={@is_open = true}>
+    <Icon name={icons.settings}/>"Observatory"
+  </button>
+}
+
+pub view ExampleNotice() {
+  <aside class="example">
+    <p>
+      <strong>"This is an example."</strong>
+      " Fix, defer or cover each defect before sunset, then read the night operator's handover."
+    </p>
+    <button class="link" on.click={skip_a_day()}>"Skip to tomorrow"</button>
+    <button class="link" on.click={@is_open = true}>"Start your own"</button>
+  </aside>
+}
+
+pub view Setup() {
+  if @is_open {
+    <dialog.Dialog aria-label="Observatory" on.close={@is_open = false}>
+      <div class="stack">
+        <h2>"Observatory"</h2>
+        if not desk.site.is_example {
+          <label>"Name" <input value={desk.site.name} on.change={rename(value)}/></label>
+        }
+        <StartAgain/>
+        <section class="stack">
+          <h3>"Backups"</h3>
+          <p class="muted">
+            "Everything is kept in this browser alone. A backup also takes it to another computer."
+          </p>
+          <div class="row">
+            <button on.click={download_backup()}>
+              <Icon name={icons.download}/>"Download a backup"
+            </button>
+            <uploads.FileButton accept=".json" multiple={false} on.files={restore(value)}>
+              "Restore a backup"
+            </uploads.FileButton>
+          </div>
+        </section>
+        <footer class="row">
+          <button class="ghost" on.click={await ask_to_replace(example.observatory(clock.today))}>
+            "Open a fresh example"
+          </button>
+          <button class="end" on.click={@is_open = false}>"Close"</button>
+        </footer>
+      </div>
+    </dialog.Dialog>
+  }
+}
+
+view StartAgain() {
+  var name = ""
+  var keeps_plant = true
+
+  fn start() {
+    await ask_to_replace(
+      Observatory(tidy(@name), plant: if @keeps_plant { desk.plant } else { Plant {} })
+    )
+  }
+
+  <section>
+    <form on.submit={await start()}>
+      <h3>"Start an empty logbook"</h3>
+      <label>"Name of the new observatory" <input value={edit @name}/></label>
+      <label>
+        <input type="checkbox" checked={edit @keeps_plant}/>"Keep these functions and equipment"
+      </label>
+      <div><button class="primary" disabled={@name.is_blank()}>"Start"</button></div>
+    </form>
+  </section>
+}
