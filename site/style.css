@@ -13,14 +13,13 @@
 }
 
 body { background: light-dark(#f5f4f9, #11101c); }
-main { display: grid; grid-template-columns: minmax(0, 1fr); gap: 1rem; padding: 1rem var(--gutter) 3rem; }
+main { max-width: 110rem; margin-inline: auto; display: grid; grid-template-columns: minmax(0, 1fr); gap: 1rem; padding: 1rem var(--gutter) 3rem; }
 
 /* An element with one of these classes gives its color to everything inside it. */
 .level-ready { --level: var(--good); }
 .level-short, .level-lost { --level: var(--bad); }
-.level-caution { --level: var(--caution); }
 
-.level-ready, .level-short, .level-lost, .level-caution {
+.level-ready, .level-short, .level-lost {
   --level-wash: color-mix(in srgb, var(--level) 7%, var(--paper));
   --level-edge: color-mix(in srgb, var(--level) 35%, var(--paper));
 }
@@ -38,3 +37,8 @@ main { display: grid; grid-template-columns: minmax(0, 1fr); gap: 1rem; padding:
 
 dialog.wide-dialog { width: min(58rem, 100vw - 1rem); max-width: none; }
 :root:has(:modal) { overflow: hidden; }
+
+@media print {
+  body { background: none; }
+  main { display: block; padding: 0; }
+}

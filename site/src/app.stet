@@ -28,7 +28,7 @@ view Page() {
     <main>
       if desk.is_unreadable {
         <p class="alert danger" role="alert">
-          "What this browser had saved can't be read, so this is the example. Restore a backup from Observatory."
+          "What this browser had saved can't be read, so this is the example. Restore a copy from Observatory."
         </p>
       }
       if desk.site.is_example { <ExampleNotice/> }

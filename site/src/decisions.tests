@@ -37,6 +37,8 @@ test "a deferral needs a reason, and a date that's ahead" {
 
 test "an extension comes back on its morning, with its dates and its count" {
   tab = open_example()
+  pick(tab, "D-081")
+  expect tab.texts(css("#extension")) == ["This would be extension 3."]
   put_off(tab, "D-081", "2027-03-02")
   wait(21h + 59m)
   expect not tickets(tab, "queued").has("D-081")

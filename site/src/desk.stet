@@ -38,7 +38,7 @@ pub fn change<R: Owned, E>(make_change: pure fn(edit Observatory, Day) -> R fail
 pub fn undo_last() {
   var restored = copy @site
   if not @history.undo(edit restored) { return }
-  if restored.name == @site.name { restored.note = @site.note }
+  if @site.note is not none { restored.note = @site.note }
   @saved.set(restored)
 }
 

@@ -52,12 +52,12 @@ test "skipping days brings back unfinished repairs and expired measures" {
   expect tab.texts(css("#today")) == ["El Sauce · Mon 1 Mar 2027"]
 }
 
-test "a backup restores everything, and another file is refused" {
+test "a copy restores everything, and another file is refused" {
   tab = open_example()
   finish(tab, "D-111")
   tab.click("Observatory")
-  tab.click("Download a backup")
-  tab.add_file("backup.json", "application/json", tab.downloads()[0].body)
+  tab.click("Download a copy")
+  tab.add_file("copy.json", "application/json", tab.downloads()[0].body)
   tab.add_file("other.json", "application/json", `{"name": "Not one"}`.bytes)
   tab.click("Open a fresh example")
   tab.click("Replace")
@@ -65,8 +65,8 @@ test "a backup restores everything, and another file is refused" {
 
   tab.click("Observatory")
   tab.type(css("input[type=file]"), "other.json")
-  expect tab.is_visible("That file isn't a backup from this page.")
-  tab.type(css("input[type=file]"), "backup.json")
+  expect tab.is_visible("That file isn't a copy from this page.")
+  tab.type(css("input[type=file]"), "copy.json")
   tab.click("Replace")
   expect tiles(tab)[0] == "1 backup" and tickets(tab, "repaired") == ["D-111"]
 }

@@ -5,8 +5,9 @@ import time
 import ./days { Day }
 import ./defects { Defect }
 import ./intake { Slip }
+import ./logbook { Logbook }
 import ./observatory { Observatory }
-import ./plant { name_key, tidy }
+import ./plant { PartId, name_key, tidy }
 
 pub type Finding =
   | fresh
@@ -106,21 +107,21 @@ fn read(text: Str, today: Day) -> List<(Int, Slip)> {
 fn examine(slip: Slip, is_unknown: Bool, site: Observatory, today: Day) -> Finding {
   if slip.problem(today) is some(problem) { return :problem(problem) }
   part = site.plant.find_part(slip.equipment)
-  twin: Defect? = if slip.ticket.is_empty() {
-    site.logbook.defects.first_where(
-      defect => defect.is_open()
-        and defect.report.part == part
-        and name_key(defect.report.title) == name_key(slip.title)
-    )
-  } else {
-    site.logbook.with_ticket(slip.ticket)
-  }
-
-  match twin {
+  match twin_of(slip, part, site.logbook) {
     some(defect) if defect.report.part != part and not is_unknown =>
       :problem("That ticket is already used for {site.plant.part_name(defect.report.part)}.")
     _ if is_unknown => :unknown_equipment
     some(defect) => :known(defect.is_open())
     none => :fresh
   }
+}
+
+// The defect that a slip repeats. Without a ticket, that's an open one in the same words.
+fn twin_of(slip: Slip, part: PartId?, book: Logbook) -> read Defect? {
+  if not slip.ticket.is_empty() { return book.with_ticket(slip.ticket) }
+  book.defects.first_where(
+    defect => defect.is_open()
+      and defect.report.part == part
+      and name_key(defect.report.title) == name_key(slip.title)
+  )
 }

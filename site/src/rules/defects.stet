@@ -58,6 +58,8 @@ pub fn Defect.is_open(self) -> Bool { @plan is not :done_on(_) }
 // When the latest deferral ends, or ended.
 pub fn Defect.due(self) -> Day? { @deferrals.last()?.until }
 
+pub fn Defect.is_extended_by(self, until: Day) -> Bool { @due() is some(due) and until > due }
+
 // This is worked out from the date, so an expired deferral is back in the queue without anything
 // having to run, however long the page was closed.
 pub fn Defect.standing(self, today: Day) -> Standing {
@@ -129,13 +131,12 @@ pub fn Defect.after(self, decision: Decision, today: Day) -> Defect {
 }
 
 fn Defect.deferred(self, deferral: Deferral, take measure: Measure?) -> Defect {
-  is_extension = @due() is some(due) and deferral.until > due
   Defect {
     ..self,
     plan: :deferred,
     measure,
     deferrals: @deferrals + [deferral],
-    extensions: if is_extension { @extensions + 1 } else { @extensions },
+    extensions: if @is_extended_by(deferral.until) { @extensions + 1 } else { @extensions },
   }
 }
 

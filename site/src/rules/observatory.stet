@@ -43,7 +43,7 @@ pub fn Observatory.remove_part(edit self, id: PartId) {
 }
 
 // A file that's been edited by hand could give two things one id.
-pub fn from_backup(text: Str) -> Observatory? {
+pub fn from_copy(text: Str) -> Observatory? {
   site = try json.try_decode<Observatory>(text)
   ids = site.plant.parts.map(part => part.id) + site.plant.functions.map(function => function.id)
   if Set.of(ids).size == ids.size and ids.all(id => id < site.plant.next_id) { site } else { none }

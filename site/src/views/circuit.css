@@ -10,7 +10,7 @@
   background: radial-gradient(var(--border) 1px, transparent 1px) 0 0 / 12px 12px, color-mix(in srgb, var(--primary) 3%, var(--paper));
 }
 
-.need { flex: 1 1 0; min-width: 12rem; }
+.need { flex: 1 1 0; min-width: 11.5rem; }
 h4 { margin: 0 0 0.3rem; padding-inline: 1.1rem; font: 600 0.78rem var(--font-sans); letter-spacing: 0.06em; text-transform: uppercase; color: var(--muted-foreground); }
 
 /* The trunk runs through every need, level with its first way. */

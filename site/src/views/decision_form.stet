@@ -59,6 +59,7 @@ view Fix(id: DefectId, defect: Defect, on.settle) {
 view PutOff(id: DefectId, defect: Defect, edit proposal: Proposal, refusal: Refusal?, on.settle) {
   var is_hinting = false
   live is_cover = @proposal.choice == :cover
+  live is_extension = @proposal.until is some(until) and defect.is_extended_by(until.day_number())
 
   fn send(measure_only: Bool) {
     @is_hinting = not @proposal.is_explained()
@@ -91,7 +92,8 @@ view PutOff(id: DefectId, defect: Defect, edit proposal: Proposal, refusal: Refu
       </div>
     } else {
       <label>
-        "Reason" <input id="explanation" placeholder="Part on order" value={edit @proposal.reason}/>
+        "Reason"
+        <input id="explanation" placeholder="Why it has to wait" value={edit @proposal.reason}/>
       </label>
       if defect.measure_on(desk.today) is not none {
         <small class="muted">"This would end its temporary measure."</small>
@@ -101,6 +103,9 @@ view PutOff(id: DefectId, defect: Defect, edit proposal: Proposal, refusal: Refu
       <p class="danger" role="alert">
         if @is_cover { "Say what the measure is." } else { "Give a reason, for the handover." }
       </p>
+    }
+    if refusal is none and @is_extension {
+      <p class="warning" id="extension">"This would be extension {defect.extensions + 1}."</p>
     }
     <button class="primary" disabled={refusal is not none}>
       if @is_cover { "Cover it" } else { "Defer it" }

@@ -1,9 +1,8 @@
 .case {
   display: grid;
-  grid-template: "summary choices" auto "impacts choices" 1fr / minmax(0, 1fr) 19rem;
+  grid-template: "summary choices" auto "impacts choices" 1fr / minmax(0, 1fr) var(--side-width);
   align-items: start;
   gap: 0.7rem 1.1rem;
-  outline: none;
   overflow-wrap: anywhere;
 }
 
@@ -12,7 +11,7 @@
 .impacts { grid-area: impacts; display: grid; grid-template-columns: minmax(0, 1fr); gap: 1.6rem; }
 
 h2, h3, p { margin: 0; }
-h2 { font-size: 1.35rem; }
+h2 { font-size: 1.35rem; outline: none; scroll-margin: 2rem; }
 h3 { font-size: 0.9rem; }
 .facts { color: var(--muted-foreground); }
 section { padding-top: 0.7rem; border-top: 1px solid var(--border); font-size: 0.9rem; }
@@ -22,6 +21,11 @@ section { padding-top: 0.7rem; border-top: 1px solid var(--border); font-size: 0
 .history strong { display: block; color: var(--foreground); font-weight: 500; }
 .amendments { display: flex; flex-wrap: wrap; gap: 0.2rem 1rem; font-size: 0.9rem; }
 
-@media (max-width: 80rem) {
+@media (max-width: 76rem) {
+  .case { grid-template: "summary choices" "impacts impacts" / minmax(0, 1fr) var(--side-width); align-items: stretch; }
+  .summary, .choices { align-content: start; }
+}
+
+@media (max-width: 62rem) {
   .case { grid-template: "summary" "choices" "impacts" / minmax(0, 1fr); }
 }

@@ -31,11 +31,15 @@ fn try_out(id: DefectId, proposal: Proposal) -> Trial {
 pub view Case(id: DefectId, defect: Defect, on.settle) {
   var proposal = Proposal(defect, desk.plant, desk.today)
   live trial = try_out(id, @proposal)
+  live last_night =
+    days.short(max((@proposal.until?.day_number() else desk.today) - 1, desk.today), desk.today)
 
-  <article class="case" id="case" tabindex="-1">
+  <article class="case">
     <div class="panel summary">
       <header>
-        <h2>"{desk.plant.part_name(defect.report.part)}: {defect.report.title}"</h2>
+        <h2 id="case" tabindex="-1">
+          "{desk.plant.part_name(defect.report.part)}: {defect.report.title}"
+        </h2>
         <p class="facts">
           <span class="ticket">{defect.report.ticket}</span>
           " {verdict.status(defect, desk.today)} · {verdict.past(defect, desk.today)}"
@@ -59,7 +63,7 @@ pub view Case(id: DefectId, defect: Defect, on.settle) {
     if not @trial.found.impacts.is_empty() {
       <div class="panel impacts">
         for impact in @trial.found.impacts key impact.function.id {
-          <Working impact={impact} plant={@trial.plant}>
+          <Working impact={impact} night={@last_night} plant={@trial.plant}>
             <Circuit
               function={impact.function}
               faults={@trial.found.faults}

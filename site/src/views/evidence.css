@@ -34,3 +34,9 @@ h3, p { margin: 0; }
 .ladder li:last-child { margin: 0; }
 .reading { display: flex; flex-wrap: wrap; align-items: center; gap: 0 0.5rem; color: var(--level); }
 .critical strong { color: var(--caution); }
+
+@media (max-width: 44rem) {
+  .working h3 small { display: block; margin: 0; }
+  .ladder { grid-template-columns: 1fr; gap: 2px; }
+  .ladder li:nth-child(n) { display: flex; justify-content: space-between; align-items: center; margin: 0; padding: 0.3rem 0.7rem; clip-path: none; }
+}

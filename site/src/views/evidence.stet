@@ -23,11 +23,15 @@ pub view Answer(verdict: Verdict) {
   </div>
 }
 
-pub view Working(impact: Impact, plant: Plant, children: view()) {
+pub view Working(impact: Impact, night: Str, plant: Plant, children: view()) {
   live required = impact.function.required
 
   <section class="working">
-    <h3>{impact.function.name} <small>"needs {@required.with_noun("backup")}"</small></h3>
+    <h3>
+      {impact.function.name} <small>
+        "needs {@required.with_noun("backup")} · as it would be on the night of {night}"
+      </small>
+    </h3>
     <ol class="ladder">
       <Step label="This defect alone" count={impact.alone} required={@required}/>
       <Step label="With what's deferred" count={impact.with_deferred} required={@required}/>

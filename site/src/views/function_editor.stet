@@ -71,6 +71,7 @@ pub view FunctionEditor(initial: Outline, on.close) {
         "It takes all of its needs. Any one way meets a need, and a way takes all of its equipment."
       </p>
       for at, need in @outline.needs {
+        // allow(old-index): NeedFields only calls on.remove from a click, and that finds the need by its key.
         <NeedFields
           number={at + 1}
           need={edit @outline.needs[at]}

@@ -15,3 +15,14 @@ p { margin: 0; }
 .caption.inside { grid-column: 2 / span 8; }
 .caption strong { color: var(--caution); }
 .line > button { grid-area: 1 / 1; }
+
+/* On a phone, each label has a row of its own above the nights. */
+@media (max-width: 62rem) {
+  .line { grid-template-columns: 0 repeat(14, minmax(0, 1fr)); gap: 1px; font-size: 0.85rem; }
+  .line > :first-child { grid-area: 1 / 1 / auto / -1; }
+  .line > :nth-child(2) { grid-column-start: 2; }
+  .dates small { display: none; }
+  .night { padding-inline: 0; }
+  .bar { grid-row: 2; }
+  .caption, .caption.inside { grid-area: 3 / 2 / auto / -1; padding: 0; }
+}

@@ -1,5 +1,6 @@
 h2 { display: flex; align-items: center; gap: 0.5rem; margin: 0 0 0.4rem; font-size: 1.05rem; }
 p { margin: 0; }
+.hint { margin-bottom: 0.4rem; color: var(--muted-foreground); font-size: 0.85rem; }
 ul { display: grid; gap: 0.3rem; margin: 0; padding: 0; list-style: none; }
 li { margin: 0; min-width: 0; }
 

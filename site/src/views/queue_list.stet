@@ -11,6 +11,11 @@ pub view QueueList(standing: Standing, entries: [Entry], current: DefectId?, on.
   <section class="queue-{standing.name}">
     <h2>{standing.label} <span class="badge">"{entries.size}"</span></h2>
     if entries.is_empty() { <p class="muted">"Nothing is waiting."</p> }
+    if standing == :deferred and entries.any(entry => not entry.can_wait) {
+      <p class="hint">
+        "At risk means that a function which depends on it has since become short of backups."
+      </p>
+    }
     <ul>
       for entry in entries {
         <li>

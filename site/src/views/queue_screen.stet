@@ -8,13 +8,19 @@ import ../desk
 import ../rules/defects { Standing }
 import ../rules/logbook { DefectId }
 import ../rules/queue { Entry }
+import ../screens
 
 var picked: DefectId? = none
 
 live queued = listed(:queued)
 live fixing = listed(:fixing)
-live deferred = listed(:deferred)
 live repaired = listed(:repaired).filter(entry => entry.defect.plan == :done_on(desk.today))
+
+live decided = [
+  (Standing.fixing, @fixing),
+  (Standing.deferred, listed(:deferred)),
+  (Standing.repaired, @repaired),
+]
 
 // Unless the crew has picked one, the defect at the head of the queue is up.
 live current: DefectId? = if @picked is some(id) and id < desk.logbook.defects.size {
@@ -41,7 +47,7 @@ pub fn pick(id: DefectId) {
 
 pub fn call_next() {
   @picked = none
-  Window.focus("case")
+  if screens.current == :queue { Window.focus("case") }
 }
 
 pub view QueueScreen() {
@@ -49,12 +55,7 @@ pub view QueueScreen() {
     <div class="lists">
       <Intake/>
       <QueueList standing={:queued} entries={@queued} current={@current} on.pick={pick(value)}/>
-      for (standing, entries) in [
-        (Standing.fixing, @fixing),
-        (Standing.deferred, @deferred),
-        (Standing.repaired, @repaired),
-      ]
-          key standing {
+      for (standing, entries) in @decided key standing {
         if not entries.is_empty() {
           <QueueList
             standing={standing}

@@ -1,4 +1,4 @@
-// Naming the observatory, backing it up, and starting again.
+// Naming the observatory, saving a copy of it, and starting again.
 import browser
 import icons { Icon }
 import json
@@ -19,8 +19,8 @@ var is_open = false
 fn replace_with(next: Observatory) {
   desk.change((edit site, _) => site = copy next)
   @is_open = false
-  queue_screen.call_next()
   screens.go_to(if next.plant.functions.is_empty() { :functions } else { :queue })
+  queue_screen.call_next()
 }
 
 fn ask_to_replace(next: Observatory) {
@@ -39,13 +39,13 @@ action restore(files: List<File>) {
   skip if running
 
   text = await Files.read_text(files.first() else return)
-  match observatory.from_backup(text else "") {
+  match observatory.from_copy(text else "") {
     some(restored) => await ask_to_replace(restored)
-    none => toasts.show("That file isn't a backup from this page.", kind: :error)
+    none => toasts.show("That file isn't a copy from this page.", kind: :error)
   }
 }
 
-fn download_backup() {
+fn download_copy() {
   Files.download(File([json.encode(desk.site)], "observatory-{days.date(desk.today)}.json"))
 }
 
@@ -88,16 +88,16 @@ pub view Setup() {
         }
         <StartAgain/>
         <section class="stack">
-          <h3>"Backups"</h3>
+          <h3>"Saved copies"</h3>
           <p class="muted">
-            "Everything is kept in this browser alone. A backup also takes it to another computer."
+            "Everything is kept in this browser alone. A copy keeps it safe, and takes it to another computer."
           </p>
           <div class="row">
-            <button on.click={download_backup()}>
-              <Icon name={icons.download}/>"Download a backup"
+            <button on.click={download_copy()}>
+              <Icon name={icons.download}/>"Download a copy"
             </button>
             <uploads.FileButton accept=".json" multiple={false} on.files={restore(value)}>
-              "Restore a backup"
+              "Restore a copy"
             </uploads.FileButton>
           </div>
         </section>

@@ -11,6 +11,7 @@
   display: grid;
   gap: 0.15rem;
   margin: 0;
+  overflow-wrap: anywhere;
   padding: 0.55rem 0.8rem;
   border: 1px solid var(--level-edge);
   border-radius: var(--radius);
@@ -27,6 +28,7 @@ small { margin-inline-start: auto; color: var(--muted-foreground); }
 .lamps .lit { border-style: solid; background: var(--level); }
 
 @media (max-width: 44rem) {
-  .tonight { display: flex; overflow-x: auto; }
-  .tile { flex: 0 0 13rem; }
+  .tonight { grid-template-columns: minmax(0, 1fr); gap: 0.25rem; }
+  .tile { display: flex; justify-content: space-between; gap: 0.5rem; padding: 0.25rem 0.6rem; font-size: 0.9rem; }
+  .reading { flex: none; }
 }
