@@ -4,13 +4,15 @@
   --pin: 1.3rem;
   --lead: 0.6rem;
   display: flex;
+  flex-wrap: wrap;
+  align-content: start;
+  row-gap: 0.7rem;
   padding: 0.7rem 0.4rem;
-  overflow-x: auto;
   border-radius: var(--radius);
   background: radial-gradient(var(--border) 1px, transparent 1px) 0 0 / 12px 12px, color-mix(in srgb, var(--primary) 3%, var(--paper));
 }
 
-.need { flex: 1 1 0; min-width: 11.5rem; }
+.need { flex: 1 1 12rem; min-width: 0; }
 h4 { margin: 0 0 0.3rem; padding-inline: 1.1rem; font: 600 0.78rem var(--font-sans); letter-spacing: 0.06em; text-transform: uppercase; color: var(--muted-foreground); }
 
 /* The trunk runs through every need, level with its first way. */
@@ -50,8 +52,3 @@ ul:not(:has(.live)) { --good: var(--dead); }
 .is-covered { --tone: var(--primary-text); }
 .part.focus, .part[aria-pressed="true"] { box-shadow: 0 0 0 2px var(--tone, var(--primary)); font-weight: 600; }
 button.part:hover { box-shadow: 0 0 0 1px var(--primary); }
-
-@media (max-width: 44rem) {
-  .circuit { flex-direction: column; gap: 0.7rem; }
-  .need { flex: none; }
-}

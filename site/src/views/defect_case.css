@@ -21,11 +21,6 @@ section { padding-top: 0.7rem; border-top: 1px solid var(--border); font-size: 0
 .history strong { display: block; color: var(--foreground); font-weight: 500; }
 .amendments { display: flex; flex-wrap: wrap; gap: 0.2rem 1rem; font-size: 0.9rem; }
 
-@media (max-width: 76rem) {
-  .case { grid-template: "summary choices" "impacts impacts" / minmax(0, 1fr) var(--side-width); align-items: stretch; }
-  .summary, .choices { align-content: start; }
-}
-
 @media (max-width: 62rem) {
   .case { grid-template: "summary" "choices" "impacts" / minmax(0, 1fr); }
 }

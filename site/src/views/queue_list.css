@@ -22,6 +22,7 @@ li { margin: 0; min-width: 0; }
 .top { display: flex; align-items: start; justify-content: space-between; gap: 0.5rem; }
 .top .badge { flex: none; }
 small { color: var(--muted-foreground); }
+.state span { white-space: nowrap; }
 .returned { color: var(--caution); font-weight: 600; }
 
 li:has(.done) .entry { border-end-start-radius: 0; border-end-end-radius: 0; }

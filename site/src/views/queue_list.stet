@@ -57,7 +57,9 @@ view Summary(entry: Entry, standing: Standing) {
   if entry.defect.plan != :undecided and standing is :queued | :deferred {
     <small class="state" class.returned={standing == :queued}>
       {verdict.status(entry.defect, desk.today)}
-      if entry.defect.extensions > 0 { " · {entry.defect.extensions.with_noun("extension")}" }
+      if entry.defect.extensions > 0 {
+        " · " <span>{entry.defect.extensions.with_noun("extension")}</span>
+      }
     </small>
   }
 }

@@ -1,6 +1,6 @@
 .tonight {
-  display: grid;
-  grid-template-columns: repeat(auto-fit, minmax(13rem, 1fr));
+  display: flex;
+  flex-wrap: wrap;
   gap: 0.6rem;
   margin: 0;
   padding: 0;
@@ -8,6 +8,7 @@
 }
 
 .tile {
+  flex: 1 1 12rem;
   display: grid;
   gap: 0.15rem;
   margin: 0;
@@ -18,7 +19,7 @@
   background: var(--level-wash);
 }
 
-.reading { display: flex; align-items: center; gap: 0.5rem; }
+.reading { white-space: nowrap; display: flex; align-items: center; gap: 0.5rem; }
 .count { color: var(--level); font-weight: 600; }
 small { margin-inline-start: auto; color: var(--muted-foreground); }
 
@@ -28,7 +29,7 @@ small { margin-inline-start: auto; color: var(--muted-foreground); }
 .lamps .lit { border-style: solid; background: var(--level); }
 
 @media (max-width: 44rem) {
-  .tonight { grid-template-columns: minmax(0, 1fr); gap: 0.25rem; }
-  .tile { display: flex; justify-content: space-between; gap: 0.5rem; padding: 0.25rem 0.6rem; font-size: 0.9rem; }
+  .tonight { gap: 0.25rem; }
+  .tile { flex-basis: 100%; display: flex; justify-content: space-between; gap: 0.5rem; padding: 0.25rem 0.6rem; font-size: 0.9rem; }
   .reading { flex: none; }
 }
