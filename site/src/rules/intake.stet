@@ -37,7 +37,7 @@ pub fn Slip.file_in(self, edit site: Observatory) -> ignorable DefectId {
 
 // These have a prefix of their own, so that they don't take a number that a tracker will use later.
 fn local_ticket(book: Logbook) -> Text {
-  var number = 1
+  var number = 1 + book.defects.count(defect => defect.report.ticket.starts_with("LOCAL-"))
   while book.with_ticket("LOCAL-{number}") is not none { number += 1 }
   "LOCAL-{number}"
 }
