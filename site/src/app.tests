@@ -1,4 +1,5 @@
-import test_tabs { css, open_tab }
+import test_tabs { css, open_tab, wait }
+import ./visits { open_example }
 
 with test_tabs
 
@@ -32,4 +33,17 @@ test "random use never breaks the page" {
   set_time_limit(120s)
   tab = open_tab("/")
   tab.run_random_steps(150)
+}
+
+test "the lamps show each working backup, and each that's missing" {
+  tab = open_tab("/")
+  expect tab.count(css(".tile:last-child i")) == 3 and tab.count(css(".tile:last-child i.lit")) == 2
+}
+
+test "the masthead counts down to sunset, and keeps the date all night" {
+  tab = open_example()
+  expect tab.texts(css(".countdown > *")) == ["10 h 18 min to sunset", "about 20:18 in Chile"]
+  wait(16h)
+  expect tab.texts(css(".countdown strong, #today"))
+    == ["Cerro Vizcacha · Mon 1 Mar 2027", "The sun has set"]
 }

@@ -112,6 +112,13 @@ pub fn Defect.after(self, decision: Decision, today: Day) -> Defect {
     result.extensions == @extensions and result.deferrals == @deferrals
   }
 
+  // No decision makes up a measure, or keeps one that a plain deferral would outlast.
+  claim match decision {
+    :cover(measure) | :record_measure(measure) => result.measure == measure
+    :defer(_, _) | :remove_measure => result.measure is none
+    else => result.measure is none or result.measure == @measure
+  }
+
   // Only a deferral defers. Any other decision ends one, unless it just rewords the title.
   claim if result.plan == :deferred and decision.defers_until() is none {
     @plan == :deferred and result.report.part == @report.part and result.measure == @measure

@@ -66,8 +66,7 @@ fn explain(impact: Impact, cause: Cause, book: Logbook, plant: Plant, today: Day
     :alone => "On its own it leaves {name} with {describe(impact.alone)}."
     :combined(ids) =>
       "It's harmless on its own, but together with {named(ids, book, plant, today)} it {left}."
-    :others(ids) =>
-      "{name} depends on this, and is short anyway because of {named(ids, book, plant, today)}."
+    :others(ids) => "{name} depends on this, and would be short anyway because of {named(ids, book, plant, today)}."
   }
 
   "{sentence} The crew requires {impact.function.required.with_noun("backup")}."
