@@ -1,4 +1,4 @@
-import test_tabs { css, open_tab, wait }
+import test_tabs { css, open_blank_tab, open_tab, wait }
 import ./visits { add_chip, finish, headline, open_example, pick, put_off, tickets, tiles }
 
 with test_tabs
@@ -89,6 +89,14 @@ test "a deferral can't outlast the measure that makes it safe" {
   tab.click("Cover it")
   pick(tab, "D-097")
   expect headline(tab) == "Only until 4 Mar."
+  expect tab.texts(css(".working h3 small"))
+    == ["needs 1 backup · as it would be on the night of 16 Mar"]
+  expect tab.texts(css(".is-broken .label")).has("Portable shutter winch")
+
+  tab.type("Until", "2027-03-04")
+  expect headline(tab) == "Yes, it can wait until 4 Mar."
+  expect tab.texts(css(".ladder strong")) == ["1 backup", "1 backup", "1 backup"]
+  expect tab.texts(css(".is-covered .label")) == ["Portable shutter winch"]
 }
 
 test "a measure that isn't enough can be recorded, and the defect stays in the queue" {
@@ -133,4 +141,33 @@ test "a deferral is tested against what another tab has done" {
   pick(second, "D-097")
   second.click("Reopen, the repair didn't hold")
   expect first.is_disabled("Defer it") and first.is_disabled("Undo")
+}
+
+test "a defect that's in the queue counts only on the ladder's last step" {
+  tab = open_example()
+  pick(tab, "D-097")
+  expect tab.texts(css(".ladder strong")) == ["1 backup", "1 backup", "no backup"]
+}
+
+test "yesterday's repairs leave the queue screen and the handover" {
+  tab = open_example()
+  finish(tab, "D-111")
+  expect tickets(tab, "repaired") == ["D-111"]
+  wait(24h)
+  expect tickets(tab, "repaired").is_empty()
+  tab.click("Handover")
+  expect not tab.has_text(css(".sheet"), "D-111") and tab.has_text(css(".sheet"), "D-112")
+}
+
+test "a decision goes by the real time, even before the page has noticed a new day" {
+  tab = open_blank_tab()
+  wait(2h - 10s)
+  tab.visit("/")
+  pick(tab, "D-115")
+  tab.click("1 day")
+  tab.type("Reason", "Later")
+  wait(15s)
+  tab.click("Defer it")
+  expect tab.texts(css(".toast")).join("").contains("Choose a date after today.")
+  expect tickets(tab, "queued").has("D-115")
 }
