@@ -84,7 +84,6 @@ fn find_break(need: Need, faults: [Fault], failed: [PartId], more: Size) -> List
     if is_within(worse, failed, more) { is_met(need, faults, worse) }
   } by {
     only_weak_points_matter(way, faults, failed, worse)
-    if points.first_where(part => worse.has(part)) is some(hit) { one_less(worse, failed, hit) }
   }
 
   none
@@ -105,10 +104,4 @@ proof fn only_weak_points_matter(way: Way, faults: [Fault], failed: [PartId], wo
   require is_working(way, faults, failed)
   claim every part in weak_points(way, faults) { not failed.has(part) }
   claim is_working(way, faults, worse) or weak_points(way, faults).any(part => worse.has(part))
-}
-
-proof fn one_less(worse: [PartId], failed: [PartId], hit: PartId) {
-  require worse.has(hit) and not failed.has(hit)
-  claim worse.count(part => not (failed + [hit]).has(part))
-    < worse.count(part => not failed.has(part))
 }
