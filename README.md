@@ -52,7 +52,7 @@ These are proved, for any functions, defects and dates. The claims are in site/s
 - **A deferral ends if its defect is moved to other equipment, or its measure changes.** A measure
   counts only on the nights before its date.
 
-The proofs take "working" as it's defined in rules/faults.stet, and that definition is only tested.
+The proofs take "working" and "depends on" as rules/faults.stet defines them, which is only tested.
 They're about calls that return, and about the logbook's own changes. Undo, a restored copy and a
 fresh start each replace the whole logbook.
 
@@ -62,11 +62,11 @@ These are only tested:
   enough can be recorded, and then counts, but its defect stays in the queue.
 - A deferral that was safe stays deferred if a function later becomes short, and is marked "at risk".
 - The day turns over at 08:00 in Chile, by the device's clock, so a night is never split. A repair that
-  wasn't finished is then back in the queue. The sunset is the Elqui valley's, to a few minutes.
+  wasn't finished is then back in the queue. The sunset is an estimate, for the Elqui valley.
 - A list is loaded only once every row is understood, so a misspelled name can't pass for harmless
   equipment. Loading a ticket again leaves it as it was. Dates are written as 2027-01-08.
-- A defect is never deleted. Correct it, or Undo it. Undo goes back 50 steps, until the page is
-  reloaded or another tab makes a change.
+- A defect is never deleted. Correct it, or Undo it. Undo forgets its steps when another tab makes a
+  change.
 - The explanations, the drawings, the handover, saving, and all else that the page shows or passes to
   the rules.
 
