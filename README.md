@@ -22,19 +22,15 @@ the browser. It opens on an invented observatory, where **Skip to tomorrow** sho
 
 **Observatory** starts a logbook of your own, and saves or restores a copy.
 
-## Open questions
-
-The brief leaves these open. Each was settled on the safer side.
-
-- **Do defects that are still in the queue count against a deferral?** Here they do, since a broken
-  backup isn't working, whatever has been decided about it. The page shows the count with only the
-  deferred ones too.
-- **Can a defect wait if its function is short because of something else?** Here it can't. Defects
-  that the function doesn't depend on can.
-- **Which is a deferral's "original date"?** The date it was reported and the date it was first due
-  are both kept and shown.
-
 ## The rules
+
+The owner has settled three points that the brief left open:
+
+- **Undecided defects count against a deferral,** since a broken backup isn't working, whatever has
+  been decided about it. The page shows the count with only the deferred ones too.
+- **A defect can't wait while a function that depends on it is short for any reason.** Defects that
+  the function doesn't depend on can.
+- **Both original dates are kept** and shown: when a defect was reported, and when it was first due.
 
 These are proved, for any functions, defects and dates. The claims are in site/src/rules.
 
