@@ -1,6 +1,6 @@
 // Explains the logbook's answer to a proposed deferral: which defects combine, and what would help.
 // The answer itself always comes from the logbook.
-import ./backups { Backups }
+import ./backups { Backups, outlasts }
 import ./days { Day }
 import ./defects { Decision, Measure }
 import ./faults { Fault, depends_on }
@@ -81,7 +81,47 @@ fn others_on(book: Logbook, id: DefectId, night: Day, today: Day) -> List<Other>
 
 fn faults_of(others: [Other]) -> List<Fault> { others.map(other => other.fault) }
 
+spec fn faults_named(ids: [DefectId], others: [Other]) -> [Fault] {
+  others.filter(other => ids.has(other.id)).map(other => other.fault)
+}
+
+spec fn leaves(function: Function, faults: [Fault], state: Backups) -> Bool {
+  outlasts(function, faults, state) and not outlasts(function, faults, state + 1)
+}
+
+// Just the defects that a cause names would leave the function in this state, and it would be
+// better off without any one of them.
+spec fn accounts_for(
+  cause: Cause,
+  function: Function,
+  state: Backups,
+  own: Fault,
+  others: [Other],
+) -> Bool {
+  ids = match cause {
+    :by_design | :alone => []
+    :combined(named) | :others(named) => named
+  }
+
+  own_if_named = if cause is :alone | :combined(_) { [own] } else { [] }
+  leaves(function, faults_named(ids, others) + own_if_named, state)
+    and (own_if_named.is_empty() or outlasts(function, faults_named(ids, others), state + 1))
+    and every spare in ids {
+      outlasts(
+        function,
+        faults_named(ids.filter(id => id != spare), others) + own_if_named,
+        state + 1,
+      )
+    }
+}
+
 fn impact_on(function: Function, own: Fault, others: [Other]) -> Impact {
+  proved require every a in others { every b in others { a.id != b.id or a == b } }
+  claim (result.cause is none) == (result.with_open >= function.required)
+  claim if result.cause is some(cause) {
+    accounts_for(cause, function, result.with_open, own, others)
+  }
+
   all = faults_of(others) + [own]
   Impact {
     function,

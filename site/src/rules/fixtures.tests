@@ -1,9 +1,10 @@
 // A small observatory for tests. The dome has two motors and three sources of power, two of which
 // share a switch. The camera has two coolers, and nothing depends on the kettle.
+import random
 import ./days { Day }
-import ./defects { Report }
+import ./defects { Measure, Report }
 import ./logbook { Logbook }
-import ./plant { Function, Need, PartId, Way }
+import ./plant { Function, Need, Part, PartId, Plant, Required, Way }
 
 pub const today: Day = 20_826  // Friday 8 January 2027.
 
@@ -43,6 +44,35 @@ pub fn logbook_of(parts: [PartId]) -> Logbook {
   var book = Logbook()
   for id, part in parts {
     book.report(Report { ticket: "D-{id}", title: "Fault {id}", part, date: today - 3 })
+  }
+
+  book
+}
+
+// The parts are named P0 to P8. A third function shares some of them, and has three backups.
+pub fn plant_requiring(required: Required) -> Plant {
+  lines = need_of("Line", [[grid, switch], [battery], [crank], [cooler]])
+  help = Function { id: 2, name: "Call for help", required, needs: [lines] }
+  Plant {
+    parts: List.filled_by(9, id => Part { id, name: "P{id}" }),
+    functions: (functions() + [help]).map(function => Function { ..function, required }),
+    next_id: 9,
+  }
+}
+
+// A logbook of up to seven open defects. Some are deferred, and some have a measure that lasts up
+// to nine nights. The deferrals are tested against no functions, so any mixture can come up.
+pub fn drawn_logbook(edit dice: random.Rng, day: Day) -> Logbook {
+  var book = logbook_of(List.filled_by(1 + dice.below(7), _ => dice.below(9)))
+  for id in 0..book.defects.size {
+    relies_on = List.filled_by(dice.below(3), _ => dice.below(9))
+    measure = Measure { what: "Rope", relies_on, until: day + 1 + dice.below(9) }
+    match dice.below(4) {
+      0 => book.decide(id, :defer(day + 9, "Later"), [], day)
+      1 => book.decide(id, :cover(measure), [], day)
+      2 if id % 2 == 0 => book.decide(id, :record_measure(measure), [], day)
+      else => {}
+    }
   }
 
   book

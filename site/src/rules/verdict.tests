@@ -1,5 +1,10 @@
+import random
+import ./backups { Backups }
 import ./defects { Measure }
-import ./fixtures { crank, dome, generator, grid, logbook_of, motor, today }
+import ./faults { Fault }
+import ./fixtures {
+  crank, dome, drawn_logbook, generator, grid, logbook_of, motor, plant_requiring, today,
+}
 import ./plant { Function, Part, Required }
 
 // What the crew is told about deferring the first defect for a week.
@@ -44,4 +49,70 @@ test "a measure that ends too soon is named, with both ways out" {
     "It's safe only while a temporary measure lasts, and that ends on 11 Jan.",
     "It could wait once D-1 is repaired and marked done.",
   ]
+}
+
+// The defects that a sentence blames, and the state that it gives. D-0 is the one being decided.
+fn read_back(sentence: Str) -> (List<DefectId>, Backups?) {
+  is_about_own = sentence.contains("its own") or sentence.contains("Together with")
+  ids = List
+    .filled_by(9, id => id)
+    .filter(id => if id == 0 { is_about_own } else { sentence.contains("D-{id} (") })
+  states: List<(Str, Backups)> = [("stop", -1), ("no backup", 0), ("1 backup", 1), ("2 backups", 2)]
+  (ids, states.first_where(state => sentence.contains(state.0))?.1)
+}
+
+fn left_by(function: Function, faults: [Fault], ids: [DefectId]) -> Backups {
+  backups.count(function, ids.map(id => faults[id]))
+}
+
+// Holds one reason against what each set of defects would really do, if no others were open.
+fn check_reason(reason: Str, function: Function, book: Logbook, night: Day) {
+  faults = book.defects.map(defect => defect.fault(night))
+  all = List.filled_by(faults.size, id => id)
+  worst = left_by(function, faults, all)
+  statements = reason.split_text(". ").list().filter(it => it.contains("“")).map(read_back)
+  for (ids, state) in statements { expect state == left_by(function, faults, ids) }
+
+  (first, _) = statements[0]
+  if left_by(function, faults, []) < function.required {
+    expect first.is_empty()
+  } else if left_by(function, faults, [0]) < function.required {
+    expect first == [0]
+  }
+
+  (blamed, state) = statements[statements.size - 1]
+  expect state == worst and statements.count(it => it.1 == worst) == 1
+  for spare in blamed {
+    expect left_by(function, faults, blamed.filter(id => id != spare)) > worst
+  }
+
+  deferred = all.filter(id => id == 0 or book.defects[id].standing(today) == :deferred)
+  if left_by(function, faults, deferred) == worst { expect blamed.all(id => deferred.has(id)) }
+  if reason.contains("harmless") { expect left_by(function, faults, [0]) >= function.required }
+  expect (reason.contains("anyway") or reason.contains("even without it"))
+    == (left_by(function, faults, all[1..]) == worst and not blamed.is_empty())
+}
+
+test "each reason is true of just the defects that it names, and gives the worst" (seed: u32) {
+  var dice = random.new(seed)
+  for _ in 0..20 {
+    book = drawn_logbook(edit dice, today)
+    plant = plant_requiring(dice.below(4))
+    until = today + 1 + dice.below(9)
+    deferral = if dice.below(4) == 0 {
+      Decision.cover(Measure { what: "Rope", relies_on: [dice.below(9)], until })
+    } else {
+      Decision.defer(until, "")
+    }
+
+    var decided = copy book
+    decided.decide(0, deferral, [], today)
+    short = decided.objections(book.defects[0].report.part, plant.functions, today, until)
+    found = assessment.assess(book, 0, deferral, plant.functions, today)
+    said = verdict(found, 0, deferral, book, plant, today)
+    if short.is_empty() { continue }
+
+    expect said.reasons.size == short.size
+    for at, function in short { check_reason(said.reasons[at], function, decided, until - 1) }
+  }
 }
