@@ -22,6 +22,12 @@ the browser. It opens on an invented observatory, where **Skip to tomorrow** sho
 
 **Observatory** starts a logbook of your own, and saves or restores a copy.
 
+## Open questions
+
+- **Which defects should a refusal name, if this one does the harm together with a deferral, and
+  others in the queue do as much without it?** Here it names the deferral, and adds that other open
+  defects would do that even without this one. Naming those too would leave some to spare.
+
 ## The rules
 
 The owner has settled three points that the brief left open:
@@ -40,6 +46,9 @@ These are proved, for any functions, defects and dates. The claims are in site/s
 - **A function has N backups if it would still work after any N more failures.** So two ways that
   share a part don't back each other up. The count is exact up to 3, where it stops.
 - **The parts named as critical** are exactly those whose failure alone would stop a working function.
+- **The defects that are blamed for a short function** would, with no others open, leave it in the
+  state that it has with all of them: stopped, or with that many backups. It would be better off
+  without any one of them. Gathering the open defects for this, and the words, are only tested.
 - **A repair counts only once it's marked done.** No other decision closes a defect, and every open
   defect counts as a fault.
 - **A deferral is back in the queue's list from its date on.** No decision changes when a defect was
@@ -54,6 +63,10 @@ fresh start each replace the whole logbook.
 
 These are only tested:
 
+- A refusal gives each short function's state on the deferral's last night. It says first if the
+  function is short with nothing broken, or with this defect alone, and then what makes it worse.
+  Where several sets of defects would do, it prefers deferred ones. It says so if other defects do as
+  much without this one.
 - A measure stands in for its part only while all that it relies on has no defect. One that isn't
   enough can be recorded, and then counts, but its defect stays in the queue.
 - A deferral that was safe stays deferred if a function later becomes short, and is marked "at risk".
@@ -63,7 +76,7 @@ These are only tested:
   equipment. Loading a ticket again leaves it as it was. Dates are written as 2027-01-08.
 - A defect is never deleted. Correct it, or Undo it. Undo forgets its steps when another tab makes a
   change.
-- The explanations, the drawings, the handover, saving, and all else that the page shows or passes to
+- The advice, the drawings, the handover, saving, and all else that the page shows or passes to
   the rules.
 
 The page knows only what the crew describes. It can't see a shared cable that nobody listed, or tell

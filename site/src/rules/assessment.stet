@@ -3,12 +3,15 @@
 import ./backups { Backups, outlasts }
 import ./days { Day }
 import ./defects { Decision, Measure }
-import ./faults { Fault, depends_on }
+import ./faults { Fault, depends_on, is_sound, is_working, serves, works }
 import ./logbook { DefectId, Logbook, Refusal }
 import ./plant { Function, PartId }
 
+part assessment_proofs
+
+// What it takes to bring a function down to the state that it would be in with everything open.
 pub type Cause =
-  | by_design                 // The function is short even with nothing broken.
+  | by_design                 // It's in that state even with nothing broken.
   | alone                     // This defect is enough.
   | combined(List<DefectId>)  // It takes this defect and all of these.
   | others(List<DefectId>)    // These are enough without it.
@@ -16,9 +19,12 @@ pub type Cause =
 // One function's backups as more and more defects are counted. It has a cause if it's left short.
 pub data Impact {
   function: Function,
+  unbroken: Backups,
   alone: Backups,
   with_deferred: Backups,
   with_open: Backups,
+  // With every open defect but this one.
+  with_others: Backups,
   cause: Cause?,
   critical: List<PartId>,
 }
@@ -116,23 +122,26 @@ spec fn accounts_for(
 }
 
 fn impact_on(function: Function, own: Fault, others: [Other]) -> Impact {
-  proved require every a in others { every b in others { a.id != b.id or a == b } }
+  proved require are_distinct(others)
   claim (result.cause is none) == (result.with_open >= function.required)
   claim if result.cause is some(cause) {
     accounts_for(cause, function, result.with_open, own, others)
   }
 
   all = faults_of(others) + [own]
+  with_open = backups.count(function, all)
   Impact {
     function,
+    unbroken: backups.count(function, []),
     alone: backups.count(function, [own]),
     with_deferred: backups.count(
       function,
       faults_of(others.filter(other => other.is_deferred)) + [own],
     ),
-    with_open: backups.count(function, all),
-    cause: if not backups.has_enough(function, all) {
-      cause_of(function, own, others)
+    with_open,
+    with_others: backups.count(function, faults_of(others)),
+    cause: if with_open < function.required {
+      cause_of(function, with_open, own, others)
     } else {
       none
     },
@@ -140,21 +149,45 @@ fn impact_on(function: Function, own: Fault, others: [Other]) -> Impact {
   }
 }
 
-// Drops each defect that the shortage doesn't need. Those that aren't deferred are dropped first,
-// so that a combination of deferrals is named whenever there is one.
-fn cause_of(function: Function, own: Fault, others: [Other]) -> Cause {
-  if not backups.has_enough(function, []) { return :by_design }
-  if not backups.has_enough(function, [own]) { return :alone }
+// Drops each defect that the function would be no better off without. Those that aren't deferred
+// are dropped first, so that a combination of deferrals is named whenever there is one.
+fn cause_of(function: Function, state: Backups, own: Fault, others: [Other]) -> Cause {
+  proved require are_distinct(others) and others.size < Size.max_items()
+  proved require leaves(function, faults_of(others) + [own], state)
+  claim accounts_for(result, function, state, own, others)
 
   all = faults_of(others) + [own]
+  better = state + 1
+  proof fewer_is_no_worse(function, [], all, state)
+  proof fewer_is_no_worse(function, [own], all, state)
+  if not backups.withstands(function, [], better) { return :by_design }
+  if not backups.withstands(function, [own], better) { return :alone }
+
   var needed = others.filter(other => depends_on(function, other.fault.part, all))
-  for candidate in needed.sorted_by(other => other.is_deferred) {
+  proof only_dependencies_matter(function, faults_of(needed) + [own], all, better)
+  candidates = needed.sorted_by(other => other.is_deferred)
+  for at, candidate in candidates {
+    invariant needed.size <= others.size
+    invariant every kept in needed { others.has(kept) and candidates.has(kept) }
+    invariant not outlasts(function, faults_of(needed) + [own], better)
+    invariant every tried in candidates[..at] {
+      if needed.has(tried) {
+        outlasts(function, without(tried.id, needed) + [own], better)
+      }
+    }
+
     rest = needed.filter(other => other.id != candidate.id)
-    if not backups.has_enough(function, faults_of(rest) + [copy own]) { needed = rest }
+    proof what_was_needed_still_is(function, better, own, needed, rest)
+    if not backups.withstands(function, faults_of(rest) + [copy own], better) { needed = rest }
   }
 
   ids = needed.map(other => other.id)
-  if backups.has_enough(function, faults_of(needed)) { :combined(ids) } else { :others(ids) }
+  proof naming_loses_nothing(function, state, own, others, needed)
+  if backups.withstands(function, faults_of(needed), better) {
+    :combined(ids)
+  } else {
+    :others(ids)
+  }
 }
 
 fn would_unblock(

@@ -43,7 +43,7 @@ pub fn critical_parts(function: Function, faults: [Fault]) -> List<PartId> {
   suspects.keys().filter(part => not works(function, faults, [part]))
 }
 
-fn withstands(function: Function, faults: [Fault], failures: Size) -> Bool {
+pub fn withstands(function: Function, faults: [Fault], failures: Size) -> Bool {
   claim result == outlasts(function, faults, failures)
 
   for need in function.needs {

@@ -1,6 +1,6 @@
 // Puts an assessment into the sentences that the crew reads.
 import ./assessment { Assessment, Cause, Impact }
-import ./backups
+import ./backups { Backups }
 import ./days { Day }
 import ./defects { Decision, Defect }
 import ./logbook { DefectId, Logbook }
@@ -52,24 +52,53 @@ pub fn verdict(
   }
 }
 
+// Says first whether the function is short before any other defect is counted, and then what brings
+// it to its worst.
 fn explain(impact: Impact, cause: Cause, book: Logbook, plant: Plant, today: Day) -> Text {
-  name = "“{impact.function.name}”"
-  left = if impact.with_open == backups.lost {
-    "stops {name}"
-  } else {
-    "leaves {name} with {describe(impact.with_open)}"
+  (name, required) = ("“{impact.function.name}”", impact.function.required)
+  worst = effect(impact.with_open, name)
+
+  var sentences = List<Text>()
+  if impact.unbroken < required {
+    sentences.push("{name} has {describe(impact.unbroken)} even with nothing broken.")
+  } else if impact.alone < required and cause != :alone {
+    sentences.push("On its own it {effect(impact.alone, name)}.")
   }
 
-  sentence = match cause {
-    :by_design => "{name} has too few backups even with nothing broken."
-    :alone if impact.alone == backups.lost => "On its own it stops {name}."
-    :alone => "On its own it leaves {name} with {describe(impact.alone)}."
-    :combined(ids) =>
-      "It's harmless on its own, but together with {named(ids, book, plant, today)} it {left}."
-    :others(ids) => "{name} depends on this, and would be short anyway because of {named(ids, book, plant, today)}."
+  match cause {
+    :by_design => {}
+    :alone => sentences.push("On its own it {worst}.")
+    :combined(ids) => {
+      lead = if sentences.is_empty() {
+        "It's harmless on its own, but together"
+      } else {
+        "Together"
+      }
+
+      sentences.push("{lead} with {named(ids, book, plant, today)} it {worst}.")
+    }
+    :others(ids) => {
+      left = if impact.with_open == backups.lost {
+        "be stopped"
+      } else {
+        "have {describe(impact.with_open)}"
+      }
+
+      sentences.push(
+        "{name} depends on this, and would {left} anyway because of {named(ids, book, plant, today)}."
+      )
+    }
   }
 
-  "{sentence} The crew requires {impact.function.required.with_noun("backup")}."
+  if cause is :alone | :combined(_) and impact.with_others == impact.with_open {
+    sentences.push("Other open defects would do that even without it.")
+  }
+
+  "{sentences.join(" ")} The crew requires {required.with_noun("backup")}."
+}
+
+fn effect(state: Backups, name: Str) -> Text {
+  if state == backups.lost { "stops {name}" } else { "leaves {name} with {describe(state)}" }
 }
 
 fn named(ids: [DefectId], book: Logbook, plant: Plant, today: Day) -> Text {

@@ -1,9 +1,8 @@
 import random
-import ./backups { Backups }
 import ./defects { Measure }
 import ./faults { Fault }
 import ./fixtures {
-  crank, dome, drawn_logbook, generator, grid, logbook_of, motor, plant_requiring, today,
+  battery, crank, dome, drawn_logbook, generator, grid, logbook_of, motor, plant_requiring, today,
 }
 import ./plant { Function, Part, Required }
 
@@ -30,9 +29,18 @@ test "a function that needs no backup still has to work" {
 }
 
 test "a function that's built with too few backups isn't blamed on the defect" {
-  expect told(logbook_of([grid]), 2)[1..] == [
-    "“Close the dome” has too few backups even with nothing broken. The crew requires 2 backups.",
-  ]
+  expect told(logbook_of([grid]), 2)[1..]
+    == ["“Close the dome” has 1 backup even with nothing broken. The crew requires 2 backups."]
+}
+
+test "a function that's built with too few backups can still be made worse" {
+  expect told(logbook_of([motor, crank]), 2)[1]
+    == "“Close the dome” has 1 backup even with nothing broken. Together with D-1 (P1, still in the queue) it stops “Close the dome”. The crew requires 2 backups."
+}
+
+test "a defect that's harmful alone isn't blamed for the worse that others do" {
+  expect told(logbook_of([battery, motor, crank]), 1)[1]
+    == "On its own it leaves “Close the dome” with no backup. “Close the dome” depends on this, and would be stopped anyway because of D-1 (P0, still in the queue) and D-2 (P1, still in the queue). The crew requires 1 backup."
 }
 
 test "a measure that ends too soon is named, with both ways out" {
@@ -45,7 +53,7 @@ test "a measure that ends too soon is named, with both ways out" {
   )
   expect told(book, 1) == [
     "Only until 11 Jan.",
-    "“Close the dome” depends on this, and would be short anyway because of D-1 (P1, covered until 11 Jan). The crew requires 1 backup.",
+    "“Close the dome” depends on this, and would have no backup anyway because of D-1 (P1, covered until 11 Jan). The crew requires 1 backup.",
     "It's safe only while a temporary measure lasts, and that ends on 11 Jan.",
     "It could wait once D-1 is repaired and marked done.",
   ]

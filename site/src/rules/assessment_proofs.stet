@@ -1,0 +1,141 @@
+// The lemmas behind the claim that a cause accounts for a function's state.
+part of assessment
+
+// Mending a fault never costs a function a backup.
+proof fn fewer_is_no_worse(function: Function, fewer: [Fault], more: [Fault], failures: Int) {
+  require fewer.size <= Size.max_items() and more.size <= Size.max_items()
+  require every fault in fewer { more.has(fault) }
+  claim if outlasts(function, more, failures) { outlasts(function, fewer, failures) }
+
+  prove every part: PartId {
+    if is_sound(part, more) { is_sound(part, fewer) }
+  }
+
+  prove every failed: List<PartId> {
+    if works(function, more, failed) { works(function, fewer, failed) }
+  } by {
+    prove every part: PartId {
+      if serves(part, more, failed) { serves(part, fewer, failed) }
+    }
+  }
+}
+
+// Nor does it gain one, if the function doesn't depend on the part.
+proof fn only_dependencies_matter(
+  function: Function,
+  fewer: [Fault],
+  more: [Fault],
+  failures: Int,
+) {
+  require fewer.size <= Size.max_items() and more.size <= Size.max_items()
+  require every fault in more {
+    fewer.has(fault) or not depends_on(function, fault.part, more)
+  }
+
+  claim if outlasts(function, fewer, failures) { outlasts(function, more, failures) }
+
+  prove every part: PartId {
+    if depends_on(function, part, more) and is_sound(part, fewer) { is_sound(part, more) }
+  }
+
+  prove every failed: List<PartId> {
+    if works(function, fewer, failed) { works(function, more, failed) }
+  } by {
+    prove every part: PartId {
+      if function.uses(part) and serves(part, fewer, failed) { serves(part, more, failed) }
+    }
+
+    prove every need in function.needs {
+      every way in need.ways {
+        if is_working(way, fewer, failed) { is_working(way, more, failed) }
+      }
+    }
+  }
+}
+
+spec fn are_distinct(others: [Other]) -> Bool {
+  every a in others {
+    every b in others { a.id != b.id or a == b }
+  }
+}
+
+spec fn without(id: DefectId, others: [Other]) -> [Fault] {
+  others.filter(other => other.id != id).map(other => other.fault)
+}
+
+proof fn without_has(id: DefectId, others: [Other]) {
+  claim every other in others { other.id == id or without(id, others).has(other.fault) }
+}
+
+proof fn what_was_needed_still_is(
+  function: Function,
+  failures: Int,
+  own: Fault,
+  needed: [Other],
+  rest: [Other],
+) {
+  require rest.size <= needed.size < Size.max_items() and every kept in rest { needed.has(kept) }
+  claim every kept in rest {
+    if outlasts(function, without(kept.id, needed) + [own], failures) {
+      outlasts(function, without(kept.id, rest) + [own], failures)
+    }
+  } by {
+    without_has(kept.id, needed)
+    prove every fault in without(kept.id, rest) { without(kept.id, needed).has(fault) }
+    fewer_is_no_worse(
+      function,
+      without(kept.id, rest) + [own],
+      without(kept.id, needed) + [own],
+      failures,
+    )
+  }
+}
+
+// The claim is about the ids that the crew is given, and the search is over whole defects.
+proof fn naming_loses_nothing(
+  function: Function,
+  state: Backups,
+  own: Fault,
+  others: [Other],
+  needed: [Other],
+) {
+  require are_distinct(others) and needed.size <= others.size < Size.max_items()
+  require every kept in needed { others.has(kept) }
+  require outlasts(function, faults_of(others) + [own], state)
+  require not outlasts(function, faults_of(needed) + [own], state + 1)
+  require every kept in needed {
+    outlasts(function, without(kept.id, needed) + [own], state + 1)
+  }
+
+  claim if outlasts(function, faults_of(needed), state + 1) {
+    accounts_for(:combined(needed.map(other => other.id)), function, state, own, others)
+  } else {
+    accounts_for(:others(needed.map(other => other.id)), function, state, own, others)
+  }
+
+  ids = needed.map(other => other.id)
+  named = faults_named(ids, others)
+  prove every fault in named { faults_of(needed).has(fault) }
+  prove every fault in faults_of(needed) { named.has(fault) }
+  fewer_is_no_worse(function, named + [own], faults_of(others) + [own], state)
+  fewer_is_no_worse(function, named, named + [own], state)
+  fewer_is_no_worse(function, faults_of(needed) + [own], named + [own], state + 1)
+  fewer_is_no_worse(function, faults_of(needed), named, state + 1)
+  fewer_is_no_worse(function, named, faults_of(needed), state + 1)
+  prove every spare in ids {
+    outlasts(function, faults_named(ids.filter(id => id != spare), others) + [own], state + 1)
+      and outlasts(function, faults_named(ids.filter(id => id != spare), others), state + 1)
+  } by {
+    rest = faults_named(ids.filter(id => id != spare), others)
+    without_has(spare, needed)
+    prove every other in others {
+      if ids.has(other.id) { needed.has(other) }
+    }
+
+    prove any kept in needed { kept.id == spare }
+    prove outlasts(function, without(spare, needed) + [own], state + 1)
+    prove every fault in rest { without(spare, needed).has(fault) }
+    fewer_is_no_worse(function, rest + [own], without(spare, needed) + [own], state + 1)
+    fewer_is_no_worse(function, rest, rest + [own], state + 1)
+  }
+}
