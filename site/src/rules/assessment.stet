@@ -3,7 +3,7 @@
 import ./backups { Backups, outlasts }
 import ./days { Day }
 import ./defects { Decision, Measure }
-import ./faults { Fault, depends_on, is_sound, is_working, serves, works }
+import ./faults { Fault, depends_on, works }
 import ./logbook { DefectId, Logbook, Refusal }
 import ./plant { Function, PartId }
 

@@ -6,18 +6,6 @@ proof fn fewer_is_no_worse(function: Function, fewer: [Fault], more: [Fault], fa
   require fewer.size <= Size.max_items() and more.size <= Size.max_items()
   require every fault in fewer { more.has(fault) }
   claim if outlasts(function, more, failures) { outlasts(function, fewer, failures) }
-
-  prove every part: PartId {
-    if is_sound(part, more) { is_sound(part, fewer) }
-  }
-
-  prove every failed: List<PartId> {
-    if works(function, more, failed) { works(function, fewer, failed) }
-  } by {
-    prove every part: PartId {
-      if serves(part, more, failed) { serves(part, fewer, failed) }
-    }
-  }
 }
 
 // Nor does it gain one, if the function doesn't depend on the part.
@@ -34,22 +22,8 @@ proof fn only_dependencies_matter(
 
   claim if outlasts(function, fewer, failures) { outlasts(function, more, failures) }
 
-  prove every part: PartId {
-    if depends_on(function, part, more) and is_sound(part, fewer) { is_sound(part, more) }
-  }
-
   prove every failed: List<PartId> {
     if works(function, fewer, failed) { works(function, more, failed) }
-  } by {
-    prove every part: PartId {
-      if function.uses(part) and serves(part, fewer, failed) { serves(part, more, failed) }
-    }
-
-    prove every need in function.needs {
-      every way in need.ways {
-        if is_working(way, fewer, failed) { is_working(way, more, failed) }
-      }
-    }
   }
 }
 
@@ -81,7 +55,6 @@ proof fn what_was_needed_still_is(
     }
   } by {
     without_has(kept.id, needed)
-    prove every fault in without(kept.id, rest) { without(kept.id, needed).has(fault) }
     fewer_is_no_worse(
       function,
       without(kept.id, rest) + [own],
@@ -118,9 +91,7 @@ proof fn naming_loses_nothing(
   prove every fault in named { faults_of(needed).has(fault) }
   prove every fault in faults_of(needed) { named.has(fault) }
   fewer_is_no_worse(function, named + [own], faults_of(others) + [own], state)
-  fewer_is_no_worse(function, named, named + [own], state)
   fewer_is_no_worse(function, faults_of(needed) + [own], named + [own], state + 1)
-  fewer_is_no_worse(function, faults_of(needed), named, state + 1)
   fewer_is_no_worse(function, named, faults_of(needed), state + 1)
   prove every spare in ids {
     outlasts(function, faults_named(ids.filter(id => id != spare), others) + [own], state + 1)
@@ -132,10 +103,7 @@ proof fn naming_loses_nothing(
       if ids.has(other.id) { needed.has(other) }
     }
 
-    prove any kept in needed { kept.id == spare }
-    prove outlasts(function, without(spare, needed) + [own], state + 1)
     prove every fault in rest { without(spare, needed).has(fault) }
     fewer_is_no_worse(function, rest + [own], without(spare, needed) + [own], state + 1)
-    fewer_is_no_worse(function, rest, rest + [own], state + 1)
   }
 }
