@@ -1,8 +1,15 @@
 // A covered part is already out, so what can fail next is its cover.
-import test_tabs { css }
-import ./visits { open_example, report }
+import json
+import random
+import test_tabs { css, open_tab }
+import ./rules/fixtures { drawn_logbook, plant_requiring }
+import ./rules/logbook { Logbook }
+import ./rules/observatory { Observatory }
+import ./visits { open_example, pick, report }
 
 with test_tabs
+
+const today = 20_877  // The tests' first working day, Sunday 28 February 2027.
 
 test "a cover that's critical is named as the cover" {
   tab = open_example()
@@ -20,4 +27,40 @@ test "pressing a covered part imagines the loss of its cover" {
   tab.click(css("button.is-covered"))
   expect tab.texts(css(".pretending span"))
     == ["Imagining the loss of the cover for Roof rain sensor"]
+}
+
+// Each part that's named as a next failure is called a cover if it has a defect, and only then.
+fn check_names(failures: [Text], book: Logbook) {
+  for text in failures {
+    for part in 0..9 {
+      if not text.contains("P{part}") { continue }
+      is_out = book.defects.any(defect => defect.report.part == part)
+      expect text.contains("cover for P{part}") == is_out
+    }
+  }
+}
+
+test "no screen names a part that's already out as the next failure" {
+  set_time_limit(120s)
+  var dice = random.new(each(0..30))
+  book = drawn_logbook(edit dice, today)
+  site = Observatory { name: "Drawn", plant: plant_requiring(1), logbook: book }
+  tab = open_tab("/")
+  tab.store(:local, "observatory", json.encode(site))
+  tab.reload()
+  for defect in book.defects {
+    pick(tab, defect.report.ticket)
+    tab.click("1 day")
+    check_names(tab.texts(css(".critical")), book)
+  }
+
+  tab.click("Handover")
+  check_names(tab.texts(css(".handover-critical li")), book)
+
+  tab.click("Functions")
+  parts = "[aria-label='Call for help'] .label"
+  for name in tab.texts(css(parts)) {
+    tab.click(css(parts, text: name))
+    check_names(tab.texts(css(".pretending")), book)
+  }
 }
