@@ -67,6 +67,7 @@ These are only tested:
   function is short with nothing broken, or with this defect alone, and then what makes it worse.
   Where several sets of defects would do, it prefers deferred ones. It says so if other defects do as
   much without this one.
+- A covered part is already out, so wherever it's named as the next failure, it's named as its cover.
 - A measure stands in for its part only while all that it relies on has no defect. One that isn't
   enough can be recorded, and then counts, but its defect stays in the queue.
 - A deferral that was safe stays deferred if a function later becomes short, and is marked "at risk".

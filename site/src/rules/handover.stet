@@ -6,7 +6,7 @@ import ./defects { Defect, Standing }
 import ./faults { Fault, is_sound, is_working }
 import ./observatory { Observatory }
 import ./plant { Function, PartId, Plant, Way }
-import ./readiness { Level, describe, in_words }
+import ./readiness { Level, describe, in_words, serving_name }
 import ./verdict
 
 pub data Line { lead: Text, text: Text, is_warning: Bool = false }
@@ -123,11 +123,7 @@ fn critical(plant: Plant, faults: [Fault]) -> List<Line> {
   }
 
   stopped.map((part, names) => Line {
-    lead: if is_sound(part, faults) {
-      plant.part_name(part)
-    } else {
-      "The cover for {plant.part_name(part)}"
-    },
+    lead: serving_name(part, plant, faults, article: "The"),
     text: "would stop {in_words(names)}",
     is_warning: true,
   })
@@ -158,11 +154,7 @@ fn what_is_left(plant: Plant, faults: [Fault]) -> List<Line> {
 
 fn instruction(way: Way, plant: Plant, faults: [Fault]) -> Text {
   is_whole = way.parts.all(part => is_sound(part, faults))
-  names = way.parts.map(part => if is_sound(part, faults) {
-    plant.part_name(part)
-  } else {
-    "the cover for {plant.part_name(part)}"
-  })
+  names = way.parts.map(part => serving_name(part, plant, faults))
 
   // The note is about the real parts, and could mislead someone who has only their cover.
   if is_whole and not way.note.is_empty() {

@@ -9,7 +9,7 @@ table Condition    | label: Str {
   sound            | "working"
   critical         | "critical"
   covered          | "covered"
-  covered_critical | "covered, critical"
+  covered_critical | "cover is critical"
   broken           | "out"
 }
 

@@ -63,7 +63,12 @@ pub view Case(id: DefectId, defect: Defect, on.settle) {
     if not @trial.found.impacts.is_empty() {
       <div class="panel impacts">
         for impact in @trial.found.impacts key impact.function.id {
-          <Working impact={impact} night={@last_night} plant={@trial.plant}>
+          <Working
+            impact={impact}
+            night={@last_night}
+            faults={@trial.found.faults}
+            plant={@trial.plant}
+          >
             <Circuit
               function={impact.function}
               faults={@trial.found.faults}

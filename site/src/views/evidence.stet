@@ -3,6 +3,7 @@ import icons { Icon }
 import ./tonight { Lamps }
 import ../rules/assessment { Impact }
 import ../rules/backups { Backups }
+import ../rules/faults { Fault }
 import ../rules/plant { Plant, Required }
 import ../rules/readiness
 import ../rules/verdict { Verdict }
@@ -23,7 +24,7 @@ pub view Answer(verdict: Verdict) {
   </div>
 }
 
-pub view Working(impact: Impact, night: Str, plant: Plant, children: view()) {
+pub view Working(impact: Impact, night: Str, faults: [Fault], plant: Plant, children: view()) {
   live required = impact.function.required
 
   <section class="working">
@@ -44,7 +45,10 @@ pub view Working(impact: Impact, night: Str, plant: Plant, children: view()) {
       } else {
         "One more failure would stop it: "
         <strong>
-          {readiness.in_words(impact.critical.map(part => plant.part_name(part)), last_word: "or")}
+          {readiness.in_words(
+            readiness.serving_names(impact.critical, plant, faults),
+            last_word: "or",
+          )}
         </strong>
         "."
       }

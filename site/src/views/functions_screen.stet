@@ -59,7 +59,7 @@ pub view FunctionsScreen() {
     <div class="pretending" role="status">
       <Icon name={icons.flask_conical}/>
       <span>
-        "Imagining the loss of {readiness.in_words(@imagined.map(part => desk.plant.part_name(part)))}"
+        "Imagining the loss of {readiness.in_words(readiness.serving_names(@imagined, desk.plant, desk.faults))}"
       </span>
       <button class="small" on.click={@imagined = []}>"Stop imagining"</button>
     </div>
