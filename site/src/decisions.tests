@@ -61,6 +61,21 @@ test "deferrals expire while the page is closed" {
   expect tiles(tab)[2] == "no backup"
 }
 
+test "a blank measure is asked for, and gets no yes" {
+  tab = open_example()
+  pick(tab, "D-111")
+  tab.click("Cover")
+  expect headline(tab) == "What is the temporary measure?"
+  tab.type("Temporary measure", "   ")
+  expect headline(tab) == "What is the temporary measure?"
+  expect tab.texts(css(".answer p")) == ["Say what will do the job of Portable shutter winch."]
+  expect tab.count(css(".answer:is(.level-ready, .level-short)")) == 0
+
+  tab.type("Temporary measure", "Chain hoist")
+  expect headline(tab) == "With this measure, it can wait until 8 Mar."
+  expect tab.count(css(".answer.level-ready")) == 1
+}
+
 test "a measure is accepted only if it's independent of what it backs up" {
   tab = open_example()
   tab.click("Cover")
