@@ -17,7 +17,9 @@ pub fn verdict(
   plant: Plant,
   today: Day,
 ) -> Verdict {
-  claim result.is_yes == (found.refusal is none)
+  // A yes takes the logbook's consent, and for a cover, a measure that someone has described.
+  claim result.is_yes
+    == (found.refusal is none and not (deferral is :cover(measure) and measure.what.is_blank()))
 
   until = days.short(deferral.defers_until() else today, today)
   yes = if deferral is :cover(_) { "With this measure, it can wait" } else { "Yes, it can wait" }
