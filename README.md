@@ -43,6 +43,8 @@ These are proved, for any functions, defects and dates. The claims are in site/s
 - **A deferral or a cover is accepted exactly when** the defect is open, its date is ahead, and every
   function that depends on the part would keep its required backups on every night until then. A
   refusal changes nothing. A function that doesn't depend on the part can't be hurt by it.
+- **The answer to a cover is never yes while its measure is blank.** If it would have been, the page
+  asks what the measure is.
 - **A function has N backups if it would still work after any N more failures.** So two ways that
   share a part don't back each other up. The count is exact up to 3, where it stops.
 - **The parts named as critical** are exactly those whose failure alone would stop a working function.

@@ -7,7 +7,8 @@ import ./logbook { DefectId, Logbook }
 import ./plant { Plant }
 import ./readiness { describe, in_words }
 
-pub data Verdict { is_yes: Bool, headline: Text, reasons: List<Text>, advice: List<Text> = [] }
+pub type Reply = yes | no | question
+pub data Verdict { reply: Reply, headline: Text, reasons: List<Text>, advice: List<Text> = [] }
 
 pub fn verdict(
   found: Assessment,
@@ -18,28 +19,37 @@ pub fn verdict(
   today: Day,
 ) -> Verdict {
   // A yes takes the logbook's consent, and for a cover, a measure that someone has described.
-  claim result.is_yes
+  claim (result.reply == :yes)
     == (found.refusal is none and not (deferral is :cover(measure) and measure.what.is_blank()))
+  claim (result.reply == :no) == (found.refusal is not none)
 
   until = days.short(deferral.defers_until() else today, today)
   yes = if deferral is :cover(_) { "With this measure, it can wait" } else { "Yes, it can wait" }
   part = plant.part_name(book.defects[id].report.part)
   refusal = found.refusal else {
+    if deferral is :cover(measure) and measure.what.is_blank() {
+      return Verdict {
+        reply: :question,
+        headline: "What is the temporary measure?",
+        reasons: ["Say what will do the job of {part}."],
+      }
+    }
+
     reason = if found.impacts.is_empty() {
       "No vital function depends on {part}."
     } else {
       "Every function that depends on {part} keeps its backups, with all open defects counted."
     }
 
-    return Verdict { is_yes: true, headline: "{yes} until {until}.", reasons: [reason] }
+    return Verdict { reply: :yes, headline: "{yes} until {until}.", reasons: [reason] }
   }
 
   if refusal != :too_few_backups {
-    return Verdict { is_yes: false, headline: refusal.message, reasons: [] }
+    return Verdict { reply: :no, headline: refusal.message, reasons: [] }
   }
 
   Verdict {
-    is_yes: false,
+    reply: :no,
     headline: if found.latest_date is some(day) {
       "Only until {days.short(day, today)}."
     } else if deferral is :cover(_) {

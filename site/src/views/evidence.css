@@ -9,6 +9,7 @@ h3, p { margin: 0; }
   background: var(--level-wash);
 }
 
+.question { --level: var(--foreground); --level-edge: var(--border); --level-wash: transparent; }
 .answer > :global(svg) { flex: none; width: 1.8rem; height: 1.8rem; color: var(--level); }
 .answer > div { display: grid; gap: 0.25rem; }
 .answer h3 { color: var(--level); font-size: 1.45rem; line-height: 1.2; }

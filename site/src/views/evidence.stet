@@ -11,11 +11,18 @@ import ../rules/verdict { Verdict }
 pub view Answer(verdict: Verdict) {
   <div
     class="answer"
-    class.level-ready={verdict.is_yes}
-    class.level-short={not verdict.is_yes}
+    class.level-ready={verdict.reply == :yes}
+    class.level-short={verdict.reply == :no}
+    class.question={verdict.reply == :question}
     role="status"
   >
-    <Icon name={if verdict.is_yes { icons.circle_check } else { icons.octagon_x }}/>
+    <Icon
+      name={match verdict.reply {
+        :yes => icons.circle_check
+        :no => icons.octagon_x
+        :question => icons.circle_question_mark
+      }}
+    />
     <div>
       <h3>{verdict.headline}</h3>
       for i, reason in verdict.reasons key i { <p class="reason">{reason}</p> }
