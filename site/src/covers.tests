@@ -18,7 +18,7 @@ test "a cover that's critical is named as the cover" {
   expect tab.texts(css(".critical"))
     == ["One more failure would stop it: Handheld weather meter or the cover for Roof rain sensor."]
   expect tab.texts(css(".is-covered_critical > :is(.label, small)"))
-    == ["Roof rain sensor", "cover is critical"]
+    == ["Roof rain sensor", "critical cover"]
 }
 
 test "pressing a covered part imagines the loss of its cover" {

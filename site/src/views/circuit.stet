@@ -9,7 +9,7 @@ table Condition    | label: Str {
   sound            | "working"
   critical         | "critical"
   covered          | "covered"
-  covered_critical | "cover is critical"
+  covered_critical | "critical cover"
   broken           | "out"
 }
 
