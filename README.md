@@ -79,8 +79,8 @@ These are only tested:
   equipment. Loading a ticket again leaves it as it was. Dates are written as 2027-01-08.
 - A defect is never deleted. Correct it, or Undo it. Undo forgets its steps when another tab makes a
   change.
-- The advice, the drawings, the handover, saving, and all else that the page shows or passes to
-  the rules.
+- The wording of every answer, the advice, the drawings, the handover, saving, and all else that the
+  page shows or passes to the rules.
 
 The page knows only what the crew describes. It can't see a shared cable that nobody listed, or tell
 whether a measure really does a part's job. List a spare only if it can be fitted during the night.
