@@ -86,7 +86,11 @@ pub fn Defect.measure_on(self, night: Day) -> read Measure? {
 pub fn Defect.fault(self, night: Day) -> Fault {
   claim result.part == @report.part
   claim result.is_covered == (@measure is some(measure) and night < measure.until)
-  claim if result.is_covered { result.relies_on == @measure?.relies_on }
+  claim if result.is_covered {
+    result.relies_on == @measure?.relies_on
+  } else {
+    result.relies_on.is_empty()
+  }
 
   measure = @measure_on(night) else return Fault { part: @report.part }
   Fault { part: @report.part, is_covered: true, relies_on: measure.relies_on }

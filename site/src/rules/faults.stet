@@ -2,6 +2,8 @@
 // every claim. In each, `failed` lists further parts that are imagined to fail tonight.
 import ./plant { Function, Need, PartId, Way }
 
+part faults_meaning
+
 // A broken part. If it's covered, a temporary measure does its job, with the help of `relies_on`.
 pub data Fault { part: PartId, is_covered: Bool = false, relies_on: List<PartId> = [] }
 
