@@ -4,7 +4,7 @@ import text_search
 import ./backups { outlasts }
 import ./days { Day }
 import ./defects { Decision, Defect, Report, keeps_history }
-import ./faults { Fault, depends_on, is_sound, serves, works }
+import ./faults { Fault, depends_on, is_sound, others_are_unharmed, serves, works }
 import ./plant { Function, PartId }
 
 // A defect's position in the logbook. None is ever removed, so it doesn't change.
@@ -75,6 +75,53 @@ pub spec fn Logbook.can_do_without(
         if today <= night < until { outlasts(function, @faults(night), function.required) }
       }
     }
+  }
+}
+
+// Any failures that a function is meant to outlast, and would with the part repaired, it outlasts
+// with the part broken.
+spec fn Logbook.is_harmless(
+  self,
+  part: PartId,
+  functions: [Function],
+  today: Day,
+  until: Day,
+) -> Bool {
+  every function in functions {
+    every night: Day {
+      every failed: List<PartId> {
+        if today <= night < until
+            and failed.size <= function.required
+            and works(function, @faults(night).filter(fault => fault.part != part), failed) {
+          works(function, @faults(night), failed)
+        }
+      }
+    }
+  }
+}
+
+proof fn doing_without_is_harmless(
+  book: Logbook,
+  part: PartId,
+  functions: [Function],
+  today: Day,
+  until: Day,
+) {
+  require book.can_do_without(part, functions, today, until)
+  claim book.is_harmless(part, functions, today, until)
+
+  prove every function in functions {
+    every night: Day {
+      every failed: List<PartId> {
+        if today <= night and not depends_on(function, part, book.faults(today)) {
+          works(function, book.faults(night), failed)
+            == works(function, book.faults(night).filter(fault => fault.part != part), failed)
+        }
+      }
+    }
+  } by {
+    prove not depends_on(function, part, book.faults(night))
+    others_are_unharmed(function, part, book.faults(night), failed)
   }
 }
 
@@ -175,6 +222,14 @@ pub fn Logbook.decide(
           .can_do_without(defect.report.part, functions, today, until))
   }
 
+  // Nothing else depends on the backups, so a repair can always be planned and marked done.
+  claim if decision.defers_until() is none {
+    succeeds
+      == ((old @defects).get(id) is some(defect)
+        and defect.is_open() == (decision != :reopen)
+        and not (decision is :record_measure(measure) and measure.until <= today))
+  }
+
   // The harm: the crew is told that a repair can wait, and before it's due a function that uses the
   // part stops working, after no more failures than the crew had planned for.
   claim if succeeds and decision.defers_until() is some(until) {
@@ -189,6 +244,19 @@ pub fn Logbook.decide(
         }
       }
     }
+  }
+
+  // Nor is any other function let down by it, whatever "depends on" is taken to mean.
+  claim if succeeds and decision.defers_until() is some(until) {
+    @is_harmless(@defects[id].report.part, functions, today, until)
+  } by {
+    doing_without_is_harmless(
+      self,
+      @defects[id].report.part,
+      functions,
+      today,
+      decision.defers_until() else today,
+    )
   }
 
   if @refusal(id, decision, functions, today) is some(refusal) { fail refusal }
