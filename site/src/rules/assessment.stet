@@ -5,7 +5,7 @@ import ./days { Day }
 import ./defects { Decision, Measure }
 import ./faults { Fault, depends_on, works }
 import ./logbook { DefectId, Logbook, Refusal }
-import ./plant { Function, PartId }
+import ./plant { Function, PartId, most_backups }
 
 part assessment_proofs
 
@@ -50,17 +50,41 @@ pub fn assess(
   functions: [Function],
   today: Day,
 ) -> Assessment {
+  claim result.refusal == book.refusal(id, decision, functions, today)
+  claim if decision.defers_until() is some(until)
+      and result.refusal is none | some(:too_few_backups) {
+    own = book.defects[id].after(decision, today).fault(until - 1)
+    others = other_open_defects(book, id, until - 1, today)
+    result.faults == faults_in(others) + [own]
+      and (every impact in result.impacts {
+        functions.has(impact.function) and impact.is_true_of(own, others)
+      })
+      and every function in functions {
+        if function.uses(own.part) { result.impacts.any(impact => impact.function == function) }
+      }
+  }
+
+  // The harm: a refusal comes with nothing to blame, or a yes with a function that's shown as
+  // short.
+  claim (result.refusal == :too_few_backups)
+    == result.impacts.any(impact => impact.cause is not none)
+
   refusal = book.refusal(id, decision, functions, today)
   until = decision.defers_until() else return Assessment { refusal }
   if refusal is some(why) and why != :too_few_backups { return Assessment { refusal } }
 
-  own = book.defects[id].after(decision, today).fault(today)
+  own = book.defects[id].after(decision, today).fault(until - 1)
   others = others_on(book, id, until - 1, today)
   tonight = faults_of(others_on(book, id, today, today))
-  impacts = functions
-    .filter(function => depends_on(function, own.part, tonight))
-    .map(function => impact_on(function, own, others))
-    .sorted_by(impact => impact.cause is none)
+  impacts = impacts_on(functions, own, others, tonight)
+  proof the_logbook_agrees(
+    book,
+    book.if_decided(id, decision, today),
+    id,
+    functions,
+    today,
+    until - 1,
+  )
 
   var assessment = Assessment { refusal, faults: faults_of(others) + [own], impacts }
   if refusal is none { return assessment }
@@ -71,9 +95,85 @@ pub fn assess(
   assessment
 }
 
+fn impacts_on(
+  functions: [Function],
+  own: Fault,
+  others: [Other],
+  tonight: [Fault],
+) -> List<Impact> {
+  proved require are_distinct(others)
+  claim every impact in result {
+    functions.has(impact.function) and impact.is_true_of(own, others)
+  }
+
+  claim every function in functions {
+    if depends_on(function, own.part, tonight) { result.any(impact => impact.function == function) }
+  }
+
+  claim result.any(impact => impact.cause is not none)
+    == is_any_short(functions, own, others, tonight)
+
+  functions
+    .filter(function => depends_on(function, own.part, tonight))
+    .map(function => impact_on(function, own, others))
+    .sorted_by(impact => impact.cause is none)
+}
+
+spec fn is_any_short(functions: [Function], own: Fault, others: [Other], tonight: [Fault]) -> Bool {
+  any function in functions {
+    depends_on(function, own.part, tonight)
+      and not outlasts(function, faults_in(others) + [own], function.required)
+  }
+}
+
+spec fn faults_in(others: [Other]) -> [Fault] { others.map(other => other.fault) }
+
+// All of the open defects but one, as they would be on a night.
+spec fn other_open_defects(book: Logbook, id: DefectId, night: Day, today: Day) -> [Other] {
+  open_among(book, book.defects.size, id, night, today)
+}
+
+spec fn open_among(book: Logbook, count: Int, id: DefectId, night: Day, today: Day) -> [Other] {
+  require 0 <= count <= book.defects.size
+
+  range_list(0, count)
+    .filter(other => other != id and book.defects[other].plan is not :done_on(_))
+    .map(other => Other {
+      id: other,
+      fault: book.defects[other].fault(night),
+      is_deferred: book.defects[other].standing(today) == :deferred,
+    })
+}
+
+spec fn Impact.is_true_of(self, own: Fault, others: [Other]) -> Bool {
+  opaque
+  rest = faults_in(others)
+  deferred = faults_in(others.filter(other => other.is_deferred))
+  is_count(@unbroken, @function, [])
+    and is_count(@alone, @function, [own])
+    and is_count(@with_deferred, @function, deferred + [own])
+    and is_count(@with_open, @function, rest + [own])
+    and is_count(@with_others, @function, rest)
+    and (@cause is none) == (@with_open >= @function.required)
+    and (if @cause is some(cause) { accounts_for(cause, @function, @with_open, own, others) })
+    and every part: PartId {
+      @critical.has(part)
+        == (works(@function, rest + [own], []) and not works(@function, rest + [own], [part]))
+    }
+}
+
+spec fn is_count(count: Backups, function: Function, faults: [Fault]) -> Bool {
+  every failures in 0..=most_backups { (count >= failures) == outlasts(function, faults, failures) }
+}
+
 fn others_on(book: Logbook, id: DefectId, night: Day, today: Day) -> List<Other> {
+  claim result == other_open_defects(book, id, night, today)
+  claim are_distinct(result)
+
   var others = List<Other>()
   for other, defect in book.defects {
+    invariant others == open_among(book, other, id, night, today)
+
     if other == id or not defect.is_open() { continue }
     others.push(Other {
       id: other,
@@ -123,10 +223,8 @@ spec fn accounts_for(
 
 fn impact_on(function: Function, own: Fault, others: [Other]) -> Impact {
   proved require are_distinct(others)
-  claim (result.cause is none) == (result.with_open >= function.required)
-  claim if result.cause is some(cause) {
-    accounts_for(cause, function, result.with_open, own, others)
-  }
+  claim result.function == function and result.is_true_of(own, others)
+  claim (result.cause is none) == outlasts(function, faults_in(others) + [own], function.required)
 
   all = faults_of(others) + [own]
   with_open = backups.count(function, all)

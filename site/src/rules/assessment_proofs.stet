@@ -107,3 +107,65 @@ proof fn naming_loses_nothing(
     fewer_is_no_worse(function, rest + [own], without(spare, needed) + [own], state + 1)
   }
 }
+
+spec fn differs_only_in(id: DefectId, book: Logbook, decided: Logbook) -> Bool {
+  0 <= id < book.defects.size
+    and decided.defects.size == book.defects.size
+    and decided.defects[id].is_open()
+    and every other in 0..book.defects.size {
+      other == id or decided.defects[other] == book.defects[other]
+    }
+}
+
+// The explanation gathers the defects for itself. They're the ones that the logbook tested.
+proof fn gathering_loses_nothing(
+  book: Logbook,
+  decided: Logbook,
+  id: DefectId,
+  today: Day,
+  night: Day,
+) {
+  require differs_only_in(id, book, decided)
+
+  spec own = decided.defects[id].fault(night)
+  spec gathered = faults_in(other_open_defects(book, id, night, today))
+  claim every fault in decided.faults(night) { fault == own or gathered.has(fault) }
+  claim decided.faults(night).has(own)
+    and every fault in gathered { decided.faults(night).has(fault) }
+  claim gathered.size < book.defects.size
+
+  prove every other, defect in decided.defects {
+    if other != id and defect.is_open() { gathered.has(defect.fault(night)) }
+  } by {
+    prove range_list(0, book.defects.size)[other] == other
+  }
+}
+
+proof fn the_logbook_agrees(
+  book: Logbook,
+  decided: Logbook,
+  id: DefectId,
+  functions: [Function],
+  today: Day,
+  night: Day,
+) {
+  require differs_only_in(id, book, decided)
+
+  spec own = decided.defects[id].fault(night)
+  spec tonight = faults_in(other_open_defects(book, id, today, today))
+  spec gathered = faults_in(other_open_defects(book, id, night, today)) + [own]
+  claim every function in functions {
+    depends_on(function, own.part, decided.faults(today)) == depends_on(function, own.part, tonight)
+  } by {
+    gathering_loses_nothing(book, decided, id, today, today)
+  }
+
+  claim every function in functions {
+    outlasts(function, decided.faults(night), function.required)
+      == outlasts(function, gathered, function.required)
+  } by {
+    gathering_loses_nothing(book, decided, id, today, night)
+    fewer_is_no_worse(function, decided.faults(night), gathered, function.required)
+    fewer_is_no_worse(function, gathered, decided.faults(night), function.required)
+  }
+}

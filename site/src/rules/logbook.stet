@@ -176,6 +176,11 @@ fn supposing(book: Logbook, id: DefectId, decision: Decision, today: Day) -> Log
   Logbook { defects }
 }
 
+// The same, for other modules' proofs, which can't save it.
+pub spec fn Logbook.if_decided(self, id: DefectId, decision: Decision, today: Day) -> Logbook {
+  supposing(self, id, decision, today)
+}
+
 pub fn Logbook.refusal(
   self,
   id: DefectId,
@@ -183,6 +188,21 @@ pub fn Logbook.refusal(
   functions: [Function],
   today: Day,
 ) -> Refusal? {
+  claim if decision.defers_until() is some(until) and result is none | some(:too_few_backups) {
+    @defects.get(id) is some(defect)
+      and defect.is_open()
+      and today < until
+      and (result is none) == every function in functions {
+        if depends_on(
+          function,
+          defect.report.part,
+          @if_decided(id, decision, today).faults(today),
+        ) {
+          outlasts(function, @if_decided(id, decision, today).faults(until - 1), function.required)
+        }
+      }
+  }
+
   defect = @defects.get(id) else return :no_such_defect
   if decision == :reopen {
     return if defect.is_open() { :still_open } else { none }
