@@ -56,3 +56,19 @@ test "the circuit shows which parts are out, and which ways still work" {
     "Wired pendant",
   ]
 }
+
+test "a repair for today is flagged only if it can't wait, and a safe deferral isn't flagged" {
+  tab = open_example()
+  for ticket in ["D-112", "D-115"] {
+    pick(tab, ticket)
+    tab.click("Fix today")
+    tab.click("Add to today's repairs")
+  }
+
+  expect tab.texts(css(".queue-fixing .top > *"))
+    == ["Nitrogen dewar", "Can't wait", "Control room heater"]
+  expect tab.texts(css(".queue-deferred .top > *"))[4..]
+    == ["VHF repeater", "At risk", "Roof rain sensor"]
+  expect ["danger", "warning", "success"].map(tone => tab.count(css(".entry .badge.{tone}")))
+    == [3, 3, 2]
+}

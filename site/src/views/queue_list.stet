@@ -46,11 +46,8 @@ view Summary(entry: Entry, standing: Standing) {
 
   <span class="top">
     <strong>{desk.plant.part_name(@report.part)}</strong>
-    match standing {
-      :queued if entry.can_wait => <span class="badge success">"Can wait"</span>
-      :queued | :fixing if not entry.can_wait => <span class="badge danger">"Can't wait"</span>
-      :deferred if not entry.can_wait => <span class="badge warning">"At risk"</span>
-      else => {}
+    if entry.badge(desk.today) is some(badge) {
+      <span class="badge {badge.tone}">{badge.label}</span>
     }
   </span>
   <small><span class="ticket">{@report.ticket}</span>" {@report.title}"</small>
