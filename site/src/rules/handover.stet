@@ -1,9 +1,9 @@
 // Writes the night operator's handover. The page, the printout and the copied text all come from
 // it.
-import ./backups
+import ./backups { outlasts }
 import ./days { Day }
 import ./defects { Defect, Standing }
-import ./faults { Fault, is_sound, is_working }
+import ./faults { Fault, is_sound, is_working, works }
 import ./observatory { Observatory }
 import ./plant { Function, PartId, Plant, Way }
 import ./readiness { Level, describe, in_words, serving_name }
@@ -13,7 +13,96 @@ pub data Line { lead: Text, text: Text, is_warning: Bool = false }
 pub data Section { key name: Literal, title: Text, lines: List<Line> }
 pub data Handover { title: Text, headline: Text, is_ready: Bool, sections: List<Section> }
 
+const all_clear = "Every vital function has the backups that the crew requires."
+
+spec fn Handover.lines_in(self, name: Str) -> [Line] {
+  @sections.first_where(section => section.name == name)?.lines else []
+}
+
+spec fn are_ready(functions: [Function], faults: [Fault]) -> Bool {
+  functions.size > 0
+    and every function in functions { outlasts(function, faults, function.required) }
+}
+
+spec fn Line.is_about(self, defect: Defect, plant: Plant) -> Bool {
+  @lead == "{defect.report.ticket} {plant.part_name(defect.report.part)}"
+    and @text.starts_with(defect.report.title)
+}
+
+spec fn names_defects(lines: [Line], site: Observatory, standings: [Standing], night: Day) -> Bool {
+  opaque
+  defects = site.logbook.defects.filter(defect => standings.has(defect.standing(night)))
+  lines.size == defects.size and every at, defect in defects {
+    lines[at].is_about(defect, site.plant)
+      and lines[at].is_warning == (defect.standing(night) != :deferred)
+  }
+}
+
+spec fn names_functions(lines: [Line], plant: Plant, faults: [Fault]) -> Bool {
+  opaque
+  lines.size == plant.functions.size and every at, function in plant.functions {
+    lines[at].lead == function.name
+      and lines[at].is_warning == not outlasts(function, faults, function.required)
+  }
+}
+
+spec fn names_measures(lines: [Line], site: Observatory, faults: [Fault], night: Day) -> Bool {
+  opaque
+  every defect in site.logbook.defects {
+    if defect.is_open() and defect.fault(night).is_covered {
+      any line in lines {
+        line.lead == "{defect.report.ticket} {site.plant.part_name(defect.report.part)}"
+          and line.is_warning == not defect.fault(night).is_bridged(faults, [])
+      }
+    }
+  }
+}
+
+spec fn stopped_by(part: PartId, plant: Plant, faults: [Fault]) -> [Function] {
+  plant.functions.filter(
+    function => works(function, faults, []) and not works(function, faults, [part])
+  )
+}
+
+spec fn Line.warns_of(self, part: PartId, plant: Plant, faults: [Fault]) -> Bool {
+  stopped = stopped_by(part, plant, faults)
+  stopped.size > 0
+    and @is_warning
+    and @lead == serving_name(part, plant, faults, article: "The")
+    and @text == "would stop {quoted(stopped)}"
+}
+
+// Each part whose failure would stop a working function has a warning that lists those functions.
+// There's no other line, unless there's no such part.
+spec fn names_critical_failures(lines: [Line], plant: Plant, faults: [Fault]) -> Bool {
+  opaque
+  (every part: PartId {
+    stopped_by(part, plant, faults).is_empty()
+      or (lines.any(line => line.warns_of(part, plant, faults))
+        and lines.all(line => line.is_warning))
+  })
+    and every line in lines {
+      not line.is_warning or any part: PartId { line.warns_of(part, plant, faults) }
+    }
+}
+
 pub fn write(site: Observatory, night: Day) -> Handover {
+  spec plant = site.plant
+  spec broken = site.logbook.faults(night)
+  claim names_critical_failures(result.lines_in("critical"), plant, broken)
+  claim names_defects(result.lines_in("unsettled"), site, [:fixing, :queued], night)
+  claim names_defects(result.lines_in("deferred"), site, [:deferred], night)
+  claim names_functions(result.lines_in("functions"), plant, broken)
+  claim names_measures(result.lines_in("measures"), site, broken, night)
+  claim result.is_ready == are_ready(plant.functions, broken)
+  claim (result.headline == all_clear) == result.is_ready
+
+  // The harm: a part is out tonight, and the operator isn't told.
+  claim every defect in site.logbook.defects {
+    defect.plan is :done_on(_)
+      or any section in result.sections { section.lines.any(line => line.is_about(defect, plant)) }
+  }
+
   faults = site.logbook.faults(night)
   functions = site.plant.functions
   sections = [
@@ -44,7 +133,24 @@ pub fn write(site: Observatory, night: Day) -> Handover {
   }
 }
 
+spec fn Line.printed(self) -> [u8] {
+  (if @is_warning { "! " } else { "- " }) + @lead + ": " + @text + "\n"
+}
+
+spec fn Section.printed(self) -> [u8] {
+  "\n" + @title.upper_ascii() + "\n" + @lines.flat_map(line => line.printed())
+}
+
 pub fn Handover.as_text(self) -> Text {
+  // What's copied or downloaded leaves out no line.
+  claim result.bytes
+    == "NIGHT HANDOVER\n"
+      + @title
+      + "\n\n"
+      + @headline
+      + "\n"
+      + @sections.flat_map(section => section.printed())
+
   var text = "NIGHT HANDOVER\n{@title}\n\n{@headline}\n"
   for section in @sections {
     text.add("\n{section.title.upper_ascii()}\n")
@@ -57,6 +163,8 @@ pub fn Handover.as_text(self) -> Text {
 }
 
 fn headline(functions: [Function], faults: [Fault]) -> Text {
+  claim (result == all_clear) == are_ready(functions, faults)
+
   if functions.is_empty() {
     return "No vital functions have been described, so nothing has been tested."
   }
@@ -70,22 +178,22 @@ fn headline(functions: [Function], faults: [Fault]) -> Text {
     sentences.push("{subject} fewer working backups than the crew requires.")
   }
 
-  if sentences.is_empty() {
-    return "Every vital function has the backups that the crew requires."
-  }
+  if sentences.is_empty() { return all_clear }
 
   sentences.join(" ")
 }
 
 // The start of a sentence about the functions at one level, up to its "has" or "have".
 fn at_level(level: Level, functions: [Function], faults: [Fault]) -> Text? {
-  found = functions
-    .filter(
-      function => readiness.level(backups.count(function, faults), function.required) == level
-    )
-    .map(function => "“{function.name}”")
+  found = functions.filter(
+    function => readiness.level(backups.count(function, faults), function.required) == level
+  )
   if found.is_empty() { return none }
-  "{in_words(found)} {if found.size == 1 { "has" } else { "have" }}"
+  "{quoted(found)} {if found.size == 1 { "has" } else { "have" }}"
+}
+
+fn quoted(functions: [Function]) -> Text {
+  in_words(functions.map(function => "“{function.name}”"))
 }
 
 fn note(site: Observatory, night: Day) -> List<Line> {
@@ -100,6 +208,8 @@ fn note(site: Observatory, night: Day) -> List<Line> {
 }
 
 fn standings(plant: Plant, faults: [Fault]) -> List<Line> {
+  claim names_functions(result, plant, faults)
+
   plant.functions.map(function => {
     count = backups.count(function, faults)
     Line {
@@ -111,22 +221,34 @@ fn standings(plant: Plant, faults: [Fault]) -> List<Line> {
 }
 
 fn critical(plant: Plant, faults: [Fault]) -> List<Line> {
-  var stopped = Map<PartId, List<Text>>()
-  for function in plant.functions {
-    for part in backups.critical_parts(function, faults) {
-      stopped.get_or_insert(part, []).push("“{function.name}”")
-    }
+  claim names_critical_failures(result, plant, faults)
+
+  parts =
+    Set.of(plant.functions.flat_map(function => backups.critical_parts(function, faults))).keys()
+  prove every part: PartId {
+    parts.has(part) == not stopped_by(part, plant, faults).is_empty()
   }
 
-  if stopped.is_empty() and not plant.functions.is_empty() {
+  if parts.is_empty() and not plant.functions.is_empty() {
     return [Line { lead: "None", text: "no single failure would stop a function that's working" }]
   }
 
-  stopped.map((part, names) => Line {
+  lines = parts.map(part => warning(part, plant, faults))
+  prove every at, part in parts { lines[at].warns_of(part, plant, faults) }
+  lines
+}
+
+fn warning(part: PartId, plant: Plant, faults: [Fault]) -> Line {
+  claim stopped_by(part, plant, faults).is_empty() or result.warns_of(part, plant, faults)
+
+  stopped = plant.functions.filter(
+    function => works(function, faults, []) and not works(function, faults, [part])
+  )
+  Line {
     lead: serving_name(part, plant, faults, article: "The"),
-    text: "would stop {in_words(names)}",
+    text: "would stop {quoted(stopped)}",
     is_warning: true,
-  })
+  }
 }
 
 // For each need that has a broken part, the ways that still work, in the crew's order.
@@ -165,6 +287,8 @@ fn instruction(way: Way, plant: Plant, faults: [Fault]) -> Text {
 }
 
 fn measures(site: Observatory, faults: [Fault], night: Day) -> List<Line> {
+  claim names_measures(result, site, faults, night)
+
   site.logbook.defects.filter(defect => defect.is_open()).filter_map(defect => {
     measure = try defect.measure_on(night)
     var text = "{measure.what}, until {days.short(measure.until, night)}."
@@ -182,6 +306,8 @@ fn measures(site: Observatory, faults: [Fault], night: Day) -> List<Line> {
 }
 
 fn listed(site: Observatory, standings: [Standing], night: Day) -> List<Line> {
+  claim names_defects(result, site, standings, night)
+
   site.logbook.defects.filter(defect => standings.has(defect.standing(night))).map(defect => {
     is_deferred = defect.standing(night) == :deferred
     reason = if is_deferred and defect.measure is none {

@@ -25,6 +25,8 @@ pub table describe(count: Backups) -> Str {
 
 // "a", "a and b", "a, b and c".
 pub fn in_words(items: [Text], last_word: Str = "and") -> Text {
+  claim every item in items { result.contains(item) }
+
   if items.size < 2 { return items.join("") }
   "{items[..items.size - 1].join(", ")} {last_word} {items[items.size - 1]}"
 }
