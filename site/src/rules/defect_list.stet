@@ -7,7 +7,7 @@ import ./defects { Defect }
 import ./intake { Slip }
 import ./logbook { Logbook }
 import ./observatory { Observatory }
-import ./plant { PartId, name_key, tidy }
+import ./plant { PartId, Plant, name_key, tidy }
 
 pub type Finding =
   | fresh
@@ -30,25 +30,39 @@ table column_for(heading: Str) -> Str {
 }
 
 pub fn review(text: Str, matches: Matches, site: Observatory, today: Day) -> List<Row> {
-  lines = read(text, today) catch e {
-    match e {
-      Unreadable(unreadable) => fail unreadable
-      csv.ParseError(error) => fail Unreadable {
-        message: "That can't be read as a table: {error}.",
-      }
-    }
+  var trial = copy site
+  file_rows(read(text, today), matches, edit trial, today)
+}
+
+pub fn Row.is_understood(self) -> Bool { @finding is :fresh | :known(_) }
+
+// Returns how many defects were added.
+pub fn load(text: Str, matches: Matches, edit site: Observatory, today: Day) -> Int {
+  var trial = copy site
+  rows = file_rows(read(text, today), matches, edit trial, today)
+  if not rows.all(row => row.is_understood()) {
+    fail Unreadable { message: "Some rows still need attention." }
   }
 
-  // Each row is tried on a copy that has the rows above it, so that a repeated row is noticed.
-  var trial = copy site
+  site = trial
+  rows.count(row => row.finding == :fresh)
+}
+
+// Each fresh row is filed before the next is examined, so that a repeated row is noticed.
+fn file_rows(
+  lines: [(Int, Slip)],
+  matches: Matches,
+  edit site: Observatory,
+  today: Day,
+) -> List<Row> {
+  plant = copy site.plant
+  tickets = lines.map(line => line.1.ticket)
   var rows = List<Row>()
   for (line, slip) in lines {
     matched = with_match(slip, matches)
-    is_unknown =
-      site.plant.find_part(slip.equipment) is none and not matches.has(name_key(slip.equipment))
-    finding = examine(matched, is_unknown, trial, today)
+    finding = examine(matched, not is_recognized(slip, matches, plant), site, today)
     if finding == :fresh {
-      matched.file_in(edit trial) catch _ { panic("its ticket is free") }
+      matched.file_in(edit site, reserved: tickets) catch _ { panic("its ticket is free") }
     }
 
     rows.push(Row { line, slip, finding })
@@ -57,28 +71,30 @@ pub fn review(text: Str, matches: Matches, site: Observatory, today: Day) -> Lis
   rows
 }
 
-pub fn Row.is_understood(self) -> Bool { @finding is :fresh | :known(_) }
-
-// Returns how many defects were added.
-pub fn load(text: Str, matches: Matches, edit site: Observatory, today: Day) -> Int {
-  rows = review(text, matches, site, today)
-  if not rows.all(row => row.is_understood()) {
-    fail Unreadable { message: "Some rows still need attention." }
-  }
-
-  fresh = rows.filter(row => row.finding == :fresh)
-  for row in fresh {
-    with_match(row.slip, matches).file_in(edit site) catch _ { panic("the review filed it") }
-  }
-
-  fresh.size
-}
-
 fn with_match(slip: Slip, matches: Matches) -> Slip {
   Slip { ..slip, equipment: matches.get(name_key(slip.equipment)) else slip.equipment }
 }
 
+// A name that's matched to itself is new equipment. Any other match has to be in the plant, which
+// another tab may have changed since it was chosen.
+fn is_recognized(slip: Slip, matches: Matches, plant: Plant) -> Bool {
+  chosen =
+    matches.get(name_key(slip.equipment)) else return plant.find_part(slip.equipment) is not none
+  name_key(chosen) == name_key(slip.equipment) or plant.find_part(chosen) is not none
+}
+
 fn read(text: Str, today: Day) -> List<(Int, Slip)> {
+  read_table(text, today) catch e {
+    match e {
+      Unreadable(unreadable) => fail unreadable
+      csv.ParseError(error) => fail Unreadable {
+        message: "That can't be read as a table: {error}.",
+      }
+    }
+  }
+}
+
+fn read_table(text: Str, today: Day) -> List<(Int, Slip)> {
   var reader = csv.named_reader(text, csv.guess_separator(text))
   reader.rename_columns(heading => column_for(name_key(heading)))
   if not reader.names.has("equipment") or not reader.names.has("defect") {

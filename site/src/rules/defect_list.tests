@@ -77,3 +77,28 @@ test "a list is loaded whole or not at all" (rows: List<(Ticket, Equipment, Bool
     site.logbook.faults(today).any(fault => fault.part == site.plant.find_part("Ion pump"))
   expect has_ion_fault == rows.any(row => row.1 == :matched)
 }
+
+test "a row with no ticket doesn't take the ticket of a row below it" {
+  var site = example.observatory(today)
+  text = "ticket,equipment,defect\n,Ion pump,Noisy\nlocal-1,Ion pump,Leaks\nLOCAL-2,Dome UPS,Flat\n"
+  expect load(text, Map(), edit site, today) == 3
+  expect site.logbook.defects[10..].map(defect => "{defect.report.ticket} {defect.report.title}")
+    == ["LOCAL-3 Noisy", "local-1 Leaks", "LOCAL-2 Flat"]
+}
+
+test "a name that's matched to equipment which has since been renamed is unknown again" {
+  var site = example.observatory(today)
+  matches: Matches = Map.of(["Bomba"], name => (name_key(name), "Ion pump"))
+  expect site.plant.rename_part(site.plant.find_part("Ion pump") else -1, "Vacuum pump")
+  text = "equipment,defect\nBomba,Noisy\n"
+  expect review(text, matches, site, today).map(row => row.finding) == [Finding.unknown_equipment]
+  expect load(text, matches, edit site, today) fails Unreadable { .. }
+}
+
+test "a name is loaded as new equipment once the crew says that it is" {
+  var site = example.observatory(today)
+  matches: Matches = Map.of(["Kettle"], name => (name_key(name), name))
+  expect load("equipment,defect\nKettle,Cold\nKETTLE,Leaks\n", matches, edit site, today) == 2
+  expect site.logbook.defects[10..].map(defect => site.plant.part_name(defect.report.part))
+    == ["Kettle", "Kettle"]
+}

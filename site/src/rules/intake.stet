@@ -1,4 +1,5 @@
 // A defect as someone writes it down, before it's in the logbook.
+import text_search
 import time
 import ./days { Day }
 import ./defects { Defect, Report }
@@ -28,16 +29,21 @@ pub fn Slip.problem(self, today: Day) -> Str? {
   if date.day_number() > today + 1 { "The date it was reported is in the future." } else { none }
 }
 
-pub fn Slip.file_in(self, edit site: Observatory) -> ignorable DefectId {
+// If the slip has no ticket, it's given one that isn't in the logbook or in `reserved`.
+pub fn Slip.file_in(self, edit site: Observatory, reserved: [Text] = []) -> ignorable DefectId {
   date = @date else panic("a slip is checked before it's filed")
-  ticket = if @ticket.is_blank() { local_ticket(site.logbook) } else { tidy(@ticket) }
+  ticket = if @ticket.is_blank() { local_ticket(site.logbook, reserved) } else { tidy(@ticket) }
   part = site.plant.find_or_add_part(@equipment)
   site.logbook.report(Report { ticket, title: tidy(@title), part, date: date.day_number() })
 }
 
 // These have a prefix of their own, so that they don't take a number that a tracker will use later.
-fn local_ticket(book: Logbook) -> Text {
+fn local_ticket(book: Logbook, reserved: [Text]) -> Text {
   var number = 1 + book.defects.count(defect => defect.report.ticket.starts_with("LOCAL-"))
-  while book.with_ticket("LOCAL-{number}") is not none { number += 1 }
+  while book.with_ticket("LOCAL-{number}") is not none
+      or reserved.any(ticket => text_search.equals_no_case(ticket, "LOCAL-{number}")) {
+    number += 1
+  }
+
   "LOCAL-{number}"
 }
