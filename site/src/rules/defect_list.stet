@@ -1,6 +1,7 @@
 // Reads a list of open defects from a tracker or a spreadsheet. A defect that's left out would make
 // a broken part look sound, so a list is loaded only when every row of it is understood.
 import csv
+import text_search
 import time
 import ./days { Day }
 import ./defects { Defect }
@@ -36,8 +37,60 @@ pub fn review(text: Str, matches: Matches, site: Observatory, today: Day) -> Lis
 
 pub fn Row.is_understood(self) -> Bool { @finding is :fresh | :known(_) }
 
+// The logbook has the slip's defect, on the slip's equipment. It has the slip's ticket, or else
+// it's open and in the same words.
+spec fn is_on_record(slip: Slip, site: Observatory) -> Bool {
+  any defect in site.logbook.defects { is_record_of(slip, defect, site.plant) }
+}
+
+spec fn is_record_of(slip: Slip, defect: Defect, plant: Plant) -> Bool {
+  opaque
+  slip.is_filed_as(defect, plant)
+    or (plant.is_called(defect.report.part, slip.equipment)
+      and if slip.ticket.is_empty() {
+        defect.is_open() and name_key(defect.report.title) == name_key(slip.title)
+      } else {
+        text_search.equals_no_case(defect.report.ticket, slip.ticket)
+      })
+}
+
+proof fn records_are_kept(slip: Slip, was: Observatory, now: Observatory) {
+  require now.extends(was) and is_on_record(slip, was)
+  claim is_on_record(slip, now)
+
+  prove every id, defect in was.logbook.defects {
+    if is_record_of(slip, defect, was.plant) {
+      is_record_of(slip, now.logbook.defects[id], now.plant)
+    }
+  }
+}
+
+// The plant has the equipment that the slip stands for, or the crew has said that it's new.
+spec fn is_vouched_for(slip: Slip, matches: Matches, plant: Plant) -> Bool {
+  plant.has_name(with_match(slip, matches).equipment)
+    or (matches.get(name_key(slip.equipment)) is some(chosen)
+      and name_key(chosen) == name_key(slip.equipment))
+}
+
 // Returns how many defects were added.
 pub fn load(text: Str, matches: Matches, edit site: Observatory, today: Day) -> Int {
+  claim if fails { identical(site, old site) } else { site.extends(old site) }
+  claim if succeeds {
+    site.logbook.defects.size == (old site).logbook.defects.size + result
+  }
+
+  claim if review(text, matches, old site, today) returns rows {
+    succeeds == rows.all(row => row.is_understood())
+  }
+
+  // The harm: a row is left out, or a misspelled name passes for harmless new equipment.
+  claim if succeeds {
+    every line in read(text, today) {
+      is_on_record(with_match(line.1, matches), site)
+        and is_vouched_for(line.1, matches, (old site).plant)
+    }
+  }
+
   var trial = copy site
   rows = file_rows(read(text, today), matches, edit trial, today)
   if not rows.all(row => row.is_understood()) {
@@ -55,14 +108,44 @@ fn file_rows(
   edit site: Observatory,
   today: Day,
 ) -> List<Row> {
+  claim site.extends(old site)
+  claim site.logbook.defects.size
+    == (old site).logbook.defects.size + result.count(row => row.finding == :fresh)
+  claim result.size == lines.size
+  claim every at, row in result {
+    if row.is_understood() {
+      is_on_record(with_match(lines[at].1, matches), site)
+        and is_vouched_for(lines[at].1, matches, (old site).plant)
+    }
+  }
+
   plant = copy site.plant
   tickets = lines.map(line => line.1.ticket)
   var rows = List<Row>()
-  for (line, slip) in lines {
+  for at, (line, slip) in lines {
+    invariant site.extends(old site) and rows.size == at
+    invariant site.logbook.defects.size
+      == (old site).logbook.defects.size + rows.count(row => row.finding == :fresh)
+    invariant every done, row in rows {
+      if row.is_understood() {
+        is_on_record(with_match(lines[done].1, matches), site)
+          and is_vouched_for(lines[done].1, matches, plant)
+      }
+    }
+
     matched = with_match(slip, matches)
     finding = examine(matched, not is_recognized(slip, matches, plant), site, today)
     if finding == :fresh {
-      matched.file_in(edit site, reserved: tickets) catch _ { panic("its ticket is free") }
+      spec before = site
+      id = matched.file_in(edit site, reserved: tickets) catch _ { panic("its ticket is free") }
+      prove is_record_of(matched, site.logbook.defects[id], site.plant)
+      prove every done in 0..at {
+        if is_on_record(with_match(lines[done].1, matches), before) {
+          is_on_record(with_match(lines[done].1, matches), site)
+        }
+      } by {
+        records_are_kept(with_match(lines[done].1, matches), before, site)
+      }
     }
 
     rows.push(Row { line, slip, finding })
@@ -121,6 +204,9 @@ fn read_table(text: Str, today: Day) -> List<(Int, Slip)> {
 }
 
 fn examine(slip: Slip, is_unknown: Bool, site: Observatory, today: Day) -> Finding {
+  claim if result is :fresh | :known(_) { not is_unknown and slip.problem(today) is none }
+  claim if result is :known(_) { is_on_record(slip, site) }
+
   if slip.problem(today) is some(problem) { return :problem(problem) }
   part = site.plant.find_part(slip.equipment)
   match twin_of(slip, part, site.logbook) {

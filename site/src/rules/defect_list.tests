@@ -102,3 +102,37 @@ test "a name is loaded as new equipment once the crew says that it is" {
   expect site.logbook.defects[10..].map(defect => site.plant.part_name(defect.report.part))
     == ["Kettle", "Kettle"]
 }
+
+const awkward_titles: [Str; 7] = [
+  "Noisy", "Hot, and noisy", "Hot; noisy", "3\" bolt", "Hot\nand noisy", "#2 fan", " Daño  leve ",
+]
+
+type TitleNumber = Int where 0 <= it < 7
+
+// The claims on `load` start from the rows that were read, so this checks that none is missed.
+test "every row is read, whatever its cells hold" (picks: List<(TitleNumber, Bool)>) {
+  (separator, line_end) = (each(",", ";", "\t"), each("\n", "\r\n"))
+  var text = ["Defect", "Notes", "Ticket", "Equipment"].join(separator)
+  for at, (title, has_gap) in picks {
+    quoted = "\"{awkward_titles[title].replace("\"", "\"\"")}\""
+    if has_gap { text.add(line_end) }
+    text.add("{line_end}{[quoted, quoted, "T-{at}", "Ion pump"].join(separator)}")
+  }
+
+  slips = read(text, today).map(line => line.1)
+  expect slips.size == picks.size
+  for at, slip in slips {
+    title = awkward_titles[picks[at].0].replace("\n", " ").replace("  ", " ")
+    expect slip == Slip {
+      ticket: "T-{at}",
+      equipment: "Ion pump",
+      title: title.trim(),
+      date: days.date(today),
+    }
+  }
+}
+
+test "a stray quote or a repeated column doesn't swallow a defect" {
+  expect findings("equipment,defect\nIon pump,\"Noisy\nDome UPS,Flat\n") fails Unreadable { .. }
+  expect findings("equipment,part,defect\nIon pump,Dome UPS,Flat\n") fails Unreadable { .. }
+}

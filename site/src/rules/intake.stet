@@ -29,8 +29,24 @@ pub fn Slip.problem(self, today: Day) -> Str? {
   if date.day_number() > today + 1 { "The date it was reported is in the future." } else { none }
 }
 
+pub spec fn Slip.is_filed_as(self, defect: Defect, plant: Plant) -> Bool {
+  defect == Defect { report: defect.report }
+    and plant.is_called(defect.report.part, @equipment)
+    and defect.report.title == tidy(@title)
+    and @date?.day_number() == defect.report.date
+    and (@ticket.is_blank() or defect.report.ticket == tidy(@ticket))
+}
+
 // If the slip has no ticket, it's given one that isn't in the logbook or in `reserved`.
 pub fn Slip.file_in(self, edit site: Observatory, reserved: [Text] = []) -> ignorable DefectId {
+  claim site.extends(old site)
+  claim if (old site).plant.has_name(@equipment) { site.plant == (old site).plant }
+  claim site.logbook.defects.size == (old site).logbook.defects.size + if succeeds { 1 } else { 0 }
+  claim if succeeds {
+    result == (old site).logbook.defects.size
+      and @is_filed_as(site.logbook.defects[result], site.plant)
+  }
+
   date = @date else panic("a slip is checked before it's filed")
   ticket = if @ticket.is_blank() { local_ticket(site.logbook, reserved) } else { tidy(@ticket) }
   part = site.plant.find_or_add_part(@equipment)

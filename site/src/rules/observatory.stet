@@ -1,7 +1,7 @@
 // Everything that the crew keeps.
 import json { Json }
 import ./days { Day }
-import ./defects { Decision }
+import ./defects { Decision, Defect }
 import ./logbook { DefectId, Logbook }
 import ./plant { PartId, Plant }
 
@@ -25,6 +25,16 @@ pub Observatory is Json
 
 pub fn Observatory.new(name: Str, plant: Plant = Plant {}) -> Observatory {
   Observatory { name, plant, logbook: Logbook() }
+}
+
+// Nothing has changed, except that parts and new defects may have been added.
+pub spec fn Observatory.extends(self, was: Observatory) -> Bool {
+  self == Observatory { ..was, plant: @plant, logbook: @logbook }
+    and @plant.extends(was.plant)
+    and @logbook.defects.size >= was.logbook.defects.size
+    and every id, defect in @logbook.defects {
+      defect == (was.logbook.defects.get(id) else Defect { report: defect.report })
+    }
 }
 
 pub fn Observatory.decide(edit self, id: DefectId, decision: Decision, today: Day) {

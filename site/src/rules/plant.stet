@@ -44,16 +44,39 @@ pub fn name_key(name: Str) -> Text { text_search.fold(tidy(name)) }
 
 pub fn tidy(text: Str) -> Text { text.words().list().join(" ") }
 
+pub proof fn tidying_keeps_the_key(name: Str) { claim name_key(tidy(name)) == name_key(name) }
+
 pub fn Plant.part_name(self, id: PartId) -> Text {
   @parts.first_where(part => part.id == id)?.name else "Unknown equipment"
 }
 
+pub spec fn Plant.is_called(self, id: PartId, name: Str) -> Bool {
+  any part in @parts { part.id == id and name_key(part.name) == name_key(name) }
+}
+
+pub spec fn Plant.has_name(self, name: Str) -> Bool {
+  any part in @parts { name_key(part.name) == name_key(name) }
+}
+
 pub fn Plant.find_part(self, name: Str) -> PartId? {
+  claim if result is some(id) { @is_called(id, name) } else { not @has_name(name) }
+
   wanted = name_key(name)
   @parts.first_where(part => name_key(part.name) == wanted)?.id
 }
 
+// Nothing has changed, except that parts may have been added.
+pub spec fn Plant.extends(self, was: Plant) -> Bool {
+  @functions == was.functions
+    and @parts.size >= was.parts.size
+    and @parts[..was.parts.size] == was.parts
+}
+
 pub fn Plant.find_or_add_part(edit self, name: Str) -> PartId {
+  claim @is_called(result, name) and @extends(old self)
+  claim if (old self).has_name(name) { identical(self, old self) }
+
+  proof tidying_keeps_the_key(name)
   if @find_part(name) is some(id) { return id }
   id = @new_id()
   @parts.push(Part { id, name: tidy(name) })
