@@ -71,6 +71,44 @@ test "a copy restores everything, and another file is refused" {
   expect tiles(tab)[0] == "1 backup" and tickets(tab, "repaired") == ["D-111"]
 }
 
+// Offers to restore a copy of the observatory, with one piece of its text edited by hand.
+fn restore_edited(tab: BrowserTab, from: Str, to: Str) {
+  tab.click("Observatory")
+  tab.click("Download a copy")
+  text = tab.downloads()[0].text()
+  expect text.contains(from)
+  tab.add_file("edited.json", "application/json", text.replace(from, to).bytes)
+  tab.type(css("input[type=file]"), "edited.json")
+}
+
+test "a copy that has lost an extension is refused, and nothing is replaced" {
+  tab = open_example()
+  before = tab.stored(:local, "observatory")
+  restore_edited(tab, `"extensions":2`, `"extensions":1`)
+  expect tab.has_text(css(".toast"), "That copy is damaged: a defect's deferrals don't agree")
+  expect not tab.is_visible("Replace") and tab.stored(:local, "observatory") == before
+}
+
+test "a restored deferral that isn't safe is marked at risk" {
+  tab = open_example()
+  restore_edited(tab, `"relies_on":[21]`, `"relies_on":[19]`)
+  tab.click("Replace")
+  expect tab.texts(css(".queue-deferred .top > *")).join("|").contains("Roof rain sensor|At risk")
+}
+
+test "a restored measure or way that lists a part twice can still be edited" {
+  tab = open_example()
+  restore_edited(tab, `[21]`, `[21,21]`)
+  tab.click("Replace")
+  pick(tab, "D-108")
+  expect tab.is_enabled("Cover it")
+  expect tab.texts(css(".choices .field"))[0].split_text("Handheld weather meter").list().size == 2
+  tab.click("Functions")
+  tab.click("Edit Watch the weather")
+  tab.click("Save")
+  expect not tab.is_visible("Save")
+}
+
 test "saved data that can't be read is reported, and isn't overwritten" {
   tab = open_example()
   tab.store(:local, "observatory", "damaged")

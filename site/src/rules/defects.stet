@@ -2,7 +2,7 @@
 import json { Json }
 import ./days { Day }
 import ./faults { Fault }
-import ./plant { PartId }
+import ./plant { PartId, Plant }
 
 pub data Report { ticket: Text, title: Text, part: PartId, date: Day }
 
@@ -94,6 +94,32 @@ pub fn Defect.fault(self, night: Day) -> Fault {
 
   measure = @measure_on(night) else return Fault { part: @report.part }
   Fault { part: @report.part, is_covered: true, relies_on: measure.relies_on }
+}
+
+// How many of these deferrals moved the date later than the one before.
+pub spec fn extensions_in(deferrals: [Deferral]) -> Int {
+  if deferrals.size < 2 { return 0 }
+  last = deferrals.size - 1
+  extensions_in(deferrals[..last])
+    + if deferrals[last].until > deferrals[last - 1].until { 1 } else { 0 }
+}
+
+// The count of extensions is the true one. A defect is only deferred by a deferral, which ends with
+// its measure if it has one, and a repaired part needs no measure.
+pub spec fn Defect.is_consistent(self) -> Bool {
+  @extensions == extensions_in(@deferrals)
+    and (every deferral in @deferrals { deferral.made < deferral.until })
+    and (if @plan == :deferred {
+      @due() is not none and (@measure is none or @measure?.until == @due())
+    })
+    and (@is_open() or @measure is none)
+}
+
+pub spec fn Defect.is_about_parts_of(self, plant: Plant) -> Bool {
+  plant.has_part(@report.part)
+    and if @measure is some(measure) {
+      every part in measure.relies_on { plant.has_part(part) }
+    }
 }
 
 // Nothing rewrites when a defect was reported, or the deferrals that it has had.

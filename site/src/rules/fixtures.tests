@@ -65,7 +65,7 @@ pub fn plant_requiring(required: Required) -> Plant {
 pub fn drawn_logbook(edit dice: random.Rng, day: Day) -> Logbook {
   var book = logbook_of(List.filled_by(1 + dice.below(7), _ => dice.below(9)))
   for id in 0..book.defects.size {
-    relies_on = Set.of(List.filled_by(dice.below(3), _ => dice.below(9))).keys()
+    relies_on = List.filled_by(dice.below(3), _ => dice.below(9))
     measure = Measure { what: "Rope", relies_on, until: day + 1 + dice.below(9) }
     match dice.below(4) {
       0 => book.decide(id, :defer(day + 9, "Later"), [], day)

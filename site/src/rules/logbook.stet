@@ -29,6 +29,13 @@ pub table Refusal | message: Str {
 
 pub fn Logbook.new() -> Logbook { Logbook { defects: [] } }
 
+pub spec fn Logbook.is_consistent(self) -> Bool {
+  every id, defect in @defects {
+    defect.is_consistent()
+      and every earlier in 0..id { @defects[earlier].report.ticket != defect.report.ticket }
+  }
+}
+
 pub fn Logbook.with_ticket(self, ticket: Str) -> read Defect? {
   @defects.first_where(defect => text_search.equals_no_case(defect.report.ticket, ticket))
 }

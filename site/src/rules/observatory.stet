@@ -27,6 +27,14 @@ pub fn Observatory.new(name: Str, plant: Plant = Plant {}) -> Observatory {
   Observatory { name, plant, logbook: Logbook() }
 }
 
+// What the page keeps true of everything that it saves, and asks of a copy that it restores.
+pub spec fn Observatory.is_consistent(self) -> Bool {
+  @plant.is_consistent()
+    and @logbook.is_consistent()
+    and (every defect in @logbook.defects { defect.is_about_parts_of(@plant) })
+    and (@is_example or @days_skipped == 0)
+}
+
 // Nothing has changed, except that parts and new defects may have been added.
 pub spec fn Observatory.extends(self, was: Observatory) -> Bool {
   self == Observatory { ..was, plant: @plant, logbook: @logbook }
@@ -50,11 +58,4 @@ pub fn Observatory.refers_to(self, part: PartId) -> Bool {
 
 pub fn Observatory.remove_part(edit self, id: PartId) {
   if not @refers_to(id) { @plant.parts.retain(part => part.id != id) }
-}
-
-// A file that's been edited by hand could give two things one id.
-pub fn from_copy(text: Str) -> Observatory? {
-  site = try json.try_decode<Observatory>(text)
-  ids = site.plant.parts.map(part => part.id) + site.plant.functions.map(function => function.id)
-  if Set.of(ids).size == ids.size and ids.all(id => id < site.plant.next_id) { site } else { none }
 }

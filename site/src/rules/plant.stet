@@ -39,6 +39,32 @@ pub data Plant { parts: List<Part> = [], functions: List<Function> = [], next_id
 pub Part is Json
 pub Plant is Json
 
+pub spec fn Plant.has_part(self, id: PartId) -> Bool {
+  any part in @parts { part.id == id }
+}
+
+// An id or a name stands for just one thing, and a function only uses equipment that's listed.
+// Otherwise a defect could be reported against one part while a function counted on its twin.
+pub spec fn Plant.is_consistent(self) -> Bool {
+  (every at, part in @parts {
+    part.id < @next_id and every earlier in 0..at {
+      @parts[earlier].id != part.id and name_key(@parts[earlier].name) != name_key(part.name)
+    }
+  })
+    and every at, function in @functions {
+      function.id < @next_id
+        and not @has_part(function.id)
+        and (every earlier in 0..at { @functions[earlier].id != function.id })
+        and every need in function.needs { @lists_parts_for(need) }
+    }
+}
+
+pub spec fn Plant.lists_parts_for(self, need: Need) -> Bool {
+  every way in need.ways {
+    every part in way.parts { @has_part(part) }
+  }
+}
+
 // People type the same name in different ways, so case, accents and extra spaces don't count.
 pub fn name_key(name: Str) -> Text { text_search.fold(tidy(name)) }
 

@@ -10,12 +10,15 @@ pub view PartPicker(label: Str, edit names: List<Text>, except: Str = "") {
     .filter(part => part.name != except and text_search.contains(part.name, @search))
     .map(part => option(part.name))
 
+  // A restored copy may list a part twice.
+  live chips = Set.of(@names).keys().map(name => option(name))
+
   <MultiSelect
     aria-label={label}
     placeholder={if @names.is_empty() { "Type or pick equipment" }}
     allows_custom={true}
     no_options="Press Enter to add it as new equipment"
-    chosen={@names.map(name => option(name))}
+    chosen={@chips}
     options={@options}
     on.search={@search = value}
     on.change={@names = distinct_names(value)}

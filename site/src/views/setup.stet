@@ -8,6 +8,7 @@ import widgets/toasts
 import ./queue_screen
 import ../clock
 import ../desk
+import ../rules/copies
 import ../rules/days
 import ../rules/example
 import ../rules/observatory { DaysSkipped, Observatory }
@@ -39,10 +40,11 @@ action restore(files: List<File>) {
   skip if running
 
   text = await Files.read_text(files.first() else return)
-  match observatory.from_copy(text else "") {
-    some(restored) => await ask_to_replace(restored)
-    none => toasts.show("That file isn't a copy from this page.", kind: :error)
+  restored = copies.restore(text else "") catch flaw {
+    return toasts.show(flaw.message, kind: :error)
   }
+
+  await ask_to_replace(restored)
 }
 
 fn download_copy() {

@@ -1,0 +1,39 @@
+import ./example
+import ./fixtures { today }
+
+fn saved() -> Text { json.encode(example.observatory(today)) }
+
+test "the example's copy is restored as it was" {
+  expect restore(saved()) == example.observatory(today)
+}
+
+// What's wrong with the example's copy, once one piece of its text has been edited by hand.
+fn flaw_after(from: Str, to: Str) -> Flaw? {
+  (before, some(after)) = saved().cut_text(from) else panic("the copy has no such text")
+  _ = restore("{before}{to}{after}") catch flaw { return flaw }
+  none
+}
+
+test flaw_after {
+  `"Cerro Vizcacha"`, `"El Sauce"`                  => none
+  `"functions"`, `"funtions"`                       => :not_a_copy
+  `"required":1`, `"required":4`                    => :not_a_copy
+  `"parts":[3]`, `"parts":[]`                       => :not_a_copy
+  `"id":1,`, `"id":0,`                              => :shared_id
+  `"id":10,"name":"Close`, `"id":9,"name":"Close`   => :shared_id
+  `"id":18,"name":"Keep`, `"id":10,"name":"Keep`    => :shared_id
+  `"next_id":36`, `"next_id":35`                    => :shared_id
+  `"Dome UPS"`, `" GRID  féed"`                     => :shared_name
+  `"D-097"`, `"D-081"`                              => :shared_ticket
+  `"parts":[3]`, `"parts":[99]`                     => :missing_equipment
+  `"part":35`, `"part":10`                          => :missing_equipment
+  `"relies_on":[21]`, `"relies_on":[21,99]`         => :missing_equipment
+  `"extensions":2`, `"extensions":1`                => :broken_history
+  `"extensions":0`, `"extensions":1`                => :broken_history
+  `"plan":"undecided"`, `"plan":"deferred"`         => :broken_history
+  `"made":20792`, `"made":20806`                    => :broken_history
+  `"relies_on":[21],"until":20829`, `"relies_on":[21],"until":20828` => :broken_history
+  `"plan":"deferred","measure"`, `"plan":{"done_on":20826},"measure"` => :broken_history
+  `true,"days_skipped":0`, `true,"days_skipped":3`  => none
+  `true,"days_skipped":0`, `false,"days_skipped":3` => :moved_calendar
+}
