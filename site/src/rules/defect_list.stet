@@ -50,7 +50,8 @@ spec fn is_record_of(slip: Slip, defect: Defect, plant: Plant) -> Bool {
       and if slip.ticket.is_empty() {
         defect.is_open() and name_key(defect.report.title) == name_key(slip.title)
       } else {
-        text_search.equals_no_case(defect.report.ticket, slip.ticket)
+        defect.report.ticket == slip.ticket
+          or text_search.equals_no_case(defect.report.ticket, slip.ticket)
       })
 }
 
@@ -75,6 +76,7 @@ spec fn is_vouched_for(slip: Slip, matches: Matches, plant: Plant) -> Bool {
 // Returns how many defects were added.
 pub fn load(text: Str, matches: Matches, edit site: Observatory, today: Day) -> Int {
   claim if fails { identical(site, old site) } else { site.extends(old site) }
+  claim if (old site).is_consistent() { site.is_consistent() }
   claim if succeeds {
     site.logbook.defects.size == (old site).logbook.defects.size + result
   }
@@ -109,6 +111,7 @@ fn file_rows(
   today: Day,
 ) -> List<Row> {
   claim site.extends(old site)
+  claim if (old site).is_consistent() { site.is_consistent() }
   claim site.logbook.defects.size
     == (old site).logbook.defects.size + result.count(row => row.finding == :fresh)
   claim result.size == lines.size
@@ -124,6 +127,7 @@ fn file_rows(
   var rows = List<Row>()
   for at, (line, slip) in lines {
     invariant site.extends(old site) and rows.size == at
+    invariant if (old site).is_consistent() { site.is_consistent() }
     invariant site.logbook.defects.size
       == (old site).logbook.defects.size + rows.count(row => row.finding == :fresh)
     invariant every done, row in rows {

@@ -122,6 +122,16 @@ pub spec fn Defect.is_about_parts_of(self, plant: Plant) -> Bool {
     }
 }
 
+pub spec fn Decision.is_about_parts_of(self, plant: Plant) -> Bool {
+  match self {
+    :cover(measure) | :record_measure(measure) => every part in measure.relies_on {
+      plant.has_part(part)
+    }
+    :correct(_, part) => plant.has_part(part)
+    else => true
+  }
+}
+
 // Nothing rewrites when a defect was reported, or the deferrals that it has had.
 pub spec fn keeps_history(was: Defect, now: Defect) -> Bool {
   now.report.ticket == was.report.ticket
@@ -140,6 +150,12 @@ pub fn Defect.after(self, decision: Decision, today: Day) -> Defect {
       and result.extensions == @extensions + if @due() is some(due) and until > due { 1 } else { 0 }
   } else {
     result.extensions == @extensions and result.deferrals == @deferrals
+  }
+
+  claim if @is_consistent()
+      and (@is_open() or decision == :reopen)
+      and (decision.defers_until() else today + 1) > today {
+    result.is_consistent()
   }
 
   // No decision makes up a measure, or keeps one that a plain deferral would outlast.

@@ -40,6 +40,7 @@ pub spec fn Slip.is_filed_as(self, defect: Defect, plant: Plant) -> Bool {
 // If the slip has no ticket, it's given one that isn't in the logbook or in `reserved`.
 pub fn Slip.file_in(self, edit site: Observatory, reserved: [Text] = []) -> ignorable DefectId {
   claim site.extends(old site)
+  claim if (old site).is_consistent() { site.is_consistent() }
   claim if (old site).plant.has_name(@equipment) { site.plant == (old site).plant }
   claim site.logbook.defects.size == (old site).logbook.defects.size + if succeeds { 1 } else { 0 }
   claim if succeeds {

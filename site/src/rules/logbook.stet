@@ -37,7 +37,10 @@ pub spec fn Logbook.is_consistent(self) -> Bool {
 }
 
 pub fn Logbook.with_ticket(self, ticket: Str) -> read Defect? {
-  @defects.first_where(defect => text_search.equals_no_case(defect.report.ticket, ticket))
+  @defects.first_where(
+    defect => defect.report.ticket == ticket
+      or text_search.equals_no_case(defect.report.ticket, ticket)
+  )
 }
 
 pub fn Logbook.report(edit self, report: Report) -> ignorable DefectId {
@@ -46,6 +49,8 @@ pub fn Logbook.report(edit self, report: Report) -> ignorable DefectId {
   } else {
     @defects == old @defects + [Defect { report }]
   }
+
+  claim if (old self).is_consistent() { @is_consistent() }
 
   if @with_ticket(report.ticket) is not none { fail Refusal.ticket_taken }
   @defects.push(Defect { report })
@@ -239,6 +244,8 @@ pub fn Logbook.decide(
   }
 
   claim every other, was in old @defects { other == id or @defects[other] == was }
+
+  claim if (old self).is_consistent() { @is_consistent() }
 
   // A deferral of an open defect is accepted just when it's safe.
   claim if decision.defers_until() is some(until) and (old @defects).get(id) is some(defect) {

@@ -3,7 +3,7 @@ import json { Json }
 import ./days { Day }
 import ./defects { Decision, Defect }
 import ./logbook { DefectId, Logbook }
-import ./plant { PartId, Plant }
+import ./plant { FunctionId, PartId, Plant }
 
 // The day crew's own words in the handover. They're for one night only.
 pub data Note { night: Day, text: Text = "", author: Text = "" }
@@ -46,6 +46,8 @@ pub spec fn Observatory.extends(self, was: Observatory) -> Bool {
 }
 
 pub fn Observatory.decide(edit self, id: DefectId, decision: Decision, today: Day) {
+  claim if (old self).is_consistent() and decision.is_about_parts_of(@plant) { @is_consistent() }
+
   @logbook.decide(id, decision, @plant.functions, today)
 }
 
@@ -57,5 +59,16 @@ pub fn Observatory.refers_to(self, part: PartId) -> Bool {
 }
 
 pub fn Observatory.remove_part(edit self, id: PartId) {
+  claim self == Observatory { ..old self, plant: Plant { ..old @plant, parts: @plant.parts } }
+  claim if (old self).is_consistent() { @is_consistent() }
+
   if not @refers_to(id) { @plant.parts.retain(part => part.id != id) }
+}
+
+pub fn Observatory.remove_function(edit self, id: FunctionId) {
+  claim self
+    == Observatory { ..old self, plant: Plant { ..old @plant, functions: @plant.functions } }
+  claim if (old self).is_consistent() { @is_consistent() }
+
+  @plant.functions.retain(function => function.id != id)
 }

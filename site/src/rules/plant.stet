@@ -101,6 +101,7 @@ pub spec fn Plant.extends(self, was: Plant) -> Bool {
 pub fn Plant.find_or_add_part(edit self, name: Str) -> PartId {
   claim @is_called(result, name) and @extends(old self)
   claim if (old self).has_name(name) { identical(self, old self) }
+  claim if (old self).is_consistent() { @is_consistent() }
 
   proof tidying_keeps_the_key(name)
   if @find_part(name) is some(id) { return id }
@@ -109,8 +110,30 @@ pub fn Plant.find_or_add_part(edit self, name: Str) -> PartId {
   id
 }
 
+pub fn Plant.find_or_add_parts(edit self, names: [Text]) -> List<PartId> {
+  claim result.size == names.size and every at, id in result { @is_called(id, names[at]) }
+  claim @extends(old self)
+  claim if (old self).is_consistent() { @is_consistent() }
+
+  var ids = List<PartId>()
+  for at, name in names {
+    invariant ids.size == at and every done, id in ids { @is_called(id, names[done]) }
+    invariant @extends(old self)
+    invariant if (old self).is_consistent() { @is_consistent() }
+
+    ids.push(@find_or_add_part(name))
+  }
+
+  ids
+}
+
 // Returns false if the name is blank, or is another part's.
 pub fn Plant.rename_part(edit self, id: PartId, name: Str) -> Bool {
+  claim @functions == old @functions
+    and @parts.map(part => part.id) == old @parts.map(part => part.id)
+  claim if (old self).is_consistent() { @is_consistent() }
+
+  proof tidying_keeps_the_key(name)
   if name.is_blank() or (@find_part(name) is some(other) and other != id) { return false }
   for edit part in @parts {
     if part.id == id { part.name = tidy(name) }

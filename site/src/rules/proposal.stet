@@ -34,9 +34,16 @@ pub fn Proposal.new(defect: Defect, plant: Plant, today: Day) -> Proposal {
 
 // The deferral to test. While "Fix today" is chosen it's a plain one, to show why that's needed.
 pub fn Proposal.deferral(self, edit plant: Plant) -> Decision? {
+  claim plant.extends(old plant)
+  claim if (old plant).is_consistent() { plant.is_consistent() }
+  claim (result is none) == (@until is none)
+  claim if result is some(decision) {
+    decision.defers_until() == @until?.day_number() and decision.is_about_parts_of(plant)
+  }
+
   until = (try @until).day_number()
   if @choice != :cover { return :defer(until, tidy(@reason)) }
-  relies_on = @relies_on.map(name => plant.find_or_add_part(name))
+  relies_on = plant.find_or_add_parts(@relies_on)
   :cover(Measure { what: tidy(@measure), relies_on, until })
 }
 

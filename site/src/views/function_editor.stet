@@ -46,7 +46,7 @@ pub view FunctionEditor(initial: Outline, on.close) {
       accept: "Delete",
       is_destructive: true,
     ) {
-      desk.change((edit site, _) => site.plant.functions.retain(function => function.id != id))
+      desk.change((edit site, _) => site.remove_function(id))
       await on.close()
     }
   }
