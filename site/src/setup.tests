@@ -1,4 +1,5 @@
-import test_tabs { BrowserTab, css, open_blank_tab }
+import test_tabs { BrowserTab, css, open_blank_tab, open_tab }
+import ./rules/copies
 import ./visits { finish, headline, open_example, pick, put_off, report, tickets, tiles }
 
 with test_tabs
@@ -50,6 +51,19 @@ test "skipping days brings back unfinished repairs and expired measures" {
 
   start_own(tab, true)
   expect tab.texts(css("#today")) == ["El Sauce · Mon 1 Mar 2027"]
+}
+
+test "a function that's saved after another tab has started afresh gets an id of its own" {
+  first = open_example()
+  first.click("Functions")
+  first.click("Edit Call for help")
+  start_own(open_tab("/"), false)
+  first.click("Save")
+
+  first.click("Observatory")
+  first.click("Download a copy")
+  expect copies.restore(first.downloads()[0].text()).plant.functions.map(function => function.name)
+    == ["Call for help"]
 }
 
 test "a copy restores everything, and another file is refused" {

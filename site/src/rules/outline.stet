@@ -56,36 +56,97 @@ pub fn NeedRow.add_way(edit self) {
 
 // A way that was left wholly blank is dropped. New names become new parts of the plant.
 pub fn Outline.build(self, edit plant: Plant) -> Function {
+  claim plant.extends(old plant)
+  claim if (old plant).is_consistent() { plant.is_consistent() }
+  claim if succeeds { @describes(result, plant) }
+  claim if succeeds and (old plant).is_consistent() {
+    result.id < plant.next_id and not plant.has_part(result.id)
+  }
+
+  claim if succeeds and (old plant).is_consistent() {
+    every other in plant.functions { (other.id == result.id) == (other.id == @id) }
+  }
+
   if @name.is_blank() { fail Incomplete { message: "Name the function." } }
   if plant.functions.any(other => other.id != @id and name_key(other.name) == name_key(@name)) {
     fail Incomplete { message: "There's already a function called “{tidy(@name)}”." }
   }
 
   if @needs.is_empty() { fail Incomplete { message: "Add something that it needs." } }
-  needs = @needs.map(need => need.build(edit plant))
-  Function { id: @id else plant.new_id(), name: tidy(@name), required: @required, needs }
+  var needs = List<Need>()
+  for at, need in @needs {
+    invariant plant.extends(old plant)
+    invariant if (old plant).is_consistent() { plant.is_consistent() }
+    invariant needs.size == at
+      and every done, built in needs { @needs[done].describes(built, plant) }
+
+    needs.push(need.build(edit plant))
+  }
+
+  // Another tab may have deleted the function, or replaced the plant and all its ids.
+  id = plant.functions.first_where(other => other.id == @id)?.id else plant.new_id()
+  Function { id, name: tidy(@name), required: @required, needs }
+}
+
+// The function has the required backups, and each need, way and part, that the crew described.
+spec fn Outline.describes(self, function: Function, plant: Plant) -> Bool {
+  function.required == @required
+    and function.needs.size == @needs.size
+    and every at, need in function.needs { @needs[at].describes(need, plant) }
+}
+
+spec fn NeedRow.describes(self, need: Need, plant: Plant) -> Bool {
+  rows = @ways.filter(way => way.parts.size > 0)
+  need.ways.size == rows.size and every at, way in need.ways { rows[at].describes(way, plant) }
+}
+
+spec fn WayRow.describes(self, way: Way, plant: Plant) -> Bool {
+  way.parts.size == @parts.size
+    and every at, part in way.parts { plant.is_called(part, @parts[at]) }
 }
 
 fn NeedRow.build(self, edit plant: Plant) -> Need {
+  claim plant.extends(old plant)
+  claim if (old plant).is_consistent() { plant.is_consistent() }
+  claim if succeeds { @describes(result, plant) }
+
   if @name.is_blank() {
     fail Incomplete { message: "Name each need, such as Power or Drive." }
   }
 
-  filled = @ways.filter(way => not way.parts.is_empty() or not way.note.is_blank())
-  if filled.is_empty() or filled.any(way => way.parts.is_empty()) {
+  filled = @ways.filter(way => way.parts.size > 0)
+  if filled.is_empty() or @ways.any(way => way.parts.is_empty() and not way.note.is_blank()) {
     fail Incomplete { message: "List the equipment for each way to meet “{tidy(@name)}”." }
   }
 
-  ways = filled.map(way => Way {
-    role: way.role,
-    parts: way.parts.map(name => plant.find_or_add_part(name)),
-    note: tidy(way.note),
-  })
+  var ways = List<Way>()
+  for at, way in filled {
+    invariant plant.extends(old plant)
+    invariant if (old plant).is_consistent() { plant.is_consistent() }
+    invariant ways.size == at and every done, built in ways { filled[done].describes(built, plant) }
+
+    ways.push(Way {
+      role: way.role,
+      parts: plant.find_or_add_parts(way.parts),
+      note: tidy(way.note),
+    })
+  }
 
   Need { name: tidy(@name), ways }
 }
 
 pub fn Outline.save_in(self, edit plant: Plant) {
+  claim every part in (old plant).parts { plant.parts.has(part) }
+  claim if (old plant).is_consistent() { plant.is_consistent() }
+  claim if succeeds {
+    any function in plant.functions { @describes(function, plant) }
+  }
+
+  // The harm: saving one function overwrites another, which then objects to no deferral.
+  claim if (old plant).is_consistent() {
+    every other in (old plant).functions { other.id == @id or plant.functions.has(other) }
+  }
+
   function = @build(edit plant)
   match plant.functions.find_where(other => other.id == function.id) {
     some(at) => plant.functions[at] = function
