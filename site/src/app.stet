@@ -2,7 +2,12 @@ import icons { Icon }
 import site
 import widgets/dialog
 import widgets/toasts
+import ./clock
 import ./desk
+import ./rules/changes
+import ./rules/copies
+import ./rules/example
+import ./rules/observatory { Observatory }
 import ./screens { Screen }
 import ./views/functions_screen { FunctionsScreen }
 import ./views/handover_screen { HandoverScreen }
@@ -13,6 +18,42 @@ import ./views/setup { ExampleNotice, Setup, SetupButton }
 import ./views/tonight { Tonight }
 
 const config = site.Config { base: "./" }
+
+// These cover every handler on the page, including any that's added later.
+claim before desk.about_to_save(was, now, _) { changes.keeps_every_history(was, now) }
+claim before desk.about_to_save(was, now, today) { changes.defers_only_safely(was, now, today) }
+
+// So the page can always restore its own copy, and a real observatory keeps the real calendar.
+claim before desk.about_to_save(was, now, _) {
+  if was.is_consistent() { now.is_consistent() }
+}
+
+claim before desk.about_to_save(was, now, _) { now.is_example == was.is_example }
+
+// A defect is closed only by marking that very defect done.
+claim before desk.about_to_save(was, now, today) {
+  changes.closes_nothing(was, now)
+    or any Observatory.decide(_, id, decision, _) returned _ {
+      decision == :mark_done and changes.closes_only(id, was, now, today)
+    }
+}
+
+// The day in those claims is the one that the clock gave as the change was made.
+claim before desk.about_to_save(was, _, today) {
+  any clock.read_today() returned real_today { today == real_today + was.days_skipped }
+}
+
+// The logbook is replaced only with the crew's consent, and only by a copy that has been checked,
+// the example or an empty one.
+claim before desk.replace_all(next) {
+  dialog.confirm returned true
+    and (copies.restore returned next
+      or example.observatory returned next
+      or next.logbook.defects.is_empty())
+}
+
+// Nothing else writes to the browser's storage.
+claim never uses Storage.set except [desk.save, desk.replace_all, desk.undo_last, desk.keep_example]
 
 view Page() {
   <div>

@@ -4,12 +4,26 @@ import ./rules/days { Day }
 import ./rules/sky
 
 pub var now = Clock.now()
-pub live today: Day = sky.working_day(@now, utc_offset(@now))
+pub live today: Day = day_at(@now)
 
 // A browser that doesn't know Chile's zone gets its winter time.
 pub fn utc_offset(moment: Moment) -> Duration { locale.utc_offset(moment, sky.zone) else (0h - 4h) }
 
-pub fn refresh() { @now = Clock.now() }
+fn day_at(moment: Moment) -> Day { sky.working_day(moment, utc_offset(moment)) }
+
+fn refresh() { @now = Clock.now() }
+
+// The working day at this very moment.
+pub fn read_today() -> Day {
+  claim any Clock.now() returned moment {
+    any utc_offset(asked) returned offset {
+      asked == moment and result == sky.working_day(moment, offset)
+    }
+  }
+
+  refresh()
+  day_at(@now)
+}
 
 task tick {
   loop {

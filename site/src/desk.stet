@@ -20,19 +20,33 @@ pub live faults = @logbook.faults(@today)
 pub live is_unreadable = @saved.is_unreadable
 pub live can_undo = @history.can_undo()
 
-// Every change goes through here. It's given the day as it is at this moment, since the last tick
-// may have been before a computer slept.
+// Makes a change, as one step for Undo.
 pub fn change<R: Owned, E>(make_change: pure fn(edit Observatory, Day) -> R fails E) -> R {
-  clock.refresh()
-  real_today = clock.today
-  (before, outcome) = @saved.change(it => {
-    was = copy it
-    outcome = make_change(edit it, real_today + was.days_skipped)
-    (was, outcome)
-  })
-
+  (before, outcome) = save(make_change)
   if before != @site { @history.record(before) }
   outcome
+}
+
+// Every change goes through here. It's given the day as it is at this moment, since the last tick
+// may have been before a computer slept.
+fn save<R: Owned, E>(make_change: pure fn(edit Observatory, Day) -> R fails E) -> (Observatory, R) {
+  real_today = clock.read_today()
+  @saved.change(it => {
+    was = copy it
+    day = real_today + was.days_skipped
+    outcome = make_change(edit it, day)
+    about_to_save(was, it, day)
+    (was, outcome)
+  })
+}
+
+// This does nothing. It's the point that the claims in app.stet are about.
+fn about_to_save(_was: Observatory, _now: Observatory, _today: Day) {}
+
+// Puts another observatory in this one's place, as one step for Undo.
+pub fn replace_all(next: Observatory) {
+  before = @saved.change(it => replace(edit it, copy next))
+  if before != @site { @history.record(before) }
 }
 
 pub fn undo_last() {
@@ -43,7 +57,7 @@ pub fn undo_last() {
 }
 
 // The note is saved at every key, so it stays out of Undo's history.
-pub fn write_note(note: Note) { @saved.change(it => it.note = copy note) }
+pub fn write_note(note: Note) { _ = save((edit site, _) => site.note = copy note) }
 
 // The example is saved at once, or its dates would slide along with the calendar.
 task keep_example {

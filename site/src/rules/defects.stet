@@ -147,6 +147,8 @@ pub fn Defect.after(self, decision: Decision, today: Day) -> Defect {
   claim if decision.defers_until() is some(until) {
     result.plan == :deferred
       and result.due() == until
+      and result.deferrals.last()?.made == today
+      and result.report == @report
       and result.extensions == @extensions + if @due() is some(due) and until > due { 1 } else { 0 }
   } else {
     result.extensions == @extensions and result.deferrals == @deferrals

@@ -1,5 +1,6 @@
 // Everything that the crew keeps.
 import json { Json }
+import ./changes
 import ./days { Day }
 import ./defects { Decision, Defect }
 import ./logbook { DefectId, Logbook }
@@ -46,6 +47,15 @@ pub spec fn Observatory.extends(self, was: Observatory) -> Bool {
 }
 
 pub fn Observatory.decide(edit self, id: DefectId, decision: Decision, today: Day) {
+  claim identical(self, Observatory { ..old self, logbook: @logbook })
+  claim changes.keeps_every_history(old self, self)
+  claim changes.defers_only_safely(old self, self, today)
+  claim if succeeds and decision == :mark_done {
+    changes.closes_only(id, old self, self, today)
+  } else {
+    changes.closes_nothing(old self, self)
+  }
+
   claim if (old self).is_consistent() and decision.is_about_parts_of(@plant) { @is_consistent() }
 
   @logbook.decide(id, decision, @plant.functions, today)
@@ -71,4 +81,10 @@ pub fn Observatory.remove_function(edit self, id: FunctionId) {
   claim if (old self).is_consistent() { @is_consistent() }
 
   @plant.functions.retain(function => function.id != id)
+}
+
+pub fn Observatory.skip_a_day(edit self) {
+  if @is_example {
+    @days_skipped = DaysSkipped.of(@days_skipped + 1) else @days_skipped
+  }
 }

@@ -12,6 +12,10 @@ const horizon = -0.833 * pi / 180.0
 
 // The day turns over at 08:00, after the year's latest sunrise, so that a night is never split.
 pub fn working_day(now: Moment, utc_offset: Duration) -> Day {
+  // This leaves out only a clock that's set outside the years 0 to 9999.
+  spec day = (now + utc_offset - 8h).ms().floor_div((24h).ms())
+  claim if Day.of(day) is not none { result == day }
+
   time.date(now + utc_offset - 8h).day_number()
 }
 

@@ -11,14 +11,14 @@ import ../desk
 import ../rules/copies
 import ../rules/days
 import ../rules/example
-import ../rules/observatory { DaysSkipped, Observatory }
+import ../rules/observatory { Observatory }
 import ../rules/plant { Plant, tidy }
 import ../screens
 
 var is_open = false
 
 fn replace_with(next: Observatory) {
-  desk.change((edit site, _) => site = copy next)
+  desk.replace_all(next)
   @is_open = false
   screens.go_to(if next.plant.functions.is_empty() { :functions } else { :queue })
   queue_screen.call_next()
@@ -56,10 +56,7 @@ fn rename(name: Str) {
 }
 
 fn skip_a_day() {
-  desk.change(
-    (edit site, _) => site.days_skipped =
-      DaysSkipped.of(site.days_skipped + 1) else site.days_skipped
-  )
+  desk.change((edit site, _) => site.skip_a_day())
   queue_screen.call_next()
 }
 

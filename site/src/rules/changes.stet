@@ -1,0 +1,54 @@
+// What any change to the saved observatory has to keep to. These only compare it before and after,
+// so they hold whatever a handler calls. app.stet claims them of every handler on the page.
+import ./days { Day }
+import ./defects { Defect, keeps_history }
+import ./logbook { DefectId }
+import ./observatory { Observatory }
+
+// No defect is lost, and each keeps its dates, its deferrals and its extensions.
+pub spec fn keeps_every_history(was: Observatory, now: Observatory) -> Bool {
+  now.logbook.defects.size >= was.logbook.defects.size
+    and every id, defect in was.logbook.defects { keeps_history(defect, now.logbook.defects[id]) }
+}
+
+// A deferral that's new, or is on new terms, is dated today. It's safe on every night until it
+// ends, for all of the functions that were saved.
+pub spec fn defers_only_safely(was: Observatory, now: Observatory, today: Day) -> Bool {
+  every id, defect in now.logbook.defects {
+    if defect.plan == :deferred
+        and not (was.logbook.defects.get(id) is some(before) and has_same_terms(before, defect)) {
+      defect.deferrals.last() is some(deferral)
+        and deferral.made == today
+        and today < deferral.until
+        and now.plant.functions == was.plant.functions
+        and now.logbook.can_do_without(
+          defect.report.part, was.plant.functions, today, deferral.until,
+        )
+    }
+  }
+}
+
+spec fn has_same_terms(was: Defect, now: Defect) -> Bool {
+  was.plan == now.plan
+    and was.deferrals == now.deferrals
+    and was.measure == now.measure
+    and was.report.part == now.report.part
+}
+
+pub spec fn closes_nothing(was: Observatory, now: Observatory) -> Bool {
+  every id, defect in now.logbook.defects { defect.is_open() or was_closed(id, was) }
+}
+
+pub spec fn closes_only(repair: DefectId, was: Observatory, now: Observatory, today: Day) -> Bool {
+  every id, defect in now.logbook.defects {
+    if id == repair {
+      defect.plan == :done_on(today)
+    } else {
+      defect.is_open() or was_closed(id, was)
+    }
+  }
+}
+
+spec fn was_closed(id: DefectId, was: Observatory) -> Bool {
+  was.logbook.defects.get(id) is some(defect) and not defect.is_open()
+}
