@@ -85,6 +85,30 @@ test "a copy restores everything, and another file is refused" {
   expect tiles(tab)[0] == "1 backup" and tickets(tab, "repaired") == ["D-111"]
 }
 
+test "an old copy says what it would set back, and Undo brings that back" {
+  tab = open_example()
+  finish(tab, "D-111")
+  tab.click("Observatory")
+  tab.click("Download a copy")
+  tab.add_file("old.json", "application/json", tab.downloads()[0].body)
+  tab.click("Close")
+  pick(tab, "D-111")
+  tab.click("Reopen, the repair didn't hold")
+  put_off(tab, "D-081", "2027-03-05")
+  report(tab, "Ion pump", "Noisy")
+  before = tab.stored(:local, "observatory")
+
+  tab.click("Observatory")
+  tab.type(css("input[type=file]"), "old.json")
+  expect tab.screen().contains(
+    "which has 11 defects. The copy lacks some or all of the record of D-081 and LOCAL-1. It would mark D-111 done."
+  )
+  tab.click("Replace")
+  expect tickets(tab, "repaired") == ["D-111"]
+  tab.click("Undo")
+  expect tab.stored(:local, "observatory") == before
+}
+
 // Offers to restore a copy of the observatory, with one piece of its text edited by hand.
 fn restore_edited(tab: BrowserTab, from: Str, to: Str) {
   tab.click("Observatory")

@@ -1,9 +1,13 @@
 // Reads a saved copy back. It replaces the whole logbook, and may have been edited by hand, so it
 // has to hang together as well as one that the page wrote.
 import json
-import ./defects { Defect }
+import ./defects { Defect, keeps_history }
+import ./logbook { Logbook }
 import ./observatory { Observatory }
-import ./plant { PartId, Plant, name_key }
+import ./plant { Plant, name_key }
+import ./readiness { in_words }
+
+const most_named = 5
 
 pub table Flaw      | message: Str {
   not_a_copy        | "That file isn't a copy from this page."
@@ -22,6 +26,58 @@ pub fn restore(text: Str) -> Observatory {
   site = json.decode_strict<Observatory>(text) catch _ { fail Flaw.not_a_copy }
   if flaw_in(site) is some(flaw) { fail flaw }
   site
+}
+
+// A sound copy may still be an old one. These are the tickets that restoring it would set back.
+pub data Losses { forgotten: List<Text> = [], closed: List<Text> = [] }
+
+pub fn losses(here: Logbook, copied: Logbook) -> Losses {
+  // The harm: a defect, a deferral or an extension disappears, or a broken part passes for
+  // repaired, and the crew isn't told.
+  claim every defect in here.defects {
+    result.forgotten.has(defect.report.ticket) or any twin in copied.defects {
+      keeps_history(defect, twin)
+        and (twin.is_open() or not defect.is_open() or result.closed.has(defect.report.ticket))
+    }
+  }
+
+  twins = Map.of(copied.defects, twin => (twin.report.ticket, twin))
+  var found = Losses {}
+  for defect in here.defects {
+    ticket = defect.report.ticket
+    match twins.get(ticket) {
+      some(twin) if remembers(twin, defect) => if defect.is_open() and not twin.is_open() {
+        found.closed.push(ticket)
+      }
+      else => found.forgotten.push(ticket)
+    }
+  }
+
+  found
+}
+
+fn remembers(twin: Defect, defect: Defect) -> Bool {
+  claim result == keeps_history(defect, twin)
+
+  twin.report.ticket == defect.report.ticket
+    and twin.report.date == defect.report.date
+    and twin.extensions >= defect.extensions
+    and twin.deferrals[..min(twin.deferrals.size, defect.deferrals.size)] == defect.deferrals
+}
+
+pub fn Losses.warnings(self) -> List<Text> {
+  var sentences = List<Text>()
+  if not @forgotten.is_empty() {
+    sentences.push("The copy lacks some or all of the record of {some_of(@forgotten)}.")
+  }
+
+  if not @closed.is_empty() { sentences.push("It would mark {some_of(@closed)} done.") }
+  sentences
+}
+
+fn some_of(tickets: [Text]) -> Text {
+  if tickets.size <= most_named { return in_words(tickets) }
+  in_words(tickets[..most_named] + ["{tickets.size - most_named} more"])
 }
 
 fn flaw_in(site: Observatory) -> Flaw? {

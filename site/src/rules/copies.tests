@@ -37,3 +37,14 @@ test flaw_after {
   `true,"days_skipped":0`, `true,"days_skipped":3`  => none
   `true,"days_skipped":0`, `false,"days_skipped":3` => :moved_calendar
 }
+
+test "a newer copy sets nothing back, and an empty one sets back everything" {
+  here = example.observatory(today)
+  var newer = copy here
+  newer.decide(0, :defer(today + 3, "Still in customs"), today)
+  newer.decide(1, :send_back, today)
+  expect losses(here.logbook, newer.logbook).warnings().is_empty()
+  expect losses(newer.logbook, here.logbook) == Losses { forgotten: ["D-081"] }
+  expect losses(here.logbook, Logbook()).warnings()
+    == ["The copy lacks some or all of the record of D-081, D-097, D-102, D-105, D-108 and 5 more."]
+}

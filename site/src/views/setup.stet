@@ -24,11 +24,11 @@ fn replace_with(next: Observatory) {
   queue_screen.call_next()
 }
 
-fn ask_to_replace(next: Observatory) {
+fn ask_to_replace(next: Observatory, warnings: [Text] = []) {
   detail = "This replaces {desk.site.name} and its logbook, which has {desk.logbook.defects.size.with_noun("defect")}."
   if await dialog.confirm(
     "Open {next.name}?",
-    detail: detail,
+    detail: ([detail] + warnings).join(" "),
     accept: "Replace",
     is_destructive: true,
   ) {
@@ -44,7 +44,9 @@ action restore(files: List<File>) {
     return toasts.show(flaw.message, kind: :error)
   }
 
-  await ask_to_replace(restored)
+  // Nobody needs warning that their own logbook lacks the example's defects.
+  if desk.site.is_example and not restored.is_example { return await ask_to_replace(restored) }
+  await ask_to_replace(restored, warnings: copies.losses(desk.logbook, restored.logbook).warnings())
 }
 
 fn download_copy() {
