@@ -1,7 +1,8 @@
+import random
 import ./defects { Report }
 import ./fixtures {
-  battery, cooler, crank, dome, functions, generator, grid, kettle, logbook_of, motor, switch,
-  today,
+  battery, cooler, crank, dome, drawn_logbook, functions, generator, grid, kettle, logbook_of,
+  motor, plant_requiring, switch, today,
 }
 
 fn week(book: Logbook, id: DefectId) -> Assessment {
@@ -80,5 +81,34 @@ test "the explanation always agrees with the logbook" (first: Sample, rest: List
   for impact in found.impacts {
     expect impact.alone >= impact.with_deferred >= impact.with_open
     expect (impact.cause is none) == (impact.with_open >= impact.function.required)
+  }
+}
+
+fn is_accepted(take book: Logbook, until: Day, vital: [Function]) -> Bool {
+  book.decide(0, :defer(until, ""), vital, today) catch _ { return false }
+  true
+}
+
+test "the advice gives every repair that would help, and the latest date that would" (seed: u32) {
+  var dice = random.new(seed)
+  for _ in 0..20 {
+    book = drawn_logbook(edit dice, today)
+    vital = plant_requiring(dice.below(3)).functions
+    until = today + 1 + dice.below(9)
+    if is_accepted(book, until, vital) { continue }
+
+    var repairs = List<DefectId>(), latest: Day? = none
+    for id in 1..book.defects.size {
+      var repaired = copy book
+      repaired.decide(id, :mark_done, vital, today)
+      if is_accepted(repaired, until, vital) { repairs.push(id) }
+    }
+
+    for day in today..until {
+      if is_accepted(book, day, vital) { latest = day }
+    }
+
+    found = assess(book, 0, :defer(until, ""), vital, today)
+    expect found.unblocking_repairs == repairs and found.latest_date == latest
   }
 }

@@ -1,5 +1,8 @@
+import ./days { Day }
+import ./defects { Decision, Measure }
 import ./example
 import ./fixtures { today }
+import ./intake { Slip }
 
 fn saved() -> Text { json.encode(example.observatory(today)) }
 
@@ -47,4 +50,41 @@ test "a newer copy sets nothing back, and an empty one sets back everything" {
   expect losses(newer.logbook, here.logbook) == Losses { forgotten: ["D-081"] }
   expect losses(here.logbook, Logbook()).warnings()
     == ["The copy lacks some or all of the record of D-081, D-097, D-102, D-105, D-108 and 5 more."]
+}
+
+type Ticket = Int where 0 <= it < 12
+type Nights = Int where 0 <= it <= 4
+
+type Step =
+  | wait(Nights)
+  | report(equipment: Text, title: Text)
+  | defer(Ticket, Nights, reason: Text)
+  | cover(Ticket, Nights, is_measure_only: Bool)
+  | fix(Ticket)
+  | finish(Ticket)
+  | reopen(Ticket)
+
+fn carry_out(step: Step, edit site: Observatory, edit day: Day) {
+  match step {
+    :wait(nights) => day += nights
+    :report(equipment, title) => Slip { equipment, title, date: days.date(day) }.file_in(edit site)
+    :defer(id, nights, reason) => site.decide(id, :defer(day + nights, reason), day)
+    :cover(id, nights, is_measure_only) => {
+      measure = Measure { what: "Rope", relies_on: [site.plant.parts[id].id], until: day + nights }
+      site.decide(id, if is_measure_only { :record_measure(measure) } else { :cover(measure) }, day)
+    }
+    :fix(id) => site.decide(id, :fix_today, day)
+    :finish(id) => site.decide(id, :mark_done, day)
+    :reopen(id) => site.decide(id, :reopen, day)
+  }
+}
+
+// The proofs say that the page's observatory passes the checks, but not that it survives as JSON.
+test "whatever the crew has done, their copy is restored as it was" (steps: List<Step>) {
+  var site = example.observatory(today), day: Day = today
+  for step in steps {
+    carry_out(step, edit site, edit day) catch _ { continue }
+  }
+
+  expect restore(json.encode(site)) == site
 }

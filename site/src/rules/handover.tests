@@ -1,6 +1,8 @@
+import random
 import ./defects { Measure }
 import ./fixtures {
-  battery, cooler, crank, functions, kettle, logbook_of, motor, spare_cooler, today,
+  battery, cooler, crank, drawn_logbook, functions, kettle, logbook_of, motor, plant_requiring,
+  spare_cooler, today,
 }
 import ./plant { Part }
 
@@ -55,4 +57,34 @@ test "a measure that has lost what it relies on is flagged" {
 
 test "an observatory with no functions isn't called ready" {
   expect not write(Observatory("Empty"), today).is_ready
+}
+
+// Whether a part's job gets done tonight, read straight from the logbook.
+fn is_usable(part: PartId, defects: [Defect]) -> Bool {
+  for defect in defects.filter(it => it.report.part == part) {
+    measure = defect.measure else return false
+    if defects.any(other => measure.relies_on.has(other.report.part)) { return false }
+  }
+
+  true
+}
+
+test "the operator is sent to each way that still works, and to no other" (seed: u32) {
+  var dice = random.new(seed)
+  logbook = drawn_logbook(edit dice, today)
+  site = Observatory { name: "Drawn", plant: plant_requiring(1), logbook }
+  lines = section(site, "left")
+  for function in site.plant.functions {
+    for need in function.needs {
+      line = lines.first_where(it => it.contains("{function.name} / {need.name}: "))
+      parts = need.ways.flat_map(way => way.parts)
+      expect (line is not none) == logbook.defects.any(defect => parts.has(defect.report.part))
+
+      text = line else continue
+      for way in need.ways {
+        expect text.contains("P{way.parts[0]}")
+          == way.parts.all(part => is_usable(part, logbook.defects))
+      }
+    }
+  }
 }
