@@ -165,6 +165,8 @@ proof fn the_logbook_agrees(
       == outlasts(function, gathered, function.required)
   } by {
     gathering_loses_nothing(book, decided, id, today, night)
+
+    // Each list is within the other, so neither is worse.
     fewer_is_no_worse(function, decided.faults(night), gathered, function.required)
     fewer_is_no_worse(function, gathered, decided.faults(night), function.required)
   }

@@ -124,8 +124,6 @@ fn adds_up(defect: Defect) -> Bool {
 
   var extensions = 0
   for at, deferral in defect.deferrals {
-    invariant extensions == defects.extensions_in(defect.deferrals[..at])
-
     if deferral.made >= deferral.until { return false }
     if at > 0 and deferral.until > defect.deferrals[at - 1].until { extensions += 1 }
   }

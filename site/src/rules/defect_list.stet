@@ -58,12 +58,6 @@ spec fn is_record_of(slip: Slip, defect: Defect, plant: Plant) -> Bool {
 proof fn records_are_kept(slip: Slip, was: Observatory, now: Observatory) {
   require now.extends(was) and is_on_record(slip, was)
   claim is_on_record(slip, now)
-
-  prove every id, defect in was.logbook.defects {
-    if is_record_of(slip, defect, was.plant) {
-      is_record_of(slip, now.logbook.defects[id], now.plant)
-    }
-  }
 }
 
 // The plant has the equipment that the slip stands for, or the crew has said that it's new.

@@ -132,7 +132,6 @@ proof fn doing_without_is_harmless(
       }
     }
   } by {
-    prove not depends_on(function, part, book.faults(night))
     others_are_unharmed(function, part, book.faults(night), failed)
   }
 }

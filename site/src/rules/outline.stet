@@ -75,7 +75,6 @@ pub fn Outline.build(self, edit plant: Plant) -> Function {
   if @needs.is_empty() { fail Incomplete { message: "Add something that it needs." } }
   var needs = List<Need>()
   for at, need in @needs {
-    invariant plant.extends(old plant)
     invariant if (old plant).is_consistent() { plant.is_consistent() }
     invariant needs.size == at
       and every done, built in needs { @needs[done].describes(built, plant) }
@@ -121,8 +120,6 @@ fn NeedRow.build(self, edit plant: Plant) -> Need {
 
   var ways = List<Way>()
   for at, way in filled {
-    invariant plant.extends(old plant)
-    invariant if (old plant).is_consistent() { plant.is_consistent() }
     invariant ways.size == at and every done, built in ways { filled[done].describes(built, plant) }
 
     ways.push(Way {

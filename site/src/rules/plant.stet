@@ -70,6 +70,7 @@ pub fn name_key(name: Str) -> Text { text_search.fold(tidy(name)) }
 
 pub fn tidy(text: Str) -> Text { text.words().list().join(" ") }
 
+// A name is saved tidied, and is still found as it was typed.
 pub proof fn tidying_keeps_the_key(name: Str) { claim name_key(tidy(name)) == name_key(name) }
 
 pub fn Plant.part_name(self, id: PartId) -> Text {
@@ -103,7 +104,6 @@ pub fn Plant.find_or_add_part(edit self, name: Str) -> PartId {
   claim if (old self).has_name(name) { identical(self, old self) }
   claim if (old self).is_consistent() { @is_consistent() }
 
-  proof tidying_keeps_the_key(name)
   if @find_part(name) is some(id) { return id }
   id = @new_id()
   @parts.push(Part { id, name: tidy(name) })
@@ -116,13 +116,7 @@ pub fn Plant.find_or_add_parts(edit self, names: [Text]) -> List<PartId> {
   claim if (old self).is_consistent() { @is_consistent() }
 
   var ids = List<PartId>()
-  for at, name in names {
-    invariant ids.size == at and every done, id in ids { @is_called(id, names[done]) }
-    invariant @extends(old self)
-    invariant if (old self).is_consistent() { @is_consistent() }
-
-    ids.push(@find_or_add_part(name))
-  }
+  for name in names { ids.push(@find_or_add_part(name)) }
 
   ids
 }
@@ -133,7 +127,6 @@ pub fn Plant.rename_part(edit self, id: PartId, name: Str) -> Bool {
     and @parts.map(part => part.id) == old @parts.map(part => part.id)
   claim if (old self).is_consistent() { @is_consistent() }
 
-  proof tidying_keeps_the_key(name)
   if name.is_blank() or (@find_part(name) is some(other) and other != id) { return false }
   for edit part in @parts {
     if part.id == id { part.name = tidy(name) }

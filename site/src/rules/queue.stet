@@ -53,12 +53,21 @@ pub fn entries(
 
   var found = List<Entry>()
   for id, defect in book.defects {
+    // Without this, the first claim takes a long search.
+    invariant every done in 0..id {
+      book.defects[done].standing(today) != standing or found.any(entry => entry.id == done)
+    }
+
     if defect.standing(today) == standing {
       found.push(Entry { id, defect, can_wait: can_wait(book, id, functions, today) })
     }
   }
 
+  spec unsorted = found
   found.sort_by(entry => (entry.can_wait, entry.defect.due() else today))
+
+  // Sorting loses no entry.
+  prove every entry in unsorted { found.has(entry) }
   found
 }
 
