@@ -27,6 +27,8 @@ the browser. It opens on an invented observatory, where **Skip to tomorrow** sho
 - **Which defects should a refusal name, if this one does the harm together with a deferral, and
   others in the queue do as much without it?** Here it names the deferral, and adds that other open
   defects would do that even without this one. Naming those too would leave some to spare.
+- **May an old copy be restored, though it loses later deferrals and extensions?** Here it may, since
+  it can be all that's left. The page first names the defects that it would set back.
 
 ## The rules
 
@@ -38,19 +40,28 @@ The owner has settled three points that the brief left open:
   the function doesn't depend on can.
 - **Both original dates are kept** and shown: when a defect was reported, and when it was first due.
 
-These are proved, for any functions, defects and dates. The claims are in site/src/rules.
+### Proved of the rules
 
-- **A deferral or a cover is accepted exactly when** the defect is open, its date is ahead, and every
-  function that depends on the part would keep its required backups on every night until then. A
-  refusal changes nothing. A function that doesn't depend on the part can't be hurt by it.
-- **The answer to a cover is never yes while its measure is blank.** If it would have been, the page
-  asks what the measure is.
+These hold for any functions, defects and dates. The claims are in site/src/rules.
+
+- **A function works when each of its needs has a way whose parts all serve.** A part serves if it has
+  no defect, or if each of its defects has a measure that relies only on parts with none. Another
+  defect or failure never helps.
+- **A function depends on** the parts that its ways list, and those that their measures rely on.
+  Nothing else can hurt it.
 - **A function has N backups if it would still work after any N more failures.** So two ways that
   share a part don't back each other up. The count is exact up to 3, where it stops.
+- **A deferral or a cover is accepted exactly when** the defect is open, its date is ahead, and every
+  function that depends on the part would keep its required backups on every night until then. A
+  refusal leaves the logbook as it was. An open defect can always be planned for today or marked done.
+- **The answer to a cover is never yes while its measure is blank.** If it would have been, the page
+  asks what the measure is.
 - **The parts named as critical** are exactly those whose failure alone would stop a working function.
+- **The working behind an answer counts all of the other open defects,** as they'd be on the
+  deferral's last night. It shows a function as short just when the deferral is refused for its backups.
 - **The defects that are blamed for a short function** would, with no others open, leave it in the
   state that it has with all of them: stopped, or with that many backups. It would be better off
-  without any one of them. Gathering the open defects for this, and the words, are only tested.
+  without any one of them.
 - **A repair counts only once it's marked done.** No other decision closes a defect, and every open
   defect counts as a fault.
 - **A deferral is back in the queue's list from its date on.** No decision changes when a defect was
@@ -58,29 +69,69 @@ These are proved, for any functions, defects and dates. The claims are in site/s
   whenever a deferral moves the date later.
 - **A deferral ends if its defect is moved to other equipment, or its measure changes.** A measure
   counts only on the nights before its date.
+- **The queue's badges are true tonight.** "Can wait" and "Can't wait" say whether a plain deferral
+  until tomorrow would be accepted. A deferral is "At risk" just when a function that depends on it
+  is short. An open defect in any part that a short function lists carries a warning.
+- **The handover has a line for every open defect,** every measure in force and every function. It
+  warns of every critical failure, with the functions that it would stop, and of no false one. It gives
+  the all clear just when there are functions and each has its backups. The copied text has every
+  line. How a part is named, and the rest of each line's words, are only tested.
+- **A list is loaded whole or not at all,** and changes no defect that was there. Each row is then in
+  the logbook against its own equipment, though a ticket that was already marked done stays done. A
+  name becomes new equipment only if the crew said so. Splitting the text into rows is only tested.
+- **A function is saved with the needs, ways, parts and required backups that were described.** In a
+  consistent observatory it overwrites no other.
+- **A copy is restored only if it's consistent,** and any readable one that's consistent passes. That
+  means that no id, equipment name or exact ticket is used twice, all the equipment that it refers to
+  is listed, each defect's extensions and measure agree with its deferrals, and only the example's
+  calendar runs ahead. Reading the file is only tested.
+- **What a copy would set back is listed in full:** each defect whose report date, deferrals or
+  extensions it lacks, and each open one that it has as done.
 
-The proofs take "working" and "depends on" as rules/faults.stet defines them, which is only tested.
-They're about calls that return, and about the logbook's own changes. Undo, a restored copy and a
-fresh start each replace the whole logbook.
+### Proved of every handler on the page
 
-These are only tested:
+These claims are in site/src/app.stet, and cover any handler that's added later. They rely on Stet's
+model of a page, which is experimental.
+
+- **No change loses a defect,** or its report date, its deferrals or its extensions.
+- **A new deferral is saved only if it's safe** for all of the saved functions, from the day that the
+  clock gives at that moment, plus any days skipped in the example. The day turns over at 08:00.
+- **A defect is closed only by marking that defect done.**
+- **A consistent observatory stays consistent,** so its own copy passes the checks.
+- **The logbook is replaced only once the crew has confirmed,** and only by a checked copy, the example
+  or an empty one.
+
+### Where the proofs stop
+
+- They're about calls that return. Saving to the browser and reading back are only tested.
+- Undo, a restored copy and a fresh start each replace the whole logbook, so the claims about a change
+  don't apply to them. That Undo brings back the state before is only tested, as is that the example
+  is consistent. What's in the browser's own storage isn't checked as a copy is.
+- A restored deferral isn't tested again, since the functions may have changed since it was made. If
+  it's unsafe tonight, it's marked "At risk". The warning about an old copy doesn't compare functions
+  or measures, and is left out when a real copy replaces the example.
+- No claim says what a screen draws, which functions and day it's drawn for, which decision a button
+  sends, or what a question asks. Page tests read those back.
+
+### Only tested
 
 - A refusal gives each short function's state on the deferral's last night. It says first if the
   function is short with nothing broken, or with this defect alone, and then what makes it worse.
   Where several sets of defects would do, it prefers deferred ones. It says so if other defects do as
   much without this one.
+- The advice gives every single repair that would allow the deferral, and the latest date that would.
+- The handover sends the operator to each way that still works, for every need with a part out.
 - A covered part is already out, so wherever it's named as the next failure, it's named as its cover.
-- A measure stands in for its part only while all that it relies on has no defect. One that isn't
-  enough can be recorded, and then counts, but its defect stays in the queue.
-- A deferral that was safe stays deferred if a function later becomes short, and is marked "at risk".
-- The day turns over at 08:00 in Chile, by the device's clock, so a night is never split. A repair that
-  wasn't finished is then back in the queue. The sunset is an estimate, for the Elqui valley.
-- A list is loaded only once every row is understood, so a misspelled name can't pass for harmless
-  equipment. Loading a ticket again leaves it as it was. Dates are written as 2027-01-08.
-- A defect is never deleted. Correct it, or Undo it. Undo forgets its steps when another tab makes a
+- A measure that isn't enough can be recorded, and then counts, but its defect stays in the queue.
+- A deferral that was safe stays deferred if a function later becomes short.
+- The time is Chile's, by the device's clock, so a night is never split. A repair that wasn't finished
+  is back in the queue the next morning. The sunset is an estimate, for the Elqui valley.
+- Loading a list again adds no open defect twice. A row with no ticket gets one that neither the
+  logbook nor the list uses. Dates are written as 2027-01-08.
+- A copy with a field that the page doesn't know is refused.
+- A defect can't be deleted. Correct it, or Undo it. Undo forgets its steps when another tab makes a
   change.
-- The wording of every answer, the advice, the drawings, the handover, saving, and all else that the
-  page shows or passes to the rules.
+- The wording of every answer, and the drawings.
 
 The page knows only what the crew describes. It can't see a shared cable that nobody listed, or tell
 whether a measure really does a part's job. List a spare only if it can be fitted during the night.
@@ -88,7 +139,8 @@ whether a measure really does a part's job. List a spare only if it can be fitte
 ## The code
 
 site/src/rules has the rules, with no state or views. Begin with faults.stet, backups.stet and
-logbook.stet. site/src/desk.stet has the saved state, and site/src/views has the screens.
+logbook.stet. site/src/desk.stet has the saved state, which a handler changes by `desk.change`, and
+site/src/views has the screens.
 
     stet prove --thorough
     stet test --thorough --scripts
