@@ -21,6 +21,9 @@ pub table Flaw      | message: Str {
 
 pub fn restore(text: Str) -> Observatory {
   claim if succeeds { result.is_consistent() }
+  claim if json.decode_strict<Observatory>(text) returns written {
+    if written.is_consistent() { succeeds and result == written } else { fails }
+  }
 
   // A misspelled field would otherwise be skipped, with all that it holds.
   site = json.decode_strict<Observatory>(text) catch _ { fail Flaw.not_a_copy }
