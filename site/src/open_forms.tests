@@ -1,5 +1,7 @@
 // A form may be open for a long time, while Undo or another tab changes what it's about.
 import test_tabs { BrowserTab, css, open_tab }
+import ./rules/copies
+import ./rules/observatory { Observatory }
 import ./visits { add_chip, headline, open_example, pick, tiles }
 
 with test_tabs
@@ -40,4 +42,70 @@ test "undoing a rename doesn't turn a refused cover into a yes" {
   expect headline(tab) == "No, this measure isn't enough."
   tab.click("Undo")
   expect tab.is_disabled("Cover it")
+}
+
+fn saved(tab: BrowserTab) -> Observatory {
+  copies.restore(tab.stored(:local, "observatory") else "")
+}
+
+type Form = function | cover | report | correction
+
+// Fills in a form so that it names the dome's UPS, and returns the button that sends it.
+fn name_the_ups(tab: BrowserTab, form: Form) -> Text {
+  match form {
+    :function => {
+      tab.click("Functions")
+      tab.click("Edit Call for help")
+      add_chip(tab, "Equipment for way 1.1", "Dome UPS")
+      return "Save"
+    }
+    :cover => {
+      pick(tab, "D-115")
+      tab.click("Cover")
+      tab.type("Temporary measure", "Fan heater")
+      add_chip(tab, "It relies on", "Dome UPS")
+      return "Cover it"
+    }
+    :report => tab.click("Report a defect")
+    :correction => tab.click("Correct the report")
+  }
+
+  tab.type(css("input[aria-label='Equipment']"), "Dome UPS")
+  tab.type("What's wrong", "Flat")
+  if form == :report { "Add to the queue" } else { "Save" }
+}
+
+// The part that a form's answer was saved with.
+fn part_from(form: Form, site: Observatory) -> Int? {
+  match form {
+    :function => site.plant.functions[4].needs[0].ways[0].parts.get(2).map(part => part)
+    :cover => site.logbook.defects[9].measure?.relies_on[0]
+    :report => site.logbook.defects.get(10)?.report.part
+    :correction => site.logbook.defects.first_where(it => it.report.title == "Flat")?.report.part
+  }
+}
+
+type Meanwhile = nothing | recased | renamed | name_taken_over
+
+test "every form saves the part that the crew chose, or says that it's been renamed" {
+  set_time_limit(120s)
+  form = each(Form.function, Form.cover, Form.report, Form.correction)
+  meanwhile =
+    each(Meanwhile.nothing, Meanwhile.recased, Meanwhile.renamed, Meanwhile.name_taken_over)
+  tab = open_example()
+  chosen = saved(tab).plant.find_part("Dome UPS")
+  button = name_the_ups(tab, form)
+
+  other = open_tab("/")
+  if meanwhile == :recased { rename(other, "Dome UPS", "DOME ups") }
+  if meanwhile is :renamed | :name_taken_over { rename(other, "Dome UPS", "Battery") }
+  if meanwhile == :name_taken_over { rename(other, "Dome PLC", "Dome UPS") }
+  before = saved(tab)
+  if tab.is_enabled(button) { tab.click(button) }
+
+  if meanwhile is :nothing | :recased {
+    expect part_from(form, saved(tab)) == chosen
+  } else {
+    expect saved(tab) == before and tab.screen().contains("has been renamed")
+  }
 }
