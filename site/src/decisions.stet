@@ -4,8 +4,8 @@ import ./desk
 import ./rules/days
 import ./rules/defects { Decision }
 import ./rules/intake { Slip }
-import ./rules/logbook { DefectId }
-import ./rules/plant { Plant, tidy }
+import ./rules/logbook { DefectId, Refusal }
+import ./rules/plant { Plant }
 import ./rules/proposal { Proposal }
 
 // Returns false if the logbook refused.
@@ -20,10 +20,10 @@ pub fn defer(id: DefectId, proposal: Proposal, measure_only: Bool = false) -> Bo
 }
 
 pub fn correct(id: DefectId, slip: Slip) -> Bool {
-  make_with(id, (edit plant) => :correct(tidy(slip.title), plant.find_or_add_part(slip.equipment)))
+  make_with(id, (edit plant) => slip.correction(edit plant))
 }
 
-fn make_with(id: DefectId, choose: pure fn(edit Plant) -> Decision) -> Bool {
+fn make_with(id: DefectId, choose: pure fn(edit Plant) -> Decision fails Refusal) -> Bool {
   decision = desk.change((edit site, today) => {
     chosen = choose(edit site.plant)
     site.decide(id, chosen, today)

@@ -109,3 +109,17 @@ test "every form saves the part that the crew chose, or says that it's been rena
     expect saved(tab) == before and tab.screen().contains("has been renamed")
   }
 }
+
+test "a renamed part is marked until it's chosen again, and the form can then be saved" {
+  tab = open_example()
+  tab.click("Functions")
+  tab.click("Edit Close the dome")
+  before = saved(tab).plant.functions[0]
+  rename(open_tab("/"), "Dome UPS", "Battery")
+  add_chip(tab, "Equipment for way 1.3", "Battery")
+  expect tab.texts(css(".chip:has(em)")) == ["Dome UPS (renamed) ×"]
+
+  tab.click(css(".chip:has(em) .chip-remove"))
+  tab.click("Save")
+  expect not tab.is_visible("Save") and saved(tab).plant.functions[0] == before
+}

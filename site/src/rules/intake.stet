@@ -2,13 +2,20 @@
 import text_search
 import time
 import ./days { Day }
-import ./defects { Defect, Report }
-import ./logbook { DefectId, Logbook }
+import ./defects { Decision, Defect, Report }
+import ./logbook { DefectId, Logbook, Refusal }
+import ./mentions { Mention }
 import ./observatory { Observatory }
-import ./plant { Plant, tidy }
+import ./plant { PartId, Plant, tidy }
 
-// The ticket may be left blank.
-pub data Slip { ticket: Text = "", equipment: Text = "", title: Text = "", date: time.Date? }
+// The ticket may be left blank. `meant` is as in a Mention.
+pub data Slip {
+  ticket: Text = "",
+  equipment: Text = "",
+  title: Text = "",
+  date: time.Date?,
+  meant: PartId? = none,
+}
 
 pub fn Slip.of(defect: Defect, plant: Plant) -> Slip {
   report = defect.report
@@ -17,7 +24,22 @@ pub fn Slip.of(defect: Defect, plant: Plant) -> Slip {
     equipment: plant.part_name(report.part),
     title: report.title,
     date: days.date(report.date),
+    meant: report.part,
   }
+}
+
+pub fn Slip.mention(self) -> Mention { Mention { name: @equipment, meant: @meant } }
+
+pub fn Slip.correction(self, edit plant: Plant) -> Decision {
+  claim plant.extends(old plant)
+  claim if (old plant).is_consistent() { plant.is_consistent() }
+  claim fails == @mention().is_renamed(old plant)
+  claim if succeeds {
+    result is :correct(_, part) and plant.is_called(part, @equipment)
+  }
+
+  if @mention().is_renamed(plant) { fail Refusal.renamed }
+  :correct(tidy(@title), plant.find_or_add_part(@equipment))
 }
 
 pub fn Slip.problem(self, today: Day) -> Str? {
@@ -48,6 +70,9 @@ pub fn Slip.file_in(self, edit site: Observatory, reserved: [Text] = []) -> igno
       and @is_filed_as(site.logbook.defects[result], site.plant)
   }
 
+  claim if @mention().is_renamed((old site).plant) { fails }
+
+  if @mention().is_renamed(site.plant) { fail Refusal.renamed }
   date = @date else panic("a slip is checked before it's filed")
   ticket = if @ticket.is_blank() { local_ticket(site.logbook, reserved) } else { tidy(@ticket) }
   part = site.plant.find_or_add_part(@equipment)

@@ -24,6 +24,7 @@ pub table Refusal | message: Str {
   already_done    | "That repair is already marked done."
   still_open      | "That defect is already open."
   date_not_ahead  | "Choose a date after today."
+  renamed         | "Equipment that's named here has been renamed. Choose it again."
   too_few_backups | "That would leave a vital function with too few working backups."
 }
 

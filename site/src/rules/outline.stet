@@ -1,9 +1,11 @@
 // A function as it's being described. Unlike a Function it may have gaps, and it holds parts by
 // name.
+import ./logbook { Refusal }
+import ./mentions { Mention }
 import ./plant { Function, FunctionId, Need, Plant, Required, Role, Way, name_key, tidy }
 
 // A row's number tells it from the others while rows are added and removed.
-pub data WayRow { key row: Int, role: Role, parts: List<Text> = [], note: Text = "" }
+pub data WayRow { key row: Int, role: Role, parts: List<Mention> = [], note: Text = "" }
 pub data NeedRow { key row: Int, name: Text = "", ways: List<WayRow> = [] }
 
 pub data Outline {
@@ -32,7 +34,7 @@ fn need_row(row: Int, need: Need, plant: Plant) -> NeedRow {
     ways.push(WayRow {
       row: at,
       role: way.role,
-      parts: way.parts.map(part => plant.part_name(part)),
+      parts: way.parts.map(part => Mention.of(part, plant)),
       note: way.note,
     })
   }
@@ -58,7 +60,10 @@ pub fn NeedRow.add_way(edit self) {
 pub fn Outline.build(self, edit plant: Plant) -> Function {
   claim plant.extends(old plant)
   claim if (old plant).is_consistent() { plant.is_consistent() }
-  claim if succeeds { @describes(result, plant) }
+  claim if succeeds {
+    @describes(result, plant) and not @has_renamed_part(old plant)
+  }
+
   claim if succeeds and (old plant).is_consistent() {
     result.id < plant.next_id and not plant.has_part(result.id)
   }
@@ -72,6 +77,7 @@ pub fn Outline.build(self, edit plant: Plant) -> Function {
     fail Incomplete { message: "There's already a function called “{tidy(@name)}”." }
   }
 
+  if @has_renamed_part(plant) { fail Incomplete { message: Refusal.renamed.message } }
   if @needs.is_empty() { fail Incomplete { message: "Add something that it needs." } }
   var needs = List<Need>()
   for at, need in @needs {
@@ -85,6 +91,10 @@ pub fn Outline.build(self, edit plant: Plant) -> Function {
   // Another tab may have deleted the function, or replaced the plant and all its ids.
   id = plant.functions.first_where(other => other.id == @id)?.id else plant.new_id()
   Function { id, name: tidy(@name), required: @required, needs }
+}
+
+fn Outline.has_renamed_part(self, plant: Plant) -> Bool {
+  @needs.any(need => need.ways.any(way => way.parts.any(part => part.is_renamed(plant))))
 }
 
 // The function has the required backups, and each need, way and part, that the crew described.
@@ -101,7 +111,7 @@ spec fn NeedRow.describes(self, need: Need, plant: Plant) -> Bool {
 
 spec fn WayRow.describes(self, way: Way, plant: Plant) -> Bool {
   way.parts.size == @parts.size
-    and every at, part in way.parts { plant.is_called(part, @parts[at]) }
+    and every at, part in way.parts { plant.is_called(part, @parts[at].name) }
 }
 
 fn NeedRow.build(self, edit plant: Plant) -> Need {
@@ -124,7 +134,7 @@ fn NeedRow.build(self, edit plant: Plant) -> Need {
 
     ways.push(Way {
       role: way.role,
-      parts: plant.find_or_add_parts(way.parts),
+      parts: plant.find_or_add_parts(way.parts.map(part => part.name)),
       note: tidy(way.note),
     })
   }
@@ -136,7 +146,8 @@ pub fn Outline.save_in(self, edit plant: Plant) {
   claim every part in (old plant).parts { plant.parts.has(part) }
   claim if (old plant).is_consistent() { plant.is_consistent() }
   claim if succeeds {
-    any function in plant.functions { @describes(function, plant) }
+    not @has_renamed_part(old plant)
+      and any function in plant.functions { @describes(function, plant) }
   }
 
   // The harm: saving one function overwrites another, which then objects to no deferral.

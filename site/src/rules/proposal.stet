@@ -2,6 +2,8 @@
 import time
 import ./days { Day }
 import ./defects { Decision, Defect, Measure }
+import ./logbook { Refusal }
+import ./mentions { Mention }
 import ./plant { Plant, tidy }
 
 pub table Choice | label: Str {
@@ -10,13 +12,12 @@ pub table Choice | label: Str {
   cover          | "Cover"
 }
 
-// Equipment is held by name, since a measure may bring in some that the plant doesn't have yet.
 pub data Proposal {
   choice: Choice,
   until: time.Date?,
   reason: Text = "",
   measure: Text = "",
-  relies_on: List<Text> = [],
+  relies_on: List<Mention> = [],
 }
 
 // A week more than the defect already has, with the measure that it last had.
@@ -28,7 +29,7 @@ pub fn Proposal.new(defect: Defect, plant: Plant, today: Day) -> Proposal {
     choice: :cover,
     until,
     measure: measure.what,
-    relies_on: measure.relies_on.map(part => plant.part_name(part)),
+    relies_on: measure.relies_on.map(part => Mention.of(part, plant)),
   }
 }
 
@@ -36,14 +37,23 @@ pub fn Proposal.new(defect: Defect, plant: Plant, today: Day) -> Proposal {
 pub fn Proposal.deferral(self, edit plant: Plant) -> Decision? {
   claim plant.extends(old plant)
   claim if (old plant).is_consistent() { plant.is_consistent() }
-  claim (result is none) == (@until is none)
-  claim if result is some(decision) {
+  claim fails
+    == (@until is not none and @choice == :cover and @relies_on.any(it => it.is_renamed(old plant)))
+  claim if succeeds { (result is none) == (@until is none) }
+  claim if succeeds and result is some(decision) {
     decision.defers_until() == @until?.day_number() and decision.is_about_parts_of(plant)
+  }
+
+  // The measure relies on all that the crew listed.
+  claim if succeeds and result is some(:cover(measure)) {
+    measure.relies_on.size == @relies_on.size
+      and every at, part in measure.relies_on { plant.is_called(part, @relies_on[at].name) }
   }
 
   until = (try @until).day_number()
   if @choice != :cover { return :defer(until, tidy(@reason)) }
-  relies_on = plant.find_or_add_parts(@relies_on)
+  if @relies_on.any(it => it.is_renamed(plant)) { fail Refusal.renamed }
+  relies_on = plant.find_or_add_parts(@relies_on.map(it => it.name))
   :cover(Measure { what: tidy(@measure), relies_on, until })
 }
 

@@ -3,7 +3,7 @@ import ./assessment { Assessment, Cause, Impact }
 import ./backups { Backups }
 import ./days { Day }
 import ./defects { Decision, Defect }
-import ./logbook { DefectId, Logbook }
+import ./logbook { DefectId, Logbook, Refusal }
 import ./plant { Plant }
 import ./readiness { describe, in_words }
 
@@ -44,9 +44,7 @@ pub fn verdict(
     return Verdict { reply: :yes, headline: "{yes} until {until}.", reasons: [reason] }
   }
 
-  if refusal != :too_few_backups {
-    return Verdict { reply: :no, headline: refusal.message, reasons: [] }
-  }
+  if refusal != :too_few_backups { return refused(refusal) }
 
   Verdict {
     reply: :no,
@@ -62,6 +60,10 @@ pub fn verdict(
     ),
     advice: advice(found, book, today),
   }
+}
+
+pub fn refused(refusal: Refusal) -> Verdict {
+  Verdict { reply: :no, headline: refusal.message, reasons: [] }
 }
 
 // Says first whether the function is short before any other defect is counted, and then what brings

@@ -85,7 +85,7 @@ view PutOff(id: DefectId, defect: Defect, edit proposal: Proposal, refusal: Refu
         <span>"It relies on"</span>
         <PartPicker
           label="It relies on"
-          names={edit @proposal.relies_on}
+          chosen={edit @proposal.relies_on}
           except={desk.plant.part_name(defect.report.part)}
         />
         <small class="muted">"The measure stands in for the part for as long as these work."</small>

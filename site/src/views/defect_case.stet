@@ -19,7 +19,11 @@ data Trial { plant: Plant, found: Assessment, verdict: Verdict }
 
 fn try_out(id: DefectId, proposal: Proposal) -> Trial {
   var plant = copy desk.plant
-  deferral = proposal.deferral(edit plant) else :defer(desk.today, "")
+  proposed = proposal.deferral(edit plant) catch refusal {
+    return Trial { plant, found: Assessment { refusal }, verdict: verdict.refused(refusal) }
+  }
+
+  deferral = proposed else :defer(desk.today, "")
   found = assessment.assess(desk.logbook, id, deferral, plant.functions, desk.today)
   Trial {
     plant,

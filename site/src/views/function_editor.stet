@@ -127,7 +127,7 @@ view WayFields(name: Str, edit way: WayRow, on.remove) {
     <select aria-label="Role of {name}" value={edit @way.role}>
       for role in Role.all { <option value={role.name}>{role.label}</option> }
     </select>
-    <div class="parts"><PartPicker label="Equipment for {name}" names={edit @way.parts}/></div>
+    <div class="parts"><PartPicker label="Equipment for {name}" chosen={edit @way.parts}/></div>
     <input
       class="note"
       aria-label="Note on {name}"

@@ -2,49 +2,55 @@
 import text_search
 import widgets/combobox { MultiSelect, Option }
 import ../desk
+import ../rules/mentions { Mention }
 import ../rules/plant { name_key, tidy }
 
-pub view PartPicker(label: Str, edit names: List<Text>, except: Str = "") {
+pub view PartPicker(label: Str, edit chosen: List<Mention>, except: Str = "") {
   var search = ""
   live options = desk.plant.parts
     .filter(part => part.name != except and text_search.contains(part.name, @search))
     .map(part => option(part.name))
 
   // A restored copy may list a part twice.
-  live chips = Set.of(@names).keys().map(name => option(name))
+  live chips = Set.of(@chosen.map(it => it.name)).keys().map(name => option(name))
 
   <MultiSelect
     aria-label={label}
-    placeholder={if @names.is_empty() { "Type or pick equipment" }}
+    placeholder={if @chosen.is_empty() { "Type or pick equipment" }}
     allows_custom={true}
     no_options="Press Enter to add it as new equipment"
     chosen={@chips}
     options={@options}
     on.search={@search = value}
-    on.change={@names = distinct_names(value)}
+    on.change={@chosen = mentions_of(value, @chosen)}
   >
-    view chip(chosen) {
-      {chosen.label}
-      if desk.plant.find_part(chosen.value) is none { <em>" (new)"</em> }
+    view chip(shown) {
+      {shown.label}
+      if @chosen.any(it => it.name == shown.value and it.is_renamed(desk.plant)) {
+        <em class="danger">" (renamed)"</em>
+      } else if desk.plant.find_part(shown.value) is none {
+        <em>" (new)"</em>
+      }
     }
   </MultiSelect>
 }
 
 fn option(name: Str) -> Option { Option { value: name, label: name } }
 
-fn distinct_names(chosen: [Option]) -> List<Text> {
-  var names = List<Text>()
-  for each in chosen {
-    name = if desk.plant.find_part(each.value) is some(part) {
-      desk.plant.part_name(part)
-    } else {
-      tidy(each.value)
-    }
-
-    if not name.is_empty() and not names.any(other => name_key(other) == name_key(name)) {
-      names.push(name)
+// A chip that was there before still means the part that it did.
+fn mentions_of(chips: [Option], before: [Mention]) -> List<Mention> {
+  var found = List<Mention>()
+  for chip in chips {
+    next = before.first_where(it => it.name == chip.value) else typed(chip.value)
+    if not next.name.is_empty() and not found.any(it => name_key(it.name) == name_key(next.name)) {
+      found.push(next)
     }
   }
 
-  names
+  found
+}
+
+fn typed(name: Str) -> Mention {
+  part = desk.plant.find_part(name) else return Mention { name: tidy(name) }
+  Mention.of(part, desk.plant)
 }

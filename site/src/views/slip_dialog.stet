@@ -7,7 +7,8 @@ import ../desk
 import ../rules/days
 import ../rules/faults { depends_on }
 import ../rules/intake { Slip }
-import ../rules/logbook { DefectId }
+import ../rules/logbook { DefectId, Refusal }
+import ../rules/mentions { Mention }
 import ../rules/readiness
 
 pub view ReportDialog(on.filed: DefectId, on.close) {
@@ -75,6 +76,11 @@ view SlipDialog(
     .map(part => part.name)
     .filter(name => text_search.contains(name, @slip.equipment))
 
+  fn name_equipment(name: Str) {
+    @slip.equipment = name
+    @slip.meant = desk.plant.find_part(name)
+  }
+
   <dialog.AlertDialog aria-label={title} on.close={on.close()}>
     <form novalidate on.submit={on.send()}>
       <h2>{title}</h2>
@@ -85,12 +91,12 @@ view SlipDialog(
           autofocus
           text={@slip.equipment}
           options={@matches}
-          on.input={@slip.equipment = value}
-          on.pick={@slip.equipment = value}
+          on.input={name_equipment(value)}
+          on.pick={name_equipment(value)}
         >
           view row(name) { {name} }
         </Combobox>
-        <small class="muted" id="dependents">{dependents(@slip.equipment)}</small>
+        <small class="muted" id="dependents">{dependents(@slip.mention())}</small>
       </div>
       <label>"What's wrong" <input value={edit @slip.title}/></label>
       children()
@@ -104,9 +110,10 @@ view SlipDialog(
 }
 
 // A misspelled name would make a vital part look harmless, so the form says what it has matched.
-fn dependents(equipment: Str) -> Text {
-  if equipment.is_blank() { return "It counts as out until the repair is marked done." }
-  part = desk.plant.find_part(equipment)
+fn dependents(equipment: Mention) -> Text {
+  if equipment.is_renamed(desk.plant) { return Refusal.renamed.message }
+  if equipment.name.is_blank() { return "It counts as out until the repair is marked done." }
+  part = desk.plant.find_part(equipment.name)
     else return "This is new equipment, so no vital function depends on it. Check the spelling."
   names = desk.plant.functions
     .filter(function => depends_on(function, part, desk.faults))
