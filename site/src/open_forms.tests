@@ -2,7 +2,7 @@
 import test_tabs { BrowserTab, css, open_tab }
 import ./rules/copies
 import ./rules/observatory { Observatory }
-import ./visits { add_chip, headline, open_example, pick, tiles }
+import ./visits { add_chip, headline, open_example, pick, report, tiles }
 
 with test_tabs
 
@@ -122,4 +122,66 @@ test "a renamed part is marked until it's chosen again, and the form can then be
   tab.click(css(".chip:has(em) .chip-remove"))
   tab.click("Save")
   expect not tab.is_visible("Save") and saved(tab).plant.functions[0] == before
+}
+
+test "saving a function doesn't take back what another tab has since required of it" {
+  (tab, other) = (open_example(), open_tab("/"))
+  for each_tab in [tab, other] {
+    each_tab.click("Functions")
+    each_tab.click("Edit Close the dome")
+  }
+
+  other.type("Backups required", "2")
+  other.click("Save")
+  tab.type("Note on way 1.1", "Check the breaker")
+  tab.click("Save")
+  expect saved(tab).plant.functions[0].required == 2
+  expect tab.has_text(css(".preview"), "Another tab has changed “Close the dome”")
+  expect tab.value("Note on way 1.1") == "Check the breaker"
+}
+
+fn add_function(tab: BrowserTab, name: Str) {
+  tab.click("Functions")
+  tab.click("Add a function")
+  tab.type("Function", name)
+  tab.type("Name of need 1", "Power")
+  add_chip(tab, "Equipment for way 1.1", "Grid feed")
+  tab.click("Save")
+}
+
+fn function_names(tab: BrowserTab) -> List<Text> {
+  saved(tab).plant.functions[5..].map(function => function.name)
+}
+
+// After Undo, the next function or part gets the id of the one that was undone.
+test "an editor doesn't overwrite or delete the function that now has its id" {
+  other = open_example()
+  add_function(other, "Boil water")
+  tab = open_tab("/?screen=functions")
+  tab.click("Edit Boil water")
+  other.click("Undo")
+  add_function(other, "Pump the sump")
+
+  if each(true, false) {
+    tab.click("Save")
+    expect function_names(tab) == ["Pump the sump", "Boil water"]
+  } else {
+    tab.click("Delete function")
+    tab.click("Delete")
+    expect function_names(tab) == ["Pump the sump"]
+    expect tab.has_text(css(".toast"), "it wasn't deleted")
+  }
+}
+
+test "renaming doesn't touch the part that now has its id" {
+  other = open_example()
+  report(other, "Boiler", "Cold")
+  tab = open_tab("/?screen=functions")
+  tab.click("Rename Boiler")
+  tab.type("New name", "Kettle")
+  other.click("Undo")
+  report(other, "Sump pump", "Blocked")
+  if tab.is_enabled("Rename") { tab.click("Rename") }
+  expect saved(tab).plant.parts.last()?.name == "Sump pump"
+  expect tab.has_text(css("dialog"), "Another tab has renamed or removed Boiler.")
 }
