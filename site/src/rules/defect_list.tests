@@ -1,5 +1,6 @@
 import ./example
 import ./fixtures { today }
+import ./plant { Part }
 
 fn findings(text: Str) -> List<Finding> {
   review(text, Map(), example.observatory(today), today).map(row => row.finding)
@@ -89,7 +90,8 @@ test "a row with no ticket doesn't take the ticket of a row below it" {
 test "a name that's matched to equipment which has since been renamed is unknown again" {
   var site = example.observatory(today)
   matches: Matches = Map.of(["Bomba"], name => (name_key(name), "Ion pump"))
-  expect site.plant.rename_part(site.plant.find_part("Ion pump") else -1, "Vacuum pump")
+  pump = Part { id: site.plant.find_part("Ion pump") else -1, name: "Ion pump" }
+  expect site.plant.rename_part(pump, "Vacuum pump")
   text = "equipment,defect\nBomba,Noisy\n"
   expect review(text, matches, site, today).map(row => row.finding) == [Finding.unknown_equipment]
   expect load(text, matches, edit site, today) fails Unreadable { .. }

@@ -4,7 +4,7 @@ import ./changes
 import ./days { Day }
 import ./defects { Decision, Defect }
 import ./logbook { DefectId, Logbook }
-import ./plant { FunctionId, PartId, Plant }
+import ./plant { Function, PartId, Plant }
 
 // The day crew's own words in the handover. They're for one night only.
 pub data Note { night: Day, text: Text = "", author: Text = "" }
@@ -75,12 +75,13 @@ pub fn Observatory.remove_part(edit self, id: PartId) {
   if not @refers_to(id) { @plant.parts.retain(part => part.id != id) }
 }
 
-pub fn Observatory.remove_function(edit self, id: FunctionId) {
+pub fn Observatory.remove_function(edit self, function: Function) {
+  claim every other in old @plant.functions { @plant.functions.has(other) == (other != function) }
   claim self
     == Observatory { ..old self, plant: Plant { ..old @plant, functions: @plant.functions } }
   claim if (old self).is_consistent() { @is_consistent() }
 
-  @plant.functions.retain(function => function.id != id)
+  @plant.functions.retain(other => other.id != function.id)
 }
 
 pub fn Observatory.skip_a_day(edit self) {

@@ -2,14 +2,15 @@
 // name.
 import ./logbook { Refusal }
 import ./mentions { Mention }
-import ./plant { Function, FunctionId, Need, Plant, Required, Role, Way, name_key, tidy }
+import ./plant { Function, Need, Plant, Required, Role, Way, name_key, tidy }
 
 // A row's number tells it from the others while rows are added and removed.
 pub data WayRow { key row: Int, role: Role, parts: List<Mention> = [], note: Text = "" }
 pub data NeedRow { key row: Int, name: Text = "", ways: List<WayRow> = [] }
 
 pub data Outline {
-  id: FunctionId? = none,
+  // The function as it was when the editor opened, unless it's a new one.
+  original: Function? = none,
   name: Text = "",
   required: Required = 1,
   needs: List<NeedRow> = [],
@@ -25,7 +26,7 @@ pub fn Outline.blank() -> Outline {
 
 pub fn Outline.of(function: Function, plant: Plant) -> Outline {
   needs = List.filled_by(function.needs.size, row => need_row(row, function.needs[row], plant))
-  Outline { id: function.id, name: function.name, required: function.required, needs }
+  Outline { original: function, name: function.name, required: function.required, needs }
 }
 
 fn need_row(row: Int, need: Need, plant: Plant) -> NeedRow {
@@ -69,11 +70,13 @@ pub fn Outline.build(self, edit plant: Plant) -> Function {
   }
 
   claim if succeeds and (old plant).is_consistent() {
-    every other in plant.functions { (other.id == result.id) == (other.id == @id) }
+    every other in plant.functions { (other.id == result.id) == (other == @original) }
   }
 
   if @name.is_blank() { fail Incomplete { message: "Name the function." } }
-  if plant.functions.any(other => other.id != @id and name_key(other.name) == name_key(@name)) {
+  if plant.functions.any(
+    other => other.id != @original?.id and name_key(other.name) == name_key(@name)
+  ) {
     fail Incomplete { message: "There's already a function called “{tidy(@name)}”." }
   }
 
@@ -89,7 +92,7 @@ pub fn Outline.build(self, edit plant: Plant) -> Function {
   }
 
   // Another tab may have deleted the function, or replaced the plant and all its ids.
-  id = plant.functions.first_where(other => other.id == @id)?.id else plant.new_id()
+  id = plant.functions.first_where(other => other.id == @original?.id)?.id else plant.new_id()
   Function { id, name: tidy(@name), required: @required, needs }
 }
 
@@ -150,9 +153,10 @@ pub fn Outline.save_in(self, edit plant: Plant) {
       and any function in plant.functions { @describes(function, plant) }
   }
 
-  // The harm: saving one function overwrites another, which then objects to no deferral.
+  // The harm: saving one function overwrites another, or a version that the editor never showed,
+  // which then objects to no deferral.
   claim if (old plant).is_consistent() {
-    every other in (old plant).functions { other.id == @id or plant.functions.has(other) }
+    every other in (old plant).functions { other == @original or plant.functions.has(other) }
   }
 
   function = @build(edit plant)

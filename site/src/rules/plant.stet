@@ -122,14 +122,18 @@ pub fn Plant.find_or_add_parts(edit self, names: [Text]) -> List<PartId> {
 }
 
 // Returns false if the name is blank, or is another part's.
-pub fn Plant.rename_part(edit self, id: PartId, name: Str) -> Bool {
+pub fn Plant.rename_part(edit self, shown: Part, name: Str) -> Bool {
+  claim every at, was in old @parts {
+    @parts[at].name == if result and was == shown { tidy(name) } else { was.name }
+  }
+
   claim @functions == old @functions
     and @parts.map(part => part.id) == old @parts.map(part => part.id)
   claim if (old self).is_consistent() { @is_consistent() }
 
-  if name.is_blank() or (@find_part(name) is some(other) and other != id) { return false }
+  if name.is_blank() or (@find_part(name) is some(other) and other != shown.id) { return false }
   for edit part in @parts {
-    if part.id == id { part.name = tidy(name) }
+    if part.id == shown.id { part.name = tidy(name) }
   }
 
   true

@@ -24,7 +24,7 @@ fn row_for(part: Part) -> Row {
 fn remove(id: PartId) { desk.change((edit site, _) => site.remove_part(id)) }
 
 pub view Equipment() {
-  var renaming: PartId? = none
+  var renaming: Part? = none
   live rows = desk.plant.parts.map(row_for)
   live columns = [
     data_table.column("name", "Equipment", cell_class: "wrap"),
@@ -46,7 +46,7 @@ pub view Equipment() {
           <button
             class="ghost icon small"
             aria-label="Rename {row.name}"
-            on.click={@renaming = row.id}
+            on.click={@renaming = Part { id: row.id, name: row.name }}
           >
             <Icon name={icons.pencil}/>
           </button>
@@ -65,16 +65,18 @@ pub view Equipment() {
       }
     </DataTable>
   </div>
-  if @renaming is some(id) { <Rename id={id} on.close={@renaming = none}/> }
+  if @renaming is some(part) {
+    <Rename key={part.id} part={part} on.close={@renaming = none}/>
+  }
 }
 
-view Rename(id: PartId, on.close) {
-  var name = desk.plant.part_name(id)
-  live is_taken = desk.plant.find_part(@name) is some(other) and other != id
+view Rename(part: Part, on.close) {
+  var name = copy part.name
+  live is_taken = desk.plant.find_part(@name) is some(other) and other != part.id
 
   fn save() {
-    (part, wanted) = (id, copy @name)
-    if desk.change((edit site, _) => site.plant.rename_part(part, wanted)) { on.close() }
+    (shown, wanted) = (copy part, copy @name)
+    if desk.change((edit site, _) => site.plant.rename_part(shown, wanted)) { on.close() }
   }
 
   <dialog.Dialog aria-label="Rename equipment" on.close={on.close()}>

@@ -5,7 +5,7 @@ import ./part_picker { PartPicker }
 import ../desk
 import ../rules/backups
 import ../rules/outline { NeedRow, Outline, WayRow }
-import ../rules/plant { FunctionId, Role, most_backups }
+import ../rules/plant { Function, Role, most_backups }
 import ../rules/readiness
 
 pub view FunctionEditor(initial: Outline, on.close) {
@@ -36,7 +36,7 @@ pub view FunctionEditor(initial: Outline, on.close) {
     }
   }
 
-  action remove(id: FunctionId) {
+  action remove(function: Function) {
     skip if running
 
     detail = "Deferrals will no longer be tested against it."
@@ -46,7 +46,7 @@ pub view FunctionEditor(initial: Outline, on.close) {
       accept: "Delete",
       is_destructive: true,
     ) {
-      desk.change((edit site, _) => site.remove_function(id))
+      desk.change((edit site, _) => site.remove_function(function))
       await on.close()
     }
   }
@@ -54,7 +54,7 @@ pub view FunctionEditor(initial: Outline, on.close) {
   <dialog.AlertDialog class="wide-dialog" aria-label="Describe a function" on.close={cancel()}>
     <div class="editor">
       <h2>
-        if initial.id is none { "A new vital function" } else { "Edit “{initial.name}”" }
+        if initial.original is none { "A new vital function" } else { "Edit “{initial.name}”" }
       </h2>
       <div class="basics">
         <label>
@@ -83,8 +83,8 @@ pub view FunctionEditor(initial: Outline, on.close) {
       </div>
       <Preview outline={@outline} has_tried={@has_tried}/>
       <footer class="row">
-        if initial.id is some(id) {
-          <button class="ghost danger" on.click={remove(id)}>"Delete function"</button>
+        if initial.original is some(function) {
+          <button class="ghost danger" on.click={remove(function)}>"Delete function"</button>
         }
         <button class="end" on.click={cancel()}>"Cancel"</button>
         <button class="primary" on.click={save()}>"Save"</button>
