@@ -75,13 +75,17 @@ pub fn Observatory.remove_part(edit self, id: PartId) {
   if not @refers_to(id) { @plant.parts.retain(part => part.id != id) }
 }
 
-pub fn Observatory.remove_function(edit self, function: Function) {
+// Returns false if the plant no longer has the function, just as it's given.
+pub fn Observatory.remove_function(edit self, function: Function) -> Bool {
+  claim result == old @plant.functions.has(function)
   claim every other in old @plant.functions { @plant.functions.has(other) == (other != function) }
   claim self
     == Observatory { ..old self, plant: Plant { ..old @plant, functions: @plant.functions } }
   claim if (old self).is_consistent() { @is_consistent() }
 
-  @plant.functions.retain(other => other.id != function.id)
+  is_there = @plant.functions.has(function)
+  @plant.functions.retain(other => other != function)
+  is_there
 }
 
 pub fn Observatory.skip_a_day(edit self) {

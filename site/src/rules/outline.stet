@@ -74,11 +74,7 @@ pub fn Outline.build(self, edit plant: Plant) -> Function {
   }
 
   if @name.is_blank() { fail Incomplete { message: "Name the function." } }
-  if plant.functions.any(
-    other => other.id != @original?.id and name_key(other.name) == name_key(@name)
-  ) {
-    fail Incomplete { message: "There's already a function called “{tidy(@name)}”." }
-  }
+  if @clash_in(plant) is some(message) { fail Incomplete { message } }
 
   if @has_renamed_part(plant) { fail Incomplete { message: Refusal.renamed.message } }
   if @needs.is_empty() { fail Incomplete { message: "Add something that it needs." } }
@@ -91,9 +87,20 @@ pub fn Outline.build(self, edit plant: Plant) -> Function {
     needs.push(need.build(edit plant))
   }
 
-  // Another tab may have deleted the function, or replaced the plant and all its ids.
-  id = plant.functions.first_where(other => other.id == @original?.id)?.id else plant.new_id()
+  // Another tab may have changed or deleted the function, or given its id to another.
+  id = plant.functions.first_where(other => other == @original)?.id else plant.new_id()
   Function { id, name: tidy(@name), required: @required, needs }
+}
+
+fn Outline.clash_in(self, plant: Plant) -> Text? {
+  namesake = try plant.functions.first_where(
+    other => other != @original and name_key(other.name) == name_key(@name)
+  )
+  if namesake.id == @original?.id {
+    "Another tab has changed “{namesake.name}”. Cancel to see that, or save this under another name."
+  } else {
+    "There's already a function called “{tidy(@name)}”."
+  }
 }
 
 fn Outline.has_renamed_part(self, plant: Plant) -> Bool {

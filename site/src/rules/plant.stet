@@ -121,7 +121,7 @@ pub fn Plant.find_or_add_parts(edit self, names: [Text]) -> List<PartId> {
   ids
 }
 
-// Returns false if the name is blank, or is another part's.
+// Returns false if the name is blank or is another part's, or if the part is no longer as shown.
 pub fn Plant.rename_part(edit self, shown: Part, name: Str) -> Bool {
   claim every at, was in old @parts {
     @parts[at].name == if result and was == shown { tidy(name) } else { was.name }
@@ -131,9 +131,10 @@ pub fn Plant.rename_part(edit self, shown: Part, name: Str) -> Bool {
     and @parts.map(part => part.id) == old @parts.map(part => part.id)
   claim if (old self).is_consistent() { @is_consistent() }
 
-  if name.is_blank() or (@find_part(name) is some(other) and other != shown.id) { return false }
+  if name.is_blank() or not @parts.has(shown) { return false }
+  if @find_part(name) is some(other) and other != shown.id { return false }
   for edit part in @parts {
-    if part.id == shown.id { part.name = tidy(name) }
+    if part == shown { part.name = tidy(name) }
   }
 
   true

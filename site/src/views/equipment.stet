@@ -73,6 +73,7 @@ pub view Equipment() {
 view Rename(part: Part, on.close) {
   var name = copy part.name
   live is_taken = desk.plant.find_part(@name) is some(other) and other != part.id
+  live is_gone = not desk.plant.parts.has(part)
 
   fn save() {
     (shown, wanted) = (copy part, copy @name)
@@ -83,12 +84,14 @@ view Rename(part: Part, on.close) {
     <form on.submit={save()}>
       <h2>"Rename equipment"</h2>
       <label>"New name" <input autofocus value={edit @name}/></label>
-      if @is_taken {
+      if @is_gone {
+        <p class="danger" role="alert">"Another tab has renamed or removed {part.name}."</p>
+      } else if @is_taken {
         <p class="danger" role="alert">"Other equipment has that name."</p>
       }
       <footer>
         <button type="button" on.click={on.close()}>"Cancel"</button>
-        <button class="primary" disabled={@is_taken or @name.is_blank()}>"Rename"</button>
+        <button class="primary" disabled={@is_gone or @is_taken or @name.is_blank()}>"Rename"</button>
       </footer>
     </form>
   </dialog.Dialog>

@@ -1,6 +1,7 @@
 // The dialog in which the crew describes a function.
 import icons { Icon }
 import widgets/dialog
+import widgets/toasts
 import ./part_picker { PartPicker }
 import ../desk
 import ../rules/backups
@@ -46,7 +47,10 @@ pub view FunctionEditor(initial: Outline, on.close) {
       accept: "Delete",
       is_destructive: true,
     ) {
-      desk.change((edit site, _) => site.remove_function(function))
+      if not desk.change((edit site, _) => site.remove_function(function)) {
+        toasts.show("Another tab has changed “{function.name}”, so it wasn't deleted.", kind: :error)
+      }
+
       await on.close()
     }
   }
