@@ -13,3 +13,34 @@ test "a cover isn't accepted on the strength of a name that was only half typed"
   tab.click("Cover it")
   expect tiles(tab)[0] == "no backup"
 }
+
+test "wherever equipment is picked, part of a listed name is new only if the crew says so" {
+  set_time_limit(120s)
+  (is_cover, fragment) = (each(true, false), each("main shut", "SHUTTER MOTOR", "ups"))
+  tab = open_example()
+  if is_cover {
+    tab.click("Cover")
+    tab.type("Temporary measure", "Rope")
+  } else {
+    tab.click("Functions")
+    tab.click("Edit Close the dome")
+  }
+
+  (field, button) = if is_cover {
+    ("It relies on", "Cover it")
+  } else {
+    ("Equipment for way 1.3", "Save")
+  }
+
+  before = tab.stored(:local, "observatory")
+  tab.type(css("input[aria-label='{field}']"), fragment)
+  tab.click(button)
+  expect tab.stored(:local, "observatory") == before
+
+  tab.click("Go back")
+  expect tab.stored(:local, "observatory") == before
+  expect tab.texts(css(".chip:has(em)")) == ["{fragment} (new) ×"]
+  tab.click(button)
+  tab.click("Add it")
+  expect (tab.stored(:local, "observatory") else "").contains("\"name\":\"{fragment}\"")
+}
