@@ -1,6 +1,6 @@
 // A name that passes for new equipment takes none of the real part's defects with it.
 import test_tabs { css }
-import ./visits { open_example, tiles }
+import ./visits { add_chip, open_example, tiles }
 
 with test_tabs
 
@@ -43,4 +43,14 @@ test "wherever equipment is picked, part of a listed name is new only if the cre
   tab.click(button)
   tab.click("Add it")
   expect (tab.stored(:local, "observatory") else "").contains("\"name\":\"{fragment}\"")
+}
+
+test "once the crew has said that a name is new, the cover is saved and the next defect comes up" {
+  tab = open_example()
+  tab.click("Cover")
+  tab.type("Temporary measure", "Chain hoist")
+  add_chip(tab, "It relies on", "Winch")
+  tab.click("Cover it")
+  tab.click("Add it")
+  expect tiles(tab)[0] == "1 backup" and tab.texts(css(".facts .ticket")) == ["D-112"]
 }

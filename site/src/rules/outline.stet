@@ -57,6 +57,10 @@ pub fn NeedRow.add_way(edit self) {
   })
 }
 
+pub fn Outline.mentions(self) -> List<Mention> {
+  @needs.flat_map(need => need.ways.flat_map(way => way.parts))
+}
+
 // A way that was left wholly blank is dropped. New names become new parts of the plant.
 pub fn Outline.build(self, edit plant: Plant) -> Function {
   claim plant.extends(old plant)

@@ -1,7 +1,7 @@
 // The three things that the crew can do with a defect.
 import icons { Icon }
 import widgets/tabs
-import ./part_picker { PartPicker }
+import ./part_picker { PartPicker, confirm_new_names }
 import ../decisions
 import ../desk
 import ../rules/days
@@ -61,11 +61,14 @@ view PutOff(id: DefectId, defect: Defect, edit proposal: Proposal, refusal: Refu
   live is_cover = @proposal.choice == :cover
   live is_extension = @proposal.until is some(until) and defect.is_extended_by(until.day_number())
 
-  fn send(measure_only: Bool) {
+  action send(measure_only: Bool) {
+    skip if running
+
     @is_hinting = not @proposal.is_explained()
     if @is_hinting { return Window.focus("explanation") }
+    if @is_cover and not await confirm_new_names(copy @proposal.relies_on) { return }
     if decisions.defer(id, copy @proposal, measure_only: measure_only) and not measure_only {
-      on.settle()
+      await on.settle()
     }
   }
 

@@ -2,7 +2,7 @@
 import icons { Icon }
 import widgets/dialog
 import widgets/toasts
-import ./part_picker { PartPicker }
+import ./part_picker { PartPicker, confirm_new_names }
 import ../desk
 import ../rules/backups
 import ../rules/outline { NeedRow, Outline, WayRow }
@@ -13,15 +13,18 @@ pub view FunctionEditor(initial: Outline, on.close) {
   var outline = copy initial
   var has_tried = false
 
-  fn save() {
+  action save() {
+    skip if running
+
     described = copy @outline
+    if not await confirm_new_names(described.mentions()) { return }
     desk.change((edit site, _) => described.save_in(edit site.plant)) catch _ {
       // The preview says what's missing.
       @has_tried = true
       return
     }
 
-    on.close()
+    await on.close()
   }
 
   action cancel() {

@@ -1,14 +1,15 @@
 // A field for several pieces of equipment, by name. A name that isn't known yet is new equipment.
 import text_search
 import widgets/combobox { MultiSelect, Option }
+import widgets/dialog
 import ../desk
 import ../rules/mentions { Mention }
-import ../rules/plant { name_key, tidy }
+import ../rules/plant { Part, name_key, tidy }
 
 pub view PartPicker(label: Str, edit chosen: List<Mention>, except: Str = "") {
   var search = ""
   live options = desk.plant.parts
-    .filter(part => part.name != except and text_search.contains(part.name, @search))
+    .filter(part => part.name != except and is_offered(part, @search))
     .map(part => option(part.name))
 
   // A restored copy may list a part twice.
@@ -34,6 +35,27 @@ pub view PartPicker(label: Str, edit chosen: List<Mention>, except: Str = "") {
     }
   </MultiSelect>
 }
+
+// Leaving the field turns what was typed into a chip, so the press that sends a form can add a name
+// that was only begun. Returns false if the crew would sooner go back to it.
+pub fn confirm_new_names(chosen: [Mention]) -> Bool {
+  for mention in chosen {
+    if desk.plant.find_part(mention.name) is not none { continue }
+    like = copy (desk.plant.parts.first_where(part => is_offered(part, mention.name)) else continue)
+    if not await dialog.confirm(
+      "Add “{mention.name}” as new equipment?",
+      detail: "{like.name} is already listed. A defect in that wouldn't count against this.",
+      accept: "Add it",
+      decline: "Go back",
+    ) {
+      return false
+    }
+  }
+
+  true
+}
+
+fn is_offered(part: Part, search: Str) -> Bool { text_search.contains(part.name, search) }
 
 fn option(name: Str) -> Option { Option { value: name, label: name } }
 
