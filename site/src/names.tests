@@ -1,6 +1,6 @@
 // A name that passes for new equipment takes none of the real part's defects with it.
 import test_tabs { css }
-import ./visits { add_chip, open_example, tiles }
+import ./visits { add_chip, open_example, report, tiles }
 
 with test_tabs
 
@@ -53,4 +53,10 @@ test "once the crew has said that a name is new, the cover is saved and the next
   tab.click("Cover it")
   tab.click("Add it")
   expect tiles(tab)[0] == "1 backup" and tab.texts(css(".facts .ticket")) == ["D-112"]
+}
+
+test "a name that's pasted with a no-break space after it is still the same part" {
+  tab = open_example()
+  report(tab, "Main shutter motor\u{a0}", "Smoke")
+  expect tiles(tab)[0] == "not working"
 }

@@ -138,3 +138,10 @@ test "a stray quote or a repeated column doesn't swallow a defect" {
   expect findings("equipment,defect\nIon pump,\"Noisy\nDome UPS,Flat\n") fails Unreadable { .. }
   expect findings("equipment,part,defect\nIon pump,Dome UPS,Flat\n") fails Unreadable { .. }
 }
+
+test "a no-break space in a ticket's cell doesn't load its defect again" {
+  var site = example.observatory(today)
+  text = "ticket,equipment,defect\n\u{a0},Ion pump,Noisy\nD-081\u{a0},Oil pump 2,Weeping\n"
+  expect load(text, Map(), edit site, today) == 1
+  expect load(text, Map(), edit site, today) == 0
+}
