@@ -151,3 +151,12 @@ test "a part is found however its name is typed" {
   expect plant.find_or_add_part("cupula MOTOR") == id and plant.part_name(id) == "Cúpula motor"
   expect plant.find_or_add_part("Cúpula motor 2") != id
 }
+
+test "no kind of space tells two names apart" {
+  for code in 0..0x10000 {
+    unseen = Char.of(code) else continue
+    if not "{unseen}".is_blank() { continue }
+    expect tidy("{unseen}Ion {unseen} pump{unseen}") == "Ion pump" and tidy("{unseen}") == ""
+    expect tidy("Ion{unseen}pump") == if unseen.is_space() { "Ion pump" } else { "Ionpump" }
+  }
+}
