@@ -68,10 +68,46 @@ pub spec fn Plant.lists_parts_for(self, need: Need) -> Bool {
 // People type the same name in different ways, so case, accents and extra spaces don't count.
 pub fn name_key(name: Str) -> Text { text_search.fold(tidy(name)) }
 
-pub fn tidy(text: Str) -> Text { text.words().list().join(" ") }
+// Leaves one plain space between words. Pasted text often has no-break spaces, and ones with no
+// width.
+pub fn tidy(text: Str) -> Text { Text.from_chars(tidied(text.char_list())) }
+
+fn tidied(chars: [Char]) -> List<Char> {
+  claim is_spaced_plainly(result) and result.last() != ' '
+  claim if is_spaced_plainly(chars) and chars.last() != ' ' { result == chars }
+
+  var kept = List<Char>()
+  for at, char in chars {
+    invariant is_spaced_plainly(kept)
+    invariant if is_spaced_plainly(chars) { kept == chars[..at] }
+
+    if has_no_width(char) { continue }
+    if not char.is_space() {
+      kept.push(char)
+    } else if not kept.is_empty() and kept.last() != ' ' {
+      kept.push(' ')
+    }
+  }
+
+  if kept.last() == ' ' { _ = kept.pop() }
+  kept
+}
+
+fn has_no_width(char: Char) -> Bool { Int(char) is 0x200b..=0x200d | 0x2060 | 0xfeff }
+
+spec fn is_spaced_plainly(chars: [Char]) -> Bool {
+  every at, char in chars {
+    not has_no_width(char)
+      and if char.is_space() { char == ' ' and at > 0 and chars[at - 1] != ' ' }
+  }
+}
 
 // A name is saved tidied, and is still found as it was typed.
-pub proof fn tidying_keeps_the_key(name: Str) { claim name_key(tidy(name)) == name_key(name) }
+pub proof fn tidying_keeps_the_key(name: Str) {
+  claim name_key(tidy(name)) == name_key(name)
+
+  prove tidy(name).char_list() == tidied(name.char_list())
+}
 
 pub fn Plant.part_name(self, id: PartId) -> Text {
   @parts.first_where(part => part.id == id)?.name else "Unknown equipment"
@@ -105,6 +141,7 @@ pub fn Plant.find_or_add_part(edit self, name: Str) -> PartId {
   claim if (old self).is_consistent() { @is_consistent() }
 
   if @find_part(name) is some(id) { return id }
+  proof tidying_keeps_the_key(name)
   id = @new_id()
   @parts.push(Part { id, name: tidy(name) })
   id
@@ -133,6 +170,7 @@ pub fn Plant.rename_part(edit self, shown: Part, name: Str) -> Bool {
 
   if name.is_blank() or not @parts.has(shown) { return false }
   if @find_part(name) is some(other) and other != shown.id { return false }
+  proof tidying_keeps_the_key(name)
   for edit part in @parts {
     if part == shown { part.name = tidy(name) }
   }
