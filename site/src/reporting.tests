@@ -71,3 +71,12 @@ test "the sample loads, and a list with no headings doesn't" {
   tab.click("Load 2 defects")
   expect tickets(tab, "queued").has("D-121")
 }
+
+test "two lists that are dropped together aren't taken for one" {
+  tab = open_example()
+  tab.click("Load a list")
+  tab.add_file("a.csv", "text/csv", "equipment,defect\nIon pump,Noisy\n".bytes)
+  tab.add_file("b.csv", "text/csv", "equipment,defect\nDome UPS,Flat\n".bytes)
+  tab.drop_files(css(".drop-zone"), ["a.csv", "b.csv"])
+  expect tab.is_visible("Load one file at a time.") and tab.count(css(".finding")) == 0
+}

@@ -145,3 +145,8 @@ test "a no-break space in a ticket's cell doesn't load its defect again" {
   expect load(text, Map(), edit site, today) == 1
   expect load(text, Map(), edit site, today) == 0
 }
+
+test "a second defect under one ticket isn't dropped as already loaded" {
+  expect findings("ticket,equipment,defect\nn/a,Ion pump,Noisy\nn/a,Ion pump,Leaks\n")
+    == [:fresh, :problem("Line 2 has the same ticket. Give each defect its own, or none.")]
+}
