@@ -91,7 +91,9 @@ view Rename(part: Part, on.close) {
       }
       <footer>
         <button type="button" on.click={on.close()}>"Cancel"</button>
-        <button class="primary" disabled={@is_gone or @is_taken or @name.is_blank()}>"Rename"</button>
+        <button class="primary" disabled={@is_gone or @is_taken or @name.is_blank()}>
+          "Rename"
+        </button>
       </footer>
     </form>
   </dialog.Dialog>

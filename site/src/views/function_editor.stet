@@ -51,7 +51,10 @@ pub view FunctionEditor(initial: Outline, on.close) {
       is_destructive: true,
     ) {
       if not desk.change((edit site, _) => site.remove_function(function)) {
-        toasts.show("Another tab has changed “{function.name}”, so it wasn't deleted.", kind: :error)
+        toasts.show(
+          "Another tab has changed “{function.name}”, so it wasn't deleted.",
+          kind: :error,
+        )
       }
 
       await on.close()
