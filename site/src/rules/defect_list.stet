@@ -67,6 +67,13 @@ spec fn is_vouched_for(slip: Slip, matches: Matches, plant: Plant) -> Bool {
       and name_key(chosen) == name_key(slip.equipment))
 }
 
+// The two have one ticket, but aren't in the same words.
+fn are_at_odds(one: Slip, other: Slip) -> Bool {
+  not one.ticket.is_empty()
+    and text_search.equals_no_case(one.ticket, other.ticket)
+    and name_key(one.title) != name_key(other.title)
+}
+
 // Returns how many defects were added.
 pub fn load(text: Str, matches: Matches, edit site: Observatory, today: Day) -> Int {
   claim if fails { identical(site, old site) } else { site.extends(old site) }
@@ -84,6 +91,14 @@ pub fn load(text: Str, matches: Matches, edit site: Observatory, today: Day) -> 
     every line in read(text, today) {
       is_on_record(with_match(line.1, matches), site)
         and is_vouched_for(line.1, matches, (old site).plant)
+    }
+  }
+
+  // Nor do two different defects share one record, where a single repair would close both.
+  claim if succeeds {
+    lines = read(text, today)
+    every at, line in lines {
+      every earlier in lines[..at] { not are_at_odds(earlier.1, line.1) }
     }
   }
 
