@@ -74,6 +74,13 @@ fn are_at_odds(one: Slip, other: Slip) -> Bool {
     and name_key(one.title) != name_key(other.title)
 }
 
+spec fn gives_each_defect_its_own_ticket(lines: [(Int, Slip)]) -> Bool {
+  opaque
+  every at, line in lines {
+    every earlier in lines[..at] { not are_at_odds(earlier.1, line.1) }
+  }
+}
+
 // Returns how many defects were added.
 pub fn load(text: Str, matches: Matches, edit site: Observatory, today: Day) -> Int {
   claim if fails { identical(site, old site) } else { site.extends(old site) }
@@ -95,12 +102,7 @@ pub fn load(text: Str, matches: Matches, edit site: Observatory, today: Day) -> 
   }
 
   // Nor do two different defects share one record, where a single repair would close both.
-  claim if succeeds {
-    lines = read(text, today)
-    every at, line in lines {
-      every earlier in lines[..at] { not are_at_odds(earlier.1, line.1) }
-    }
-  }
+  claim if succeeds { gives_each_defect_its_own_ticket(read(text, today)) }
 
   var trial = copy site
   rows = file_rows(read(text, today), matches, edit trial, today)
@@ -131,6 +133,8 @@ fn file_rows(
     }
   }
 
+  claim if result.all(row => row.is_understood()) { gives_each_defect_its_own_ticket(lines) }
+
   plant = copy site.plant
   tickets = lines.map(line => line.1.ticket)
   var rows = List<Row>()
@@ -146,8 +150,19 @@ fn file_rows(
       }
     }
 
+    invariant every done, row in rows {
+      if row.is_understood() {
+        every earlier in lines[..done] { not are_at_odds(earlier.1, lines[done].1) }
+      }
+    }
+
     matched = with_match(slip, matches)
-    finding = examine(matched, not is_recognized(slip, matches, plant), site, today)
+    finding = if line_at_odds(lines[..at], slip) is some(earlier) {
+      Finding.problem("Line {earlier} has the same ticket. Give each defect its own, or none.")
+    } else {
+      examine(matched, not is_recognized(slip, matches, plant), site, today)
+    }
+
     if finding == :fresh {
       spec before = site
       id = matched.file_in(edit site, reserved: tickets) catch _ { panic("its ticket is free") }
@@ -165,6 +180,12 @@ fn file_rows(
   }
 
   rows
+}
+
+fn line_at_odds(earlier: [(Int, Slip)], slip: Slip) -> Int? {
+  claim (result is none) == every line in earlier { not are_at_odds(line.1, slip) }
+
+  earlier.first_where(line => are_at_odds(line.1, slip))?.0
 }
 
 fn with_match(slip: Slip, matches: Matches) -> Slip {

@@ -28,7 +28,7 @@ pub view LoadDialog(on.close) {
   action open(files: List<File>) {
     restart if running
 
-    file = files.first() else return
+    [file] = files else return toasts.show("Load one file at a time.", kind: :error)
     match await Files.read_text(file) {
       some(contents) => @text = contents
       none => toasts.show(
