@@ -1,4 +1,4 @@
-import test_tabs { BrowserTab, css, open_blank_tab, open_tab }
+import test_tabs { BrowserTab, css, open_blank_tab, open_tab, wait }
 import ./rules/copies
 import ./visits { finish, headline, open_example, pick, put_off, report, tickets, tiles }
 
@@ -153,4 +153,29 @@ test "saved data that can't be read is reported, and isn't overwritten" {
   tab.reload()
   expect tab.has_text(css(".alert"), "can't be read")
     and tab.stored(:local, "observatory") == "damaged"
+}
+
+test "an old copy says that it would lose a function, a correction and a measure's removal" {
+  tab = open_example()
+  tab.click("Observatory")
+  tab.click("Download a copy")
+  tab.add_file("old.json", "application/json", tab.downloads()[0].body)
+  tab.click("Close")
+  pick(tab, "D-115")
+  tab.click("Correct the report")
+  tab.type(css("input[aria-label='Equipment']"), "Main shutter motor")
+  tab.click("Save")
+  pick(tab, "D-108")
+  tab.click("Remove the measure")
+  wait(5s)  // The toasts would cover Save.
+  tab.click("Functions")
+  tab.click("Edit Close the dome")
+  tab.type("Backups required", "2")
+  tab.click("Save")
+
+  tab.click("Observatory")
+  tab.type(css("input[type=file]"), "old.json")
+  expect tab.screen().contains(
+    "which has 10 defects. It would change the equipment, measure or plan of D-108 and D-115. It would drop or change “Close the dome”."
+  )
 }
