@@ -1,8 +1,8 @@
 // Reads a saved copy back. It replaces the whole logbook, and may have been edited by hand, so it
 // has to hang together as well as one that the page wrote.
 import json
+import ./days { Day }
 import ./defects { Defect, keeps_history }
-import ./logbook { Logbook }
 import ./observatory { Observatory }
 import ./plant { Plant, name_key }
 import ./readiness { in_words }
@@ -31,22 +31,52 @@ pub fn restore(text: Str) -> Observatory {
   site
 }
 
-// A sound copy may still be an old one. These are the tickets that restoring it would set back.
-pub data Losses { forgotten: List<Text> = [], closed: List<Text> = [] }
+// A sound copy may still be an old one. This is what restoring it would set back.
+pub data Losses {
+  // These three list tickets.
+  forgotten: List<Text> = [],
+  closed: List<Text> = [],
+  changed: List<Text> = [],
+  functions: List<Text> = [],
+  renamed_parts: List<Text> = [],
+}
 
-pub fn losses(here: Logbook, copied: Logbook) -> Losses {
+pub fn losses(here: Observatory, copied: Observatory) -> Losses {
   // The harm: a defect, a deferral or an extension disappears, or a broken part passes for
   // repaired, and the crew isn't told.
-  claim every defect in here.defects {
-    result.forgotten.has(defect.report.ticket) or any twin in copied.defects {
+  claim every defect in here.logbook.defects {
+    result.forgotten.has(defect.report.ticket) or any twin in copied.logbook.defects {
       keeps_history(defect, twin)
         and (twin.is_open() or not defect.is_open() or result.closed.has(defect.report.ticket))
     }
   }
 
-  twins = Map.of(copied.defects, twin => (twin.report.ticket, twin))
+  // Or the page then tests deferrals against less than it did: another part is out, another measure
+  // counts, or a function is gone or asks for something else.
+  claim every defect in here.logbook.defects {
+    ticket = defect.report.ticket
+    result.forgotten.has(ticket)
+      or result.closed.has(ticket)
+      or result.changed.has(ticket)
+      or any twin in copied.logbook.defects {
+        twin.report.ticket == ticket
+          and twin.is_open() == defect.is_open()
+          and every night: Day { twin.fault(night) == defect.fault(night) }
+      }
+  }
+
+  claim every function in here.plant.functions {
+    result.functions.has(function.name) or copied.plant.functions.has(function)
+  }
+
+  claim every part in here.plant.parts {
+    result.renamed_parts.has(part.name)
+      or every twin in copied.plant.parts { twin.id != part.id or twin.name == part.name }
+  }
+
+  twins = Map.of(copied.logbook.defects, twin => (twin.report.ticket, twin))
   var found = Losses {}
-  for defect in here.defects {
+  for defect in here.logbook.defects {
     ticket = defect.report.ticket
     match twins.get(ticket) {
       some(twin) if remembers(twin, defect) => if defect.is_open() and not twin.is_open() {

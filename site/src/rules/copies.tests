@@ -46,9 +46,9 @@ test "a newer copy sets nothing back, and an empty one sets back everything" {
   var newer = copy here
   newer.decide(0, :defer(today + 3, "Still in customs"), today)
   newer.decide(1, :send_back, today)
-  expect losses(here.logbook, newer.logbook).warnings().is_empty()
-  expect losses(newer.logbook, here.logbook) == Losses { forgotten: ["D-081"] }
-  expect losses(here.logbook, Logbook()).warnings()
+  expect losses(here, newer).warnings().is_empty()
+  expect losses(newer, here) == Losses { forgotten: ["D-081"] }
+  expect losses(here, Observatory("Empty", plant: here.plant)).warnings()
     == ["The copy lacks some or all of the record of D-081, D-097, D-102, D-105, D-108 and 5 more."]
 }
 

@@ -46,7 +46,7 @@ action restore(files: List<File>) {
 
   // Nobody needs warning that their own logbook lacks the example's defects.
   if desk.site.is_example and not restored.is_example { return await ask_to_replace(restored) }
-  await ask_to_replace(restored, warnings: copies.losses(desk.logbook, restored.logbook).warnings())
+  await ask_to_replace(restored, warnings: copies.losses(desk.site, restored).warnings())
 }
 
 fn download_copy() {
