@@ -75,12 +75,22 @@ pub fn losses(here: Observatory, copied: Observatory) -> Losses {
   }
 
   twins = Map.of(copied.logbook.defects, twin => (twin.report.ticket, twin))
-  var found = Losses {}
+  var found = Losses {
+    functions: here.plant.functions
+      .filter(function => not copied.plant.functions.has(function))
+      .map(function => function.name),
+    renamed_parts: here.plant.parts
+      .filter(part => copied.plant.parts.any(twin => twin.id == part.id and twin.name != part.name))
+      .map(part => part.name),
+  }
+
   for defect in here.logbook.defects {
     ticket = defect.report.ticket
     match twins.get(ticket) {
       some(twin) if remembers(twin, defect) => if defect.is_open() and not twin.is_open() {
         found.closed.push(ticket)
+      } else if is_changed_by(twin, defect) {
+        found.changed.push(ticket)
       }
       else => found.forgotten.push(ticket)
     }
@@ -98,6 +108,14 @@ fn remembers(twin: Defect, defect: Defect) -> Bool {
     and twin.deferrals[..min(twin.deferrals.size, defect.deferrals.size)] == defect.deferrals
 }
 
+// A later deferral is news, but one that has since been ended here isn't.
+fn is_changed_by(twin: Defect, defect: Defect) -> Bool {
+  twin.report.part != defect.report.part
+    or twin.measure != defect.measure
+    or twin.is_open() != defect.is_open()
+    or (twin.plan == :deferred and defect.plan != :deferred and twin.deferrals == defect.deferrals)
+}
+
 pub fn Losses.warnings(self) -> List<Text> {
   var sentences = List<Text>()
   if not @forgotten.is_empty() {
@@ -105,12 +123,24 @@ pub fn Losses.warnings(self) -> List<Text> {
   }
 
   if not @closed.is_empty() { sentences.push("It would mark {some_of(@closed)} done.") }
+  if not @changed.is_empty() {
+    sentences.push("It would change the equipment, measure or plan of {some_of(@changed)}.")
+  }
+
+  if not @functions.is_empty() {
+    sentences.push("It would drop or change {some_of(@functions.map(name => "“{name}”"))}.")
+  }
+
+  if not @renamed_parts.is_empty() {
+    sentences.push("It has another name for {some_of(@renamed_parts)}.")
+  }
+
   sentences
 }
 
-fn some_of(tickets: [Text]) -> Text {
-  if tickets.size <= most_named { return in_words(tickets) }
-  in_words(tickets[..most_named] + ["{tickets.size - most_named} more"])
+fn some_of(names: [Text]) -> Text {
+  if names.size <= most_named { return in_words(names) }
+  in_words(names[..most_named] + ["{names.size - most_named} more"])
 }
 
 fn flaw_in(site: Observatory) -> Flaw? {

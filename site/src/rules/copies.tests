@@ -47,9 +47,20 @@ test "a newer copy sets nothing back, and an empty one sets back everything" {
   newer.decide(0, :defer(today + 3, "Still in customs"), today)
   newer.decide(1, :send_back, today)
   expect losses(here, newer).warnings().is_empty()
-  expect losses(newer, here) == Losses { forgotten: ["D-081"] }
+  expect losses(newer, here) == Losses { forgotten: ["D-081"], changed: ["D-097"] }
   expect losses(here, Observatory("Empty", plant: here.plant)).warnings()
     == ["The copy lacks some or all of the record of D-081, D-097, D-102, D-105, D-108 and 5 more."]
+}
+
+test "an old copy names a repair and a new name that it lacks" {
+  copied = example.observatory(today)
+  var here = copy copied
+  here.decide(5, :mark_done, today)
+  expect here.plant.rename_part(copied.plant.parts[0], "Mains")
+  expect losses(here, copied).warnings() == [
+    "It would change the equipment, measure or plan of D-111.",
+    "It has another name for Mains.",
+  ]
 }
 
 type Ticket = Int where 0 <= it < 12
