@@ -82,3 +82,24 @@ test "the note outlasts Undo, a reload and midnight, but not the night" {
   wait(5h)
   expect lines(tab, "note").is_empty() and tab.value("A note for tonight") == ""
 }
+
+fn keep_a_copy(tab: BrowserTab) {
+  tab.click("Observatory")
+  tab.click("Download a copy")
+  tab.add_file("old.json", "application/json", tab.downloads()[0].body)
+  tab.click("Close")
+}
+
+test "undoing a restore brings back tonight's note" {
+  tab = open_example()
+  tab.click("Handover")
+  tab.type("A note for tonight", "All quiet.")
+  keep_a_copy(tab)
+  tab.type("A note for tonight", "Ice on the catwalk.")
+  tab.click("Observatory")
+  tab.type(css("input[type=file]"), "old.json")
+  tab.click("Replace")
+  tab.click("Undo")
+  tab.click("Handover")
+  expect lines(tab, "note") == ["Note: Ice on the catwalk."]
+}
