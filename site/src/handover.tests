@@ -103,3 +103,33 @@ test "undoing a restore brings back tonight's note" {
   tab.click("Handover")
   expect lines(tab, "note") == ["Note: Ice on the catwalk."]
 }
+
+type Replacement = old_copy | example | empty
+
+test "undoing any replacement brings back the whole observatory, whichever had a note" {
+  set_time_limit(120s)
+  replacement = each(Replacement.old_copy, Replacement.example, Replacement.empty)
+  (had_note, gets_note) = (each(true, false), each(true, false))
+  tab = open_example()
+  keep_a_copy(tab)
+  finish(tab, "D-111")
+  tab.click("Handover")
+  if had_note { tab.type("A note for tonight", "Ice.") }
+  before = tab.stored(:local, "observatory")
+
+  tab.click("Observatory")
+  match replacement {
+    :old_copy => tab.type(css("input[type=file]"), "old.json")
+    :example => tab.click("Open a fresh example")
+    :empty => {
+      tab.type("Name of the new observatory", "El Sauce")
+      tab.click("Start")
+    }
+  }
+
+  tab.click("Replace")
+  tab.click("Handover")
+  if gets_note { tab.type("A note for tonight", "Trying this out.") }
+  tab.click("Undo")
+  expect tab.stored(:local, "observatory") == before
+}
