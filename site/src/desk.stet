@@ -6,7 +6,10 @@ import ./rules/days { Day }
 import ./rules/example
 import ./rules/observatory { Note, Observatory }
 
-var history = undo.History<Observatory>.new(max_steps: 50)
+// The note isn't part of a step, unless the step replaced the whole observatory.
+data Step { before: Observatory, is_replacement: Bool = false }
+
+var history = undo.History<Step>.new(max_steps: 50)
 
 live saved =
   storage.slot("observatory", example.observatory(clock.today), on.outside_change: @history.clear())
@@ -23,7 +26,7 @@ pub live can_undo = @history.can_undo()
 // Makes a change, as one step for Undo.
 pub fn change<R: Owned, E>(make_change: pure fn(edit Observatory, Day) -> R fails E) -> R {
   (before, outcome) = save(make_change)
-  if before != @site { @history.record(before) }
+  if before != @site { @history.record(Step { before }) }
   outcome
 }
 
@@ -46,14 +49,14 @@ fn about_to_save(_was: Observatory, _now: Observatory, _today: Day) {}
 // Puts another observatory in this one's place, as one step for Undo.
 pub fn replace_all(next: Observatory) {
   before = @saved.change(it => replace(edit it, copy next))
-  if before != @site { @history.record(before) }
+  if before != @site { @history.record(Step { before, is_replacement: true }) }
 }
 
 pub fn undo_last() {
-  var restored = copy @site
-  if not @history.undo(edit restored) { return }
-  if @site.note is not none { restored.note = @site.note }
-  @saved.set(restored)
+  var step = Step { before: @site }
+  if not @history.undo(edit step) { return }
+  if not step.is_replacement { step.before.note = @site.note }
+  @saved.set(step.before)
 }
 
 // The note is saved at every key, so it stays out of Undo's history.
