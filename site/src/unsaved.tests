@@ -1,0 +1,28 @@
+// What's been typed into a dialog isn't thrown away without a question.
+import test_tabs { css }
+import ./visits { open_example }
+
+with test_tabs
+
+test "Back asks before it discards a function that's half described" {
+  tab = open_example()
+  tab.click("Functions")
+  tab.click("Add a function")
+  tab.type("Function", "Keep the crew warm")
+  tab.set_allowed(:dialogs, false)
+  tab.back()
+  expect tab.value("Function") == "Keep the crew warm"
+}
+
+test "Escape asks before it discards the names that have been matched in a list" {
+  tab = open_example()
+  tab.click("Load a list")
+  tab.type(css("dialog textarea"), "equipment,defect\nBomba,Noisy")
+  tab.type("Equipment on line 2", "Ion pump")
+  tab.press("escape")
+  tab.click("Keep editing")
+  expect tab.is_enabled("Load 1 defect")
+  tab.click("Cancel")
+  tab.click("Discard")
+  expect not tab.is_visible("Load 1 defect")
+}
