@@ -26,3 +26,21 @@ test "Escape asks before it discards the names that have been matched in a list"
   tab.click("Discard")
   expect not tab.is_visible("Load 1 defect")
 }
+
+test "every dialog for the crew's work asks before a reload, just when something has been typed" {
+  set_time_limit(120s)
+  (screen, opener, field) = each(
+    ("Functions", "Add a function", "Function"),
+    ("Functions", "Edit Close the dome", "Note on way 1.1"),
+    ("Queue", "Report a defect", "What's wrong"),
+    ("Queue", "Correct the report", "What's wrong"),
+    ("Queue", "Load a list", "Paste cells or CSV, or drop a file here"),
+  )
+  has_typed = each(true, false)
+  tab = open_example()
+  tab.click(screen)
+  tab.click(opener)
+  if has_typed { tab.type(field, "Something") }
+  tab.reload()
+  expect tab.browser_messages().has("Leave site?") == has_typed
+}
