@@ -3,6 +3,7 @@ import icons { Icon }
 import widgets/dialog
 import widgets/toasts
 import ./part_picker { PartPicker, confirm_new_names }
+import ./unsaved
 import ../desk
 import ../rules/backups
 import ../rules/outline { NeedRow, Outline, WayRow }
@@ -12,6 +13,12 @@ import ../rules/readiness
 pub view FunctionEditor(initial: Outline, on.close) {
   var outline = copy initial
   var has_tried = false
+
+  task guard_work {
+    run while @outline != initial
+
+    await unsaved.guard()
+  }
 
   action save() {
     skip if running
@@ -30,14 +37,7 @@ pub view FunctionEditor(initial: Outline, on.close) {
   action cancel() {
     skip if running
 
-    if @outline == initial
-        or await dialog.confirm(
-          "Discard your changes?",
-          accept: "Discard",
-          decline: "Keep editing",
-        ) {
-      await on.close()
-    }
+    if @outline == initial or await unsaved.confirm_discard() { await on.close() }
   }
 
   action remove(function: Function) {

@@ -2,6 +2,7 @@
 import uploads
 import widgets/dialog
 import widgets/toasts
+import ./unsaved
 import ../desk
 import ../rules/defect_list { Matches, Row }
 import ../rules/plant { name_key }
@@ -24,6 +25,19 @@ pub view LoadDialog(on.close) {
   live rows = @reviewed.0
   live fresh = @rows.count(row => row.finding == :fresh)
   live unclear = @rows.count(row => not row.is_understood())
+
+  task guard_work {
+    run while not @text.is_blank()
+
+    await unsaved.guard()
+  }
+
+  // The text can be pasted again, but the matches were chosen by hand.
+  action cancel() {
+    skip if running
+
+    if @matches.is_empty() or await unsaved.confirm_discard() { await on.close() }
+  }
 
   action open(files: List<File>) {
     restart if running
@@ -50,7 +64,7 @@ pub view LoadDialog(on.close) {
     on.close()
   }
 
-  <dialog.AlertDialog class="wide-dialog" aria-label="Load the open defects" on.close={on.close()}>
+  <dialog.AlertDialog class="wide-dialog" aria-label="Load the open defects" on.close={cancel()}>
     <div class="stack">
       <h2>"Load the open defects"</h2>
       <uploads.DropZone on.files={open(value)}>
@@ -86,7 +100,7 @@ pub view LoadDialog(on.close) {
             "{@unclear.with_noun("row needs", "rows need")} attention first."
           </span>
         }
-        <button class="end" on.click={on.close()}>"Cancel"</button>
+        <button class="end" on.click={cancel()}>"Cancel"</button>
         <button class="primary" disabled={@fresh == 0 or @unclear > 0} on.click={load()}>
           "Load {@fresh.with_noun("defect")}"
         </button>

@@ -2,6 +2,7 @@
 import text_search
 import widgets/combobox { Combobox }
 import widgets/dialog
+import ./unsaved
 import ../decisions
 import ../desk
 import ../rules/days
@@ -72,9 +73,16 @@ view SlipDialog(
   on.send,
   on.close,
 ) {
+  var first = copy @slip
   live matches = desk.plant.parts
     .map(part => part.name)
     .filter(name => text_search.contains(name, @slip.equipment))
+
+  task guard_work {
+    run while @slip != @first
+
+    await unsaved.guard()
+  }
 
   fn name_equipment(name: Str) {
     @slip.equipment = name
