@@ -179,3 +179,21 @@ test "an old copy says that it would lose a function, a correction and a measure
     "which has 10 defects. It would change the equipment, measure or plan of D-108 and D-115. It would drop or change “Close the dome”."
   )
 }
+
+test "saved data that can be read, but would be refused as a copy, is reported and kept" {
+  (from, to, problem) = each(
+    (`"next_id":36`, `"next_id":5`, "aren't numbered properly"),
+    (`"Dome UPS"`, `"Grid feed"`, "two pieces of equipment have one name"),
+    (`"D-097"`, `"D-081"`, "two defects have one ticket"),
+    (`"parts":[3]`, `"parts":[99]`, "equipment that it doesn't list"),
+    (`"extensions":2`, `"extensions":1`, "deferrals don't agree"),
+    (`true,"days_skipped":0`, `false,"days_skipped":3`, "its calendar runs ahead"),
+  )
+  tab = open_example()
+  expect tab.count(css(".alert")) == 0
+  damaged = (tab.stored(:local, "observatory") else "").replace(from, to)
+  tab.store(:local, "observatory", damaged)
+  tab.reload()
+  expect tab.texts(css(".alert")).any(text => text.contains(problem))
+  expect tab.stored(:local, "observatory") == damaged
+}
