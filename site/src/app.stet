@@ -72,6 +72,11 @@ view Page() {
           "What this browser had saved can't be read, so this is the example. Restore a copy from Observatory."
         </p>
       }
+      if desk.flaw is some(flaw) {
+        <p class="alert danger" role="alert">
+          "What this browser has saved is damaged: {flaw.problem} Answers may be wrong, and a copy of it can't be restored."
+        </p>
+      }
       if desk.site.is_example { <ExampleNotice/> }
       match screens.current {
         :queue => {

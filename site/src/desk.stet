@@ -2,6 +2,7 @@
 import storage
 import extra/undo
 import ./clock
+import ./rules/copies
 import ./rules/days { Day }
 import ./rules/example
 import ./rules/observatory { Note, Observatory }
@@ -21,6 +22,9 @@ pub live today: Day = clock.today + @site.days_skipped
 pub live faults = @logbook.faults(@today)
 
 pub live is_unreadable = @saved.is_unreadable
+
+// Damaged data is still shown, since it may be all that the crew has.
+pub live flaw = copies.flaw_in(@site)
 pub live can_undo = @history.can_undo()
 
 // Makes a change, as one step for Undo.

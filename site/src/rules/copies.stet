@@ -9,14 +9,19 @@ import ./readiness { in_words }
 
 const most_named = 5
 
-pub table Flaw      | message: Str {
-  not_a_copy        | "That file isn't a copy from this page."
-  shared_id         | "That copy is damaged: its equipment and functions aren't numbered properly."
-  shared_name       | "That copy is damaged: two pieces of equipment have one name."
-  shared_ticket     | "That copy is damaged: two defects have one ticket."
-  missing_equipment | "That copy is damaged: it refers to equipment that it doesn't list."
-  broken_history    | "That copy is damaged: a defect's deferrals don't agree with the rest of its record."
-  moved_calendar    | "That copy is damaged: its calendar runs ahead of the real one."
+pub table Flaw      | problem: Str {
+  not_a_copy        | "it can't be read."
+  shared_id         | "its equipment and functions aren't numbered properly."
+  shared_name       | "two pieces of equipment have one name."
+  shared_ticket     | "two defects have one ticket."
+  missing_equipment | "it refers to equipment that it doesn't list."
+  broken_history    | "a defect's deferrals don't agree with the rest of its record."
+  moved_calendar    | "its calendar runs ahead of the real one."
+}
+
+pub fn Flaw.message(self) -> Text {
+  if self == :not_a_copy { return "That file isn't a copy from this page." }
+  "That copy is damaged: {@problem}"
 }
 
 pub fn restore(text: Str) -> Observatory {
@@ -143,7 +148,7 @@ fn some_of(names: [Text]) -> Text {
   in_words(names[..most_named] + ["{names.size - most_named} more"])
 }
 
-fn flaw_in(site: Observatory) -> Flaw? {
+pub fn flaw_in(site: Observatory) -> Flaw? {
   claim (result is none) == site.is_consistent()
 
   if flaw_in_plant(site.plant) is some(flaw) { return flaw }

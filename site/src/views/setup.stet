@@ -41,7 +41,7 @@ action restore(files: List<File>) {
 
   text = await Files.read_text(files.first() else return)
   restored = copies.restore(text else "") catch flaw {
-    return toasts.show(flaw.message, kind: :error)
+    return toasts.show(flaw.message(), kind: :error)
   }
 
   // Nobody needs warning that their own logbook lacks the example's defects.
