@@ -46,3 +46,10 @@ test "the table has each defect's dates, and leads to the defect" {
   tab.click("D-111")
   expect tab.texts(css(".facts")) == ["D-111 Repaired on 1 Mar · reported 1 Mar"]
 }
+
+test "the CSV is marked as UTF-8, so that Excel keeps its accents" {
+  tab = open_example()
+  tab.click("Logbook")
+  tab.click("Download CSV")
+  expect tab.downloads()[0].body.starts_with("\u{feff}ticket,")
+}
