@@ -54,5 +54,6 @@ pub fn as_csv(rows: [Row]) -> Text {
     )
   }
 
-  writer.take_text()
+  // Excel needs this mark to read the text as UTF-8.
+  "\u{feff}{writer.take_text()}"
 }
