@@ -8,6 +8,7 @@ import ./rules/changes
 import ./rules/copies
 import ./rules/example
 import ./rules/observatory { Observatory }
+import ./rules/outline { Outline }
 import ./screens { Screen }
 import ./views/functions_screen { FunctionsScreen }
 import ./views/handover_screen { HandoverScreen }
@@ -36,6 +37,13 @@ claim before desk.about_to_save(was, now, today) {
     or any Observatory.decide(_, id, decision, _) returned _ {
       decision == :mark_done and changes.closes_only(id, was, now, today)
     }
+}
+
+// A function is changed or dropped only by saving or deleting one.
+claim before desk.about_to_save(was, now, _) {
+  now.plant.functions == was.plant.functions
+    or Outline.save_in returned _
+    or Observatory.remove_function returned _
 }
 
 // The day in those claims is the one that the clock gave as the change was made.

@@ -186,3 +186,18 @@ test "a decision goes by the real time, even before the page has noticed a new d
   expect tab.texts(css(".toast")).join("").contains("Choose a date after today.")
   expect tickets(tab, "queued").has("D-115")
 }
+
+// The logbook would accept it, so only the form stands in the way.
+test "a blank measure can't be saved, as a cover or by itself" {
+  tab = open_example()
+  before = tab.stored(:local, "observatory")
+  tab.click("Cover")
+  if each(true, false) {
+    tab.click("Cover it")
+  } else {
+    add_chip(tab, "It relies on", "Main shutter motor")
+    tab.click("Record the measure only")
+  }
+
+  expect tab.is_visible("Say what the measure is.") and tab.stored(:local, "observatory") == before
+}

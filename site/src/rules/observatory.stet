@@ -69,6 +69,10 @@ pub fn Observatory.refers_to(self, part: PartId) -> Bool {
 }
 
 pub fn Observatory.remove_part(edit self, id: PartId) {
+  claim every part in old @plant.parts {
+    @plant.parts.has(part) == (part.id != id or (old self).refers_to(id))
+  }
+
   claim self == Observatory { ..old self, plant: Plant { ..old @plant, parts: @plant.parts } }
   claim if (old self).is_consistent() { @is_consistent() }
 

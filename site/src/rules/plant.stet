@@ -160,6 +160,13 @@ pub fn Plant.find_or_add_parts(edit self, names: [Text]) -> List<PartId> {
 
 // Returns false if the name is blank or is another part's, or if the part is no longer as shown.
 pub fn Plant.rename_part(edit self, shown: Part, name: Str) -> Bool {
+  claim if (old self).is_consistent() {
+    result
+      == (old @parts.has(shown)
+        and not name.is_blank()
+        and every other in old @parts { other == shown or name_key(other.name) != name_key(name) })
+  }
+
   claim every at, was in old @parts {
     @parts[at].name == if result and was == shown { tidy(name) } else { was.name }
   }
