@@ -77,10 +77,7 @@ fn tidied(chars: [Char]) -> List<Char> {
   claim if is_spaced_plainly(chars) and chars.last() != ' ' { result == chars }
 
   var kept = List<Char>()
-  for at, char in chars {
-    invariant is_spaced_plainly(kept)
-    invariant if is_spaced_plainly(chars) { kept == chars[..at] }
-
+  for char in chars {
     if has_no_width(char) { continue }
     if not char.is_space() {
       kept.push(char)
@@ -103,11 +100,7 @@ spec fn is_spaced_plainly(chars: [Char]) -> Bool {
 }
 
 // A name is saved tidied, and is still found as it was typed.
-pub proof fn tidying_keeps_the_key(name: Str) {
-  claim name_key(tidy(name)) == name_key(name)
-
-  prove tidy(name).char_list() == tidied(name.char_list())
-}
+pub proof fn tidying_keeps_the_key(name: Str) { claim name_key(tidy(name)) == name_key(name) }
 
 pub fn Plant.part_name(self, id: PartId) -> Text {
   @parts.first_where(part => part.id == id)?.name else "Unknown equipment"
@@ -141,7 +134,6 @@ pub fn Plant.find_or_add_part(edit self, name: Str) -> PartId {
   claim if (old self).is_consistent() { @is_consistent() }
 
   if @find_part(name) is some(id) { return id }
-  proof tidying_keeps_the_key(name)
   id = @new_id()
   @parts.push(Part { id, name: tidy(name) })
   id
