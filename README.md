@@ -24,11 +24,23 @@ the browser. It opens on an invented observatory, where **Skip to tomorrow** sho
 
 ## Open questions
 
+- **May one stopgap count twice?** Here each measure stands alone, so covering two broken motors with
+  "Chain hoist" gives the dome a backup, unless both list the hoist under "It relies on". A measure
+  also stands in for its part in every function. It could be made to name its equipment and functions.
+- **Should a list reopen a ticket that's marked done here?** Here the row carries a warning, the rest
+  loads, and the part goes on counting as sound. The row could hold up the list instead.
+- **Should a list's unknown columns be pointed out?** Here they're ignored, so under a heading such as
+  "Reported on", the dates are lost and each defect is dated today. That date can't be corrected.
+- **Should Undo say what it took back, and have a Redo?** Here it has neither, though its last step may
+  be a report from hours ago.
+- **Is the browser's ordinary storage enough?** A browser that's killed can lose its last minute of
+  saves, and data that can't be read is set aside at the next change, where no button reaches it.
+  Sturdier storage would mean moving what crews have already saved.
 - **Which defects should a refusal name, if this one does the harm together with a deferral, and
   others in the queue do as much without it?** Here it names the deferral, and adds that other open
   defects would do that even without this one. Naming those too would leave some to spare.
 - **May an old copy be restored, though it loses later deferrals and extensions?** Here it may, since
-  it can be all that's left. The page first names the defects that it would set back.
+  it can be all that's left. The page first names what it would set back.
 
 ## The rules
 
@@ -78,15 +90,21 @@ These hold for any functions, defects and dates. The claims are in site/src/rule
   line. How a part is named, and the rest of each line's words, are only tested.
 - **A list is loaded whole or not at all,** and changes no defect that was there. Each row is then in
   the logbook against its own equipment, though a ticket that was already marked done stays done. A
-  name becomes new equipment only if the crew said so. Splitting the text into rows is only tested.
+  name becomes new equipment only if the crew said so. No two of its rows have one ticket and
+  different words. Splitting the text into rows is only tested.
 - **A function is saved with the needs, ways, parts and required backups that were described.** In a
-  consistent observatory it overwrites no other.
+  consistent observatory it overwrites only the version that its editor showed. Deleting a function
+  and renaming a part also touch only what was shown.
+- **A function, a cover, a report or a correction is refused if a part that it names has been renamed**
+  since it was chosen. That each field remembers the part that was chosen is only tested.
 - **A copy is restored only if it's consistent,** and any readable one that's consistent passes. That
   means that no id, equipment name or exact ticket is used twice, all the equipment that it refers to
   is listed, each defect's extensions and measure agree with its deferrals, and only the example's
   calendar runs ahead. Reading the file is only tested.
-- **What a copy would set back is listed in full:** each defect whose report date, deferrals or
-  extensions it lacks, and each open one that it has as done.
+- **What a copy would set back is listed:** each defect whose report date, deferrals or extensions it
+  lacks, or that it would close, reopen, move to other equipment or cover differently. So is each
+  function that it would drop or change, and each part that it would rename. That the list has a
+  deferral which would come back into force is only tested, and the question names five of each kind.
 
 ### Proved of every handler on the page
 
@@ -97,6 +115,7 @@ model of a page, which is experimental.
 - **A new deferral is saved only if it's safe** for all of the saved functions, from the day that the
   clock gives at that moment, plus any days skipped in the example. The day turns over at 08:00.
 - **A defect is closed only by marking that defect done.**
+- **A function is changed or dropped only in a step that saves or deletes one.**
 - **A consistent observatory stays consistent,** so its own copy passes the checks.
 - **The logbook is replaced only once the crew has confirmed,** and only by a checked copy, the example
   or an empty one.
@@ -106,10 +125,11 @@ model of a page, which is experimental.
 - They're about calls that return. Saving to the browser and reading back are only tested.
 - Undo, a restored copy and a fresh start each replace the whole logbook, so the claims about a change
   don't apply to them. That Undo brings back the state before is only tested, as is that the example
-  is consistent. What's in the browser's own storage isn't checked as a copy is.
+  is consistent. If the browser's own data isn't consistent, the page says so and goes on using it.
 - A restored deferral isn't tested again, since the functions may have changed since it was made. If
-  it's unsafe tonight, it's marked "At risk". The warning about an old copy doesn't compare functions
-  or measures, and is left out when a real copy replaces the example.
+  it's unsafe tonight, it's marked "At risk". The warning about an old copy doesn't compare titles or
+  the note, and is left out when a real copy replaces the example.
+- The logbook would accept a blank measure or reason. The form refuses them, which is only tested.
 - No claim says what a screen draws, which functions and day it's drawn for, which decision a button
   sends, or what a question asks. Page tests read those back.
 
@@ -126,11 +146,16 @@ model of a page, which is experimental.
 - A deferral that was safe stays deferred if a function later becomes short.
 - The time is Chile's, by the device's clock, so a night is never split. A repair that wasn't finished
   is back in the queue the next morning. The sunset is an estimate, for the Elqui valley.
-- Loading a list again adds no open defect twice. A row with no ticket gets one that neither the
-  logbook nor the list uses. Dates are written as 2027-01-08.
+- Loading a list again adds no open defect twice, unless it had no ticket and has been corrected here.
+  A row with no ticket gets one that neither the logbook nor the list uses. Dates are written as
+  2027-01-08.
+- Names match whatever their case, accents and kinds of space. A function or a cover asks before it
+  adds new equipment whose name is part of a listed one.
+- The dialogs for functions, reports and lists ask before Back or a reload discards what's been typed.
+  A half-filled decision isn't kept when another defect or screen is opened.
 - A copy with a field that the page doesn't know is refused.
 - A defect can't be deleted. Correct it, or Undo it. Undo forgets its steps when another tab makes a
-  change.
+  change, and leaves the handover's note alone unless it's undoing a replacement.
 - The wording of every answer, and the drawings.
 
 The page knows only what the crew describes. It can't see a shared cable that nobody listed, or tell

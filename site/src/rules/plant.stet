@@ -33,7 +33,8 @@ pub fn Function.uses(self, part: PartId) -> Bool { @needs.any(need => need.uses(
 
 pub data Part { key id: PartId, name: Text }
 
-// An id is never used twice, so an old defect can't come to stand for a new part.
+// A plant never uses an id twice, so an old defect can't come to stand for a new part. But Undo and
+// a restored copy replace the whole plant, so a form can't rely on an id alone.
 pub data Plant { parts: List<Part> = [], functions: List<Function> = [], next_id: Int = 0 }
 
 pub Part is Json
