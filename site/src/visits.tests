@@ -43,3 +43,11 @@ pub fn report(tab: BrowserTab, equipment: Str, title: Str) {
   tab.type("What's wrong", title)
   tab.click("Add to the queue")
 }
+
+// Fills in the form for a cover, without sending it.
+pub fn propose_cover(tab: BrowserTab, ticket: Str, measure: Str, relies_on: [Str]) {
+  pick(tab, ticket)
+  tab.click("Cover")
+  tab.type("Temporary measure", measure)
+  for name in relies_on { add_chip(tab, "It relies on", name) }
+}

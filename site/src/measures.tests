@@ -1,0 +1,85 @@
+// A measure has to say what it relies on, or one stopgap could count as two.
+import test_tabs { BrowserTab, css }
+import ./visits { add_chip, headline, open_example, pick, propose_cover, report, tiles }
+
+with test_tabs
+
+const question = "What does the measure rely on?"
+
+test "a measure that relies on nothing gets no yes, and isn't saved" {
+  tab = open_example()
+  before = tab.stored(:local, "observatory")
+  propose_cover(tab, "D-111", "Chain hoist", [])
+  expect headline(tab) == question
+
+  tab.click("Cover it")
+  tab.press_in("Until", "enter")
+  tab.press_in(css("input[aria-label='It relies on']"), "enter")
+  expect tab.texts(css(".choices [role=alert]")) == ["Say what the measure relies on."]
+  expect tab.stored(:local, "observatory") == before
+
+  add_chip(tab, "It relies on", "Chain hoist")
+  expect headline(tab) == "With this measure, it can wait until 8 Mar."
+  expect tab.count(css(".choices [role=alert]")) == 0
+}
+
+test "a measure that relies on nothing can't be recorded" {
+  tab = open_example()
+  report(tab, "Main shutter motor", "Seized")
+  before = tab.stored(:local, "observatory")
+  propose_cover(tab, "D-111", "Chain hoist", [])
+  tab.click("Record the measure only")
+  expect tab.is_visible("Say what the measure relies on.")
+  expect tab.stored(:local, "observatory") == before
+}
+
+test "one hoist can't be both the dome's drive and its backup" {
+  tab = open_example()
+  report(tab, "Main shutter motor", "Seized")
+  propose_cover(tab, "D-111", "Chain hoist", ["Chain hoist"])
+  tab.click("Record the measure only")
+
+  propose_cover(tab, "LOCAL-1", "Chain hoist", [])
+  expect headline(tab) == question
+  add_chip(tab, "It relies on", "Chain hoist")
+  expect headline(tab) == "No, this measure isn't enough." and tiles(tab)[0] == "no backup"
+
+  tab.click(css(".chip-remove"))
+  add_chip(tab, "It relies on", "Hand crank")
+  expect headline(tab) == "With this measure, it can wait until 8 Mar."
+}
+
+// The example as the page used to save it, with D-111 covered until 8 Mar by a measure that relies
+// on nothing.
+fn with_old_cover(tab: BrowserTab) -> Text {
+  queued = `"plan":"undecided","deferrals":[]`
+  covered = `"plan":"deferred","measure":{"what":"Chain hoist","relies_on":[],"until":20885},"deferrals":[{"made":20878,"until":20885,"reason":"Chain hoist"}]`
+  saved = tab.stored(:local, "observatory") else panic("the example is saved at once")
+  (before, some(after)) = saved.cut_text(queued) else panic("D-111 is the first that's undecided")
+  "{before}{covered}{after}"
+}
+
+test "an old measure that relies on nothing still counts, but can't be renewed as it is" {
+  tab = open_example()
+  if each(true, false) {
+    tab.store(:local, "observatory", with_old_cover(tab))
+    tab.reload()
+  } else {
+    tab.add_file("old.json", "application/json", with_old_cover(tab).bytes)
+    tab.click("Observatory")
+    tab.type(css("input[type=file]"), "old.json")
+    tab.click("Replace")
+  }
+
+  expect tab.count(css(".alert")) == 0 and tiles(tab)[0] == "1 backup"
+  pick(tab, "D-111")
+  tab.type("Until", "2027-03-15")
+  expect headline(tab) == question
+
+  add_chip(tab, "It relies on", "Chain hoist")
+  expect tab.texts(css("#extension")) == ["This would be extension 1."]
+  tab.click("Cover it")
+  pick(tab, "D-111")
+  expect tab.texts(css(".facts"))
+    == ["D-111 Covered until 15 Mar · reported 1 Mar, first due 8 Mar, 1 extension"]
+}
