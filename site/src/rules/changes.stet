@@ -35,6 +35,21 @@ spec fn has_same_terms(was: Defect, now: Defect) -> Bool {
     and was.report.part == now.report.part
 }
 
+// A new deferral has a reason. A measure that's new or renewed has words, and relies on something.
+// Those that were saved before may not.
+pub spec fn leaves_no_blanks(was: Observatory, now: Observatory) -> Bool {
+  every id, defect in now.logbook.defects {
+    before = was.logbook.defects.get(id) else Defect { report: defect.report }
+    (every at, deferral in defect.deferrals {
+      at < before.deferrals.size or not deferral.reason.is_blank()
+    })
+      and if defect.measure is some(measure)
+          and (before.measure != measure or before.deferrals != defect.deferrals) {
+            not measure.what.is_blank() and measure.relies_on.size > 0
+          }
+  }
+}
+
 pub spec fn closes_nothing(was: Observatory, now: Observatory) -> Bool {
   every id, defect in now.logbook.defects { defect.is_open() or was_closed(id, was) }
 }

@@ -67,6 +67,20 @@ pub proof fn broken_equipment_does_not(function: Function, faults: [Fault], fail
   claim not works(function, faults, failed)
 }
 
+// Measures that rely on the same thing never back each other up. If each way to meet a need takes
+// one of them, that thing's failure stops the function.
+pub proof fn one_stopgap_counts_once(function: Function, faults: [Fault], stopgap: PartId) {
+  require any need in function.needs {
+    every way in need.ways {
+      any fault in faults {
+        way.parts.has(fault.part) and (not fault.is_covered or fault.relies_on.has(stopgap))
+      }
+    }
+  }
+
+  claim not works(function, faults, [stopgap])
+}
+
 // Another defect or another failure never brings a function back. So a repair never does harm, and
 // the order of the defects doesn't matter.
 pub proof fn trouble_never_helps(

@@ -18,9 +18,14 @@ pub fn verdict(
   plant: Plant,
   today: Day,
 ) -> Verdict {
-  // A yes takes the logbook's consent, and for a cover, a measure that someone has described.
+  // A yes takes the logbook's consent, and for a cover, a measure that has words and relies on
+  // something.
   claim (result.reply == :yes)
-    == (found.refusal is none and not (deferral is :cover(measure) and measure.what.is_blank()))
+    == (found.refusal is none
+      and if deferral is :cover(measure) {
+        not measure.what.is_blank() and measure.relies_on.size > 0
+      })
+
   claim (result.reply == :no) == (found.refusal is not none)
 
   until = days.short(deferral.defers_until() else today, today)
