@@ -24,9 +24,6 @@ the browser. It opens on an invented observatory, where **Skip to tomorrow** sho
 
 ## Open questions
 
-- **May one stopgap count twice?** Here each measure stands alone, so covering two broken motors with
-  "Chain hoist" gives the dome a backup, unless both list the hoist under "It relies on". A measure
-  also stands in for its part in every function. It could be made to name its equipment and functions.
 - **Should a list reopen a ticket that's marked done here?** Here the row carries a warning, the rest
   loads, and the part goes on counting as sound. The row could hold up the list instead.
 - **Should a list's unknown columns be pointed out?** Here they're ignored, so under a heading such as
@@ -44,13 +41,17 @@ the browser. It opens on an invented observatory, where **Skip to tomorrow** sho
 
 ## The rules
 
-The owner has settled three points that the brief left open:
+The owner has settled these points that the brief left open:
 
 - **Undecided defects count against a deferral,** since a broken backup isn't working, whatever has
   been decided about it. The page shows the count with only the deferred ones too.
 - **A defect can't wait while a function that depends on it is short for any reason.** Defects that
   the function doesn't depend on can.
 - **Both original dates are kept** and shown: when a defect was reported, and when it was first due.
+- **A new measure has words, and names at least one thing that it relies on,** equipment or a person.
+  Until then nothing can be covered or recorded. A saved measure that names nothing still counts
+  until its date, but has to name something to be renewed. There are two limits: a measure stands in
+  for its part in every function, and two names for one thing count as two things.
 
 ### Proved of the rules
 
@@ -63,11 +64,14 @@ These hold for any functions, defects and dates. The claims are in site/src/rule
   Nothing else can hurt it.
 - **A function has N backups if it would still work after any N more failures.** So two ways that
   share a part don't back each other up. The count is exact up to 3, where it stops.
-- **A deferral or a cover is accepted exactly when** the defect is open, its date is ahead, and every
-  function that depends on the part would keep its required backups on every night until then. A
-  refusal leaves the logbook as it was. An open defect can always be planned for today or marked done.
-- **The answer to a cover is never yes while its measure is blank.** If it would have been, the page
-  asks what the measure is.
+- **Measures that rely on the same thing never back each other up.** If each way to meet a need takes
+  one of them, that thing's failure stops the function.
+- **A deferral or a cover is accepted exactly when** the defect is open, its date is ahead, its reason
+  or measure is filled in, and every function that depends on the part would keep its required backups
+  on every night until then. A refusal leaves the logbook as it was. An open defect can always be
+  planned for today or marked done.
+- **The answer to a cover is never yes while its measure is blank or relies on nothing.** If it would
+  have been, it's a question.
 - **The parts named as critical** are exactly those whose failure alone would stop a working function.
 - **The working behind an answer counts all of the other open defects,** as they'd be on the
   deferral's last night. It shows a function as short just when the deferral is refused for its backups.
@@ -114,6 +118,7 @@ model of a page, which is experimental.
 - **No change loses a defect,** or its report date, its deferrals or its extensions.
 - **A new deferral is saved only if it's safe** for all of the saved functions, from the day that the
   clock gives at that moment, plus any days skipped in the example. The day turns over at 08:00.
+- **A new deferral has a reason, and a new or renewed measure has words and relies on something.**
 - **A defect is closed only by marking that defect done.**
 - **A function is changed or dropped only in a step that saves or deletes one.**
 - **A consistent observatory stays consistent,** so its own copy passes the checks.
@@ -129,7 +134,6 @@ model of a page, which is experimental.
 - A restored deferral isn't tested again, since the functions may have changed since it was made. If
   it's unsafe tonight, it's marked "At risk". The warning about an old copy doesn't compare titles or
   the note, and is left out when a real copy replaces the example.
-- The logbook would accept a blank measure or reason. The form refuses them, which is only tested.
 - No claim says what a screen draws, which functions and day it's drawn for, which decision a button
   sends, or what a question asks. Page tests read those back.
 

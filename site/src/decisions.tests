@@ -72,6 +72,7 @@ test "a blank measure is asked for, and gets no yes" {
   expect tab.count(css(".answer:is(.level-ready, .level-short)")) == 0
 
   tab.type("Temporary measure", "Chain hoist")
+  add_chip(tab, "It relies on", "Chain hoist")
   expect headline(tab) == "With this measure, it can wait until 8 Mar."
   expect tab.count(css(".answer.level-ready")) == 1
 }
@@ -101,6 +102,7 @@ test "a deferral can't outlast the measure that makes it safe" {
   tab.click("Cover")
   tab.click("3 days")
   tab.type("Temporary measure", "Chain hoist")
+  add_chip(tab, "It relies on", "Chain hoist")
   tab.click("Cover it")
   pick(tab, "D-097")
   expect headline(tab) == "Only until 4 Mar."
@@ -187,7 +189,6 @@ test "a decision goes by the real time, even before the page has noticed a new d
   expect tickets(tab, "queued").has("D-115")
 }
 
-// The logbook would accept it, so only the form stands in the way.
 test "a blank measure can't be saved, as a cover or by itself" {
   tab = open_example()
   before = tab.stored(:local, "observatory")

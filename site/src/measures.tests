@@ -13,6 +13,7 @@ test "a measure that relies on nothing gets no yes, and isn't saved" {
   expect headline(tab) == question
 
   tab.click("Cover it")
+  expect tab.is_focused(css("input[aria-label='It relies on']"))
   tab.press_in("Until", "enter")
   tab.press_in(css("input[aria-label='It relies on']"), "enter")
   expect tab.texts(css(".choices [role=alert]")) == ["Say what the measure relies on."]

@@ -1,8 +1,8 @@
 import random
 import ./defects { Report }
 import ./fixtures {
-  battery, cooler, crank, dome, drawn_logbook, functions, generator, grid, kettle, logbook_of,
-  motor, plant_requiring, switch, today,
+  battery, cooler, crank, dome, drawn_logbook, functions, generator, grid, hoist, inherit, kettle,
+  logbook_of, motor, plant_requiring, switch, today,
 }
 
 fn week(book: Logbook, id: DefectId) -> Assessment {
@@ -15,7 +15,7 @@ fn ladder(impact: Impact) -> List<Backups> {
 
 test "a harmless defect names the deferral that it combines with" {
   var book = logbook_of([grid, kettle])
-  book.decide(0, :defer(today + 7, ""), functions(), today)
+  book.decide(0, :defer(today + 7, "Later"), functions(), today)
   book.report(Report { ticket: "D-2", title: "Won't start", part: generator, date: today })
 
   found = week(book, 2)
@@ -56,7 +56,7 @@ test "a deferral that outlasts a measure is offered the measure's date" {
   var book = logbook_of([motor, grid])
   book.decide(
     0,
-    :cover(Measure { what: "Winch", relies_on: [], until: today + 3 }),
+    :cover(Measure { what: "Winch", relies_on: [hoist], until: today + 3 }),
     functions(),
     today,
   )
@@ -73,7 +73,7 @@ test "the explanation always agrees with the logbook" (first: Sample, rest: List
   for id, sample in samples {
     (parts, nights) = sample.measure else continue
     measure = Measure { what: "", relies_on: parts.map(part => Int(part)), until: today + nights }
-    book.decide(id, :record_measure(measure), functions(), today)
+    inherit(edit book, id, :record_measure(measure), today)
   }
 
   found = week(book, 0)
@@ -85,7 +85,7 @@ test "the explanation always agrees with the logbook" (first: Sample, rest: List
 }
 
 fn is_accepted(take book: Logbook, until: Day, vital: [Function]) -> Bool {
-  book.decide(0, :defer(until, ""), vital, today) catch _ { return false }
+  book.decide(0, :defer(until, "Later"), vital, today) catch _ { return false }
   true
 }
 

@@ -1,8 +1,9 @@
 // A small observatory for tests. The dome has two motors and three sources of power, two of which
 // share a switch. The camera has two coolers, and nothing depends on the kettle.
+import json
 import random
 import ./days { Day }
-import ./defects { Measure, Report }
+import ./defects { Decision, Measure, Report }
 import ./logbook { Logbook }
 import ./plant { Function, Need, Part, PartId, Plant, Required, Way }
 
@@ -17,6 +18,10 @@ pub const switch = 5
 pub const cooler = 6
 pub const spare_cooler = 7
 pub const kettle = 8
+
+// Only measures rely on these.
+pub const hoist = 9
+pub const rope = 10
 
 fn need_of(name: Str, ways: [List<PartId>]) -> Need {
   Need { name, ways: ways.map(parts => Way { role: :backup, parts }) }
@@ -60,8 +65,16 @@ pub fn plant_requiring(required: Required) -> Plant {
   }
 }
 
+// Puts a decision in the logbook unchecked, as saved data may have it. That can hold a measure
+// which relies on nothing.
+pub fn inherit(edit book: Logbook, id: Int, decision: Decision, day: Day) {
+  var defects = copy book.defects
+  defects[id] = defects[id].after(decision, day)
+  book = json.decode<Logbook>("\{\"defects\":{json.encode(defects)}}")
+}
+
 // A logbook of up to seven open defects. Some are deferred, and some have a measure that lasts up
-// to nine nights. The deferrals are tested against no functions, so any mixture can come up.
+// to nine nights. The deferrals aren't tested, so any mixture can come up.
 pub fn drawn_logbook(edit dice: random.Rng, day: Day) -> Logbook {
   var book = logbook_of(List.filled_by(1 + dice.below(7), _ => dice.below(9)))
   for id in 0..book.defects.size {
@@ -69,8 +82,8 @@ pub fn drawn_logbook(edit dice: random.Rng, day: Day) -> Logbook {
     measure = Measure { what: "Rope", relies_on, until: day + 1 + dice.below(9) }
     match dice.below(4) {
       0 => book.decide(id, :defer(day + 9, "Later"), [], day)
-      1 => book.decide(id, :cover(measure), [], day)
-      2 if id % 2 == 0 => book.decide(id, :record_measure(measure), [], day)
+      1 => inherit(edit book, id, :cover(measure), day)
+      2 if id % 2 == 0 => inherit(edit book, id, :record_measure(measure), day)
       else => {}
     }
   }

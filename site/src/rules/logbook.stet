@@ -24,6 +24,9 @@ pub table Refusal | message: Str {
   already_done    | "That repair is already marked done."
   still_open      | "That defect is already open."
   date_not_ahead  | "Choose a date after today."
+  no_reason       | "Give a reason, for the handover."
+  no_words        | "Say what the measure is."
+  no_reliance     | "Say what the measure relies on."
   renamed         | "Equipment that's named here has been renamed. Choose it again."
   too_few_backups | "That would leave a vital function with too few working backups."
 }
@@ -193,6 +196,25 @@ pub spec fn Logbook.if_decided(self, id: DefectId, decision: Decision, today: Da
   supposing(self, id, decision, today)
 }
 
+// What the crew has yet to say. A measure that relied on nothing would share nothing with any
+// other, so one stopgap could count as two.
+pub fn omission(decision: Decision) -> Refusal? {
+  claim (result is none) == match decision {
+    :defer(_, reason) => not reason.is_blank()
+    :cover(measure) | :record_measure(measure) =>
+      not measure.what.is_blank() and measure.relies_on.size > 0
+    else => true
+  }
+
+  match decision {
+    :defer(_, reason) if reason.is_blank() => :no_reason
+    :cover(measure) | :record_measure(measure) if measure.what.is_blank() => :no_words
+    :cover(measure) | :record_measure(measure) if measure.relies_on.is_empty() => :no_reliance
+    else => none
+  }
+}
+
+// This overlooks omissions, so that a decision can be tried out before it's been filled in.
 pub fn Logbook.refusal(
   self,
   id: DefectId,
@@ -247,10 +269,11 @@ pub fn Logbook.decide(
 
   claim if (old self).is_consistent() { @is_consistent() }
 
-  // A deferral of an open defect is accepted just when it's safe.
+  // A deferral of an open defect is accepted just when it's filled in, and safe.
   claim if decision.defers_until() is some(until) and (old @defects).get(id) is some(defect) {
     succeeds
       == (defect.is_open()
+        and omission(decision) is none
         and today < until
         and supposing(old self, id, decision, today)
           .can_do_without(defect.report.part, functions, today, until))
@@ -261,6 +284,7 @@ pub fn Logbook.decide(
     succeeds
       == ((old @defects).get(id) is some(defect)
         and defect.is_open() == (decision != :reopen)
+        and omission(decision) is none
         and not (decision is :record_measure(measure) and measure.until <= today))
   }
 
@@ -293,6 +317,7 @@ pub fn Logbook.decide(
     )
   }
 
+  if omission(decision) is some(missing) { fail missing }
   if @refusal(id, decision, functions, today) is some(refusal) { fail refusal }
   self = supposing(self, id, decision, today)
 }

@@ -1,6 +1,6 @@
 import ./defects { Measure }
 import ./fixtures {
-  battery, cooler, crank, functions, generator, grid, kettle, logbook_of, motor, today,
+  battery, cooler, crank, functions, generator, grid, hoist, kettle, logbook_of, motor, rope, today,
 }
 
 fn defer(edit book: Logbook, id: DefectId, nights: Int) {
@@ -57,7 +57,7 @@ test "a measure is refused if it leans on what it backs up" {
 
 test "a deferral can't outlast a measure that it needs" {
   var book = logbook_of([crank, grid])
-  book.decide(0, :cover(stand_in([], 3)), functions(), today)
+  book.decide(0, :cover(stand_in([hoist], 3)), functions(), today)
   expect defer(edit book, 1, 4) fails Refusal.too_few_backups
   defer(edit book, 1, 3)
 }
@@ -71,11 +71,16 @@ test "a part that a measure relies on has become vital" {
 
 test "two measures that are both needed can be put in place one at a time" {
   var book = logbook_of([crank, motor])
-  expect book.decide(0, :cover(stand_in([], 3)), functions(), today) fails Refusal.too_few_backups
-  book.decide(0, :record_measure(stand_in([], 3)), functions(), today)
+  expect book.decide(
+    0,
+    :cover(stand_in([hoist], 3)),
+    functions(),
+    today,
+  ) fails Refusal.too_few_backups
+  book.decide(0, :record_measure(stand_in([hoist], 3)), functions(), today)
   expect book.defects[0].standing(today) == :queued
-  book.decide(1, :cover(stand_in([], 3)), functions(), today)
-  book.decide(0, :cover(stand_in([], 3)), functions(), today)
+  book.decide(1, :cover(stand_in([rope], 3)), functions(), today)
+  book.decide(0, :cover(stand_in([hoist], 3)), functions(), today)
 }
 
 test "mistakes are refused" {

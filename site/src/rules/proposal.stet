@@ -57,6 +57,12 @@ pub fn Proposal.deferral(self, edit plant: Plant) -> Decision? {
   :cover(Measure { what: tidy(@measure), relies_on, until })
 }
 
-pub fn Proposal.is_explained(self) -> Bool {
-  not (if @choice == :cover { @measure } else { @reason }).is_blank()
+// The field that the form has to ask for, since the logbook would refuse it.
+pub fn Proposal.omission(self) -> Refusal? {
+  if @choice != :cover {
+    return if @reason.is_blank() { :no_reason } else { none }
+  }
+
+  if @measure.is_blank() { return :no_words }
+  if @relies_on.is_empty() { :no_reliance } else { none }
 }

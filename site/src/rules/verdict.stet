@@ -3,7 +3,7 @@ import ./assessment { Assessment, Cause, Impact }
 import ./backups { Backups }
 import ./days { Day }
 import ./defects { Decision, Defect }
-import ./logbook { DefectId, Logbook, Refusal }
+import ./logbook { DefectId, Logbook, Refusal, omission }
 import ./plant { Plant }
 import ./readiness { describe, in_words }
 
@@ -22,7 +22,7 @@ pub fn verdict(
   // something.
   claim (result.reply == :yes)
     == (found.refusal is none
-      and if deferral is :cover(measure) {
+      and if deferral is :cover(measure) | :record_measure(measure) {
         not measure.what.is_blank() and measure.relies_on.size > 0
       })
 
@@ -32,11 +32,20 @@ pub fn verdict(
   yes = if deferral is :cover(_) { "With this measure, it can wait" } else { "Yes, it can wait" }
   part = plant.part_name(book.defects[id].report.part)
   refusal = found.refusal else {
-    if deferral is :cover(measure) and measure.what.is_blank() {
+    missing = omission(deferral)
+    if missing == :no_words {
       return Verdict {
         reply: :question,
         headline: "What is the temporary measure?",
         reasons: ["Say what will do the job of {part}."],
+      }
+    }
+
+    if missing == :no_reliance {
+      return Verdict {
+        reply: :question,
+        headline: "What does the measure rely on?",
+        reasons: ["Name the equipment or the person that it takes, so that nothing counts twice."],
       }
     }
 

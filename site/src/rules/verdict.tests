@@ -2,7 +2,8 @@ import random
 import ./defects { Measure }
 import ./faults { Fault }
 import ./fixtures {
-  battery, crank, dome, drawn_logbook, generator, grid, logbook_of, motor, plant_requiring, today,
+  battery, crank, dome, drawn_logbook, generator, grid, hoist, logbook_of, motor, plant_requiring,
+  today,
 }
 import ./plant { Function, Part, Required }
 
@@ -47,7 +48,7 @@ test "a measure that ends too soon is named, with both ways out" {
   var book = logbook_of([grid, crank])
   book.decide(
     1,
-    :cover(Measure { what: "Winch", relies_on: [], until: today + 3 }),
+    :cover(Measure { what: "Winch", relies_on: [hoist], until: today + 3 }),
     [dome()],
     today,
   )
@@ -110,7 +111,7 @@ test "each reason is true of just the defects that it names, and gives the worst
     deferral = if dice.below(4) == 0 {
       Decision.cover(Measure { what: "Rope", relies_on: [dice.below(9)], until })
     } else {
-      Decision.defer(until, "")
+      Decision.defer(until, "Later")
     }
 
     var decided = copy book

@@ -64,7 +64,9 @@ view PutOff(id: DefectId, defect: Defect, edit proposal: Proposal, refusal: Refu
   action send(measure_only: Bool) {
     skip if running
 
-    @is_hinting = not @proposal.is_explained()
+    missing = @proposal.omission()
+    @is_hinting = missing is not none
+    if missing == :no_reliance { return Window.focus("reliance") }
     if @is_hinting { return Window.focus("explanation") }
     if @is_cover and not await confirm_new_names(copy @proposal.relies_on) { return }
     if decisions.defer(id, copy @proposal, measure_only: measure_only) and not measure_only {
@@ -87,11 +89,14 @@ view PutOff(id: DefectId, defect: Defect, edit proposal: Proposal, refusal: Refu
       <div class="field">
         <span>"It relies on"</span>
         <PartPicker
+          id="reliance"
           label="It relies on"
           chosen={edit @proposal.relies_on}
           except={desk.plant.part_name(defect.report.part)}
         />
-        <small class="muted">"The measure stands in for the part for as long as these work."</small>
+        <small class="muted">
+          "Name its equipment or people. The measure stands in for the part for as long as these work."
+        </small>
       </div>
     } else {
       <label>
@@ -102,10 +107,8 @@ view PutOff(id: DefectId, defect: Defect, edit proposal: Proposal, refusal: Refu
         <small class="muted">"This would end its temporary measure."</small>
       }
     }
-    if @is_hinting and not @proposal.is_explained() {
-      <p class="danger" role="alert">
-        if @is_cover { "Say what the measure is." } else { "Give a reason, for the handover." }
-      </p>
+    if @is_hinting and @proposal.omission() is some(missing) {
+      <p class="danger" role="alert">{missing.message}</p>
     }
     if refusal is none and @is_extension {
       <p class="warning" id="extension">"This would be extension {defect.extensions + 1}."</p>

@@ -6,7 +6,12 @@ import ../desk
 import ../rules/mentions { Mention }
 import ../rules/plant { Part, name_key, tidy }
 
-pub view PartPicker(label: Str, edit chosen: List<Mention>, except: Str = "") {
+pub view PartPicker(
+  label: Str,
+  edit chosen: List<Mention>,
+  except: Str = "",
+  id: HtmlName? = none,
+) {
   var search = ""
   live options = desk.plant.parts
     .filter(part => part.name != except and is_offered(part, @search))
@@ -16,6 +21,7 @@ pub view PartPicker(label: Str, edit chosen: List<Mention>, except: Str = "") {
   live chips = Set.of(@chosen.map(it => it.name)).keys().map(name => option(name))
 
   <MultiSelect
+    id={id}
     aria-label={label}
     placeholder={if @chosen.is_empty() { "Type or pick equipment" }}
     allows_custom={true}
