@@ -84,3 +84,19 @@ test "an old measure that relies on nothing still counts, but can't be renewed a
   expect tab.texts(css(".facts"))
     == ["D-111 Covered until 15 Mar · reported 1 Mar, first due 8 Mar, 1 extension"]
 }
+
+test "a queued defect's measure ends on its date, though a note has been typed since" {
+  tab = open_example()
+  propose_cover(tab, "D-111", "Chain hoist", ["Chain hoist"])
+  tab.click("1 day")
+  tab.click("Cover it")
+  pick(tab, "D-111")
+  tab.click("Back to the queue")
+  expect tiles(tab)[0] == "1 backup"
+
+  tab.click("Handover")
+  tab.type("A note for tonight", "Ice.")
+  tab.click("Skip to tomorrow")
+  tab.click("Queue")
+  expect tiles(tab)[0] == "no backup"
+}
