@@ -119,6 +119,9 @@ model of a page, which is experimental.
 - **A new deferral is saved only if it's safe** for all of the saved functions, from the day that the
   clock gives at that moment, plus any days skipped in the example. The day turns over at 08:00.
 - **A new deferral has a reason, and a new or renewed measure has words and relies on something.**
+- **A defect's measure and equipment change only by a decision on that defect,** in a step that changes
+  no other. Only the decision controls can send one. Only sending the cover form can set a measure,
+  and only saving a correction can move a defect to other equipment.
 - **A defect is closed only by marking that defect done.**
 - **A function is changed or dropped only in a step that saves or deletes one.**
 - **A consistent observatory stays consistent,** so its own copy passes the checks.
@@ -135,7 +138,7 @@ model of a page, which is experimental.
   it's unsafe tonight, it's marked "At risk". The warning about an old copy doesn't compare titles or
   the note, and is left out when a real copy replaces the example.
 - No claim says what a screen draws, which functions and day it's drawn for, which decision a button
-  sends, or what a question asks. Page tests read those back.
+  sends and for which defect, or what a question asks. Page tests read those back.
 
 ### Only tested
 

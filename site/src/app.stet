@@ -3,6 +3,7 @@ import site
 import widgets/dialog
 import widgets/toasts
 import ./clock
+import ./decisions
 import ./desk
 import ./rules/changes
 import ./rules/copies
@@ -10,12 +11,16 @@ import ./rules/example
 import ./rules/observatory { Observatory }
 import ./rules/outline { Outline }
 import ./screens { Screen }
+import ./views/decision_form
+import ./views/defect_case
 import ./views/functions_screen { FunctionsScreen }
 import ./views/handover_screen { HandoverScreen }
 import ./views/logbook_screen { LogbookScreen }
 import ./views/masthead { Masthead }
+import ./views/queue_list
 import ./views/queue_screen { QueueScreen }
 import ./views/setup { ExampleNotice, Setup, SetupButton }
+import ./views/slip_dialog
 import ./views/tonight { Tonight }
 
 const config = site.Config { base: "./" }
@@ -38,6 +43,31 @@ claim before desk.about_to_save(was, now, today) {
     or any Observatory.decide(_, id, decision, _) returned _ {
       decision == :mark_done and changes.closes_only(id, was, now, today)
     }
+}
+
+// A defect's measure and equipment change only by a decision on that very defect.
+claim before desk.about_to_save(was, now, today) {
+  changes.keeps_equipment_and_measures(was, now)
+    or any Observatory.decide(_, id, decision, _) returned _ {
+      changes.decides_only(id, decision, was, now, today)
+    }
+}
+
+// And the decision is the crew's. It comes from one of their controls, and only the form for a
+// measure or for a correction can give it a measure or equipment.
+claim never uses Observatory.decide except [decisions.make_with, example.observatory]
+claim never uses decisions.make_with except [decisions.make, decisions.defer, decisions.correct]
+claim never uses decisions.defer except [decision_form.PutOff]
+claim never uses decisions.correct except [slip_dialog.CorrectionDialog]
+
+claim never uses decisions.make except [
+  decision_form.Fix,
+  defect_case.Amendments,
+  queue_list.finish,
+]
+
+claim before decisions.make(_, decision) {
+  decision is :fix_today | :mark_done | :reopen | :send_back | :remove_measure
 }
 
 // A function is changed or dropped only by saving or deleting one.

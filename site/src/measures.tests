@@ -1,5 +1,6 @@
 // A measure has to say what it relies on, or one stopgap could count as two.
 import test_tabs { BrowserTab, css }
+import ./rules/copies
 import ./visits { add_chip, headline, open_example, pick, propose_cover, report, tiles }
 
 with test_tabs
@@ -99,4 +100,24 @@ test "a queued defect's measure ends on its date, though a note has been typed s
   tab.click("Skip to tomorrow")
   tab.click("Queue")
   expect tiles(tab)[0] == "no backup"
+}
+
+test "each control changes the defect that's up, and no other" {
+  set_time_limit(120s)
+  presses = each(
+    "Fix today|Add to today's repairs",
+    "Fix today|Mark done",
+    "Cover it",
+    "Back to the queue",
+    "Remove the measure",
+  )
+  tab = open_example()
+  propose_cover(tab, "D-111", "Rope", ["Main shutter motor"])
+  tab.click("Record the measure only")
+  was = copies.restore(tab.stored(:local, "observatory") else "").logbook.defects
+
+  pick(tab, "D-108")
+  for button in presses.split('|') { tab.click(button) }
+  now = copies.restore(tab.stored(:local, "observatory") else "").logbook.defects
+  expect now.filter(defect => not was.has(defect)).map(defect => defect.report.ticket) == ["D-108"]
 }

@@ -1,7 +1,7 @@
 // What any change to the saved observatory has to keep to. These only compare it before and after,
 // so they hold whatever a handler calls. app.stet claims them of every handler on the page.
 import ./days { Day }
-import ./defects { Defect, keeps_history }
+import ./defects { Decision, Defect, keeps_history }
 import ./logbook { DefectId }
 import ./observatory { Observatory }
 
@@ -47,6 +47,27 @@ pub spec fn leaves_no_blanks(was: Observatory, now: Observatory) -> Bool {
           and (before.measure != measure or before.deferrals != defect.deferrals) {
             not measure.what.is_blank() and measure.relies_on.size > 0
           }
+  }
+}
+
+// Each defect has the equipment and the measure that it had, and a new one has no measure.
+pub spec fn keeps_equipment_and_measures(was: Observatory, now: Observatory) -> Bool {
+  every id, defect in now.logbook.defects {
+    before = was.logbook.defects.get(id) else Defect { report: defect.report }
+    defect.report.part == before.report.part and defect.measure == before.measure
+  }
+}
+
+// One decision on one defect is all that has happened to the logbook.
+pub spec fn decides_only(
+  decided: DefectId,
+  decision: Decision,
+  was: Observatory,
+  now: Observatory,
+  today: Day,
+) -> Bool {
+  now.logbook.defects.size == was.logbook.defects.size and every id, defect in was.logbook.defects {
+    now.logbook.defects[id] == if id == decided { defect.after(decision, today) } else { defect }
   }
 }
 

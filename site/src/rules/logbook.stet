@@ -265,6 +265,7 @@ pub fn Logbook.decide(
     @defects[id] == (old @defects)[id].after(decision, today)
   }
 
+  claim @defects.size == old @defects.size
   claim every other, was in old @defects { other == id or @defects[other] == was }
 
   claim if (old self).is_consistent() { @is_consistent() }

@@ -50,6 +50,7 @@ pub fn Observatory.decide(edit self, id: DefectId, decision: Decision, today: Da
   claim identical(self, Observatory { ..old self, logbook: @logbook })
   claim changes.keeps_every_history(old self, self)
   claim changes.defers_only_safely(old self, self, today)
+  claim if succeeds { changes.decides_only(id, decision, old self, self, today) }
   claim if succeeds and decision == :mark_done {
     changes.closes_only(id, old self, self, today)
   } else {

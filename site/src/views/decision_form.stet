@@ -57,6 +57,8 @@ view Fix(id: DefectId, defect: Defect, on.settle) {
 }
 
 view PutOff(id: DefectId, defect: Defect, edit proposal: Proposal, refusal: Refusal?, on.settle) {
+  claim never uses decisions.defer except [send]
+
   var is_hinting = false
   live is_cover = @proposal.choice == :cover
   live is_extension = @proposal.until is some(until) and defect.is_extended_by(until.day_number())

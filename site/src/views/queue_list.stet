@@ -7,6 +7,8 @@ import ../rules/logbook { DefectId }
 import ../rules/queue { Entry }
 import ../rules/verdict
 
+fn finish(id: DefectId) { _ = decisions.make(id, :mark_done) }
+
 pub view QueueList(standing: Standing, entries: [Entry], current: DefectId?, on.pick: DefectId) {
   <section class="queue-{standing.name}">
     <h2>{standing.label} <span class="badge">"{entries.size}"</span></h2>
@@ -30,7 +32,7 @@ pub view QueueList(standing: Standing, entries: [Entry], current: DefectId?, on.
             <button
               class="small done"
               aria-label="Mark {entry.defect.report.ticket} done"
-              on.click={_ = decisions.make(entry.id, :mark_done)}
+              on.click={finish(entry.id)}
             >
               <Icon name={icons.check}/>"Mark done"
             </button>

@@ -42,6 +42,8 @@ pub view ReportDialog(on.filed: DefectId, on.close) {
 }
 
 pub view CorrectionDialog(id: DefectId, initial: Slip, on.close) {
+  claim never uses decisions.correct except [save]
+
   var slip = copy initial
   var problem = ""
 
