@@ -29,6 +29,7 @@ const config = site.Config { base: "./" }
 claim before desk.about_to_save(was, now, _) { changes.keeps_every_history(was, now) }
 claim before desk.about_to_save(was, now, today) { changes.defers_only_safely(was, now, today) }
 claim before desk.about_to_save(was, now, _) { changes.leaves_no_blanks(was, now) }
+claim before desk.about_to_save(was, now, _) { changes.revives_nothing(was, now) }
 
 // So the page can always restore its own copy, and a real observatory keeps the real calendar.
 claim before desk.about_to_save(was, now, _) {

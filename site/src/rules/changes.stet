@@ -85,6 +85,16 @@ pub spec fn closes_only(repair: DefectId, was: Observatory, now: Observatory, to
   }
 }
 
+// A defect that's reopened is back in the queue as it was reported, with its deferrals and its
+// extensions. No deferral or measure comes back into force.
+pub spec fn revives_nothing(was: Observatory, now: Observatory) -> Bool {
+  every id, defect in now.logbook.defects {
+    if defect.is_open() and was_closed(id, was) {
+      defect == Defect { ..was.logbook.defects[id], plan: :undecided, measure: none }
+    }
+  }
+}
+
 spec fn was_closed(id: DefectId, was: Observatory) -> Bool {
   was.logbook.defects.get(id) is some(defect) and not defect.is_open()
 }

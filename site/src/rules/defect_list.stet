@@ -37,12 +37,13 @@ pub fn review(text: Str, matches: Matches, site: Observatory, today: Day) -> Lis
 
 pub fn Row.is_understood(self) -> Bool { @finding is :fresh | :known(_) }
 
-// The logbook has the slip's defect, on the slip's equipment. It has the slip's ticket, or else
-// it's open and in the same words.
+// The logbook has the slip's defect, and it's open.
 spec fn is_on_record(slip: Slip, site: Observatory) -> Bool {
-  any defect in site.logbook.defects { is_record_of(slip, defect, site.plant) }
+  any defect in site.logbook.defects { defect.is_open() and is_record_of(slip, defect, site.plant) }
 }
 
+// The defect is on the slip's equipment. It has the slip's ticket, or else it's open and in the
+// same words.
 spec fn is_record_of(slip: Slip, defect: Defect, plant: Plant) -> Bool {
   opaque
   slip.is_filed_as(defect, plant)
