@@ -24,8 +24,6 @@ the browser. It opens on an invented observatory, where **Skip to tomorrow** sho
 
 ## Open questions
 
-- **Should a list reopen a ticket that's marked done here?** Here the row carries a warning, the rest
-  loads, and the part goes on counting as sound. The row could hold up the list instead.
 - **Should a list's unknown columns be pointed out?** Here they're ignored, so under a heading such as
   "Reported on", the dates are lost and each defect is dated today. That date can't be corrected.
 - **Should Undo say what it took back, and have a Redo?** Here it has neither, though its last step may
@@ -52,6 +50,10 @@ The owner has settled these points that the brief left open:
   Until then nothing can be covered or recorded. A saved measure that names nothing still counts
   until its date, but has to name something to be renewed. There are two limits: a measure stands in
   for its part in every function, and two names for one thing count as two things.
+- **A listed ticket that's marked done here holds up the list** until the crew chooses "Reopen" or "It
+  is repaired". Neither is preselected, and one choice can be applied to all such rows. Reopening
+  returns the defect to the queue with its title, dates and extensions. It happens only as the list
+  loads, in the same Undo step, even if no row is new.
 
 ### Proved of the rules
 
@@ -92,10 +94,10 @@ These hold for any functions, defects and dates. The claims are in site/src/rule
   warns of every critical failure, with the functions that it would stop, and of no false one. It gives
   the all clear just when there are functions and each has its backups. The copied text has every
   line. How a part is named, and the rest of each line's words, are only tested.
-- **A list is loaded whole or not at all,** and changes no defect that was there. Each row is then in
-  the logbook against its own equipment, though a ticket that was already marked done stays done. A
-  name becomes new equipment only if the crew said so. No two of its rows have one ticket and
-  different words. Splitting the text into rows is only tested.
+- **A list is loaded whole or not at all.** Each row is then in the logbook against its own equipment,
+  and is open unless the crew has said that it's repaired. No defect that was there changes, except a
+  done one that they chose to reopen. A name becomes new equipment only if the crew said so. No two of
+  its rows have one ticket and different words. Splitting the text into rows is only tested.
 - **A function is saved with the needs, ways, parts and required backups that were described.** In a
   consistent observatory it overwrites only the version that its editor showed. Deleting a function
   and renaming a part also touch only what was shown.
@@ -123,6 +125,8 @@ model of a page, which is experimental.
   no other. Only the decision controls can send one. Only sending the cover form can set a measure,
   and only saving a correction can move a defect to other equipment.
 - **A defect is closed only by marking that defect done.**
+- **A reopened defect is back in the queue** with its report, dates and extensions. No deferral or
+  measure comes back into force.
 - **A function is changed or dropped only in a step that saves or deletes one.**
 - **A consistent observatory stays consistent,** so its own copy passes the checks.
 - **The logbook is replaced only once the crew has confirmed,** and only by a checked copy, the example
@@ -156,6 +160,8 @@ model of a page, which is experimental.
 - Loading a list again adds no open defect twice, unless it had no ticket and has been corrected here.
   A row with no ticket gets one that neither the logbook nor the list uses. Dates are written as
   2027-01-08.
+- "It is repaired" and "Reopen" last only while the list's dialog is open, and lapse if the row's
+  words change.
 - Names match whatever their case, accents and kinds of space. A function or a cover asks before it
   adds new equipment whose name is part of a listed one.
 - The dialogs for functions, reports and lists ask before Back or a reload discards what's been typed.

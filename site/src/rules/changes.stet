@@ -50,11 +50,13 @@ pub spec fn leaves_no_blanks(was: Observatory, now: Observatory) -> Bool {
   }
 }
 
-// Each defect has the equipment and the measure that it had, and a new one has no measure.
+// Each defect has the equipment and the measure that it had, and a new one has no measure. A
+// done one may lose a measure that damaged data gave it.
 pub spec fn keeps_equipment_and_measures(was: Observatory, now: Observatory) -> Bool {
   every id, defect in now.logbook.defects {
     before = was.logbook.defects.get(id) else Defect { report: defect.report }
-    defect.report.part == before.report.part and defect.measure == before.measure
+    defect.report.part == before.report.part
+      and (defect.measure == before.measure or (not before.is_open() and defect.measure is none))
   }
 }
 

@@ -6,14 +6,21 @@ import time
 import ./days { Day }
 import ./defects { Defect }
 import ./intake { Slip }
-import ./logbook { Logbook }
+import ./logbook { DefectId, Logbook }
 import ./observatory { Observatory }
 import ./plant { PartId, Plant, name_key, tidy }
+
+// What the crew says of a ticket that the list has as open, and that's marked done here.
+pub table Ruling | label: Str       | label_for_all: Str {
+  reopen         | "Reopen"         | "Reopen all"
+  repaired       | "It is repaired" | "All are repaired"
+}
 
 pub type Finding =
   | fresh
   | unknown_equipment
-  | known(is_open: Bool)  // It's in the logbook already, and is left as it is.
+  | known  // It's open in the logbook already, and is left as it is.
+  | marked_done(DefectId, Ruling?)
   | problem(Text)
 
 pub data Row { key line: Int, slip: Slip, finding: Finding }
@@ -21,6 +28,35 @@ pub data Unreadable { message: Text }
 
 // The equipment that the crew has chosen for each unknown name, by the name's key.
 pub type Matches = Map<Text, Text>
+
+// What the crew has told the page about a list.
+pub data Answers { matches: Matches = Map(), rulings: Map<(Text, Text), Ruling> = Map() }
+
+// A ruling is on a ticket in a row's words, so it doesn't carry over to another report.
+fn ruling_key(slip: Slip) -> (Text, Text) { (name_key(slip.ticket), name_key(slip.title)) }
+
+fn Answers.ruling_on(self, slip: Slip) -> Ruling? { try @rulings.get(ruling_key(slip)) }
+
+pub fn Answers.rule_on(edit self, slip: Slip, ruling: Ruling) {
+  @rulings[ruling_key(slip)] = ruling
+}
+
+// How many defects a list brings to the queue.
+pub data Tally { added: Int = 0, reopened: Int = 0 }
+
+pub fn Tally.of(rows: [Row]) -> Tally {
+  Tally { added: rows.count(row => row.finding == :fresh), reopened: Set.of(to_reopen(rows)).size }
+}
+
+pub fn Tally.total(self) -> Int { @added + @reopened }
+
+fn to_reopen(rows: [Row]) -> List<DefectId> {
+  rows.filter_map(row => if row.finding is :marked_done(id, some(:reopen)) {
+    some(id)
+  } else {
+    none
+  })
+}
 
 table column_for(heading: Str) -> Str {
   "ticket" or "id" or "folio"       => "ticket"
@@ -30,12 +66,12 @@ table column_for(heading: Str) -> Str {
   else                              => ""
 }
 
-pub fn review(text: Str, matches: Matches, site: Observatory, today: Day) -> List<Row> {
+pub fn review(text: Str, answers: Answers, site: Observatory, today: Day) -> List<Row> {
   var trial = copy site
-  file_rows(read(text, today), matches, edit trial, today)
+  file_rows(read(text, today), answers, edit trial, today)
 }
 
-pub fn Row.is_understood(self) -> Bool { @finding is :fresh | :known(_) }
+pub fn Row.is_understood(self) -> Bool { @finding is :fresh | :known | :marked_done(_, some(_)) }
 
 // The logbook has the slip's defect, and it's open.
 spec fn is_on_record(slip: Slip, site: Observatory) -> Bool {
@@ -56,9 +92,31 @@ spec fn is_record_of(slip: Slip, defect: Defect, plant: Plant) -> Bool {
       })
 }
 
-proof fn records_are_kept(slip: Slip, was: Observatory, now: Observatory) {
-  require now.extends(was) and is_on_record(slip, was)
-  claim is_on_record(slip, now)
+// A finding that lets a row be loaded has a record behind it.
+spec fn is_borne_out(finding: Finding, slip: Slip, site: Observatory) -> Bool {
+  match finding {
+    :fresh | :known => is_on_record(slip, site)
+    :marked_done(id, _) =>
+      site.logbook.defects.get(id) is some(defect) and is_record_of(slip, defect, site.plant)
+    else => true
+  }
+}
+
+proof fn records_are_kept(finding: Finding, slip: Slip, was: Observatory, now: Observatory) {
+  require now.extends(was) and is_borne_out(finding, slip, was)
+  claim is_borne_out(finding, slip, now)
+}
+
+// The crew has given this ruling on a row that stands for the defect.
+spec fn is_ruled(
+  defect: Defect,
+  ruling: Ruling,
+  slip: Slip,
+  answers: Answers,
+  plant: Plant,
+) -> Bool {
+  answers.ruling_on(slip) == ruling
+    and is_record_of(with_match(slip, answers.matches), defect, plant)
 }
 
 // The plant has the equipment that the slip stands for, or the crew has said that it's new.
@@ -82,23 +140,39 @@ spec fn gives_each_defect_its_own_ticket(lines: [(Int, Slip)]) -> Bool {
   }
 }
 
-// Returns how many defects were added.
-pub fn load(text: Str, matches: Matches, edit site: Observatory, today: Day) -> Int {
-  claim if fails { identical(site, old site) } else { site.extends(old site) }
+pub fn load(text: Str, answers: Answers, edit site: Observatory, today: Day) -> Tally {
+  claim if fails { identical(site, old site) }
+  claim site == Observatory { ..old site, plant: site.plant, logbook: site.logbook }
+    and site.plant.extends((old site).plant)
   claim if (old site).is_consistent() { site.is_consistent() }
   claim if succeeds {
-    site.logbook.defects.size == (old site).logbook.defects.size + result
+    site.logbook.defects.size == (old site).logbook.defects.size + result.added
+      and result.added >= 0
   }
 
-  claim if review(text, matches, old site, today) returns rows {
+  // No defect changes, unless it was done and the crew chose to reopen it.
+  claim every id, defect in site.logbook.defects {
+    was = (old site).logbook.defects.get(id) else Defect { report: defect.report }
+    defect == was
+      or (not was.is_open()
+        and defect == was.after(:reopen, today)
+        and any line in read(text, today) { is_ruled(was, :reopen, line.1, answers, site.plant) })
+  }
+
+  claim if review(text, answers, old site, today) returns rows {
     succeeds == rows.all(row => row.is_understood())
   }
 
-  // The harm: a row is left out, or a misspelled name passes for harmless new equipment.
+  // The harm: a part that the list says is broken counts as sound, though the crew hasn't said that
+  // it's repaired. Its row is left out or stays done, or a misspelled name passes for new
+  // equipment.
   claim if succeeds {
     every line in read(text, today) {
-      is_on_record(with_match(line.1, matches), site)
-        and is_vouched_for(line.1, matches, (old site).plant)
+      is_vouched_for(line.1, answers.matches, (old site).plant)
+        and (is_on_record(with_match(line.1, answers.matches), site)
+          or any defect in site.logbook.defects {
+            is_ruled(defect, :repaired, line.1, answers, site.plant)
+          })
     }
   }
 
@@ -106,19 +180,36 @@ pub fn load(text: Str, matches: Matches, edit site: Observatory, today: Day) -> 
   claim if succeeds { gives_each_defect_its_own_ticket(read(text, today)) }
 
   var trial = copy site
-  rows = file_rows(read(text, today), matches, edit trial, today)
+  lines = read(text, today)
+  rows = file_rows(lines, answers, edit trial, today)
   if not rows.all(row => row.is_understood()) {
     fail Unreadable { message: "Some rows still need attention." }
   }
 
+  ids = to_reopen(rows)
+  prove every id in ids {
+    any line in lines {
+      is_ruled(trial.logbook.defects[id], :reopen, line.1, answers, trial.plant)
+    }
+  }
+
+  trial.logbook.reopen(ids)
+  prove every at, row in rows {
+    if row.finding is :marked_done(id, some(:repaired)) {
+      is_ruled(trial.logbook.defects[id], :repaired, lines[at].1, answers, trial.plant)
+    } else {
+      is_on_record(with_match(lines[at].1, answers.matches), trial)
+    }
+  }
+
   site = trial
-  rows.count(row => row.finding == :fresh)
+  Tally.of(rows)
 }
 
 // Each fresh row is filed before the next is examined, so that a repeated row is noticed.
 fn file_rows(
   lines: [(Int, Slip)],
-  matches: Matches,
+  answers: Answers,
   edit site: Observatory,
   today: Day,
 ) -> List<Row> {
@@ -128,15 +219,17 @@ fn file_rows(
     == (old site).logbook.defects.size + result.count(row => row.finding == :fresh)
   claim result.size == lines.size
   claim every at, row in result {
-    if row.is_understood() {
-      is_on_record(with_match(lines[at].1, matches), site)
-        and is_vouched_for(lines[at].1, matches, (old site).plant)
-    }
+    is_borne_out(row.finding, with_match(lines[at].1, answers.matches), site)
+      and (if row.is_understood() {
+        is_vouched_for(lines[at].1, answers.matches, (old site).plant)
+      })
+      and if row.finding is :marked_done(_, ruling) { ruling == answers.ruling_on(lines[at].1) }
   }
 
   claim if result.all(row => row.is_understood()) { gives_each_defect_its_own_ticket(lines) }
 
   plant = copy site.plant
+  matches = answers.matches
   tickets = lines.map(line => line.1.ticket)
   var rows = List<Row>()
   for at, (line, slip) in lines {
@@ -145,10 +238,9 @@ fn file_rows(
     invariant site.logbook.defects.size
       == (old site).logbook.defects.size + rows.count(row => row.finding == :fresh)
     invariant every done, row in rows {
-      if row.is_understood() {
-        is_on_record(with_match(lines[done].1, matches), site)
-          and is_vouched_for(lines[done].1, matches, plant)
-      }
+      is_borne_out(row.finding, with_match(lines[done].1, matches), site)
+        and (if row.is_understood() { is_vouched_for(lines[done].1, matches, plant) })
+        and if row.finding is :marked_done(_, ruling) { ruling == answers.ruling_on(lines[done].1) }
     }
 
     invariant every done, row in rows {
@@ -161,19 +253,17 @@ fn file_rows(
     finding = if line_at_odds(lines[..at], slip) is some(earlier) {
       Finding.problem("Line {earlier} has the same ticket. Give each defect its own, or none.")
     } else {
-      examine(matched, not is_recognized(slip, matches, plant), site, today)
+      examine(matched, not is_recognized(slip, matches, plant), answers, site, today)
     }
 
     if finding == :fresh {
       spec before = site
       id = matched.file_in(edit site, reserved: tickets) catch _ { panic("its ticket is free") }
       prove is_record_of(matched, site.logbook.defects[id], site.plant)
-      prove every done in 0..at {
-        if is_on_record(with_match(lines[done].1, matches), before) {
-          is_on_record(with_match(lines[done].1, matches), site)
-        }
+      prove every done, row in rows {
+        is_borne_out(row.finding, with_match(lines[done].1, matches), site)
       } by {
-        records_are_kept(with_match(lines[done].1, matches), before, site)
+        records_are_kept(row.finding, with_match(lines[done].1, matches), before, site)
       }
     }
 
@@ -238,25 +328,35 @@ fn read_table(text: Str, today: Day) -> List<(Int, Slip)> {
   slips
 }
 
-fn examine(slip: Slip, is_unknown: Bool, site: Observatory, today: Day) -> Finding {
-  claim if result is :fresh | :known(_) { not is_unknown and slip.problem(today) is none }
-  claim if result is :known(_) { is_on_record(slip, site) }
+fn examine(
+  slip: Slip,
+  is_unknown: Bool,
+  answers: Answers,
+  site: Observatory,
+  today: Day,
+) -> Finding {
+  claim if result is :fresh | :known | :marked_done(_, _) {
+    not is_unknown and slip.problem(today) is none
+  }
+
+  claim result == :fresh or is_borne_out(result, slip, site)
 
   if slip.problem(today) is some(problem) { return :problem(problem) }
+  if is_unknown { return :unknown_equipment }
   part = site.plant.find_part(slip.equipment)
-  match twin_of(slip, part, site.logbook) {
-    some(defect) if defect.report.part != part and not is_unknown =>
-      :problem("That ticket is already used for {site.plant.part_name(defect.report.part)}.")
-    _ if is_unknown => :unknown_equipment
-    some(defect) => :known(defect.is_open())
-    none => :fresh
+  id = twin_of(slip, part, site.logbook) else return :fresh
+  twin = site.logbook.defects[id]
+  if twin.report.part != part {
+    return :problem("That ticket is already used for {site.plant.part_name(twin.report.part)}.")
   }
+
+  if twin.is_open() { :known } else { :marked_done(id, answers.ruling_on(slip)) }
 }
 
 // The defect that a slip repeats. Without a ticket, that's an open one in the same words.
-fn twin_of(slip: Slip, part: PartId?, book: Logbook) -> read Defect? {
+fn twin_of(slip: Slip, part: PartId?, book: Logbook) -> DefectId? {
   if not slip.ticket.is_empty() { return book.with_ticket(slip.ticket) }
-  book.defects.first_where(
+  book.defects.find_where(
     defect => defect.is_open()
       and defect.report.part == part
       and name_key(defect.report.title) == name_key(slip.title)

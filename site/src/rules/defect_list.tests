@@ -3,13 +3,13 @@ import ./fixtures { today }
 import ./plant { Part }
 
 fn findings(text: Str) -> List<Finding> {
-  review(text, Map(), example.observatory(today), today).map(row => row.finding)
+  review(text, Answers {}, example.observatory(today), today).map(row => row.finding)
 }
 
 test "a Spanish spreadsheet is read, with its dates" {
   var site = example.observatory(today)
   text = "\u{feff}Folio;Equipo;Descripción;Fecha;Notas\r\nOT-1;ion PUMP;\"Ruido; leve\";2026-12-30;x\r\n;;;;\r\n"
-  expect load(text, Map(), edit site, today) == 1
+  expect load(text, Answers {}, edit site, today) == Tally { added: 1 }
   report = site.logbook.defects[10].report
   expect (report.ticket, report.title, report.date) == ("OT-1", "Ruido; leve", today - 9)
   expect site.plant.part_name(report.part) == "Ion pump"
@@ -18,9 +18,9 @@ test "a Spanish spreadsheet is read, with its dates" {
 test "loading a list again changes nothing, so no deferral loses its history" {
   var site = example.observatory(today)
   text = "ticket,equipment,defect\nD-081,Oil pump 2,Reworded\n,Ion pump,Noisy\n,Ion pump,Noisy\n"
-  expect load(text, Map(), edit site, today) == 1
+  expect load(text, Answers {}, edit site, today) == Tally { added: 1 }
   once = copy site
-  expect load(text, Map(), edit site, today) == 0 and site == once
+  expect load(text, Answers {}, edit site, today) == Tally { added: 0 } and site == once
   expect site.logbook.defects[0] == example.observatory(today).logbook.defects[0]
 }
 
@@ -62,9 +62,9 @@ test "a list is loaded whole or not at all" (rows: List<(Ticket, Equipment, Bool
 
   before = example.observatory(today)
   var site = copy before
-  added = load(
+  loaded = load(
     text,
-    Map.of(["Bomba"], name => (name_key(name), "Ion pump")),
+    Answers { matches: Map.of(["Bomba"], name => (name_key(name), "Ion pump")) },
     edit site,
     today,
   ) catch _ {
@@ -72,7 +72,7 @@ test "a list is loaded whole or not at all" (rows: List<(Ticket, Equipment, Bool
     return
   }
 
-  expect site.logbook.defects.size == 10 + added and site.plant == before.plant
+  expect site.logbook.defects.size == 10 + loaded.added and site.plant == before.plant
   expect rows.all(row => row.1 != :unknown)
   has_ion_fault =
     site.logbook.faults(today).any(fault => fault.part == site.plant.find_part("Ion pump"))
@@ -82,7 +82,7 @@ test "a list is loaded whole or not at all" (rows: List<(Ticket, Equipment, Bool
 test "a row with no ticket doesn't take the ticket of a row below it" {
   var site = example.observatory(today)
   text = "ticket,equipment,defect\n,Ion pump,Noisy\nlocal-1,Ion pump,Leaks\nLOCAL-2,Dome UPS,Flat\n"
-  expect load(text, Map(), edit site, today) == 3
+  expect load(text, Answers {}, edit site, today) == Tally { added: 3 }
   expect site.logbook.defects[10..].map(defect => "{defect.report.ticket} {defect.report.title}")
     == ["LOCAL-3 Noisy", "local-1 Leaks", "LOCAL-2 Flat"]
 }
@@ -93,14 +93,20 @@ test "a name that's matched to equipment which has since been renamed is unknown
   pump = Part { id: site.plant.find_part("Ion pump") else -1, name: "Ion pump" }
   expect site.plant.rename_part(pump, "Vacuum pump")
   text = "equipment,defect\nBomba,Noisy\n"
-  expect review(text, matches, site, today).map(row => row.finding) == [Finding.unknown_equipment]
-  expect load(text, matches, edit site, today) fails Unreadable { .. }
+  expect review(text, Answers { matches }, site, today).map(row => row.finding)
+    == [Finding.unknown_equipment]
+  expect load(text, Answers { matches }, edit site, today) fails Unreadable { .. }
 }
 
 test "a name is loaded as new equipment once the crew says that it is" {
   var site = example.observatory(today)
   matches: Matches = Map.of(["Kettle"], name => (name_key(name), name))
-  expect load("equipment,defect\nKettle,Cold\nKETTLE,Leaks\n", matches, edit site, today) == 2
+  expect load(
+    "equipment,defect\nKettle,Cold\nKETTLE,Leaks\n",
+    Answers { matches },
+    edit site,
+    today,
+  ) == Tally { added: 2 }
   expect site.logbook.defects[10..].map(defect => site.plant.part_name(defect.report.part))
     == ["Kettle", "Kettle"]
 }
@@ -142,11 +148,24 @@ test "a stray quote or a repeated column doesn't swallow a defect" {
 test "a no-break space in a ticket's cell doesn't load its defect again" {
   var site = example.observatory(today)
   text = "ticket,equipment,defect\n\u{a0},Ion pump,Noisy\nD-081\u{a0},Oil pump 2,Weeping\n"
-  expect load(text, Map(), edit site, today) == 1
-  expect load(text, Map(), edit site, today) == 0
+  expect load(text, Answers {}, edit site, today) == Tally { added: 1 }
+  expect load(text, Answers {}, edit site, today) == Tally { added: 0 }
 }
 
 test "a second defect under one ticket isn't dropped as already loaded" {
   expect findings("ticket,equipment,defect\nn/a,Ion pump,Noisy\nn/a,Ion pump,Leaks\n")
     == [:fresh, :problem("Line 2 has the same ticket. Give each defect its own, or none.")]
+}
+
+test "a done ticket that's listed twice takes one ruling, and is reopened once, with no measure" {
+  var site = example.observatory(today)
+  covered = copy site.logbook.defects[4]
+  site.decide(4, :mark_done, today)
+  text = "ticket,equipment,defect\nD-108,Roof rain sensor,Dead\nd-108,Roof rain sensor,DEAD\n"
+  var answers = Answers {}
+  expect load(text, answers, edit site, today) fails Unreadable { .. }
+
+  answers.rule_on(review(text, answers, site, today)[1].slip, :reopen)
+  expect load(text, answers, edit site, today) == Tally { reopened: 1 }
+  expect site.logbook.defects[4] == Defect { ..covered, plan: :undecided, measure: none }
 }

@@ -163,7 +163,7 @@ pub fn Defect.after(self, decision: Decision, today: Day) -> Defect {
   // No decision makes up a measure, or keeps one that a plain deferral would outlast.
   claim match decision {
     :cover(measure) | :record_measure(measure) => result.measure == measure
-    :defer(_, _) | :remove_measure => result.measure is none
+    :defer(_, _) | :remove_measure | :reopen => result.measure is none
     else => result.measure is none or result.measure == @measure
   }
 
@@ -179,7 +179,8 @@ pub fn Defect.after(self, decision: Decision, today: Day) -> Defect {
       @deferred(Deferral { made: today, until: measure.until, reason: measure.what }, measure)
     :record_measure(measure) => Defect { ..@undeferred(), measure }
     :remove_measure => Defect { ..@undeferred(), measure: none }
-    :send_back | :reopen => Defect { ..self, plan: :undecided }
+    :send_back => Defect { ..self, plan: :undecided }
+    :reopen => Defect { ..self, plan: :undecided, measure: none }
     :correct(title, part) => @corrected(title, part)
     :mark_done => Defect { ..self, plan: :done_on(today), measure: none }
   }

@@ -1,4 +1,4 @@
-// Every defect that has been reported. `report` and `decide` are the only ways to change it.
+// Every defect that has been reported. Only `report`, `decide` and `reopen` change it.
 import json { Json }
 import text_search
 import ./backups { outlasts }
@@ -40,8 +40,8 @@ pub spec fn Logbook.is_consistent(self) -> Bool {
   }
 }
 
-pub fn Logbook.with_ticket(self, ticket: Str) -> read Defect? {
-  @defects.first_where(
+pub fn Logbook.with_ticket(self, ticket: Str) -> DefectId? {
+  @defects.find_where(
     defect => defect.report.ticket == ticket
       or text_search.equals_no_case(defect.report.ticket, ticket)
   )
@@ -59,6 +59,25 @@ pub fn Logbook.report(edit self, report: Report) -> ignorable DefectId {
   if @with_ticket(report.ticket) is not none { fail Refusal.ticket_taken }
   @defects.push(Defect { report })
   @defects.size - 1
+}
+
+// Puts those of these defects that are marked done back in the queue.
+pub fn Logbook.reopen(edit self, ids: [DefectId]) {
+  claim @defects.size == old @defects.size
+  claim every id, was in old @defects {
+    @defects[id]
+      == if not was.is_open() and ids.has(id) {
+        Defect { ..was, plan: :undecided, measure: none }
+      } else {
+        was
+      }
+  }
+
+  for id, edit defect in @defects {
+    if defect.is_open() or not ids.has(id) { continue }
+    defect.plan = :undecided
+    defect.measure = none
+  }
 }
 
 // What's broken on a night, if nothing more is repaired. Every defect counts until it's marked

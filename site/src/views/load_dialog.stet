@@ -4,14 +4,14 @@ import widgets/dialog
 import widgets/toasts
 import ./unsaved
 import ../desk
-import ../rules/defect_list { Matches, Row }
+import ../rules/defect_list { Answers, Row, Ruling, Tally }
 import ../rules/plant { name_key }
 
 const sample = "ticket,equipment,defect,reported\nD-120,Ion pump,Pressure is creeping up,\nD-121,Dome UPS,Fails its load test,\n"
 
-fn review(text: Str, matches: Matches) -> (List<Row>, Text?) {
+fn review(text: Str, answers: Answers) -> (List<Row>, Text?) {
   if text.is_blank() { return ([], none) }
-  rows = defect_list.review(text, matches, desk.site, desk.today) catch unreadable {
+  rows = defect_list.review(text, answers, desk.site, desk.today) catch unreadable {
     return ([], unreadable.message)
   }
 
@@ -20,10 +20,11 @@ fn review(text: Str, matches: Matches) -> (List<Row>, Text?) {
 
 pub view LoadDialog(on.close) {
   var text = ""
-  var matches: Matches = Map()
-  live reviewed = review(@text, @matches)
+  var answers = Answers {}
+  live reviewed = review(@text, @answers)
   live rows = @reviewed.0
-  live fresh = @rows.count(row => row.finding == :fresh)
+  live coming = Tally.of(@rows).total()
+  live disputed = @rows.filter(row => row.finding is :marked_done(_, _))
   live unclear = @rows.count(row => not row.is_understood())
 
   task guard_work {
@@ -32,11 +33,11 @@ pub view LoadDialog(on.close) {
     await unsaved.guard()
   }
 
-  // The text can be pasted again, but the matches were chosen by hand.
+  // The text can be pasted again, but the answers were chosen by hand.
   action cancel() {
     skip if running
 
-    if @matches.is_empty() or await unsaved.confirm_discard() { await on.close() }
+    if @answers == Answers {} or await unsaved.confirm_discard() { await on.close() }
   }
 
   action open(files: List<File>) {
@@ -53,15 +54,20 @@ pub view LoadDialog(on.close) {
   }
 
   fn load() {
-    (list, chosen) = (copy @text, copy @matches)
-    added = desk.change(
+    (list, chosen) = (copy @text, copy @answers)
+    loaded = desk.change(
       (edit site, today) => defect_list.load(list, chosen, edit site, today)
     ) catch unreadable {
       return toasts.show(unreadable.message, kind: :error)
     }
 
-    toasts.show("{added.with_noun("defect")} added to the queue.", kind: :success)
+    reopened = if loaded.reopened > 0 { ", and {loaded.reopened} reopened" } else { "" }
+    toasts.show("{loaded.added.with_noun("defect")} added to the queue{reopened}.", kind: :success)
     on.close()
+  }
+
+  fn rule_on_all(ruling: Ruling) {
+    for row in copy @disputed { @answers.rule_on(row.slip, ruling) }
   }
 
   <dialog.AlertDialog class="wide-dialog" aria-label="Load the open defects" on.close={cancel()}>
@@ -91,8 +97,16 @@ pub view LoadDialog(on.close) {
         </small>
       </div>
       if @reviewed.1 is some(message) { <p class="danger" role="alert">{message}</p> }
+      if @disputed.size > 1 {
+        <div class="row">
+          <span>"{@disputed.size} rows are marked done here."</span>
+          for ruling in Ruling.all {
+            <button class="small" on.click={rule_on_all(ruling)}>{ruling.label_for_all}</button>
+          }
+        </div>
+      }
       <ul class="list rows">
-        for row in @rows { <Reviewed row={row} matches={edit @matches}/> }
+        for row in @rows { <Reviewed row={row} answers={edit @answers}/> }
       </ul>
       <footer class="row">
         if @unclear > 0 {
@@ -101,22 +115,26 @@ pub view LoadDialog(on.close) {
           </span>
         }
         <button class="end" on.click={cancel()}>"Cancel"</button>
-        <button class="primary" disabled={@fresh == 0 or @unclear > 0} on.click={load()}>
-          "Load {@fresh.with_noun("defect")}"
+        <button
+          class="primary"
+          disabled={(@coming == 0 and @disputed.is_empty()) or @unclear > 0}
+          on.click={load()}
+        >
+          "Load {@coming.with_noun("defect")}"
         </button>
       </footer>
     </div>
   </dialog.AlertDialog>
 }
 
-view Reviewed(row: Row, edit matches: Matches) {
+view Reviewed(row: Row, edit answers: Answers) {
   live name = row.slip.equipment
 
   fn choose(equipment: Str) {
     if equipment.is_empty() {
-      _ = @matches.swap_remove(name_key(@name))
+      _ = @answers.matches.swap_remove(name_key(@name))
     } else {
-      @matches[name_key(@name)] = equipment
+      @answers.matches[name_key(@name)] = equipment
     }
   }
 
@@ -127,10 +145,10 @@ view Reviewed(row: Row, edit matches: Matches) {
         "Line {row.line}" if not row.slip.ticket.is_empty() { " · {row.slip.ticket}" }
       </small>
     </div>
-    if row.finding == :unknown_equipment or @matches.has(name_key(@name)) {
+    if row.finding == :unknown_equipment or @answers.matches.has(name_key(@name)) {
       <select
         aria-label="Equipment on line {row.line}"
-        value={@matches.get(name_key(@name)) else ""}
+        value={@answers.matches.get(name_key(@name)) else ""}
         on.change={choose(value)}
       >
         <option value="">"Which equipment is this?"</option>
@@ -143,10 +161,21 @@ view Reviewed(row: Row, edit matches: Matches) {
     match row.finding {
       :fresh => <span class="finding badge success">"New"</span>
       :unknown_equipment => <span class="finding badge warning">"Unknown name"</span>
-      :known(true) => <span class="finding badge">"Already loaded"</span>
-      :known(false) => <span class="finding badge warning">
-        "Marked done here. Reopen it if it isn't"
-      </span>
+      :known => <span class="finding badge">"Already loaded"</span>
+      :marked_done(_, chosen) => {
+        <div class="segmented" role="group" aria-label="Ticket on line {row.line}">
+          for ruling in Ruling.all {
+            <button
+              class="small"
+              aria-pressed={chosen == ruling}
+              on.click={@answers.rule_on(row.slip, ruling)}
+            >
+              {ruling.label}
+            </button>
+          }
+        </div>
+        <span class="finding badge" class.warning={chosen is none}>"Marked done here"</span>
+      }
       :problem(text) => <span class="finding danger">{text}</span>
     }
   </li>
