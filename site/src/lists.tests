@@ -94,3 +94,12 @@ test "a ticket that another tab marks done holds up a list that was ready" {
   finish(open_tab("/"), "D-097")
   expect tab.is_disabled(load_button())
 }
+
+const dated = "ticket,equipment,defect,Reported on,Owner\nD-130,Ion pump,Noisy,2027-01-10,Optics"
+
+test "columns that may have the dates are named, and hold up the list" {
+  tab = open_example()
+  paste(tab, dated)
+  expect tab.is_disabled(load_button())
+  expect tab.texts(css("#ignored")) == ["Ignored columns: “Reported on” and “Owner”."]
+}
