@@ -169,3 +169,17 @@ test "a done ticket that's listed twice takes one ruling, and is reopened once, 
   expect load(text, answers, edit site, today) == Tally { reopened: 1 }
   expect site.logbook.defects[4] == Defect { ..covered, plan: :undecided, measure: none }
 }
+
+test "no list loads with its dates lost, whatever their column is called" (drawn: Text) {
+  heading = each(drawn, "", "Opened", " FECHA")
+  var names: List<Text> = ["equipment", "defect"]
+  var cells: List<Text> = ["Ion pump", "Noisy"]
+  at = each(0..3)
+  names.insert(at, "\"{heading.replace("\"", "\"\"")}\"")
+  cells.insert(at, "2026-12-30")
+
+  var site = example.observatory(today)
+  text = "{names.join(",")}\n{cells.join(",")}"
+  _ = load(text, Answers {}, edit site, today) catch _ { return }
+  expect site.logbook.defects[10].report.date == today - 9
+}
