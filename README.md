@@ -24,8 +24,6 @@ the browser. It opens on an invented observatory, where **Skip to tomorrow** sho
 
 ## Open questions
 
-- **Should a list's unknown columns be pointed out?** Here they're ignored, so under a heading such as
-  "Reported on", the dates are lost and each defect is dated today. That date can't be corrected.
 - **Should Undo say what it took back, and have a Redo?** Here it has neither, though its last step may
   be a report from hours ago.
 - **Is the browser's ordinary storage enough?** A browser that's killed can lose its last minute of
@@ -54,6 +52,10 @@ The owner has settled these points that the brief left open:
   is repaired". Neither is preselected, and one choice can be applied to all such rows. Reopening
   returns the defect to the queue with its title, dates and extensions. It happens only as the list
   loads, in the same Undo step, even if no row is new.
+- **Before a list loads, every ignored column is named,** and each new defect shows the date that it
+  will get. If no date column is recognized and some column is ignored, the list is held up until the
+  crew chooses which has the reported dates, or "None, date them today". The chosen column is checked
+  like any date column.
 
 ### Proved of the rules
 
@@ -162,6 +164,7 @@ model of a page, which is experimental.
   2027-01-08.
 - "It is repaired" and "Reopen" last only while the list's dialog is open, and lapse if the row's
   words change.
+- Which column has a list's dates, and which are ignored. The choice lapses if the headings change.
 - Names match whatever their case, accents and kinds of space. A function or a cover asks before it
   adds new equipment whose name is part of a listed one.
 - The dialogs for functions, reports and lists ask before Back or a reload discards what's been typed.

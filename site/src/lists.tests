@@ -103,3 +103,40 @@ test "columns that may have the dates are named, and hold up the list" {
   expect tab.is_disabled(load_button())
   expect tab.texts(css("#ignored")) == ["Ignored columns: “Reported on” and “Owner”."]
 }
+
+const date_field = "Which column has the reported dates?"
+
+test "the chosen column is checked like any date column, and each date is shown before it's loaded" {
+  (choice, date, ignored) = each(
+    ("“Reported on”", "10 Jan", "Ignored column: “Owner”."),
+    ("None, date them today", "1 Mar", "Ignored columns: “Reported on” and “Owner”."),
+  )
+  tab = open_example()
+  paste(tab, dated)
+  tab.type(date_field, "“Owner”")
+  expect tab.texts(css(".finding")) == ["Give the date it was reported, as in 2027-01-08."]
+  expect tab.is_disabled(load_button())
+
+  tab.type(date_field, choice)
+  expect tab.texts(css("#ignored, .rows small")) == [ignored, "Line 2 · D-130 · reported {date}"]
+  tab.click("Load 1 defect")
+  pick(tab, "D-130")
+  expect tab.texts(css(".facts")) == ["D-130 Waiting for a decision · reported {date}"]
+}
+
+test "beside a known date column, an ignored one is named and holds nothing up" {
+  tab = open_example()
+  paste(tab, dated.replace("Reported on", "reported"))
+  expect tab.texts(css("#ignored, .rows small"))
+    == ["Ignored column: “Owner”.", "Line 2 · D-130 · reported 10 Jan"]
+  expect tab.is_enabled(load_button()) and not tab.is_visible(date_field)
+}
+
+test "the choice of a column doesn't carry over to other headings" {
+  tab = open_example()
+  paste(tab, dated)
+  tab.type(date_field, "None, date them today")
+  tab.type(css("dialog textarea"), dated.replace("Owner", ""))
+  expect tab.is_disabled(load_button())
+  expect tab.texts(css("#ignored")) == ["Ignored columns: “Reported on” and column 5 (no heading)."]
+}

@@ -3,6 +3,7 @@
 import csv
 import text_search
 import time
+import ./columns { DateChoice, Layout }
 import ./days { Day }
 import ./defects { Defect }
 import ./intake { Slip }
@@ -24,13 +25,18 @@ pub type Finding =
   | problem(Text)
 
 pub data Row { key line: Int, slip: Slip, finding: Finding }
+pub data Review { layout: Layout = Layout {}, rows: List<Row> = [] }
 pub data Unreadable { message: Text }
 
 // The equipment that the crew has chosen for each unknown name, by the name's key.
 pub type Matches = Map<Text, Text>
 
 // What the crew has told the page about a list.
-pub data Answers { matches: Matches = Map(), rulings: Map<(Text, Text), Ruling> = Map() }
+pub data Answers {
+  matches: Matches = Map(),
+  rulings: Map<(Text, Text), Ruling> = Map(),
+  dates: DateChoice? = none,
+}
 
 // A ruling is on a ticket in a row's words, so it doesn't carry over to another report.
 fn ruling_key(slip: Slip) -> (Text, Text) { (name_key(slip.ticket), name_key(slip.title)) }
@@ -58,17 +64,14 @@ fn to_reopen(rows: [Row]) -> List<DefectId> {
   })
 }
 
-table column_for(heading: Str) -> Str {
-  "ticket" or "id" or "folio"       => "ticket"
-  "equipment" or "part" or "equipo" => "equipment"
-  "defect" or "title" or "description" or "falla" or "descripcion" => "defect"
-  "reported" or "date" or "fecha"   => "reported"
-  else                              => ""
+pub fn review(text: Str, answers: Answers, site: Observatory, today: Day) -> Review {
+  var trial = copy site
+  sheet = read(text, answers.dates, today)
+  Review { layout: sheet.layout, rows: file_rows(sheet.lines, answers, edit trial, today) }
 }
 
-pub fn review(text: Str, answers: Answers, site: Observatory, today: Day) -> List<Row> {
-  var trial = copy site
-  file_rows(read(text, today), answers, edit trial, today)
+pub fn Review.is_ready(self) -> Bool {
+  @layout.is_settled() and @rows.all(row => row.is_understood())
 }
 
 pub fn Row.is_understood(self) -> Bool { @finding is :fresh | :known | :marked_done(_, some(_)) }
@@ -156,18 +159,20 @@ pub fn load(text: Str, answers: Answers, edit site: Observatory, today: Day) -> 
     defect == was
       or (not was.is_open()
         and defect == was.after(:reopen, today)
-        and any line in read(text, today) { is_ruled(was, :reopen, line.1, answers, site.plant) })
+        and any line in read(text, answers.dates, today).lines {
+          is_ruled(was, :reopen, line.1, answers, site.plant)
+        })
   }
 
-  claim if review(text, answers, old site, today) returns rows {
-    succeeds == rows.all(row => row.is_understood())
+  claim if review(text, answers, old site, today) returns reviewed {
+    succeeds == reviewed.is_ready()
   }
 
   // The harm: a part that the list says is broken counts as sound, though the crew hasn't said that
   // it's repaired. Its row is left out or stays done, or a misspelled name passes for new
   // equipment.
   claim if succeeds {
-    every line in read(text, today) {
+    every line in read(text, answers.dates, today).lines {
       is_vouched_for(line.1, answers.matches, (old site).plant)
         and (is_on_record(with_match(line.1, answers.matches), site)
           or any defect in site.logbook.defects {
@@ -177,10 +182,16 @@ pub fn load(text: Str, answers: Answers, edit site: Observatory, today: Day) -> 
   }
 
   // Nor do two different defects share one record, where a single repair would close both.
-  claim if succeeds { gives_each_defect_its_own_ticket(read(text, today)) }
+  claim if succeeds {
+    gives_each_defect_its_own_ticket(read(text, answers.dates, today).lines)
+  }
+
+  Sheet { layout, lines } = read(text, answers.dates, today)
+  if not layout.is_settled() {
+    fail Unreadable { message: "Choose the column with the dates first." }
+  }
 
   var trial = copy site
-  lines = read(text, today)
   rows = file_rows(lines, answers, edit trial, today)
   if not rows.all(row => row.is_understood()) {
     fail Unreadable { message: "Some rows still need attention." }
@@ -291,8 +302,10 @@ fn is_recognized(slip: Slip, matches: Matches, plant: Plant) -> Bool {
   name_key(chosen) == name_key(slip.equipment) or plant.find_part(chosen) is not none
 }
 
-fn read(text: Str, today: Day) -> List<(Int, Slip)> {
-  read_table(text, today) catch e {
+data Sheet { layout: Layout, lines: List<(Int, Slip)> }
+
+fn read(text: Str, dates: DateChoice?, today: Day) -> Sheet {
+  read_table(text, dates, today) catch e {
     match e {
       Unreadable(unreadable) => fail unreadable
       csv.ParseError(error) => fail Unreadable {
@@ -302,9 +315,10 @@ fn read(text: Str, today: Day) -> List<(Int, Slip)> {
   }
 }
 
-fn read_table(text: Str, today: Day) -> List<(Int, Slip)> {
+fn read_table(text: Str, dates: DateChoice?, today: Day) -> Sheet {
   var reader = csv.named_reader(text, csv.guess_separator(text))
-  reader.rename_columns(heading => column_for(name_key(heading)))
+  layout = Layout(reader.names, dates)
+  reader.rename_columns(columns.field_for)
   if not reader.names.has("equipment") or not reader.names.has("defect") {
     fail Unreadable {
       message: "The first line has to name the columns, with “equipment” and “defect” among them.",
@@ -314,7 +328,7 @@ fn read_table(text: Str, today: Day) -> List<(Int, Slip)> {
   var slips = List<(Int, Slip)>()
   while reader.next() {
     if reader.row.all(cell => cell.is_blank()) { continue }
-    date = tidy(reader.get("reported") else "")
+    date = if layout.date_at is some(at) { tidy(reader.row[at]) } else { "" }
     slip = Slip {
       ticket: tidy(reader.get("ticket") else ""),
       equipment: tidy(reader.get("equipment") else ""),
@@ -325,7 +339,7 @@ fn read_table(text: Str, today: Day) -> List<(Int, Slip)> {
     slips.push((reader.line, slip))
   }
 
-  slips
+  Sheet { layout, lines: slips }
 }
 
 fn examine(

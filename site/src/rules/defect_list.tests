@@ -1,9 +1,10 @@
+import ./columns { DateChoice }
 import ./example
 import ./fixtures { today }
 import ./plant { Part }
 
 fn findings(text: Str) -> List<Finding> {
-  review(text, Answers {}, example.observatory(today), today).map(row => row.finding)
+  review(text, Answers {}, example.observatory(today), today).rows.map(row => row.finding)
 }
 
 test "a Spanish spreadsheet is read, with its dates" {
@@ -93,7 +94,7 @@ test "a name that's matched to equipment which has since been renamed is unknown
   pump = Part { id: site.plant.find_part("Ion pump") else -1, name: "Ion pump" }
   expect site.plant.rename_part(pump, "Vacuum pump")
   text = "equipment,defect\nBomba,Noisy\n"
-  expect review(text, Answers { matches }, site, today).map(row => row.finding)
+  expect review(text, Answers { matches }, site, today).rows.map(row => row.finding)
     == [Finding.unknown_equipment]
   expect load(text, Answers { matches }, edit site, today) fails Unreadable { .. }
 }
@@ -127,7 +128,7 @@ test "every row is read, whatever its cells hold" (picks: List<(TitleNumber, Boo
     text.add("{line_end}{[quoted, quoted, "T-{at}", "Ion pump"].join(separator)}")
   }
 
-  slips = read(text, today).map(line => line.1)
+  slips = read(text, none, today).lines.map(line => line.1)
   expect slips.size == picks.size
   for at, slip in slips {
     title = awkward_titles[picks[at].0].replace("\n", " ").replace("  ", " ")
@@ -165,13 +166,14 @@ test "a done ticket that's listed twice takes one ruling, and is reopened once, 
   var answers = Answers {}
   expect load(text, answers, edit site, today) fails Unreadable { .. }
 
-  answers.rule_on(review(text, answers, site, today)[1].slip, :reopen)
+  answers.rule_on(review(text, answers, site, today).rows[1].slip, :reopen)
   expect load(text, answers, edit site, today) == Tally { reopened: 1 }
   expect site.logbook.defects[4] == Defect { ..covered, plan: :undecided, measure: none }
 }
 
 test "no list loads with its dates lost, whatever their column is called" (drawn: Text) {
   heading = each(drawn, "", "Opened", " FECHA")
+  if columns.field_for(heading) == "ticket" { return }
   var names: List<Text> = ["equipment", "defect"]
   var cells: List<Text> = ["Ion pump", "Noisy"]
   at = each(0..3)
@@ -180,6 +182,18 @@ test "no list loads with its dates lost, whatever their column is called" (drawn
 
   var site = example.observatory(today)
   text = "{names.join(",")}\n{cells.join(",")}"
-  _ = load(text, Answers {}, edit site, today) catch _ { return }
+  _ = load(text, Answers {}, edit site, today) catch _ {
+    // A heading that repeats another can't be read at all.
+    if columns.field_for(heading) is "equipment" | "defect" { return }
+    layout = review(text, Answers {}, site, today).layout
+    expect layout.ignored.map(column => column.at) == [at]
+    _ = load(
+      text,
+      Answers { dates: DateChoice { headings: layout.headings, at } },
+      edit site,
+      today,
+    )
+  }
+
   expect site.logbook.defects[10].report.date == today - 9
 }

@@ -4,25 +4,29 @@ import widgets/dialog
 import widgets/toasts
 import ./unsaved
 import ../desk
-import ../rules/defect_list { Answers, Row, Ruling, Tally }
+import ../rules/columns { DateChoice, Layout }
+import ../rules/days
+import ../rules/defect_list { Answers, Review, Row, Ruling, Tally }
 import ../rules/plant { name_key }
+import ../rules/readiness { in_words }
 
 const sample = "ticket,equipment,defect,reported\nD-120,Ion pump,Pressure is creeping up,\nD-121,Dome UPS,Fails its load test,\n"
 
-fn review(text: Str, answers: Answers) -> (List<Row>, Text?) {
-  if text.is_blank() { return ([], none) }
-  rows = defect_list.review(text, answers, desk.site, desk.today) catch unreadable {
-    return ([], unreadable.message)
+fn review(text: Str, answers: Answers) -> (Review, Text?) {
+  if text.is_blank() { return (Review {}, none) }
+  reviewed = defect_list.review(text, answers, desk.site, desk.today) catch unreadable {
+    return (Review {}, unreadable.message)
   }
 
-  (rows, none)
+  (reviewed, none)
 }
 
 pub view LoadDialog(on.close) {
   var text = ""
   var answers = Answers {}
   live reviewed = review(@text, @answers)
-  live rows = @reviewed.0
+  live rows = @reviewed.0.rows
+  live layout = @reviewed.0.layout
   live coming = Tally.of(@rows).total()
   live disputed = @rows.filter(row => row.finding is :marked_done(_, _))
   live unclear = @rows.count(row => not row.is_understood())
@@ -97,6 +101,7 @@ pub view LoadDialog(on.close) {
         </small>
       </div>
       if @reviewed.1 is some(message) { <p class="danger" role="alert">{message}</p> }
+      <Columns layout={@layout} on.choose={@answers.dates = value}/>
       if @disputed.size > 1 {
         <div class="row">
           <span>"{@disputed.size} rows are marked done here."</span>
@@ -106,7 +111,7 @@ pub view LoadDialog(on.close) {
         </div>
       }
       <ul class="list rows">
-        for row in @rows { <Reviewed row={row} answers={edit @answers}/> }
+        for row in @rows { <Reviewed row={row} is_dated={@layout.is_settled()} answers={edit @answers}/> }
       </ul>
       <footer class="row">
         if @unclear > 0 {
@@ -117,7 +122,7 @@ pub view LoadDialog(on.close) {
         <button class="end" on.click={cancel()}>"Cancel"</button>
         <button
           class="primary"
-          disabled={(@coming == 0 and @disputed.is_empty()) or @unclear > 0}
+          disabled={(@coming == 0 and @disputed.is_empty()) or not @reviewed.0.is_ready()}
           on.click={load()}
         >
           "Load {@coming.with_noun("defect")}"
@@ -127,7 +132,36 @@ pub view LoadDialog(on.close) {
   </dialog.AlertDialog>
 }
 
-view Reviewed(row: Row, edit answers: Answers) {
+view Columns(layout: Layout, on.choose: DateChoice?) {
+  live chosen: Text = match layout.choice {
+    none => ""
+    some(choice) => if choice.at is some(at) { "{at}" } else { "today" }
+  }
+
+  fn choose(option: Str) {
+    if option.is_empty() { return on.choose(none) }
+    on.choose(DateChoice { headings: layout.headings, at: option.to_int() })
+  }
+
+  if not layout.candidates.is_empty() {
+    <label>
+      "Which column has the reported dates?"
+      <select value={@chosen} on.change={choose(value)}>
+        <option value="">"Choose before loading"</option>
+        for column in layout.candidates { <option value="{column.at}">{column.name()}</option> }
+        <option value="today">"None, date them today"</option>
+      </select>
+    </label>
+  }
+  if not layout.ignored.is_empty() {
+    <p class="warning" id="ignored">
+      if layout.ignored.size == 1 { "Ignored column: " } else { "Ignored columns: " }
+      "{in_words(layout.ignored.map(column => column.name()))}."
+    </p>
+  }
+}
+
+view Reviewed(row: Row, is_dated: Bool, edit answers: Answers) {
   live name = row.slip.equipment
 
   fn choose(equipment: Str) {
@@ -143,6 +177,9 @@ view Reviewed(row: Row, edit answers: Answers) {
       "{@name}: {row.slip.title}"
       <small>
         "Line {row.line}" if not row.slip.ticket.is_empty() { " · {row.slip.ticket}" }
+        if is_dated and row.finding == :fresh and row.slip.date is some(date) {
+          " · reported {days.short(date.day_number(), desk.today)}"
+        }
       </small>
     </div>
     if row.finding == :unknown_equipment or @answers.matches.has(name_key(@name)) {
