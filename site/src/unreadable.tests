@@ -1,5 +1,5 @@
 // Saved data that can't be read may be all that the crew has, so it stays within their reach.
-import test_tabs { BrowserTab, css }
+import test_tabs { BrowserTab, css, open_tab }
 import ./visits { finish, open_example }
 
 with test_tabs
@@ -19,4 +19,36 @@ test "unreadable data is offered in the warning, and afterwards under Observator
   tab.click("Observatory")
   tab.click("Download the unreadable data")
   expect tab.downloads().map(file => file.text()) == ["garbage", "garbage"]
+}
+
+type Save = decision | note | replacement | other_tab
+
+test "every unreadable text can be had exactly as it was, whatever is saved next" {
+  set_time_limit(120s)
+  next = each(Save.decision, Save.note, Save.replacement, Save.other_tab)
+  text = each("", "\u{feff} \{\"name\": \"Cúpula\",\r\n")
+  tab = open_example()
+  spoil(tab, "earlier")
+  tab.click("Skip to tomorrow")
+  spoil(tab, text)
+  tab.click(css(".alert button"))
+
+  match next {
+    :decision => finish(tab, "D-115")
+    :other_tab => finish(open_tab("/"), "D-115")
+    :note => {
+      tab.click("Handover")
+      tab.type("A note for tonight", "Ice.")
+    }
+    :replacement => {
+      tab.click("Start your own")
+      tab.type("Name of the new observatory", "El Sauce")
+      tab.click("Start")
+      tab.click("Replace")
+    }
+  }
+
+  tab.click("Observatory")
+  for number in 1..=2 { tab.click("Download the unreadable data ({number} of 2)") }
+  expect tab.downloads().map(file => file.body) == [text.bytes, "earlier".bytes, text.bytes]
 }
