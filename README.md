@@ -26,9 +26,6 @@ the browser. It opens on an invented observatory, where **Skip to tomorrow** sho
 
 - **Should Undo say what it took back, and have a Redo?** Here it has neither, though its last step may
   be a report from hours ago.
-- **Is the browser's ordinary storage enough?** A browser that's killed can lose its last minute of
-  saves, and data that can't be read is set aside at the next change, where no button reaches it.
-  Sturdier storage would mean moving what crews have already saved.
 - **Which defects should a refusal name, if this one does the harm together with a deferral, and
   others in the queue do as much without it?** Here it names the deferral, and adds that other open
   defects would do that even without this one. Naming those too would leave some to spare.
@@ -56,6 +53,11 @@ The owner has settled these points that the brief left open:
   will get. If no date column is recognized and some column is ignored, the list is held up until the
   crew chooses which has the reported dates, or "None, date them today". The chosen column is checked
   like any date column.
+- **Saved data that can't be read is offered as a download,** exactly as it was, in its warning and
+  afterwards under Observatory.
+- **The page uses the browser's ordinary storage.** A browser that's killed can lose its last minute
+  of saves. There's room for about 5 MB, including any unreadable data, and the page says when a save
+  fails. A downloaded copy is the safeguard.
 
 ### Proved of the rules
 
@@ -169,6 +171,7 @@ model of a page, which is experimental.
   adds new equipment whose name is part of a listed one.
 - The dialogs for functions, reports and lists ask before Back or a reload discards what's been typed.
   A half-filled decision isn't kept when another defect or screen is opened.
+- If saved data has been unreadable more than once, each text has its own download.
 - A copy with a field that the page doesn't know is refused.
 - A defect can't be deleted. Correct it, or Undo it. Undo forgets its steps when another tab makes a
   change, and leaves the handover's note alone unless it's undoing a replacement.

@@ -22,6 +22,7 @@ import ./views/queue_screen { QueueScreen }
 import ./views/setup { ExampleNotice, Setup, SetupButton }
 import ./views/slip_dialog
 import ./views/tonight { Tonight }
+import ./views/unreadable { UnreadableWarning }
 
 const config = site.Config { base: "./" }
 
@@ -107,11 +108,7 @@ view Page() {
       </div>
     </Masthead>
     <main>
-      if desk.is_unreadable {
-        <p class="alert danger" role="alert">
-          "What this browser had saved can't be read, so this is the example. Restore a copy from Observatory."
-        </p>
-      }
+      if desk.is_unreadable { <UnreadableWarning/> }
       if desk.flaw is some(flaw) {
         <p class="alert danger" role="alert">
           "What this browser has saved is damaged: {flaw.problem} Answers may be wrong, and a copy of it can't be restored."

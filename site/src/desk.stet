@@ -66,6 +66,22 @@ pub fn undo_last() {
 // The note is saved at every key, so it stays out of Undo's history.
 pub fn write_note(note: Note) { _ = save((edit site, _) => site.note = copy note) }
 
+// The saved text, while it can't be read.
+pub fn unreadable_text() -> Text? {
+  if @is_unreadable { Storage.get(:local, "observatory") } else { none }
+}
+
+// That, and each earlier one. At the next save the slot sets such a text aside, as
+// "observatory.unread", then "observatory.unread.2" and so on.
+pub fn all_unreadable_texts() -> List<Text> {
+  var texts = Storage.keys(:local)
+    .filter(name => name.starts_with("observatory.unread"))
+    .sorted_by(name => name.size)
+    .filter_map(name => Storage.get(:local, name))
+  if unreadable_text() is some(text) and not texts.has(text) { texts.push(text) }
+  texts
+}
+
 // The example is saved at once, or its dates would slide along with the calendar.
 task keep_example {
   if @saved.found is none and not @saved.is_unreadable { @saved.set(@site) }

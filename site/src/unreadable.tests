@@ -11,6 +11,8 @@ fn spoil(tab: BrowserTab, text: Str) {
 
 test "unreadable data is offered in the warning, and afterwards under Observatory" {
   tab = open_example()
+  tab.click("Observatory")
+  expect not tab.is_visible("Download the unreadable data")
   spoil(tab, "garbage")
   tab.click(css(".alert button", text: "Download the unreadable data"))
 

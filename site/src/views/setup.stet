@@ -6,6 +6,7 @@ import uploads
 import widgets/dialog
 import widgets/toasts
 import ./queue_screen
+import ./unreadable { UnreadableData }
 import ../clock
 import ../desk
 import ../rules/copies
@@ -101,6 +102,7 @@ pub view Setup() {
               "Restore a copy"
             </uploads.FileButton>
           </div>
+          <UnreadableData/>
         </section>
         <footer class="row">
           <button class="ghost" on.click={await ask_to_replace(example.observatory(clock.today))}>
