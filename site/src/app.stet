@@ -93,6 +93,9 @@ claim before desk.replace_all(next) {
       or next.logbook.defects.is_empty())
 }
 
+// Nor is a step undone without their consent.
+claim before desk.undo_last() { dialog.confirm returned true }
+
 // Nothing else writes to the browser's storage.
 claim never uses Storage.set except [desk.save, desk.replace_all, desk.undo_last, desk.keep_example]
 

@@ -1,6 +1,6 @@
 // Undo's last step may be hours old, and there's no Redo, so it asks first.
 import test_tabs { BrowserTab, css, wait }
-import ./visits { open_example, report, tickets }
+import ./visits { finish, open_example, pick, put_off, report, tickets }
 
 with test_tabs
 
@@ -19,4 +19,77 @@ test "Undo asks before it takes back a report from three hours ago" {
   tab.click("Undo")
   tab.click("Take it back")
   expect not tickets(tab, "queued").has("LOCAL-1") and tab.is_disabled("Undo")
+}
+
+type Change =
+  | repair
+  | deferral
+  | send_back
+  | list
+  | function
+  | deletion
+  | rename
+  | skip
+  | fresh_start
+
+fn make(tab: BrowserTab, change: Change) {
+  if change is :function | :deletion | :rename { tab.click("Functions") }
+  match change {
+    :repair => finish(tab, "D-111")
+    :deferral => put_off(tab, "D-115", "2027-03-05")
+    :send_back => {
+      pick(tab, "D-102")
+      tab.click("Back to the queue")
+    }
+    :list => for button in ["Load a list", "Try a sample", "Load 2 defects"] { tab.click(button) }
+    :function => {
+      tab.click("Edit Call for help")
+      tab.type("Backups required", "1")
+      tab.click("Save")
+    }
+    :deletion => for button in ["Edit Call for help", "Delete function", "Delete"] {
+      tab.click(button)
+    }
+    :rename => {
+      tab.click("Rename Dome UPS")
+      tab.type("New name", "Battery")
+      tab.click("Rename")
+    }
+    :skip => tab.click("Skip to tomorrow")
+    :fresh_start => {
+      tab.click("Start your own")
+      tab.type("Name of the new observatory", "El Sauce")
+      for button in ["Start", "Replace"] { tab.click(button) }
+    }
+  }
+}
+
+test "Undo names the step that it would take back, and then the one before" {
+  set_time_limit(120s)
+  (change, name) = each(
+    (Change.repair, "the repair of D-111, Portable shutter winch"),
+    (Change.deferral, "the deferral of D-115, Control room heater"),
+    (Change.send_back, "the return to the queue of D-102, VHF repeater"),
+    (Change.list, "loading a list (2 defects added)"),
+    (Change.function, "saving the function “Call for help”"),
+    (Change.deletion, "deleting the function “Call for help”"),
+    (Change.rename, "renaming Dome UPS to Battery"),
+    (Change.skip, "skipping to 3 Mar"),
+    (Change.fresh_start, "replacing Cerro Vizcacha (10 defects) with El Sauce (0 defects)"),
+  )
+  tab = open_example()
+  tab.click("Skip to tomorrow")
+  before = tab.stored(:local, "observatory")
+  make(tab, change)
+  after = tab.stored(:local, "observatory")
+
+  for (answer, expected) in [("Keep it", after), ("Take it back", before)] {
+    tab.click("Undo")
+    expect question(tab) == "Take back {name}?"
+    tab.click(answer)
+    expect tab.stored(:local, "observatory") == expected
+  }
+
+  tab.click("Undo")
+  expect question(tab) == "Take back skipping to 2 Mar?"
 }
