@@ -24,8 +24,6 @@ the browser. It opens on an invented observatory, where **Skip to tomorrow** sho
 
 ## Open questions
 
-- **Should Undo say what it took back, and have a Redo?** Here it has neither, though its last step may
-  be a report from hours ago.
 - **Which defects should a refusal name, if this one does the harm together with a deferral, and
   others in the queue do as much without it?** Here it names the deferral, and adds that other open
   defects would do that even without this one. Naming those too would leave some to spare.
@@ -53,6 +51,8 @@ The owner has settled these points that the brief left open:
   will get. If no date column is recognized and some column is ignored, the list is held up until the
   crew chooses which has the reported dates, or "None, date them today". The chosen column is checked
   like any date column.
+- **Undo asks first,** naming the step and its ticket, function, equipment or number of defects.
+  Declining changes nothing. There's no Redo.
 - **Saved data that can't be read is offered as a download,** exactly as it was, in its warning and
   afterwards under Observatory.
 - **The page uses the browser's ordinary storage.** A browser that's killed can lose its last minute
@@ -134,7 +134,7 @@ model of a page, which is experimental.
 - **A function is changed or dropped only in a step that saves or deletes one.**
 - **A consistent observatory stays consistent,** so its own copy passes the checks.
 - **The logbook is replaced only once the crew has confirmed,** and only by a checked copy, the example
-  or an empty one.
+  or an empty one. A step is undone only once they've confirmed, too.
 
 ### Where the proofs stop
 

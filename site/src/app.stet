@@ -99,12 +99,32 @@ claim before desk.undo_last() { dialog.confirm returned true }
 // Nothing else writes to the browser's storage.
 claim never uses Storage.set except [desk.save, desk.replace_all, desk.undo_last, desk.keep_example]
 
+action ask_to_undo() {
+  skip if running
+
+  if not await dialog.confirm(
+    "Take back {desk.last_step_name}?",
+    detail: "There's no Redo.",
+    accept: "Take it back",
+    decline: "Keep it",
+    is_destructive: true,
+  ) {
+    return
+  }
+
+  if not desk.can_undo {
+    return toasts.show("Another tab has made a change, so nothing was taken back.", kind: :error)
+  }
+
+  desk.undo_last()
+}
+
 view Page() {
   <div>
     <Masthead>
       <Navigation/>
       <div class="tools">
-        <button class="ghost small" disabled={not desk.can_undo} on.click={desk.undo_last()}>
+        <button class="ghost small" disabled={not desk.can_undo} on.click={ask_to_undo()}>
           <Icon name={icons.undo_2}/>"Undo"
         </button>
         <SetupButton/>

@@ -28,13 +28,29 @@ fn make_with(id: DefectId, choose: pure fn(edit Plant) -> Decision fails Refusal
     chosen = choose(edit site.plant)
     site.decide(id, chosen, today)
     chosen
-  }) catch refusal {
+  }, made => step_name(id, made)) catch refusal {
     toasts.show(refusal.message, kind: :error)
     return false
   }
 
   toasts.show("{desk.logbook.defects[id].report.ticket} {outcome(decision)}.", duration: 3s)
   true
+}
+
+fn step_name(id: DefectId, decision: Decision) -> Text {
+  step = match decision {
+    :fix_today => "the plan to fix"
+    :defer(_, _) => "the deferral of"
+    :cover(_) => "the cover for"
+    :record_measure(_) => "the measure for"
+    :remove_measure => "the removal of the measure for"
+    :send_back => "the return to the queue of"
+    :reopen => "the reopening of"
+    :correct(_, _) => "the correction of"
+    :mark_done => "the repair of"
+  }
+
+  "{step} {desk.site.name_of(id)}"
 }
 
 fn outcome(decision: Decision) -> Text {

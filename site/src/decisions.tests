@@ -1,5 +1,5 @@
 import test_tabs { css, open_blank_tab, open_tab, wait }
-import ./visits { add_chip, finish, headline, open_example, pick, put_off, tickets, tiles }
+import ./visits { add_chip, finish, headline, open_example, pick, put_off, tickets, tiles, undo }
 
 with test_tabs
 
@@ -135,7 +135,7 @@ test "a double click finishes one repair, and Undo takes it back" {
 
   tab.double_click("Mark D-111 done")
   expect tickets(tab, "fixing") == ["D-112"]
-  tab.click("Undo")
+  undo(tab)
   expect tickets(tab, "fixing") == ["D-111", "D-112"] and tiles(tab)[0] == "no backup"
 }
 

@@ -8,9 +8,12 @@ import ./rules/example
 import ./rules/observatory { Note, Observatory }
 
 // The note isn't part of a step, unless the step replaced the whole observatory.
-data Step { before: Observatory, is_replacement: Bool = false }
+data Step { before: Observatory, earlier_name: Text, is_replacement: Bool = false }
 
 var history = undo.History<Step>.new(max_steps: 50)
+
+// What Undo would take back, as in "the report of D-1, Ion pump".
+pub var last_step_name = ""
 
 live saved =
   storage.slot("observatory", example.observatory(clock.today), on.outside_change: @history.clear())
@@ -27,11 +30,16 @@ pub live is_unreadable = @saved.is_unreadable
 pub live flaw = copies.flaw_in(@site)
 pub live can_undo = @history.can_undo()
 
-// Makes a change, as one step for Undo.
-pub fn change<R: Owned, E>(make_change: pure fn(edit Observatory, Day) -> R fails E) -> R {
+// Makes a change, as one step for Undo. The step is named once it's been made.
+pub fn change<R: Owned, E>(make_change: pure fn(edit Observatory, Day) -> R fails E, name_step: fn(R) -> Text) -> R {
   (before, outcome) = save(make_change)
-  if before != @site { @history.record(Step { before }) }
+  if before != @site { record(before, name_step(outcome)) }
   outcome
+}
+
+fn record(take before: Observatory, name: Str, is_replacement: Bool = false) {
+  @history.record(Step { before, earlier_name: @last_step_name, is_replacement })
+  @last_step_name = name
 }
 
 // Every change goes through here. It's given the day as it is at this moment, since the last tick
@@ -53,13 +61,17 @@ fn about_to_save(_was: Observatory, _now: Observatory, _today: Day) {}
 // Puts another observatory in this one's place, as one step for Undo.
 pub fn replace_all(next: Observatory) {
   before = @saved.change(it => replace(edit it, copy next))
-  if before != @site { @history.record(Step { before, is_replacement: true }) }
+  name = "replacing {summary(before)} with {summary(next)}"
+  if before != @site { record(before, name, is_replacement: true) }
 }
 
+fn summary(of: Observatory) -> Text { "{of.name} ({of.logbook.defects.size.with_noun("defect")})" }
+
 pub fn undo_last() {
-  var step = Step { before: @site }
+  var step = Step { before: @site, earlier_name: @last_step_name }
   if not @history.undo(edit step) { return }
   if not step.is_replacement { step.before.note = @site.note }
+  @last_step_name = step.earlier_name
   @saved.set(step.before)
 }
 

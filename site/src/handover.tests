@@ -1,5 +1,5 @@
 import test_tabs { BrowserTab, css, wait }
-import ./visits { finish, open_example, pick }
+import ./visits { finish, open_example, pick, undo }
 
 with test_tabs
 
@@ -75,7 +75,7 @@ test "the note outlasts Undo, a reload and midnight, but not the night" {
   finish(tab, "D-111")
   tab.click("Handover")
   tab.type("A note for tonight", "Ice.")
-  tab.click("Undo")
+  undo(tab)
   tab.reload()
   wait(18h)
   expect lines(tab, "note") == ["Note: Ice."]
@@ -99,7 +99,7 @@ test "undoing a restore brings back tonight's note" {
   tab.click("Observatory")
   tab.type(css("input[type=file]"), "old.json")
   tab.click("Replace")
-  tab.click("Undo")
+  undo(tab)
   tab.click("Handover")
   expect lines(tab, "note") == ["Note: Ice on the catwalk."]
 }
@@ -130,6 +130,6 @@ test "undoing any replacement brings back the whole observatory, whichever had a
   tab.click("Replace")
   tab.click("Handover")
   if gets_note { tab.type("A note for tonight", "Trying this out.") }
-  tab.click("Undo")
+  undo(tab)
   expect tab.stored(:local, "observatory") == before
 }

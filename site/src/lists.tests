@@ -55,6 +55,8 @@ test "reopened tickets come back with their past, in one step, though no row is 
   expect tiles(tab)[0] == "no backup" and headline(tab) == "No, it can't wait."
 
   tab.click("Undo")
+  expect tab.is_visible("Take back loading a list (0 defects added, and 2 reopened)?")
+  tab.click("Take it back")
   expect tab.stored(:local, "observatory") == before
 }
 

@@ -2,7 +2,7 @@
 import test_tabs { BrowserTab, css, open_tab }
 import ./rules/copies
 import ./rules/observatory { Observatory }
-import ./visits { add_chip, headline, open_example, pick, report, tiles }
+import ./visits { add_chip, headline, open_example, pick, report, tiles, undo }
 
 with test_tabs
 
@@ -40,7 +40,7 @@ test "undoing a rename doesn't turn a refused cover into a yes" {
   tab.type("Temporary measure", "Rope")
   add_chip(tab, "It relies on", "Motor A")
   expect headline(tab) == "No, this measure isn't enough."
-  tab.click("Undo")
+  undo(tab)
   expect tab.is_disabled("Cover it")
 }
 
@@ -159,7 +159,7 @@ test "an editor doesn't overwrite or delete the function that now has its id" {
   add_function(other, "Boil water")
   tab = open_tab("/?screen=functions")
   tab.click("Edit Boil water")
-  other.click("Undo")
+  undo(other)
   add_function(other, "Pump the sump")
 
   if each(true, false) {
@@ -179,7 +179,7 @@ test "renaming doesn't touch the part that now has its id" {
   tab = open_tab("/?screen=functions")
   tab.click("Rename Boiler")
   tab.type("New name", "Kettle")
-  other.click("Undo")
+  undo(other)
   report(other, "Sump pump", "Blocked")
   if tab.is_enabled("Rename") { tab.click("Rename") }
   expect saved(tab).plant.parts.last()?.name == "Sump pump"

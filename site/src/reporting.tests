@@ -1,5 +1,5 @@
 import test_tabs { css }
-import ./visits { headline, open_example, pick, report, tickets, tiles }
+import ./visits { headline, open_example, pick, report, tickets, tiles, undo }
 
 with test_tabs
 
@@ -57,7 +57,7 @@ test "a list with a misspelled name is held until the crew says what it means" {
   tab.type("Equipment on line 4", "Main shutter motor")
   tab.click("Load 2 defects")
   expect tickets(tab, "queued").size == 8 and tiles(tab)[0] == "not working"
-  tab.click("Undo")
+  undo(tab)
   expect tickets(tab, "queued").size == 6
 }
 

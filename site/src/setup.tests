@@ -1,6 +1,6 @@
 import test_tabs { BrowserTab, css, open_blank_tab, open_tab, wait }
 import ./rules/copies
-import ./visits { finish, headline, open_example, pick, put_off, report, tickets, tiles }
+import ./visits { finish, headline, open_example, pick, put_off, report, tickets, tiles, undo }
 
 with test_tabs
 
@@ -36,7 +36,7 @@ test "a blank observatory says where to begin on every screen" {
   expect tab.is_visible("Nothing is deferred.")
   tab.click("Handover")
   expect tab.is_visible("No vital functions have been described, so nothing has been tested.")
-  tab.click("Undo")
+  undo(tab)
   expect tab.texts(css("#today")) == ["Cerro Vizcacha · Mon 1 Mar 2027"]
 }
 
@@ -105,7 +105,7 @@ test "an old copy says what it would set back, and Undo brings that back" {
   )
   tab.click("Replace")
   expect tickets(tab, "repaired") == ["D-111"]
-  tab.click("Undo")
+  undo(tab)
   expect tab.stored(:local, "observatory") == before
 }
 

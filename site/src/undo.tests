@@ -1,5 +1,5 @@
 // Undo's last step may be hours old, and there's no Redo, so it asks first.
-import test_tabs { BrowserTab, css, wait }
+import test_tabs { BrowserTab, css, open_tab, wait }
 import ./visits { finish, open_example, pick, put_off, report, tickets }
 
 with test_tabs
@@ -92,4 +92,14 @@ test "Undo names the step that it would take back, and then the one before" {
 
   tab.click("Undo")
   expect question(tab) == "Take back skipping to 2 Mar?"
+}
+
+test "a change that another tab makes while Undo is asking isn't lost" {
+  tab = open_example()
+  finish(tab, "D-111")
+  tab.click("Undo")
+  finish(open_tab("/"), "D-115")
+  tab.click("Take it back")
+  expect tickets(tab, "repaired") == ["D-111", "D-115"]
+  expect tab.is_visible("Another tab has made a change, so nothing was taken back.")
 }

@@ -51,3 +51,8 @@ pub fn propose_cover(tab: BrowserTab, ticket: Str, measure: Str, relies_on: [Str
   tab.type("Temporary measure", measure)
   for name in relies_on { add_chip(tab, "It relies on", name) }
 }
+
+pub fn undo(tab: BrowserTab) {
+  tab.click("Undo")
+  tab.click("Take it back")
+}

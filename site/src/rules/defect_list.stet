@@ -56,6 +56,11 @@ pub fn Tally.of(rows: [Row]) -> Tally {
 
 pub fn Tally.total(self) -> Int { @added + @reopened }
 
+pub fn Tally.in_words(self, place: Str = "") -> Text {
+  added = "{@added.with_noun("defect")} added{place}"
+  if @reopened > 0 { "{added}, and {@reopened} reopened" } else { added }
+}
+
 fn to_reopen(rows: [Row]) -> List<DefectId> {
   rows.filter_map(row => if row.finding is :marked_done(id, some(:reopen)) {
     some(id)

@@ -62,6 +62,11 @@ pub fn Observatory.decide(edit self, id: DefectId, decision: Decision, today: Da
   @logbook.decide(id, decision, @plant.functions, today)
 }
 
+pub fn Observatory.name_of(self, id: DefectId) -> Text {
+  report = @logbook.defects[id].report
+  "{report.ticket}, {@plant.part_name(report.part)}"
+}
+
 pub fn Observatory.refers_to(self, part: PartId) -> Bool {
   @plant.functions.any(function => function.uses(part))
     or @logbook.defects.any(

@@ -60,13 +60,13 @@ pub view LoadDialog(on.close) {
   fn load() {
     (list, chosen) = (copy @text, copy @answers)
     loaded = desk.change(
-      (edit site, today) => defect_list.load(list, chosen, edit site, today)
+      (edit site, today) => defect_list.load(list, chosen, edit site, today),
+      tally => "loading a list ({tally.in_words()})",
     ) catch unreadable {
       return toasts.show(unreadable.message, kind: :error)
     }
 
-    reopened = if loaded.reopened > 0 { ", and {loaded.reopened} reopened" } else { "" }
-    toasts.show("{loaded.added.with_noun("defect")} added to the queue{reopened}.", kind: :success)
+    toasts.show("{loaded.in_words(place: " to the queue")}.", kind: :success)
     on.close()
   }
 
