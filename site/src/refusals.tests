@@ -65,6 +65,8 @@ test "a function that's short anyway is given its state, and the defects that do
 test "a deferral is named before the queue's defects, though they'd do as much without it" {
   tab = open_example()
   report(tab, "Grid feed", "Pole down")
-  expect reasons(tab)[0]
-    == "It's harmless on its own, but together with D-105 (Diesel generator, already deferred) it leaves “Close the dome” with no backup. Other open defects would do that even without it. The crew requires 1 backup."
+  expect reasons(tab) == [
+    "It's harmless on its own, but together with D-105 (Diesel generator, already deferred) it leaves “Close the dome” with no backup. D-097 (Auxiliary shutter motor, already deferred) and D-111 (Portable shutter winch, still in the queue) would do that even without it. The crew requires 1 backup.",
+    "It's harmless on its own, but together with D-105 (Diesel generator, already deferred) it leaves “Keep the camera cold” with no backup. D-112 (Nitrogen dewar, still in the queue) would do that even without it. The crew requires 1 backup.",
+  ]
 }
