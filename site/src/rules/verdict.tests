@@ -100,6 +100,14 @@ fn check_reason(reason: Str, function: Function, book: Logbook, night: Day) {
   if reason.contains("harmless") { expect left_by(function, faults, [0]) >= function.required }
   expect (reason.contains("anyway") or reason.contains("even without it"))
     == (left_by(function, faults, all[1..]) == worst and not blamed.is_empty())
+
+  without_it =
+    reason.split_text(". ").list().first_where(it => it.contains("even without it")) else return
+  (others, _) = read_back(without_it)
+  expect left_by(function, faults, others) == worst
+  for spare in others {
+    expect left_by(function, faults, others.filter(id => id != spare)) > worst
+  }
 }
 
 test "each reason is true of just the defects that it names, and gives the worst" (seed: u32) {
