@@ -22,14 +22,6 @@ the browser. It opens on an invented observatory, where **Skip to tomorrow** sho
 
 **Observatory** starts a logbook of your own, and saves or restores a copy.
 
-## Open questions
-
-- **Which defects should a refusal name, if this one does the harm together with a deferral, and
-  others in the queue do as much without it?** Here it names the deferral, and adds that other open
-  defects would do that even without this one. Naming those too would leave some to spare.
-- **May an old copy be restored, though it loses later deferrals and extensions?** Here it may, since
-  it can be all that's left. The page first names what it would set back.
-
 ## The rules
 
 The owner has settled these points that the brief left open:
@@ -58,6 +50,9 @@ The owner has settled these points that the brief left open:
 - **The page uses the browser's ordinary storage.** A browser that's killed can lose its last minute
   of saves. There's room for about 5 MB, including any unreadable data, and the page says when a save
   fails. A downloaded copy is the safeguard.
+- **A refusal names the deferral first.** If other open defects would do as much without this one, it
+  then names a set of them that alone leaves the function in that state, with none to spare.
+- **An old copy may be restored,** after a warning that names what it would set back.
 
 ### Proved of the rules
 
@@ -83,7 +78,7 @@ These hold for any functions, defects and dates. The claims are in site/src/rule
   deferral's last night. It shows a function as short just when the deferral is refused for its backups.
 - **The defects that are blamed for a short function** would, with no others open, leave it in the
   state that it has with all of them: stopped, or with that many backups. It would be better off
-  without any one of them.
+  without any one of them. The same holds of the others that would do as much without this defect.
 - **A repair counts only once it's marked done.** No other decision closes a defect, and every open
   defect counts as a fault.
 - **A deferral is back in the queue's list from its date on.** No decision changes when a defect was
@@ -152,8 +147,7 @@ model of a page, which is experimental.
 
 - A refusal gives each short function's state on the deferral's last night. It says first if the
   function is short with nothing broken, or with this defect alone, and then what makes it worse.
-  Where several sets of defects would do, it prefers deferred ones. It says so if other defects do as
-  much without this one.
+  Where several sets of defects would do, it prefers deferred ones.
 - The advice gives every single repair that would allow the deferral, and the latest date that would.
 - The handover sends the operator to each way that still works, for every need with a part out.
 - A covered part is already out, so wherever it's named as the next failure, it's named as its cover.

@@ -26,6 +26,8 @@ pub data Impact {
   // With every open defect but this one.
   with_others: Backups,
   cause: Cause?,
+  // If this defect is among the causes, a set of others that does as much without it.
+  enough_without: List<DefectId>?,
   critical: List<PartId>,
 }
 
@@ -156,6 +158,11 @@ spec fn Impact.is_true_of(self, own: Fault, others: [Other]) -> Bool {
     and is_count(@with_others, @function, rest)
     and (@cause is none) == (@with_open >= @function.required)
     and (if @cause is some(cause) { accounts_for(cause, @function, @with_open, own, others) })
+    and (@enough_without is not none)
+      == (@cause is some(:alone | :combined(_)) and @with_others == @with_open)
+    and (if @enough_without is some(ids) {
+      are_just_enough(ids, @function, @with_open, [], others)
+    })
     and every part: PartId {
       @critical.has(part)
         == (works(@function, rest + [own], []) and not works(@function, rest + [own], [part]))
@@ -221,6 +228,20 @@ spec fn accounts_for(
     }
 }
 
+// With just these defects and the given faults, the function would be in this state, and it would
+// be better off without any one of the defects.
+spec fn are_just_enough(
+  ids: [DefectId],
+  function: Function,
+  state: Backups,
+  given: [Fault],
+  others: [Other],
+) -> Bool {
+  leaves(function, faults_named(ids, others) + given, state) and every spare in ids {
+    outlasts(function, faults_named(ids.filter(id => id != spare), others) + given, state + 1)
+  }
+}
+
 fn impact_on(function: Function, own: Fault, others: [Other]) -> Impact {
   proved require are_distinct(others)
   claim result.function == function and result.is_true_of(own, others)
@@ -228,6 +249,13 @@ fn impact_on(function: Function, own: Fault, others: [Other]) -> Impact {
 
   all = faults_of(others) + [own]
   with_open = backups.count(function, all)
+  with_others = backups.count(function, faults_of(others))
+  cause: Cause? = if with_open < function.required {
+    cause_of(function, with_open, own, others)
+  } else {
+    none
+  }
+
   Impact {
     function,
     unbroken: backups.count(function, []),
@@ -237,9 +265,10 @@ fn impact_on(function: Function, own: Fault, others: [Other]) -> Impact {
       faults_of(others.filter(other => other.is_deferred)) + [own],
     ),
     with_open,
-    with_others: backups.count(function, faults_of(others)),
-    cause: if with_open < function.required {
-      cause_of(function, with_open, own, others)
+    with_others,
+    cause,
+    enough_without: if cause is some(:alone | :combined(_)) and with_others == with_open {
+      just_enough(function, with_open, [], others)
     } else {
       none
     },
@@ -247,8 +276,6 @@ fn impact_on(function: Function, own: Fault, others: [Other]) -> Impact {
   }
 }
 
-// Drops each defect that the function would be no better off without. Those that aren't deferred
-// are dropped first, so that a combination of deferrals is named whenever there is one.
 fn cause_of(function: Function, state: Backups, own: Fault, others: [Other]) -> Cause {
   proved require are_distinct(others) and others.size < Size.max_items()
   proved require leaves(function, faults_of(others) + [own], state)
@@ -261,31 +288,47 @@ fn cause_of(function: Function, state: Backups, own: Fault, others: [Other]) -> 
   if not backups.withstands(function, [], better) { return :by_design }
   if not backups.withstands(function, [own], better) { return :alone }
 
+  ids = just_enough(function, state, [own], others)
+  named = faults_of(others.filter(other => ids.has(other.id)))
+  if backups.withstands(function, named, better) { return :combined(ids) }
+  proof enough_by_themselves(ids, function, state, own, others)
+  :others(ids)
+}
+
+// Drops each defect that the function would be no better off without. Those that aren't deferred
+// are dropped first, so that a combination of deferrals is named whenever there is one.
+fn just_enough(
+  function: Function,
+  state: Backups,
+  given: [Fault],
+  others: [Other],
+) -> List<DefectId> {
+  proved require are_distinct(others) and others.size + given.size <= Size.max_items()
+  proved require leaves(function, faults_of(others) + given, state)
+  claim are_just_enough(result, function, state, given, others)
+
+  all = faults_of(others) + given
+  better = state + 1
   var needed = others.filter(other => depends_on(function, other.fault.part, all))
-  proof only_dependencies_matter(function, faults_of(needed) + [own], all, better)
+  proof only_dependencies_matter(function, faults_of(needed) + given, all, better)
   candidates = needed.sorted_by(other => other.is_deferred)
   for at, candidate in candidates {
     invariant needed.size <= others.size
     invariant every kept in needed { others.has(kept) and candidates.has(kept) }
-    invariant not outlasts(function, faults_of(needed) + [own], better)
+    invariant not outlasts(function, faults_of(needed) + given, better)
     invariant every tried in candidates[..at] {
       if needed.has(tried) {
-        outlasts(function, without(tried.id, needed) + [own], better)
+        outlasts(function, without(tried.id, needed) + given, better)
       }
     }
 
     rest = needed.filter(other => other.id != candidate.id)
-    proof what_was_needed_still_is(function, better, own, needed, rest)
-    if not backups.withstands(function, faults_of(rest) + [copy own], better) { needed = rest }
+    proof what_was_needed_still_is(function, better, given, needed, rest)
+    if not backups.withstands(function, faults_of(rest) + given, better) { needed = rest }
   }
 
-  ids = needed.map(other => other.id)
-  proof naming_loses_nothing(function, state, own, others, needed)
-  if backups.withstands(function, faults_of(needed), better) {
-    :combined(ids)
-  } else {
-    :others(ids)
-  }
+  proof naming_loses_nothing(function, state, given, others, needed)
+  needed.map(other => other.id)
 }
 
 fn would_unblock(

@@ -44,21 +44,22 @@ proof fn without_has(id: DefectId, others: [Other]) {
 proof fn what_was_needed_still_is(
   function: Function,
   failures: Int,
-  own: Fault,
+  given: [Fault],
   needed: [Other],
   rest: [Other],
 ) {
-  require rest.size <= needed.size < Size.max_items() and every kept in rest { needed.has(kept) }
+  require rest.size <= needed.size and needed.size + given.size <= Size.max_items()
+  require every kept in rest { needed.has(kept) }
   claim every kept in rest {
-    if outlasts(function, without(kept.id, needed) + [own], failures) {
-      outlasts(function, without(kept.id, rest) + [own], failures)
+    if outlasts(function, without(kept.id, needed) + given, failures) {
+      outlasts(function, without(kept.id, rest) + given, failures)
     }
   } by {
     without_has(kept.id, needed)
     fewer_is_no_worse(
       function,
-      without(kept.id, rest) + [own],
-      without(kept.id, needed) + [own],
+      without(kept.id, rest) + given,
+      without(kept.id, needed) + given,
       failures,
     )
   }
@@ -68,34 +69,29 @@ proof fn what_was_needed_still_is(
 proof fn naming_loses_nothing(
   function: Function,
   state: Backups,
-  own: Fault,
+  given: [Fault],
   others: [Other],
   needed: [Other],
 ) {
-  require are_distinct(others) and needed.size <= others.size < Size.max_items()
+  require are_distinct(others) and needed.size <= others.size
+  require others.size + given.size <= Size.max_items()
   require every kept in needed { others.has(kept) }
-  require outlasts(function, faults_of(others) + [own], state)
-  require not outlasts(function, faults_of(needed) + [own], state + 1)
+  require outlasts(function, faults_of(others) + given, state)
+  require not outlasts(function, faults_of(needed) + given, state + 1)
   require every kept in needed {
-    outlasts(function, without(kept.id, needed) + [own], state + 1)
+    outlasts(function, without(kept.id, needed) + given, state + 1)
   }
 
-  claim if outlasts(function, faults_of(needed), state + 1) {
-    accounts_for(:combined(needed.map(other => other.id)), function, state, own, others)
-  } else {
-    accounts_for(:others(needed.map(other => other.id)), function, state, own, others)
-  }
+  claim are_just_enough(needed.map(other => other.id), function, state, given, others)
 
   ids = needed.map(other => other.id)
   named = faults_named(ids, others)
   prove every fault in named { faults_of(needed).has(fault) }
   prove every fault in faults_of(needed) { named.has(fault) }
-  fewer_is_no_worse(function, named + [own], faults_of(others) + [own], state)
-  fewer_is_no_worse(function, faults_of(needed) + [own], named + [own], state + 1)
-  fewer_is_no_worse(function, named, faults_of(needed), state + 1)
+  fewer_is_no_worse(function, named + given, faults_of(others) + given, state)
+  fewer_is_no_worse(function, faults_of(needed) + given, named + given, state + 1)
   prove every spare in ids {
-    outlasts(function, faults_named(ids.filter(id => id != spare), others) + [own], state + 1)
-      and outlasts(function, faults_named(ids.filter(id => id != spare), others), state + 1)
+    outlasts(function, faults_named(ids.filter(id => id != spare), others) + given, state + 1)
   } by {
     rest = faults_named(ids.filter(id => id != spare), others)
     without_has(spare, needed)
@@ -104,7 +100,28 @@ proof fn naming_loses_nothing(
     }
 
     prove every fault in rest { without(spare, needed).has(fault) }
-    fewer_is_no_worse(function, rest + [own], without(spare, needed) + [own], state + 1)
+    fewer_is_no_worse(function, rest + given, without(spare, needed) + given, state + 1)
+  }
+}
+
+// If they do as much without this defect as with it, they still have none to spare.
+proof fn enough_by_themselves(
+  ids: [DefectId],
+  function: Function,
+  state: Backups,
+  own: Fault,
+  others: [Other],
+) {
+  require others.size < Size.max_items() and are_just_enough(ids, function, state, [own], others)
+  require not outlasts(function, faults_named(ids, others), state + 1)
+  claim accounts_for(:others(ids), function, state, own, others)
+
+  fewer_is_no_worse(function, faults_named(ids, others), faults_named(ids, others) + [own], state)
+  prove every spare in ids {
+    outlasts(function, faults_named(ids.filter(id => id != spare), others), state + 1)
+  } by {
+    rest = faults_named(ids.filter(id => id != spare), others)
+    fewer_is_no_worse(function, rest, rest + [own], state + 1)
   }
 }
 

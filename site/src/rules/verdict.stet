@@ -118,8 +118,8 @@ fn explain(impact: Impact, cause: Cause, book: Logbook, plant: Plant, today: Day
     }
   }
 
-  if cause is :alone | :combined(_) and impact.with_others == impact.with_open {
-    sentences.push("Other open defects would do that even without it.")
+  if impact.enough_without is some(ids) {
+    sentences.push("{named(ids, book, plant, today)} would do that even without it.")
   }
 
   "{sentences.join(" ")} The crew requires {required.with_noun("backup")}."
