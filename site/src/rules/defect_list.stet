@@ -203,13 +203,18 @@ pub fn load(text: Str, answers: Answers, edit site: Observatory, today: Day) -> 
   }
 
   ids = to_reopen(rows)
-  prove every id in ids {
-    any line in lines {
-      is_ruled(trial.logbook.defects[id], :reopen, line.1, answers, trial.plant)
+  prove every id, was in (old site).logbook.defects {
+    if ids.has(id) {
+      any line in lines { is_ruled(was, :reopen, line.1, answers, trial.plant) }
     }
   }
 
   trial.logbook.reopen(ids)
+  prove every id, defect in trial.logbook.defects {
+    was = (old site).logbook.defects.get(id) else Defect { report: defect.report }
+    defect == was or (id < (old site).logbook.defects.size and ids.has(id))
+  }
+
   prove every at, row in rows {
     if row.finding is :marked_done(id, some(:repaired)) {
       is_ruled(trial.logbook.defects[id], :repaired, lines[at].1, answers, trial.plant)
