@@ -24,11 +24,14 @@ pub fn correct(id: DefectId, slip: Slip) -> Bool {
 }
 
 fn make_with(id: DefectId, choose: pure fn(edit Plant) -> Decision fails Refusal) -> Bool {
-  decision = desk.change((edit site, today) => {
-    chosen = choose(edit site.plant)
-    site.decide(id, chosen, today)
-    chosen
-  }, made => step_name(id, made)) catch refusal {
+  decision = desk.change(
+    (edit site, today) => {
+      chosen = choose(edit site.plant)
+      site.decide(id, chosen, today)
+      chosen
+    },
+    made => step_name(id, made),
+  ) catch refusal {
     toasts.show(refusal.message, kind: :error)
     return false
   }

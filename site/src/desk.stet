@@ -31,7 +31,10 @@ pub live flaw = copies.flaw_in(@site)
 pub live can_undo = @history.can_undo()
 
 // Makes a change, as one step for Undo. The step is named once it's been made.
-pub fn change<R: Owned, E>(make_change: pure fn(edit Observatory, Day) -> R fails E, name_step: fn(R) -> Text) -> R {
+pub fn change<R: Owned, E>(
+  make_change: pure fn(edit Observatory, Day) -> R fails E,
+  name_step: fn(R) -> Text,
+) -> R {
   (before, outcome) = save(make_change)
   if before != @site { record(before, name_step(outcome)) }
   outcome

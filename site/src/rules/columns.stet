@@ -25,7 +25,9 @@ pub fn Layout.new(headings: [Text], given: DateChoice?) -> Layout {
     .filled_by(headings.size, at => Column { at, heading: tidy(headings[at]) })
     .filter(column => field_for(column.heading).is_empty())
   recognized = headings.find_where(heading => field_for(heading) == "reported")
-  if recognized is not none { return Layout { headings, date_at: recognized, ignored: unknown } }
+  if recognized is not none {
+    return Layout { headings, date_at: recognized, ignored: unknown }
+  }
 
   choice = if given?.headings == headings { given } else { none }
   date_at = choice?.at

@@ -21,7 +21,9 @@ fn row_for(part: Part) -> Row {
   }
 }
 
-fn remove(row: Row) { desk.change((edit site, _) => site.remove_part(row.id), _ => "removing {row.name}") }
+fn remove(row: Row) {
+  desk.change((edit site, _) => site.remove_part(row.id), _ => "removing {row.name}")
+}
 
 pub view Equipment() {
   var renaming: Part? = none
@@ -51,11 +53,7 @@ pub view Equipment() {
             <Icon name={icons.pencil}/>
           </button>
           if not desk.site.refers_to(row.id) {
-            <button
-              class="ghost icon small"
-              aria-label="Remove {row.name}"
-              on.click={remove(row)}
-            >
+            <button class="ghost icon small" aria-label="Remove {row.name}" on.click={remove(row)}>
               <Icon name={icons.trash}/>
             </button>
           }
@@ -77,7 +75,12 @@ view Rename(part: Part, on.close) {
 
   fn save() {
     (shown, wanted) = (copy part, copy @name)
-    if desk.change((edit site, _) => site.plant.rename_part(shown, wanted), _ => "renaming {shown.name} to {desk.plant.part_name(shown.id)}") { on.close() }
+    if desk.change(
+      (edit site, _) => site.plant.rename_part(shown, wanted),
+      _ => "renaming {shown.name} to {desk.plant.part_name(shown.id)}",
+    ) {
+      on.close()
+    }
   }
 
   <dialog.Dialog aria-label="Rename equipment" on.close={on.close()}>

@@ -25,7 +25,10 @@ pub view FunctionEditor(initial: Outline, on.close) {
 
     described = copy @outline
     if not await confirm_new_names(described.mentions()) { return }
-    desk.change((edit site, _) => described.save_in(edit site.plant), _ => "saving the function “{described.name}”") catch _ {
+    desk.change(
+      (edit site, _) => described.save_in(edit site.plant),
+      _ => "saving the function “{described.name}”",
+    ) catch _ {
       // The preview says what's missing.
       @has_tried = true
       return
@@ -50,7 +53,10 @@ pub view FunctionEditor(initial: Outline, on.close) {
       accept: "Delete",
       is_destructive: true,
     ) {
-      if not desk.change((edit site, _) => site.remove_function(function), _ => "deleting the function “{function.name}”") {
+      if not desk.change(
+        (edit site, _) => site.remove_function(function),
+        _ => "deleting the function “{function.name}”",
+      ) {
         toasts.show(
           "Another tab has changed “{function.name}”, so it wasn't deleted.",
           kind: :error,

@@ -111,7 +111,9 @@ pub view LoadDialog(on.close) {
         </div>
       }
       <ul class="list rows">
-        for row in @rows { <Reviewed row={row} is_dated={@layout.is_settled()} answers={edit @answers}/> }
+        for row in @rows {
+          <Reviewed row={row} is_dated={@layout.is_settled()} answers={edit @answers}/>
+        }
       </ul>
       <footer class="row">
         if @unclear > 0 {

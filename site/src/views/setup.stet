@@ -55,11 +55,19 @@ fn download_copy() {
 }
 
 fn rename(name: Str) {
-  if not name.is_blank() { desk.change((edit site, _) => site.name = tidy(name), _ => "renaming the observatory to {tidy(name)}") }
+  if not name.is_blank() {
+    desk.change(
+      (edit site, _) => site.name = tidy(name),
+      _ => "renaming the observatory to {tidy(name)}",
+    )
+  }
 }
 
 fn skip_a_day() {
-  desk.change((edit site, _) => site.skip_a_day(), _ => "skipping to {days.short(desk.today, desk.today)}")
+  desk.change(
+    (edit site, _) => site.skip_a_day(),
+    _ => "skipping to {days.short(desk.today, desk.today)}",
+  )
   queue_screen.call_next()
 }
 

@@ -20,7 +20,10 @@ pub view ReportDialog(on.filed: DefectId, on.close) {
     @problem = @slip.problem(desk.today) else ""
     if not @problem.is_empty() { return }
     written = copy @slip
-    id = desk.change((edit site, _) => written.file_in(edit site), filed => "the report of {desk.site.name_of(filed)}") catch refusal {
+    id = desk.change(
+      (edit site, _) => written.file_in(edit site),
+      filed => "the report of {desk.site.name_of(filed)}",
+    ) catch refusal {
       @problem = refusal.message
       return
     }
