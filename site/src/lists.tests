@@ -142,3 +142,9 @@ test "the choice of a column doesn't carry over to other headings" {
   expect tab.is_disabled(load_button())
   expect tab.texts(css("#ignored")) == ["Ignored columns: “Reported on” and column 5 (no heading)."]
 }
+
+test "both rulings fit a phone" {
+  tab = paste_two_done()
+  tab.resize(360, 740)
+  expect not tab.overflows_horizontally(css("[aria-label='Ticket on line 2']"))
+}
