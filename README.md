@@ -49,7 +49,8 @@ The owner has settled these points that the brief left open:
   afterwards under Observatory.
 - **The page uses the browser's ordinary storage.** A browser that's killed can lose its last minute
   of saves. There's room for about 5 MB, including any unreadable data, and the page says when a save
-  fails. A downloaded copy is the safeguard.
+  fails. If unreadable data is too large to be set aside, nothing is saved until the crew has
+  downloaded it and cleared this site's data. A downloaded copy is the safeguard.
 - **A refusal names the deferral first.** If other open defects would do as much without this one, it
   then names a set of them that alone leaves the function in that state, with none to spare.
 - **An old copy may be restored,** after a warning that names what it would set back.
