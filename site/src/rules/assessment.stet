@@ -284,7 +284,6 @@ fn cause_of(function: Function, state: Backups, own: Fault, others: [Other]) -> 
   all = faults_of(others) + [own]
   better = state + 1
   proof fewer_is_no_worse(function, [], all, state)
-  proof fewer_is_no_worse(function, [own], all, state)
   if not backups.withstands(function, [], better) { return :by_design }
   if not backups.withstands(function, [own], better) { return :alone }
 

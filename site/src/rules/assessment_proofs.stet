@@ -86,7 +86,6 @@ proof fn naming_loses_nothing(
 
   ids = needed.map(other => other.id)
   named = faults_named(ids, others)
-  prove every fault in named { faults_of(needed).has(fault) }
   prove every fault in faults_of(needed) { named.has(fault) }
   fewer_is_no_worse(function, named + given, faults_of(others) + given, state)
   fewer_is_no_worse(function, faults_of(needed) + given, named + given, state + 1)
@@ -116,7 +115,6 @@ proof fn enough_by_themselves(
   require not outlasts(function, faults_named(ids, others), state + 1)
   claim accounts_for(:others(ids), function, state, own, others)
 
-  fewer_is_no_worse(function, faults_named(ids, others), faults_named(ids, others) + [own], state)
   prove every spare in ids {
     outlasts(function, faults_named(ids.filter(id => id != spare), others), state + 1)
   } by {

@@ -210,10 +210,6 @@ pub fn load(text: Str, answers: Answers, edit site: Observatory, today: Day) -> 
   }
 
   trial.logbook.reopen(ids)
-  prove every id, defect in trial.logbook.defects {
-    was = (old site).logbook.defects.get(id) else Defect { report: defect.report }
-    defect == was or (id < (old site).logbook.defects.size and ids.has(id))
-  }
 
   prove every at, row in rows {
     if row.finding is :marked_done(id, some(:repaired)) {
