@@ -55,6 +55,29 @@ The owner has settled these points that the brief left open:
   then names a set of them that alone leaves the function in that state, with none to spare.
 - **An old copy may be restored,** after a warning that names what it would set back.
 
+### The day's plan
+
+- **An open defect can have "Work left",** from 1 minute to 200 hours, and a "Not before" date.
+  Setting or clearing them changes no deferral, measure or answer. Marking it done clears both.
+- **Repairs are done one after another,** from the current minute until "Work ends". The plan knows
+  nothing of crews that work side by side, or of breaks. "Work ends" is from 08:00 on, and sunset is
+  used if it's blank or later than that.
+- **What's under "Fixing today" comes first,** whatever its "Not before". If one of those has no
+  estimate, the page asks for it in place of a plan. If they overrun, nothing more is proposed.
+- **Then comes the best set of other open defects that fits,** among those with an estimate and no
+  "Not before" after today. The order of the functions is their priority. Sets are compared by
+  tonight's state with their repairs done, and the first of these that differs decides:
+  1. Going down the functions, the first that works with only one of the sets.
+  2. Going down again, the first that has more backups, counting none beyond those required.
+  3. Less work, then fewer repairs, then having the earliest-logged defect that the other lacks.
+- **If over 15 such defects bear on short functions,** the plan may fall short of the best, and says
+  so. It still fits, and has nothing to spare.
+- **A plan repairs nothing.** Accepting it puts the proposed defects under "Fixing today", as one Undo
+  step. If it has changed since it was shown, nothing happens, and the page says so.
+- **The handover opens with the restriction of each function that's short tonight,** or says that it
+  has none. It marks the deferrals that are "At risk".
+- Undo and copies cover all of these, and data from before them opens as it did.
+
 ### Proved of the rules
 
 These hold for any functions, defects and dates. The claims are in site/src/rules.
