@@ -14,7 +14,7 @@ test "each function shows its backups against what's required" {
   ]
   expect tab.texts(css(".tile .count"))
     == ["no backup", "no backup", "1 backup", "1 backup", "1 backup"]
-  expect tab.texts(css(".tile.level-short small")) == ["needs 1", "needs 1", "needs 2"]
+  expect tab.texts(css(".tile.level-short small")) == ["requires 1", "requires 1", "requires 2"]
 }
 
 test "every screen, and the editor, fits a phone" {

@@ -107,7 +107,7 @@ test "a deferral can't outlast the measure that makes it safe" {
   pick(tab, "D-097")
   expect headline(tab) == "Only until 4 Mar."
   expect tab.texts(css(".working h3 small"))
-    == ["needs 1 backup · as it would be on the night of 16 Mar"]
+    == ["requires 1 backup · as it would be on the night of 16 Mar"]
   expect tab.texts(css(".is-broken .label")).has("Portable shutter winch")
 
   tab.type("Until", "2027-03-04")

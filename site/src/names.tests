@@ -60,3 +60,16 @@ test "a name that's pasted with a no-break space after it is still the same part
   report(tab, "Main shutter motor\u{a0}", "Smoke")
   expect tiles(tab)[0] == "not working"
 }
+
+test "the picker doesn't call a person equipment" {
+  tab = open_example()
+  tab.click("Cover")
+  tab.type("Temporary measure", "Close it by hand")
+  tab.type(css("input[aria-label='It relies on']"), "Night assistant")
+  expect tab.is_visible("Press Enter to add this name")
+
+  // This name is part of "Diesel generator", so the page asks about it.
+  tab.type(css("input[aria-label='It relies on']"), "Gene")
+  tab.click("Cover it")
+  expect tab.name_of(css("dialog.confirm")) == "Add “Gene” as a new name?"
+}

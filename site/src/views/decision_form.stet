@@ -93,6 +93,7 @@ view PutOff(id: DefectId, defect: Defect, edit proposal: Proposal, refusal: Refu
         <PartPicker
           id="reliance"
           label="It relies on"
+          placeholder="Equipment or a person"
           chosen={edit @proposal.relies_on}
           except={desk.plant.part_name(defect.report.part)}
         />

@@ -37,7 +37,7 @@ pub view Working(impact: Impact, night: Str, faults: [Fault], plant: Plant, chil
   <section class="working">
     <h3>
       {impact.function.name} <small>
-        "needs {@required.with_noun("backup")} · as it would be on the night of {night}"
+        "requires {@required.with_noun("backup")} · as it would be on the night of {night}"
       </small>
     </h3>
     <ol class="ladder">

@@ -78,7 +78,7 @@ view Card(function: Function, faults: [Fault], imagined: [PartId], on.press: Par
       <h3>{function.name}</h3>
       <Lamps count={@count} required={function.required}/>
       <strong class="count">{readiness.describe(@count)}</strong>
-      <small class="muted">"needs {function.required}"</small>
+      <small class="muted">"requires {function.required}"</small>
       <button class="ghost small" aria-label="Edit {function.name}" on.click={on.revise()}>
         <Icon name={icons.pencil}/>"Edit"
       </button>

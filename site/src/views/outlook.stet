@@ -41,7 +41,7 @@ pub view Outlook(on.pick: DefectId) {
 
 view Nights(function: Function) {
   <div class="line nights" role="group" aria-label={function.name}>
-    <span>{function.name} <small class="muted">" needs {function.required}"</small></span>
+    <span>{function.name} <small class="muted">" requires {function.required}"</small></span>
     for ahead in 0..nights {
       count = backups.count(function, desk.logbook.faults(desk.today + ahead))
       <span

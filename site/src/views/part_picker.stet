@@ -1,4 +1,4 @@
-// A field for several pieces of equipment, by name. A name that isn't known yet is new equipment.
+// A field for several pieces of equipment or people, by name. A name that isn't known yet is added.
 import text_search
 import widgets/combobox { MultiSelect, Option }
 import widgets/dialog
@@ -10,6 +10,7 @@ pub view PartPicker(
   label: Str,
   edit chosen: List<Mention>,
   except: Str = "",
+  placeholder: Str = "Type or pick equipment",
   id: HtmlName? = none,
 ) {
   var search = ""
@@ -23,9 +24,9 @@ pub view PartPicker(
   <MultiSelect
     id={id}
     aria-label={label}
-    placeholder={if @chosen.is_empty() { "Type or pick equipment" }}
+    placeholder={if @chosen.is_empty() { placeholder }}
     allows_custom={true}
-    no_options="Press Enter to add it as new equipment"
+    no_options="Press Enter to add this name"
     chosen={@chips}
     options={@options}
     on.search={@search = value}
@@ -49,7 +50,7 @@ pub fn confirm_new_names(chosen: [Mention]) -> Bool {
     if desk.plant.find_part(mention.name) is not none { continue }
     like = copy (desk.plant.parts.first_where(part => is_offered(part, mention.name)) else continue)
     if not await dialog.confirm(
-      "Add “{mention.name}” as new equipment?",
+      "Add “{mention.name}” as a new name?",
       detail: "{like.name} is already listed. A defect in that wouldn't count against this.",
       accept: "Add it",
       decline: "Go back",

@@ -18,7 +18,7 @@ view Tile(function: Function) {
     <span class="reading">
       <Lamps count={@count} required={function.required}/>
       <span class="count">{readiness.describe(@count)}</span>
-      <small>"needs {function.required}"</small>
+      <small>"requires {function.required}"</small>
     </span>
   </li>
 }
