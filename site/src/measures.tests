@@ -121,3 +121,19 @@ test "each control changes the defect that's up, and no other" {
   now = copies.restore(tab.stored(:local, "observatory") else "").logbook.defects
   expect now.filter(defect => not was.has(defect)).map(defect => defect.report.ticket) == ["D-108"]
 }
+
+test "the counts and the circuit don't show a part as covered until its measure is finished" {
+  (words, relies_on) = each(("", ""), ("Chain hoist", ""), (" ", "Chain hoist"))
+  caution = "The measure isn't counted here until it's filled in."
+  tab = open_example()
+  propose_cover(tab, "D-111", words, relies_on.split('|').list().filter(name => name != ""))
+  expect tab.texts(css(".ladder strong")) == ["1 backup", "no backup", "no backup"]
+  expect tab.texts(css(".is-broken.focus .label")) == ["Portable shutter winch"]
+  expect tab.count(css(".is-covered, .reliance")) == 0 and tab.is_visible(caution)
+
+  tab.type("Temporary measure", "Chain hoist")
+  if relies_on == "" { add_chip(tab, "It relies on", "Chain hoist") }
+  expect tab.texts(css(".ladder strong")) == ["1 backup", "1 backup", "1 backup"]
+  expect tab.texts(css(".is-covered .label")) == ["Portable shutter winch"]
+  expect not tab.is_visible(caution)
+}

@@ -9,13 +9,14 @@ import ../rules/assessment { Assessment }
 import ../rules/days
 import ../rules/defects { Defect }
 import ../rules/intake { Slip }
-import ../rules/logbook { DefectId }
+import ../rules/logbook { DefectId, omission }
 import ../rules/plant { Plant }
 import ../rules/proposal { Proposal }
 import ../rules/verdict { Verdict }
 
-// The plant includes any new equipment that the form names.
-data Trial { plant: Plant, found: Assessment, verdict: Verdict }
+// The plant includes any new equipment that the form names. A measure that's unfinished covers
+// nothing, so the working that's shown is then `without_measure`.
+data Trial { plant: Plant, found: Assessment, verdict: Verdict, without_measure: Assessment? = none }
 
 fn try_out(id: DefectId, proposal: Proposal) -> Trial {
   var plant = copy desk.plant
@@ -25,9 +26,16 @@ fn try_out(id: DefectId, proposal: Proposal) -> Trial {
 
   deferral = proposed else :defer(desk.today, "")
   found = assessment.assess(desk.logbook, id, deferral, plant.functions, desk.today)
+  without_measure: Assessment? = if deferral is :cover(measure) and omission(deferral) is not none {
+    assessment.assess(desk.logbook, id, :defer(measure.until, ""), plant.functions, desk.today)
+  } else {
+    none
+  }
+
   Trial {
     plant,
     found,
+    without_measure,
     verdict: verdict.verdict(found, id, deferral, desk.logbook, plant, desk.today),
   }
 }
@@ -35,6 +43,7 @@ fn try_out(id: DefectId, proposal: Proposal) -> Trial {
 pub view Case(id: DefectId, defect: Defect, on.settle) {
   var proposal = Proposal(defect, desk.plant, desk.today)
   live trial = try_out(id, @proposal)
+  live working = @trial.without_measure else @trial.found
   live last_night =
     days.short(max((@proposal.until?.day_number() else desk.today) - 1, desk.today), desk.today)
 
@@ -64,18 +73,21 @@ pub view Case(id: DefectId, defect: Defect, on.settle) {
       <History defect={defect}/>
       <Amendments id={id} defect={defect}/>
     </aside>
-    if not @trial.found.impacts.is_empty() {
+    if not @working.impacts.is_empty() {
       <div class="panel impacts">
-        for impact in @trial.found.impacts key impact.function.id {
+        if @trial.without_measure is not none {
+          <p class="muted">"The measure isn't counted here until it's filled in."</p>
+        }
+        for impact in @working.impacts key impact.function.id {
           <Working
             impact={impact}
             night={@last_night}
-            faults={@trial.found.faults}
+            faults={@working.faults}
             plant={@trial.plant}
           >
             <Circuit
               function={impact.function}
-              faults={@trial.found.faults}
+              faults={@working.faults}
               plant={@trial.plant}
               focus={[defect.report.part]}
             />
