@@ -13,6 +13,7 @@ import ./rules/outline { Outline }
 import ./screens { Screen }
 import ./views/decision_form
 import ./views/defect_case
+import ./views/estimate_form
 import ./views/functions_screen { FunctionsScreen }
 import ./views/handover_screen { HandoverScreen }
 import ./views/logbook_screen { LogbookScreen }
@@ -65,11 +66,12 @@ claim never uses decisions.correct except [slip_dialog.CorrectionDialog]
 claim never uses decisions.make except [
   decision_form.Fix,
   defect_case.Amendments,
+  estimate_form.EstimateForm,
   queue_list.finish,
 ]
 
 claim before decisions.make(_, decision) {
-  decision is :fix_today | :mark_done | :reopen | :send_back | :remove_measure
+  decision is :fix_today | :mark_done | :reopen | :send_back | :remove_measure | :estimate(_, _)
 }
 
 // A function is changed or dropped only by saving or deleting one.

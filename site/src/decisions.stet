@@ -3,6 +3,7 @@ import widgets/toasts
 import ./desk
 import ./rules/days
 import ./rules/defects { Decision }
+import ./rules/hours
 import ./rules/intake { Slip }
 import ./rules/logbook { DefectId, Refusal }
 import ./rules/plant { Plant }
@@ -50,6 +51,7 @@ fn step_name(id: DefectId, decision: Decision) -> Text {
     :send_back => "the return to the queue of"
     :reopen => "the reopening of"
     :correct(_, _) => "the correction of"
+    :estimate(_, _) => "the estimate for"
     :mark_done => "the repair of"
   }
 
@@ -65,6 +67,11 @@ fn outcome(decision: Decision) -> Text {
     :remove_measure => "no longer has a measure"
     :send_back | :reopen => "is back in the queue"
     :correct(_, _) => "is corrected"
+    :estimate(work_left, not_before) => {
+      takes = work_left.map(work => "takes {hours.length(work)}") else "has no estimate"
+      wait = not_before.map(day => ", not before {days.short(day, desk.today)}") else ""
+      "{takes}{wait}"
+    }
     :mark_done => "is done"
   }
 }

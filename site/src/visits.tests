@@ -56,3 +56,13 @@ pub fn undo(tab: BrowserTab) {
   tab.click("Undo")
   tab.click("Take it back")
 }
+
+// Both numbers are as they'd be typed, so they may be blank.
+pub fn estimate(tab: BrowserTab, ticket: Str, hours: Str, minutes: Str = "") {
+  pick(tab, ticket)
+  tab.type("Work left, hours", hours)
+  tab.type("Work left, minutes", minutes)
+  tab.click("Save the estimate")
+}
+
+pub fn facts(tab: BrowserTab) -> Text { tab.texts(css(".facts")).join("|") }

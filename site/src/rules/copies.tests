@@ -2,6 +2,7 @@ import ./days { Day }
 import ./defects { Decision, Measure }
 import ./example
 import ./fixtures { today }
+import ./hours { Work }
 import ./intake { Slip }
 
 fn saved() -> Text { json.encode(example.observatory(today)) }
@@ -21,6 +22,8 @@ test flaw_after {
   `"Cerro Vizcacha"`, `"El Sauce"`                  => none
   `"functions"`, `"funtions"`                       => :not_a_copy
   `"required":1`, `"required":4`                    => :not_a_copy
+  `"work_left":180`, `"work_left":0`                => :not_a_copy
+  `"work_left":180`, `"work_left":12001`            => :not_a_copy
   `"parts":[3]`, `"parts":[]`                       => :not_a_copy
   `"id":1,`, `"id":0,`                              => :shared_id
   `"id":10,"name":"Close`, `"id":9,"name":"Close`   => :shared_id
@@ -71,6 +74,7 @@ type Step =
   | report(equipment: Text, title: Text)
   | defer(Ticket, Nights, reason: Text)
   | cover(Ticket, Nights, is_measure_only: Bool)
+  | estimate(Ticket, Work?, Nights?)
   | fix(Ticket)
   | finish(Ticket)
   | reopen(Ticket)
@@ -84,6 +88,7 @@ fn carry_out(step: Step, edit site: Observatory, edit day: Day) {
       measure = Measure { what: "Rope", relies_on: [site.plant.parts[id].id], until: day + nights }
       site.decide(id, if is_measure_only { :record_measure(measure) } else { :cover(measure) }, day)
     }
+    :estimate(id, work, nights) => site.decide(id, :estimate(work, nights.map(it => day + it)), day)
     :fix(id) => site.decide(id, :fix_today, day)
     :finish(id) => site.decide(id, :mark_done, day)
     :reopen(id) => site.decide(id, :reopen, day)

@@ -168,7 +168,8 @@ test "a done ticket that's listed twice takes one ruling, and is reopened once, 
 
   answers.rule_on(review(text, answers, site, today).rows[1].slip, :reopen)
   expect load(text, answers, edit site, today) == Tally { reopened: 1 }
-  expect site.logbook.defects[4] == Defect { ..covered, plan: :undecided, measure: none }
+  expect site.logbook.defects[4]
+    == Defect { ..covered, plan: :undecided, measure: none, work_left: none }
 }
 
 test "no list loads with its dates lost, whatever their column is called" (drawn: Text) {

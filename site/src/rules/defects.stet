@@ -2,6 +2,7 @@
 import json { Json }
 import ./days { Day }
 import ./faults { Fault }
+import ./hours { Work }
 import ./plant { PartId, Plant }
 
 pub data Report { ticket: Text, title: Text, part: PartId, date: Day }
@@ -18,6 +19,9 @@ pub data Defect {
   measure: Measure? = none,
   deferrals: List<Deferral> = [],
   extensions: Int = 0,
+  // Only the day's plan goes by these two.
+  work_left: Work? = none,
+  not_before: Day? = none,
 }
 
 pub Report is Json
@@ -34,6 +38,7 @@ pub type Decision =
   | remove_measure
   | send_back
   | correct(title: Text, part: PartId)
+  | estimate(work_left: Work?, not_before: Day?)
   | mark_done
   | reopen
 
@@ -167,9 +172,17 @@ pub fn Defect.after(self, decision: Decision, today: Day) -> Defect {
     else => result.measure is none or result.measure == @measure
   }
 
-  // Only a deferral defers. Any other decision ends one, unless it just rewords the title.
+  // Only a deferral defers. Any other decision ends one, unless it just rewords the title or
+  // gives an estimate.
   claim if result.plan == :deferred and decision.defers_until() is none {
     @plan == :deferred and result.report.part == @report.part and result.measure == @measure
+  }
+
+  // An estimate changes nothing else, and only another one or the repair itself changes it.
+  claim match decision {
+    :estimate(work_left, not_before) => result == Defect { ..self, work_left, not_before }
+    :mark_done => result.work_left is none and result.not_before is none
+    else => result.work_left == @work_left and result.not_before == @not_before
   }
 
   match decision {
@@ -182,9 +195,12 @@ pub fn Defect.after(self, decision: Decision, today: Day) -> Defect {
     :send_back => Defect { ..self, plan: :undecided }
     :reopen => Defect { ..self, plan: :undecided, measure: none }
     :correct(title, part) => @corrected(title, part)
-    :mark_done => Defect { ..self, plan: :done_on(today), measure: none }
+    :estimate(work_left, not_before) => Defect { ..self, work_left, not_before }
+    :mark_done => Defect { ..@unestimated(), plan: :done_on(today), measure: none }
   }
 }
+
+pub fn Defect.unestimated(self) -> Defect { Defect { ..self, work_left: none, not_before: none } }
 
 fn Defect.deferred(self, deferral: Deferral, take measure: Measure?) -> Defect {
   Defect {

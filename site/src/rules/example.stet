@@ -146,9 +146,18 @@ fn play_recent_weeks(edit site: Observatory, today: Day) {
 
   site.decide(sensor, :cover(rounds), today - 2)
 
-  report(edit site, today, "D-111", "Portable shutter winch", "Winch cable is frayed")
-  report(edit site, today, "D-112", "Nitrogen dewar", "Dewar has lost its vacuum")
-  report(edit site, today, "D-113", "Satellite phone", "Battery won't hold a charge")
+  winch = report(edit site, today, "D-111", "Portable shutter winch", "Winch cable is frayed")
+  dewar = report(edit site, today, "D-112", "Nitrogen dewar", "Dewar has lost its vacuum")
+  phone = report(edit site, today, "D-113", "Satellite phone", "Battery won't hold a charge")
   report(edit site, today, "D-114", "Engineering laptop", "Laptop won't boot")
   report(edit site, today, "D-115", "Control room heater", "Heater fan rattles")
+
+  site.decide(pump, :estimate(180, today + 3), today)
+  site.decide(motor, :estimate(240, today + 9), today)
+  site.decide(radio, :estimate(180, none), today)
+  site.decide(generator, :estimate(120, today + 5), today)
+  site.decide(sensor, :estimate(60, none), today)
+  site.decide(winch, :estimate(120, none), today)
+  site.decide(dewar, :estimate(180, none), today)
+  site.decide(phone, :estimate(30, none), today)
 }

@@ -1,6 +1,7 @@
 // One defect, as it comes up for a decision. The answer follows the form as it's filled in.
 import ./circuit { Circuit }
 import ./decision_form { DecisionForm }
+import ./estimate_form { EstimateForm }
 import ./evidence { Answer, Working }
 import ./slip_dialog { CorrectionDialog }
 import ../decisions
@@ -69,6 +70,7 @@ pub view Case(id: DefectId, defect: Defect, on.settle) {
           refusal={@trial.found.refusal}
           on.settle={on.settle()}
         />
+        <EstimateForm id={id} defect={defect}/>
       }
       <History defect={defect}/>
       <Amendments id={id} defect={defect}/>
