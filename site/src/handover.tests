@@ -31,7 +31,7 @@ test "the handover names what's short, what's critical and what's left" {
   ]
   expect lines(tab, "unsettled").size == 6 and lines(tab, "deferred").size == 4
   expect lines(tab, "deferred")[0]
-    == "D-097 Auxiliary shutter motor: Motor trips on overload. Deferred until 10 Mar (Being rewound in La Serena); reported 17 Feb, first due 10 Mar, 0 extensions."
+    == "D-097 Auxiliary shutter motor: At risk Motor trips on overload. Deferred until 10 Mar (Being rewound in La Serena); reported 17 Feb, first due 10 Mar, 0 extensions."
 }
 
 test "the handover is clear only when the last repair is marked done" {
@@ -53,6 +53,61 @@ test "the handover is clear only when the last repair is marked done" {
     == ["Every vital function has the backups that the crew requires."]
   expect lines(tab, "critical") == ["None: no single failure would stop a function that's working"]
   expect lines(tab, "repaired").size == 3
+}
+
+fn at_risk(tab: BrowserTab) -> List<Text> {
+  tab.texts(css(".sheet li:has(.badge) strong")).map(lead => lead.cut(' ').0)
+}
+
+test "the handover opens with each short function's restriction, and marks what's at risk" {
+  tab = open_example()
+  tab.click("Handover")
+  expect tab.texts(css(".sheet > header + .handover-restrictions li")) == [
+    "Close the dome: Keep the dome closed",
+    "Keep the camera cold: Check the camera's temperature every hour",
+    "Call for help: No restriction is set for it.",
+  ]
+  expect at_risk(tab) == ["D-097", "D-102", "D-105"]
+  tab.click("Copy")
+  copied = (tab.copied() else "").lines()
+  expect copied[3..6].join("|") == lines(tab, "restrictions").map(line => "! {line}").join("|")
+  expect copied.filter(line => line.contains("[At risk]")).map(line => line[2..7])
+    == ["D-097", "D-102", "D-105"]
+
+  tab.click("Queue")
+  finish(tab, "D-111")
+  finish(tab, "D-113")
+  tab.click("Handover")
+  expect lines(tab, "restrictions")
+    == ["Keep the camera cold: Check the camera's temperature every hour"]
+  expect at_risk(tab) == ["D-105"]
+
+  tab.click("Queue")
+  finish(tab, "D-112")
+  tab.click("Handover")
+  expect tab.count(css(".handover-restrictions")) == 0 and at_risk(tab).is_empty()
+}
+
+test "a restriction is set in the function's editor, and can be cleared or undone" {
+  tab = open_example()
+  tab.click("Functions")
+  for (function, restriction) in [
+    ("Call for help", " Nobody  works alone"),
+    ("Close the dome", " "),
+  ] {
+    tab.click("Edit {function}")
+    tab.type("Restriction when it's short", restriction)
+    tab.click("Save")
+  }
+
+  tab.click("Edit Call for help")
+  expect tab.value("Restriction when it's short") == "Nobody works alone"
+  tab.click("Cancel")
+  tab.click("Handover")
+  expect lines(tab, "restrictions")[0] == "Close the dome: No restriction is set for it."
+  expect lines(tab, "restrictions")[2] == "Call for help: Nobody works alone"
+  undo(tab)
+  expect lines(tab, "restrictions")[0] == "Close the dome: Keep the dome closed"
 }
 
 test "the copied and downloaded text has the crew's note" {

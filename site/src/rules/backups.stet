@@ -29,6 +29,12 @@ pub fn has_enough(function: Function, faults: [Fault]) -> Bool {
   withstands(function, faults, function.required)
 }
 
+pub fn short_among(functions: [Function], faults: [Fault]) -> List<Function> {
+  claim result == functions.filter(function => not outlasts(function, faults, function.required))
+
+  functions.filter(function => not has_enough(function, faults))
+}
+
 // The parts whose failure alone would stop a function that's still working.
 pub fn critical_parts(function: Function, faults: [Fault]) -> List<PartId> {
   claim every part: PartId {

@@ -19,9 +19,9 @@ fn way(edit plant: Plant, role: Role, parts: [Str], note: Str = "") -> Way {
   Way { role, parts: parts.map(name => plant.find_or_add_part(name)), note }
 }
 
-fn add(edit plant: Plant, name: Str, required: Required, needs: [Need]) {
+fn add(edit plant: Plant, name: Str, required: Required, needs: [Need], restriction: Str = "") {
   id = plant.new_id()
-  plant.functions.push(Function { id, name, required, needs })
+  plant.functions.push(Function { id, name, required, needs, restriction })
 }
 
 fn power(edit plant: Plant, battery: Str, note: Str) -> Need {
@@ -44,11 +44,13 @@ fn describe_dome(edit plant: Plant) {
     way(edit plant, :main, ["Dome PLC", "Summit network"]),
     way(edit plant, :backup, ["Wired pendant"], "Hangs by the dome door"),
   ]
-  add(edit plant, "Close the dome", 1, [
-    supply,
-    Need { name: "Drive", ways: drive },
-    Need { name: "Command", ways: command },
-  ])
+  add(
+    edit plant,
+    "Close the dome",
+    1,
+    [supply, Need { name: "Drive", ways: drive }, Need { name: "Command", ways: command }],
+    restriction: "Keep the dome closed",
+  )
 }
 
 fn describe_camera(edit plant: Plant) {
@@ -62,11 +64,13 @@ fn describe_camera(edit plant: Plant) {
     way(edit plant, :main, ["Ion pump"]),
     way(edit plant, :spare, ["Turbo pump"], "On the cart in the clean room"),
   ]
-  add(edit plant, "Keep the camera cold", 1, [
-    supply,
-    Need { name: "Cooling", ways: cooling },
-    Need { name: "Vacuum", ways: vacuum },
-  ])
+  add(
+    edit plant,
+    "Keep the camera cold",
+    1,
+    [supply, Need { name: "Cooling", ways: cooling }, Need { name: "Vacuum", ways: vacuum }],
+    restriction: "Check the camera's temperature every hour",
+  )
 }
 
 fn describe_the_rest(edit plant: Plant) {

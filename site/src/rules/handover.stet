@@ -3,16 +3,25 @@
 import ./backups { outlasts }
 import ./days { Day }
 import ./defects { Defect, Standing }
-import ./faults { Fault, is_sound, is_working, works }
+import ./faults { Fault, depends_on, is_sound, is_working, works }
 import ./observatory { Observatory }
 import ./plant { Function, PartId, Plant, Way }
 import ./readiness { Level, describe, in_words, serving_name }
 import ./verdict
 
-pub data Line { lead: Text, text: Text, is_warning: Bool = false }
+pub data Line { lead: Text, text: Text, is_warning: Bool = false, is_at_risk: Bool = false }
 pub data Section { key name: Literal, title: Text, lines: List<Line> }
-pub data Handover { title: Text, headline: Text, is_ready: Bool, sections: List<Section> }
 
+// The restrictions come before the headline, and the sections after it.
+pub data Handover {
+  title: Text,
+  restrictions: List<Line>,
+  headline: Text,
+  is_ready: Bool,
+  sections: List<Section>,
+}
+
+const no_restriction = "No restriction is set for it."
 const all_clear = "Every vital function has the backups that the crew requires."
 
 spec fn Handover.lines_in(self, name: Str) -> [Line] {
@@ -34,7 +43,28 @@ spec fn names_defects(lines: [Line], site: Observatory, standings: [Standing], n
   defects = site.logbook.defects.filter(defect => standings.has(defect.standing(night)))
   lines.size == defects.size and every at, defect in defects {
     lines[at].is_about(defect, site.plant)
-      and lines[at].is_warning == (defect.standing(night) != :deferred)
+      and lines[at].is_at_risk == is_at_risk(defect, site, night)
+      and lines[at].is_warning == (defect.standing(night) != :deferred or lines[at].is_at_risk)
+  }
+}
+
+// It's deferred, and a function that depends on it is short tonight.
+spec fn is_at_risk(defect: Defect, site: Observatory, night: Day) -> Bool {
+  faults = site.logbook.faults(night)
+  defect.standing(night) == :deferred and any function in site.plant.functions {
+    depends_on(function, defect.report.part, faults)
+      and not outlasts(function, faults, function.required)
+  }
+}
+
+// There's a line for each function that's short, in their order, and for no other.
+spec fn gives_restrictions(lines: [Line], functions: [Function], faults: [Fault]) -> Bool {
+  opaque
+  short = functions.filter(function => not outlasts(function, faults, function.required))
+  lines.size == short.size and every at, function in short {
+    lines[at].lead == function.name
+      and lines[at].text
+        == if function.restriction.is_blank() { no_restriction } else { function.restriction }
   }
 }
 
@@ -89,6 +119,7 @@ spec fn names_critical_failures(lines: [Line], plant: Plant, faults: [Fault]) ->
 pub fn write(site: Observatory, night: Day) -> Handover {
   spec plant = site.plant
   spec broken = site.logbook.faults(night)
+  claim gives_restrictions(result.restrictions, plant.functions, broken)
   claim names_critical_failures(result.lines_in("critical"), plant, broken)
   claim names_defects(result.lines_in("unsettled"), site, [:fixing, :queued], night)
   claim names_defects(result.lines_in("deferred"), site, [:deferred], night)
@@ -101,6 +132,13 @@ pub fn write(site: Observatory, night: Day) -> Handover {
   claim every defect in site.logbook.defects {
     defect.plan is :done_on(_)
       or any section in result.sections { section.lines.any(line => line.is_about(defect, plant)) }
+  }
+
+  // Or a function has stopped, and the operator isn't given the crew's order for that.
+  claim every function in plant.functions {
+    works(function, broken, [])
+      or function.restriction.is_blank()
+      or result.restrictions.any(line => line.text == function.restriction)
   }
 
   faults = site.logbook.faults(night)
@@ -126,6 +164,7 @@ pub fn write(site: Observatory, night: Day) -> Handover {
 
   Handover {
     title: "{site.name}, night of {days.full(night)}",
+    restrictions: restrictions(functions, faults),
     headline: headline(functions, faults),
     is_ready: not functions.is_empty()
       and functions.all(function => backups.has_enough(function, faults)),
@@ -134,7 +173,11 @@ pub fn write(site: Observatory, night: Day) -> Handover {
 }
 
 spec fn Line.printed(self) -> [u8] {
-  (if @is_warning { "! " } else { "- " }) + @lead + ": " + @text + "\n"
+  (if @is_warning { "! " } else { "- " })
+    + @lead
+    + (if @is_at_risk { ": [At risk] " } else { ": " })
+    + @text
+    + "\n"
 }
 
 spec fn Section.printed(self) -> [u8] {
@@ -147,19 +190,41 @@ pub fn Handover.as_text(self) -> Text {
     == "NIGHT HANDOVER\n"
       + @title
       + "\n\n"
+      + @restrictions.flat_map(line => line.printed())
+      + (if @restrictions.is_empty() { "" } else { "\n" })
       + @headline
       + "\n"
       + @sections.flat_map(section => section.printed())
 
-  var text = "NIGHT HANDOVER\n{@title}\n\n{@headline}\n"
+  var text = "NIGHT HANDOVER\n{@title}\n\n"
+  add_lines(edit text, @restrictions)
+  if not @restrictions.is_empty() { text.add("\n") }
+  text.add("{@headline}\n")
   for section in @sections {
     text.add("\n{section.title.upper_ascii()}\n")
-    for line in section.lines {
-      text.add("{if line.is_warning { "!" } else { "-" }} {line.lead}: {line.text}\n")
-    }
+    add_lines(edit text, section.lines)
   }
 
   text
+}
+
+fn add_lines(edit text: Text, lines: [Line]) {
+  claim text.bytes == (old text).bytes + lines.flat_map(line => line.printed())
+
+  for line in lines {
+    mark = if line.is_at_risk { "[At risk] " } else { "" }
+    text.add("{if line.is_warning { "!" } else { "-" }} {line.lead}: {mark}{line.text}\n")
+  }
+}
+
+fn restrictions(functions: [Function], faults: [Fault]) -> List<Line> {
+  claim gives_restrictions(result, functions, faults)
+
+  backups.short_among(functions, faults).map(function => Line {
+    lead: function.name,
+    text: if function.restriction.is_blank() { no_restriction } else { function.restriction },
+    is_warning: true,
+  })
 }
 
 fn headline(functions: [Function], faults: [Fault]) -> Text {
@@ -308,8 +373,12 @@ fn measures(site: Observatory, faults: [Fault], night: Day) -> List<Line> {
 fn listed(site: Observatory, standings: [Standing], night: Day) -> List<Line> {
   claim names_defects(result, site, standings, night)
 
+  faults = site.logbook.faults(night)
+  short = backups.short_among(site.plant.functions, faults)
   site.logbook.defects.filter(defect => standings.has(defect.standing(night))).map(defect => {
     is_deferred = defect.standing(night) == :deferred
+    is_risky =
+      is_deferred and short.any(function => depends_on(function, defect.report.part, faults))
     reason = if is_deferred and defect.measure is none {
       " ({defect.deferrals.last()?.reason else ""})"
     } else {
@@ -319,7 +388,8 @@ fn listed(site: Observatory, standings: [Standing], night: Day) -> List<Line> {
     Line {
       lead: label(defect, site.plant),
       text: "{defect.report.title}. {verdict.status(defect, night)}{reason}; {verdict.past(defect, night)}.",
-      is_warning: not is_deferred,
+      is_warning: not is_deferred or is_risky,
+      is_at_risk: is_risky,
     }
   })
 }

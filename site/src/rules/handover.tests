@@ -5,6 +5,7 @@ import ./fixtures {
   spare_cooler, today,
 }
 import ./plant { Part }
+import ./queue
 
 fn site_with(parts: [PartId]) -> Observatory {
   names = List.filled_by(9, id => Part { id, name: "P{id}" })
@@ -15,8 +16,12 @@ fn site_with(parts: [PartId]) -> Observatory {
   }
 }
 
+fn section_lines(site: Observatory, name: Str) -> List<Line> {
+  write(site, today).sections.filter(it => it.name == name).flat_map(it => it.lines)
+}
+
 fn section(site: Observatory, name: Str) -> List<Text> {
-  lines = write(site, today).sections.filter(it => it.name == name).flat_map(it => it.lines)
+  lines = section_lines(site, name)
   lines.map(line => "{if line.is_warning { "! " } else { "" }}{line.lead}: {line.text}")
 }
 
@@ -86,5 +91,20 @@ test "the operator is sent to each way that still works, and to no other" (seed:
           == way.parts.all(part => is_usable(part, logbook.defects))
       }
     }
+  }
+}
+
+test "the handover and the queue agree on which deferrals are at risk" (seed: u32) {
+  var dice = random.new(seed)
+  site = Observatory {
+    name: "Drawn",
+    plant: plant_requiring(1),
+    logbook: drawn_logbook(edit dice, today),
+  }
+
+  lines = section_lines(site, "deferred")
+  for entry in queue.entries(site.logbook, :deferred, site.plant.functions, today) {
+    line = lines.first_where(it => it.lead == label(entry.defect, site.plant))
+    expect line?.is_at_risk == (entry.badge(today) == :at_risk)
   }
 }

@@ -14,6 +14,7 @@ pub data Outline {
   name: Text = "",
   required: Required = 1,
   needs: List<NeedRow> = [],
+  restriction: Text = "",
 }
 
 pub data Incomplete { message: Text }
@@ -26,7 +27,13 @@ pub fn Outline.blank() -> Outline {
 
 pub fn Outline.of(function: Function, plant: Plant) -> Outline {
   needs = List.filled_by(function.needs.size, row => need_row(row, function.needs[row], plant))
-  Outline { original: function, name: function.name, required: function.required, needs }
+  Outline {
+    original: function,
+    name: function.name,
+    required: function.required,
+    needs,
+    restriction: function.restriction,
+  }
 }
 
 fn need_row(row: Int, need: Need, plant: Plant) -> NeedRow {
@@ -93,7 +100,7 @@ pub fn Outline.build(self, edit plant: Plant) -> Function {
 
   // Another tab may have changed or deleted the function, or given its id to another.
   id = plant.functions.first_where(other => other == @original)?.id else plant.new_id()
-  Function { id, name: tidy(@name), required: @required, needs }
+  Function { id, name: tidy(@name), required: @required, needs, restriction: tidy(@restriction) }
 }
 
 fn Outline.clash_in(self, plant: Plant) -> Text? {
@@ -111,9 +118,11 @@ fn Outline.has_renamed_part(self, plant: Plant) -> Bool {
   @needs.any(need => need.ways.any(way => way.parts.any(part => part.is_renamed(plant))))
 }
 
-// The function has the required backups, and each need, way and part, that the crew described.
+// The function has the required backups, the restriction, and each need, way and part, that the
+// crew described.
 spec fn Outline.describes(self, function: Function, plant: Plant) -> Bool {
   function.required == @required
+    and function.restriction == tidy(@restriction)
     and function.needs.size == @needs.size
     and every at, need in function.needs { @needs[at].describes(need, plant) }
 }

@@ -19,8 +19,15 @@ pub table Role | label: Str {
 pub data Way { role: Role, parts: List<PartId>, note: Text = "" } where parts.size > 0
 pub data Need { name: Text, ways: List<Way> } where ways.size > 0
 
-pub data Function { key id: FunctionId, name: Text, required: Required, needs: List<Need> }
-  where needs.size > 0
+// The restriction, unless it's blank, is the operator's order for a night when the function is
+// short.
+pub data Function {
+  key id: FunctionId,
+  name: Text,
+  required: Required,
+  needs: List<Need>,
+  restriction: Text = "",
+} where needs.size > 0
 
 pub Role is Json
 pub Way is Json

@@ -83,6 +83,10 @@ pub view FunctionEditor(initial: Outline, on.close) {
           </select>
         </label>
       </div>
+      <label>
+        "Restriction when it's short"
+        <input placeholder="Keep the dome closed" value={edit @outline.restriction}/>
+      </label>
       <p class="muted">
         "It takes all of its needs. Any one way meets a need, and a way takes all of its equipment."
       </p>

@@ -7,6 +7,7 @@ header small { color: var(--muted-foreground); font-weight: 600; letter-spacing:
 h2 { margin: 0; font-size: 1.8rem; }
 h3 { margin: 0 0 0.4rem; padding-bottom: 0.25rem; border-bottom: 1px solid var(--border); font-size: 1.05rem; break-after: avoid; }
 .headline { margin: 0; padding: 0.7rem 1rem; border-inline-start: 4px solid var(--level); background: var(--level-wash); font-size: 1.1rem; font-weight: 600; }
+.handover-restrictions { padding: 0.7rem 1rem; border: 2px solid var(--level); border-radius: var(--radius); font-size: 1.1rem; }
 
 ul { display: grid; gap: 0.3rem; margin: 0; padding: 0; list-style: none; }
 li { position: relative; margin: 0; padding-inline-start: 1.3rem; white-space: pre-line; break-inside: avoid; }

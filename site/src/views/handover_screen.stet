@@ -4,7 +4,7 @@ import icons { Icon }
 import widgets/toasts
 import ../desk
 import ../rules/days
-import ../rules/handover { Handover }
+import ../rules/handover { Handover, Line }
 import ../rules/observatory { Note }
 
 live note = if desk.site.note is some(kept) and kept.night == desk.today {
@@ -65,6 +65,12 @@ view Sheet(written: Handover) {
       <small>"Night handover"</small>
       <h2>{written.title}</h2>
     </header>
+    if not written.restrictions.is_empty() {
+      <section class="handover-restrictions level-short">
+        <h3>"Restrictions tonight"</h3>
+        <Lines lines={written.restrictions}/>
+      </section>
+    }
     <p
       class="headline"
       class.level-ready={written.is_ready}
@@ -75,12 +81,20 @@ view Sheet(written: Handover) {
     for section in written.sections {
       <section class="handover-{section.name}">
         <h3>{section.title}</h3>
-        <ul>
-          for i, line in section.lines key i {
-            <li class.flagged={line.is_warning}><strong>"{line.lead}:"</strong>" {line.text}"</li>
-          }
-        </ul>
+        <Lines lines={section.lines}/>
       </section>
     }
   </article>
+}
+
+view Lines(lines: [Line]) {
+  <ul>
+    for i, line in lines key i {
+      <li class.flagged={line.is_warning}>
+        <strong>"{line.lead}:"</strong>
+        if line.is_at_risk { " " <span class="badge warning">"At risk"</span> }
+        " {line.text}"
+      </li>
+    }
+  </ul>
 }
