@@ -10,6 +10,7 @@ import ./rules/copies
 import ./rules/example
 import ./rules/observatory { Observatory }
 import ./rules/outline { Outline }
+import ./rules/plant { Plant }
 import ./screens { Screen }
 import ./views/decision_form
 import ./views/defect_case
@@ -74,11 +75,13 @@ claim before decisions.make(_, decision) {
   decision is :fix_today | :mark_done | :reopen | :send_back | :remove_measure | :estimate(_, _)
 }
 
-// A function is changed or dropped only by saving or deleting one.
+// A function is changed or dropped only by saving or deleting one. Moving one only changes their
+// order.
 claim before desk.about_to_save(was, now, _) {
   now.plant.functions == was.plant.functions
     or Outline.save_in returned _
     or Observatory.remove_function returned _
+    or (Plant.move_function returned _ and is_permutation(now.plant.functions, was.plant.functions))
 }
 
 // The day in those claims is the one that the clock gave as the change was made.

@@ -185,6 +185,23 @@ pub fn Plant.rename_part(edit self, shown: Part, name: Str) -> Bool {
   true
 }
 
+// The order of the functions is their priority. This puts one just above another, or else last.
+// Nothing happens if either of them has gone.
+pub fn Plant.move_function(edit self, id: FunctionId, above: FunctionId?) {
+  claim is_permutation(@functions, old @functions)
+  claim self == Plant { ..old self, functions: @functions }
+  claim if (old self).is_consistent() { @is_consistent() }
+
+  from = @functions.find_where(function => function.id == id) else return
+  gap = match above {
+    some(next) => @functions.find_where(function => function.id == next) else return
+    none => @functions.size
+  }
+
+  for at in from + 1..gap { @functions.swap(at - 1, at) }
+  for at in reverse gap..from { @functions.swap(at, at + 1) }
+}
+
 pub fn Plant.new_id(edit self) -> Int {
   @next_id += 1
   @next_id - 1
@@ -204,4 +221,23 @@ test "no kind of space tells two names apart" {
     expect tidy("{unseen}Ion {unseen} pump{unseen}") == "Ion pump" and tidy("{unseen}") == ""
     expect tidy("Ion{unseen}pump") == if unseen.is_space() { "Ion pump" } else { "Ionpump" }
   }
+}
+
+test "a function moves to just above another, and the rest keep their order" {
+  needs: List<Need> = [Need { name: "Power", ways: [Way { role: :main, parts: [9] }] }]
+  var plant = Plant {
+    functions: List.filled_by(4, id => Function { id, name: "F", required: 1, needs }),
+  }
+
+  (id, above, order) = each(
+    (3, some(1), "0312"),
+    (0, some(3), "1203"),
+    (1, none, "0231"),
+    (1, some(1), "0123"),
+    (1, some(2), "0123"),
+    (1, some(7), "0123"),
+    (7, some(1), "0123"),
+  )
+  plant.move_function(id, above)
+  expect plant.functions.map(function => "{function.id}").join("") == order
 }

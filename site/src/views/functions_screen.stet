@@ -3,6 +3,7 @@ import icons { Icon }
 import ./circuit { Circuit }
 import ./equipment { Equipment }
 import ./function_editor { FunctionEditor }
+import ./priorities { Priorities }
 import ./tonight { Lamps }
 import ../desk
 import ../rules/backups
@@ -24,6 +25,7 @@ pub view FunctionsScreen() {
     }
   }
 
+  if desk.plant.functions.size > 1 { <Priorities/> }
   <header class="screen-header">
     <div>
       <h2>"What each function depends on"</h2>
