@@ -17,7 +17,12 @@ import ../rules/verdict { Verdict }
 
 // The plant includes any new equipment that the form names. A measure that's unfinished covers
 // nothing, so the working that's shown is then `without_measure`.
-data Trial { plant: Plant, found: Assessment, verdict: Verdict, without_measure: Assessment? = none }
+data Trial {
+  plant: Plant,
+  found: Assessment,
+  verdict: Verdict,
+  without_measure: Assessment? = none,
+}
 
 fn try_out(id: DefectId, proposal: Proposal) -> Trial {
   var plant = copy desk.plant

@@ -36,6 +36,7 @@ view Rank(function: Function) {
   live ids = desk.plant.functions.map(it => it.id)
 
   at = @ids.find(function.id) else return
+
   <div class="rank">
     <div class="words">
       <strong>"{at + 1}. {function.name}"</strong>

@@ -69,7 +69,12 @@ pub view QueueScreen() {
     if @current is some(id) and desk.logbook.defects.get(id) is some(defect) {
       // The form starts over when the defect or the day changes, and not when its estimate or
       // something else does.
-      <Case key={(id, defect.unestimated(), desk.today)} id={id} defect={defect} on.settle={call_next()}/>
+      <Case
+        key={(id, defect.unestimated(), desk.today)}
+        id={id}
+        defect={defect}
+        on.settle={call_next()}
+      />
     } else {
       <AllDecided/>
     }
