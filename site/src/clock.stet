@@ -1,15 +1,26 @@
 // The real time, kept fresh while the page is open.
 import locale
 import ./rules/days { Day }
+import ./rules/hours { Daylight }
 import ./rules/sky
 
 pub var now = Clock.now()
 pub live today: Day = day_at(@now)
+pub live daylight = daylight_at(@now)
 
 // A browser that doesn't know Chile's zone gets its winter time.
 pub fn utc_offset(moment: Moment) -> Duration { locale.utc_offset(moment, sky.zone) else (0h - 4h) }
 
 fn day_at(moment: Moment) -> Day { sky.working_day(moment, utc_offset(moment)) }
+
+fn daylight_at(moment: Moment) -> Daylight {
+  day = day_at(moment)
+  sunset = sky.sunset(day)
+  Daylight {
+    now: hours.minute_of(day, moment + utc_offset(moment)),
+    sunset: hours.minute_of(day, sunset + utc_offset(sunset)),
+  }
+}
 
 fn refresh() { @now = Clock.now() }
 
@@ -25,9 +36,10 @@ pub fn read_today() -> Day {
   day_at(@now)
 }
 
+// Every third tick is on the minute, which the day's plan starts from.
 task tick {
   loop {
-    await sleep(20s)
+    await sleep(20s - Duration.from_ms(Clock.now().ms().floor_mod(20_000)))
     refresh()
   }
 }

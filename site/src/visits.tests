@@ -66,3 +66,10 @@ pub fn estimate(tab: BrowserTab, ticket: Str, hours: Str, minutes: Str = "") {
 }
 
 pub fn facts(tab: BrowserTab) -> Text { tab.texts(css(".facts")).join("|") }
+
+pub fn end_work_at(tab: BrowserTab, time: Str) {
+  tab.type("Work ends", time)
+  tab.click("Set the time")
+}
+
+pub fn time_left(tab: BrowserTab) -> Text { tab.texts(css(".time-left")).join("|") }

@@ -7,7 +7,7 @@ import ./observatory { Observatory }
 import ./plant { Function, Need, Plant, Required, Role, Way }
 
 pub fn observatory(today: Day) -> Observatory {
-  var site = Observatory { ..Observatory("Cerro Vizcacha"), is_example: true }
+  var site = Observatory { ..Observatory("Cerro Vizcacha"), work_ends: 17 * 60, is_example: true }
   describe_dome(edit site.plant)
   describe_camera(edit site.plant)
   describe_the_rest(edit site.plant)

@@ -3,6 +3,7 @@ import json { Json }
 import ./changes
 import ./days { Day }
 import ./defects { Decision, Defect }
+import ./hours { WorkEnd }
 import ./logbook { DefectId, Logbook }
 import ./plant { Function, PartId, Plant }
 
@@ -16,6 +17,7 @@ pub data Observatory {
   plant: Plant,
   logbook: Logbook,
   note: Note? = none,
+  work_ends: WorkEnd? = none,
   // Only the example's calendar can be moved on, to watch deferrals expire.
   is_example: Bool = false,
   days_skipped: DaysSkipped = 0,

@@ -2,6 +2,7 @@
 import icons { Icon }
 import ./defect_case { Case }
 import ./load_dialog { LoadDialog }
+import ./plan_panel { PlanPanel }
 import ./queue_list { QueueList }
 import ./slip_dialog { ReportDialog }
 import ../desk
@@ -51,6 +52,7 @@ pub fn call_next() {
 }
 
 pub view QueueScreen() {
+  <PlanPanel/>
   <div class="desk">
     <div class="lists">
       <Intake/>
