@@ -73,3 +73,9 @@ pub fn end_work_at(tab: BrowserTab, time: Str) {
 }
 
 pub fn time_left(tab: BrowserTab) -> Text { tab.texts(css(".time-left")).join("|") }
+
+pub fn proposed(tab: BrowserTab) -> List<Text> { tab.texts(css(".plan .proposed button")) }
+
+pub fn plan_summary(tab: BrowserTab) -> Text { tab.texts(css(".plan .sum")).join("|") }
+
+pub fn shortfalls(tab: BrowserTab) -> List<Text> { tab.texts(css(".plan .shortfall")) }

@@ -52,7 +52,7 @@ pub fn call_next() {
 }
 
 pub view QueueScreen() {
-  <PlanPanel/>
+  <PlanPanel on.pick={pick(value)}/>
   <div class="desk">
     <div class="lists">
       <Intake/>
