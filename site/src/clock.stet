@@ -36,6 +36,11 @@ pub fn read_today() -> Day {
   day_at(@now)
 }
 
+pub fn read_daylight() -> Daylight {
+  refresh()
+  daylight_at(@now)
+}
+
 // Every third tick is on the minute, which the day's plan starts from.
 task tick {
   loop {

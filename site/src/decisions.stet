@@ -1,6 +1,8 @@
 // Carries out the crew's decisions, and tells them what happened.
 import widgets/toasts
+import ./clock
 import ./desk
+import ./rules/day_plan { DayPlan }
 import ./rules/days
 import ./rules/defects { Decision }
 import ./rules/hours
@@ -22,6 +24,20 @@ pub fn defer(id: DefectId, proposal: Proposal, measure_only: Bool = false) -> Bo
 
 pub fn correct(id: DefectId, slip: Slip) -> Bool {
   make_with(id, (edit plant) => slip.correction(edit plant))
+}
+
+// The plan is worked out again, since the clock or another tab may be ahead of what's shown.
+pub fn accept(shown: DayPlan) {
+  daylight = clock.read_daylight()
+  count = shown.proposed.size.with_noun("defect")
+  if desk.change(
+    (edit site, today) => shown.accept(edit site, today, daylight.minutes_left(site.work_ends)),
+    _ => "adding {count} to today's repairs",
+  ) {
+    toasts.show("Added {count} to today's repairs.", duration: 3s)
+  } else {
+    toasts.show("The plan has changed, so nothing was added. Look at it again.", kind: :error)
+  }
 }
 
 fn make_with(id: DefectId, choose: pure fn(edit Plant) -> Decision fails Refusal) -> Bool {

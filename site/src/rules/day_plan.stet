@@ -67,6 +67,13 @@ pub fn plan(site: Observatory, today: Day, minutes: Size) -> DayPlan? {
   }
 }
 
+// Returns false, and changes nothing, unless this is still the plan.
+pub fn DayPlan.accept(self, edit site: Observatory, today: Day, minutes: Size) -> Bool {
+  if plan(site, today, minutes) != self { return false }
+  site.logbook.take_on(@proposed.map(it => it.repair.id), today)
+  true
+}
+
 fn ids_where(book: Logbook, is_wanted: fn(Defect) -> Bool) -> List<DefectId> {
   List.filled_by(book.defects.size, id => id).filter(id => is_wanted(book.defects[id]))
 }

@@ -1,5 +1,6 @@
 import random
 import ./defects { Decision, Measure }
+import ./example
 import ./fixtures { drawn_logbook, inherit, logbook_of, plant_requiring, today }
 import ./hours { Work }
 import ./plant { Need, Plant, Required, Way }
@@ -99,4 +100,24 @@ test "a function that stays short names what its cover relies on" {
 
   short = plan(site, today, 10)?.shortfalls else []
   expect short.map(it => (it.unestimated, it.waiting)) == [([1], [1])]
+}
+
+type Meanwhile = nothing | a_minute | too_long | repair | estimate | priority
+
+test "a plan is accepted only if it's still the plan" {
+  meanwhile = each(Meanwhile.all)
+  var site = example.observatory(today), minutes: Size = 331
+  shown = plan(site, today, minutes) else panic("nothing is under way")
+  match meanwhile {
+    :nothing => {}
+    :a_minute => minutes = 330
+    :too_long => minutes = 329
+    :repair => site.decide(7, :mark_done, today)
+    :estimate => site.decide(7, :estimate(20, none), today)
+    :priority => site.plant.move_function(site.plant.functions[0].id, none)
+  }
+
+  before = copy site
+  is_same = meanwhile is :nothing | :a_minute
+  expect shown.accept(edit site, today, minutes) == is_same and (site == before) != is_same
 }

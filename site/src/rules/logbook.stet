@@ -1,4 +1,4 @@
-// Every defect that has been reported. Only `report`, `decide` and `reopen` change it.
+// Every defect that has been reported. Only `report`, `decide`, `reopen` and `take_on` change it.
 import json { Json }
 import text_search
 import ./backups { outlasts }
@@ -77,6 +77,18 @@ pub fn Logbook.reopen(edit self, ids: [DefectId]) {
     if defect.is_open() or not ids.has(id) { continue }
     defect.plan = :undecided
     defect.measure = none
+  }
+}
+
+// Puts those of these defects that are open under "Fixing today".
+pub fn Logbook.take_on(edit self, ids: [DefectId], today: Day) {
+  claim @defects.size == old @defects.size
+  claim every id, was in old @defects {
+    @defects[id] == if was.is_open() and ids.has(id) { Defect { ..was, plan: :fix_on(today) } } else { was }
+  }
+
+  for id, edit defect in @defects {
+    if defect.is_open() and ids.has(id) { defect.plan = :fix_on(today) }
   }
 }
 

@@ -1,6 +1,8 @@
 // Today's plan, which follows the logbook and the clock.
+import icons { Icon }
 import ./work_ends { WorkEnds }
 import ../clock
+import ../decisions
 import ../desk
 import ../rules/backups
 import ../rules/day_plan { DayPlan, Shortfall, most_searched }
@@ -68,6 +70,11 @@ view Schedule(plan: DayPlan, minutes_left: Int, on.pick: DefectId) {
       }
       for short in plan.shortfalls key short.function.id {
         <StaysShort short={short} on.pick={on.pick(value)}/>
+      }
+      if not plan.proposed.is_empty() {
+        <button class="primary small" on.click={decisions.accept(copy plan)}>
+          <Icon name={icons.wrench}/>"Add these to today's repairs"
+        </button>
       }
     </div>
   </div>

@@ -1,0 +1,76 @@
+import test_tabs { css, open_tab }
+import ./visits {
+  end_work_at, estimate, facts, open_example, pick, plan_summary, proposed, shortfalls, tickets,
+  tiles,
+}
+
+with test_tabs
+
+const accept = "Add these to today's repairs"
+
+test "accepting the plan repairs nothing, and is one step for Undo" {
+  tab = open_example()
+  (saved, counts) = (tab.stored(:local, "observatory"), tiles(tab))
+  tab.click(accept)
+  expect tickets(tab, "fixing") == ["D-111", "D-112", "D-113"]
+  expect proposed(tab).is_empty() and not tab.is_visible(accept)
+  expect plan_summary(tab) == "5 h 30 min in all, finishing at 15:30. No other repair is needed."
+  expect tiles(tab) == counts and tab.count(css(".tile.level-short")) == 3
+
+  tab.click("Handover")
+  expect tab.count(css(".handover-restrictions li")) == 3
+  expect tab.count(css(".handover-deferred .badge")) == 3
+
+  tab.click("Undo")
+  expect tab.name_of(css("dialog.confirm")) == "Take back adding 3 defects to today's repairs?"
+  tab.click("Take it back")
+  expect tab.stored(:local, "observatory") == saved and tab.is_disabled("Undo")
+}
+
+test "a deferred defect keeps its dates through a plan, and a wait ends on its day" {
+  tab = open_example()
+  pick(tab, "D-113")
+  tab.type("Not before", "2027-03-02")
+  tab.click("Save the estimate")
+  expect proposed(tab) == ["D-111", "D-112"]
+  expect shortfalls(tab)
+    == ["“Call for help” would have 1 backup, and requires 2 backups. Waiting: D-113 until 2 Mar."]
+
+  end_work_at(tab, "18:00")
+  expect proposed(tab) == ["D-111", "D-112", "D-102"]
+  tab.click(accept)
+  expect tickets(tab, "fixing").sorted() == ["D-102", "D-111", "D-112"]
+  pick(tab, "D-102")
+  expect facts(tab).ends_with("reported 23 Feb, first due 13 Mar, 0 extensions")
+
+  tab.click("Skip to tomorrow")
+  for (ticket, hours) in [("D-102", "3"), ("D-111", "2"), ("D-112", "3")] {
+    pick(tab, ticket)
+    expect tickets(tab, "queued").has(ticket) and tab.value("Work left, hours") == hours
+  }
+
+  expect proposed(tab) == ["D-111", "D-112", "D-113"]
+  estimate(tab, "D-102", "", minutes: "30")
+  expect proposed(tab) == ["D-111", "D-112", "D-102"]
+}
+
+test "two tabs work from one plan" {
+  tab = open_example()
+  other = open_tab("/")
+  end_work_at(other, "13:30")
+  tab.click(accept)
+  expect tickets(other, "fixing") == ["D-111", "D-113"] and not other.is_visible(accept)
+}
+
+test "a plan that has changed since it was shown isn't accepted, and the page says so" {
+  tab = open_example()
+  saved = tab.stored(:local, "observatory") else panic("the example is saved at once")
+  changed = saved.replace(`"work_ends":1020`, `"work_ends":810`)
+  tab.store(:local, "observatory", changed, is_heard: false)
+  expect proposed(tab) == ["D-111", "D-112", "D-113"]
+
+  tab.click(accept)
+  expect tab.is_visible("The plan has changed, so nothing was added. Look at it again.")
+  expect tab.stored(:local, "observatory") == changed and tab.is_disabled("Undo")
+  expect proposed(tab) == ["D-111", "D-113"]
+}
