@@ -4,7 +4,7 @@ import json
 import ./days { Day }
 import ./defects { Defect, keeps_history }
 import ./observatory { Observatory }
-import ./plant { Plant, name_key }
+import ./plant { FunctionId, Plant, name_key }
 import ./readiness { in_words }
 
 const most_named = 5
@@ -38,12 +38,15 @@ pub fn restore(text: Str) -> Observatory {
 
 // A sound copy may still be an old one. This is what restoring it would set back.
 pub data Losses {
-  // These three list tickets.
+  // These four list tickets.
   forgotten: List<Text> = [],
   closed: List<Text> = [],
   changed: List<Text> = [],
+  estimates: List<Text> = [],
   functions: List<Text> = [],
   renamed_parts: List<Text> = [],
+  reorders: Bool = false,
+  moves_work_end: Bool = false,
 }
 
 pub fn losses(here: Observatory, copied: Observatory) -> Losses {
@@ -79,6 +82,21 @@ pub fn losses(here: Observatory, copied: Observatory) -> Losses {
       or every twin in copied.plant.parts { twin.id != part.id or twin.name == part.name }
   }
 
+  // Or the day's plan goes by other estimates or other hours than the crew last gave.
+  claim every defect in here.logbook.defects {
+    ticket = defect.report.ticket
+    result.forgotten.has(ticket)
+      or result.closed.has(ticket)
+      or result.estimates.has(ticket)
+      or any twin in copied.logbook.defects {
+        twin.report.ticket == ticket
+          and (defect.work_left is none or twin.work_left == defect.work_left)
+          and (defect.not_before is none or twin.not_before == defect.not_before)
+      }
+  }
+
+  claim result.moves_work_end == (here.work_ends != copied.work_ends)
+
   twins = Map.of(copied.logbook.defects, twin => (twin.report.ticket, twin))
   var found = Losses {
     functions: here.plant.functions
@@ -87,6 +105,8 @@ pub fn losses(here: Observatory, copied: Observatory) -> Losses {
     renamed_parts: here.plant.parts
       .filter(part => copied.plant.parts.any(twin => twin.id == part.id and twin.name != part.name))
       .map(part => part.name),
+    reorders: shared_order(here.plant, copied.plant) != shared_order(copied.plant, here.plant),
+    moves_work_end: here.work_ends != copied.work_ends,
   }
 
   for defect in here.logbook.defects {
@@ -94,8 +114,9 @@ pub fn losses(here: Observatory, copied: Observatory) -> Losses {
     match twins.get(ticket) {
       some(twin) if remembers(twin, defect) => if defect.is_open() and not twin.is_open() {
         found.closed.push(ticket)
-      } else if is_changed_by(twin, defect) {
-        found.changed.push(ticket)
+      } else {
+        if is_changed_by(twin, defect) { found.changed.push(ticket) }
+        if loses_estimate(twin, defect) { found.estimates.push(ticket) }
       }
       else => found.forgotten.push(ticket)
     }
@@ -121,6 +142,16 @@ fn is_changed_by(twin: Defect, defect: Defect) -> Bool {
     or (twin.plan == :deferred and defect.plan != :deferred and twin.deferrals == defect.deferrals)
 }
 
+fn loses_estimate(twin: Defect, defect: Defect) -> Bool {
+  (defect.work_left is not none and twin.work_left != defect.work_left)
+    or (defect.not_before is not none and twin.not_before != defect.not_before)
+}
+
+// The order that one plant gives to the functions that both have.
+fn shared_order(plant: Plant, other: Plant) -> List<FunctionId> {
+  plant.functions.map(it => it.id).filter(id => other.functions.any(it => it.id == id))
+}
+
 pub fn Losses.warnings(self) -> List<Text> {
   var sentences = List<Text>()
   if not @forgotten.is_empty() {
@@ -132,6 +163,10 @@ pub fn Losses.warnings(self) -> List<Text> {
     sentences.push("It would change the equipment, measure or plan of {some_of(@changed)}.")
   }
 
+  if not @estimates.is_empty() {
+    sentences.push("It would change the “Work left” or “Not before” of {some_of(@estimates)}.")
+  }
+
   if not @functions.is_empty() {
     sentences.push("It would drop or change {some_of(@functions.map(name => "“{name}”"))}.")
   }
@@ -140,6 +175,8 @@ pub fn Losses.warnings(self) -> List<Text> {
     sentences.push("It has another name for {some_of(@renamed_parts)}.")
   }
 
+  if @reorders { sentences.push("It has the functions in another order.") }
+  if @moves_work_end { sentences.push("It would change when work ends.") }
   sentences
 }
 

@@ -22,6 +22,7 @@ test flaw_after {
   `"Cerro Vizcacha"`, `"El Sauce"`                  => none
   `"functions"`, `"funtions"`                       => :not_a_copy
   `"required":1`, `"required":4`                    => :not_a_copy
+  `"work_ends":1020`, `"work_ends":479`             => :not_a_copy
   `"work_left":180`, `"work_left":0`                => :not_a_copy
   `"work_left":180`, `"work_left":12001`            => :not_a_copy
   `"parts":[3]`, `"parts":[]`                       => :not_a_copy
@@ -51,8 +52,28 @@ test "a newer copy sets nothing back, and an empty one sets back everything" {
   newer.decide(1, :send_back, today)
   expect losses(here, newer).warnings().is_empty()
   expect losses(newer, here) == Losses { forgotten: ["D-081"], changed: ["D-097"] }
-  expect losses(here, Observatory("Empty", plant: here.plant)).warnings()
-    == ["The copy lacks some or all of the record of D-081, D-097, D-102, D-105, D-108 and 5 more."]
+  expect losses(here, Observatory("Empty", plant: here.plant)).warnings() == [
+    "The copy lacks some or all of the record of D-081, D-097, D-102, D-105, D-108 and 5 more.",
+    "It would change when work ends.",
+  ]
+}
+
+test "an old copy names the estimates, restrictions, order and hours that it would set back" {
+  copied = example.observatory(today)
+  var here = copy copied
+  here.decide(5, :estimate(120, today + 1), today)
+  here.decide(9, :estimate(15, none), today)
+  here.plant.functions[4].restriction = "Nobody works alone"
+  here.plant.move_function(here.plant.functions[0].id, none)
+  here.work_ends = none
+  expect restore(json.encode(here)) == here
+  expect losses(here, copied).warnings() == [
+    "It would change the “Work left” or “Not before” of D-111 and D-115.",
+    "It would drop or change “Call for help”.",
+    "It has the functions in another order.",
+    "It would change when work ends.",
+  ]
+  expect losses(copied, here).estimates.is_empty()
 }
 
 test "an old copy names a repair and a new name that it lacks" {
