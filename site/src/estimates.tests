@@ -10,7 +10,7 @@ fn fields(tab: BrowserTab) -> List<Text> {
 test "an estimate is saved, cleared and undone" {
   tab = open_example()
   pick(tab, "D-097")
-  expect fields(tab) == ["4", "0", "2027-03-10"]
+  expect fields(tab) == ["4", "", "2027-03-10"]
   estimate(tab, "D-097", "", minutes: "90")
   expect tab.is_visible("D-097 takes 1 h 30 min, not before 10 Mar.")
   expect fields(tab) == ["1", "30", "2027-03-10"]
@@ -70,5 +70,5 @@ test "marking a defect done clears its estimate, and Undo brings it back" {
   expect fields(tab) == ["", "", ""]
   undo(tab)
   undo(tab)
-  expect fields(tab) == ["2", "0", "2027-03-06"]
+  expect fields(tab) == ["2", "", "2027-03-06"]
 }

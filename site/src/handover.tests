@@ -70,7 +70,8 @@ test "the handover opens with each short function's restriction, and marks what'
   expect at_risk(tab) == ["D-097", "D-102", "D-105"]
   tab.click("Copy")
   copied = (tab.copied() else "").lines()
-  expect copied[3..6].join("|") == lines(tab, "restrictions").map(line => "! {line}").join("|")
+  expect copied[3] == "RESTRICTIONS TONIGHT"
+  expect copied[4..7].join("|") == lines(tab, "restrictions").map(line => "! {line}").join("|")
   expect copied.filter(line => line.contains("[At risk]")).map(line => line[2..7])
     == ["D-097", "D-102", "D-105"]
 

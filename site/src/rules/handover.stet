@@ -189,17 +189,18 @@ pub fn Handover.as_text(self) -> Text {
   claim result.bytes
     == "NIGHT HANDOVER\n"
       + @title
-      + "\n\n"
+      + "\n"
+      + (if @restrictions.is_empty() { "" } else { "\nRESTRICTIONS TONIGHT\n" })
       + @restrictions.flat_map(line => line.printed())
-      + (if @restrictions.is_empty() { "" } else { "\n" })
+      + "\n"
       + @headline
       + "\n"
       + @sections.flat_map(section => section.printed())
 
-  var text = "NIGHT HANDOVER\n{@title}\n\n"
+  var text = "NIGHT HANDOVER\n{@title}\n"
+  if not @restrictions.is_empty() { text.add("\nRESTRICTIONS TONIGHT\n") }
   add_lines(edit text, @restrictions)
-  if not @restrictions.is_empty() { text.add("\n") }
-  text.add("{@headline}\n")
+  text.add("\n{@headline}\n")
   for section in @sections {
     text.add("\n{section.title.upper_ascii()}\n")
     add_lines(edit text, section.lines)

@@ -9,9 +9,10 @@ import ../rules/logbook { DefectId }
 data Fields { hours: Int?, minutes: Int?, not_before: time.Date? }
 
 fn fields_of(defect: Defect) -> Fields {
+  work: Int = defect.work_left else 0
   Fields {
-    hours: defect.work_left.map(work => work / 60),
-    minutes: defect.work_left.map(work => work % 60),
+    hours: if work >= 60 { work / 60 } else { none },
+    minutes: if work % 60 > 0 { work % 60 } else { none },
     not_before: defect.not_before.map(day => days.date(day)),
   }
 }

@@ -11,6 +11,6 @@ li { grid-column: 1 / -1; display: grid; grid-template-columns: subgrid; align-i
 .link { justify-self: start; font-weight: 600; }
 .length { white-space: nowrap; text-align: end; font-variant-numeric: tabular-nums; }
 
-.outcome { display: grid; grid-template-columns: minmax(0, 1fr); justify-items: start; gap: 0.3rem; }
+.work, .outcome { display: grid; grid-template-columns: minmax(0, 1fr); justify-items: start; gap: 0.3rem; }
 .sum { font-weight: 600; }
 .shortfall strong { color: var(--bad); font-weight: 600; }

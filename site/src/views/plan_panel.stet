@@ -47,19 +47,26 @@ fn time_left(minutes: Int) -> Text {
 view Schedule(plan: DayPlan, minutes_left: Int, on.pick: DefectId) {
   <div class="schedule">
     if plan.work() > 0 {
-      <ol class="repairs">
-        for repair in plan.fixing key repair.id {
-          <Step repair={repair} purpose="under “Fixing today”" on.pick={on.pick(repair.id)}/>
+      <div class="work">
+        <ol class="repairs">
+          for repair in plan.fixing key repair.id {
+            <Step repair={repair} purpose="under “Fixing today”" on.pick={on.pick(repair.id)}/>
+          }
+          for it in plan.proposed key it.repair.id {
+            <Step
+              class="proposed"
+              repair={it.repair}
+              purpose="for {in_words(it.helps.map(function => "“{function.name}”"))}"
+              on.pick={on.pick(it.repair.id)}
+            />
+          }
+        </ol>
+        if not plan.proposed.is_empty() {
+          <button class="primary small" on.click={decisions.accept(copy plan)}>
+            <Icon name={icons.wrench}/>"Add these to today's repairs"
+          </button>
         }
-        for it in plan.proposed key it.repair.id {
-          <Step
-            class="proposed"
-            repair={it.repair}
-            purpose="for {in_words(it.helps.map(function => "“{function.name}”"))}"
-            on.pick={on.pick(it.repair.id)}
-          />
-        }
-      </ol>
+      </div>
     }
     <div class="outcome">
       <p class="sum" class.danger={plan.work() > minutes_left}>{summary(plan, minutes_left)}</p>
@@ -70,11 +77,6 @@ view Schedule(plan: DayPlan, minutes_left: Int, on.pick: DefectId) {
       }
       for short in plan.shortfalls key short.function.id {
         <StaysShort short={short} on.pick={on.pick(value)}/>
-      }
-      if not plan.proposed.is_empty() {
-        <button class="primary small" on.click={decisions.accept(copy plan)}>
-          <Icon name={icons.wrench}/>"Add these to today's repairs"
-        </button>
       }
     </div>
   </div>
