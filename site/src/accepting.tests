@@ -1,4 +1,4 @@
-import test_tabs { css, open_tab }
+import test_tabs { css, open_tab, wait }
 import ./visits {
   end_work_at, estimate, facts, open_example, pick, plan_summary, proposed, shortfalls, tickets,
   tiles,
@@ -73,4 +73,13 @@ test "a plan that has changed since it was shown isn't accepted, and the page sa
   expect tab.is_visible("The plan has changed, so nothing was added. Look at it again.")
   expect tab.stored(:local, "observatory") == changed and tab.is_disabled("Undo")
   expect proposed(tab) == ["D-111", "D-113"]
+}
+
+test "a plan that has just stopped fitting isn't accepted, even before the page has noticed" {
+  tab = open_example()
+  wait(91m)
+  expect proposed(tab) == ["D-111", "D-112", "D-113"]
+  tab.click(accept)
+  expect tab.is_visible("The plan has changed, so nothing was added. Look at it again.")
+  expect tickets(tab, "fixing").is_empty() and proposed(tab) == ["D-111", "D-112"]
 }

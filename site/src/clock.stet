@@ -41,10 +41,10 @@ pub fn read_daylight() -> Daylight {
   daylight_at(@now)
 }
 
-// Every third tick is on the minute, which the day's plan starts from.
+// The day's plan starts from the current minute, so every third tick comes just after that turns.
 task tick {
   loop {
-    await sleep(20s - Duration.from_ms(Clock.now().ms().floor_mod(20_000)))
+    await sleep(20s - Duration.from_ms((Clock.now() - 1s).ms().floor_mod(20_000)))
     refresh()
   }
 }

@@ -183,7 +183,7 @@ test "a decision goes by the real time, even before the page has noticed a new d
   pick(tab, "D-115")
   tab.click("1 day")
   tab.type("Reason", "Later")
-  wait(15s)
+  wait(10s)
   tab.click("Defer it")
   expect tab.texts(css(".toast")).join("").contains("Choose a date after today.")
   expect tickets(tab, "queued").has("D-115")

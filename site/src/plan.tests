@@ -45,7 +45,7 @@ test "with less time, the plan goes by priority" {
 test "the plan follows the clock, and no time is left from sunset until the morning" {
   set_time_limit(120s)
   tab = open_example()
-  wait(91m)
+  wait(91m + 2s)
   expect proposed(tab) == ["D-111", "D-112"]
     and plan_summary(tab) == "5 h in all, finishing at 16:31."
   end_work_at(tab, "23:00")

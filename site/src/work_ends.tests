@@ -36,6 +36,6 @@ test "the time left goes down on the minute, whenever the page was opened" {
   tab.visit("/")
   wait(44s)
   expect time_left(tab) == "7 h left, until 17:00."
-  wait(2s)
+  wait(3s)
   expect time_left(tab) == "6 h 59 min left, until 17:00."
 }
