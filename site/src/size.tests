@@ -2,7 +2,9 @@ import json
 import test_tabs { css, open_tab }
 import ./rules/defects { Report }
 import ./rules/example
-import ./visits { tickets }
+import ./rules/observatory { Observatory }
+import ./rules/plant { Function, Need, Way }
+import ./visits { open_example, proposed, tickets }
 
 with test_tabs
 
@@ -41,4 +43,38 @@ test "a logbook with years of repairs and a long queue can still be worked throu
   expect tickets(tab, "queued").size == 101
   tab.click("Logbook")
   expect tab.count(css("tbody tr")) == 25
+}
+
+// Each of ten functions requires three backups, and each of its ways takes two of the broken parts.
+fn tangled(parts: Int, defects_in_each: Int) -> Observatory {
+  var site = Observatory("Tangled")
+  for id in 0..parts * defects_in_each {
+    part = site.plant.find_or_add_part("P{id % parts}")
+    site.logbook.report(Report { ticket: "T-{id}", title: "Broken", part, date: today })
+    site.decide(id, :estimate(1, none), today)
+  }
+
+  for step in 1..=10 {
+    ways = List.filled_by(parts, at => Way { role: :backup, parts: [at, (at + step) % parts] })
+    needs: List<Need> = [Need { name: "Line", ways }]
+    id = site.plant.new_id()
+    site.plant.functions.push(Function { id, name: "F{step}", required: 3, needs })
+  }
+
+  site
+}
+
+test "the page plans for 15 tangled defects exactly, and says so when there are more" {
+  set_time_limit(120s)
+  (parts, defects_in_each) = each((15, 1), (16, 1), (20, 10))
+  tab = open_example()
+  tab.store(:local, "observatory", json.encode(tangled(parts, defects_in_each)))
+  tab.reload()
+  expect proposed(tab).size >= 8 * defects_in_each and tab.count(css(".shortfall")) == 0
+  expect tab.texts(css(".caveat")).join("|")
+    == if parts == 15 {
+      ""
+    } else {
+      "Over 15 defects bear on short functions, so this plan may fall short of the best."
+    }
 }

@@ -84,7 +84,8 @@ pub fn Logbook.reopen(edit self, ids: [DefectId]) {
 pub fn Logbook.take_on(edit self, ids: [DefectId], today: Day) {
   claim @defects.size == old @defects.size
   claim every id, was in old @defects {
-    @defects[id] == if was.is_open() and ids.has(id) { Defect { ..was, plan: :fix_on(today) } } else { was }
+    @defects[id]
+      == if was.is_open() and ids.has(id) { Defect { ..was, plan: :fix_on(today) } } else { was }
   }
 
   for id, edit defect in @defects {

@@ -21,9 +21,15 @@ pub spec fn left_by(repairs: [Repair], outages: [Outage]) -> [Fault] {
 pub fn faults_after(repairs: [Repair], outages: [Outage]) -> List<Fault> {
   claim result == left_by(repairs, outages)
 
-  outages
-    .filter(outage => not (outage.repair is some(repair) and repairs.has(repair)))
-    .map(outage => outage.fault)
+  // A set only pays for itself when there are many.
+  left = if repairs.size < 16 {
+    outages.filter(outage => not (outage.repair is some(repair) and repairs.has(repair)))
+  } else {
+    done = Set.of(repairs)
+    outages.filter(outage => not (outage.repair is some(repair) and done.has(repair)))
+  }
+
+  left.map(outage => outage.fault)
 }
 
 // A function, and just those outages that it depends on. That's all it takes to judge it.
@@ -56,9 +62,11 @@ pub fn Stake.tipping_point(self, failures: Required, repairs: [Repair], more: [R
 // out.
 pub fn Stake.misses(self, repair: Repair, repairs: [Repair]) -> Bool {
   if not @outages.any(outage => outage.repair == repair) { return false }
-  rest = repairs.filter(other => other != repair)
+  without = faults_after(repairs.filter(other => other != repair), @outages)
   for failures in 0..=@function.required {
-    if not @withstands(failures, rest) { return @withstands(failures, repairs) }
+    if not backups.withstands(@function, without, failures) {
+      return @withstands(failures, repairs)
+    }
   }
 
   false

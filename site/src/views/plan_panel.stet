@@ -90,8 +90,12 @@ fn summary(plan: DayPlan, minutes_left: Int) -> Text {
     sentences.push("{hours.length(work)} in all, finishing at {finish}.")
   }
 
-  (nothing, no_repair) =
-    if work > 0 { ("nothing more", "No other repair") } else { ("nothing", "No repair") }
+  (nothing, no_repair) = if work > 0 {
+    ("nothing more", "No other repair")
+  } else {
+    ("nothing", "No repair")
+  }
+
   if work > minutes_left {
     sentences.push(
       "Today's repairs overrun by {hours.length(work - minutes_left)}, so nothing more is proposed."
@@ -121,10 +125,16 @@ view Step(repair: Repair, purpose: Str, on.pick, ...li) {
 }
 
 view StaysShort(short: Shortfall, on.pick: DefectId) {
-  live state = if short.backups == backups.lost { "not be working" } else { "have {describe(short.backups)}" }
+  live state = if short.backups == backups.lost {
+    "not be working"
+  } else {
+    "have {describe(short.backups)}"
+  }
 
   <p class="shortfall">
-    <strong>"“{short.function.name}” would {@state}, and requires {short.function.required.with_noun("backup")}."</strong>
+    <strong>
+      "“{short.function.name}” would {@state}, and requires {short.function.required.with_noun("backup")}."
+    </strong>
     if not short.unestimated.is_empty() {
       " No estimate: " <Tickets ids={short.unestimated} on.pick={on.pick(value)}/>"."
     }

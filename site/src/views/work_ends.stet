@@ -25,7 +25,12 @@ pub view WorkEnds() {
   }
 
   fn save() {
-    end: WorkEnd? = if @typed is some(it) { WorkEnd.of(it.ms_since_midnight() / 60_000) } else { none }
+    end: WorkEnd? = if @typed is some(it) {
+      WorkEnd.of(it.ms_since_midnight() / 60_000)
+    } else {
+      none
+    }
+
     @is_refused = end is none and @typed is not none
     if not @is_refused { set_work_ends(end) }
   }
