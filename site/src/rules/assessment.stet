@@ -1,6 +1,6 @@
 // Explains the logbook's answer to a proposed deferral: which defects combine, and what would help.
 // The answer itself always comes from the logbook.
-import ./backups { Backups, outlasts }
+import ./backups { Backups, fewer_is_no_worse, only_dependencies_matter, outlasts }
 import ./days { Day }
 import ./defects { Decision, Measure }
 import ./faults { Fault, depends_on, works }

@@ -1,32 +1,6 @@
 // The lemmas behind the claim that a cause accounts for a function's state.
 part of assessment
 
-// Mending a fault never costs a function a backup.
-proof fn fewer_is_no_worse(function: Function, fewer: [Fault], more: [Fault], failures: Int) {
-  require fewer.size <= Size.max_items() and more.size <= Size.max_items()
-  require every fault in fewer { more.has(fault) }
-  claim if outlasts(function, more, failures) { outlasts(function, fewer, failures) }
-}
-
-// Nor does it gain one, if the function doesn't depend on the part.
-proof fn only_dependencies_matter(
-  function: Function,
-  fewer: [Fault],
-  more: [Fault],
-  failures: Int,
-) {
-  require fewer.size <= Size.max_items() and more.size <= Size.max_items()
-  require every fault in more {
-    fewer.has(fault) or not depends_on(function, fault.part, more)
-  }
-
-  claim if outlasts(function, fewer, failures) { outlasts(function, more, failures) }
-
-  prove every failed: List<PartId> {
-    if works(function, fewer, failed) { works(function, more, failed) }
-  }
-}
-
 spec fn are_distinct(others: [Other]) -> Bool {
   every a in others {
     every b in others { a.id != b.id or a == b }

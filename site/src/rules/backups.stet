@@ -1,6 +1,6 @@
 // Counts working backups. A function has N of them if it would still work after any N more
 // failures, so two ways that share a part don't back each other up.
-import ./faults { Fault, is_met, is_working, works }
+import ./faults { Fault, depends_on, is_met, is_working, works }
 import ./plant { Function, Need, PartId, Way, most_backups }
 
 // The count is `lost` if the function doesn't work at all, and it stops at `most_backups`.
@@ -57,6 +57,32 @@ pub fn withstands(function: Function, faults: [Fault], failures: Size) -> Bool {
   }
 
   true
+}
+
+// Mending a fault never costs a function a backup.
+pub proof fn fewer_is_no_worse(function: Function, fewer: [Fault], more: [Fault], failures: Int) {
+  require fewer.size <= Size.max_items() and more.size <= Size.max_items()
+  require every fault in fewer { more.has(fault) }
+  claim if outlasts(function, more, failures) { outlasts(function, fewer, failures) }
+}
+
+// Nor does it gain one, if the function doesn't depend on the part.
+pub proof fn only_dependencies_matter(
+  function: Function,
+  fewer: [Fault],
+  more: [Fault],
+  failures: Int,
+) {
+  require fewer.size <= Size.max_items() and more.size <= Size.max_items()
+  require every fault in more {
+    fewer.has(fault) or not depends_on(function, fault.part, more)
+  }
+
+  claim if outlasts(function, fewer, failures) { outlasts(function, more, failures) }
+
+  prove every failed: List<PartId> {
+    if works(function, fewer, failed) { works(function, more, failed) }
+  }
 }
 
 // Looks for up to `more` failures that, added to `failed`, would leave a need unmet. They would
