@@ -7,7 +7,9 @@ import ./decisions
 import ./desk
 import ./rules/changes
 import ./rules/copies
+import ./rules/day_plan { DayPlan }
 import ./rules/example
+import ./rules/logbook { Logbook }
 import ./rules/observatory { Observatory }
 import ./rules/outline { Outline }
 import ./rules/plant { Plant }
@@ -49,9 +51,9 @@ claim before desk.about_to_save(was, now, today) {
     }
 }
 
-// A defect's measure and equipment change only by a decision on that very defect.
+// A defect's measure, equipment and estimate change only by a decision on that very defect.
 claim before desk.about_to_save(was, now, today) {
-  changes.keeps_equipment_and_measures(was, now)
+  (changes.keeps_equipment_and_measures(was, now) and changes.keeps_estimates(was, now))
     or any Observatory.decide(_, id, decision, _) returned _ {
       changes.decides_only(id, decision, was, now, today)
     }
@@ -74,6 +76,9 @@ claim never uses decisions.make except [
 claim before decisions.make(_, decision) {
   decision is :fix_today | :mark_done | :reopen | :send_back | :remove_measure | :estimate(_, _)
 }
+
+// Several defects are taken on at once only by accepting a plan.
+claim never uses Logbook.take_on except [DayPlan.accept]
 
 // A function is changed or dropped only by saving or deleting one. Moving one only changes their
 // order.

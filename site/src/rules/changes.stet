@@ -60,6 +60,14 @@ pub spec fn keeps_equipment_and_measures(was: Observatory, now: Observatory) -> 
   }
 }
 
+pub spec fn keeps_estimates(was: Observatory, now: Observatory) -> Bool {
+  every id, defect in was.logbook.defects {
+    now.logbook.defects.get(id) is some(after)
+      and after.work_left == defect.work_left
+      and after.not_before == defect.not_before
+  }
+}
+
 // One decision on one defect is all that has happened to the logbook.
 pub spec fn decides_only(
   decided: DefectId,

@@ -40,6 +40,17 @@ pub fn depends_on(function: Function, part: PartId, faults: [Fault]) -> Bool {
     or faults.any(fault => function.uses(fault.part) and fault.relies_on.has(part))
 }
 
+// All that `depends_on` needs to be given, which saves time when there are many faults.
+pub fn covers_in(faults: [Fault]) -> List<Fault> {
+  claim every function: Function {
+    every part: PartId {
+      depends_on(function, part, result) == depends_on(function, part, faults)
+    }
+  }
+
+  faults.filter(fault => not fault.relies_on.is_empty())
+}
+
 // A deferral is only tested against the functions that depend on its part. This shows that the
 // others can't be hurt by it.
 pub proof fn others_are_unharmed(

@@ -1,9 +1,9 @@
 // What a set of repairs would do for tonight.
 import ./backups { only_dependencies_matter }
-import ./faults { Fault, depends_on }
+import ./faults { Fault, covers_in, depends_on }
 import ./hours { Work }
 import ./logbook { DefectId }
-import ./plant { Function, PartId, Required }
+import ./plant { Function, Required }
 import ./ranking { is_worse_without, repairs_never_hurt, stands, takes_less, work_in }
 
 pub data Repair { id: DefectId, work: Work }
@@ -81,12 +81,7 @@ pub proof fn the_stake_misses_as_much(
 pub fn Stake.new(function: Function, outages: [Outage]) -> Stake {
   claim result.function == function and result.is_true_to(outages)
 
-  covers =
-    outages.filter(outage => not outage.fault.relies_on.is_empty()).map(outage => outage.fault)
-  prove every part: PartId {
-    depends_on(function, part, covers) == depends_on(function, part, left_by([], outages))
-  }
-
+  covers = covers_in(faults_after([], outages))
   Stake {
     function,
     outages: outages.filter(outage => depends_on(function, outage.fault.part, covers)),

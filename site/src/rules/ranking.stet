@@ -12,7 +12,9 @@ pub spec fn stands(
   outages: [Outage],
 ) -> Bool {
   opaque
-  outlasts(function, left_by(repairs, outages), failures)
+
+  // No real list is longer than this, but one in a proof could be.
+  outages.size <= Size.max_items() and outlasts(function, left_by(repairs, outages), failures)
 }
 
 // How many backups count. At first none do, and all that matters is whether a function works.
@@ -159,4 +161,75 @@ pub proof fn needs_stand_alone(
 pub proof fn less_than_less(first: [Repair], second: [Repair], third: [Repair]) {
   require takes_less(first, second) and takes_less(second, third)
   claim takes_less(first, third)
+}
+
+// Otherwise the same set without its spare would be better.
+pub proof fn the_best_has_none_to_spare(
+  best: [Repair],
+  functions: [Function],
+  outages: [Outage],
+  minutes: Int,
+) {
+  require outages.size <= Size.max_items() and best.size <= Size.max_items()
+  require is_feasible(best, outages, minutes)
+  require every rival: List<Repair> {
+    work_in(rival) > minutes or not is_better(rival, best, functions, outages)
+  }
+
+  claim has_none_to_spare(best, functions, outages)
+
+  prove every spare in best {
+    any function in functions { is_worse_without(function, spare, best, outages) }
+  } by {
+    rest = best.filter(it => it != spare)
+    fewer_take_less(rest, best)
+    prove takes_less(rest, best) and not is_better(rest, best, functions, outages)
+    prove every function in functions {
+      every failures in 0..=function.required {
+        if stands(function, failures, rest, outages) { stands(function, failures, best, outages) }
+      }
+    } by {
+      repairs_never_hurt(function, failures, rest, best, outages)
+    }
+  }
+}
+
+pub proof fn order_is_ignored(
+  these: [Repair],
+  those: [Repair],
+  functions: [Function],
+  outages: [Outage],
+  minutes: Int,
+) {
+  require is_permutation(these, those) and outages.size <= Size.max_items()
+  claim is_feasible(these, outages, minutes) == is_feasible(those, outages, minutes)
+  claim every repair in these {
+    every function in functions {
+      is_worse_without(function, repair, these, outages)
+        == is_worse_without(function, repair, those, outages)
+    }
+  } by {
+    same_repairs(these.filter(it => it != repair), those.filter(it => it != repair), outages)
+  }
+
+  claim every rival: List<Repair> {
+    is_better(rival, these, functions, outages) == is_better(rival, those, functions, outages)
+  }
+
+  same_repairs(these, those, outages)
+  prove work_in(these) == work_in(those)
+  prove every rival: List<Repair> { takes_less(rival, these) == takes_less(rival, those) }
+}
+
+proof fn same_repairs(these: [Repair], those: [Repair], outages: [Outage]) {
+  require outages.size <= Size.max_items()
+  require (every it in these { those.has(it) }) and every it in those { these.has(it) }
+  claim every function: Function {
+    every failures: Int {
+      stands(function, failures, these, outages) == stands(function, failures, those, outages)
+    }
+  } by {
+    repairs_never_hurt(function, failures, these, those, outages)
+    repairs_never_hurt(function, failures, those, these, outages)
+  }
 }
