@@ -149,6 +149,7 @@ fn count_bearing(functions: [Function], outages: [Outage]) -> Int {
 pub fn DayPlan.accept(self, edit site: Observatory, today: Day, minutes: Size) -> Bool {
   claim result == (plan(old site, today, minutes) == self)
   claim site == Observatory { ..old site, logbook: site.logbook }
+  claim if (old site).is_consistent() { site.is_consistent() }
   claim site.logbook.defects.size == (old site).logbook.defects.size
   claim every id, was in (old site).logbook.defects {
     site.logbook.defects[id]

@@ -82,6 +82,7 @@ pub fn Logbook.reopen(edit self, ids: [DefectId]) {
 
 // Puts those of these defects that are open under "Fixing today".
 pub fn Logbook.take_on(edit self, ids: [DefectId], today: Day) {
+  claim if (old self).is_consistent() { @is_consistent() }
   claim @defects.size == old @defects.size
   claim every id, was in old @defects {
     @defects[id]
