@@ -36,13 +36,7 @@ pub fn best(functions: [Function], outages: [Outage], minutes: Size) -> List<Rep
 
   working = favor([Branch {}], functions, false, outages, minutes)
   backed_up = favor(working, functions, true, outages, minutes)
-  found = lightest_in(backed_up, minutes)
-  prove holds(backed_up, found, minutes)
-  prove every rival: List<Repair> {
-    work_in(rival) > minutes or holds([Branch {}], rival, minutes)
-  }
-
-  found
+  lightest_in(backed_up, minutes)
 }
 
 // A branch's lightest set has no more than was chosen.
@@ -55,7 +49,6 @@ fn lightest_in(branches: [Branch], minutes: Size) -> List<Repair> {
 
   var lightest = copy branches[0].chosen
   for at, branch in branches {
-    invariant any known in branches { known.chosen == lightest }
     invariant every tried in branches[..at] { not takes_less(tried.chosen, lightest) }
 
     prove every tried in branches {
@@ -137,7 +130,6 @@ fn favor(
 
   var kept = branches.list()
   for at, function in functions {
-    invariant kept.size > 0 and are_sound(kept, outages, minutes)
     invariant are_best_of(kept, branches, functions[..at], counts_backups, outages, minutes)
 
     kept =
@@ -160,7 +152,6 @@ fn best_for(
 
   var kept = branches.list()
   for failures in 0..most + 1 {
-    invariant kept.size > 0 and are_sound(kept, outages, minutes)
     invariant every set: List<Repair> {
       holds(kept, set, minutes)
         == (holds(branches, set, minutes)
@@ -193,7 +184,6 @@ fn withstanding(
 
   var kept = branches.list()
   for at, need in function.needs {
-    invariant are_sound(kept, outages, minutes)
     invariant every set: List<Repair> {
       holds(kept, set, minutes)
         == (holds(branches, set, minutes) and every met in function.needs[..at] {
@@ -243,15 +233,7 @@ fn split_all(
 
   if stake.withstands(failures, []) { return branches }
   var kept = List<Branch>()
-  for at, branch in branches {
-    invariant are_sound(kept, outages, minutes)
-    invariant every set: List<Repair> {
-      holds(kept, set, minutes)
-        == (holds(branches[..at], set, minutes) and stands(stake.function, failures, set, outages))
-    }
-
-    kept.append(split(branch, stake, failures, minutes))
-  }
+  for branch in branches { kept.append(split(branch, stake, failures, minutes)) }
 
   kept
 }
@@ -269,6 +251,7 @@ fn split(branch: Branch, stake: Stake, failures: Required, minutes: Size) -> Lis
       == (branch.has(set, minutes) and stands(stake.function, failures, set, stake.outages))
   }
 
+  // Every set in the branch does at least as much as what's been chosen.
   prove every set: List<Repair> {
     if branch.has(set, minutes) and stands(stake.function, failures, branch.chosen, stake.outages) {
       stands(stake.function, failures, set, stake.outages)

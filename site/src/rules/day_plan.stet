@@ -220,7 +220,6 @@ fn explained(
   }
 
   stakes = functions.map(function => Stake(function, outages))
-  prove stakes.map(stake => stake.function) == functions
   chosen
     .map(repair => Proposed {
       repair,

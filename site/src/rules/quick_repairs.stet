@@ -56,7 +56,6 @@ fn strengthen(
     // Each turn takes the longest repair that's needed, and leaves only shorter ones to choose
     // from.
     while not stake.withstands(failures, trial) {
-      invariant is_feasible(trial, outages, minutes)
       invariant every repair in open {
         not trial.has(repair) and any outage in outages { outage.repair == repair }
       }

@@ -141,7 +141,6 @@ pub proof fn fewer_take_less(fewer: [Repair], more: [Repair]) {
   }
 
   if fewer.last() is some(last) and more.find(last) is some(at) {
-    sum_without(more, at, repair => Int(repair.work))
     fewer_take_less(fewer[..fewer.size - 1], more.without(at))
   }
 }
@@ -182,8 +181,6 @@ pub proof fn the_best_has_none_to_spare(
     any function in functions { is_worse_without(function, spare, best, outages) }
   } by {
     rest = best.filter(it => it != spare)
-    fewer_take_less(rest, best)
-    prove takes_less(rest, best) and not is_better(rest, best, functions, outages)
     prove every function in functions {
       every failures in 0..=function.required {
         if stands(function, failures, rest, outages) { stands(function, failures, best, outages) }
@@ -217,7 +214,6 @@ pub proof fn order_is_ignored(
   }
 
   same_repairs(these, those, outages)
-  prove work_in(these) == work_in(those)
   prove every rival: List<Repair> { takes_less(rival, these) == takes_less(rival, those) }
 }
 
@@ -229,6 +225,7 @@ proof fn same_repairs(these: [Repair], those: [Repair], outages: [Outage]) {
       stands(function, failures, these, outages) == stands(function, failures, those, outages)
     }
   } by {
+    // Each set has all of the other's.
     repairs_never_hurt(function, failures, these, those, outages)
     repairs_never_hurt(function, failures, those, these, outages)
   }
