@@ -1,7 +1,8 @@
 # Can This Repair Wait
 
 A queue of observatory defects to fix or defer. It shows when deferrals that are harmless apart
-combine to leave a vital function with no backup, and it writes the night operator's handover.
+combine to leave a vital function with no backup. It plans the day's repairs, and it writes the night
+operator's handover.
 
 It's a web page with no server, written in Stet, whose pages are experimental. Everything is kept in
 the browser. It opens on an invented observatory, where **Skip to tomorrow** shows deferrals expiring.
@@ -14,9 +15,11 @@ the browser. It opens on an invented observatory, where **Skip to tomorrow** sho
 1. **Functions.** Describe each vital function, and how many backups it requires. A function takes
    all of its *needs*, such as power. Any one *way* meets a need, whether it's the main one, a backup
    or a spare. A way takes all of its equipment. Press a part to see what its failure would do.
+   Put the functions in order of priority, and give each a restriction for when it's short.
 2. **Queue.** Report defects, or load them from CSV or pasted cells. Each comes up to be fixed today,
    deferred, or covered by a temporary measure. The page says whether it can wait, which defects it
-   combines with, and which single failures would then be critical.
+   combines with, and which single failures would then be critical. Give each its work left, and
+   **Today's plan** proposes what to repair in the hours that remain.
 3. **Logbook.** See the next two weeks, and every defect with its dates and extensions.
 4. **Handover.** Add a note, and copy, print or download it.
 
@@ -78,6 +81,17 @@ The owner has settled these points that the brief left open:
   has none. It marks the deferrals that are "At risk".
 - Undo and copies cover all of these, and data from before them opens as it did.
 
+The ticket left these open, and they're the programmer's choices:
+
+- A function is "worse off" without a repair if it would stop, or lose a backup that's required.
+  Proposed repairs are listed by the first function that they help, and then as they were logged.
+- The limit of 15 counts the defects that could be proposed, and that a function depends on which
+  would still be short once today's repairs are done.
+- An overrun is today's work less the time left. So after hours, it's all of that work.
+- A plan has changed if anything that it shows has, apart from its times of day.
+- Correcting a defect keeps its estimate, even if it moves to other equipment.
+- An empty logbook starts with "Work ends" blank. Skipping a day in the example doesn't move the sunset.
+
 ### Proved of the rules
 
 These hold for any functions, defects and dates. The claims are in site/src/rules.
@@ -117,13 +131,28 @@ These hold for any functions, defects and dates. The claims are in site/src/rule
   warns of every critical failure, with the functions that it would stop, and of no false one. It gives
   the all clear just when there are functions and each has its backups. The copied text has every
   line. How a part is named, and the rest of each line's words, are only tested.
+- **The handover gives a restriction for just the functions that are short tonight,** in their order,
+  or says that none is set. It marks a defect "At risk" just when it's deferred and a function that
+  depends on it is short. The copied text has both.
+- **Proposed repairs fit the time left,** after those under "Fixing today". Each is of an open defect,
+  takes that defect's estimate and isn't waiting for a date. The time left ends at "Work ends" or at
+  sunset, whichever is first. Reading the minute and the sunset from the clock is only tested.
+- **No proposed repair is to spare.** Each lists exactly the functions that would be worse off without
+  it, and there's at least one. The plan lists exactly the functions that would stay short.
+- **No other set that fits is better,** by the three tests above, unless the plan says that it may fall
+  short. It says so just when there's time to plan and over 15 defects bear on short functions. In
+  these claims a repair takes away its defect's fault. That marking it done does the same is tested.
+- **Accepting a plan changes only which defects are under "Fixing today",** and adds exactly those that
+  it proposed. Each is as broken as it was. Nothing changes unless it's still the plan.
+- **An estimate changes nothing else about its defect.** Marking it done clears it, and no other
+  decision touches it.
 - **A list is loaded whole or not at all.** Each row is then in the logbook against its own equipment,
   and is open unless the crew has said that it's repaired. No defect that was there changes, except a
   done one that they chose to reopen. A name becomes new equipment only if the crew said so. No two of
   its rows have one ticket and different words. Splitting the text into rows is only tested.
-- **A function is saved with the needs, ways, parts and required backups that were described.** In a
-  consistent observatory it overwrites only the version that its editor showed. Deleting a function
-  and renaming a part also touch only what was shown.
+- **A function is saved with the needs, ways, parts, required backups and restriction that were
+  described.** In a consistent observatory it overwrites only the version that its editor showed.
+  Deleting a function and renaming a part also touch only what was shown.
 - **A function, a cover, a report or a correction is refused if a part that it names has been renamed**
   since it was chosen. That each field remembers the part that was chosen is only tested.
 - **A copy is restored only if it's consistent,** and any readable one that's consistent passes. That
@@ -132,8 +161,9 @@ These hold for any functions, defects and dates. The claims are in site/src/rule
   calendar runs ahead. Reading the file is only tested.
 - **What a copy would set back is listed:** each defect whose report date, deferrals or extensions it
   lacks, or that it would close, reopen, move to other equipment or cover differently. So is each
-  function that it would drop or change, and each part that it would rename. That the list has a
-  deferral which would come back into force is only tested, and the question names five of each kind.
+  function that it would drop or change, and each part that it would rename, each estimate that it would
+  lose or change, and another time for work to end. That the list has a deferral which would come back
+  into force, or another order of functions, is only tested. The question names five of each kind.
 
 ### Proved of every handler on the page
 
@@ -144,13 +174,14 @@ model of a page, which is experimental.
 - **A new deferral is saved only if it's safe** for all of the saved functions, from the day that the
   clock gives at that moment, plus any days skipped in the example. The day turns over at 08:00.
 - **A new deferral has a reason, and a new or renewed measure has words and relies on something.**
-- **A defect's measure and equipment change only by a decision on that defect,** in a step that changes
-  no other. Only the decision controls can send one. Only sending the cover form can set a measure,
-  and only saving a correction can move a defect to other equipment.
+- **A defect's measure, equipment and estimate change only by a decision on that defect,** in a step
+  that changes no other. Only the decision controls can send one. Only sending the cover form can set
+  a measure, and only saving a correction can move a defect to other equipment.
 - **A defect is closed only by marking that defect done.**
 - **A reopened defect is back in the queue** with its report, dates and extensions. No deferral or
   measure comes back into force.
-- **A function is changed or dropped only in a step that saves or deletes one.**
+- **A function is changed or dropped only in a step that saves or deletes one.** Moving one changes
+  only their order. Where it lands is only tested.
 - **A consistent observatory stays consistent,** so its own copy passes the checks.
 - **The logbook is replaced only once the crew has confirmed,** and only by a checked copy, the example
   or an empty one. A step is undone only once they've confirmed, too.
@@ -172,6 +203,15 @@ model of a page, which is experimental.
 - A refusal gives each short function's state on the deferral's last night. It says first if the
   function is short with nothing broken, or with this defect alone, and then what makes it worse.
   Where several sets of defects would do, it prefers deferred ones.
+- While a measure is unfinished, the counts and the circuit below it are those of a plain deferral, and
+  the page says so. The answer above them still tries the measure, to say if it couldn't be enough.
+- The order of the proposed repairs, the plan's times, and for a function that stays short, its state
+  and the defects that lack an estimate or are waiting. The plan is at most a second behind the clock.
+- Past the limit of 15, the plan takes one function at a time, and prefers short repairs. With time for
+  everything, it does as much as the best.
+- The plan's speed is only measured, as JavaScript. For 15 defects that 20 functions all share, it took
+  0.4 to 1.2 s, depending on how tangled they were. For one-minute defects, it took 0.2 s with 300
+  open, 0.7 s with 1,000 and 1.3 s with 3,000.
 - The advice gives every single repair that would allow the deferral, and the latest date that would.
 - The handover sends the operator to each way that still works, for every need with a part out.
 - A covered part is already out, so wherever it's named as the next failure, it's named as its cover.
@@ -201,18 +241,19 @@ whether a measure really does a part's job. List a spare only if it can be fitte
 ## The code
 
 site/src/rules has the rules, with no state or views. Begin with faults.stet, backups.stet and
-logbook.stet. site/src/desk.stet has the saved state, which a handler changes by `desk.change`, and
-site/src/views has the screens.
+logbook.stet, and for the day's plan, with ranking.stet and day_plan.stet. site/src/desk.stet has the
+saved state, which a handler changes by `desk.change`, and site/src/views has the screens.
 
     stet prove --thorough
     stet test --thorough --scripts
 
-It uses Stet's look, dialogs, toasts, tabs, comboboxes, uploads, icons, data tables and undo. These
-parts were left out:
+It uses Stet's look, dialogs, toasts, tabs, comboboxes, uploads, icons, data tables, sortable list
+and undo. These parts were left out:
 
 - extra/tree_view and extra/zoomable, for the circuits. A tree can't show ways in parallel, and the
   circuits wrap to fit, so there's nothing to pan.
 - extra/data_table, for the chart of nights, whose bars span columns, and for the review of a loaded
-  list, which has to stay in the file's order with no row hidden.
+  list, which has to stay in the file's order with no row hidden. Nor is the day's plan one: it's a
+  short list in the order of priority, with nothing to sort or filter.
 - extra/sortable, for the queue. Its order is worked out, and a deferral needs a date and a test, which
   a drag can't give.
