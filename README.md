@@ -206,7 +206,8 @@ model of a page, which is experimental.
 - While a measure is unfinished, the counts and the circuit below it are those of a plain deferral, and
   the page says so. The answer above them still tries the measure, to say if it couldn't be enough.
 - The order of the proposed repairs, the plan's times, and for a function that stays short, its state
-  and the defects that lack an estimate or are waiting. The plan is at most a second behind the clock.
+  and the defects that lack an estimate or are waiting. The plan follows the clock within a second,
+  or 20 seconds after a computer wakes, and accepting it reads the clock afresh.
 - Past the limit of 15, the plan takes one function at a time, and prefers short repairs. With time for
   everything, it does as much as the best.
 - The plan's speed is only measured, as JavaScript. For 15 defects that 20 functions all share, it took
