@@ -19,7 +19,8 @@ the browser. It opens on an invented observatory, where **Skip to tomorrow** sho
 2. **Queue.** Report defects, or load them from CSV or pasted cells. Each comes up to be fixed today,
    deferred, or covered by a temporary measure. The page says whether it can wait, which defects it
    combines with, and which single failures would then be critical. Give each its work left, and
-   **Today's plan** proposes what to repair in the hours that remain.
+   **Today's plan** proposes what to repair in the hours that remain. **Defer all that can wait** puts
+   off the small stuff with one date and one reason.
 3. **Logbook.** See the next two weeks, and every defect with its dates and extensions.
 4. **Handover.** Add a note, and copy, print or download it.
 
@@ -58,39 +59,64 @@ The owner has settled these points that the brief left open:
   then names a set of them that alone leaves the function in that state, with none to spare.
 - **An old copy may be restored,** after a warning that names what it would set back.
 
+### Deferring all that can wait
+
+- **The button is there only while a defect under "To decide" is marked "Can wait".** Its dialog lists
+  those defects as they were when it opened, in the queue's order, each ticked. The date starts a week
+  ahead.
+- **"Defer these" defers the ticked defects** until that date, with that reason, as one Undo step. They
+  keep their "Work left" and "Not before". Only defects that were listed and ticked are changed.
+- **The page says how many were deferred,** and names each ticked defect that wasn't, and why. One Undo
+  takes back all that were.
+- **A defect that has been decided in another tab meanwhile is left as it is.**
+- **If the reason is blank, the date isn't after today or nothing is ticked,** the dialog stays open and
+  says so. Cancelling changes nothing.
+
+Two older rules outrank the button, and leave a ticked defect in the queue:
+
+- **Each deferral is tested for the date that was given.** "Can wait" only speaks for tonight, so a
+  defect is refused if, say, another's cover runs out first. The rest are still deferred.
+- **A temporary measure that's in force is ended only by a decision on its own defect,** and a plain
+  deferral would end it. So that defect has to be decided by itself, and the dialog says so beside it.
+  A measure that has already run out holds nothing up, and is dropped as in any plain deferral.
+
+The ticket left these open, and they're the programmer's choices:
+
+- A defect is also left if anything but its estimate has changed since it was listed, as by a
+  correction, since it may not be the one that the crew ticked.
+- A message that names defects which weren't deferred stays until it's dismissed.
+
 ### The day's plan
 
 - **An open defect can have "Work left",** from 1 minute to 200 hours, and a "Not before" date.
   Setting or clearing them changes no deferral, measure or answer. Marking it done clears both.
+  Correcting a defect keeps its estimate, even if it moves to other equipment.
+- **"Work left" doesn't count down by itself,** so a crew that's on schedule can be told that it
+  overruns. An overrun reminds them to lower the work left on a repair that's under way.
 - **Repairs are done one after another,** from the current minute until "Work ends". The plan knows
   nothing of crews that work side by side, or of breaks. "Work ends" is from 08:00 on, and sunset is
-  used if it's blank or later than that.
+  used if it's blank or later than that. An empty logbook starts with it blank. Skipping a day in the
+  example doesn't move the sunset.
 - **What's under "Fixing today" comes first,** whatever its "Not before". If one of those has no
-  estimate, the page asks for it in place of a plan. If they overrun, nothing more is proposed.
+  estimate, the page asks for it in place of a plan. If they overrun, nothing more is proposed. An
+  overrun is today's work less the time left. So after hours, it's all of that work.
 - **Then comes the best set of other open defects that fits,** among those with an estimate and no
   "Not before" after today. The order of the functions is their priority. Sets are compared by
   tonight's state with their repairs done, and the first of these that differs decides:
   1. Going down the functions, the first that works with only one of the sets.
   2. Going down again, the first that has more backups, counting none beyond those required.
   3. Less work, then fewer repairs, then having the earliest-logged defect that the other lacks.
+- **A function is "worse off" without a repair** if it would stop, or lose a backup that's required.
+  Proposed repairs are listed by the first function that they help, and then as they were logged.
 - **If over 15 such defects bear on short functions,** the plan may fall short of the best, and says
-  so. It still fits, and has nothing to spare.
+  so. It still fits, and has nothing to spare. The limit counts the defects that could be proposed, and
+  that a function depends on which would still be short once today's repairs are done.
 - **A plan repairs nothing.** Accepting it puts the proposed defects under "Fixing today", as one Undo
-  step. If it has changed since it was shown, nothing happens, and the page says so.
+  step. If it has changed since it was shown, nothing happens, and the page says so. It has changed
+  if anything that it shows has, apart from its times of day.
 - **The handover opens with the restriction of each function that's short tonight,** or says that it
   has none. It marks the deferrals that are "At risk".
 - Undo and copies cover all of these, and data from before them opens as it did.
-
-The ticket left these open, and they're the programmer's choices:
-
-- A function is "worse off" without a repair if it would stop, or lose a backup that's required.
-  Proposed repairs are listed by the first function that they help, and then as they were logged.
-- The limit of 15 counts the defects that could be proposed, and that a function depends on which
-  would still be short once today's repairs are done.
-- An overrun is today's work less the time left. So after hours, it's all of that work.
-- A plan has changed if anything that it shows has, apart from its times of day.
-- Correcting a defect keeps its estimate, even if it moves to other equipment.
-- An empty logbook starts with "Work ends" blank. Skipping a day in the example doesn't move the sunset.
 
 ### Proved of the rules
 
