@@ -83,3 +83,22 @@ test "a plan that has just stopped fitting isn't accepted, even before the page 
   expect tab.is_visible("The plan has changed, so nothing was added. Look at it again.")
   expect tickets(tab, "fixing").is_empty() and proposed(tab) == ["D-111", "D-112"]
 }
+
+test "an overrun reminds the crew to lower the work left on a repair that's under way" {
+  tab = open_example()
+  tab.click(accept)
+  wait(90m + 2s)
+  expect plan_summary(tab) == "5 h 30 min in all, finishing at 17:00. No other repair is needed."
+  expect tab.count(css(".plan .reminder")) == 0
+
+  wait(5m)
+  expect plan_summary(tab)
+    == "5 h 30 min in all, finishing at 17:05. Today's repairs overrun by 5 min, so nothing more is proposed."
+  expect tab.texts(css(".plan .reminder")) == [
+    "“Work left” doesn't count down by itself. Lower the work left on a repair that's under way.",
+  ]
+
+  estimate(tab, "D-111", "", minutes: "25")
+  expect plan_summary(tab) == "3 h 55 min in all, finishing at 15:30. No other repair is needed."
+  expect tab.count(css(".plan .reminder")) == 0
+}

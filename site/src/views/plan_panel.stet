@@ -45,6 +45,8 @@ fn time_left(minutes: Int) -> Text {
 }
 
 view Schedule(plan: DayPlan, minutes_left: Int, on.pick: DefectId) {
+  live overruns = plan.work() > minutes_left
+
   <div class="schedule">
     if plan.work() > 0 {
       <div class="work">
@@ -69,7 +71,12 @@ view Schedule(plan: DayPlan, minutes_left: Int, on.pick: DefectId) {
       </div>
     }
     <div class="outcome">
-      <p class="sum" class.danger={plan.work() > minutes_left}>{summary(plan, minutes_left)}</p>
+      <p class="sum" class.danger={@overruns}>{summary(plan, minutes_left)}</p>
+      if @overruns {
+        <p class="reminder">
+          "“Work left” doesn't count down by itself. Lower the work left on a repair that's under way."
+        </p>
+      }
       if plan.may_fall_short {
         <p class="caveat warning">
           "Over {most_searched} defects bear on short functions, so this plan may fall short of the best."
