@@ -7,6 +7,7 @@ import ./logbook { DefectId, Refusal }
 import ./observatory { Observatory }
 import ./plant { tidy }
 import ./queue { Entry }
+import ./readiness
 
 // What the dialog holds. The ticked defects are as they were when it listed them.
 pub data Batch { ticked: List<Entry>, until: time.Date?, reason: Text }
@@ -67,4 +68,38 @@ fn defer_one(
   }
 
   none
+}
+
+// Defects that were left for the same reason share a sentence, since there may be hundreds.
+pub fn Outcome.in_words(self, today: Day) -> Text {
+  var tickets_by_obstacle = Map<Obstacle, List<Text>>()
+  for left in @left {
+    tickets_by_obstacle.get_or_insert(left.obstacle, []).push(left.entry.defect.report.ticket)
+  }
+
+  until = days.short(@until, today)
+  var words = "Deferred {@deferred.size.with_noun("defect")} until {until}."
+  if @deferred.is_empty() { words = "No defects were deferred." }
+  for obstacle, tickets in tickets_by_obstacle {
+    (was, it) = if tickets.size == 1 { ("was", "it") } else { ("were", "each") }
+    words.add(
+      " {readiness.in_words(tickets)} {was} skipped, since {it} {obstacle.in_words(until)}."
+    )
+  }
+
+  words
+}
+
+fn Obstacle.in_words(self, until: Str) -> Text {
+  match self {
+    :decided(:repaired) => "has been marked done meanwhile"
+    :decided(:fixing) => "has been added to today's repairs meanwhile"
+    :decided(_) => "has been deferred or covered meanwhile"
+    :changed => "has been changed meanwhile"
+    :has_measure => "has a temporary measure, and has to be decided by itself"
+    :leaves_short(functions) => {
+      names = readiness.in_words(functions.map(name => "“{name}”"))
+      "would leave {names} with too few working backups before {until}"
+    }
+  }
 }

@@ -118,3 +118,25 @@ test "each defect gets the answer that it would get alone" (seed: Int) {
 
   expect outcome.deferred.size + outcome.left.size == batch.ticked.size
 }
+
+test "the report counts what was deferred, and names the rest with their reasons" {
+  var site = site_with([crank, grid, kettle, kettle, kettle, kettle, kettle, kettle, kettle])
+  site.decide(0, :cover(stand_in(3)), today)
+  site.decide(2, :record_measure(stand_in(3)), today)
+  batch = everything(site, today)
+  for id in [3, 5] { site.decide(id, :mark_done, today) }
+
+  site.decide(4, :fix_today, today)
+  site.decide(6, :defer(today + 1, "Mine"), today)
+  site.decide(7, :correct("Leaks", kettle), today)
+  expect batch.defer_in(edit site, today).in_words(today)
+    == [
+      "Deferred 1 defect until 15 Jan.",
+      "D-1 was skipped, since it would leave “Close the dome” with too few working backups before 15 Jan.",
+      "D-2 was skipped, since it has a temporary measure, and has to be decided by itself.",
+      "D-3 and D-5 were skipped, since each has been marked done meanwhile.",
+      "D-4 was skipped, since it has been added to today's repairs meanwhile.",
+      "D-6 was skipped, since it has been deferred or covered meanwhile.",
+      "D-7 was skipped, since it has been changed meanwhile.",
+    ].join(" ")
+}
