@@ -36,6 +36,11 @@ main { max-width: 110rem; margin-inline: auto; display: grid; grid-template-colu
 .screen-header p { margin: 0; color: var(--muted-foreground); }
 
 dialog.wide-dialog { width: min(58rem, 100vw - 1rem); max-width: none; }
+
+/* The table of defects to defer wraps to fit a phone, and a toast may name hundreds of them. */
+.batch .wrap { min-width: 0; overflow-wrap: anywhere; }
+.toast { max-height: 45dvh; overflow-y: auto; }
+
 :root:has(:modal) { overflow: hidden; }
 
 @media print {

@@ -5,6 +5,7 @@ import widgets/toasts
 import ./clock
 import ./decisions
 import ./desk
+import ./rules/batch { Batch }
 import ./rules/changes
 import ./rules/copies
 import ./rules/day_plan { DayPlan }
@@ -14,6 +15,7 @@ import ./rules/observatory { Observatory }
 import ./rules/outline { Outline }
 import ./rules/plant { Plant }
 import ./screens { Screen }
+import ./views/batch_dialog
 import ./views/decision_form
 import ./views/defect_case
 import ./views/estimate_form
@@ -51,9 +53,11 @@ claim before desk.about_to_save(was, now, today) {
     }
 }
 
-// A defect's measure, equipment and estimate change only by a decision on that very defect.
+// A defect's measure, equipment and estimate change only by a decision on that very defect. A batch
+// may only drop a measure that has already run out.
 claim before desk.about_to_save(was, now, today) {
   (changes.keeps_equipment_and_measures(was, now) and changes.keeps_estimates(was, now))
+    or (Batch.defer_in returned _ and changes.only_defers(was, now, today))
     or any Observatory.decide(_, id, decision, _) returned _ {
       changes.decides_only(id, decision, was, now, today)
     }
@@ -61,8 +65,15 @@ claim before desk.about_to_save(was, now, today) {
 
 // And the decision is the crew's. It comes from one of their controls, and only the form for a
 // measure or for a correction can give it a measure or equipment.
-claim never uses Observatory.decide except [decisions.make_with, example.observatory]
+claim never uses Observatory.decide except [
+  decisions.make_with,
+  Batch.defer_in,
+  example.observatory,
+]
+
 claim never uses decisions.make_with except [decisions.make, decisions.defer, decisions.correct]
+claim never uses Batch.defer_in except [decisions.defer_batch]
+claim never uses decisions.defer_batch except [batch_dialog.BatchDialog]
 claim never uses decisions.defer except [decision_form.PutOff]
 claim never uses decisions.correct except [slip_dialog.CorrectionDialog]
 

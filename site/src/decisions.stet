@@ -2,6 +2,7 @@
 import widgets/toasts
 import ./clock
 import ./desk
+import ./rules/batch { Batch, Outcome }
 import ./rules/day_plan { DayPlan }
 import ./rules/days
 import ./rules/defects { Decision }
@@ -24,6 +25,22 @@ pub fn defer(id: DefectId, proposal: Proposal, measure_only: Bool = false) -> Bo
 
 pub fn correct(id: DefectId, slip: Slip) -> Bool {
   make_with(id, (edit plant) => slip.correction(edit plant))
+}
+
+// A mistake in the form is left for the dialog to show.
+pub fn defer_batch(batch: Batch) -> Outcome {
+  done = desk.change(
+    (edit site, today) => batch.defer_in(edit site, today),
+    made => "the deferral of {made.deferred.size.with_noun("defect")}",
+  )
+
+  if done.left.is_empty() {
+    toasts.show(done.in_words(desk.today), kind: :success)
+  } else {
+    toasts.show(done.in_words(desk.today), kind: :warning, duration: 0s)
+  }
+
+  done
 }
 
 // The plan is worked out again, since the clock or another tab may be ahead of what's shown.

@@ -81,6 +81,19 @@ pub spec fn decides_only(
   }
 }
 
+// All that has happened to the logbook is plain deferrals of defects in the queue, and none of them
+// has ended a measure that was in force.
+pub spec fn only_defers(was: Observatory, now: Observatory, today: Day) -> Bool {
+  now.logbook.defects.size == was.logbook.defects.size and every id, defect in was.logbook.defects {
+    after = now.logbook.defects[id]
+    after == defect
+      or (defect.standing(today) == :queued
+        and defect.measure_on(today) is none
+        and after.deferrals.last() is some(deferral)
+        and after == defect.after(:defer(deferral.until, deferral.reason), today))
+  }
+}
+
 pub spec fn closes_nothing(was: Observatory, now: Observatory) -> Bool {
   every id, defect in now.logbook.defects { defect.is_open() or was_closed(id, was) }
 }

@@ -9,7 +9,13 @@ import ../rules/verdict
 
 fn finish(id: DefectId) { _ = decisions.make(id, :mark_done) }
 
-pub view QueueList(standing: Standing, entries: [Entry], current: DefectId?, on.pick: DefectId) {
+pub view QueueList(
+  standing: Standing,
+  entries: [Entry],
+  current: DefectId?,
+  actions: view() = view() {},
+  on.pick: DefectId,
+) {
   <section class="queue-{standing.name}">
     <h2>{standing.label} <span class="badge">"{entries.size}"</span></h2>
     if entries.is_empty() { <p class="muted">"Nothing is waiting."</p> }
@@ -18,6 +24,7 @@ pub view QueueList(standing: Standing, entries: [Entry], current: DefectId?, on.
         "At risk means that a function which depends on it has since become short of backups."
       </p>
     }
+    actions()
     <ul>
       for entry in entries {
         <li>

@@ -1,5 +1,6 @@
 // The main screen: the queue, and the defect that's up.
 import icons { Icon }
+import ./batch_dialog { DeferAll }
 import ./defect_case { Case }
 import ./load_dialog { LoadDialog }
 import ./plan_panel { PlanPanel }
@@ -51,12 +52,21 @@ pub fn call_next() {
   if screens.current == :queue { Window.focus("case") }
 }
 
+// The button that had the focus may have gone, so it goes to the defect that's up.
+fn move_on_from(deferred: [DefectId]) {
+  if @current is some(id) and not deferred.has(id) { pick(id) } else { call_next() }
+}
+
 pub view QueueScreen() {
   <PlanPanel on.pick={pick(value)}/>
   <div class="desk">
     <div class="lists">
       <Intake/>
-      <QueueList standing={:queued} entries={@queued} current={@current} on.pick={pick(value)}/>
+      <QueueList standing={:queued} entries={@queued} current={@current} on.pick={pick(value)}>
+        view actions() {
+          <DeferAll queued={@queued} on.deferred={move_on_from(value)}/>
+        }
+      </QueueList>
       for (standing, entries) in @decided key standing {
         if not entries.is_empty() {
           <QueueList
