@@ -1,13 +1,15 @@
-// Defers several defects at once, with one date and one reason. Each is tested as it would be
-// alone.
+// Defers several defects at once, with one date and one reason. Each is tested as if alone.
 import time
+import ./changes
 import ./days { Day }
-import ./defects { Standing }
-import ./logbook { DefectId, Refusal }
+import ./defects { Defect, Deferral, Standing }
+import ./logbook { DefectId, Logbook, Refusal }
 import ./observatory { Observatory }
-import ./plant { tidy }
+import ./plant { Function, PartId, tidy }
 import ./queue { Entry }
 import ./readiness
+
+part batch_proofs
 
 // What the dialog holds. The ticked defects are as they were when it listed them.
 pub data Batch { ticked: List<Entry>, until: time.Date?, reason: Text }
@@ -25,10 +27,82 @@ pub data Left { entry: Entry, obstacle: Obstacle }
 pub data Outcome { until: Day, deferred: List<DefectId> = [], left: List<Left> = [] }
 
 pub fn candidates(queued: [Entry], today: Day) -> List<Entry> {
+  claim result == queued.filter(entry => entry.can_wait and entry.defect.standing(today) == :queued)
+
   queued.filter(entry => entry.badge(today) == :can_wait)
 }
 
+// The defect is in the queue as it was listed, apart from its estimate. It has no measure to lose,
+// and each function that depends on it keeps its backups until the date.
+spec fn can_be_deferred(entry: Entry, site: Observatory, today: Day, until: Day) -> Bool {
+  site.logbook.defects.get(entry.id) is some(defect)
+    and defect.unestimated() == entry.defect.unestimated()
+    and defect.standing(today) == :queued
+    and defect.measure_on(today) is none
+    and site.logbook.can_do_without(defect.report.part, site.plant.functions, today, until)
+}
+
+spec fn defers_just(ids: [DefectId], deferral: Deferral, was: Logbook, now: Logbook) -> Bool {
+  now.defects.size == was.defects.size and every id, defect in was.defects {
+    if ids.has(id) {
+      changes.is_plainly_deferred(defect, now.defects[id], deferral)
+    } else {
+      now.defects[id] == defect
+    }
+  }
+}
+
+spec fn has_same_faults(was: Logbook, now: Logbook, today: Day) -> Bool {
+  every night: Day { night < today or now.faults(night) == was.faults(night) }
+}
+
 pub fn Batch.defer_in(self, edit site: Observatory, today: Day) -> Outcome {
+  claim succeeds
+    == (not tidy(@reason).is_blank()
+      and @until is some(date)
+      and today < date.day_number()
+      and @ticked.size > 0)
+  claim if fails { identical(site, old site) }
+  claim identical(site, Observatory { ..old site, logbook: site.logbook })
+  claim if succeeds {
+    result.until == @until?.day_number()
+      and defers_just(
+        result.deferred,
+        Deferral { made: today, until: result.until, reason: tidy(@reason) },
+        (old site).logbook,
+        site.logbook,
+      )
+  }
+
+  // So no defect's answer depends on the order, or on which others are ticked.
+  claim if succeeds {
+    every id: DefectId {
+      result.deferred.has(id) == any entry in @ticked {
+        entry.id == id and can_be_deferred(entry, old site, today, result.until)
+      }
+    }
+  }
+
+  // The harm: the crew is told a number that isn't how many changed, or isn't told of one that was
+  // left.
+  claim if succeeds {
+    result.deferred.size == range_list(0, site.logbook.defects.size)
+      .count(id => site.logbook.defects[id] != (old site).logbook.defects[id])
+  }
+
+  claim if succeeds {
+    result.deferred.size + result.left.size == @ticked.size and every entry in @ticked {
+      result.deferred.has(entry.id) or result.left.any(left => left.entry == entry)
+    }
+  }
+
+  // Or putting off the small stuff takes a cover away from the night operator.
+  claim has_same_faults((old site).logbook, site.logbook, today)
+
+  claim changes.only_defers(old site, site, today)
+  claim changes.defers_only_safely(old site, site, today)
+  claim if (old site).is_consistent() { site.is_consistent() }
+
   reason = tidy(@reason)
   if reason.is_blank() { fail Mistake.no_reason }
   until = @until?.day_number() else fail Mistake.date_not_ahead
@@ -36,9 +110,46 @@ pub fn Batch.defer_in(self, edit site: Observatory, today: Day) -> Outcome {
   if @ticked.is_empty() { fail Mistake.nothing_ticked }
 
   var outcome = Outcome { until }
-  for entry in @ticked {
+  for at, entry in @ticked {
+    invariant outcome.until == until and outcome.deferred.size + outcome.left.size == at
+    invariant identical(site, Observatory { ..old site, logbook: site.logbook })
+    invariant defers_just(
+      outcome.deferred,
+      Deferral { made: today, until, reason },
+      (old site).logbook,
+      site.logbook,
+    )
+    invariant has_same_faults((old site).logbook, site.logbook, today)
+    invariant every id: DefectId {
+      outcome.deferred.has(id) == any done in @ticked[..at] {
+        done.id == id and can_be_deferred(done, old site, today, until)
+      }
+    }
+
+    invariant outcome.deferred.size
+      == range_list(0, site.logbook.defects.size).count(id => outcome.deferred.has(id))
+    invariant every done in @ticked[..at] {
+      outcome.deferred.has(done.id) or outcome.left.any(left => left.entry == done)
+    }
+
+    proof safety_goes_by_faults(
+      (old site).logbook,
+      site.logbook,
+      entry.defect.report.part,
+      site.plant.functions,
+      today,
+      until,
+    )
     match defer_one(entry, edit site, reason, today, until) {
-      none => outcome.deferred.push(entry.id)
+      none => {
+        proof count_differs_at(
+          range_list(0, site.logbook.defects.size),
+          entry.id,
+          id => outcome.deferred.has(id),
+          id => (outcome.deferred + [entry.id]).has(id),
+        )
+        outcome.deferred.push(entry.id)
+      }
       some(obstacle) => outcome.left.push(Left { entry, obstacle })
     }
   }
@@ -53,6 +164,23 @@ fn defer_one(
   today: Day,
   until: Day,
 ) -> Obstacle? {
+  proved require today < until and not reason.is_blank()
+  claim (result is none) == can_be_deferred(entry, old site, today, until)
+  claim identical(site, Observatory { ..old site, logbook: site.logbook })
+  claim if result is none {
+    defers_just(
+      [entry.id],
+      Deferral { made: today, until, reason },
+      (old site).logbook,
+      site.logbook,
+    )
+  } else {
+    identical(site, old site)
+  }
+
+  claim has_same_faults((old site).logbook, site.logbook, today)
+  claim if (old site).is_consistent() { site.is_consistent() }
+
   // Another tab may have undone its report, or replaced the logbook, and given its id to another.
   defect = site.logbook.defects.get(entry.id) else return :changed
   if defect.report != entry.defect.report { return :changed }
@@ -62,6 +190,7 @@ fn defer_one(
   // A plain deferral would end the measure, and only a decision on this one defect may do that.
   if defect.measure_on(today) is not none { return :has_measure }
 
+  proof deferring_changes_no_fault(site.logbook, entry.id, site.plant.functions, today, until)
   site.decide(entry.id, :defer(until, reason), today) catch _ {
     short = site.logbook.objections(entry.defect.report.part, site.plant.functions, today, until)
     return :leaves_short(short.map(function => function.name))

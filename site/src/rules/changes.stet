@@ -1,7 +1,7 @@
 // What any change to the saved observatory has to keep to. These only compare it before and after,
 // so they hold whatever a handler calls. app.stet claims them of every handler on the page.
 import ./days { Day }
-import ./defects { Decision, Defect, keeps_history }
+import ./defects { Decision, Defect, Deferral, keeps_history }
 import ./logbook { DefectId }
 import ./observatory { Observatory }
 
@@ -90,8 +90,19 @@ pub spec fn only_defers(was: Observatory, now: Observatory, today: Day) -> Bool 
       or (defect.standing(today) == :queued
         and defect.measure_on(today) is none
         and after.deferrals.last() is some(deferral)
-        and after == defect.after(:defer(deferral.until, deferral.reason), today))
+        and is_plainly_deferred(defect, after, deferral))
   }
+}
+
+// The defect has this one deferral more, and no measure. It keeps its report and its estimate.
+pub spec fn is_plainly_deferred(was: Defect, now: Defect, deferral: Deferral) -> Bool {
+  now.plan == :deferred
+    and now.measure is none
+    and now.deferrals == was.deferrals + [deferral]
+    and now.extensions == was.extensions + Int(was.is_extended_by(deferral.until))
+    and now.report == was.report
+    and now.work_left == was.work_left
+    and now.not_before == was.not_before
 }
 
 pub spec fn closes_nothing(was: Observatory, now: Observatory) -> Bool {
