@@ -39,7 +39,7 @@ dialog.wide-dialog { width: min(58rem, 100vw - 1rem); max-width: none; }
 
 /* The table of defects to defer wraps to fit a phone, and a toast may name hundreds of them. */
 .batch .wrap { min-width: 0; overflow-wrap: anywhere; }
-.toast { max-height: 45dvh; overflow-y: auto; }
+.toast { max-height: 45dvh; overflow-y: auto; align-items: safe center; }
 
 :root:has(:modal) { overflow: hidden; }
 

@@ -230,3 +230,17 @@ test "200 defects are deferred with one press, on a phone" {
   tab.reload()
   expect tickets(tab, "deferred").size == 207 and tickets(tab, "queued").size == 3
 }
+
+test "a message that names hundreds of defects starts at its top, and fits a phone" {
+  set_time_limit(120s)
+  tab = open_with_lamps(200)
+  tab.resize(360, 640)
+  begin(tab)
+  defer_all(open_tab("/"))
+  tab.click("Defer these")
+  (toast, words) = (
+    tab.bounding_box(css(".toast")),
+    tab.bounding_box(css(".toast > *", showing: "No defects were deferred.")),
+  )
+  expect 0.0 <= toast.y <= words.y and toast.height < 320.0
+}
