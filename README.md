@@ -84,7 +84,9 @@ The ticket left these open, and they're the programmer's choices:
 
 - A defect is also left if anything but its estimate has changed since it was listed, as by a
   correction, since it may not be the one that the crew ticked.
-- A message that names defects which weren't deferred stays until it's dismissed.
+- A message that names skipped defects stays until it's dismissed. If all were skipped, there's no
+  Undo step.
+- The defect that's up stays up, unless it was deferred. Then the head of the queue comes up.
 
 ### The day's plan
 
@@ -172,6 +174,13 @@ These hold for any functions, defects and dates. The claims are in site/src/rule
   it proposed. Each is as broken as it was. Nothing changes unless it's still the plan.
 - **An estimate changes nothing else about its defect.** Marking it done clears it, and no other
   decision touches it.
+- **Deferring in one go changes only ticked defects.** One is deferred exactly when it's still in the
+  queue as it was listed, apart from its estimate, has no measure in force, and is safe until the date.
+  Which others are ticked makes no difference. It gets that date and reason, and keeps its estimate.
+  Nothing changes if the reason is blank, the date isn't ahead or nothing is ticked.
+- **The count of those deferred is the number of defects that changed,** and every other ticked one is
+  listed as skipped. What's broken and what's covered stay as they were, from tonight on. Reading the
+  ticks from the dialog, the reason given for a skip and the message's words are only tested.
 - **A list is loaded whole or not at all.** Each row is then in the logbook against its own equipment,
   and is open unless the crew has said that it's repaired. No defect that was there changes, except a
   done one that they chose to reopen. A name becomes new equipment only if the crew said so. No two of
@@ -202,7 +211,8 @@ model of a page, which is experimental.
 - **A new deferral has a reason, and a new or renewed measure has words and relies on something.**
 - **A defect's measure, equipment and estimate change only by a decision on that defect,** in a step
   that changes no other. Only the decision controls can send one. Only sending the cover form can set
-  a measure, and only saving a correction can move a defect to other equipment.
+  a measure, and only saving a correction can move a defect to other equipment. The one exception is
+  that "Defer these" drops a measure that has already run out.
 - **A defect is closed only by marking that defect done.**
 - **A reopened defect is back in the queue** with its report, dates and extensions. No deferral or
   measure comes back into force.
@@ -239,6 +249,8 @@ model of a page, which is experimental.
 - The plan's speed is only measured, as JavaScript. For 15 defects that 20 functions all share, it took
   0.4 to 1.2 s, depending on how tangled they were. For one-minute defects, it took 0.2 s with 300
   open, 0.7 s with 1,000 and 1.3 s with 3,000.
+- Deferring in one go is one Undo step. Its speed is only measured: 1,003 defects took about 4 s in
+  Chromium, under test and with the redrawing.
 - The advice gives every single repair that would allow the deferral, and the latest date that would.
 - The handover sends the operator to each way that still works, for every need with a part out.
 - A covered part is already out, so wherever it's named as the next failure, it's named as its cover.
@@ -255,7 +267,8 @@ model of a page, which is experimental.
 - Names match whatever their case, accents and kinds of space. A function or a cover asks before it
   adds new equipment whose name is part of a listed one.
 - The dialogs for functions, reports and lists ask before Back or a reload discards what's been typed.
-  A half-filled decision isn't kept when another defect or screen is opened.
+  A half-filled decision isn't kept when another defect or screen is opened, and nor is the dialog for
+  deferring all that can wait.
 - If saved data has been unreadable more than once, each text has its own download.
 - A copy with a field that the page doesn't know is refused.
 - A defect can't be deleted. Correct it, or Undo it. Undo forgets its steps when another tab makes a
@@ -268,8 +281,9 @@ whether a measure really does a part's job. List a spare only if it can be fitte
 ## The code
 
 site/src/rules has the rules, with no state or views. Begin with faults.stet, backups.stet and
-logbook.stet, and for the day's plan, with ranking.stet and day_plan.stet. site/src/desk.stet has the
-saved state, which a handler changes by `desk.change`, and site/src/views has the screens.
+logbook.stet, and for the day's plan, with ranking.stet and day_plan.stet. batch.stet defers in one
+go. site/src/desk.stet has the saved state, which a handler changes by `desk.change`, and
+site/src/views has the screens.
 
     stet prove --thorough
     stet test --thorough --scripts
