@@ -122,29 +122,36 @@ The ticket left these open, and they're the programmer's choices:
 
 ### Proved of the rules
 
-These hold for any functions, defects and dates. The claims are in site/src/rules.
+These hold for any functions, defects and dates. The claims are in site/src/rules. A function is
+*short* if it has stopped, or has fewer backups than it requires. A *cover* is a deferral with a
+temporary measure.
 
-- **A function works when each of its needs has a way whose parts all serve.** A part serves if it has
-  no defect, or if each of its defects has a measure that relies only on parts with none. Another
+#### Backups
+
+- **A function works when each of its needs has a way whose parts all work.** A broken part counts as
+  working only if each of its defects has a measure, and nothing that those rely on is broken. Another
   defect or failure never helps.
 - **A function depends on** the parts that its ways list, and those that their measures rely on.
   Nothing else can hurt it.
 - **A function has N backups if it would still work after any N more failures.** So two ways that
   share a part don't back each other up. The count is exact up to 3, where it stops.
-- **Measures that rely on the same thing never back each other up.** If each way to meet a need takes
-  one of them, that thing's failure stops the function.
+- **Measures that rely on the same thing never back each other up,** so long as they give it the same
+  name.
+- **The parts named as critical** are exactly those whose failure alone would stop a working function.
+
+#### Decisions
+
 - **A deferral or a cover is accepted exactly when** the defect is open, its date is ahead, its reason
   or measure is filled in, and every function that depends on the part would keep its required backups
   on every night until then. A refusal leaves the logbook as it was. An open defect can always be
   planned for today or marked done.
-- **The answer to a cover is never yes while its measure is blank or relies on nothing.** If it would
-  have been, it's a question.
-- **The parts named as critical** are exactly those whose failure alone would stop a working function.
-- **The working behind an answer counts all of the other open defects,** as they'd be on the
-  deferral's last night. It shows a function as short just when the deferral is refused for its backups.
-- **The defects that are blamed for a short function** would, with no others open, leave it in the
-  state that it has with all of them: stopped, or with that many backups. It would be better off
-  without any one of them. The same holds of the others that would do as much without this defect.
+- **The answer to a cover is never yes while its measure is blank or relies on nothing.** The page asks
+  for what's missing in place of a yes.
+- **The counts under an answer include all of the other open defects,** as they'd be on the deferral's
+  last night. They show a function as short just when the deferral is refused for too few backups.
+- **A refusal blames the right defects.** Those that it names would, by themselves, leave the function
+  as badly off as all of the open defects do, and it takes every one of them. That's also true of any
+  that it says would do as much without this defect.
 - **A repair counts only once it's marked done.** No other decision closes a defect, and every open
   defect counts as a fault.
 - **A deferral is back in the queue's list from its date on.** No decision changes when a defect was
@@ -155,6 +162,9 @@ These hold for any functions, defects and dates. The claims are in site/src/rule
 - **The queue's badges are true tonight.** "Can wait" and "Can't wait" say whether a plain deferral
   until tomorrow would be accepted. A deferral is "At risk" just when a function that depends on it
   is short. An open defect in any part that a short function lists carries a warning.
+
+#### The handover
+
 - **The handover has a line for every open defect,** every measure in force and every function. It
   warns of every critical failure, with the functions that it would stop, and of no false one. It gives
   the all clear just when there are functions and each has its backups. The copied text has every
@@ -162,18 +172,28 @@ These hold for any functions, defects and dates. The claims are in site/src/rule
 - **The handover gives a restriction for just the functions that are short tonight,** in their order,
   or says that none is set. It marks a defect "At risk" just when it's deferred and a function that
   depends on it is short. The copied text has both.
+
+#### Today's plan
+
+The plan supposes that everything under "Fixing today" gets done, even when that overruns.
+
 - **Proposed repairs fit the time left,** after those under "Fixing today". Each is of an open defect,
   takes that defect's estimate and isn't waiting for a date. The time left ends at "Work ends" or at
   sunset, whichever is first. Reading the minute and the sunset from the clock is only tested.
-- **No proposed repair is to spare.** Each lists exactly the functions that would be worse off without
-  it, and there's at least one. The plan lists exactly the functions that would stay short.
-- **No other set that fits is better,** by the three tests above, unless the plan says that it may fall
-  short. It says so just when there's time to plan and over 15 defects bear on short functions. In
-  these claims a repair takes away its defect's fault. That marking it done does the same is tested.
-- **Accepting a plan changes only which defects are under "Fixing today",** and adds exactly those that
-  it proposed. Each is as broken as it was. Nothing changes unless it's still the plan.
+- **Every proposed repair is needed.** Each lists exactly the functions that would be worse off without
+  it, and there's at least one. The plan lists exactly the functions that would still be short once
+  all of its repairs are done. That marking them done has the predicted effect is only tested.
+- **No other set that fits is better,** by the three tests under "The day's plan", unless the plan says
+  that it may fall short. It says so just when there's time to plan and over 15 defects bear on short
+  functions. It may then propose nothing, though a repair would help.
+- **Accepting a plan puts exactly the proposed defects under "Fixing today",** which ends any deferral
+  that they had. It repairs nothing, and changes no other defect. If the plan has changed since it was
+  shown, nothing happens.
 - **An estimate changes nothing else about its defect.** Marking it done clears it, and no other
   decision touches it.
+
+#### Deferring in one go
+
 - **Deferring in one go changes only ticked defects.** One is deferred exactly when it's still in the
   queue as it was listed, apart from its estimate, has no measure in force, and is safe until the date.
   Which others are ticked makes no difference. It gets that date and reason, and keeps its estimate.
@@ -181,12 +201,20 @@ These hold for any functions, defects and dates. The claims are in site/src/rule
 - **The count of those deferred is the number of defects that changed,** and every other ticked one is
   listed as skipped. What's broken and what's covered stay as they were, from tonight on. Reading the
   ticks from the dialog, the reason given for a skip and the message's words are only tested.
-- **A list is loaded whole or not at all.** Each row is then in the logbook against its own equipment,
-  and is open unless the crew has said that it's repaired. No defect that was there changes, except a
-  done one that they chose to reopen. A name becomes new equipment only if the crew said so. No two of
-  its rows have one ticket and different words. Splitting the text into rows is only tested.
-- **A function is saved with the needs, ways, parts, required backups and restriction that were
-  described.** In a consistent observatory it overwrites only the version that its editor showed.
+
+#### Lists, functions and copies
+
+These start from the rows that the page has read, and the parts that a form shows as chosen. Getting
+those from pasted or typed text is only tested, and REVIEWS.md has a bug in each.
+
+- **A list is loaded whole or not at all.** Each row's equipment then has an open defect, unless the
+  crew has said that it's repaired. A row whose ticket is already open on that equipment counts as
+  loaded, even if its words differ, and those words aren't kept.
+- **Loading a list changes no defect that was there,** except a done one that the crew chose to reopen.
+  A name becomes new equipment only if they said so. A list is refused if two of its rows have one
+  ticket and different words.
+- **A function is saved with the needs, ways, parts, required backups and restriction that its editor
+  shows.** Unless the saved data is damaged, it overwrites only the version that the editor opened.
   Deleting a function and renaming a part also touch only what was shown.
 - **A function, a cover, a report or a correction is refused if a part that it names has been renamed**
   since it was chosen. That each field remembers the part that was chosen is only tested.
@@ -194,11 +222,12 @@ These hold for any functions, defects and dates. The claims are in site/src/rule
   means that no id, equipment name or exact ticket is used twice, all the equipment that it refers to
   is listed, each defect's extensions and measure agree with its deferrals, and only the example's
   calendar runs ahead. Reading the file is only tested.
-- **What a copy would set back is listed:** each defect whose report date, deferrals or extensions it
-  lacks, or that it would close, reopen, move to other equipment or cover differently. So is each
-  function that it would drop or change, and each part that it would rename, each estimate that it would
-  lose or change, and another time for work to end. That the list has a deferral which would come back
-  into force, or another order of functions, is only tested. The question names five of each kind.
+- **The page finds these things that a copy would set back,** and its warning names up to five of each
+  kind. Finding a deferral that would come back, or another order of functions, is only tested.
+  - A defect whose report date, deferrals or extensions the copy lacks.
+  - A defect that it would close, reopen, move to other equipment or cover differently.
+  - A function that it would drop or change, or a part that it would rename.
+  - An estimate that it would lose or change, or another time for work to end.
 
 ### Proved of every handler on the page
 
@@ -206,8 +235,9 @@ These claims are in site/src/app.stet, and cover any handler that's added later.
 model of a page, which is experimental.
 
 - **No change loses a defect,** or its report date, its deferrals or its extensions.
-- **A new deferral is saved only if it's safe** for all of the saved functions, from the day that the
-  clock gives at that moment, plus any days skipped in the example. The day turns over at 08:00.
+- **A new deferral is saved only if every function that depends on its part keeps its backups.** That
+  goes by the saved functions, and by the day that the clock gives at that moment, plus any days skipped
+  in the example. The day turns over at 08:00.
 - **A new deferral has a reason, and a new or renewed measure has words and relies on something.**
 - **A defect's measure, equipment and estimate change only by a decision on that defect,** in a step
   that changes no other. Only the decision controls can send one. Only sending the cover form can set
@@ -229,8 +259,8 @@ model of a page, which is experimental.
   don't apply to them. That Undo brings back the state before is only tested, as is that the example
   is consistent. If the browser's own data isn't consistent, the page says so and goes on using it.
 - A restored deferral isn't tested again, since the functions may have changed since it was made. If
-  it's unsafe tonight, it's marked "At risk". The warning about an old copy doesn't compare titles or
-  the note, and is left out when a real copy replaces the example.
+  it's unsafe tonight, it's marked "At risk". The warning about an old copy doesn't compare titles,
+  the note or what's under "Fixing today", and is left out when a real copy replaces the example.
 - No claim says what a screen draws, which functions and day it's drawn for, which decision a button
   sends and for which defect, or what a question asks. Page tests read those back.
 
