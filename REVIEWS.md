@@ -85,3 +85,77 @@ I saw each of these, and each could hurt a crew, though it may be meant.
 9. **A long queue makes typing lag.** With 20 functions that share a refused defect's part, a 38-letter
    measure took 2 s with 40 more defects open, and 17 s with 200. With 1,000 open and 3,000 repaired,
    a key took 6 s and "Defer these" 14 s, after which its count wasn't on the screen.
+
+## 9 January 2027, second review, at caea166
+
+The code is as it was for the review above, so its findings stand and aren't repeated. I drove the
+built page in Chromium with mouse, key and touch events. Each case starts from a fresh example at
+10:00 on 1 March 2027, unless it says otherwise.
+
+These were right:
+
+- The answer to a week's deferral, "Only until", "It could wait once" and the chart of nights, against
+  a separate brute-force model on 80 random logbooks with measures that run out.
+- Half-typed and impossible dates, a name left unfinished as a way is removed or a form is sent,
+  accents typed in the note, dragging priorities, and sorting and searching the tables.
+- Lists with semicolons, `#` tickets, blank columns and line breaks, a copy with a byte-order mark,
+  the downloaded handover, and printing it from dark mode.
+- Undo back through eight kinds of step, a frozen tab, and blocked storage.
+- 20 functions, 1,000 parts, 80 open defects and 3,000 repaired: no screen took much over 1 s, and
+  loading 200 more took 2 s.
+
+### Bugs, worst first
+
+**1. Restoring a copy from another computer loses a defect, and the warning doesn't say so.** On
+computer A, start a logbook called Tololo, keeping the functions. Download a copy and restore it on B.
+On the same day, and with no tickets, report "Main shutter motor: Gearbox is cracked" on A and "Main
+shutter motor: Label is peeling" on B. The page calls both LOCAL-1. Restore B's new copy on A.
+
+- Right: the warning says that the copy lacks A's defect, since it "names what it would set back". If
+  B has reported nothing, it does say "The copy lacks some or all of the record of LOCAL-1."
+- Seen: it says only "This replaces Tololo and its logbook, which has 1 defect." The cracked gearbox
+  is then nowhere. Mark the label done, and the handover says "Every vital function has the backups
+  that the crew requires."
+- If B's report was "Control room heater: Rattles", it says "It would change the equipment, measure or
+  plan of LOCAL-1", as if that were a correction. The motor counts as sound at once.
+- README.md says that titles aren't compared. But these are two defects, the page chose the ticket
+  that they share, and it offers a copy as the way to take a logbook to another computer.
+
+**2. A cover can be saved on other equipment than it was written for, and the handover gives a false
+all clear.** Mark D-111, D-112 and D-113 done. In a second tab, report "Control room heater: No heat".
+In the first, cover it with "Use the portable heater", relying on `Heater` and Tab. Press "Cover it",
+and leave the question "Add “Heater” as a new name?" open. In the second tab, undo the report, and
+report "Main shutter motor: Burnt out". "Close the dome" now has no backup. Press "Add it" in the first.
+
+- Right: nothing is covered, and the page says that the defect has changed, as it does for a batch or
+  a plan. Nobody wrote or saw a cover for the motor.
+- Seen: "LOCAL-1 is covered until 8 Mar." The handover has "LOCAL-1 Main shutter motor: Use the
+  portable heater". It drops "Keep the dome closed", names no critical failure and gives the all clear.
+- The same happens if the second tab corrects the report's equipment to Main shutter motor.
+
+### For the owner to decide
+
+I saw each of these, and each could hurt a crew, though it may be meant.
+
+1. **A typed estimate is dropped by the decision above it.** Change D-111's "Work left" to 6 h. Without
+   saving that, choose "Fix today" and "Add to today's repairs". The field still showed 6, but the plan
+   goes by 2 h: "finishing at 15:30. It leaves nothing short." With 6 h saved, the camera stays short.
+   Should a decision save the estimate, or ask?
+2. **A report under part of a listed name counts against nothing.** In a new logbook with the example's
+   functions, report "Main shutter: Burnt out". The form's small print says to check the spelling, and
+   then the answer is "Yes, it can wait until 8 Mar". A function or a cover asks first about such a
+   name. Should a report?
+3. **Shortening a cover undermines another deferral, unremarked.** Cover D-113 for 30 days, and then
+   extend D-102 for 30 days, which that allows. Cover D-113 again for 1 day. The answer is that every
+   function keeps its backups, with no word of D-102, which is "At risk" next morning and deferred
+   until 31 Mar. Should the answer name it?
+4. **The handover lists a measure that doesn't count as if it did.** Report a second defect in Roof rain
+   sensor. D-108's measure is listed as before, though rain is now watched by "only Weather mast +
+   Summit network". A measure whose helper is out says "It doesn't count tonight". Should this one?
+5. **A note written just before 08:00 vanishes at 08:00,** from the field and the handover, since it
+   belonged to the night that was ending. Should an early crew be warned, or offered it back?
+6. **Tomorrow is accepted as a report's date at any hour,** from the form or a list, and can't be
+   corrected. One defect read "Repaired on 1 Mar · reported 2 Mar". A list's `0027-02-01` passes too.
+7. **Two folders of one host share a logbook.** With the site in /a/ and /b/, as for two telescopes,
+   the logbook started in one is the one that the other opens. README.md says only that it "works in
+   any folder". Should they be apart?
