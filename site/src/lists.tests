@@ -1,6 +1,8 @@
 // A list is held up until the crew has answered what the page can't tell from it.
 import test_tabs { BrowserTab, css, open_tab }
-import ./visits { finish, headline, open_example, pick, tickets, tiles }
+import ./visits {
+  finish, headline, open_example, pick, repair_the_spares, restrictions, saved, tickets, tiles,
+}
 
 with test_tabs
 
@@ -147,4 +149,51 @@ test "both rulings fit a phone" {
   tab = paste_two_done()
   tab.resize(360, 740)
   expect not tab.overflows_horizontally(css("[aria-label='Ticket on line 2']"))
+}
+
+fn refusal(tab: BrowserTab) -> Text { tab.texts(css("dialog [role=alert]")).join("|") }
+
+// The last two rows have the mark in one of their columns.
+fn list_with(mark: Str, column: Int, separator: Str) -> Text {
+  var rows = [
+    ["ticket", "equipment", "defect", "reported", "notes"],
+    ["D-120", "Control room heater", "No heat", "2027-03-01", "Since the storm"],
+    ["D-121", "Engineering laptop", "Charger is dead", "2027-03-01", ""],
+    ["D-122", "Main shutter motor", "Burnt out", "2027-03-01", ""],
+  ]
+  for at in 2..4 { rows[at][column] = mark }
+  rows.map(row => row.join(separator)).join("\n")
+}
+
+test "a list with ditto marks is refused, and the message names the line" {
+  set_time_limit(120s)
+  tab = open_example()
+  paste(tab, list_with("\"", each(4, 2, 1), each("\t", ",")))
+  expect refusal(tab) == "The quote on line 3 looks like a ditto mark. Write the words out instead."
+  expect tab.count(css(".rows li")) == 0 and tab.is_disabled(load_button())
+}
+
+test "with the words written out, the burnt-out motor reaches the handover" {
+  tab = open_example()
+  repair_the_spares(tab)
+  paste(tab, list_with("same", 4, "\t"))
+  tab.click("Load 3 defects")
+  expect tiles(tab)[0] == "no backup"
+  expect restrictions(tab) == ["Close the dome: Keep the dome closed"]
+}
+
+test "a row that runs over several lines shows its first and last" {
+  tab = open_example()
+  paste(
+    tab,
+    "ticket,equipment,defect\nD-130,Ion pump,\"Noisy, and\nrattles \"\"badly\"\"\"\nD-131,Turbo pump,\"Leaks\n\"\nD-132,Oil pump 1,Hums",
+  )
+  expect tab.texts(css(".rows small")) == [
+    "Lines 2 to 3 · D-130 · reported 1 Mar",
+    "Lines 4 to 5 · D-131 · reported 1 Mar",
+    "Line 6 · D-132 · reported 1 Mar",
+  ]
+  tab.click("Load 3 defects")
+  expect saved(tab).logbook.defects[10..].map(defect => defect.report.title)
+    == ["Noisy, and rattles \"badly\"", "Leaks", "Hums"]
 }

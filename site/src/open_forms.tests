@@ -1,8 +1,7 @@
 // A form may be open for a long time, while Undo or another tab changes what it's about.
 import test_tabs { BrowserTab, css, open_tab }
-import ./rules/copies
 import ./rules/observatory { Observatory }
-import ./visits { add_chip, headline, open_example, pick, report, tiles, undo }
+import ./visits { add_chip, headline, open_example, pick, report, saved, tiles, undo }
 
 with test_tabs
 
@@ -42,10 +41,6 @@ test "undoing a rename doesn't turn a refused cover into a yes" {
   expect headline(tab) == "No, this measure isn't enough."
   undo(tab)
   expect tab.is_disabled("Cover it")
-}
-
-fn saved(tab: BrowserTab) -> Observatory {
-  copies.restore(tab.stored(:local, "observatory") else "")
 }
 
 type Form = function | cover | report | correction

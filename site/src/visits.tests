@@ -1,5 +1,7 @@
 // Steps that the page tests share.
 import test_tabs { BrowserTab, css, open_blank_tab, wait }
+import ./rules/copies
+import ./rules/observatory { Observatory }
 
 // Opens the example at 10:00 in Chile, on Monday 1 March 2027.
 pub fn open_example() -> BrowserTab {
@@ -79,3 +81,18 @@ pub fn proposed(tab: BrowserTab) -> List<Text> { tab.texts(css(".plan .proposed 
 pub fn plan_summary(tab: BrowserTab) -> Text { tab.texts(css(".plan .sum")).join("|") }
 
 pub fn shortfalls(tab: BrowserTab) -> List<Text> { tab.texts(css(".plan .shortfall")) }
+
+pub fn saved(tab: BrowserTab) -> Observatory {
+  copies.restore(tab.stored(:local, "observatory") else "")
+}
+
+// After this, every function in the example has its backups.
+pub fn repair_the_spares(tab: BrowserTab) {
+  for ticket in ["D-111", "D-112", "D-113"] { finish(tab, ticket) }
+}
+
+// Opens the handover, and reads the restrictions that it begins with.
+pub fn restrictions(tab: BrowserTab) -> List<Text> {
+  tab.click("Handover")
+  tab.texts(css(".sheet > header + .handover-restrictions li"))
+}
