@@ -24,7 +24,10 @@ pub type Finding =
   | marked_done(DefectId, Ruling?)
   | problem(Text)
 
-pub data Row { key line: Int, slip: Slip, finding: Finding }
+// The lines of the list that a row was read from.
+pub data Span { first: Int, last: Int }
+
+pub data Row { key span: Span, slip: Slip, finding: Finding }
 pub data Review { layout: Layout = Layout {}, rows: List<Row> = [] }
 pub data Unreadable { message: Text }
 
@@ -141,7 +144,7 @@ fn are_at_odds(one: Slip, other: Slip) -> Bool {
     and name_key(one.title) != name_key(other.title)
 }
 
-spec fn gives_each_defect_its_own_ticket(lines: [(Int, Slip)]) -> Bool {
+spec fn gives_each_defect_its_own_ticket(lines: [(Span, Slip)]) -> Bool {
   opaque
   every at, line in lines {
     every earlier in lines[..at] { not are_at_odds(earlier.1, line.1) }
@@ -225,7 +228,7 @@ pub fn load(text: Str, answers: Answers, edit site: Observatory, today: Day) -> 
 
 // Each fresh row is filed before the next is examined, so that a repeated row is noticed.
 fn file_rows(
-  lines: [(Int, Slip)],
+  lines: [(Span, Slip)],
   answers: Answers,
   edit site: Observatory,
   today: Day,
@@ -249,7 +252,7 @@ fn file_rows(
   matches = answers.matches
   tickets = lines.map(line => line.1.ticket)
   var rows = List<Row>()
-  for at, (line, slip) in lines {
+  for at, (span, slip) in lines {
     invariant site.extends(old site) and rows.size == at
     invariant if (old site).is_consistent() { site.is_consistent() }
     invariant site.logbook.defects.size
@@ -284,16 +287,16 @@ fn file_rows(
       }
     }
 
-    rows.push(Row { line, slip, finding })
+    rows.push(Row { span, slip, finding })
   }
 
   rows
 }
 
-fn line_at_odds(earlier: [(Int, Slip)], slip: Slip) -> Int? {
+fn line_at_odds(earlier: [(Span, Slip)], slip: Slip) -> Int? {
   claim (result is none) == every line in earlier { not are_at_odds(line.1, slip) }
 
-  earlier.first_where(line => are_at_odds(line.1, slip))?.0
+  earlier.first_where(line => are_at_odds(line.1, slip))?.0.first
 }
 
 fn with_match(slip: Slip, matches: Matches) -> Slip {
@@ -308,7 +311,7 @@ fn is_recognized(slip: Slip, matches: Matches, plant: Plant) -> Bool {
   name_key(chosen) == name_key(slip.equipment) or plant.find_part(chosen) is not none
 }
 
-data Sheet { layout: Layout, lines: List<(Int, Slip)> }
+data Sheet { layout: Layout, lines: List<(Span, Slip)> }
 
 fn read(text: Str, dates: DateChoice?, today: Day) -> Sheet {
   read_table(text, dates, today) catch e {
@@ -331,7 +334,7 @@ fn read_table(text: Str, dates: DateChoice?, today: Day) -> Sheet {
     }
   }
 
-  var slips = List<(Int, Slip)>()
+  var slips = List<(Span, Slip)>()
   while reader.next() {
     if reader.row.all(cell => cell.is_blank()) { continue }
     date = if layout.date_at is some(at) { tidy(reader.row[at]) } else { "" }
@@ -342,7 +345,7 @@ fn read_table(text: Str, dates: DateChoice?, today: Day) -> Sheet {
       date: if date.is_empty() { days.date(today) } else { time.Date.parse(date) },
     }
 
-    slips.push((reader.line, slip))
+    slips.push((Span { first: reader.line, last: reader.line }, slip))
   }
 
   Sheet { layout, lines: slips }

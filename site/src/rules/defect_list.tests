@@ -141,6 +141,69 @@ test "every row is read, whatever its cells hold" (picks: List<(TitleNumber, Boo
   }
 }
 
+// Cells as people type them, with nothing escaped.
+const loose_cells: [Str; 8] = ["Hot", "", `"`, `" `, `""`, `"same`, `3"`, `"Hot"`]
+
+test "whatever quotes a list has, it's refused or each of its lines is shown in one row" {
+  (separator, line_end, column) = (each(",", ";", "\t"), each("\n", "\r\n"), each(0..3))
+  for mixture in 0..8 * 8 * 8 {
+    var text = ["notes", "equipment", "defect"].join(separator)
+    for at in 0..3 {
+      var cells = ["", "Ion pump", "Noisy"]
+      cells[column] = loose_cells[mixture / 8.pow(at) % 8]
+      text.add("{line_end}{cells.join(separator)}")
+    }
+
+    sheet = read(text, none, today) catch _ { continue }
+    for line in 2..=4 {
+      expect sheet.lines.count(((span, _)) => span.first <= line <= span.last) == 1
+    }
+  }
+}
+
+// Each has a quote at the end of a cell or a line that isn't a ditto mark.
+const quoted_cells: [Str; 7] = [
+  `""`,
+  `" "`,
+  `""""`,
+  "\"Leaks\n\"",
+  "\"Hot\r\n\r\n\"\"\r\nfan\"",
+  `"a,"",;"";b"`,
+  "\"a\t\"\"\t\"",
+]
+
+type CellNumber = Int where 0 <= it < 7
+
+test "quoted cells load with their lines, and a ditto mark anywhere below them is named" (
+  picks: List<(CellNumber, CellNumber)>,
+) {
+  (separator, line_end) = (each(",", ";", "\t"), each("\n", "\r\n"))
+  var text = ["notes", "equipment", "defect"].join(separator)
+  var spans = List<Span>()
+  for (note, title) in picks {
+    first = text.lines().size + 1
+    text.add("{line_end}{[quoted_cells[note], "Ion pump", quoted_cells[title]].join(separator)}")
+    spans.push(Span { first, last: text.lines().size })
+  }
+
+  expect read(text, none, today).lines.map(line => line.0) == spans
+
+  message = "The quote on line {text.lines().size + 1} looks like a ditto mark. Write the words out instead."
+  for column in 0..3 {
+    for mark in [`"`, `"  `, ` "`, "\"\u{a0}"] {
+      var cells = ["", "Ion pump", "Noisy"]
+      cells[column] = mark
+      row = "{line_end}{cells.join(separator)}"
+      for copies in 1..=3 { expect problem_with(text + row.repeat(copies)) == message }
+    }
+  }
+}
+
+fn problem_with(text: Str) -> Text? {
+  _ = read(text, none, today) catch unreadable { return unreadable.message }
+  none
+}
+
 test "a stray quote or a repeated column doesn't swallow a defect" {
   expect findings("equipment,defect\nIon pump,\"Noisy\nDome UPS,Flat\n") fails Unreadable { .. }
   expect findings("equipment,part,defect\nIon pump,Dome UPS,Flat\n") fails Unreadable { .. }

@@ -178,7 +178,7 @@ view Reviewed(row: Row, is_dated: Bool, edit answers: Answers) {
     <div>
       "{@name}: {row.slip.title}"
       <small>
-        "Line {row.line}" if not row.slip.ticket.is_empty() { " · {row.slip.ticket}" }
+        "Line {row.span.first}" if not row.slip.ticket.is_empty() { " · {row.slip.ticket}" }
         if is_dated and row.finding == :fresh and row.slip.date is some(date) {
           " · reported {days.short(date.day_number(), desk.today)}"
         }
@@ -186,7 +186,7 @@ view Reviewed(row: Row, is_dated: Bool, edit answers: Answers) {
     </div>
     if row.finding == :unknown_equipment or @answers.matches.has(name_key(@name)) {
       <select
-        aria-label="Equipment on line {row.line}"
+        aria-label="Equipment on line {row.span.first}"
         value={@answers.matches.get(name_key(@name)) else ""}
         on.change={choose(value)}
       >
@@ -202,7 +202,7 @@ view Reviewed(row: Row, is_dated: Bool, edit answers: Answers) {
       :unknown_equipment => <span class="finding badge warning">"Unknown name"</span>
       :known => <span class="finding badge">"Already loaded"</span>
       :marked_done(_, chosen) => {
-        <div class="segmented" role="group" aria-label="Ticket on line {row.line}">
+        <div class="segmented" role="group" aria-label="Ticket on line {row.span.first}">
           for ruling in Ruling.all {
             <button
               class="small"
