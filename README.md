@@ -47,6 +47,11 @@ The owner has settled these points that the brief left open:
   will get. If no date column is recognized and some column is ignored, the list is held up until the
   crew chooses which has the reported dates, or "None, date them today". The chosen column is checked
   like any date column.
+- **A ditto mark refuses the list.** That's a quote that opens a cell, with only spaces between it and
+  the next separator or the line's end. The message names its line, and asks for the words. So a quoted
+  cell can't begin with a separator or a line break. The page can't tell any other stray quote, as in
+  `"same`, from a cell of several lines: if a later cell ends in a quote, the rows between become part
+  of one row. A row that runs over several lines shows its first and last, and the crew has to check it.
 - **Undo asks first,** naming the step and its ticket, function, equipment or number of defects.
   Declining changes nothing. There's no Redo.
 - **Saved data that can't be read is offered as a download,** exactly as it was, in its warning and

@@ -6,6 +6,7 @@ import time
 import ./columns { DateChoice, Layout }
 import ./days { Day }
 import ./defects { Defect }
+import ./ditto
 import ./intake { Slip }
 import ./logbook { DefectId, Logbook }
 import ./observatory { Observatory }
@@ -325,7 +326,14 @@ fn read(text: Str, dates: DateChoice?, today: Day) -> Sheet {
 }
 
 fn read_table(text: Str, dates: DateChoice?, today: Day) -> Sheet {
-  var reader = csv.named_reader(text, csv.guess_separator(text))
+  separator = csv.guess_separator(text)
+  if ditto.first_line(text, Char(separator)) is some(line) {
+    fail Unreadable {
+      message: "The quote on line {line} looks like a ditto mark. Write the words out instead.",
+    }
+  }
+
+  var reader = csv.named_reader(text, separator)
   layout = Layout(reader.names, dates)
   reader.rename_columns(columns.field_for)
   if not reader.names.has("equipment") or not reader.names.has("defect") {
@@ -345,7 +353,8 @@ fn read_table(text: Str, dates: DateChoice?, today: Day) -> Sheet {
       date: if date.is_empty() { days.date(today) } else { time.Date.parse(date) },
     }
 
-    slips.push((Span { first: reader.line, last: reader.line }, slip))
+    line_breaks = reader.row.sum(cell => cell.bytes.count(byte => byte == '\n'))
+    slips.push((Span { first: reader.line, last: reader.line + line_breaks }, slip))
   }
 
   Sheet { layout, lines: slips }

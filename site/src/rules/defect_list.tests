@@ -246,6 +246,13 @@ test "no list loads with its dates lost, whatever their column is called" (drawn
 
   var site = example.observatory(today)
   text = "{names.join(",")}\n{cells.join(",")}"
+  if [",", "\n"].any(
+    end => heading.cut_text(end) is (before, some(_)) and tidy(before).is_empty()
+  ) {
+    expect (problem_with(text) else "").starts_with("The quote on line 1 looks like a ditto mark.")
+    return
+  }
+
   _ = load(text, Answers {}, edit site, today) catch _ {
     // A heading that repeats another can't be read at all.
     if columns.field_for(heading) is "equipment" | "defect" { return }

@@ -98,7 +98,7 @@ fn tidied(chars: [Char]) -> List<Char> {
   kept
 }
 
-fn has_no_width(char: Char) -> Bool { Int(char) is 0x200b..=0x200d | 0x2060 | 0xfeff }
+pub fn has_no_width(char: Char) -> Bool { Int(char) is 0x200b..=0x200d | 0x2060 | 0xfeff }
 
 spec fn is_spaced_plainly(chars: [Char]) -> Bool {
   every at, char in chars {

@@ -178,7 +178,12 @@ view Reviewed(row: Row, is_dated: Bool, edit answers: Answers) {
     <div>
       "{@name}: {row.slip.title}"
       <small>
-        "Line {row.span.first}" if not row.slip.ticket.is_empty() { " · {row.slip.ticket}" }
+        if row.span.last == row.span.first {
+          "Line {row.span.first}"
+        } else {
+          <strong class="warning">"Lines {row.span.first} to {row.span.last}"</strong>
+        }
+        if not row.slip.ticket.is_empty() { " · {row.slip.ticket}" }
         if is_dated and row.finding == :fresh and row.slip.date is some(date) {
           " · reported {days.short(date.day_number(), desk.today)}"
         }
