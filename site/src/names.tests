@@ -1,6 +1,6 @@
 // A name that passes for new equipment takes none of the real part's defects with it.
-import test_tabs { css }
-import ./visits { add_chip, open_example, report, tiles }
+import test_tabs { BrowserTab, css }
+import ./visits { add_chip, headline, open_example, pick, propose_cover, report, saved, tiles }
 
 with test_tabs
 
@@ -72,4 +72,46 @@ test "the picker doesn't call a person equipment" {
   tab.type(css("input[aria-label='It relies on']"), "Gene")
   tab.click("Cover it")
   expect tab.name_of(css("dialog.confirm")) == "Add “Gene” as a new name?"
+}
+
+fn chips(tab: BrowserTab) -> List<Text> { tab.texts(css(".chip")) }
+
+test "a way that's given the UPS doesn't get the dome's, so the dead one can't wait" {
+  tab = open_example()
+  report(tab, "UPS", "Dead")
+  tab.click("Functions")
+  tab.click("Add a function")
+  tab.type("Function", "Keep time")
+  tab.type("Name of need 1", "Power")
+  add_chip(tab, "Equipment for way 1.1", "UPS")
+  add_chip(tab, "Equipment for way 1.2", "Grid feed")
+  tab.click("Save")
+  plant = saved(tab).plant
+  expect plant.functions[5].needs[0].ways[0].parts.map(part => plant.part_name(part)) == ["UPS"]
+
+  tab.click("Queue")
+  pick(tab, "LOCAL-1")
+  expect tiles(tab)[5] == "no backup" and headline(tab) == "No, it can't wait."
+}
+
+test "in a cover, a whole name is that part, and a partial one is the first suggestion" {
+  tab = open_example()
+  report(tab, "UPS", "Dead")
+  propose_cover(tab, "D-115", "Fan heater", ["ups", "Dome P"])
+  expect chips(tab) == ["UPS ×", "Dome PLC ×"]
+}
+
+test "another part can still be clicked, or reached by the arrow keys" {
+  tab = open_example()
+  report(tab, "UPS", "Dead")
+  propose_cover(tab, "D-115", "Fan heater", [])
+  tab.type(css("input[aria-label='It relies on']"), "UPS")
+  if each(true, false) {
+    tab.click(css("[role=option]", text: "Dome UPS"))
+  } else {
+    tab.press("down")
+    tab.press("enter")
+  }
+
+  expect chips(tab) == ["Dome UPS ×"]
 }
