@@ -1,7 +1,8 @@
 // Equipment as a form holds it. That's by name, since it may be new. But a part can be renamed
 // while the form is open, and its old name would then pass for new equipment, with nothing wrong
 // with it.
-import ./plant { PartId, Plant, name_key }
+import text_search
+import ./plant { Part, PartId, Plant, name_key }
 
 // `meant` is the part that had the name when it was entered.
 pub data Mention { name: Text, meant: PartId? = none }
@@ -20,4 +21,21 @@ pub proof fn the_name_finds_what_was_meant(mention: Mention, id: PartId, was: Pl
   require not mention.is_renamed(was) and now.extends(was) and now.is_consistent()
   require now.is_called(id, mention.name)
   claim if mention.meant is some(meant) and was.has_part(meant) { id == meant }
+}
+
+// What a field suggests for the words that are in it. Enter takes the first.
+pub fn suggestions(typed: Str, except: Str, plant: Plant) -> List<Part> {
+  claim every part in result { plant.parts.has(part) }
+
+  // The harm: the crew names one part in full, and gets another.
+  claim if plant.has_name(typed) {
+    result.first() is some(part) and name_key(part.name) == name_key(typed)
+  }
+
+  // Any other part with those words in its name can still be picked.
+  claim every part in plant.parts {
+    if part.name != except and text_search.contains(part.name, typed) { result.has(part) }
+  }
+
+  plant.parts.filter(part => part.name != except and text_search.contains(part.name, typed))
 }

@@ -3,7 +3,7 @@ import text_search
 import widgets/combobox { MultiSelect, Option }
 import widgets/dialog
 import ../desk
-import ../rules/mentions { Mention }
+import ../rules/mentions { Mention, suggestions }
 import ../rules/plant { Part, name_key, tidy }
 
 pub view PartPicker(
@@ -14,9 +14,7 @@ pub view PartPicker(
   id: HtmlName? = none,
 ) {
   var search = ""
-  live options = desk.plant.parts
-    .filter(part => part.name != except and is_offered(part, @search))
-    .map(part => option(part.name))
+  live options = suggestions(@search, except, desk.plant).map(part => option(part.name))
 
   // A restored copy may list a part twice.
   live chips = Set.of(@chosen.map(it => it.name)).keys().map(name => option(name))
