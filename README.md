@@ -52,6 +52,10 @@ The owner has settled these points that the brief left open:
   cell can't begin with a separator or a line break. The page can't tell any other stray quote, as in
   `"same`, from a cell of several lines: if a later cell ends in a quote, the rows between become part
   of one row. A row that runs over several lines shows its first and last, and the crew has to check it.
+- **A listed name that's typed in full means that part,** in every equipment field, by Enter, Tab or
+  leaving the field. Another part is chosen only by a click or the arrow keys. In a way or a cover, Enter
+  on a partly typed name takes the first suggestion. A comma or a semicolon there ends a name, unless
+  it's being typed as part of a listed one. So `Hoist 2,5 t` becomes two names if it's new or pasted.
 - **Undo asks first,** naming the step and its ticket, function, equipment or number of defects.
   Declining changes nothing. There's no Redo.
 - **Saved data that can't be read is offered as a download,** exactly as it was, in its warning and

@@ -79,6 +79,15 @@ test "a name that's taken back into the field and entered again is still that pa
   expect chips(tab) == ["{name} ×"]
 }
 
+test "a key that changes nothing doesn't stop a name with a comma from being entered" {
+  tab = open_with_defect_in("5 t")
+  tab.click("Cover")
+  tab.type(css("input[aria-label='It relies on']"), "Hoist 2,5 t")
+  tab.press("delete")
+  tab.press("tab")
+  expect chips(tab) == ["Hoist 2,5 t ×"]
+}
+
 test "a comma still ends any other name" {
   tab = open_with_defect_in("5 t")
   tab.click("Cover")

@@ -37,5 +37,15 @@ pub fn suggestions(typed: Str, except: Str, plant: Plant) -> List<Part> {
     if part.name != except and text_search.contains(part.name, typed) { result.has(part) }
   }
 
-  plant.parts.filter(part => part.name != except and text_search.contains(part.name, typed))
+  alike = plant.parts.filter(part => part.name != except and text_search.contains(part.name, typed))
+  wanted = name_key(typed)
+  named = plant.parts.first_where(part => name_key(part.name) == wanted) else return alike
+  [named] + alike.filter(part => part != named)
+}
+
+// Whether these words have a comma or a semicolon that may belong to a listed name.
+pub fn is_within_a_name(typed: Str, plant: Plant) -> Bool {
+  begun = name_key(typed)
+  (typed.has(',') or typed.has(';'))
+    and plant.parts.any(part => name_key(part.name).starts_with(begun))
 }

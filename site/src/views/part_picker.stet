@@ -3,7 +3,7 @@ import text_search
 import widgets/combobox { MultiSelect, Option }
 import widgets/dialog
 import ../desk
-import ../rules/mentions { Mention, suggestions }
+import ../rules/mentions { Mention, is_within_a_name, suggestions }
 import ../rules/plant { Part, name_key, tidy }
 
 pub view PartPicker(
@@ -14,7 +14,11 @@ pub view PartPicker(
   id: HtmlName? = none,
 ) {
   var search = ""
-  live options = suggestions(@search, except, desk.plant).map(part => option(part.name))
+  live options = suggestions(@search, except, desk.plant).map(part => offer(part, @search))
+
+  // While MultiSelect allows new names, it ends one at each comma or semicolon. So that's turned
+  // off for the length of a keystroke that may be spelling out a listed name.
+  var is_spelling = false
 
   // A restored copy may list a part twice.
   live chips = Set.of(@chosen.map(it => it.name)).keys().map(name => option(name))
@@ -23,11 +27,16 @@ pub view PartPicker(
     id={id}
     aria-label={label}
     placeholder={if @chosen.is_empty() { placeholder }}
-    allows_custom={true}
+    allows_custom={not @is_spelling}
     no_options="Press Enter to add this name"
     chosen={@chips}
     options={@options}
-    on.search={@search = value}
+    on.beforeinput={@is_spelling = is_within_a_name(@search + event.text, desk.plant)}
+    on.keyup={@is_spelling = false}
+    on.search={
+      @search = value
+      @is_spelling = false
+    }
     on.change={@chosen = mentions_of(value, @chosen)}
   >
     view chip(shown) {
@@ -46,7 +55,8 @@ pub view PartPicker(
 pub fn confirm_new_names(chosen: [Mention]) -> Bool {
   for mention in chosen {
     if desk.plant.find_part(mention.name) is not none { continue }
-    like = copy (desk.plant.parts.first_where(part => is_offered(part, mention.name)) else continue)
+    like = copy (desk.plant.parts.first_where(part => text_search.contains(part.name, mention.name))
+      else continue)
     if not await dialog.confirm(
       "Add “{mention.name}” as a new name?",
       detail: "{like.name} is already listed. A defect in that wouldn't count against this.",
@@ -60,9 +70,14 @@ pub fn confirm_new_names(chosen: [Mention]) -> Bool {
   true
 }
 
-fn is_offered(part: Part, search: Str) -> Bool { text_search.contains(part.name, search) }
-
 fn option(name: Str) -> Option { Option { value: name, label: name } }
+
+// MultiSelect hides an option that has a chip's value, and Enter would then take the next one. So
+// the part that's named in full gets a value that no chip has, and that's still read as its name.
+fn offer(part: Part, search: Str) -> Option {
+  if name_key(part.name) != name_key(search) { return option(part.name) }
+  Option { value: "{part.name} ", label: part.name }
+}
 
 // A chip that was there before still means the part that it did.
 fn mentions_of(chips: [Option], before: [Mention]) -> List<Mention> {
