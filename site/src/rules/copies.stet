@@ -36,8 +36,24 @@ pub fn restore(text: Str) -> Observatory {
   site
 }
 
-// A sound copy may still be an old one. This is what restoring it would set back.
+// A report as the crew reads it. A part's id won't do, since each computer gives out its own.
+pub data Wording { ticket: Text, equipment: Text, title: Text }
+
+fn Wording.of(defect: Defect, plant: Plant) -> Wording {
+  report = defect.report
+  Wording { ticket: report.ticket, equipment: plant.part_name(report.part), title: report.title }
+}
+
+spec fn says_the_same(defect: Defect, here: Plant, twin: Defect, copied: Plant) -> Bool {
+  twin.report.title == defect.report.title
+    and name_key(copied.part_name(twin.report.part)) == name_key(here.part_name(defect.report.part))
+}
+
+// A sound copy may still be an old one, or another computer's. This is what restoring it would set
+// back.
 pub data Losses {
+  // The copy has another report under each of these tickets.
+  displaced: List<Wording> = [],
   // These four list tickets.
   forgotten: List<Text> = [],
   closed: List<Text> = [],
@@ -56,6 +72,24 @@ pub fn losses(here: Observatory, copied: Observatory) -> Losses {
     result.forgotten.has(defect.report.ticket) or any twin in copied.logbook.defects {
       keeps_history(defect, twin)
         and (twin.is_open() or not defect.is_open() or result.closed.has(defect.report.ticket))
+    }
+  }
+
+  // Or another report takes a defect's place under its ticket, and passes for it.
+  claim every defect in here.logbook.defects {
+    twins = copied.logbook.defects.filter(twin => twin.report.ticket == defect.report.ticket)
+    twins.is_empty()
+      or result.displaced.has(Wording.of(defect, here.plant))
+      or any twin in twins { says_the_same(defect, here.plant, twin, copied.plant) }
+  }
+
+  // But no report is said to be lost that the copy has.
+  claim every wording in result.displaced {
+    any defect in here.logbook.defects {
+      wording == Wording.of(defect, here.plant) and any twin in copied.logbook.defects {
+        twin.report.ticket == defect.report.ticket
+          and not says_the_same(defect, here.plant, twin, copied.plant)
+      }
     }
   }
 
