@@ -67,6 +67,10 @@ The owner has settled these points that the brief left open:
 - **A refusal names the deferral first.** If other open defects would do as much without this one, it
   then names a set of them that alone leaves the function in that state, with none to spare.
 - **An old copy may be restored,** after a warning that names what it would set back.
+- **If a copy has another title or other equipment under a ticket,** the warning says that the report
+  here would be lost, and gives its ticket, equipment and title. It names up to five, and counts the
+  rest. Equipment is compared by name. The page can't tell a correction or a renamed part from another
+  defect, as when two computers each make a LOCAL-1, so all of them get this warning.
 
 ### Deferring all that can wait
 
@@ -234,6 +238,7 @@ those from pasted or typed text is only tested, and REVIEWS.md has a bug in each
 - **The page finds these things that a copy would set back,** and its warning names up to five of each
   kind. Finding a deferral that would come back, or another order of functions, is only tested.
   - A defect whose report date, deferrals or extensions the copy lacks.
+  - A report that has another title or other equipment in the copy, and no report that hasn't.
   - A defect that it would close, reopen, move to other equipment or cover differently.
   - A function that it would drop or change, or a part that it would rename.
   - An estimate that it would lose or change, or another time for work to end.
@@ -268,7 +273,7 @@ model of a page, which is experimental.
   don't apply to them. That Undo brings back the state before is only tested, as is that the example
   is consistent. If the browser's own data isn't consistent, the page says so and goes on using it.
 - A restored deferral isn't tested again, since the functions may have changed since it was made. If
-  it's unsafe tonight, it's marked "At risk". The warning about an old copy doesn't compare titles,
+  it's unsafe tonight, it's marked "At risk". The warning about an old copy doesn't compare
   the note or what's under "Fixing today", and is left out when a real copy replaces the example.
 - No claim says what a screen draws, which functions and day it's drawn for, which decision a button
   sends and for which defect, or what a question asks. Page tests read those back.

@@ -176,7 +176,7 @@ test "an old copy says that it would lose a function, a correction and a measure
   tab.click("Observatory")
   tab.type(css("input[type=file]"), "old.json")
   expect tab.screen().contains(
-    "which has 10 defects. It would change the equipment, measure or plan of D-108 and D-115. It would drop or change “Close the dome”."
+    "which has 10 defects. The copy has another title or other equipment under its ticket, so this report would be lost: D-115, Main shutter motor, “Heater fan rattles”. It would change the equipment, measure or plan of D-108. It would drop or change “Close the dome”."
   )
 }
 

@@ -1,7 +1,6 @@
 // Reads a saved copy back. It replaces the whole logbook, and may have been edited by hand, so it
 // has to hang together as well as one that the page wrote.
 import json
-import ./days { Day }
 import ./defects { Defect, keeps_history }
 import ./observatory { Observatory }
 import ./plant { FunctionId, Plant, name_key }
@@ -43,6 +42,12 @@ fn Wording.of(defect: Defect, plant: Plant) -> Wording {
   report = defect.report
   Wording { ticket: report.ticket, equipment: plant.part_name(report.part), title: report.title }
 }
+
+fn Wording.differs_from(self, other: Wording) -> Bool {
+  @title != other.title or name_key(@equipment) != name_key(other.equipment)
+}
+
+fn Wording.in_words(self) -> Text { "{@ticket}, {@equipment}, “{@title}”" }
 
 spec fn says_the_same(defect: Defect, here: Plant, twin: Defect, copied: Plant) -> Bool {
   twin.report.title == defect.report.title
@@ -103,7 +108,9 @@ pub fn losses(here: Observatory, copied: Observatory) -> Losses {
       or any twin in copied.logbook.defects {
         twin.report.ticket == ticket
           and twin.is_open() == defect.is_open()
-          and every night: Day { twin.fault(night) == defect.fault(night) }
+          and twin.measure == defect.measure
+          and (twin.report.part == defect.report.part
+            or result.displaced.has(Wording.of(defect, here.plant)))
       }
   }
 
@@ -132,7 +139,13 @@ pub fn losses(here: Observatory, copied: Observatory) -> Losses {
   claim result.moves_work_end == (here.work_ends != copied.work_ends)
 
   twins = Map.of(copied.logbook.defects, twin => (twin.report.ticket, twin))
+  displaced = here.logbook.defects
+    .map(defect => Wording.of(defect, here.plant))
+    .filter(
+      it => twins.get(it.ticket) is some(twin) and it.differs_from(Wording.of(twin, copied.plant))
+    )
   var found = Losses {
+    displaced,
     functions: here.plant.functions
       .filter(function => not copied.plant.functions.has(function))
       .map(function => function.name),
@@ -149,7 +162,9 @@ pub fn losses(here: Observatory, copied: Observatory) -> Losses {
       some(twin) if remembers(twin, defect) => if defect.is_open() and not twin.is_open() {
         found.closed.push(ticket)
       } else {
-        if is_changed_by(twin, defect) { found.changed.push(ticket) }
+        is_moved = twin.report.part != defect.report.part
+          and not displaced.has(Wording.of(defect, here.plant))
+        if is_moved or is_changed_by(twin, defect) { found.changed.push(ticket) }
         if loses_estimate(twin, defect) { found.estimates.push(ticket) }
       }
       else => found.forgotten.push(ticket)
@@ -170,8 +185,7 @@ fn remembers(twin: Defect, defect: Defect) -> Bool {
 
 // A later deferral is news, but one that has since been ended here isn't.
 fn is_changed_by(twin: Defect, defect: Defect) -> Bool {
-  twin.report.part != defect.report.part
-    or twin.measure != defect.measure
+  twin.measure != defect.measure
     or twin.is_open() != defect.is_open()
     or (twin.plan == :deferred and defect.plan != :deferred and twin.deferrals == defect.deferrals)
 }
@@ -188,6 +202,19 @@ fn shared_order(plant: Plant, other: Plant) -> List<FunctionId> {
 
 pub fn Losses.warnings(self) -> List<Text> {
   var sentences = List<Text>()
+  if not @displaced.is_empty() {
+    so = if @displaced.size == 1 {
+      "its ticket, so this report"
+    } else {
+      "their tickets, so these reports"
+    }
+
+    reports = some_of(@displaced.map(wording => wording.in_words()), separator: "; ")
+    sentences.push(
+      "The copy has another title or other equipment under {so} would be lost: {reports}."
+    )
+  }
+
   if not @forgotten.is_empty() {
     sentences.push("The copy lacks some or all of the record of {some_of(@forgotten)}.")
   }
@@ -214,9 +241,9 @@ pub fn Losses.warnings(self) -> List<Text> {
   sentences
 }
 
-fn some_of(names: [Text]) -> Text {
-  if names.size <= most_named { return in_words(names) }
-  in_words(names[..most_named] + ["{names.size - most_named} more"])
+fn some_of(names: [Text], separator: Str = ", ") -> Text {
+  if names.size <= most_named { return in_words(names, separator: separator) }
+  in_words(names[..most_named] + ["{names.size - most_named} more"], separator: separator)
 }
 
 pub fn flaw_in(site: Observatory) -> Flaw? {

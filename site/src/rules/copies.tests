@@ -87,6 +87,41 @@ test "an old copy names a repair and a new name that it lacks" {
   ]
 }
 
+fn with_reports(reports: [(Str, Str)]) -> Observatory {
+  var site = example.observatory(today)
+  for (equipment, title) in reports {
+    Slip { equipment, title, date: days.date(today) }.file_in(edit site)
+  }
+
+  site
+}
+
+test "equipment that two computers have each added is compared by its name, and not its id" {
+  here = with_reports([("Boiler", "Dead"), ("Kettle", "Dead"), ("Fan", "Dead")])
+  copied = with_reports([("Sump pump", "Dead"), ("Sump pump", "Dead"), ("FAN", "Dead")])
+  expect losses(here, copied).displaced.map(wording => wording.in_words())
+    == ["LOCAL-1, Boiler, “Dead”", "LOCAL-2, Kettle, “Dead”"]
+}
+
+test "five lost reports are named, and the rest are counted" {
+  here = with_reports(List.filled(each(5, 7), ("Ion pump", "Noisy")))
+  copied = with_reports(List.filled(7, ("Ion pump", "Leaks")))
+  named = List.filled_by(5, at => "LOCAL-{at + 1}, Ion pump, “Noisy”")
+  rest = if here.logbook.defects.size == 17 { "; {named[4]} and 2 more" } else { " and {named[4]}" }
+  expect losses(here, copied).warnings() == [
+    "The copy has another title or other equipment under their tickets, so these reports would be lost: {named[..4].join("; ")}{rest}.",
+  ]
+}
+
+test "a lost report is named even if it's repaired, or the copy's has another date" {
+  var here = with_reports([("Ion pump", "Noisy")])
+  here.decide(10, :mark_done, today)
+  var copied = example.observatory(today)
+  Slip { equipment: "Ion pump", title: "Leaks", date: days.date(today - 1) }.file_in(edit copied)
+  expect losses(here, copied).displaced
+    == [Wording { ticket: "LOCAL-1", equipment: "Ion pump", title: "Noisy" }]
+}
+
 type Ticket = Int where 0 <= it < 12
 type Nights = Int where 0 <= it <= 4
 

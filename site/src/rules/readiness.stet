@@ -24,11 +24,11 @@ pub table describe(count: Backups) -> Str {
 }
 
 // "a", "a and b", "a, b and c".
-pub fn in_words(items: [Text], last_word: Str = "and") -> Text {
+pub fn in_words(items: [Text], last_word: Str = "and", separator: Str = ", ") -> Text {
   claim every item in items { result.contains(item) }
 
   if items.size < 2 { return items.join("") }
-  "{items[..items.size - 1].join(", ")} {last_word} {items[items.size - 1]}"
+  "{items[..items.size - 1].join(separator)} {last_word} {items[items.size - 1]}"
 }
 
 // What does a part's job, and so could fail next. A covered part is already out, so that's its
