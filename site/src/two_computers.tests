@@ -58,3 +58,40 @@ test "a computer's own fresh copy loses no report" {
   offer_copy(here, here)
   expect warning(here) == "This replaces Tololo and its logbook, which has 1 defect."
 }
+
+type Replacement = restored | example | empty
+type Meanwhile = reported | reported_afresh | corrected
+
+test "no replacement takes away what another tab has written since the question was asked" {
+  set_time_limit(120s)
+  replacement = each(Replacement.restored, Replacement.example, Replacement.empty)
+  meanwhile = each(Meanwhile.reported, Meanwhile.reported_afresh, Meanwhile.corrected)
+  (tab, other) = (open_example(), open_tab("/"))
+  report(other, "Control room heater", "No heat")
+  match replacement {
+    :restored => offer_copy(tab, tab)
+    :example => {
+      tab.click("Observatory")
+      tab.click("Open a fresh example")
+    }
+    :empty => {
+      tab.click("Observatory")
+      tab.type("Name of the new observatory", "Tololo")
+      tab.click("Start")
+    }
+  }
+
+  if meanwhile == :corrected {
+    other.click("Correct the report")
+    other.type("What's wrong", "Smoke")
+    other.click("Save")
+  } else {
+    if meanwhile == :reported_afresh { undo(other) }
+    report(other, "Main shutter motor", "Burnt out")
+  }
+
+  before = saved(other)
+  tab.click("Replace")
+  expect saved(tab) == before
+  expect tab.is_visible("Another tab has made a change, so nothing was replaced.")
+}
