@@ -71,6 +71,8 @@ The owner has settled these points that the brief left open:
   here would be lost, and gives its ticket, equipment and title. It names up to five, and counts the
   rest. Equipment is compared by name. The page can't tell a correction or a renamed part from another
   defect, as when two computers each make a LOCAL-1, so all of them get this warning.
+- **Nothing is replaced if another tab makes a change while the question is open,** and the page says
+  so. That goes for a copy, a fresh example and an empty logbook.
 
 ### Deferring all that can wait
 

@@ -107,7 +107,7 @@ claim before desk.about_to_save(was, _, today) {
 
 // The logbook is replaced only with the crew's consent, and only by a copy that has been checked,
 // the example or an empty one.
-claim before desk.replace_all(next) {
+claim before desk.replace_all(_, next) {
   dialog.confirm returned true
     and (copies.restore returned next
       or example.observatory returned next

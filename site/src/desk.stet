@@ -61,11 +61,15 @@ fn save<R: Owned, E>(make_change: pure fn(edit Observatory, Day) -> R fails E) -
 // This does nothing. It's the point that the claims in app.stet are about.
 fn about_to_save(_was: Observatory, _now: Observatory, _today: Day) {}
 
-// Puts another observatory in this one's place, as one step for Undo.
-pub fn replace_all(next: Observatory) {
-  before = @saved.change(it => replace(edit it, copy next))
+// Puts another observatory in this one's place, as one step for Undo. Returns false if this one is
+// no longer the one that the crew was asked about.
+pub fn replace_all(asked_about: Observatory, next: Observatory) -> Bool {
+  before =
+    @saved.change(it => if it == asked_about { replace(edit it, copy next) } else { copy it })
+  if before != asked_about { return false }
   name = "replacing {summary(before)} with {summary(next)}"
   if before != @site { record(before, name, is_replacement: true) }
+  true
 }
 
 fn summary(of: Observatory) -> Text { "{of.name} ({of.logbook.defects.size.with_noun("defect")})" }

@@ -95,3 +95,19 @@ test "no replacement takes away what another tab has written since the question 
   expect saved(tab) == before
   expect tab.is_visible("Another tab has made a change, so nothing was replaced.")
 }
+
+test "a copy can still be restored over data that's unreadable, or that couldn't be saved" {
+  (here, there) = two_computers()
+  if each(true, false) {
+    here.store(:local, "observatory", "damaged")
+    here.reload()
+  } else {
+    here.set_storage_full(true)
+    report(here, "Ion pump", "Noisy")
+    here.set_storage_full(false)
+  }
+
+  offer_copy(there, here)
+  here.click("Replace")
+  expect saved(here) == saved(there) and here.count(css(".entry")) == 0
+}

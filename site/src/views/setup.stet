@@ -18,22 +18,26 @@ import ../screens
 
 var is_open = false
 
-fn replace_with(next: Observatory) {
-  desk.replace_all(next)
+fn replace_with(asked_about: Observatory, next: Observatory) {
+  if not desk.replace_all(asked_about, next) {
+    return toasts.show("Another tab has made a change, so nothing was replaced.", kind: :error)
+  }
+
   @is_open = false
   screens.go_to(if next.plant.functions.is_empty() { :functions } else { :queue })
   queue_screen.call_next()
 }
 
 fn ask_to_replace(next: Observatory, warnings: [Text] = []) {
-  detail = "This replaces {desk.site.name} and its logbook, which has {desk.logbook.defects.size.with_noun("defect")}."
+  here = copy desk.site
+  detail = "This replaces {here.name} and its logbook, which has {here.logbook.defects.size.with_noun("defect")}."
   if await dialog.confirm(
     "Open {next.name}?",
     detail: ([detail] + warnings).join(" "),
     accept: "Replace",
     is_destructive: true,
   ) {
-    replace_with(next)
+    replace_with(here, next)
   }
 }
 
