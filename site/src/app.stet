@@ -14,6 +14,7 @@ import ./rules/logbook { Logbook }
 import ./rules/observatory { Observatory }
 import ./rules/outline { Outline }
 import ./rules/plant { Plant }
+import ./rules/sighting { Sighting }
 import ./screens { Screen }
 import ./views/batch_dialog
 import ./views/decision_form
@@ -86,6 +87,15 @@ claim never uses decisions.make except [
 
 claim before decisions.make(_, decision) {
   decision is :fix_today | :mark_done | :reopen | :send_back | :remove_measure | :estimate(_, _)
+}
+
+// A measure never stands in for a defect that nobody wrote it for.
+claim before desk.about_to_save(was, now, _) {
+  every id, defect in now.logbook.defects {
+    defect.measure is none
+      or defect.measure == was.logbook.defects.get(id)?.measure
+      or any Sighting.of(_, _, _) returned seen { seen.id == id and seen.is_true_of(was) }
+  }
 }
 
 // Several defects are taken on at once only by accepting a plan.

@@ -11,13 +11,14 @@ import ./rules/intake { Slip }
 import ./rules/logbook { DefectId, Refusal }
 import ./rules/plant { Plant }
 import ./rules/proposal { Proposal }
+import ./rules/sighting { Sighting }
 
 // Returns false if the logbook refused.
 pub fn make(id: DefectId, decision: Decision) -> Bool { make_with(id, (edit _) => decision) }
 
 // With `measure_only`, a cover's measure is recorded and nothing is deferred.
-pub fn defer(id: DefectId, proposal: Proposal, measure_only: Bool = false) -> Bool {
-  make_with(id, (edit plant) => {
+pub fn defer(seen: Sighting, proposal: Proposal, measure_only: Bool = false) -> Bool {
+  make_with(seen.id, (edit plant) => {
     deferral = proposal.deferral(edit plant) else panic("the form isn't sent without a date")
     if measure_only and deferral is :cover(measure) { :record_measure(measure) } else { deferral }
   })

@@ -8,6 +8,7 @@ import ../rules/days
 import ../rules/defects { Decision, Defect }
 import ../rules/logbook { DefectId, Refusal }
 import ../rules/proposal { Choice, Proposal }
+import ../rules/sighting { Sighting }
 
 pub view DecisionForm(
   id: DefectId,
@@ -70,8 +71,9 @@ view PutOff(id: DefectId, defect: Defect, edit proposal: Proposal, refusal: Refu
     @is_hinting = missing is not none
     if missing == :no_reliance { return Window.focus("reliance") }
     if @is_hinting { return Window.focus("explanation") }
+    seen = Sighting.of(id, defect, desk.plant)
     if @is_cover and not await confirm_new_names(copy @proposal.relies_on) { return }
-    if decisions.defer(id, copy @proposal, measure_only: measure_only) and not measure_only {
+    if decisions.defer(seen, copy @proposal, measure_only: measure_only) and not measure_only {
       await on.settle()
     }
   }
