@@ -56,6 +56,9 @@ The owner has settled these points that the brief left open:
   leaving the field. Another part is chosen only by a click or the arrow keys. In a way or a cover, Enter
   on a partly typed name takes the first suggestion. A comma or a semicolon there ends a name, unless
   it's being typed as part of a listed one. So `Hoist 2,5 t` becomes two names if it's new or pasted.
+- **A cover is saved only on the defect that the crew saw.** If anything about it but its estimate has
+  changed since "Cover it" or "Record the measure only" was pressed, nothing is saved, not even a new
+  name, and the page says that the defect has changed. Another name for its equipment is such a change.
 - **Undo asks first,** naming the step and its ticket, function, equipment or number of defects.
   Declining changes nothing. There's no Redo.
 - **Saved data that can't be read is offered as a download,** exactly as it was, in its warning and
@@ -259,6 +262,9 @@ model of a page, which is experimental.
   that changes no other. Only the decision controls can send one. Only sending the cover form can set
   a measure, and only saving a correction can move a defect to other equipment. The one exception is
   that "Defer these" drops a measure that has already run out.
+- **A defect gets a new measure only if it's as the form noted it,** apart from its estimate, and its
+  equipment has the same name. That the form notes it as the button is pressed, that the crew is told of
+  a change, and that a cover is saved if there's been none, are only tested.
 - **A defect is closed only by marking that defect done.**
 - **A reopened defect is back in the queue** with its report, dates and extensions. No deferral or
   measure comes back into force.

@@ -8,24 +8,25 @@ import ./rules/days
 import ./rules/defects { Decision }
 import ./rules/hours
 import ./rules/intake { Slip }
-import ./rules/logbook { DefectId, Refusal }
+import ./rules/logbook { DefectId, Logbook, Refusal }
 import ./rules/plant { Plant }
 import ./rules/proposal { Proposal }
 import ./rules/sighting { Sighting }
 
 // Returns false if the logbook refused.
-pub fn make(id: DefectId, decision: Decision) -> Bool { make_with(id, (edit _) => decision) }
+pub fn make(id: DefectId, decision: Decision) -> Bool { make_with(id, (edit _, _) => decision) }
 
 // With `measure_only`, a cover's measure is recorded and nothing is deferred.
 pub fn defer(seen: Sighting, proposal: Proposal, measure_only: Bool = false) -> Bool {
-  make_with(seen.id, (edit plant) => {
+  make_with(seen.id, (edit plant, book) => {
+    if seen.is_outdated(book, plant) { fail Refusal.changed }
     deferral = proposal.deferral(edit plant) else panic("the form isn't sent without a date")
     if measure_only and deferral is :cover(measure) { :record_measure(measure) } else { deferral }
   })
 }
 
 pub fn correct(id: DefectId, slip: Slip) -> Bool {
-  make_with(id, (edit plant) => slip.correction(edit plant))
+  make_with(id, (edit plant, _) => slip.correction(edit plant))
 }
 
 // A mistake in the form is left for the dialog to show.
@@ -58,10 +59,10 @@ pub fn accept(shown: DayPlan) {
   }
 }
 
-fn make_with(id: DefectId, choose: pure fn(edit Plant) -> Decision fails Refusal) -> Bool {
+fn make_with(id: DefectId, choose: pure fn(edit Plant, Logbook) -> Decision fails Refusal) -> Bool {
   decision = desk.change(
     (edit site, today) => {
-      chosen = choose(edit site.plant)
+      chosen = choose(edit site.plant, site.logbook)
       site.decide(id, chosen, today)
       chosen
     },

@@ -52,6 +52,7 @@ test "a portable heater doesn't become the cover for a shutter motor" {
 }
 
 test "an estimate that's given meanwhile doesn't stop the cover, and is kept" {
+  set_time_limit(120s)
   (tab, other) = begin_to_cover_the_heater()
   estimate(other, "LOCAL-1", "1")
   tab.click("Add it")

@@ -20,6 +20,7 @@ pub Logbook is Json
 
 pub table Refusal | message: Str {
   no_such_defect  | "That defect is no longer in the logbook."
+  changed         | "That defect has changed, so nothing was saved. Look at it again."
   ticket_taken    | "That ticket is already in the logbook."
   already_done    | "That repair is already marked done."
   still_open      | "That defect is already open."

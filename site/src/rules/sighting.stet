@@ -2,7 +2,7 @@
 // may correct the defect, or undo its report and give the id to another. That goes for its part's
 // id too, so the part's name is kept.
 import ./defects { Defect }
-import ./logbook { DefectId }
+import ./logbook { DefectId, Logbook }
 import ./observatory { Observatory }
 import ./plant { Plant, name_key }
 
@@ -17,4 +17,10 @@ pub spec fn Sighting.is_true_of(self, site: Observatory) -> Bool {
   site.logbook.defects.get(@id) is some(now)
     and Defect { ..now, work_left: @defect.work_left, not_before: @defect.not_before } == @defect
     and name_key(site.plant.part_name(now.report.part)) == name_key(@equipment)
+}
+
+pub fn Sighting.is_outdated(self, book: Logbook, plant: Plant) -> Bool {
+  now = book.defects.get(@id) else return true
+  now.unestimated() != @defect.unestimated()
+    or name_key(plant.part_name(now.report.part)) != name_key(@equipment)
 }

@@ -71,6 +71,8 @@ view PutOff(id: DefectId, defect: Defect, edit proposal: Proposal, refusal: Refu
     @is_hinting = missing is not none
     if missing == :no_reliance { return Window.focus("reliance") }
     if @is_hinting { return Window.focus("explanation") }
+
+    // Another tab may change the defect while a question is open.
     seen = Sighting.of(id, defect, desk.plant)
     if @is_cover and not await confirm_new_names(copy @proposal.relies_on) { return }
     if decisions.defer(seen, copy @proposal, measure_only: measure_only) and not measure_only {
