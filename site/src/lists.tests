@@ -197,3 +197,24 @@ test "a row that runs over several lines shows its first and last" {
   expect saved(tab).logbook.defects[10..].map(defect => defect.report.title)
     == ["Noisy, and rattles \"badly\"", "Leaks", "Hums"]
 }
+
+test "of several headings that mean one thing, the best is used and the others are named" {
+  tab = open_example()
+  paste(
+    tab,
+    "id,description,title,equipment,ticket,date,reported\n7,Rattles when cold,Noisy,Ion pump,D-130,2027-02-27,2027-02-20",
+  )
+  expect refusal(tab) == "" and not tab.is_visible(date_field)
+  expect tab.texts(css("#ignored")) == ["Ignored columns: “id”, “description” and “date”."]
+  tab.click("Load 1 defect")
+  pick(tab, "D-130")
+  expect tab.texts(css(".case h2, .facts"))
+    == ["Ion pump: Noisy", "D-130 Waiting for a decision · reported 20 Feb"]
+}
+
+test "a heading that appears twice refuses the list, and is named" {
+  tab = open_example()
+  paste(tab, "equipment,defect,defect\nIon pump,Noisy,Hot")
+  expect refusal(tab) == "The heading “defect” appears twice. Rename or remove one of them."
+  expect tab.is_disabled(load_button())
+}
