@@ -1,3 +1,4 @@
+import random
 import ./columns { DateChoice }
 import ./example
 import ./fixtures { today }
@@ -267,4 +268,72 @@ test "no list loads with its dates lost, whatever their column is called" (drawn
   }
 
   expect site.logbook.defects[10].report.date == today - 9
+}
+
+// The ticket, the equipment, the defect and the date, each with its best heading first.
+const known_headings: List<List<Text>> = [
+  ["ticket", "folio", "id"],
+  ["equipment", "equipo", "part"],
+  ["defect", "falla", "title", "description", "descripción"],
+  ["reported", "fecha", "date"],
+]
+
+// Any of those in any order, with others that the page doesn't know.
+fn drawn_headings(edit dice: random.Rng) -> List<Text> {
+  var headings: List<Text> = ["notes", "", " ", " "]
+  for names in known_headings { headings.extend(names) }
+  dice.shuffle(edit headings)
+  headings.truncate(2 + dice.below(headings.size - 1))
+  headings
+}
+
+// Each cell is a date, whose day tells its column.
+fn table_under(headings: [Text]) -> Text {
+  cells = List.filled_by(headings.size, at => "{days.date(today - at)}")
+  "{headings.join(",")}\n{cells.join(",")}"
+}
+
+test "each thing is read from its best heading, and every other column is named" (seed: u16) {
+  var dice = random.new(seed)
+  headings = drawn_headings(edit dice)
+  text =
+    table_under(headings.map(it => if dice.below(2) == 0 { it } else { " {it.upper_ascii()}" }))
+  best = known_headings.map(
+    names => names.filter_map(name => headings.find(name)).first().map(at => Int(at))
+  )
+  if best[1] is none or best[2] is none {
+    expect (problem_with(text) else "").starts_with("The first line has to name the columns")
+    return
+  }
+
+  expect problem_with(text) is none
+  sheet = read(text, none, today)
+  cells = best.map(column => column.map(at => "{days.date(today - at)}") else "")
+  expect sheet.lines.map(line => line.1) == [
+    Slip {
+      ticket: cells[0],
+      equipment: cells[1],
+      title: cells[2],
+      date: days.date(today - (best[3] else 0)),
+    },
+  ]
+  others = List.filled_by(headings.size, at => Int(at)).filter(at => not best.has(at))
+  expect sheet.layout.ignored.map(column => column.at) == others
+  expect sheet.layout.is_settled() == (best[3] is not none or others.is_empty())
+}
+
+test "any heading that appears twice is named" (seed: u16) {
+  var dice = random.new(seed)
+  var headings = drawn_headings(edit dice)
+  twice = copy (headings.first_where(heading => not heading.is_blank()) else return)
+  headings.push(twice)
+  expect problem_with(table_under(headings))
+    == "The heading “{twice}” appears twice. Rename or remove one of them."
+}
+
+test problem_with {
+  "equipment,Defect, DEFECT\na,b,c"       => "The heading “DEFECT” appears twice. Rename or remove one of them."
+  "equipment,defect,Notes,notes\na,b,c,d" => none
+  "equipment,defect\na,b\nc"              => "That can't be read as a table: a row has a different number of cells than the header, on line 3."
+  "equipment,defect\na,b,c"               => "That can't be read as a table: a row has a different number of cells than the header, on line 2."
 }
