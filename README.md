@@ -47,6 +47,14 @@ The owner has settled these points that the brief left open:
   will get. If no date column is recognized and some column is ignored, the list is held up until the
   crew chooses which has the reported dates, or "None, date them today". The chosen column is checked
   like any date column.
+- **Where several headings mean one thing,** the first of these that the list has is used, wherever it
+  stands. The others are ignored columns, so a list with no date column is held up for them too. A
+  heading that appears twice refuses the list, and the message names it. These headings are the same
+  whatever their case, accents and spaces, and any other only if it's written alike.
+  - ticket, folio, id
+  - equipment, equipo, part
+  - defect, falla, title, description, descripción
+  - reported, fecha, date
 - **A ditto mark refuses the list.** That's a quote that opens a cell, with only spaces between it and
   the next separator or the line's end. The message names its line, and asks for the words. So a quoted
   cell can't begin with a separator or a line break. The page can't tell any other stray quote, as in

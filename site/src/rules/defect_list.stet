@@ -333,10 +333,16 @@ fn read_table(text: Str, dates: DateChoice?, today: Day) -> Sheet {
     }
   }
 
-  var reader = csv.named_reader(text, separator)
-  layout = Layout(reader.names, dates)
-  reader.rename_columns(columns.field_for)
-  if not reader.names.has("equipment") or not reader.names.has("defect") {
+  var reader = csv.reader(text, separator)
+  headings: List<Text> = if reader.next() { reader.row } else { [] }
+  if columns.repeated(headings) is some(heading) {
+    fail Unreadable {
+      message: "The heading “{heading}” appears twice. Rename or remove one of them.",
+    }
+  }
+
+  layout = Layout(headings, dates)
+  if layout.equipment_at is none or layout.defect_at is none {
     fail Unreadable {
       message: "The first line has to name the columns, with “equipment” and “defect” among them.",
     }
@@ -344,12 +350,16 @@ fn read_table(text: Str, dates: DateChoice?, today: Day) -> Sheet {
 
   var slips = List<(Span, Slip)>()
   while reader.next() {
+    if reader.row.size != headings.size {
+      fail csv.ParseError { line: reader.line, kind: :wrong_cell_count }
+    }
+
     if reader.row.all(cell => cell.is_blank()) { continue }
-    date = if layout.date_at is some(at) { tidy(reader.row[at]) } else { "" }
+    date = cell_at(layout.date_at, reader.row)
     slip = Slip {
-      ticket: tidy(reader.get("ticket") else ""),
-      equipment: tidy(reader.get("equipment") else ""),
-      title: tidy(reader.get("defect") else ""),
+      ticket: cell_at(layout.ticket_at, reader.row),
+      equipment: cell_at(layout.equipment_at, reader.row),
+      title: cell_at(layout.defect_at, reader.row),
       date: if date.is_empty() { days.date(today) } else { time.Date.parse(date) },
     }
 
@@ -359,6 +369,8 @@ fn read_table(text: Str, dates: DateChoice?, today: Day) -> Sheet {
 
   Sheet { layout, lines: slips }
 }
+
+fn cell_at(column: Int?, row: [Text]) -> Text { tidy(row[column else return ""]) }
 
 fn examine(
   slip: Slip,

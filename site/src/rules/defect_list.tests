@@ -207,7 +207,7 @@ fn problem_with(text: Str) -> Text? {
 
 test "a stray quote or a repeated column doesn't swallow a defect" {
   expect findings("equipment,defect\nIon pump,\"Noisy\nDome UPS,Flat\n") fails Unreadable { .. }
-  expect findings("equipment,part,defect\nIon pump,Dome UPS,Flat\n") fails Unreadable { .. }
+  expect findings("equipment,Equipment,defect\nIon pump,Dome UPS,Flat\n") fails Unreadable { .. }
 }
 
 test "a no-break space in a ticket's cell doesn't load its defect again" {
@@ -237,8 +237,8 @@ test "a done ticket that's listed twice takes one ruling, and is reopened once, 
 }
 
 test "no list loads with its dates lost, whatever their column is called" (drawn: Text) {
-  heading = each(drawn, "", "Opened", " FECHA")
-  if columns.field_for(heading) == "ticket" { return }
+  heading = each(drawn, "", "Opened", " FECHA", "title")
+  if known_headings[0].has(name_key(heading)) { return }
   var names: List<Text> = ["equipment", "defect"]
   var cells: List<Text> = ["Ion pump", "Noisy"]
   at = each(0..3)
@@ -256,7 +256,7 @@ test "no list loads with its dates lost, whatever their column is called" (drawn
 
   _ = load(text, Answers {}, edit site, today) catch _ {
     // A heading that repeats another can't be read at all.
-    if columns.field_for(heading) is "equipment" | "defect" { return }
+    if name_key(heading) is "equipment" | "defect" { return }
     layout = review(text, Answers {}, site, today).layout
     expect layout.ignored.map(column => column.at) == [at]
     _ = load(
