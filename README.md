@@ -97,22 +97,16 @@ The owner has settled these points that the brief left open:
 - **A defect that has been decided in another tab meanwhile is left as it is.**
 - **If the reason is blank, the date isn't after today or nothing is ticked,** the dialog stays open and
   says so. Cancelling changes nothing.
-
-Two older rules outrank the button, and leave a ticked defect in the queue:
-
 - **Each deferral is tested for the date that was given.** "Can wait" only speaks for tonight, so a
   defect is refused if, say, another's cover runs out first. The rest are still deferred.
-- **A temporary measure that's in force is ended only by a decision on its own defect,** and a plain
-  deferral would end it. So that defect has to be decided by itself, and the dialog says so beside it.
-  A measure that has already run out holds nothing up, and is dropped as in any plain deferral.
-
-The ticket left these open, and they're the programmer's choices:
-
-- A defect is also left if anything but its estimate has changed since it was listed, as by a
+- **The button never ends a temporary measure that's in force,** as a plain deferral would. That defect
+  has to be decided by itself, and the dialog says so beside it. A measure that has already run out
+  holds nothing up, and is dropped as in any plain deferral.
+- **A defect is left if anything but its estimate has changed since it was listed,** as by a
   correction, since it may not be the one that the crew ticked.
-- A message that names skipped defects stays until it's dismissed. If all were skipped, there's no
+- **A message that names skipped defects stays until it's dismissed.** If all were skipped, there's no
   Undo step.
-- The defect that's up stays up, unless it was deferred. Then the head of the queue comes up.
+- **The defect that's up stays up, unless it was deferred.** Then the head of the queue comes up.
 
 ### The day's plan
 
@@ -138,13 +132,31 @@ The ticket left these open, and they're the programmer's choices:
   Proposed repairs are listed by the first function that they help, and then as they were logged.
 - **If over 15 such defects bear on short functions,** the plan may fall short of the best, and says
   so. It still fits, and has nothing to spare. The limit counts the defects that could be proposed, and
-  that a function depends on which would still be short once today's repairs are done.
+  that a function depends on which would still be short once today's repairs are done. Those that are
+  too long for the time left count too.
 - **A plan repairs nothing.** Accepting it puts the proposed defects under "Fixing today", as one Undo
   step. If it has changed since it was shown, nothing happens, and the page says so. It has changed
   if anything that it shows has, apart from its times of day.
 - **The handover opens with the restriction of each function that's short tonight,** or says that it
   has none. It marks the deferrals that are "At risk".
 - Undo and copies cover all of these, and data from before them opens as it did.
+
+### Other limits that the owner has accepted
+
+- A second fault that's listed under an open ticket, on the same equipment, shows as "Already loaded"
+  and isn't added. Give it a ticket of its own.
+- When today's repairs overrun, the plan doesn't name the functions that they'd leave short.
+- "Work left" and "Not before" are kept only by "Save the estimate". A decision drops what's typed there.
+- A report under part of a listed name, such as "Main shutter", is new equipment that nothing depends
+  on. The form says so, but doesn't ask.
+- Shortening a cover doesn't name the deferrals that relied on it. They're "At risk" once it runs out.
+- The handover lists a measure as usual when a second defect in its part stops it from counting.
+- The handover's note is for one night, so one that's written before 08:00 goes at 08:00, unannounced.
+- A report's date can be tomorrow, or any day in the past, and can't be corrected.
+- Two folders of one host share one logbook.
+- A long queue makes typing lag. With 20 functions that share the part, a measure of 38 letters took
+  2 s with 40 more defects open, and 17 s with 200. With 1,000 open and 3,000 repaired, a key took 6 s,
+  and "Defer these" 14 s, after which its count wasn't on the screen.
 
 ### Proved of the rules
 
