@@ -243,8 +243,11 @@ The plan supposes that everything under "Fixing today" gets done, even when that
 #### Lists, functions and copies
 
 These start from the rows that the page has read, and the parts that a form shows as chosen. Getting
-those from pasted or typed text is only tested, and REVIEWS.md has a bug in each.
+those from pasted or typed text is only tested, apart from the first two points.
 
+- **A list's columns count as ignored just when nothing is to be read from them.**
+- **When a listed name is typed in full for a way or a cover, that part is the first suggestion.** What
+  each key then chooses is only tested.
 - **A list is loaded whole or not at all.** Each row's equipment then has an open defect, unless the
   crew has said that it's repaired. A row whose ticket is already open on that equipment counts as
   loaded, even if its words differ, and those words aren't kept.
@@ -260,8 +263,8 @@ those from pasted or typed text is only tested, and REVIEWS.md has a bug in each
   means that no id, equipment name or exact ticket is used twice, all the equipment that it refers to
   is listed, each defect's extensions and measure agree with its deferrals, and only the example's
   calendar runs ahead. Reading the file is only tested.
-- **The page finds these things that a copy would set back,** and its warning names up to five of each
-  kind. Finding a deferral that would come back, or another order of functions, is only tested.
+- **The page finds these things that a copy would set back.** That its warning names up to five of each
+  kind is only tested, as is finding a deferral that would come back, or another order of functions.
   - A defect whose report date, deferrals or extensions the copy lacks.
   - A report that has another title or other equipment in the copy, and no report that hasn't.
   - A defect that it would close, reopen, move to other equipment or cover differently.
@@ -301,8 +304,8 @@ model of a page, which is experimental.
   don't apply to them. That Undo brings back the state before is only tested, as is that the example
   is consistent. If the browser's own data isn't consistent, the page says so and goes on using it.
 - A restored deferral isn't tested again, since the functions may have changed since it was made. If
-  it's unsafe tonight, it's marked "At risk". The warning about an old copy doesn't compare
-  the note or what's under "Fixing today", and is left out when a real copy replaces the example.
+  it's unsafe tonight, it's marked "At risk". The warning about an old copy doesn't compare the note
+  or what's under "Fixing today", and is left out when a real copy replaces the example.
 - No claim says what a screen draws, which functions and day it's drawn for, which decision a button
   sends and for which defect, or what a question asks. Page tests read those back.
 
@@ -335,7 +338,11 @@ model of a page, which is experimental.
   2027-01-08.
 - "It is repaired" and "Reopen" last only while the list's dialog is open, and lapse if the row's
   words change.
-- Which column has a list's dates, and which are ignored. The choice lapses if the headings change.
+- Which heading is used for each thing, and which column has a list's dates. The choice of that column
+  lapses if the headings change.
+- A ditto mark refuses a list. In a list that's read, each line below the headings is blank, or is in
+  one row that's shown.
+- Nothing is replaced if another tab has made a change since the question was asked.
 - Names match whatever their case, accents and kinds of space. A function or a cover asks before it
   adds new equipment whose name is part of a listed one.
 - The dialogs for functions, reports and lists ask before Back or a reload discards what's been typed.

@@ -1,5 +1,8 @@
 # Reviews
 
+The five bugs below have been fixed. On the sixteen questions, the owner chose to leave the page as it
+is, and README.md gives each limit.
+
 ## 9 January 2027, at 090693a
 
 I read the rules and the views, and drove the built page in Chromium. Each case below starts from a
