@@ -91,7 +91,9 @@ The owner has settled these points that the brief left open:
   those defects as they were when it opened, in the queue's order, each ticked. The date starts a week
   ahead.
 - **"Defer these" defers the ticked defects** until that date, with that reason, as one Undo step. They
-  keep their "Work left" and "Not before". Only defects that were listed and ticked are changed.
+  keep their "Work left" and "Not before". Only defects that were listed and ticked are changed. There's
+  one limit: equipment is known here by its number. If another tab undoes a ticked report on new
+  equipment, and reports the same words on other new equipment, that defect is deferred in its place.
 - **The page says how many were deferred,** and names each ticked defect that wasn't, and why. One Undo
   takes back all that were.
 - **A defect that has been decided in another tab meanwhile is left as it is.**
