@@ -1,7 +1,7 @@
 import test_tabs { css, open_tab, wait }
-import ./visits {
-  end_work_at, estimate, facts, open_example, pick, plan_summary, proposed, shortfalls, tickets,
-  tiles,
+import ./steps {
+  end_work_at, estimate, facts, open_example, overwrite, pick, plan_summary, proposed, saved_text,
+  shortfalls, tickets, tiles,
 }
 
 with test_tabs
@@ -10,7 +10,7 @@ const accept = "Add these to today's repairs"
 
 test "accepting the plan repairs nothing, and is one step for Undo" {
   tab = open_example()
-  (saved, counts) = (tab.stored(:local, "observatory"), tiles(tab))
+  (before, counts) = (saved_text(tab), tiles(tab))
   tab.click(accept)
   expect tickets(tab, "fixing") == ["D-111", "D-112", "D-113"]
   expect proposed(tab).is_empty() and not tab.is_visible(accept)
@@ -24,7 +24,7 @@ test "accepting the plan repairs nothing, and is one step for Undo" {
   tab.click("Undo")
   expect tab.name_of(css("dialog.confirm")) == "Take back adding 3 defects to today's repairs?"
   tab.click("Take it back")
-  expect tab.stored(:local, "observatory") == saved and tab.is_disabled("Undo")
+  expect saved_text(tab) == before and tab.is_disabled("Undo")
 }
 
 test "a deferred defect keeps its dates through a plan, and a wait ends on its day" {
@@ -64,14 +64,13 @@ test "two tabs work from one plan" {
 
 test "a plan that has changed since it was shown isn't accepted, and the page says so" {
   tab = open_example()
-  saved = tab.stored(:local, "observatory") else panic("the example is saved at once")
-  changed = saved.replace(`"work_ends":1020`, `"work_ends":810`)
-  tab.store(:local, "observatory", changed, is_heard: false)
+  changed = saved_text(tab).replace(`"work_ends":1020`, `"work_ends":810`)
+  overwrite(tab, changed, is_heard: false)
   expect proposed(tab) == ["D-111", "D-112", "D-113"]
 
   tab.click(accept)
   expect tab.is_visible("The plan has changed, so nothing was added. Look at it again.")
-  expect tab.stored(:local, "observatory") == changed and tab.is_disabled("Undo")
+  expect saved_text(tab) == changed and tab.is_disabled("Undo")
   expect proposed(tab) == ["D-111", "D-113"]
 }
 

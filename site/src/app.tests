@@ -1,5 +1,5 @@
 import test_tabs { css, open_tab, wait }
-import ./visits { open_example }
+import ./steps { open_example }
 
 with test_tabs
 

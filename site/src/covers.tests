@@ -1,15 +1,12 @@
 // A covered part is already out, so what can fail next is its cover.
-import json
 import random
-import test_tabs { css, open_tab }
+import test_tabs { css }
 import ./rules/fixtures { drawn_logbook, plant_requiring }
 import ./rules/logbook { Logbook }
 import ./rules/observatory { Observatory }
-import ./visits { open_example, pick, report }
+import ./steps { first_day, open_example, open_with, pick, report }
 
 with test_tabs
-
-const today = 20_877  // The tests' first working day, Sunday 28 February 2027.
 
 test "a cover that's critical is named as the cover" {
   tab = open_example()
@@ -43,11 +40,9 @@ fn check_names(failures: [Text], book: Logbook) {
 test "no screen names a part that's already out as the next failure" {
   set_time_limit(120s)
   var dice = random.new(each(0..30))
-  book = drawn_logbook(edit dice, today)
+  book = drawn_logbook(edit dice, first_day)
   site = Observatory { name: "Drawn", plant: plant_requiring(1), logbook: book }
-  tab = open_tab("/")
-  tab.store(:local, "observatory", json.encode(site))
-  tab.reload()
+  tab = open_with(site)
   for defect in book.defects {
     pick(tab, defect.report.ticket)
     tab.click("1 day")

@@ -1,5 +1,7 @@
 import test_tabs { css, open_blank_tab, open_tab, wait }
-import ./visits { add_chip, finish, headline, open_example, pick, put_off, tickets, tiles, undo }
+import ./steps {
+  add_chip, finish, headline, open_example, pick, put_off, saved_text, tickets, tiles, undo,
+}
 
 with test_tabs
 
@@ -191,7 +193,7 @@ test "a decision goes by the real time, even before the page has noticed a new d
 
 test "a blank measure can't be saved, as a cover or by itself" {
   tab = open_example()
-  before = tab.stored(:local, "observatory")
+  before = saved_text(tab)
   tab.click("Cover")
   if each(true, false) {
     tab.click("Cover it")
@@ -200,5 +202,5 @@ test "a blank measure can't be saved, as a cover or by itself" {
     tab.click("Record the measure only")
   }
 
-  expect tab.is_visible("Say what the measure is.") and tab.stored(:local, "observatory") == before
+  expect tab.is_visible("Say what the measure is.") and saved_text(tab) == before
 }

@@ -1,9 +1,11 @@
 import json
 import test_tabs { BrowserTab, css, open_tab, wait }
-import ./rules/copies
 import ./rules/defect_list { Answers }
 import ./rules/plant { name_key }
-import ./visits { facts, finish, open_example, pick, propose_cover, report, tickets, tiles }
+import ./steps {
+  example_day, facts, finish, open_example, overwrite, pick, propose_cover, report, saved,
+  saved_text, tickets, tiles,
+}
 
 with test_tabs
 
@@ -14,7 +16,6 @@ fn date_field() -> Text { css("dialog input[type=date]") }
 fn reason_field() -> Text { css("dialog input[placeholder]") }
 fn listed(tab: BrowserTab) -> List<Text> { tab.texts(css("dialog tbody td:nth-child(2)")) }
 fn ticked(tab: BrowserTab) -> Int { tab.count(css("dialog tbody input:checked")) }
-fn saved(tab: BrowserTab) -> Text? { tab.stored(:local, "observatory") }
 
 fn begin(tab: BrowserTab) {
   tab.click(button)
@@ -55,14 +56,16 @@ test "all that can wait is deferred with one date and one reason" {
 
 test "one Undo takes back all of them" {
   tab = open_example()
-  before = saved(tab)
+  before = saved_text(tab)
   defer_all(tab)
   tab.click("Undo")
   expect tab.name_of(css("dialog.confirm")) == "Take back the deferral of 3 defects?"
   tab.click("Take it back")
   expect tickets(tab, "queued")[3..] == ["D-081", "D-114", "D-115"]
   pick(tab, "D-081")
-  expect facts(tab).ends_with(", 2 extensions") and saved(tab) == before and tab.is_disabled("Undo")
+  expect facts(tab).ends_with(", 2 extensions")
+    and saved_text(tab) == before
+    and tab.is_disabled("Undo")
 }
 
 test "an unticked defect stays in the queue, and the dialog starts afresh each time" {
@@ -89,7 +92,7 @@ test "an unticked defect stays in the queue, and the dialog starts afresh each t
 
 test "the dialog stays open and says what's wrong, and cancelling changes nothing" {
   tab = open_example()
-  (before, queued) = (saved(tab), tickets(tab, "queued"))
+  (before, queued) = (saved_text(tab), tickets(tab, "queued"))
   tab.click(button)
   for (reason, date, message) in [
     ("   ", "2027-03-08", "Give a reason, for the handover."),
@@ -109,7 +112,7 @@ test "the dialog stays open and says what's wrong, and cancelling changes nothin
   expect tab.texts(css("dialog [role=alert]")) == ["Tick at least one defect."]
   tab.click("Cancel")
   expect tab.count(css("dialog")) == 0 and tickets(tab, "queued") == queued
-  expect saved(tab) == before and tab.is_disabled("Undo")
+  expect saved_text(tab) == before and tab.is_disabled("Undo")
 }
 
 test "a repair for today isn't listed" {
@@ -145,12 +148,12 @@ test "if two tabs defer the same defects, the second defers none" {
   tab = open_example()
   begin(tab)
   defer_all(open_tab("/"))
-  before = saved(tab)
+  before = saved_text(tab)
   tab.click("Defer these")
   expect tab.is_visible(
     "No defects were deferred. D-081, D-114 and D-115 were skipped, since each has been deferred or covered meanwhile."
   )
-  expect saved(tab) == before and tab.is_disabled("Undo")
+  expect saved_text(tab) == before and tab.is_disabled("Undo")
 }
 
 test "a defect that can wait tonight, but not until the date, is refused and named" {
@@ -200,15 +203,15 @@ test "a date that has arrived while the dialog was open is refused" {
 // The list is loaded by the rules, since the dialog for that takes an answer for each new name.
 fn open_with_lamps(count: Int) -> BrowserTab {
   tab = open_example()
-  var site = copies.restore(saved(tab) else ""), answers = Answers {}
+  var site = saved(tab), answers = Answers {}
   var list = "ticket,equipment,defect"
   for at in 0..count {
     list.add("\nL-{at},Lamp {at},Flickers")
     answers.matches[name_key("Lamp {at}")] = "Lamp {at}"
   }
 
-  _ = defect_list.load(list, answers, edit site, 20_878)  // 1 March 2027.
-  tab.store(:local, "observatory", json.encode(site))
+  _ = defect_list.load(list, answers, edit site, example_day)
+  overwrite(tab, json.encode(site))
   tab
 }
 

@@ -1,5 +1,5 @@
 import test_tabs { BrowserTab, css }
-import ./visits { estimate, facts, finish, headline, open_example, pick, tiles, undo }
+import ./steps { estimate, facts, finish, headline, open_example, pick, saved_text, tiles, undo }
 
 with test_tabs
 
@@ -41,18 +41,18 @@ test "an estimate changes no cover, and no answer that's half filled in" {
 
 test "work left is from 1 minute to 200 hours" {
   tab = open_example()
-  before = tab.stored(:local, "observatory")
+  before = saved_text(tab)
   for (hours, minutes) in [("0", ""), ("-1", ""), ("201", ""), ("200", "1"), ("-1", "90")] {
     estimate(tab, "D-111", hours, minutes: minutes)
     expect tab.texts(css(".estimate [role=alert]"))
       == ["Work left is from 1 minute to 200 hours. Leave it blank for no estimate."]
-    expect tab.stored(:local, "observatory") == before
+    expect saved_text(tab) == before
   }
 
   // What isn't a whole number mustn't pass for a blank, which would clear the estimate.
   for hours in ["two", "1.5"] {
     estimate(tab, "D-111", hours)
-    expect tab.stored(:local, "observatory") == before
+    expect saved_text(tab) == before
   }
 
   estimate(tab, "D-111", "200")

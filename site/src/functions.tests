@@ -1,5 +1,5 @@
 import test_tabs { BrowserTab, css }
-import ./visits { add_chip, headline, open_example, pick, tickets, tiles }
+import ./steps { add_chip, headline, open_example, pick, tickets, tiles }
 
 with test_tabs
 

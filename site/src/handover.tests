@@ -1,5 +1,5 @@
 import test_tabs { BrowserTab, css, wait }
-import ./visits { finish, open_example, pick, undo }
+import ./steps { finish, open_example, pick, saved_text, undo }
 
 with test_tabs
 
@@ -171,7 +171,7 @@ test "undoing any replacement brings back the whole observatory, whichever had a
   finish(tab, "D-111")
   tab.click("Handover")
   if had_note { tab.type("A note for tonight", "Ice.") }
-  before = tab.stored(:local, "observatory")
+  before = saved_text(tab)
 
   tab.click("Observatory")
   match replacement {
@@ -187,5 +187,5 @@ test "undoing any replacement brings back the whole observatory, whichever had a
   tab.click("Handover")
   if gets_note { tab.type("A note for tonight", "Trying this out.") }
   undo(tab)
-  expect tab.stored(:local, "observatory") == before
+  expect saved_text(tab) == before
 }

@@ -1,7 +1,8 @@
 // A list is held up until the crew has answered what the page can't tell from it.
 import test_tabs { BrowserTab, css, open_tab }
-import ./visits {
-  finish, headline, open_example, pick, repair_the_spares, restrictions, saved, tickets, tiles,
+import ./steps {
+  finish, headline, open_example, pick, repair_the_spares, restrictions, saved, saved_text, tickets,
+  tiles,
 }
 
 with test_tabs
@@ -39,12 +40,12 @@ fn rulings(tab: BrowserTab) -> List<Text> { tab.texts(css("dialog [aria-pressed=
 
 test "reopened tickets come back with their past, in one step, though no row is new" {
   tab = paste_two_done()
-  before = tab.stored(:local, "observatory")
+  before = saved_text(tab)
   expect rulings(tab).is_empty() and tab.is_visible("2 rows need attention first.")
   rule(tab, 2, "It is repaired")
   expect tab.is_disabled(load_button())
   tab.click("Reopen all")
-  expect rulings(tab) == ["Reopen", "Reopen"] and tab.stored(:local, "observatory") == before
+  expect rulings(tab) == ["Reopen", "Reopen"] and saved_text(tab) == before
 
   tab.click("Load 2 defects")
   expect tickets(tab, "queued").has("D-081") and tickets(tab, "queued").has("D-097")
@@ -59,7 +60,7 @@ test "reopened tickets come back with their past, in one step, though no row is 
   tab.click("Undo")
   expect tab.is_visible("Take back loading a list (0 defects added, and 2 reopened)?")
   tab.click("Take it back")
-  expect tab.stored(:local, "observatory") == before
+  expect saved_text(tab) == before
 }
 
 test "a ticket that the crew says is repaired stays done" {
@@ -77,11 +78,11 @@ test "a ticket that the crew says is repaired stays done" {
 
 test "choosing and then cancelling changes nothing" {
   tab = paste_two_done()
-  before = tab.stored(:local, "observatory")
+  before = saved_text(tab)
   tab.click("Reopen all")
   tab.click("Cancel")
   tab.click("Discard")
-  expect tab.stored(:local, "observatory") == before
+  expect saved_text(tab) == before
 }
 
 test "a ruling doesn't carry over to another report under the ticket" {

@@ -1,5 +1,5 @@
 import test_tabs { css }
-import ./visits { finish, open_example }
+import ./steps { finish, open_example }
 
 with test_tabs
 

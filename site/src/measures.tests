@@ -1,7 +1,9 @@
 // A measure has to say what it relies on, or one stopgap could count as two.
 import test_tabs { BrowserTab, css }
-import ./rules/copies
-import ./visits { add_chip, headline, open_example, pick, propose_cover, report, tiles }
+import ./steps {
+  add_chip, headline, open_example, pick, propose_cover, reload_with, report, saved, saved_text,
+  tiles,
+}
 
 with test_tabs
 
@@ -9,7 +11,7 @@ const question = "What does the measure rely on?"
 
 test "a measure that relies on nothing gets no yes, and isn't saved" {
   tab = open_example()
-  before = tab.stored(:local, "observatory")
+  before = saved_text(tab)
   propose_cover(tab, "D-111", "Chain hoist", [])
   expect headline(tab) == question
 
@@ -18,7 +20,7 @@ test "a measure that relies on nothing gets no yes, and isn't saved" {
   tab.press_in("Until", "enter")
   tab.press_in(css("input[aria-label='It relies on']"), "enter")
   expect tab.texts(css(".choices [role=alert]")) == ["Say what the measure relies on."]
-  expect tab.stored(:local, "observatory") == before
+  expect saved_text(tab) == before
 
   add_chip(tab, "It relies on", "Chain hoist")
   expect headline(tab) == "With this measure, it can wait until 8 Mar."
@@ -28,11 +30,11 @@ test "a measure that relies on nothing gets no yes, and isn't saved" {
 test "a measure that relies on nothing can't be recorded" {
   tab = open_example()
   report(tab, "Main shutter motor", "Seized")
-  before = tab.stored(:local, "observatory")
+  before = saved_text(tab)
   propose_cover(tab, "D-111", "Chain hoist", [])
   tab.click("Record the measure only")
   expect tab.is_visible("Say what the measure relies on.")
-  expect tab.stored(:local, "observatory") == before
+  expect saved_text(tab) == before
 }
 
 test "one hoist can't be both the dome's drive and its backup" {
@@ -56,16 +58,15 @@ test "one hoist can't be both the dome's drive and its backup" {
 fn with_old_cover(tab: BrowserTab) -> Text {
   queued = `"plan":"undecided","deferrals":[]`
   covered = `"plan":"deferred","measure":{"what":"Chain hoist","relies_on":[],"until":20885},"deferrals":[{"made":20878,"until":20885,"reason":"Chain hoist"}]`
-  saved = tab.stored(:local, "observatory") else panic("the example is saved at once")
-  (before, some(after)) = saved.cut_text(queued) else panic("D-111 is the first that's undecided")
+  text = saved_text(tab)
+  (before, some(after)) = text.cut_text(queued) else panic("D-111 is the first that's undecided")
   "{before}{covered}{after}"
 }
 
 test "an old measure that relies on nothing still counts, but can't be renewed as it is" {
   tab = open_example()
   if each(true, false) {
-    tab.store(:local, "observatory", with_old_cover(tab))
-    tab.reload()
+    reload_with(tab, with_old_cover(tab))
   } else {
     tab.add_file("old.json", "application/json", with_old_cover(tab).bytes)
     tab.click("Observatory")
@@ -114,11 +115,11 @@ test "each control changes the defect that's up, and no other" {
   tab = open_example()
   propose_cover(tab, "D-111", "Rope", ["Main shutter motor"])
   tab.click("Record the measure only")
-  was = copies.restore(tab.stored(:local, "observatory") else "").logbook.defects
+  was = saved(tab).logbook.defects
 
   pick(tab, "D-108")
   for button in presses.split('|') { tab.click(button) }
-  now = copies.restore(tab.stored(:local, "observatory") else "").logbook.defects
+  now = saved(tab).logbook.defects
   expect now.filter(defect => not was.has(defect)).map(defect => defect.report.ticket) == ["D-108"]
 }
 

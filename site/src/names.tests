@@ -1,6 +1,8 @@
 // A name that passes for new equipment takes none of the real part's defects with it.
 import test_tabs { BrowserTab, css }
-import ./visits { add_chip, headline, open_example, pick, propose_cover, report, saved, tiles }
+import ./steps {
+  add_chip, headline, open_example, pick, propose_cover, report, saved, saved_text, tiles,
+}
 
 with test_tabs
 
@@ -32,17 +34,17 @@ test "wherever equipment is picked, part of a listed name is new only if the cre
     ("Equipment for way 1.3", "Save")
   }
 
-  before = tab.stored(:local, "observatory")
+  before = saved_text(tab)
   tab.type(css("input[aria-label='{field}']"), fragment)
   tab.click(button)
-  expect tab.stored(:local, "observatory") == before
+  expect saved_text(tab) == before
 
   tab.click("Go back")
-  expect tab.stored(:local, "observatory") == before
+  expect saved_text(tab) == before
   expect tab.texts(css(".chip:has(em)")) == ["{fragment} (new) ×"]
   tab.click(button)
   tab.click("Add it")
-  expect (tab.stored(:local, "observatory") else "").contains("\"name\":\"{fragment}\"")
+  expect saved_text(tab).contains("\"name\":\"{fragment}\"")
 }
 
 test "once the crew has said that a name is new, the cover is saved and the next defect comes up" {

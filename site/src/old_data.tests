@@ -1,5 +1,5 @@
 import test_tabs { css }
-import ./visits { open_example, plan_summary, proposed, shortfalls, time_left }
+import ./steps { open_example, plan_summary, proposed, reload_with, shortfalls, time_left }
 
 with test_tabs
 
@@ -9,8 +9,7 @@ const before_plans: [u8] = embed "before_plans.json"
 test "data or a copy from before the day's plan opens undamaged, with nothing to propose" {
   tab = open_example()
   if each(true, false) {
-    tab.store(:local, "observatory", before_plans.utf8_lossy())
-    tab.reload()
+    reload_with(tab, before_plans.utf8_lossy())
   } else {
     tab.add_file("old.json", "application/json", before_plans)
     tab.click("Observatory")

@@ -1,7 +1,7 @@
 // A form may be open for a long time, while Undo or another tab changes what it's about.
 import test_tabs { BrowserTab, css, open_tab }
 import ./rules/observatory { Observatory }
-import ./visits { add_chip, headline, open_example, pick, report, saved, tiles, undo }
+import ./steps { add_chip, headline, open_example, pick, report, saved, tiles, undo }
 
 with test_tabs
 

@@ -1,5 +1,5 @@
 import test_tabs { css, wait }
-import ./visits {
+import ./steps {
   end_work_at, estimate, facts, finish, open_example, pick, plan_summary, proposed, report,
   shortfalls, time_left,
 }

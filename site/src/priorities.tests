@@ -1,5 +1,5 @@
 import test_tabs { BrowserTab, css }
-import ./visits { open_example, undo }
+import ./steps { open_example, undo }
 
 with test_tabs
 

@@ -1,5 +1,5 @@
 import test_tabs { css }
-import ./visits { headline, open_example, pick, tickets }
+import ./steps { headline, open_example, pick, tickets }
 
 with test_tabs
 

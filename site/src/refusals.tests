@@ -1,6 +1,6 @@
 // What a refusal says about the example's defects.
 import test_tabs { BrowserTab, css }
-import ./visits { finish, open_example, pick, report }
+import ./steps { finish, open_example, pick, report }
 
 with test_tabs
 

@@ -1,5 +1,5 @@
 import test_tabs { css }
-import ./visits { headline, open_example, pick, report, tickets, tiles, undo }
+import ./steps { headline, open_example, pick, report, tickets, tiles, undo }
 
 with test_tabs
 

@@ -1,6 +1,9 @@
-import test_tabs { BrowserTab, css, open_blank_tab, open_tab, wait }
+import test_tabs { BrowserTab, css, open_tab, wait }
 import ./rules/copies
-import ./visits { finish, headline, open_example, pick, put_off, report, tickets, tiles, undo }
+import ./steps {
+  finish, headline, open_example, pick, put_off, reload_with, report, saved_text, tickets, tiles,
+  undo,
+}
 
 with test_tabs
 
@@ -96,7 +99,7 @@ test "an old copy says what it would set back, and Undo brings that back" {
   tab.click("Reopen, the repair didn't hold")
   put_off(tab, "D-081", "2027-03-05")
   report(tab, "Ion pump", "Noisy")
-  before = tab.stored(:local, "observatory")
+  before = saved_text(tab)
 
   tab.click("Observatory")
   tab.type(css("input[type=file]"), "old.json")
@@ -106,7 +109,7 @@ test "an old copy says what it would set back, and Undo brings that back" {
   tab.click("Replace")
   expect tickets(tab, "repaired") == ["D-111"]
   undo(tab)
-  expect tab.stored(:local, "observatory") == before
+  expect saved_text(tab) == before
 }
 
 // Offers to restore a copy of the observatory, with one piece of its text edited by hand.
@@ -121,10 +124,10 @@ fn restore_edited(tab: BrowserTab, from: Str, to: Str) {
 
 test "a copy that has lost an extension is refused, and nothing is replaced" {
   tab = open_example()
-  before = tab.stored(:local, "observatory")
+  before = saved_text(tab)
   restore_edited(tab, `"extensions":2`, `"extensions":1`)
   expect tab.has_text(css(".toast"), "That copy is damaged: a defect's deferrals don't agree")
-  expect not tab.is_visible("Replace") and tab.stored(:local, "observatory") == before
+  expect not tab.is_visible("Replace") and saved_text(tab) == before
 }
 
 test "a restored deferral that isn't safe is marked at risk" {
@@ -149,10 +152,8 @@ test "a restored measure or way that lists a part twice can still be edited" {
 
 test "saved data that can't be read is reported, and isn't overwritten" {
   tab = open_example()
-  tab.store(:local, "observatory", "damaged")
-  tab.reload()
-  expect tab.has_text(css(".alert"), "can't be read")
-    and tab.stored(:local, "observatory") == "damaged"
+  reload_with(tab, "damaged")
+  expect tab.has_text(css(".alert"), "can't be read") and saved_text(tab) == "damaged"
 }
 
 test "an old copy says that it would lose a function, a correction and a measure's removal" {
@@ -191,9 +192,8 @@ test "saved data that can be read, but would be refused as a copy, is reported a
   )
   tab = open_example()
   expect tab.count(css(".alert")) == 0
-  damaged = (tab.stored(:local, "observatory") else "").replace(from, to)
-  tab.store(:local, "observatory", damaged)
-  tab.reload()
+  damaged = saved_text(tab).replace(from, to)
+  reload_with(tab, damaged)
   expect tab.texts(css(".alert")).any(text => text.contains(problem))
-  expect tab.stored(:local, "observatory") == damaged
+  expect saved_text(tab) == damaged
 }

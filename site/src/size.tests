@@ -1,18 +1,16 @@
 import json
-import test_tabs { css, open_tab }
+import test_tabs { css }
 import ./rules/defects { Report }
 import ./rules/example
 import ./rules/observatory { Observatory }
 import ./rules/plant { Function, Need, Way }
-import ./visits { open_example, proposed, tickets }
+import ./steps { first_day, open_example, open_with, proposed, reload_with, tickets }
 
 with test_tabs
 
-const today = 20_877  // The tests' first working day, Sunday 28 February 2027.
-
 test "a logbook with years of repairs and a long queue can still be worked through" {
   set_time_limit(120s)
-  var site = example.observatory(today)
+  var site = example.observatory(first_day)
   for number in 0..1100 {
     part = if number % 20 == 0 {
       site.plant.parts[number % 27].id
@@ -24,15 +22,13 @@ test "a logbook with years of repairs and a long queue can still be worked throu
       ticket: "T-{number}",
       title: "Fault {number}",
       part,
-      date: today - 400,
+      date: first_day - 400,
     })
 
-    if number >= 100 { site.decide(id, :mark_done, today - 1) }
+    if number >= 100 { site.decide(id, :mark_done, first_day - 1) }
   }
 
-  tab = open_tab("/")
-  tab.store(:local, "observatory", json.encode(site))
-  tab.reload()
+  tab = open_with(site)
   expect tickets(tab, "queued").size == 106
   for _ in 0..5 {
     tab.type("Reason", "No time")
@@ -50,8 +46,8 @@ fn tangled(parts: Int, defects_in_each: Int) -> Observatory {
   var site = Observatory("Tangled")
   for id in 0..parts * defects_in_each {
     part = site.plant.find_or_add_part("P{id % parts}")
-    site.logbook.report(Report { ticket: "T-{id}", title: "Broken", part, date: today })
-    site.decide(id, :estimate(1, none), today)
+    site.logbook.report(Report { ticket: "T-{id}", title: "Broken", part, date: first_day })
+    site.decide(id, :estimate(1, none), first_day)
   }
 
   for step in 1..=10 {
@@ -68,8 +64,7 @@ test "the page plans for 15 tangled defects exactly, and says so when there are 
   set_time_limit(120s)
   (parts, defects_in_each) = each((15, 1), (16, 1), (20, 10))
   tab = open_example()
-  tab.store(:local, "observatory", json.encode(tangled(parts, defects_in_each)))
-  tab.reload()
+  reload_with(tab, json.encode(tangled(parts, defects_in_each)))
   expect proposed(tab).size >= 8 * defects_in_each and tab.count(css(".shortfall")) == 0
   expect tab.texts(css(".caveat")).join("|")
     == if parts == 15 {

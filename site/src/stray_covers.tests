@@ -6,9 +6,9 @@ import ./rules/defects { Decision, Measure }
 import ./rules/intake { Slip }
 import ./rules/observatory { Observatory }
 import ./rules/plant { Function, Need, Way }
-import ./visits {
-  estimate, facts, open_example, pick, propose_cover, repair_the_spares, report, restrictions,
-  saved, tickets, undo,
+import ./steps {
+  estimate, first_day, open_example, open_with, overwrite, propose_cover, repair_the_spares, report,
+  restrictions, saved, tickets, undo,
 }
 
 with test_tabs
@@ -60,12 +60,10 @@ test "an estimate that's given meanwhile doesn't stop the cover, and is kept" {
   expect saved(tab).logbook.defects[10].work_left == 60
 }
 
-const today = 20_877  // The tests' first working day, Sunday 28 February 2027.
-
 // Its one function needs the one part, so it can be covered only if it requires no backup.
 fn with_one_defect(equipment: Str, is_coverable: Bool) -> Observatory {
   var site = Observatory("Small")
-  Slip { equipment, title: "No heat", date: days.date(today) }.file_in(edit site)
+  Slip { equipment, title: "No heat", date: days.date(first_day) }.file_in(edit site)
   needs: List<Need> = [Need { name: "Heat", ways: [Way { role: :main, parts: [0] }] }]
   id = site.plant.new_id()
   site.plant.functions.push(Function {
@@ -92,17 +90,17 @@ table Change                      | is_harmless: Bool {
 }
 
 fn make(change: Change, edit site: Observatory, is_coverable: Bool) {
-  coat = Measure { what: "Coat", relies_on: [0], until: today + 1 }
+  coat = Measure { what: "Coat", relies_on: [0], until: first_day + 1 }
   match change {
-    :estimated => site.decide(0, :estimate(60, today + 2), today)
+    :estimated => site.decide(0, :estimate(60, first_day + 2), first_day)
     :another_reported =>
-      Slip { equipment: "Lamp", title: "Dim", date: days.date(today) }.file_in(edit site)
+      Slip { equipment: "Lamp", title: "Dim", date: days.date(first_day) }.file_in(edit site)
     :recased => site.plant.parts[0].name = "CONTROL ROOM HEATER"
-    :retitled => site.decide(0, :correct("Smoke", 0), today)
-    :moved => site.decide(0, :correct("No heat", site.plant.find_or_add_part("Motor")), today)
-    :planned => site.decide(0, :fix_today, today)
-    :measured => site.decide(0, :record_measure(coat), today)
-    :repaired => site.decide(0, :mark_done, today)
+    :retitled => site.decide(0, :correct("Smoke", 0), first_day)
+    :moved => site.decide(0, :correct("No heat", site.plant.find_or_add_part("Motor")), first_day)
+    :planned => site.decide(0, :fix_today, first_day)
+    :measured => site.decide(0, :record_measure(coat), first_day)
+    :repaired => site.decide(0, :mark_done, first_day)
     :undone => site = Observatory("Small")
     :reported_alike_on_new_equipment => site = with_one_defect("Motor", is_coverable)
   }
@@ -112,19 +110,17 @@ test "either button saves its measure just when the defect is as it was seen" {
   set_time_limit(120s)
   (change, is_coverable) = (Change.all[each(0..Change.all.size)], each(true, false))
   var site = with_one_defect("Control room heater", is_coverable)
-  tab = open_tab("/")
-  tab.store(:local, "observatory", json.encode(site))
-  tab.reload()
+  tab = open_with(site)
   press(tab, if is_coverable { "Cover it" } else { "Record the measure only" })
 
   // The tab may not even have heard of the change.
   make(change, edit site, is_coverable)
-  tab.store(:local, "observatory", json.encode(site), is_heard: each(true, false))
+  overwrite(tab, json.encode(site), is_heard: each(true, false))
   tab.click("Add it")
   if change.is_harmless {
     relies_on: List<Int> = [site.plant.find_or_add_part("Heater")]
-    measure = Measure { what: "Use the portable heater", relies_on, until: today + 7 }
-    site.decide(0, if is_coverable { :cover(measure) } else { :record_measure(measure) }, today)
+    measure = Measure { what: "Use the portable heater", relies_on, until: first_day + 7 }
+    site.decide(0, if is_coverable { :cover(measure) } else { :record_measure(measure) }, first_day)
   }
 
   expect saved(tab) == site and tab.is_visible(changed) == not change.is_harmless

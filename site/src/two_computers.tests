@@ -1,6 +1,6 @@
 // Copies pass between computers, each of which gives out its own LOCAL tickets.
 import test_tabs { BrowserTab, css, open_tab }
-import ./visits { open_example, report, saved, undo }
+import ./steps { open_example, reload_with, report, saved, undo }
 
 with test_tabs
 
@@ -99,8 +99,7 @@ test "no replacement takes away what another tab has written since the question 
 test "a copy can still be restored over data that's unreadable, or that couldn't be saved" {
   (here, there) = two_computers()
   if each(true, false) {
-    here.store(:local, "observatory", "damaged")
-    here.reload()
+    reload_with(here, "damaged")
   } else {
     here.set_storage_full(true)
     report(here, "Ion pump", "Noisy")

@@ -1,6 +1,6 @@
 // Undo's last step may be hours old, and there's no Redo, so it asks first.
 import test_tabs { BrowserTab, css, open_tab, wait }
-import ./visits { finish, open_example, pick, put_off, report, tickets }
+import ./steps { finish, open_example, pick, put_off, report, saved_text, tickets }
 
 with test_tabs
 
@@ -79,15 +79,15 @@ test "Undo names the step that it would take back, and then the one before" {
   )
   tab = open_example()
   tab.click("Skip to tomorrow")
-  before = tab.stored(:local, "observatory")
+  before = saved_text(tab)
   make(tab, change)
-  after = tab.stored(:local, "observatory")
+  after = saved_text(tab)
 
   for (answer, expected) in [("Keep it", after), ("Take it back", before)] {
     tab.click("Undo")
     expect question(tab) == "Take back {name}?"
     tab.click(answer)
-    expect tab.stored(:local, "observatory") == expected
+    expect saved_text(tab) == expected
   }
 
   tab.click("Undo")

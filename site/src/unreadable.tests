@@ -1,19 +1,14 @@
 // Saved data that can't be read may be all that the crew has, so it stays within their reach.
-import test_tabs { BrowserTab, css, open_tab }
-import ./visits { finish, open_example }
+import test_tabs { css, open_tab }
+import ./steps { finish, open_example, reload_with }
 
 with test_tabs
-
-fn spoil(tab: BrowserTab, text: Str) {
-  tab.store(:local, "observatory", text)
-  tab.reload()
-}
 
 test "unreadable data is offered in the warning, and afterwards under Observatory" {
   tab = open_example()
   tab.click("Observatory")
   expect not tab.is_visible("Download the unreadable data")
-  spoil(tab, "garbage")
+  reload_with(tab, "garbage")
   tab.click(css(".alert button", text: "Download the unreadable data"))
 
   finish(tab, "D-115")
@@ -30,9 +25,9 @@ test "every unreadable text can be had exactly as it was, whatever is saved next
   next = each(Save.decision, Save.note, Save.replacement, Save.other_tab)
   text = each("", "\u{feff} \{\"name\": \"Cúpula\",\r\n")
   tab = open_example()
-  spoil(tab, "earlier")
+  reload_with(tab, "earlier")
   tab.click("Skip to tomorrow")
-  spoil(tab, text)
+  reload_with(tab, text)
   tab.click(css(".alert button"))
 
   match next {

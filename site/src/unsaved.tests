@@ -1,6 +1,6 @@
 // What's been typed into a dialog isn't thrown away without a question.
 import test_tabs { css }
-import ./visits { open_example }
+import ./steps { open_example }
 
 with test_tabs
 

@@ -1,14 +1,11 @@
 // A listed name that's typed in full means that part, whatever else is listed.
-import json
-import test_tabs { BrowserTab, css, open_tab }
+import test_tabs { BrowserTab, css }
 import ./rules/days
 import ./rules/intake { Slip }
 import ./rules/observatory { Observatory }
-import ./visits { add_chip, saved }
+import ./steps { add_chip, first_day, open_with, saved }
 
 with test_tabs
-
-const today = 20_877  // The tests' first working day, Sunday 28 February 2027.
 
 // Each name is listed after one that it could be taken for.
 const listed: [Str; 10] = [
@@ -30,11 +27,8 @@ const spellings: [(Str, Str); 6] = [
 fn open_with_defect_in(equipment: Str) -> BrowserTab {
   var site = Observatory("Alike")
   _ = site.plant.find_or_add_parts(listed.map(name => Text(name)))
-  Slip { equipment, title: "Dead", date: days.date(today) }.file_in(edit site)
-  tab = open_tab("/")
-  tab.store(:local, "observatory", json.encode(site))
-  tab.reload()
-  tab
+  Slip { equipment, title: "Dead", date: days.date(first_day) }.file_in(edit site)
+  open_with(site)
 }
 
 type Ending = enter | tab | leaving

@@ -1,5 +1,5 @@
 import test_tabs { css, open_blank_tab, wait }
-import ./visits { end_work_at, open_example, time_left }
+import ./steps { end_work_at, open_example, time_left }
 
 with test_tabs
 

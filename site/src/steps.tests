@@ -1,15 +1,51 @@
-// Steps that the page tests share.
-import test_tabs { BrowserTab, css, open_blank_tab, wait }
+// Steps that the page tests share. One that serves a single subject stays with that subject's
+// tests.
+import json
+import test_tabs { BrowserTab, css, open_blank_tab, open_tab, wait }
 import ./rules/copies
+import ./rules/days { Day }
 import ./rules/observatory { Observatory }
 
-// Opens the example at 10:00 in Chile, on Monday 1 March 2027.
+// Opening the page, and what it has saved.
+
+const storage_key = "observatory"
+
+// A test starts at 06:00 in Chile on Monday 1 March 2027, which is still Sunday's working day.
+pub const first_day: Day = 20_877
+pub const example_day: Day = first_day + 1
+
+// Opens the example at 10:00 on `example_day`.
 pub fn open_example() -> BrowserTab {
   tab = open_blank_tab()
   wait(4h)
   tab.visit("/")
   tab
 }
+
+// Opens this observatory on `first_day`.
+pub fn open_with(site: Observatory) -> BrowserTab {
+  tab = open_tab("/")
+  reload_with(tab, json.encode(site))
+  tab
+}
+
+pub fn reload_with(tab: BrowserTab, text: Str) {
+  overwrite(tab, text)
+  tab.reload()
+}
+
+// Saves this text as another tab would. The page may not have heard of it yet.
+pub fn overwrite(tab: BrowserTab, text: Str, is_heard: Bool = true) {
+  tab.store(:local, storage_key, text, is_heard: is_heard)
+}
+
+pub fn saved_text(tab: BrowserTab) -> Text {
+  tab.stored(:local, storage_key) else panic("even the example is saved at once")
+}
+
+pub fn saved(tab: BrowserTab) -> Observatory { copies.restore(saved_text(tab)) }
+
+// The queue screen.
 
 pub fn pick(tab: BrowserTab, ticket: Str) { tab.click(css(".entry .ticket", text: ticket)) }
 
@@ -81,10 +117,6 @@ pub fn proposed(tab: BrowserTab) -> List<Text> { tab.texts(css(".plan .proposed 
 pub fn plan_summary(tab: BrowserTab) -> Text { tab.texts(css(".plan .sum")).join("|") }
 
 pub fn shortfalls(tab: BrowserTab) -> List<Text> { tab.texts(css(".plan .shortfall")) }
-
-pub fn saved(tab: BrowserTab) -> Observatory {
-  copies.restore(tab.stored(:local, "observatory") else "")
-}
 
 // After this, every function in the example has its backups.
 pub fn repair_the_spares(tab: BrowserTab) {
