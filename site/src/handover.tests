@@ -1,5 +1,8 @@
 import test_tabs { BrowserTab, css, wait }
-import ./steps { finish, open_example, pick, saved_text, undo }
+import ./steps {
+  Replacement, download_copy, finish, offer_replacement, open_example, pick, restore_copy,
+  saved_text, undo,
+}
 
 with test_tabs
 
@@ -139,50 +142,30 @@ test "the note outlasts Undo, a reload and midnight, but not the night" {
   expect lines(tab, "note").is_empty() and tab.value("A note for tonight") == ""
 }
 
-fn keep_a_copy(tab: BrowserTab) {
-  tab.click("Observatory")
-  tab.click("Download a copy")
-  tab.add_file("old.json", "application/json", tab.downloads()[0].body)
-  tab.click("Close")
-}
-
 test "undoing a restore brings back tonight's note" {
   tab = open_example()
   tab.click("Handover")
   tab.type("A note for tonight", "All quiet.")
-  keep_a_copy(tab)
+  old_copy = download_copy(tab)
   tab.type("A note for tonight", "Ice on the catwalk.")
-  tab.click("Observatory")
-  tab.type(css("input[type=file]"), "old.json")
-  tab.click("Replace")
+  restore_copy(tab, old_copy)
   undo(tab)
   tab.click("Handover")
   expect lines(tab, "note") == ["Note: Ice on the catwalk."]
 }
 
-type Replacement = old_copy | example | empty
-
 test "undoing any replacement brings back the whole observatory, whichever had a note" {
   set_time_limit(120s)
-  replacement = each(Replacement.old_copy, Replacement.example, Replacement.empty)
+  replacement = each(Replacement.restored, Replacement.example, Replacement.empty)
   (had_note, gets_note) = (each(true, false), each(true, false))
   tab = open_example()
-  keep_a_copy(tab)
+  old_copy = download_copy(tab)
   finish(tab, "D-111")
   tab.click("Handover")
   if had_note { tab.type("A note for tonight", "Ice.") }
   before = saved_text(tab)
 
-  tab.click("Observatory")
-  match replacement {
-    :old_copy => tab.type(css("input[type=file]"), "old.json")
-    :example => tab.click("Open a fresh example")
-    :empty => {
-      tab.type("Name of the new observatory", "El Sauce")
-      tab.click("Start")
-    }
-  }
-
+  offer_replacement(tab, replacement, old_copy)
   tab.click("Replace")
   tab.click("Handover")
   if gets_note { tab.type("A note for tonight", "Trying this out.") }

@@ -1,8 +1,7 @@
 // A measure has to say what it relies on, or one stopgap could count as two.
 import test_tabs { BrowserTab, css }
 import ./steps {
-  add_chip, headline, open_example, pick, propose_cover, reload_with, report, saved, saved_text,
-  tiles,
+  add_chip, bring_in, headline, open_example, pick, propose_cover, report, saved, saved_text, tiles,
 }
 
 with test_tabs
@@ -65,15 +64,7 @@ fn with_old_cover(tab: BrowserTab) -> Text {
 
 test "an old measure that relies on nothing still counts, but can't be renewed as it is" {
   tab = open_example()
-  if each(true, false) {
-    reload_with(tab, with_old_cover(tab))
-  } else {
-    tab.add_file("old.json", "application/json", with_old_cover(tab).bytes)
-    tab.click("Observatory")
-    tab.type(css("input[type=file]"), "old.json")
-    tab.click("Replace")
-  }
-
+  bring_in(tab, with_old_cover(tab), each(true, false))
   expect tab.count(css(".alert")) == 0 and tiles(tab)[0] == "1 backup"
   pick(tab, "D-111")
   tab.type("Until", "2027-03-15")

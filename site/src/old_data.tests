@@ -1,5 +1,5 @@
 import test_tabs { css }
-import ./steps { open_example, plan_summary, proposed, reload_with, shortfalls, time_left }
+import ./steps { bring_in, open_example, plan_summary, proposed, shortfalls, time_left }
 
 with test_tabs
 
@@ -8,15 +8,7 @@ const before_plans: [u8] = embed "before_plans.json"
 
 test "data or a copy from before the day's plan opens undamaged, with nothing to propose" {
   tab = open_example()
-  if each(true, false) {
-    reload_with(tab, before_plans.utf8_lossy())
-  } else {
-    tab.add_file("old.json", "application/json", before_plans)
-    tab.click("Observatory")
-    tab.type(css("input[type=file]"), "old.json")
-    tab.click("Replace")
-  }
-
+  bring_in(tab, before_plans.utf8_lossy(), each(true, false))
   expect tab.count(css(".alert")) == 0 and tab.value("Work ends") == ""
   expect time_left(tab) == "10 h 18 min left, until sunset, about 20:18."
   expect proposed(tab).is_empty()

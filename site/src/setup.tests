@@ -1,23 +1,15 @@
-import test_tabs { BrowserTab, css, open_tab, wait }
+import test_tabs { css, open_tab, wait }
 import ./rules/copies
 import ./steps {
-  finish, headline, open_example, pick, put_off, reload_with, report, saved_text, tickets, tiles,
-  undo,
+  download_copy, finish, headline, offer_copy, open_example, pick, put_off, reload_with, report,
+  restore_copy, saved_text, start_empty_logbook, tickets, tiles, undo,
 }
 
 with test_tabs
 
-fn start_own(tab: BrowserTab, keeps_plant: Bool) {
-  tab.click("Start your own")
-  tab.type("Name of the new observatory", "El Sauce")
-  if not keeps_plant { tab.click("Keep these functions and equipment") }
-  tab.click("Start")
-  tab.click("Replace")
-}
-
 test "from an empty logbook, the second of two harmless deferrals is refused" {
   tab = open_example()
-  start_own(tab, true)
+  start_empty_logbook(tab, "El Sauce")
   expect tab.is_visible("Report a defect, or load the list of open ones.")
     and not tab.is_visible("Skip to tomorrow")
   report(tab, "Grid feed", "Pole down")
@@ -31,7 +23,7 @@ test "from an empty logbook, the second of two harmless deferrals is refused" {
 
 test "a blank observatory says where to begin on every screen" {
   tab = open_example()
-  start_own(tab, false)
+  start_empty_logbook(tab, "El Sauce", keeps_plant: false)
   expect tab.has_text(css(".empty"), "Start with something that must never fail")
   tab.click("Queue")
   expect tab.is_visible("Describe a function")
@@ -52,7 +44,7 @@ test "skipping days brings back unfinished repairs and expired measures" {
   pick(tab, "D-111")
   expect tab.has_text(css(".facts"), "Was to be fixed on 1 Mar, but wasn't marked done")
 
-  start_own(tab, true)
+  start_empty_logbook(tab, "El Sauce")
   expect tab.texts(css("#today")) == ["El Sauce · Mon 1 Mar 2027"]
 }
 
@@ -60,49 +52,39 @@ test "a function that's saved after another tab has started afresh gets an id of
   first = open_example()
   first.click("Functions")
   first.click("Edit Call for help")
-  start_own(open_tab("/"), false)
+  start_empty_logbook(open_tab("/"), "El Sauce", keeps_plant: false)
   first.click("Save")
 
-  first.click("Observatory")
-  first.click("Download a copy")
-  expect copies.restore(first.downloads()[0].text()).plant.functions.map(function => function.name)
+  expect copies.restore(download_copy(first)).plant.functions.map(function => function.name)
     == ["Call for help"]
 }
 
 test "a copy restores everything, and another file is refused" {
   tab = open_example()
   finish(tab, "D-111")
+  copied = download_copy(tab)
   tab.click("Observatory")
-  tab.click("Download a copy")
-  tab.add_file("copy.json", "application/json", tab.downloads()[0].body)
-  tab.add_file("other.json", "application/json", `{"name": "Not one"}`.bytes)
   tab.click("Open a fresh example")
   tab.click("Replace")
   expect tiles(tab)[0] == "no backup"
 
-  tab.click("Observatory")
-  tab.type(css("input[type=file]"), "other.json")
+  offer_copy(tab, `{"name": "Not one"}`)
   expect tab.is_visible("That file isn't a copy from this page.")
-  tab.type(css("input[type=file]"), "copy.json")
-  tab.click("Replace")
+  restore_copy(tab, copied)
   expect tiles(tab)[0] == "1 backup" and tickets(tab, "repaired") == ["D-111"]
 }
 
 test "an old copy says what it would set back, and Undo brings that back" {
   tab = open_example()
   finish(tab, "D-111")
-  tab.click("Observatory")
-  tab.click("Download a copy")
-  tab.add_file("old.json", "application/json", tab.downloads()[0].body)
-  tab.click("Close")
+  old_copy = download_copy(tab)
   pick(tab, "D-111")
   tab.click("Reopen, the repair didn't hold")
   put_off(tab, "D-081", "2027-03-05")
   report(tab, "Ion pump", "Noisy")
   before = saved_text(tab)
 
-  tab.click("Observatory")
-  tab.type(css("input[type=file]"), "old.json")
+  offer_copy(tab, old_copy)
   expect tab.screen().contains(
     "which has 11 defects. The copy lacks some or all of the record of D-081 and LOCAL-1. It would mark D-111 done."
   )
@@ -112,35 +94,29 @@ test "an old copy says what it would set back, and Undo brings that back" {
   expect saved_text(tab) == before
 }
 
-// Offers to restore a copy of the observatory, with one piece of its text edited by hand.
-fn restore_edited(tab: BrowserTab, from: Str, to: Str) {
-  tab.click("Observatory")
-  tab.click("Download a copy")
-  text = tab.downloads()[0].text()
+// A copy with one piece of its text edited by hand.
+fn edited(text: Str, from: Str, to: Str) -> Text {
   expect text.contains(from)
-  tab.add_file("edited.json", "application/json", text.replace(from, to).bytes)
-  tab.type(css("input[type=file]"), "edited.json")
+  text.replace(from, to)
 }
 
 test "a copy that has lost an extension is refused, and nothing is replaced" {
   tab = open_example()
   before = saved_text(tab)
-  restore_edited(tab, `"extensions":2`, `"extensions":1`)
+  offer_copy(tab, edited(download_copy(tab), `"extensions":2`, `"extensions":1`))
   expect tab.has_text(css(".toast"), "That copy is damaged: a defect's deferrals don't agree")
   expect not tab.is_visible("Replace") and saved_text(tab) == before
 }
 
 test "a restored deferral that isn't safe is marked at risk" {
   tab = open_example()
-  restore_edited(tab, `"relies_on":[21]`, `"relies_on":[19]`)
-  tab.click("Replace")
+  restore_copy(tab, edited(download_copy(tab), `"relies_on":[21]`, `"relies_on":[19]`))
   expect tab.texts(css(".queue-deferred .top > *")).join("|").contains("Roof rain sensor|At risk")
 }
 
 test "a restored measure or way that lists a part twice can still be edited" {
   tab = open_example()
-  restore_edited(tab, `[21]`, `[21,21]`)
-  tab.click("Replace")
+  restore_copy(tab, edited(download_copy(tab), `[21]`, `[21,21]`))
   pick(tab, "D-108")
   expect tab.is_enabled("Cover it")
   expect tab.texts(css(".choices .field"))[0].split_text("Handheld weather meter").list().size == 2
@@ -158,10 +134,7 @@ test "saved data that can't be read is reported, and isn't overwritten" {
 
 test "an old copy says that it would lose a function, a correction and a measure's removal" {
   tab = open_example()
-  tab.click("Observatory")
-  tab.click("Download a copy")
-  tab.add_file("old.json", "application/json", tab.downloads()[0].body)
-  tab.click("Close")
+  old_copy = download_copy(tab)
   pick(tab, "D-115")
   tab.click("Correct the report")
   tab.type(css("input[aria-label='Equipment']"), "Main shutter motor")
@@ -174,8 +147,7 @@ test "an old copy says that it would lose a function, a correction and a measure
   tab.type("Backups required", "2")
   tab.click("Save")
 
-  tab.click("Observatory")
-  tab.type(css("input[type=file]"), "old.json")
+  offer_copy(tab, old_copy)
   expect tab.screen().contains(
     "which has 10 defects. The copy has another title or other equipment under its ticket, so this report would be lost: D-115, Main shutter motor, “Heater fan rattles”. It would change the equipment, measure or plan of D-108. It would drop or change “Close the dome”."
   )

@@ -128,3 +128,59 @@ pub fn restrictions(tab: BrowserTab) -> List<Text> {
   tab.click("Handover")
   tab.texts(css(".sheet > header + .handover-restrictions li"))
 }
+
+// Replacing the logbook.
+
+// Returns the copy's text.
+pub fn download_copy(tab: BrowserTab) -> Text {
+  for button in ["Observatory", "Download a copy", "Close"] { tab.click(button) }
+
+  file = tab.downloads().last() else panic("a copy was just downloaded")
+  file.body.utf8() else panic("a copy is UTF-8")
+}
+
+// Chooses a file with this text. If it's a sound copy, that leaves the question open.
+pub fn offer_copy(tab: BrowserTab, text: Str) {
+  if not tab.is_visible("Download a copy") { tab.click("Observatory") }
+  tab.add_file("copy.json", "application/json", text.bytes)
+  tab.type(css("input[type=file]"), "copy.json")
+}
+
+pub fn restore_copy(tab: BrowserTab, text: Str) {
+  offer_copy(tab, text)
+  tab.click("Replace")
+}
+
+// Leaves the question open.
+pub fn offer_empty_logbook(
+  tab: BrowserTab,
+  name: Str,
+  keeps_plant: Bool = true,
+  from: Str = "Start your own",
+) {
+  tab.click(from)
+  tab.type("Name of the new observatory", name)
+  if not keeps_plant { tab.click("Keep these functions and equipment") }
+  tab.click("Start")
+}
+
+pub fn start_empty_logbook(tab: BrowserTab, name: Str, keeps_plant: Bool = true) {
+  offer_empty_logbook(tab, name, keeps_plant: keeps_plant)
+  tab.click("Replace")
+}
+
+pub type Replacement = restored | example | empty
+
+// Leaves the question open. `copied` is the text of the copy, if one is to be restored.
+pub fn offer_replacement(tab: BrowserTab, replacement: Replacement, copied: Str) {
+  match replacement {
+    :restored => offer_copy(tab, copied)
+    :example => for button in ["Observatory", "Open a fresh example"] { tab.click(button) }
+    :empty => offer_empty_logbook(tab, "El Sauce", from: "Observatory")
+  }
+}
+
+// Old data reaches the page from the browser's storage, or as a copy.
+pub fn bring_in(tab: BrowserTab, text: Str, is_copy: Bool) {
+  if is_copy { restore_copy(tab, text) } else { reload_with(tab, text) }
+}

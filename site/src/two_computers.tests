@@ -1,30 +1,18 @@
 // Copies pass between computers, each of which gives out its own LOCAL tickets.
 import test_tabs { BrowserTab, css, open_tab }
-import ./steps { open_example, reload_with, report, saved, undo }
+import ./steps {
+  Replacement, download_copy, offer_copy, offer_replacement, open_example, reload_with, report,
+  restore_copy, saved, start_empty_logbook, undo,
+}
 
 with test_tabs
-
-// Takes a copy in one tab and chooses it in another, which leaves the question open there.
-fn offer_copy(from: BrowserTab, to: BrowserTab) {
-  from.click("Observatory")
-  from.click("Download a copy")
-  from.click("Close")
-  file = from.downloads().last() else panic("a copy was just downloaded")
-  to.add_file("copy.json", "application/json", file.body)
-  to.click("Observatory")
-  to.type(css("input[type=file]"), "copy.json")
-}
 
 // Both have the same empty logbook.
 fn two_computers() -> (BrowserTab, BrowserTab) {
   here = open_example()
-  here.click("Start your own")
-  here.type("Name of the new observatory", "Tololo")
-  here.click("Start")
-  here.click("Replace")
+  start_empty_logbook(here, "Tololo")
   there = open_tab("/", browser: "other")
-  offer_copy(here, there)
-  there.click("Replace")
+  restore_copy(there, download_copy(here))
   (here, there)
 }
 
@@ -39,14 +27,14 @@ test "a copy with another defect under a ticket says which report would be lost"
   report(there, equipment, title)
   before = saved(here)
 
-  offer_copy(there, here)
+  theirs = download_copy(there)
+  offer_copy(here, theirs)
   expect warning(here)
     == "This replaces Tololo and its logbook, which has 1 defect. The copy has another title or other equipment under its ticket, so this report would be lost: LOCAL-1, Main shutter motor, “Gearbox is cracked”."
   here.click("Cancel")
   expect saved(here) == before
 
-  here.type(css("input[type=file]"), "copy.json")
-  here.click("Replace")
+  restore_copy(here, theirs)
   expect saved(here) == saved(there)
   undo(here)
   expect saved(here) == before
@@ -55,11 +43,10 @@ test "a copy with another defect under a ticket says which report would be lost"
 test "a computer's own fresh copy loses no report" {
   (here, _) = two_computers()
   report(here, "Main shutter motor", "Gearbox is cracked")
-  offer_copy(here, here)
+  offer_copy(here, download_copy(here))
   expect warning(here) == "This replaces Tololo and its logbook, which has 1 defect."
 }
 
-type Replacement = restored | example | empty
 type Meanwhile = reported | reported_afresh | corrected
 
 test "no replacement takes away what another tab has written since the question was asked" {
@@ -68,18 +55,7 @@ test "no replacement takes away what another tab has written since the question 
   meanwhile = each(Meanwhile.reported, Meanwhile.reported_afresh, Meanwhile.corrected)
   (tab, other) = (open_example(), open_tab("/"))
   report(other, "Control room heater", "No heat")
-  match replacement {
-    :restored => offer_copy(tab, tab)
-    :example => {
-      tab.click("Observatory")
-      tab.click("Open a fresh example")
-    }
-    :empty => {
-      tab.click("Observatory")
-      tab.type("Name of the new observatory", "Tololo")
-      tab.click("Start")
-    }
-  }
+  offer_replacement(tab, replacement, download_copy(tab))
 
   if meanwhile == :corrected {
     other.click("Correct the report")
@@ -106,7 +82,6 @@ test "a copy can still be restored over data that's unreadable, or that couldn't
     here.set_storage_full(false)
   }
 
-  offer_copy(there, here)
-  here.click("Replace")
+  restore_copy(here, download_copy(there))
   expect saved(here) == saved(there) and here.count(css(".entry")) == 0
 }

@@ -1,6 +1,8 @@
 // Undo's last step may be hours old, and there's no Redo, so it asks first.
 import test_tabs { BrowserTab, css, open_tab, wait }
-import ./steps { finish, open_example, pick, put_off, report, saved_text, tickets }
+import ./steps {
+  finish, open_example, pick, put_off, report, saved_text, start_empty_logbook, tickets,
+}
 
 with test_tabs
 
@@ -56,11 +58,7 @@ fn make(tab: BrowserTab, change: Change) {
       tab.click("Rename")
     }
     :skip => tab.click("Skip to tomorrow")
-    :fresh_start => {
-      tab.click("Start your own")
-      tab.type("Name of the new observatory", "El Sauce")
-      for button in ["Start", "Replace"] { tab.click(button) }
-    }
+    :fresh_start => start_empty_logbook(tab, "El Sauce")
   }
 }
 

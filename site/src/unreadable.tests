@@ -1,6 +1,6 @@
 // Saved data that can't be read may be all that the crew has, so it stays within their reach.
 import test_tabs { css, open_tab }
-import ./steps { finish, open_example, reload_with }
+import ./steps { finish, open_example, reload_with, start_empty_logbook }
 
 with test_tabs
 
@@ -37,12 +37,7 @@ test "every unreadable text can be had exactly as it was, whatever is saved next
       tab.click("Handover")
       tab.type("A note for tonight", "Ice.")
     }
-    :replacement => {
-      tab.click("Start your own")
-      tab.type("Name of the new observatory", "El Sauce")
-      tab.click("Start")
-      tab.click("Replace")
-    }
+    :replacement => start_empty_logbook(tab, "El Sauce")
   }
 
   tab.click("Observatory")
