@@ -1,8 +1,5 @@
 import test_tabs { css, open_tab, wait }
-import ./steps {
-  end_work_at, estimate, facts, open_example, overwrite, pick, plan_summary, proposed, saved_text,
-  shortfalls, tickets, tiles,
-}
+import ./steps { end_work_at, estimate, facts, open_example, overwrite, pick, plan_summary, proposed, question, saved_text, shortfalls, tickets, tiles }
 
 with test_tabs
 
@@ -22,7 +19,7 @@ test "accepting the plan repairs nothing, and is one step for Undo" {
   expect tab.count(css(".handover-deferred .badge")) == 3
 
   tab.click("Undo")
-  expect tab.name_of(css("dialog.confirm")) == "Take back adding 3 defects to today's repairs?"
+  expect question(tab) == "Take back adding 3 defects to today's repairs?"
   tab.click("Take it back")
   expect saved_text(tab) == before and tab.is_disabled("Undo")
 }

@@ -1,7 +1,5 @@
 import test_tabs { css, open_blank_tab, open_tab, wait }
-import ./steps {
-  add_chip, finish, headline, open_example, pick, put_off, saved_text, tickets, tiles, undo,
-}
+import ./steps { add_chip, facts, field, finish, fix_today, headline, open_example, pick, put_off, saved_text, tickets, tiles, undo }
 
 with test_tabs
 
@@ -14,9 +12,7 @@ test "a refused deferral can't be sent, by the button or by Enter" {
 
 test "a planned repair changes nothing until it's marked done" {
   tab = open_example()
-  pick(tab, "D-097")
-  tab.click("Fix today")
-  tab.click("Add to today's repairs")
+  fix_today(tab, "D-097")
   expect tiles(tab)[0] == "no backup" and headline(tab) == "No, it can't wait."
   expect tab.has_text(css(".reason"), "D-097 (Auxiliary shutter motor, not yet marked done)")
 
@@ -49,8 +45,8 @@ test "an extension comes back on its morning, with its dates and its count" {
 
   tab.reload()
   pick(tab, "D-081")
-  expect tab.texts(css(".facts"))
-    == ["D-081 Deferral expired on 2 Mar · reported 26 Jan, first due 9 Feb, 3 extensions"]
+  expect facts(tab)
+    == "D-081 Deferral expired on 2 Mar · reported 26 Jan, first due 9 Feb, 3 extensions"
   expect tab.count(css(".history li")) == 4
 }
 
@@ -87,7 +83,7 @@ test "a measure is accepted only if it's independent of what it backs up" {
   expect headline(tab) == "No, this measure isn't enough." and tab.is_disabled("Cover it")
 
   tab.press("backspace")
-  tab.type(css("input[aria-label='It relies on']"), "Hoist")
+  tab.type(field("It relies on"), "Hoist")
   tab.press("enter")
   expect headline(tab) == "With this measure, it can wait until 8 Mar."
   tab.click("Cover it")

@@ -2,10 +2,7 @@ import json
 import test_tabs { BrowserTab, css, open_tab, wait }
 import ./rules/defect_list { Answers }
 import ./rules/plant { name_key }
-import ./steps {
-  example_day, facts, finish, open_example, overwrite, pick, propose_cover, report, saved,
-  saved_text, tickets, tiles,
-}
+import ./steps { example_day, facts, finish, fix_today, open_example, overwrite, pick, propose_cover, question, report, saved, saved_text, tickets, tiles }
 
 with test_tabs
 
@@ -59,7 +56,7 @@ test "one Undo takes back all of them" {
   before = saved_text(tab)
   defer_all(tab)
   tab.click("Undo")
-  expect tab.name_of(css("dialog.confirm")) == "Take back the deferral of 3 defects?"
+  expect question(tab) == "Take back the deferral of 3 defects?"
   tab.click("Take it back")
   expect tickets(tab, "queued")[3..] == ["D-081", "D-114", "D-115"]
   pick(tab, "D-081")
@@ -117,9 +114,7 @@ test "the dialog stays open and says what's wrong, and cancelling changes nothin
 
 test "a repair for today isn't listed" {
   tab = open_example()
-  pick(tab, "D-115")
-  tab.click("Fix today")
-  tab.click("Add to today's repairs")
+  fix_today(tab, "D-115")
   begin(tab)
   expect listed(tab) == ["D-081", "D-114"]
   tab.click("Defer these")
@@ -141,7 +136,7 @@ test "a defect that another tab has marked done is left, and one that it reporte
   pick(tab, "D-114")
   expect facts(tab) == "D-114 Repaired on 1 Mar · reported 1 Mar"
   tab.click("Undo")
-  expect tab.name_of(css("dialog.confirm")) == "Take back the deferral of 2 defects?"
+  expect question(tab) == "Take back the deferral of 2 defects?"
 }
 
 test "if two tabs defer the same defects, the second defers none" {

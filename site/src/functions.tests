@@ -1,5 +1,5 @@
 import test_tabs { BrowserTab, css }
-import ./steps { add_chip, headline, open_example, pick, tickets, tiles }
+import ./steps { add_chip, begin_function, edit_function, headline, open_example, pick, tickets, tiles }
 
 with test_tabs
 
@@ -30,8 +30,7 @@ test "an imagined failure reaches every function that shares the part, and isn't
 
 test "a new function is described, and deferrals are then tested against it" {
   tab = open_example()
-  tab.click("Functions")
-  tab.click("Add a function")
+  begin_function(tab)
   tab.click("Save")
   expect tab.texts(css(".preview")) == ["Name the function."]
   tab.type("Function", "Keep the crew warm")
@@ -52,8 +51,7 @@ test "a new function is described, and deferrals are then tested against it" {
 
 test "the crew decides how many backups are required" {
   tab = open_example()
-  tab.click("Functions")
-  tab.click("Edit Call for help")
+  edit_function(tab, "Call for help")
   tab.type("Backups required", "1")
   tab.click("Save")
   tab.click("Queue")
@@ -63,8 +61,7 @@ test "the crew decides how many backups are required" {
 
 test "removing a way leaves the others as they were, and Escape asks before it discards" {
   tab = open_example()
-  tab.click("Functions")
-  tab.click("Edit Close the dome")
+  edit_function(tab, "Close the dome")
   tab.click("Remove way 1.2")
   expect tab.value("Note on way 1.2") == "Holds enough for two closings"
   tab.press_in("Function", "escape")
@@ -78,8 +75,7 @@ test "removing a way leaves the others as they were, and Escape asks before it d
 
 test "deleting a function keeps its defects" {
   tab = open_example()
-  tab.click("Functions")
-  tab.click("Edit Close the dome")
+  edit_function(tab, "Close the dome")
   tab.click("Delete function")
   tab.click("Delete")
   tab.click("Queue")

@@ -1,12 +1,7 @@
 import test_tabs { BrowserTab, css, wait }
-import ./steps {
-  Replacement, download_copy, finish, offer_replacement, open_example, pick, restore_copy,
-  saved_text, undo,
-}
+import ./steps { Replacement, download_copy, finish, fix_today, handover_lines, offer_replacement, open_example, restore_copy, saved_text, undo }
 
 with test_tabs
-
-fn lines(tab: BrowserTab, section: Str) -> List<Text> { tab.texts(css(".handover-{section} li")) }
 
 test "the handover names what's short, what's critical and what's left" {
   tab = open_example()
@@ -19,21 +14,21 @@ test "the handover names what's short, what's critical and what's left" {
     "Keep the camera cold: no backup, 1 required",
     "Call for help: 1 backup, 2 required",
   ]
-  expect lines(tab, "critical") == [
+  expect handover_lines(tab, "critical") == [
     "Main shutter motor: would stop “Close the dome”",
     "Glycol chiller: would stop “Keep the camera cold”",
   ]
-  expect lines(tab, "left")[..2] == [
+  expect handover_lines(tab, "left")[..2] == [
     "Close the dome / Power: Grid feed + Transfer switch, then Dome UPS (Holds enough for two closings)",
     "Close the dome / Drive: only Main shutter motor",
   ]
-  expect lines(tab, "left")[4]
+  expect handover_lines(tab, "left")[4]
     == "Watch the weather / Rain: Weather mast + Summit network, then the cover for Roof rain sensor"
-  expect lines(tab, "measures") == [
+  expect handover_lines(tab, "measures") == [
     "D-108 Roof rain sensor: Night assistant checks outside every 20 minutes, until 4 Mar. Relies on Handheld weather meter.",
   ]
-  expect lines(tab, "unsettled").size == 6 and lines(tab, "deferred").size == 4
-  expect lines(tab, "deferred")[0]
+  expect handover_lines(tab, "unsettled").size == 6 and handover_lines(tab, "deferred").size == 4
+  expect handover_lines(tab, "deferred")[0]
     == "D-097 Auxiliary shutter motor: At risk Motor trips on overload. Deferred until 10 Mar (Being rewound in La Serena); reported 17 Feb, first due 10 Mar, 0 extensions."
 }
 
@@ -41,9 +36,7 @@ test "the handover is clear only when the last repair is marked done" {
   tab = open_example()
   finish(tab, "D-111")
   finish(tab, "D-112")
-  pick(tab, "D-113")
-  tab.click("Fix today")
-  tab.click("Add to today's repairs")
+  fix_today(tab, "D-113")
   tab.click("Handover")
   expect tab.texts(css(".headline"))
     == ["“Call for help” has fewer working backups than the crew requires."]
@@ -54,8 +47,8 @@ test "the handover is clear only when the last repair is marked done" {
   tab.click("Handover")
   expect tab.texts(css(".headline.level-ready"))
     == ["Every vital function has the backups that the crew requires."]
-  expect lines(tab, "critical") == ["None: no single failure would stop a function that's working"]
-  expect lines(tab, "repaired").size == 3
+  expect handover_lines(tab, "critical") == ["None: no single failure would stop a function that's working"]
+  expect handover_lines(tab, "repaired").size == 3
 }
 
 fn at_risk(tab: BrowserTab) -> List<Text> {
@@ -74,7 +67,7 @@ test "the handover opens with each short function's restriction, and marks what'
   tab.click("Copy")
   copied = (tab.copied() else "").lines()
   expect copied[3] == "RESTRICTIONS TONIGHT"
-  expect copied[4..7].join("|") == lines(tab, "restrictions").map(line => "! {line}").join("|")
+  expect copied[4..7].join("|") == handover_lines(tab, "restrictions").map(line => "! {line}").join("|")
   expect copied.filter(line => line.contains("[At risk]")).map(line => line[2..7])
     == ["D-097", "D-102", "D-105"]
 
@@ -82,7 +75,7 @@ test "the handover opens with each short function's restriction, and marks what'
   finish(tab, "D-111")
   finish(tab, "D-113")
   tab.click("Handover")
-  expect lines(tab, "restrictions")
+  expect handover_lines(tab, "restrictions")
     == ["Keep the camera cold: Check the camera's temperature every hour"]
   expect at_risk(tab) == ["D-105"]
 
@@ -108,10 +101,10 @@ test "a restriction is set in the function's editor, and can be cleared or undon
   expect tab.value("Restriction when it's short") == "Nobody works alone"
   tab.click("Cancel")
   tab.click("Handover")
-  expect lines(tab, "restrictions")[0] == "Close the dome: No restriction is set for it."
-  expect lines(tab, "restrictions")[2] == "Call for help: Nobody works alone"
+  expect handover_lines(tab, "restrictions")[0] == "Close the dome: No restriction is set for it."
+  expect handover_lines(tab, "restrictions")[2] == "Call for help: Nobody works alone"
   undo(tab)
-  expect lines(tab, "restrictions")[0] == "Close the dome: Keep the dome closed"
+  expect handover_lines(tab, "restrictions")[0] == "Close the dome: Keep the dome closed"
 }
 
 test "the copied and downloaded text has the crew's note" {
@@ -137,9 +130,9 @@ test "the note outlasts Undo, a reload and midnight, but not the night" {
   undo(tab)
   tab.reload()
   wait(18h)
-  expect lines(tab, "note") == ["Note: Ice."]
+  expect handover_lines(tab, "note") == ["Note: Ice."]
   wait(5h)
-  expect lines(tab, "note").is_empty() and tab.value("A note for tonight") == ""
+  expect handover_lines(tab, "note").is_empty() and tab.value("A note for tonight") == ""
 }
 
 test "undoing a restore brings back tonight's note" {
@@ -151,7 +144,7 @@ test "undoing a restore brings back tonight's note" {
   restore_copy(tab, old_copy)
   undo(tab)
   tab.click("Handover")
-  expect lines(tab, "note") == ["Note: Ice on the catwalk."]
+  expect handover_lines(tab, "note") == ["Note: Ice on the catwalk."]
 }
 
 test "undoing any replacement brings back the whole observatory, whichever had a note" {

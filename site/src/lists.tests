@@ -1,23 +1,21 @@
 // A list is held up until the crew has answered what the page can't tell from it.
 import test_tabs { BrowserTab, css, open_tab }
 import ./steps {
-  finish, headline, open_example, pick, repair_the_spares, restrictions, saved, saved_text, tickets,
-  tiles,
+  facts, finish, headline, open_example, paste_list, pick, repair_the_spares, restrictions, saved,
+  saved_text, tickets, tiles,
 }
 
 with test_tabs
-
-fn paste(tab: BrowserTab, list: Str) {
-  tab.click("Load a list")
-  tab.type(css("dialog textarea"), list)
-}
 
 fn load_button() -> Text { css("dialog footer .primary") }
 
 test "a ticket that's marked done here holds up the list" {
   tab = open_example()
   finish(tab, "D-097")
-  paste(tab, "ticket,equipment,defect\nD-097,Auxiliary shutter motor,Trips\nD-130,Ion pump,Noisy")
+  paste_list(
+    tab,
+    "ticket,equipment,defect\nD-097,Auxiliary shutter motor,Trips\nD-130,Ion pump,Noisy",
+  )
   expect tab.is_disabled(load_button())
 }
 
@@ -28,7 +26,7 @@ fn paste_two_done() -> BrowserTab {
   tab = open_example()
   finish(tab, "D-081")
   finish(tab, "D-097")
-  paste(tab, both_done)
+  paste_list(tab, both_done)
   tab
 }
 
@@ -72,7 +70,7 @@ test "a ticket that the crew says is repaired stays done" {
   expect tickets(tab, "queued").has("D-081") and tickets(tab, "repaired") == ["D-097"]
   expect tiles(tab)[0] == "1 backup"
 
-  paste(tab, both_done)
+  paste_list(tab, both_done)
   expect rulings(tab).is_empty() and tab.is_disabled(load_button())
 }
 
@@ -94,7 +92,7 @@ test "a ruling doesn't carry over to another report under the ticket" {
 
 test "a ticket that another tab marks done holds up a list that was ready" {
   tab = open_example()
-  paste(tab, "{both_done}\nD-130,Ion pump,Noisy")
+  paste_list(tab, "{both_done}\nD-130,Ion pump,Noisy")
   expect tab.is_enabled(load_button())
   finish(open_tab("/"), "D-097")
   expect tab.is_disabled(load_button())
@@ -104,7 +102,7 @@ const dated = "ticket,equipment,defect,Reported on,Owner\nD-130,Ion pump,Noisy,2
 
 test "columns that may have the dates are named, and hold up the list" {
   tab = open_example()
-  paste(tab, dated)
+  paste_list(tab, dated)
   expect tab.is_disabled(load_button())
   expect tab.texts(css("#ignored")) == ["Ignored columns: “Reported on” and “Owner”."]
 }
@@ -117,7 +115,7 @@ test "the chosen column is checked like any date column, and each date is shown 
     ("None, date them today", "1 Mar", "Ignored columns: “Reported on” and “Owner”."),
   )
   tab = open_example()
-  paste(tab, dated)
+  paste_list(tab, dated)
   tab.type(date_field, "“Owner”")
   expect tab.texts(css(".finding")) == ["Give the date it was reported, as in 2027-01-08."]
   expect tab.is_disabled(load_button())
@@ -126,12 +124,12 @@ test "the chosen column is checked like any date column, and each date is shown 
   expect tab.texts(css("#ignored, .rows small")) == [ignored, "Line 2 · D-130 · reported {date}"]
   tab.click("Load 1 defect")
   pick(tab, "D-130")
-  expect tab.texts(css(".facts")) == ["D-130 Waiting for a decision · reported {date}"]
+  expect facts(tab) == "D-130 Waiting for a decision · reported {date}"
 }
 
 test "beside a known date column, an ignored one is named and holds nothing up" {
   tab = open_example()
-  paste(tab, dated.replace("Reported on", "reported"))
+  paste_list(tab, dated.replace("Reported on", "reported"))
   expect tab.texts(css("#ignored, .rows small"))
     == ["Ignored column: “Owner”.", "Line 2 · D-130 · reported 10 Jan"]
   expect tab.is_enabled(load_button()) and not tab.is_visible(date_field)
@@ -139,7 +137,7 @@ test "beside a known date column, an ignored one is named and holds nothing up" 
 
 test "the choice of a column doesn't carry over to other headings" {
   tab = open_example()
-  paste(tab, dated)
+  paste_list(tab, dated)
   tab.type(date_field, "None, date them today")
   tab.type(css("dialog textarea"), dated.replace("Owner", ""))
   expect tab.is_disabled(load_button())
@@ -169,7 +167,7 @@ fn list_with(mark: Str, column: Int, separator: Str) -> Text {
 test "a list with ditto marks is refused, and the message names the line" {
   set_time_limit(120s)
   tab = open_example()
-  paste(tab, list_with("\"", each(4, 2, 1), each("\t", ",")))
+  paste_list(tab, list_with("\"", each(4, 2, 1), each("\t", ",")))
   expect refusal(tab) == "The quote on line 3 looks like a ditto mark. Write the words out instead."
   expect tab.count(css(".rows li")) == 0 and tab.is_disabled(load_button())
 }
@@ -177,7 +175,7 @@ test "a list with ditto marks is refused, and the message names the line" {
 test "with the words written out, the burnt-out motor reaches the handover" {
   tab = open_example()
   repair_the_spares(tab)
-  paste(tab, list_with("same", 4, "\t"))
+  paste_list(tab, list_with("same", 4, "\t"))
   tab.click("Load 3 defects")
   expect tiles(tab)[0] == "no backup"
   expect restrictions(tab) == ["Close the dome: Keep the dome closed"]
@@ -185,7 +183,7 @@ test "with the words written out, the burnt-out motor reaches the handover" {
 
 test "a row that runs over several lines shows its first and last" {
   tab = open_example()
-  paste(
+  paste_list(
     tab,
     "ticket,equipment,defect\nD-130,Ion pump,\"Noisy, and\nrattles \"\"badly\"\"\"\nD-131,Turbo pump,\"Leaks\n\"\nD-132,Oil pump 1,Hums",
   )
@@ -201,7 +199,7 @@ test "a row that runs over several lines shows its first and last" {
 
 test "of several headings that mean one thing, the best is used and the others are named" {
   tab = open_example()
-  paste(
+  paste_list(
     tab,
     "id,description,title,equipment,ticket,date,reported\n7,Rattles when cold,Noisy,Ion pump,D-130,2027-02-27,2027-02-20",
   )
@@ -215,7 +213,7 @@ test "of several headings that mean one thing, the best is used and the others a
 
 test "a heading that appears twice refuses the list, and is named" {
   tab = open_example()
-  paste(tab, "equipment,defect,defect\nIon pump,Noisy,Hot")
+  paste_list(tab, "equipment,defect,defect\nIon pump,Noisy,Hot")
   expect refusal(tab) == "The heading “defect” appears twice. Rename or remove one of them."
   expect tab.is_disabled(load_button())
 }

@@ -1,5 +1,5 @@
 import test_tabs { css }
-import ./steps { finish, open_example }
+import ./steps { facts, finish, open_example }
 
 with test_tabs
 
@@ -44,7 +44,7 @@ test "the table has each defect's dates, and leads to the defect" {
   expect lines[6] == "D-111,Portable shutter winch,Winch cable is frayed,Repaired,2027-03-01,,,0"
 
   tab.click("D-111")
-  expect tab.texts(css(".facts")) == ["D-111 Repaired on 1 Mar · reported 1 Mar"]
+  expect facts(tab) == "D-111 Repaired on 1 Mar · reported 1 Mar"
 }
 
 test "the CSV is marked as UTF-8, so that Excel keeps its accents" {

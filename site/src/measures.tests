@@ -1,23 +1,21 @@
 // A measure has to say what it relies on, or one stopgap could count as two.
 import test_tabs { BrowserTab, css }
-import ./steps {
-  add_chip, bring_in, headline, open_example, pick, propose_cover, report, saved, saved_text, tiles,
-}
+import ./steps { add_chip, bring_in, facts, field, headline, open_example, pick, propose_cover, report, saved, saved_text, tiles }
 
 with test_tabs
 
-const question = "What does the measure rely on?"
+const asks_for_reliance = "What does the measure rely on?"
 
 test "a measure that relies on nothing gets no yes, and isn't saved" {
   tab = open_example()
   before = saved_text(tab)
   propose_cover(tab, "D-111", "Chain hoist", [])
-  expect headline(tab) == question
+  expect headline(tab) == asks_for_reliance
 
   tab.click("Cover it")
-  expect tab.is_focused(css("input[aria-label='It relies on']"))
+  expect tab.is_focused(field("It relies on"))
   tab.press_in("Until", "enter")
-  tab.press_in(css("input[aria-label='It relies on']"), "enter")
+  tab.press_in(field("It relies on"), "enter")
   expect tab.texts(css(".choices [role=alert]")) == ["Say what the measure relies on."]
   expect saved_text(tab) == before
 
@@ -43,7 +41,7 @@ test "one hoist can't be both the dome's drive and its backup" {
   tab.click("Record the measure only")
 
   propose_cover(tab, "LOCAL-1", "Chain hoist", [])
-  expect headline(tab) == question
+  expect headline(tab) == asks_for_reliance
   add_chip(tab, "It relies on", "Chain hoist")
   expect headline(tab) == "No, this measure isn't enough." and tiles(tab)[0] == "no backup"
 
@@ -68,14 +66,14 @@ test "an old measure that relies on nothing still counts, but can't be renewed a
   expect tab.count(css(".alert")) == 0 and tiles(tab)[0] == "1 backup"
   pick(tab, "D-111")
   tab.type("Until", "2027-03-15")
-  expect headline(tab) == question
+  expect headline(tab) == asks_for_reliance
 
   add_chip(tab, "It relies on", "Chain hoist")
   expect tab.texts(css("#extension")) == ["This would be extension 1."]
   tab.click("Cover it")
   pick(tab, "D-111")
-  expect tab.texts(css(".facts"))
-    == ["D-111 Covered until 15 Mar · reported 1 Mar, first due 8 Mar, 1 extension"]
+  expect facts(tab)
+    == "D-111 Covered until 15 Mar · reported 1 Mar, first due 8 Mar, 1 extension"
 }
 
 test "a queued defect's measure ends on its date, though a note has been typed since" {

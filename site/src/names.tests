@@ -1,8 +1,6 @@
 // A name that passes for new equipment takes none of the real part's defects with it.
-import test_tabs { BrowserTab, css }
-import ./steps {
-  add_chip, headline, open_example, pick, propose_cover, report, saved, saved_text, tiles,
-}
+import test_tabs { css }
+import ./steps { add_chip, begin_function, chips, edit_function, field, headline, open_example, pick, propose_cover, question, report, saved, saved_text, tiles }
 
 with test_tabs
 
@@ -10,7 +8,7 @@ test "a cover isn't accepted on the strength of a name that was only half typed"
   tab = open_example()
   tab.click("Cover")
   tab.type("Temporary measure", "Rope")
-  tab.type(css("input[aria-label='It relies on']"), "main shutter")
+  tab.type(field("It relies on"), "main shutter")
   expect tab.texts(css("[role=option]")) == ["Main shutter motor"]
   tab.click("Cover it")
   expect tiles(tab)[0] == "no backup"
@@ -24,18 +22,17 @@ test "wherever equipment is picked, part of a listed name is new only if the cre
     tab.click("Cover")
     tab.type("Temporary measure", "Rope")
   } else {
-    tab.click("Functions")
-    tab.click("Edit Close the dome")
+    edit_function(tab, "Close the dome")
   }
 
-  (field, button) = if is_cover {
+  (label, button) = if is_cover {
     ("It relies on", "Cover it")
   } else {
     ("Equipment for way 1.3", "Save")
   }
 
   before = saved_text(tab)
-  tab.type(css("input[aria-label='{field}']"), fragment)
+  tab.type(field(label), fragment)
   tab.click(button)
   expect saved_text(tab) == before
 
@@ -67,22 +64,19 @@ test "the picker doesn't call a person equipment" {
   tab = open_example()
   tab.click("Cover")
   tab.type("Temporary measure", "Close it by hand")
-  tab.type(css("input[aria-label='It relies on']"), "Night assistant")
+  tab.type(field("It relies on"), "Night assistant")
   expect tab.is_visible("Press Enter to add this name")
 
   // This name is part of "Diesel generator", so the page asks about it.
-  tab.type(css("input[aria-label='It relies on']"), "Gene")
+  tab.type(field("It relies on"), "Gene")
   tab.click("Cover it")
-  expect tab.name_of(css("dialog.confirm")) == "Add “Gene” as a new name?"
+  expect question(tab) == "Add “Gene” as a new name?"
 }
-
-fn chips(tab: BrowserTab) -> List<Text> { tab.texts(css(".chip")) }
 
 test "a way that's given the UPS doesn't get the dome's, so the dead one can't wait" {
   tab = open_example()
   report(tab, "UPS", "Dead")
-  tab.click("Functions")
-  tab.click("Add a function")
+  begin_function(tab)
   tab.type("Function", "Keep time")
   tab.type("Name of need 1", "Power")
   add_chip(tab, "Equipment for way 1.1", "UPS")
@@ -107,7 +101,7 @@ test "another part can still be clicked, or reached by the arrow keys" {
   tab = open_example()
   report(tab, "UPS", "Dead")
   propose_cover(tab, "D-115", "Fan heater", [])
-  tab.type(css("input[aria-label='It relies on']"), "UPS")
+  tab.type(field("It relies on"), "UPS")
   if each(true, false) {
     tab.click(css("[role=option]", text: "Dome UPS"))
   } else {

@@ -1,22 +1,14 @@
 // A form may be open for a long time, while Undo or another tab changes what it's about.
 import test_tabs { BrowserTab, css, open_tab }
 import ./rules/observatory { Observatory }
-import ./steps { add_chip, headline, open_example, pick, report, saved, tiles, undo }
+import ./steps { add_chip, begin_function, edit_function, field, headline, open_example, pick, rename_part, report, saved, tiles, undo }
 
 with test_tabs
 
-fn rename(tab: BrowserTab, from: Str, to: Str) {
-  tab.click("Functions")
-  tab.click("Rename {from}")
-  tab.type("New name", to)
-  tab.click("Rename")
-}
-
 test "a function doesn't lose a broken part that another tab has renamed" {
   tab = open_example()
-  tab.click("Functions")
-  tab.click("Edit Close the dome")
-  rename(open_tab("/"), "Auxiliary shutter motor", "Motor B")
+  edit_function(tab, "Close the dome")
+  rename_part(open_tab("/"), "Auxiliary shutter motor", "Motor B")
   tab.click("Save")
   expect tiles(open_tab("/"))[0] == "no backup"
 }
@@ -26,14 +18,14 @@ test "rewording a report doesn't take it off a part that another tab has renamed
   pick(tab, "D-097")
   tab.click("Correct the report")
   tab.type("What's wrong", "Burnt out")
-  rename(open_tab("/"), "Auxiliary shutter motor", "Motor B")
+  rename_part(open_tab("/"), "Auxiliary shutter motor", "Motor B")
   tab.click("Save")
   expect tiles(open_tab("/"))[0] == "no backup"
 }
 
 test "undoing a rename doesn't turn a refused cover into a yes" {
   tab = open_example()
-  rename(tab, "Main shutter motor", "Motor A")
+  rename_part(tab, "Main shutter motor", "Motor A")
   tab.click("Queue")
   tab.click("Cover")
   tab.type("Temporary measure", "Rope")
@@ -49,8 +41,7 @@ type Form = function | cover | report | correction
 fn name_the_ups(tab: BrowserTab, form: Form) -> Text {
   match form {
     :function => {
-      tab.click("Functions")
-      tab.click("Edit Call for help")
+      edit_function(tab, "Call for help")
       add_chip(tab, "Equipment for way 1.1", "Dome UPS")
       return "Save"
     }
@@ -65,7 +56,7 @@ fn name_the_ups(tab: BrowserTab, form: Form) -> Text {
     :correction => tab.click("Correct the report")
   }
 
-  tab.type(css("input[aria-label='Equipment']"), "Dome UPS")
+  tab.type(field("Equipment"), "Dome UPS")
   tab.type("What's wrong", "Flat")
   if form == :report { "Add to the queue" } else { "Save" }
 }
@@ -92,9 +83,9 @@ test "every form saves the part that the crew chose, or says that it's been rena
   button = name_the_ups(tab, form)
 
   other = open_tab("/")
-  if meanwhile == :recased { rename(other, "Dome UPS", "DOME ups") }
-  if meanwhile is :renamed | :name_taken_over { rename(other, "Dome UPS", "Battery") }
-  if meanwhile == :name_taken_over { rename(other, "Dome PLC", "Dome UPS") }
+  if meanwhile == :recased { rename_part(other, "Dome UPS", "DOME ups") }
+  if meanwhile is :renamed | :name_taken_over { rename_part(other, "Dome UPS", "Battery") }
+  if meanwhile == :name_taken_over { rename_part(other, "Dome PLC", "Dome UPS") }
   before = saved(tab)
   if tab.is_enabled(button) { tab.click(button) }
 
@@ -107,10 +98,9 @@ test "every form saves the part that the crew chose, or says that it's been rena
 
 test "a renamed part is marked until it's chosen again, and the form can then be saved" {
   tab = open_example()
-  tab.click("Functions")
-  tab.click("Edit Close the dome")
+  edit_function(tab, "Close the dome")
   before = saved(tab).plant.functions[0]
-  rename(open_tab("/"), "Dome UPS", "Battery")
+  rename_part(open_tab("/"), "Dome UPS", "Battery")
   add_chip(tab, "Equipment for way 1.3", "Battery")
   expect tab.texts(css(".chip:has(em)")) == ["Dome UPS (renamed) ×"]
 
@@ -122,8 +112,7 @@ test "a renamed part is marked until it's chosen again, and the form can then be
 test "saving a function doesn't take back what another tab has since required of it" {
   (tab, other) = (open_example(), open_tab("/"))
   for each_tab in [tab, other] {
-    each_tab.click("Functions")
-    each_tab.click("Edit Close the dome")
+    edit_function(each_tab, "Close the dome")
   }
 
   other.type("Backups required", "2")
@@ -136,8 +125,7 @@ test "saving a function doesn't take back what another tab has since required of
 }
 
 fn add_function(tab: BrowserTab, name: Str) {
-  tab.click("Functions")
-  tab.click("Add a function")
+  begin_function(tab)
   tab.type("Function", name)
   tab.type("Name of need 1", "Power")
   add_chip(tab, "Equipment for way 1.1", "Grid feed")

@@ -1,8 +1,5 @@
 import test_tabs { css, wait }
-import ./steps {
-  end_work_at, estimate, facts, finish, open_example, pick, plan_summary, proposed, report,
-  shortfalls, time_left,
-}
+import ./steps { end_work_at, estimate, facts, fix_today, open_example, plan_summary, proposed, repair_the_spares, report, shortfalls, time_left }
 
 with test_tabs
 
@@ -16,8 +13,7 @@ test "the example's plan leaves nothing short, and once it's done no repair is n
   expect plan_summary(tab) == "5 h 30 min in all, finishing at 15:30. It leaves nothing short."
   expect shortfalls(tab).is_empty() and tab.count(css(".caveat")) == 0
 
-  for ticket in ["D-111", "D-112", "D-113"] { finish(tab, ticket) }
-
+  repair_the_spares(tab)
   expect plan_summary(tab) == "No repair is needed." and tab.count(css(".repairs")) == 0
 }
 
@@ -100,9 +96,7 @@ test "repairing what a cover relies on brings the cover back" {
 
 test "today's repairs come first, and need an estimate" {
   tab = open_example()
-  pick(tab, "D-115")
-  tab.click("Fix today")
-  tab.click("Add to today's repairs")
+  fix_today(tab, "D-115")
   expect tab.texts(css(".plan .asking button")) == ["D-115"] and tab.count(css(".schedule")) == 0
   tab.click(css(".plan .asking button"))
   expect facts(tab).starts_with("D-115 ")
@@ -120,8 +114,6 @@ test "today's repairs come first, and need an estimate" {
 
 test "a repair under way is in the plan, whatever its date" {
   tab = open_example()
-  pick(tab, "D-097")
-  tab.click("Fix today")
-  tab.click("Add to today's repairs")
+  fix_today(tab, "D-097")
   expect tab.texts(css(".repairs button")) == ["D-097", "D-112"]
 }

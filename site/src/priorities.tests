@@ -1,5 +1,5 @@
 import test_tabs { BrowserTab, css }
-import ./steps { open_example, undo }
+import ./steps { open_example, question, undo }
 
 with test_tabs
 
@@ -19,7 +19,7 @@ test "functions move up and down, and the handover follows their order" {
     == ["2. Close the dome", "When it's short: Keep the dome closed"]
 
   tab.click("Undo")
-  expect tab.name_of(css("dialog.confirm")) == "Take back moving the function “Park the telescope”?"
+  expect question(tab) == "Take back moving the function “Park the telescope”?"
   tab.click("Take it back")
   tab.reload()
   expect order(tab) == "Keep Close Watch Park Call"

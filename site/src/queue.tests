@@ -1,5 +1,5 @@
 import test_tabs { css }
-import ./steps { headline, open_example, pick, tickets }
+import ./steps { facts, fix_today, headline, open_example, pick, tickets }
 
 with test_tabs
 
@@ -34,8 +34,8 @@ test "a part that two ways share is named as critical" {
 test "an expired deferral shows its original dates and its extensions" {
   tab = open_example()
   pick(tab, "D-081")
-  expect tab.texts(css(".facts"))
-    == ["D-081 Deferral expired on 1 Mar · reported 26 Jan, first due 9 Feb, 2 extensions"]
+  expect facts(tab)
+    == "D-081 Deferral expired on 1 Mar · reported 26 Jan, first due 9 Feb, 2 extensions"
   expect headline(tab) == "Yes, it can wait until 8 Mar."
 }
 
@@ -60,9 +60,7 @@ test "the circuit shows which parts are out, and which ways still work" {
 test "a repair for today is flagged only if it can't wait, and a safe deferral isn't flagged" {
   tab = open_example()
   for ticket in ["D-112", "D-115"] {
-    pick(tab, ticket)
-    tab.click("Fix today")
-    tab.click("Add to today's repairs")
+    fix_today(tab, ticket)
   }
 
   expect tab.texts(css(".queue-fixing .top > *"))

@@ -1,9 +1,7 @@
 import test_tabs { css }
-import ./steps { headline, open_example, pick, report, tickets, tiles, undo }
+import ./steps { field, headline, open_example, paste_list, pick, report, tickets, tiles, undo }
 
 with test_tabs
-
-const equipment_field = "input[aria-label='Equipment']"
 
 test "a new defect comes up at once, and counts at once" {
   tab = open_example()
@@ -18,9 +16,9 @@ test "the form says what it has matched, and what's missing" {
   tab.click("Report a defect")
   tab.click("Add to the queue")
   expect tab.is_visible("Say which equipment is out.")
-  tab.type(css(equipment_field), "Grid fed")
+  tab.type(field("Equipment"), "Grid fed")
   expect tab.has_text(css("#dependents"), "This is new equipment")
-  tab.type(css(equipment_field), "Grid feed")
+  tab.type(field("Equipment"), "Grid feed")
   expect tab.texts(css("#dependents")) == ["Needed by “Close the dome” and “Keep the camera cold”."]
 
   tab.type("What's wrong", "Down")
@@ -35,7 +33,7 @@ test "a deferral can't be moved onto other equipment" {
   tab = open_example()
   pick(tab, "D-102")
   tab.click("Correct the report")
-  tab.type(css(equipment_field), "Glycol chiller")
+  tab.type(field("Equipment"), "Glycol chiller")
   tab.type("What's wrong", "Leak")
   tab.click("Save")
   expect tickets(tab, "queued").has("D-102") and headline(tab) == "No, it can't wait."
@@ -63,8 +61,7 @@ test "a list with a misspelled name is held until the crew says what it means" {
 
 test "the sample loads, and a list with no headings doesn't" {
   tab = open_example()
-  tab.click("Load a list")
-  tab.type(css("dialog textarea"), "Ion pump,Noisy")
+  paste_list(tab, "Ion pump,Noisy")
   expect tab.has_text(css("dialog"), "The first line has to name the columns")
   tab.type(css("dialog textarea"), "")
   tab.click("Try a sample")

@@ -1,9 +1,6 @@
 import test_tabs { css, open_tab, wait }
 import ./rules/copies
-import ./steps {
-  download_copy, finish, headline, offer_copy, open_example, pick, put_off, reload_with, report,
-  restore_copy, saved_text, start_empty_logbook, tickets, tiles, undo,
-}
+import ./steps { correct, download_copy, edit_function, field, finish, headline, offer_copy, open_example, pick, put_off, reload_with, report, restore_copy, saved_text, start_empty_logbook, tickets, tiles, undo }
 
 with test_tabs
 
@@ -50,8 +47,7 @@ test "skipping days brings back unfinished repairs and expired measures" {
 
 test "a function that's saved after another tab has started afresh gets an id of its own" {
   first = open_example()
-  first.click("Functions")
-  first.click("Edit Call for help")
+  edit_function(first, "Call for help")
   start_empty_logbook(open_tab("/"), "El Sauce", keeps_plant: false)
   first.click("Save")
 
@@ -120,8 +116,7 @@ test "a restored measure or way that lists a part twice can still be edited" {
   pick(tab, "D-108")
   expect tab.is_enabled("Cover it")
   expect tab.texts(css(".choices .field"))[0].split_text("Handheld weather meter").list().size == 2
-  tab.click("Functions")
-  tab.click("Edit Watch the weather")
+  edit_function(tab, "Watch the weather")
   tab.click("Save")
   expect not tab.is_visible("Save")
 }
@@ -136,14 +131,11 @@ test "an old copy says that it would lose a function, a correction and a measure
   tab = open_example()
   old_copy = download_copy(tab)
   pick(tab, "D-115")
-  tab.click("Correct the report")
-  tab.type(css("input[aria-label='Equipment']"), "Main shutter motor")
-  tab.click("Save")
+  correct(tab, field("Equipment"), "Main shutter motor")
   pick(tab, "D-108")
   tab.click("Remove the measure")
   wait(5s)  // The toasts would cover Save.
-  tab.click("Functions")
-  tab.click("Edit Close the dome")
+  edit_function(tab, "Close the dome")
   tab.type("Backups required", "2")
   tab.click("Save")
 

@@ -1,5 +1,4 @@
-// Steps that the page tests share. One that serves a single subject stays with that subject's
-// tests.
+// Steps that the page tests share. A step that only one file takes stays in that file.
 import json
 import test_tabs { BrowserTab, css, open_blank_tab, open_tab, wait }
 import ./rules/copies
@@ -45,9 +44,26 @@ pub fn saved_text(tab: BrowserTab) -> Text {
 
 pub fn saved(tab: BrowserTab) -> Observatory { copies.restore(saved_text(tab)) }
 
-// The queue screen.
+// Fields and questions.
 
-pub fn pick(tab: BrowserTab, ticket: Str) { tab.click(css(".entry .ticket", text: ticket)) }
+// A field for equipment, whose label also names its list of suggestions.
+pub fn field(label: Str) -> Text { css("input[aria-label='{label}']") }
+
+pub fn add_chip(tab: BrowserTab, label: Str, name: Str) {
+  tab.type(field(label), name)
+  tab.press("enter")
+}
+
+pub fn chips(tab: BrowserTab) -> List<Text> { tab.texts(css(".chip")) }
+
+pub fn question(tab: BrowserTab) -> Text { tab.name_of(css("dialog.confirm")) }
+
+pub fn undo(tab: BrowserTab) {
+  tab.click("Undo")
+  tab.click("Take it back")
+}
+
+// Reading the queue screen.
 
 pub fn tickets(tab: BrowserTab, standing: Str) -> List<Text> {
   tab.texts(css(".queue-{standing} .ticket"))
@@ -55,13 +71,39 @@ pub fn tickets(tab: BrowserTab, standing: Str) -> List<Text> {
 
 pub fn tiles(tab: BrowserTab) -> List<Text> { tab.texts(css(".tile .count")) }
 
+pub fn facts(tab: BrowserTab) -> Text { tab.texts(css(".facts")).join("|") }
+
 pub fn headline(tab: BrowserTab) -> Text { tab.texts(css(".answer h3")).join("|") }
 
-pub fn put_off(tab: BrowserTab, ticket: Str, until: Str) {
+// Reporting defects.
+
+pub fn report(tab: BrowserTab, equipment: Str, title: Str) {
+  tab.click("Report a defect")
+  tab.type(field("Equipment"), equipment)
+  tab.type("What's wrong", title)
+  tab.click("Add to the queue")
+}
+
+// Changes one field in the report of the defect that's up.
+pub fn correct(tab: BrowserTab, target: Str, text: Str) {
+  tab.click("Correct the report")
+  tab.type(target, text)
+  tab.click("Save")
+}
+
+pub fn paste_list(tab: BrowserTab, list: Str) {
+  tab.click("Load a list")
+  tab.type(css("dialog textarea"), list)
+}
+
+// Deciding.
+
+pub fn pick(tab: BrowserTab, ticket: Str) { tab.click(css(".entry .ticket", text: ticket)) }
+
+pub fn fix_today(tab: BrowserTab, ticket: Str) {
   pick(tab, ticket)
-  tab.type("Until", until)
-  tab.type("Reason", "Part on order")
-  tab.click("Defer it")
+  tab.click("Fix today")
+  tab.click("Add to today's repairs")
 }
 
 pub fn finish(tab: BrowserTab, ticket: Str) {
@@ -70,16 +112,16 @@ pub fn finish(tab: BrowserTab, ticket: Str) {
   tab.click("Mark done")
 }
 
-pub fn add_chip(tab: BrowserTab, field: Str, name: Str) {
-  tab.type(css("input[aria-label='{field}']"), name)
-  tab.press("enter")
+// After this, every function in the example has its backups.
+pub fn repair_the_spares(tab: BrowserTab) {
+  for ticket in ["D-111", "D-112", "D-113"] { finish(tab, ticket) }
 }
 
-pub fn report(tab: BrowserTab, equipment: Str, title: Str) {
-  tab.click("Report a defect")
-  tab.type(css("input[aria-label='Equipment']"), equipment)
-  tab.type("What's wrong", title)
-  tab.click("Add to the queue")
+pub fn put_off(tab: BrowserTab, ticket: Str, until: Str) {
+  pick(tab, ticket)
+  tab.type("Until", until)
+  tab.type("Reason", "Part on order")
+  tab.click("Defer it")
 }
 
 // Fills in the form for a cover, without sending it.
@@ -90,10 +132,7 @@ pub fn propose_cover(tab: BrowserTab, ticket: Str, measure: Str, relies_on: [Str
   for name in relies_on { add_chip(tab, "It relies on", name) }
 }
 
-pub fn undo(tab: BrowserTab) {
-  tab.click("Undo")
-  tab.click("Take it back")
-}
+// Today's plan.
 
 // Both numbers are as they'd be typed, so they may be blank.
 pub fn estimate(tab: BrowserTab, ticket: Str, hours: Str, minutes: Str = "") {
@@ -102,8 +141,6 @@ pub fn estimate(tab: BrowserTab, ticket: Str, hours: Str, minutes: Str = "") {
   tab.type("Work left, minutes", minutes)
   tab.click("Save the estimate")
 }
-
-pub fn facts(tab: BrowserTab) -> Text { tab.texts(css(".facts")).join("|") }
 
 pub fn end_work_at(tab: BrowserTab, time: Str) {
   tab.type("Work ends", time)
@@ -118,15 +155,36 @@ pub fn plan_summary(tab: BrowserTab) -> Text { tab.texts(css(".plan .sum")).join
 
 pub fn shortfalls(tab: BrowserTab) -> List<Text> { tab.texts(css(".plan .shortfall")) }
 
-// After this, every function in the example has its backups.
-pub fn repair_the_spares(tab: BrowserTab) {
-  for ticket in ["D-111", "D-112", "D-113"] { finish(tab, ticket) }
+// Functions and equipment.
+
+pub fn begin_function(tab: BrowserTab) {
+  tab.click("Functions")
+  tab.click("Add a function")
 }
+
+pub fn edit_function(tab: BrowserTab, name: Str) {
+  tab.click("Functions")
+  tab.click("Edit {name}")
+}
+
+pub fn rename_part(tab: BrowserTab, from: Str, to: Str) {
+  tab.click("Functions")
+  tab.click("Rename {from}")
+  tab.type("New name", to)
+  tab.click("Rename")
+}
+
+// The handover.
 
 // Opens the handover, and reads the restrictions that it begins with.
 pub fn restrictions(tab: BrowserTab) -> List<Text> {
   tab.click("Handover")
   tab.texts(css(".sheet > header + .handover-restrictions li"))
+}
+
+// Reads one section, once the handover is open.
+pub fn handover_lines(tab: BrowserTab, section: Str) -> List<Text> {
+  tab.texts(css(".handover-{section} li"))
 }
 
 // Replacing the logbook.

@@ -1,15 +1,12 @@
 // A cover waits on the question about a new name, while another tab may change its defect.
 import json
-import test_tabs { BrowserTab, css, open_tab }
+import test_tabs { BrowserTab, open_tab }
 import ./rules/days
 import ./rules/defects { Decision, Measure }
 import ./rules/intake { Slip }
 import ./rules/observatory { Observatory }
 import ./rules/plant { Function, Need, Way }
-import ./steps {
-  estimate, first_day, open_example, open_with, overwrite, propose_cover, repair_the_spares, report,
-  restrictions, saved, tickets, undo,
-}
+import ./steps { correct, estimate, field, first_day, open_example, open_with, overwrite, propose_cover, repair_the_spares, report, restrictions, saved, tickets, undo }
 
 with test_tabs
 
@@ -18,7 +15,7 @@ const changed = "That defect has changed, so nothing was saved. Look at it again
 // Leaves "Add “Heater” as a new name?" open.
 fn press(tab: BrowserTab, button: Str) {
   propose_cover(tab, "LOCAL-1", "Use the portable heater", [])
-  tab.type(css("input[aria-label='It relies on']"), "Heater")
+  tab.type(field("It relies on"), "Heater")
   tab.press("tab")
   tab.click(button)
 }
@@ -36,9 +33,7 @@ test "a portable heater doesn't become the cover for a shutter motor" {
   set_time_limit(120s)
   (tab, other) = begin_to_cover_the_heater()
   if each(true, false) {
-    other.click("Correct the report")
-    other.type(css("input[aria-label='Equipment']"), "Main shutter motor")
-    other.click("Save")
+    correct(other, field("Equipment"), "Main shutter motor")
   } else {
     undo(other)
     report(other, "Main shutter motor", "Burnt out")

@@ -1,9 +1,6 @@
 // Copies pass between computers, each of which gives out its own LOCAL tickets.
 import test_tabs { BrowserTab, css, open_tab }
-import ./steps {
-  Replacement, download_copy, offer_copy, offer_replacement, open_example, reload_with, report,
-  restore_copy, saved, start_empty_logbook, undo,
-}
+import ./steps { Replacement, correct, download_copy, offer_copy, offer_replacement, open_example, reload_with, report, restore_copy, saved, start_empty_logbook, undo }
 
 with test_tabs
 
@@ -58,9 +55,7 @@ test "no replacement takes away what another tab has written since the question 
   offer_replacement(tab, replacement, download_copy(tab))
 
   if meanwhile == :corrected {
-    other.click("Correct the report")
-    other.type("What's wrong", "Smoke")
-    other.click("Save")
+    correct(other, "What's wrong", "Smoke")
   } else {
     if meanwhile == :reported_afresh { undo(other) }
     report(other, "Main shutter motor", "Burnt out")

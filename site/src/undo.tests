@@ -1,12 +1,8 @@
 // Undo's last step may be hours old, and there's no Redo, so it asks first.
 import test_tabs { BrowserTab, css, open_tab, wait }
-import ./steps {
-  finish, open_example, pick, put_off, report, saved_text, start_empty_logbook, tickets,
-}
+import ./steps { edit_function, finish, open_example, pick, put_off, question, rename_part, report, saved_text, start_empty_logbook, tickets }
 
 with test_tabs
-
-fn question(tab: BrowserTab) -> Text { tab.name_of(css("dialog.confirm")) }
 
 test "Undo asks before it takes back a report from three hours ago" {
   tab = open_example()
@@ -35,7 +31,6 @@ type Change =
   | fresh_start
 
 fn make(tab: BrowserTab, change: Change) {
-  if change is :function | :deletion | :rename { tab.click("Functions") }
   match change {
     :repair => finish(tab, "D-111")
     :deferral => put_off(tab, "D-115", "2027-03-05")
@@ -45,18 +40,15 @@ fn make(tab: BrowserTab, change: Change) {
     }
     :list => for button in ["Load a list", "Try a sample", "Load 2 defects"] { tab.click(button) }
     :function => {
-      tab.click("Edit Call for help")
+      edit_function(tab, "Call for help")
       tab.type("Backups required", "1")
       tab.click("Save")
     }
-    :deletion => for button in ["Edit Call for help", "Delete function", "Delete"] {
-      tab.click(button)
+    :deletion => {
+      edit_function(tab, "Call for help")
+      for button in ["Delete function", "Delete"] { tab.click(button) }
     }
-    :rename => {
-      tab.click("Rename Dome UPS")
-      tab.type("New name", "Battery")
-      tab.click("Rename")
-    }
+    :rename => rename_part(tab, "Dome UPS", "Battery")
     :skip => tab.click("Skip to tomorrow")
     :fresh_start => start_empty_logbook(tab, "El Sauce")
   }

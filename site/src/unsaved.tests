@@ -1,13 +1,12 @@
 // What's been typed into a dialog isn't thrown away without a question.
-import test_tabs { css }
-import ./steps { open_example }
+import test_tabs
+import ./steps { begin_function, open_example, paste_list }
 
 with test_tabs
 
 test "Back asks before it discards a function that's half described" {
   tab = open_example()
-  tab.click("Functions")
-  tab.click("Add a function")
+  begin_function(tab)
   tab.type("Function", "Keep the crew warm")
   tab.set_allowed(:dialogs, false)
   tab.back()
@@ -16,8 +15,7 @@ test "Back asks before it discards a function that's half described" {
 
 test "Escape asks before it discards the names that have been matched in a list" {
   tab = open_example()
-  tab.click("Load a list")
-  tab.type(css("dialog textarea"), "equipment,defect\nBomba,Noisy")
+  paste_list(tab, "equipment,defect\nBomba,Noisy")
   tab.type("Equipment on line 2", "Ion pump")
   tab.press("escape")
   tab.click("Keep editing")
@@ -29,7 +27,7 @@ test "Escape asks before it discards the names that have been matched in a list"
 
 test "every dialog for the crew's work asks before a reload, just when something has been typed" {
   set_time_limit(120s)
-  (screen, opener, field) = each(
+  (screen, opener, label) = each(
     ("Functions", "Add a function", "Function"),
     ("Functions", "Edit Close the dome", "Note on way 1.1"),
     ("Queue", "Report a defect", "What's wrong"),
@@ -40,7 +38,7 @@ test "every dialog for the crew's work asks before a reload, just when something
   tab = open_example()
   tab.click(screen)
   tab.click(opener)
-  if has_typed { tab.type(field, "Something") }
+  if has_typed { tab.type(label, "Something") }
   tab.reload()
   expect tab.browser_messages().has("Leave site?") == has_typed
 }

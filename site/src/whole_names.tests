@@ -1,9 +1,9 @@
 // A listed name that's typed in full means that part, whatever else is listed.
-import test_tabs { BrowserTab, css }
+import test_tabs { BrowserTab }
 import ./rules/days
 import ./rules/intake { Slip }
 import ./rules/observatory { Observatory }
-import ./steps { add_chip, first_day, open_with, saved }
+import ./steps { add_chip, begin_function, chips, field, first_day, open_with, saved }
 
 with test_tabs
 
@@ -33,12 +33,10 @@ fn open_with_defect_in(equipment: Str) -> BrowserTab {
 
 type Ending = enter | tab | leaving
 
-fn enter(tab: BrowserTab, field: Str, text: Str, ending: Ending, other_field: Str) {
-  tab.type(css("input[aria-label='{field}']"), text)
+fn enter(tab: BrowserTab, label: Str, text: Str, ending: Ending, other_field: Str) {
+  tab.type(field(label), text)
   if ending == :leaving { tab.focus(other_field) } else { tab.press(ending.name) }
 }
-
-fn chips(tab: BrowserTab) -> List<Text> { tab.texts(css(".chip")) }
 
 test "a way or a cover gets just the part that's named, even if it has it already" {
   set_time_limit(120s)
@@ -46,18 +44,17 @@ test "a way or a cover gets just the part that's named, even if it has it alread
 
   // A cover isn't offered its own part until that's named.
   tab = open_with_defect_in("UPS")
-  (field, other_field) = if is_cover {
+  (label, other_field) = if is_cover {
     tab.click("Cover")
     ("It relies on", "Temporary measure")
   } else {
-    tab.click("Functions")
-    tab.click("Add a function")
+    begin_function(tab)
     ("Equipment for way 1.1", "Function")
   }
 
   var named = Set<Text>()
   for (typed, meant) in spellings {
-    enter(tab, field, typed, ending, other_field)
+    enter(tab, label, typed, ending, other_field)
     named.add("{meant} ×")
     expect chips(tab) == named.keys()
   }
@@ -76,7 +73,7 @@ test "a name that's taken back into the field and entered again is still that pa
 test "a key that changes nothing doesn't stop a name with a comma from being entered" {
   tab = open_with_defect_in("5 t")
   tab.click("Cover")
-  tab.type(css("input[aria-label='It relies on']"), "Hoist 2,5 t")
+  tab.type(field("It relies on"), "Hoist 2,5 t")
   tab.press("delete")
   tab.press("tab")
   expect chips(tab) == ["Hoist 2,5 t ×"]

@@ -1,5 +1,5 @@
 import test_tabs { css, open_blank_tab, wait }
-import ./steps { end_work_at, open_example, time_left }
+import ./steps { end_work_at, open_example, question, time_left }
 
 with test_tabs
 
@@ -15,7 +15,7 @@ test "work ends at the saved time, or at sunset if that's blank or later" {
 
   end_work_at(tab, "15:30")
   tab.click("Undo")
-  expect tab.name_of(css("dialog.confirm")) == "Take back setting work to end at 15:30?"
+  expect question(tab) == "Take back setting work to end at 15:30?"
   tab.click("Take it back")
   expect tab.value("Work ends") == ""
 }
