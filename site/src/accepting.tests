@@ -1,5 +1,8 @@
 import test_tabs { css, open_tab, wait }
-import ./steps { end_work_at, estimate, facts, open_example, overwrite, pick, plan_summary, proposed, question, saved_text, shortfalls, tickets, tiles }
+import ./steps {
+  end_work_at, estimate, facts, open_example, overwrite, pick, plan_summary, proposed, question,
+  saved_text, shortfalls, tickets, tiles,
+}
 
 with test_tabs
 

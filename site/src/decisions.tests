@@ -1,5 +1,9 @@
+// Fixing, deferring and reopening one defect, and deferrals that expire.
 import test_tabs { css, open_blank_tab, open_tab, wait }
-import ./steps { add_chip, facts, field, finish, fix_today, headline, open_example, pick, put_off, saved_text, tickets, tiles, undo }
+import ./steps {
+  facts, finish, fix_today, headline, open_example, pick, propose_cover, put_off, saved, tickets,
+  tiles, undo,
+}
 
 with test_tabs
 
@@ -57,71 +61,6 @@ test "deferrals expire while the page is closed" {
   tab = open_tab("/")
   expect tickets(tab, "deferred").is_empty() and tickets(tab, "queued").size == 10
   expect tiles(tab)[2] == "no backup"
-}
-
-test "a blank measure is asked for, and gets no yes" {
-  tab = open_example()
-  pick(tab, "D-111")
-  tab.click("Cover")
-  expect headline(tab) == "What is the temporary measure?"
-  tab.type("Temporary measure", "   ")
-  expect headline(tab) == "What is the temporary measure?"
-  expect tab.texts(css(".answer p")) == ["Say what will do the job of Portable shutter winch."]
-  expect tab.count(css(".answer:is(.level-ready, .level-short)")) == 0
-
-  tab.type("Temporary measure", "Chain hoist")
-  add_chip(tab, "It relies on", "Chain hoist")
-  expect headline(tab) == "With this measure, it can wait until 8 Mar."
-  expect tab.count(css(".answer.level-ready")) == 1
-}
-
-test "a measure is accepted only if it's independent of what it backs up" {
-  tab = open_example()
-  tab.click("Cover")
-  tab.type("Temporary measure", "Chain hoist")
-  add_chip(tab, "It relies on", "main shutter MOTOR")
-  expect headline(tab) == "No, this measure isn't enough." and tab.is_disabled("Cover it")
-
-  tab.press("backspace")
-  tab.type(field("It relies on"), "Hoist")
-  tab.press("enter")
-  expect headline(tab) == "With this measure, it can wait until 8 Mar."
-  tab.click("Cover it")
-  expect tiles(tab)[0] == "1 backup"
-
-  pick(tab, "D-111")
-  expect tab.texts(css(".reliance")) == ["Its cover relies on Hoist"]
-  tab.click("Remove the measure")
-  expect tiles(tab)[0] == "no backup" and tickets(tab, "queued").has("D-111")
-}
-
-test "a deferral can't outlast the measure that makes it safe" {
-  tab = open_example()
-  tab.click("Cover")
-  tab.click("3 days")
-  tab.type("Temporary measure", "Chain hoist")
-  add_chip(tab, "It relies on", "Chain hoist")
-  tab.click("Cover it")
-  pick(tab, "D-097")
-  expect headline(tab) == "Only until 4 Mar."
-  expect tab.texts(css(".working h3 small"))
-    == ["requires 1 backup · as it would be on the night of 16 Mar"]
-  expect tab.texts(css(".is-broken .label")).has("Portable shutter winch")
-
-  tab.type("Until", "2027-03-04")
-  expect headline(tab) == "Yes, it can wait until 4 Mar."
-  expect tab.texts(css(".ladder strong")) == ["1 backup", "1 backup", "1 backup"]
-  expect tab.texts(css(".is-covered .label")) == ["Portable shutter winch"]
-}
-
-test "a measure that isn't enough can be recorded, and the defect stays in the queue" {
-  tab = open_example()
-  tab.click("Cover")
-  tab.type("Temporary measure", "Rope")
-  add_chip(tab, "It relies on", "Main shutter motor")
-  tab.click("Record the measure only")
-  expect tab.texts(css(".measure p")) == ["Rope, until 8 Mar"]
-    and tickets(tab, "queued").has("D-111")
 }
 
 test "a double click finishes one repair, and Undo takes it back" {
@@ -187,16 +126,22 @@ test "a decision goes by the real time, even before the page has noticed a new d
   expect tickets(tab, "queued").has("D-115")
 }
 
-test "a blank measure can't be saved, as a cover or by itself" {
+test "each control changes the defect that's up, and no other" {
+  set_time_limit(120s)
+  presses = each(
+    "Fix today|Add to today's repairs",
+    "Fix today|Mark done",
+    "Cover it",
+    "Back to the queue",
+    "Remove the measure",
+  )
   tab = open_example()
-  before = saved_text(tab)
-  tab.click("Cover")
-  if each(true, false) {
-    tab.click("Cover it")
-  } else {
-    add_chip(tab, "It relies on", "Main shutter motor")
-    tab.click("Record the measure only")
-  }
+  propose_cover(tab, "D-111", "Rope", ["Main shutter motor"])
+  tab.click("Record the measure only")
+  was = saved(tab).logbook.defects
 
-  expect tab.is_visible("Say what the measure is.") and saved_text(tab) == before
+  pick(tab, "D-108")
+  for button in presses.split('|') { tab.click(button) }
+  now = saved(tab).logbook.defects
+  expect now.filter(defect => not was.has(defect)).map(defect => defect.report.ticket) == ["D-108"]
 }

@@ -2,7 +2,10 @@ import json
 import test_tabs { BrowserTab, css, open_tab, wait }
 import ./rules/defect_list { Answers }
 import ./rules/plant { name_key }
-import ./steps { example_day, facts, finish, fix_today, open_example, overwrite, pick, propose_cover, question, report, saved, saved_text, tickets, tiles }
+import ./steps {
+  example_day, facts, finish, fix_today, open_example, overwrite, pick, propose_cover, question,
+  report, saved, saved_text, tickets, tiles,
+}
 
 with test_tabs
 

@@ -1,5 +1,7 @@
 import test_tabs { BrowserTab, css }
-import ./steps { estimate, facts, finish, headline, open_example, pick, question, saved_text, tiles, undo }
+import ./steps {
+  estimate, facts, finish, headline, open_example, pick, question, saved_text, tiles, undo,
+}
 
 with test_tabs
 
@@ -19,8 +21,7 @@ test "an estimate is saved, cleared and undone" {
   estimate(tab, "D-097", "")
   expect tab.is_visible("D-097 has no estimate.") and fields(tab) == ["", "", ""]
   tab.click("Undo")
-  expect question(tab)
-    == "Take back the estimate for D-097, Auxiliary shutter motor?"
+  expect question(tab) == "Take back the estimate for D-097, Auxiliary shutter motor?"
   tab.click("Take it back")
   expect fields(tab) == ["1", "30", "2027-03-10"]
 

@@ -1,5 +1,7 @@
 import test_tabs { BrowserTab, css }
-import ./steps { add_chip, begin_function, edit_function, headline, open_example, pick, tickets, tiles }
+import ./steps {
+  add_chip, begin_function, edit_function, headline, open_example, pick, tickets, tiles,
+}
 
 with test_tabs
 

@@ -1,5 +1,8 @@
 import test_tabs { BrowserTab, css, wait }
-import ./steps { Replacement, download_copy, finish, fix_today, handover_lines, offer_replacement, open_example, restore_copy, saved_text, undo }
+import ./steps {
+  Replacement, download_copy, finish, fix_today, handover_lines, offer_replacement, open_example,
+  restore_copy, saved_text, undo,
+}
 
 with test_tabs
 
@@ -47,7 +50,8 @@ test "the handover is clear only when the last repair is marked done" {
   tab.click("Handover")
   expect tab.texts(css(".headline.level-ready"))
     == ["Every vital function has the backups that the crew requires."]
-  expect handover_lines(tab, "critical") == ["None: no single failure would stop a function that's working"]
+  expect handover_lines(tab, "critical")
+    == ["None: no single failure would stop a function that's working"]
   expect handover_lines(tab, "repaired").size == 3
 }
 
@@ -67,7 +71,8 @@ test "the handover opens with each short function's restriction, and marks what'
   tab.click("Copy")
   copied = (tab.copied() else "").lines()
   expect copied[3] == "RESTRICTIONS TONIGHT"
-  expect copied[4..7].join("|") == handover_lines(tab, "restrictions").map(line => "! {line}").join("|")
+  expect copied[4..7].join("|")
+    == handover_lines(tab, "restrictions").map(line => "! {line}").join("|")
   expect copied.filter(line => line.contains("[At risk]")).map(line => line[2..7])
     == ["D-097", "D-102", "D-105"]
 

@@ -1,6 +1,9 @@
 // A name that passes for new equipment takes none of the real part's defects with it.
 import test_tabs { css }
-import ./steps { add_chip, begin_function, chips, edit_function, field, headline, open_example, pick, propose_cover, question, report, saved, saved_text, tiles }
+import ./steps {
+  add_chip, begin_function, chips, edit_function, field, headline, open_example, pick,
+  propose_cover, question, report, saved, saved_text, tiles,
+}
 
 with test_tabs
 

@@ -1,7 +1,10 @@
 // A form may be open for a long time, while Undo or another tab changes what it's about.
 import test_tabs { BrowserTab, css, open_tab }
 import ./rules/observatory { Observatory }
-import ./steps { add_chip, begin_function, edit_function, field, headline, open_example, pick, rename_part, report, saved, tiles, undo }
+import ./steps {
+  add_chip, begin_function, edit_function, field, headline, open_example, pick, rename_part, report,
+  saved, tiles, undo,
+}
 
 with test_tabs
 
@@ -111,9 +114,7 @@ test "a renamed part is marked until it's chosen again, and the form can then be
 
 test "saving a function doesn't take back what another tab has since required of it" {
   (tab, other) = (open_example(), open_tab("/"))
-  for each_tab in [tab, other] {
-    edit_function(each_tab, "Close the dome")
-  }
+  for each_tab in [tab, other] { edit_function(each_tab, "Close the dome") }
 
   other.type("Backups required", "2")
   other.click("Save")

@@ -1,5 +1,8 @@
 import test_tabs { css, wait }
-import ./steps { end_work_at, estimate, facts, fix_today, open_example, plan_summary, proposed, repair_the_spares, report, shortfalls, time_left }
+import ./steps {
+  end_work_at, estimate, facts, fix_today, open_example, plan_summary, proposed, repair_the_spares,
+  report, shortfalls, time_left,
+}
 
 with test_tabs
 

@@ -59,9 +59,7 @@ test "the circuit shows which parts are out, and which ways still work" {
 
 test "a repair for today is flagged only if it can't wait, and a safe deferral isn't flagged" {
   tab = open_example()
-  for ticket in ["D-112", "D-115"] {
-    fix_today(tab, ticket)
-  }
+  for ticket in ["D-112", "D-115"] { fix_today(tab, ticket) }
 
   expect tab.texts(css(".queue-fixing .top > *"))
     == ["Nitrogen dewar", "Can't wait", "Control room heater"]

@@ -1,6 +1,9 @@
 import test_tabs { css, open_tab, wait }
 import ./rules/copies
-import ./steps { correct, download_copy, edit_function, field, finish, headline, offer_copy, open_example, pick, put_off, reload_with, report, restore_copy, saved_text, start_empty_logbook, tickets, tiles, undo }
+import ./steps {
+  correct, download_copy, edit_function, field, finish, headline, offer_copy, open_example, pick,
+  put_off, reload_with, report, restore_copy, saved_text, start_empty_logbook, tickets, tiles, undo,
+}
 
 with test_tabs
 

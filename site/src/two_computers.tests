@@ -1,6 +1,9 @@
 // Copies pass between computers, each of which gives out its own LOCAL tickets.
 import test_tabs { BrowserTab, css, open_tab }
-import ./steps { Replacement, correct, download_copy, offer_copy, offer_replacement, open_example, reload_with, report, restore_copy, saved, start_empty_logbook, undo }
+import ./steps {
+  Replacement, correct, download_copy, offer_copy, offer_replacement, open_example, reload_with,
+  report, restore_copy, saved, start_empty_logbook, undo,
+}
 
 with test_tabs
 

@@ -1,6 +1,9 @@
 // Undo's last step may be hours old, and there's no Redo, so it asks first.
 import test_tabs { BrowserTab, css, open_tab, wait }
-import ./steps { edit_function, finish, open_example, pick, put_off, question, rename_part, report, saved_text, start_empty_logbook, tickets }
+import ./steps {
+  edit_function, finish, open_example, pick, put_off, question, rename_part, report, saved_text,
+  start_empty_logbook, tickets,
+}
 
 with test_tabs
 
