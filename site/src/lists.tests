@@ -1,13 +1,59 @@
-// A list is held up until the crew has answered what the page can't tell from it.
+// Loading a list, which is held up until the crew has answered what the page can't tell from it.
 import test_tabs { BrowserTab, css, open_tab }
 import ./steps {
   facts, finish, headline, open_example, paste_list, pick, repair_the_spares, restrictions, saved,
-  saved_text, tickets, tiles,
+  saved_text, tickets, tiles, undo,
 }
 
 with test_tabs
 
 fn load_button() -> Text { css("dialog footer .primary") }
+
+fn refusal(tab: BrowserTab) -> Text { tab.texts(css("dialog [role=alert]")).join("|") }
+
+// Getting a list into the dialog.
+
+test "the sample loads, and a list with no headings doesn't" {
+  tab = open_example()
+  paste_list(tab, "Ion pump,Noisy")
+  expect tab.has_text(css("dialog"), "The first line has to name the columns")
+  tab.type(css("dialog textarea"), "")
+  tab.click("Try a sample")
+  tab.click("Load 2 defects")
+  expect tickets(tab, "queued").has("D-121")
+}
+
+test "two lists that are dropped together aren't taken for one" {
+  tab = open_example()
+  tab.click("Load a list")
+  tab.add_file("a.csv", "text/csv", "equipment,defect\nIon pump,Noisy\n".bytes)
+  tab.add_file("b.csv", "text/csv", "equipment,defect\nDome UPS,Flat\n".bytes)
+  tab.drop_files(css(".drop-zone"), ["a.csv", "b.csv"])
+  expect tab.is_visible("Load one file at a time.") and tab.count(css(".finding")) == 0
+}
+
+// Names that aren't listed.
+
+test "a list with a misspelled name is held until the crew says what it means" {
+  tab = open_example()
+  tab.click("Load a list")
+  tab.add_file(
+    "open.csv",
+    "text/csv",
+    "ticket,equipment,defect\nD-097,Auxiliary shutter motor,Trips\nD-130,Ion pump,Noisy\nD-131,Main shuter motor,Smoke\n".bytes,
+  )
+  tab.drop_files(css(".drop-zone"), ["open.csv"])
+  expect tab.texts(css(".finding")) == ["Already loaded", "New", "Unknown name"]
+  expect tab.is_disabled("Load 1 defect") and tab.is_visible("1 row needs attention first.")
+
+  tab.type("Equipment on line 4", "Main shutter motor")
+  tab.click("Load 2 defects")
+  expect tickets(tab, "queued").size == 8 and tiles(tab)[0] == "not working"
+  undo(tab)
+  expect tickets(tab, "queued").size == 6
+}
+
+// Tickets that are marked done here.
 
 test "a ticket that's marked done here holds up the list" {
   tab = open_example()
@@ -98,6 +144,14 @@ test "a ticket that another tab marks done holds up a list that was ready" {
   expect tab.is_disabled(load_button())
 }
 
+test "both rulings fit a phone" {
+  tab = paste_two_done()
+  tab.resize(360, 740)
+  expect not tab.overflows_horizontally(css("[aria-label='Ticket on line 2']"))
+}
+
+// Headings, and the column with the dates.
+
 const dated = "ticket,equipment,defect,Reported on,Owner\nD-130,Ion pump,Noisy,2027-01-10,Optics"
 
 test "columns that may have the dates are named, and hold up the list" {
@@ -144,13 +198,28 @@ test "the choice of a column doesn't carry over to other headings" {
   expect tab.texts(css("#ignored")) == ["Ignored columns: “Reported on” and column 5 (no heading)."]
 }
 
-test "both rulings fit a phone" {
-  tab = paste_two_done()
-  tab.resize(360, 740)
-  expect not tab.overflows_horizontally(css("[aria-label='Ticket on line 2']"))
+test "of several headings that mean one thing, the best is used and the others are named" {
+  tab = open_example()
+  paste_list(
+    tab,
+    "id,description,title,equipment,ticket,date,reported\n7,Rattles when cold,Noisy,Ion pump,D-130,2027-02-27,2027-02-20",
+  )
+  expect refusal(tab) == "" and not tab.is_visible(date_field)
+  expect tab.texts(css("#ignored")) == ["Ignored columns: “id”, “description” and “date”."]
+  tab.click("Load 1 defect")
+  pick(tab, "D-130")
+  expect tab.texts(css(".case h2, .facts"))
+    == ["Ion pump: Noisy", "D-130 Waiting for a decision · reported 20 Feb"]
 }
 
-fn refusal(tab: BrowserTab) -> Text { tab.texts(css("dialog [role=alert]")).join("|") }
+test "a heading that appears twice refuses the list, and is named" {
+  tab = open_example()
+  paste_list(tab, "equipment,defect,defect\nIon pump,Noisy,Hot")
+  expect refusal(tab) == "The heading “defect” appears twice. Rename or remove one of them."
+  expect tab.is_disabled(load_button())
+}
+
+// Quotes.
 
 // The last two rows have the mark in one of their columns.
 fn list_with(mark: Str, column: Int, separator: Str) -> Text {
@@ -195,25 +264,4 @@ test "a row that runs over several lines shows its first and last" {
   tab.click("Load 3 defects")
   expect saved(tab).logbook.defects[10..].map(defect => defect.report.title)
     == ["Noisy, and rattles \"badly\"", "Leaks", "Hums"]
-}
-
-test "of several headings that mean one thing, the best is used and the others are named" {
-  tab = open_example()
-  paste_list(
-    tab,
-    "id,description,title,equipment,ticket,date,reported\n7,Rattles when cold,Noisy,Ion pump,D-130,2027-02-27,2027-02-20",
-  )
-  expect refusal(tab) == "" and not tab.is_visible(date_field)
-  expect tab.texts(css("#ignored")) == ["Ignored columns: “id”, “description” and “date”."]
-  tab.click("Load 1 defect")
-  pick(tab, "D-130")
-  expect tab.texts(css(".case h2, .facts"))
-    == ["Ion pump: Noisy", "D-130 Waiting for a decision · reported 20 Feb"]
-}
-
-test "a heading that appears twice refuses the list, and is named" {
-  tab = open_example()
-  paste_list(tab, "equipment,defect,defect\nIon pump,Noisy,Hot")
-  expect refusal(tab) == "The heading “defect” appears twice. Rename or remove one of them."
-  expect tab.is_disabled(load_button())
 }

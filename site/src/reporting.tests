@@ -1,5 +1,6 @@
+// Reporting one defect, and correcting its report.
 import test_tabs { css }
-import ./steps { field, headline, open_example, paste_list, pick, report, tickets, tiles, undo }
+import ./steps { field, headline, open_example, pick, report, tickets, tiles }
 
 with test_tabs
 
@@ -38,42 +39,4 @@ test "a deferral can't be moved onto other equipment" {
   tab.click("Save")
   expect tickets(tab, "queued").has("D-102") and headline(tab) == "No, it can't wait."
   expect tiles(tab)[1] == "not working" and tiles(tab)[4] == "2 backups"
-}
-
-test "a list with a misspelled name is held until the crew says what it means" {
-  tab = open_example()
-  tab.click("Load a list")
-  tab.add_file(
-    "open.csv",
-    "text/csv",
-    "ticket,equipment,defect\nD-097,Auxiliary shutter motor,Trips\nD-130,Ion pump,Noisy\nD-131,Main shuter motor,Smoke\n".bytes,
-  )
-  tab.drop_files(css(".drop-zone"), ["open.csv"])
-  expect tab.texts(css(".finding")) == ["Already loaded", "New", "Unknown name"]
-  expect tab.is_disabled("Load 1 defect") and tab.is_visible("1 row needs attention first.")
-
-  tab.type("Equipment on line 4", "Main shutter motor")
-  tab.click("Load 2 defects")
-  expect tickets(tab, "queued").size == 8 and tiles(tab)[0] == "not working"
-  undo(tab)
-  expect tickets(tab, "queued").size == 6
-}
-
-test "the sample loads, and a list with no headings doesn't" {
-  tab = open_example()
-  paste_list(tab, "Ion pump,Noisy")
-  expect tab.has_text(css("dialog"), "The first line has to name the columns")
-  tab.type(css("dialog textarea"), "")
-  tab.click("Try a sample")
-  tab.click("Load 2 defects")
-  expect tickets(tab, "queued").has("D-121")
-}
-
-test "two lists that are dropped together aren't taken for one" {
-  tab = open_example()
-  tab.click("Load a list")
-  tab.add_file("a.csv", "text/csv", "equipment,defect\nIon pump,Noisy\n".bytes)
-  tab.add_file("b.csv", "text/csv", "equipment,defect\nDome UPS,Flat\n".bytes)
-  tab.drop_files(css(".drop-zone"), ["a.csv", "b.csv"])
-  expect tab.is_visible("Load one file at a time.") and tab.count(css(".finding")) == 0
 }
