@@ -1,8 +1,8 @@
 // Fixing, deferring and reopening one defect, and deferrals that expire.
 import test_tabs { css, open_blank_tab, open_tab, wait }
 import ./steps {
-  facts, finish, fix_today, headline, open_example, pick, propose_cover, put_off, saved, tickets,
-  tiles, undo,
+  facts, finish, fix_today, headline, open_example, pick, propose_cover, put_off, saved,
+  start_empty_logbook, tickets, tiles, undo,
 }
 
 with test_tabs
@@ -144,4 +144,17 @@ test "each control changes the defect that's up, and no other" {
   for button in presses.split('|') { tab.click(button) }
   now = saved(tab).logbook.defects
   expect now.filter(defect => not was.has(defect)).map(defect => defect.report.ticket) == ["D-108"]
+}
+
+test "skipping days brings back unfinished repairs and expired measures" {
+  tab = open_example()
+  tab.click("Fix today")
+  tab.click("Add to today's repairs")
+  for _ in 0..3 { tab.click("Skip to tomorrow") }
+  expect tickets(tab, "fixing").is_empty() and tickets(tab, "queued").has("D-108")
+  pick(tab, "D-111")
+  expect tab.has_text(css(".facts"), "Was to be fixed on 1 Mar, but wasn't marked done")
+
+  start_empty_logbook(tab, "El Sauce")
+  expect tab.texts(css("#today")) == ["El Sauce · Mon 1 Mar 2027"]
 }

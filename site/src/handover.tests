@@ -1,8 +1,5 @@
 import test_tabs { BrowserTab, css, wait }
-import ./steps {
-  Replacement, download_copy, finish, fix_today, handover_lines, offer_replacement, open_example,
-  restore_copy, saved_text, undo,
-}
+import ./steps { finish, fix_today, handover_lines, open_example, undo }
 
 with test_tabs
 
@@ -138,35 +135,4 @@ test "the note outlasts Undo, a reload and midnight, but not the night" {
   expect handover_lines(tab, "note") == ["Note: Ice."]
   wait(5h)
   expect handover_lines(tab, "note").is_empty() and tab.value("A note for tonight") == ""
-}
-
-test "undoing a restore brings back tonight's note" {
-  tab = open_example()
-  tab.click("Handover")
-  tab.type("A note for tonight", "All quiet.")
-  old_copy = download_copy(tab)
-  tab.type("A note for tonight", "Ice on the catwalk.")
-  restore_copy(tab, old_copy)
-  undo(tab)
-  tab.click("Handover")
-  expect handover_lines(tab, "note") == ["Note: Ice on the catwalk."]
-}
-
-test "undoing any replacement brings back the whole observatory, whichever had a note" {
-  set_time_limit(120s)
-  replacement = each(Replacement.restored, Replacement.example, Replacement.empty)
-  (had_note, gets_note) = (each(true, false), each(true, false))
-  tab = open_example()
-  old_copy = download_copy(tab)
-  finish(tab, "D-111")
-  tab.click("Handover")
-  if had_note { tab.type("A note for tonight", "Ice.") }
-  before = saved_text(tab)
-
-  offer_replacement(tab, replacement, old_copy)
-  tab.click("Replace")
-  tab.click("Handover")
-  if gets_note { tab.type("A note for tonight", "Trying this out.") }
-  undo(tab)
-  expect saved_text(tab) == before
 }

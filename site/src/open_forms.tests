@@ -1,9 +1,10 @@
 // A form may be open for a long time, while Undo or another tab changes what it's about.
 import test_tabs { BrowserTab, css, open_tab }
+import ./rules/copies
 import ./rules/observatory { Observatory }
 import ./steps {
-  add_chip, begin_function, edit_function, field, headline, open_example, pick, rename_part, report,
-  saved, tiles, undo,
+  add_chip, begin_function, download_copy, edit_function, field, headline, open_example, pick,
+  rename_part, report, saved, start_empty_logbook, tiles, undo,
 }
 
 with test_tabs
@@ -168,4 +169,14 @@ test "renaming doesn't touch the part that now has its id" {
   if tab.is_enabled("Rename") { tab.click("Rename") }
   expect saved(tab).plant.parts.last()?.name == "Sump pump"
   expect tab.has_text(css("dialog"), "Another tab has renamed or removed Boiler.")
+}
+
+test "a function that's saved after another tab has started afresh gets an id of its own" {
+  first = open_example()
+  edit_function(first, "Call for help")
+  start_empty_logbook(open_tab("/"), "El Sauce", keeps_plant: false)
+  first.click("Save")
+
+  expect copies.restore(download_copy(first)).plant.functions.map(function => function.name)
+    == ["Call for help"]
 }
