@@ -1,3 +1,4 @@
+// The frame of the page: its tiles, its masthead and how it fits a phone.
 import test_tabs { css, open_tab, wait }
 import ./steps { open_example }
 

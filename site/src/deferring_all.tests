@@ -1,3 +1,4 @@
+// Deferring all that can wait, in one go.
 import json
 import test_tabs { BrowserTab, css, open_tab, wait }
 import ./rules/defect_list { Answers }

@@ -1,3 +1,4 @@
+// “Work left” and “Not before”.
 import test_tabs { BrowserTab, css }
 import ./steps {
   estimate, facts, finish, headline, open_example, pick, question, saved_text, tiles, undo,

@@ -1,3 +1,4 @@
+// The night operator's handover, and its note.
 import test_tabs { BrowserTab, css, wait }
 import ./steps { finish, fix_today, handover_lines, open_example, undo }
 

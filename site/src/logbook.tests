@@ -1,3 +1,4 @@
+// The Logbook screen.
 import test_tabs { css }
 import ./steps { facts, finish, open_example }
 

@@ -1,13 +1,15 @@
-// A form may be open for a long time, while Undo or another tab changes what it's about.
+// Forms that are left open.
 import test_tabs { BrowserTab, css, open_tab }
 import ./rules/copies
 import ./rules/observatory { Observatory }
 import ./steps {
-  add_chip, begin_function, download_copy, edit_function, field, headline, open_example, pick,
-  rename_part, report, saved, start_empty_logbook, tiles, undo,
+  add_chip, begin_function, download_copy, edit_function, field, headline, open_example, paste_list,
+  pick, rename_part, report, saved, start_empty_logbook, tiles, undo,
 }
 
 with test_tabs
+
+// Undo or another tab may change what a form is about.
 
 test "a function doesn't lose a broken part that another tab has renamed" {
   tab = open_example()
@@ -179,4 +181,45 @@ test "a function that's saved after another tab has started afresh gets an id of
 
   expect copies.restore(download_copy(first)).plant.functions.map(function => function.name)
     == ["Call for help"]
+}
+
+// What's been typed into a dialog isn't thrown away without a question.
+
+test "Back asks before it discards a function that's half described" {
+  tab = open_example()
+  begin_function(tab)
+  tab.type("Function", "Keep the crew warm")
+  tab.set_allowed(:dialogs, false)
+  tab.back()
+  expect tab.value("Function") == "Keep the crew warm"
+}
+
+test "Escape asks before it discards the names that have been matched in a list" {
+  tab = open_example()
+  paste_list(tab, "equipment,defect\nBomba,Noisy")
+  tab.type("Equipment on line 2", "Ion pump")
+  tab.press("escape")
+  tab.click("Keep editing")
+  expect tab.is_enabled("Load 1 defect")
+  tab.click("Cancel")
+  tab.click("Discard")
+  expect not tab.is_visible("Load 1 defect")
+}
+
+test "every dialog for the crew's work asks before a reload, just when something has been typed" {
+  set_time_limit(120s)
+  (screen, opener, label) = each(
+    ("Functions", "Add a function", "Function"),
+    ("Functions", "Edit Close the dome", "Note on way 1.1"),
+    ("Queue", "Report a defect", "What's wrong"),
+    ("Queue", "Correct the report", "What's wrong"),
+    ("Queue", "Load a list", "Paste cells or CSV, or drop a file here"),
+  )
+  has_typed = each(true, false)
+  tab = open_example()
+  tab.click(screen)
+  tab.click(opener)
+  if has_typed { tab.type(label, "Something") }
+  tab.reload()
+  expect tab.browser_messages().has("Leave site?") == has_typed
 }

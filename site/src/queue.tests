@@ -1,3 +1,4 @@
+// The queue's lists and badges, and what's shown of the defect that's up.
 import test_tabs { css }
 import ./steps { facts, fix_today, headline, open_example, pick, tickets }
 

@@ -1,3 +1,4 @@
+// Large logbooks and tangled plans.
 import json
 import test_tabs { css }
 import ./rules/defects { Report }
