@@ -11,8 +11,8 @@ import ./rules/observatory { Observatory }
 import ./rules/plant { Function, Need, Way }
 import ./steps {
   add_chip, bring_in, correct, estimate, facts, field, first_day, headline, open_example, open_with,
-  overwrite, pick, propose_cover, repair_the_spares, report, restrictions, saved, saved_text,
-  tickets, tiles, undo,
+  overwrite, pick, propose_cover, rename_part, repair_the_spares, report, restrictions, saved,
+  saved_text, tickets, tiles, undo,
 }
 
 with test_tabs
@@ -262,8 +262,8 @@ test "no screen names a part that's already out as the next failure" {
 const changed = "That defect has changed, so nothing was saved. Look at it again."
 
 // Leaves "Add “Heater” as a new name?" open.
-fn press(tab: BrowserTab, button: Str) {
-  propose_cover(tab, "LOCAL-1", "Use the portable heater", [])
+fn press(tab: BrowserTab, ticket: Str, button: Str) {
+  propose_cover(tab, ticket, "Use the portable heater", [])
   tab.type(field("It relies on"), "Heater")
   tab.press("tab")
   tab.click(button)
@@ -274,7 +274,7 @@ fn begin_to_cover_the_heater() -> (BrowserTab, BrowserTab) {
   repair_the_spares(tab)
   other = open_tab("/")
   report(other, "Control room heater", "No heat")
-  press(tab, "Cover it")
+  press(tab, "LOCAL-1", "Cover it")
   (tab, other)
 }
 
@@ -293,6 +293,15 @@ test "a portable heater doesn't become the cover for a shutter motor" {
   expect site.logbook.defects[10].measure is none and site.plant.find_part("Heater") is none
   expect tab.is_visible(changed) and tickets(tab, "queued").has("LOCAL-1")
   expect restrictions(tab) == ["Close the dome: Keep the dome closed"]
+}
+
+test "another name for the defect's equipment stops the cover" {
+  tab = open_example()
+  press(tab, "D-115", "Cover it")
+  rename_part(open_tab("/"), "Control room heater", "Office heater")
+  tab.click("Add it")
+  expect tab.is_visible(changed) and tickets(tab, "queued").has("D-115")
+  expect saved(tab).plant.find_part("Heater") is none
 }
 
 test "an estimate that's given meanwhile doesn't stop the cover, and is kept" {
@@ -355,7 +364,7 @@ test "either button saves its measure just when the defect is as it was seen" {
   (change, is_coverable) = (Change.all[each(0..Change.all.size)], each(true, false))
   var site = with_one_defect("Control room heater", is_coverable)
   tab = open_with(site)
-  press(tab, if is_coverable { "Cover it" } else { "Record the measure only" })
+  press(tab, "LOCAL-1", if is_coverable { "Cover it" } else { "Record the measure only" })
 
   // The tab may not even have heard of the change.
   make(change, edit site, is_coverable)

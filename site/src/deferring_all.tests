@@ -4,8 +4,9 @@ import test_tabs { BrowserTab, css, open_tab, wait }
 import ./rules/defect_list { Answers }
 import ./rules/plant { name_key }
 import ./steps {
-  example_day, facts, finish, fix_today, open_example, overwrite, pick, propose_cover, question,
-  report, saved, saved_text, tickets, tiles,
+  example_day, facts, finish, fix_today, handover_lines, open_example, overwrite, pick,
+  propose_cover, question, rename_part, repair_the_spares, report, saved, saved_text, tickets,
+  tiles, undo,
 }
 
 with test_tabs
@@ -53,6 +54,23 @@ test "all that can wait is deferred with one date and one reason" {
     "D-114 Engineering laptop: Laptop won't boot. Deferred until 8 Mar ({truck}); reported 1 Mar, first due 8 Mar, 0 extensions.",
     "D-115 Control room heater: Heater fan rattles. Deferred until 8 Mar ({truck}); reported 1 Mar, first due 8 Mar, 0 extensions.",
   ]
+}
+
+test "once the spares are repaired and the rest is deferred, the handover gives the all clear" {
+  tab = open_example()
+  repair_the_spares(tab)
+  tab.click(button)
+  tab.type(reason_field(), "Parts on order")
+  tab.click("Defer these")
+  expect tab.is_visible("Nothing left to decide")
+
+  tab.click("Read the handover")
+  expect tab.texts(css(".headline"))
+    == ["Every vital function has the backups that the crew requires."]
+  expect handover_lines(tab, "restrictions").is_empty() and not tab.screen().contains("At risk")
+  expect handover_lines(tab, "deferred").map(line => line[..5])
+    == ["D-081", "D-097", "D-102", "D-105", "D-108", "D-114", "D-115"]
+  expect handover_lines(tab, "repaired").map(line => line[..5]) == ["D-111", "D-112", "D-113"]
 }
 
 test "one Undo takes back all of them" {
@@ -141,6 +159,27 @@ test "a defect that another tab has marked done is left, and one that it reporte
   expect facts(tab) == "D-114 Repaired on 1 Mar · reported 1 Mar"
   tab.click("Undo")
   expect question(tab) == "Take back the deferral of 2 defects?"
+}
+
+test "a defect is still deferred after another tab has renamed its equipment" {
+  tab = open_example()
+  begin(tab)
+  rename_part(open_tab("/"), "Control room heater", "Office heater")
+  tab.click("Defer these")
+  expect tab.is_visible("Deferred 3 defects until 8 Mar.")
+}
+
+// This is a limit that README.md gives.
+test "a report in the same words on other new equipment passes for the ticked one" {
+  (tab, other) = (open_example(), open_tab("/"))
+  report(other, "Kettle", "Dead")
+  begin(tab)
+  undo(other)
+  report(other, "Sump pump", "Dead")
+  expect tab.has_text(css("dialog tbody"), "Kettle")
+  tab.click("Defer these")
+  expect tab.is_visible("Deferred 4 defects until 8 Mar.")
+  expect tab.has_text(css(".queue-deferred"), "Sump pump")
 }
 
 test "if two tabs defer the same defects, the second defers none" {

@@ -1,8 +1,8 @@
 // The Functions screen.
 import test_tabs { BrowserTab, css }
 import ./steps {
-  add_chip, begin_function, edit_function, headline, open_example, pick, question, tickets, tiles,
-  undo,
+  add_chip, begin_function, edit_function, headline, open_example, pick, question, saved, tickets,
+  tiles, undo,
 }
 
 with test_tabs
@@ -51,6 +51,20 @@ test "a new function is described, and deferrals are then tested against it" {
   tab.click("Queue")
   pick(tab, "D-115")
   expect tiles(tab)[5] == "no backup" and headline(tab) == "No, it can't wait."
+}
+
+test "a function isn't saved with another's name, an unnamed need or no need" {
+  tab = open_example()
+  begin_function(tab)
+  tab.type("Function", "close the DOME")
+  tab.click("Save")
+  expect tab.texts(css(".preview")) == ["There's already a function called “close the DOME”."]
+  tab.type("Function", "Keep time")
+  expect tab.texts(css(".preview")) == ["Name each need, such as Power or Drive."]
+  tab.click("Remove need 1")
+  expect tab.texts(css(".preview")) == ["Add something that it needs."]
+  tab.click("Save")
+  expect saved(tab).plant.functions.size == 5
 }
 
 test "the crew decides how many backups are required" {

@@ -32,6 +32,15 @@ test "two lists that are dropped together aren't taken for one" {
   expect tab.is_visible("Load one file at a time.") and tab.count(css(".finding")) == 0
 }
 
+test "a file that isn't UTF-8 is refused" {
+  tab = open_example()
+  tab.click("Load a list")
+  tab.add_file("open.csv", "text/csv", concat(["equipment,defect\nIon pump,Da", [0xf1], "o"]))
+  tab.drop_files(css(".drop-zone"), ["open.csv"])
+  expect tab.is_visible("That file isn't UTF-8 text. Save it as “CSV UTF-8”, or paste its cells.")
+  expect tab.count(css(".rows li")) == 0
+}
+
 // Names that aren't listed.
 
 test "a list with a misspelled name is held until the crew says what it means" {
@@ -51,6 +60,20 @@ test "a list with a misspelled name is held until the crew says what it means" {
   expect tickets(tab, "queued").size == 8 and tiles(tab)[0] == "not working"
   undo(tab)
   expect tickets(tab, "queued").size == 6
+}
+
+test "calling a name new equipment settles every row that has it, however it's typed" {
+  tab = open_example()
+  paste_list(tab, "equipment,defect\nKettle,Cold\nKETTLE,Leaks")
+  expect tab.texts(css(".finding")) == ["Unknown name", "Unknown name"]
+  expect tab.is_visible("2 rows need attention first.")
+
+  tab.type("Equipment on line 2", "New equipment, which nothing depends on")
+  expect tab.texts(css(".finding")) == ["New", "New"]
+  tab.click("Load 2 defects")
+  pick(tab, "LOCAL-2")
+  expect tab.texts(css(".case h2, .answer h3, .reason"))
+    == ["Kettle: Leaks", "Yes, it can wait until 8 Mar.", "No vital function depends on Kettle."]
 }
 
 // Tickets that are marked done here.

@@ -2,8 +2,8 @@
 import test_tabs { BrowserTab, css, open_tab, wait }
 import ./steps {
   Replacement, correct, download_copy, edit_function, field, finish, handover_lines, headline,
-  offer_copy, offer_replacement, open_example, pick, put_off, reload_with, report, restore_copy,
-  saved, saved_text, start_empty_logbook, tickets, tiles, undo,
+  offer_copy, offer_replacement, open_example, pick, put_off, reload_with, rename_part, report,
+  restore_copy, saved, saved_text, start_empty_logbook, tickets, tiles, undo,
 }
 
 with test_tabs
@@ -88,6 +88,8 @@ test "a restored measure or way that lists a part twice can still be edited" {
 
 // The warning about an old copy.
 
+fn warning(tab: BrowserTab) -> Text { tab.texts(css("dialog.confirm p")).join("|") }
+
 test "an old copy says what it would set back, and Undo brings that back" {
   tab = open_example()
   finish(tab, "D-111")
@@ -126,6 +128,16 @@ test "an old copy says that it would lose a function, a correction and a measure
   )
 }
 
+test "a copy from before a part was renamed names its report as lost, and the other name" {
+  tab = open_example()
+  report(tab, "Ion pump", "Noisy")
+  old_copy = download_copy(tab)
+  rename_part(tab, "Ion pump", "Vacuum pump")
+  offer_copy(tab, old_copy)
+  expect warning(tab)
+    == "This replaces Cerro Vizcacha and its logbook, which has 11 defects. The copy has another title or other equipment under its ticket, so this report would be lost: LOCAL-1, Vacuum pump, “Noisy”. It has another name for Vacuum pump."
+}
+
 // Copies pass between computers, each of which gives out its own LOCAL tickets.
 
 // Both have the same empty logbook.
@@ -136,8 +148,6 @@ fn two_computers() -> (BrowserTab, BrowserTab) {
   restore_copy(there, download_copy(here))
   (here, there)
 }
-
-fn warning(tab: BrowserTab) -> Text { tab.texts(css("dialog.confirm p")).join("|") }
 
 test "a copy with another defect under a ticket says which report would be lost" {
   set_time_limit(120s)

@@ -1,8 +1,8 @@
 // Undo's last step may be hours old, and there's no Redo, so it asks first.
 import test_tabs { BrowserTab, css, open_tab, wait }
 import ./steps {
-  edit_function, finish, open_example, pick, put_off, question, rename_part, report, saved_text,
-  start_empty_logbook, tickets,
+  correct, edit_function, finish, fix_today, open_example, pick, propose_cover, put_off, question,
+  rename_part, report, saved_text, start_empty_logbook, tickets,
 }
 
 with test_tabs
@@ -85,6 +85,30 @@ test "Undo names the step that it would take back, and then the one before" {
 
   tab.click("Undo")
   expect question(tab) == "Take back skipping to 2 Mar?"
+}
+
+test "Undo goes back through each step on one defect, until there's none left" {
+  tab = open_example()
+  propose_cover(tab, "D-111", "Chain hoist", ["Chain hoist"])
+  tab.click("30 days")
+  tab.click("Cover it")
+  pick(tab, "D-111")
+  tab.click("Remove the measure")
+  correct(tab, "What's wrong", "Cable has snapped")
+  fix_today(tab, "D-111")
+
+  for step in [
+    "the plan to fix",
+    "the correction of",
+    "the removal of the measure for",
+    "the cover for",
+  ] {
+    tab.click("Undo")
+    expect question(tab) == "Take back {step} D-111, Portable shutter winch?"
+    tab.click("Take it back")
+  }
+
+  expect tab.is_disabled("Undo")
 }
 
 test "a change that another tab makes while Undo is asking isn't lost" {
