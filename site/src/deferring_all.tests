@@ -2,7 +2,7 @@
 import json
 import test_tabs { BrowserTab, css, open_tab, wait }
 import ./rules/defect_list { Answers }
-import ./rules/plant { name_key }
+import ./rules/words { name_key }
 import ./steps {
   example_day, facts, finish, fix_today, handover_lines, open_example, overwrite, pick,
   propose_cover, question, rename_part, repair_the_spares, report, saved, saved_text, tickets,

@@ -5,9 +5,9 @@ import ./days { Day }
 import ./defects { Defect, Deferral, Standing }
 import ./logbook { DefectId, Logbook, Refusal }
 import ./observatory { Observatory }
-import ./plant { Function, PartId, tidy }
+import ./plant { Function, PartId }
 import ./queue { Entry }
-import ./readiness
+import ./words { in_words, quoted, tidy }
 
 part batch_proofs
 
@@ -211,9 +211,7 @@ pub fn Outcome.in_words(self, today: Day) -> Text {
   if @deferred.is_empty() { words = "No defects were deferred." }
   for obstacle, tickets in tickets_by_obstacle {
     (was, it) = if tickets.size == 1 { ("was", "it") } else { ("were", "each") }
-    words.add(
-      " {readiness.in_words(tickets)} {was} skipped, since {it} {obstacle.in_words(until)}."
-    )
+    words.add(" {in_words(tickets)} {was} skipped, since {it} {obstacle.in_words(until)}.")
   }
 
   words
@@ -226,9 +224,7 @@ fn Obstacle.in_words(self, until: Str) -> Text {
     :decided(_) => "has been deferred or covered meanwhile"
     :changed => "has been changed meanwhile"
     :has_measure => "has a temporary measure, and has to be decided by itself"
-    :leaves_short(functions) => {
-      names = readiness.in_words(functions.map(name => "“{name}”"))
-      "would leave {names} with too few working backups before {until}"
-    }
+    :leaves_short(functions) =>
+      "would leave {in_words(quoted(functions))} with too few working backups before {until}"
   }
 }

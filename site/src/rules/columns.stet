@@ -1,6 +1,6 @@
 // What a list's columns hold. A report's date can't be corrected later, so the crew is asked before
 // a column that may have the dates is ignored.
-import ./plant { name_key, tidy }
+import ./words { name_key, tidy }
 
 pub data Column { key at: Int, heading: Text }
 

@@ -3,8 +3,8 @@
 import json
 import ./defects { Defect, keeps_history }
 import ./observatory { Observatory }
-import ./plant { FunctionId, Plant, name_key }
-import ./readiness { in_words }
+import ./plant { FunctionId, Plant }
+import ./words { in_words, name_key, quoted }
 
 const most_named = 5
 
@@ -229,7 +229,7 @@ pub fn Losses.warnings(self) -> List<Text> {
   }
 
   if not @functions.is_empty() {
-    sentences.push("It would drop or change {some_of(@functions.map(name => "“{name}”"))}.")
+    sentences.push("It would drop or change {some_of(quoted(@functions))}.")
   }
 
   if not @renamed_parts.is_empty() {

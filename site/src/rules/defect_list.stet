@@ -10,7 +10,8 @@ import ./ditto
 import ./intake { Slip }
 import ./logbook { DefectId, Logbook }
 import ./observatory { Observatory }
-import ./plant { PartId, Plant, name_key, tidy }
+import ./plant { PartId, Plant }
+import ./words { name_key, tidy }
 
 // What the crew says of a ticket that the list has as open, and that's marked done here.
 pub table Ruling | label: Str       | label_for_all: Str {

@@ -1,6 +1,6 @@
 // People write a lone quote for "the same as above". CSV takes it to open a cell, which then
 // swallows every row down to the next one.
-import ./plant { has_no_width }
+import ./words { has_no_width }
 
 type Sign = quote | cell_end | space | other
 

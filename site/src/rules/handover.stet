@@ -5,9 +5,10 @@ import ./days { Day }
 import ./defects { Defect, Standing }
 import ./faults { Fault, depends_on, is_sound, is_working, works }
 import ./observatory { Observatory }
-import ./plant { Function, PartId, Plant, Way }
-import ./readiness { Level, describe, in_words, serving_name }
+import ./plant { Function, PartId, Plant, Way, quoted_names }
+import ./readiness { Level, describe, serving_name }
 import ./verdict
+import ./words { in_words }
 
 pub data Line { lead: Text, text: Text, is_warning: Bool = false, is_at_risk: Bool = false }
 pub data Section { key name: Literal, title: Text, lines: List<Line> }
@@ -99,7 +100,7 @@ spec fn Line.warns_of(self, part: PartId, plant: Plant, faults: [Fault]) -> Bool
   stopped.size > 0
     and @is_warning
     and @lead == serving_name(part, plant, faults, article: "The")
-    and @text == "would stop {quoted(stopped)}"
+    and @text == "would stop {quoted_names(stopped)}"
 }
 
 // Each part whose failure would stop a working function has a warning that lists those functions.
@@ -255,11 +256,7 @@ fn at_level(level: Level, functions: [Function], faults: [Fault]) -> Text? {
     function => readiness.level(backups.count(function, faults), function.required) == level
   )
   if found.is_empty() { return none }
-  "{quoted(found)} {if found.size == 1 { "has" } else { "have" }}"
-}
-
-fn quoted(functions: [Function]) -> Text {
-  in_words(functions.map(function => "“{function.name}”"))
+  "{quoted_names(found)} {if found.size == 1 { "has" } else { "have" }}"
 }
 
 fn note(site: Observatory, night: Day) -> List<Line> {
@@ -312,7 +309,7 @@ fn warning(part: PartId, plant: Plant, faults: [Fault]) -> Line {
   )
   Line {
     lead: serving_name(part, plant, faults, article: "The"),
-    text: "would stop {quoted(stopped)}",
+    text: "would stop {quoted_names(stopped)}",
     is_warning: true,
   }
 }

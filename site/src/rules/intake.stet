@@ -6,7 +6,8 @@ import ./defects { Decision, Defect, Report }
 import ./logbook { DefectId, Logbook, Refusal }
 import ./mentions { Mention }
 import ./observatory { Observatory }
-import ./plant { PartId, Plant, tidy }
+import ./plant { PartId, Plant }
+import ./words { tidy }
 
 // The ticket may be left blank. `meant` is as in a Mention.
 pub data Slip {

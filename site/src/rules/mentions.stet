@@ -2,7 +2,8 @@
 // while the form is open, and its old name would then pass for new equipment, with nothing wrong
 // with it.
 import text_search
-import ./plant { Part, PartId, Plant, name_key }
+import ./plant { Part, PartId, Plant }
+import ./words { name_key }
 
 // `meant` is the part that had the name when it was entered.
 pub data Mention { name: Text, meant: PartId? = none }

@@ -2,7 +2,8 @@
 // name.
 import ./logbook { Refusal }
 import ./mentions { Mention }
-import ./plant { Function, Need, Plant, Required, Role, Way, name_key, tidy }
+import ./plant { Function, Need, Plant, Required, Role, Way }
+import ./words { name_key, tidy }
 
 // A row's number tells it from the others while rows are added and removed.
 pub data WayRow { key row: Int, role: Role, parts: List<Mention> = [], note: Text = "" }

@@ -1,7 +1,7 @@
 // What the observatory's vital functions depend on. A function has several needs, each of which can
 // be met in one or more ways, and a way takes all of its parts. Ways may share parts.
 import json { Json }
-import text_search
+import ./words { in_words, name_key, quoted, tidy, tidying_keeps_the_key }
 
 pub const most_backups = 3
 
@@ -38,6 +38,11 @@ pub fn Need.uses(self, part: PartId) -> Bool { @ways.any(way => way.parts.has(pa
 
 pub fn Function.uses(self, part: PartId) -> Bool { @needs.any(need => need.uses(part)) }
 
+// As in: “Close the dome” and “Call for help”.
+pub fn quoted_names(functions: [Function]) -> Text {
+  in_words(quoted(functions.map(function => function.name)))
+}
+
 pub data Part { key id: PartId, name: Text }
 
 // A plant never uses an id twice, so an old defect can't come to stand for a new part. But Undo and
@@ -72,43 +77,6 @@ pub spec fn Plant.lists_parts_for(self, need: Need) -> Bool {
     every part in way.parts { @has_part(part) }
   }
 }
-
-// People type the same name in different ways, so case, accents and extra spaces don't count.
-pub fn name_key(name: Str) -> Text { text_search.fold(tidy(name)) }
-
-// Leaves one plain space between words. Pasted text often has no-break spaces, and ones with no
-// width.
-pub fn tidy(text: Str) -> Text { Text.from_chars(tidied(text.char_list())) }
-
-fn tidied(chars: [Char]) -> List<Char> {
-  claim is_spaced_plainly(result) and result.last() != ' '
-  claim if is_spaced_plainly(chars) and chars.last() != ' ' { result == chars }
-
-  var kept = List<Char>()
-  for char in chars {
-    if has_no_width(char) { continue }
-    if not char.is_space() {
-      kept.push(char)
-    } else if not kept.is_empty() and kept.last() != ' ' {
-      kept.push(' ')
-    }
-  }
-
-  if kept.last() == ' ' { _ = kept.pop() }
-  kept
-}
-
-pub fn has_no_width(char: Char) -> Bool { Int(char) is 0x200b..=0x200d | 0x2060 | 0xfeff }
-
-spec fn is_spaced_plainly(chars: [Char]) -> Bool {
-  every at, char in chars {
-    not has_no_width(char)
-      and if char.is_space() { char == ' ' and at > 0 and chars[at - 1] != ' ' }
-  }
-}
-
-// A name is saved tidied, and is still found as it was typed.
-pub proof fn tidying_keeps_the_key(name: Str) { claim name_key(tidy(name)) == name_key(name) }
 
 pub fn Plant.part_name(self, id: PartId) -> Text {
   @parts.first_where(part => part.id == id)?.name else "Unknown equipment"
@@ -212,15 +180,6 @@ test "a part is found however its name is typed" {
   id = plant.find_or_add_part(" Cúpula  motor ")
   expect plant.find_or_add_part("cupula MOTOR") == id and plant.part_name(id) == "Cúpula motor"
   expect plant.find_or_add_part("Cúpula motor 2") != id
-}
-
-test "no kind of space tells two names apart" {
-  for code in 0..0x10000 {
-    unseen = Char.of(code) else continue
-    if not "{unseen}".is_blank() { continue }
-    expect tidy("{unseen}Ion {unseen} pump{unseen}") == "Ion pump" and tidy("{unseen}") == ""
-    expect tidy("Ion{unseen}pump") == if unseen.is_space() { "Ion pump" } else { "Ionpump" }
-  }
 }
 
 test "a function moves to just above another, and the rest keep their order" {

@@ -4,7 +4,8 @@ import ./days { Day }
 import ./defects { Decision, Defect, Measure }
 import ./logbook { Refusal }
 import ./mentions { Mention }
-import ./plant { Plant, tidy }
+import ./plant { Plant }
+import ./words { tidy }
 
 pub table Choice | label: Str {
   fix            | "Fix today"

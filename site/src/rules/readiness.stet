@@ -23,14 +23,6 @@ pub table describe(count: Backups) -> Str {
   else => "3+ backups"
 }
 
-// "a", "a and b", "a, b and c".
-pub fn in_words(items: [Text], last_word: Str = "and", separator: Str = ", ") -> Text {
-  claim every item in items { result.contains(item) }
-
-  if items.size < 2 { return items.join("") }
-  "{items[..items.size - 1].join(separator)} {last_word} {items[items.size - 1]}"
-}
-
 // What does a part's job, and so could fail next. A covered part is already out, so that's its
 // cover.
 pub fn serving_name(part: PartId, plant: Plant, faults: [Fault], article: Str = "the") -> Text {
@@ -48,4 +40,3 @@ fn has_cover(part: PartId, faults: [Fault]) -> Bool {
 }
 
 expect level(0, 0) == :ready and level(-1, 0) == :lost and level(1, 2) == :short
-expect in_words(["a"]) == "a" and in_words(["a", "b", "c"], last_word: "or") == "a, b or c"

@@ -4,7 +4,8 @@
 import ./defects { Defect }
 import ./logbook { DefectId, Logbook }
 import ./observatory { Observatory }
-import ./plant { Plant, name_key }
+import ./plant { Plant }
+import ./words { name_key }
 
 pub data Sighting { id: DefectId, defect: Defect, equipment: Text }
 

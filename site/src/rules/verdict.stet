@@ -5,7 +5,8 @@ import ./days { Day }
 import ./defects { Decision, Defect }
 import ./logbook { DefectId, Logbook, Refusal, omission }
 import ./plant { Plant }
-import ./readiness { describe, in_words }
+import ./readiness { describe }
+import ./words { in_words }
 
 pub type Reply = yes | no | question
 pub data Verdict { reply: Reply, headline: Text, reasons: List<Text>, advice: List<Text> = [] }

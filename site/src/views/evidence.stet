@@ -7,6 +7,7 @@ import ../rules/faults { Fault }
 import ../rules/plant { Plant, Required }
 import ../rules/readiness
 import ../rules/verdict { Verdict }
+import ../rules/words { in_words }
 
 pub view Answer(verdict: Verdict) {
   <div
@@ -52,10 +53,7 @@ pub view Working(impact: Impact, night: Str, faults: [Fault], plant: Plant, chil
       } else {
         "One more failure would stop it: "
         <strong>
-          {readiness.in_words(
-            readiness.serving_names(impact.critical, plant, faults),
-            last_word: "or",
-          )}
+          {in_words(readiness.serving_names(impact.critical, plant, faults), last_word: "or")}
         </strong>
         "."
       }

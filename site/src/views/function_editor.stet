@@ -9,6 +9,7 @@ import ../rules/backups
 import ../rules/outline { NeedRow, Outline, WayRow }
 import ../rules/plant { Function, Role, most_backups }
 import ../rules/readiness
+import ../rules/words { in_words }
 
 pub view FunctionEditor(initial: Outline, on.close) {
   var outline = copy initial
@@ -175,7 +176,7 @@ fn preview(outline: Outline) -> (readiness.Level?, Text) {
   critical = backups.critical_parts(function, []).map(part => plant.part_name(part))
   var text = "With nothing broken, it has {readiness.describe(count)}."
   if not critical.is_empty() {
-    text.add(" It can't do without {readiness.in_words(critical, last_word: "or")}.")
+    text.add(" It can't do without {in_words(critical, last_word: "or")}.")
   }
 
   (readiness.level(count, function.required), text)

@@ -11,6 +11,7 @@ import ../rules/faults { Fault, serves }
 import ../rules/outline { Outline }
 import ../rules/plant { Function, PartId }
 import ../rules/readiness
+import ../rules/words { in_words }
 
 pub view FunctionsScreen() {
   var imagined = List<PartId>()
@@ -61,7 +62,7 @@ pub view FunctionsScreen() {
     <div class="pretending" role="status">
       <Icon name={icons.flask_conical}/>
       <span>
-        "Imagining the loss of {readiness.in_words(readiness.serving_names(@imagined, desk.plant, desk.faults))}"
+        "Imagining the loss of {in_words(readiness.serving_names(@imagined, desk.plant, desk.faults))}"
       </span>
       <button class="small" on.click={@imagined = []}>"Stop imagining"</button>
     </div>

@@ -7,8 +7,7 @@ import ../desk
 import ../rules/columns { DateChoice, Layout }
 import ../rules/days
 import ../rules/defect_list { Answers, Review, Row, Ruling, Tally }
-import ../rules/plant { name_key }
-import ../rules/readiness { in_words }
+import ../rules/words { in_words, name_key }
 
 const sample = "ticket,equipment,defect,reported\nD-120,Ion pump,Pressure is creeping up,\nD-121,Dome UPS,Fails its load test,\n"
 

@@ -4,7 +4,8 @@ import widgets/combobox { MultiSelect, Option }
 import widgets/dialog
 import ../desk
 import ../rules/mentions { Mention, is_within_a_name, suggestions }
-import ../rules/plant { Part, name_key, tidy }
+import ../rules/plant { Part }
+import ../rules/words { name_key, tidy }
 
 pub view PartPicker(
   label: Str,

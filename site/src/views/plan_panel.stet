@@ -10,7 +10,8 @@ import ../rules/days
 import ../rules/hours
 import ../rules/logbook { DefectId }
 import ../rules/outages { Repair }
-import ../rules/readiness { describe, in_words }
+import ../rules/plant { quoted_names }
+import ../rules/readiness { describe }
 
 pub view PlanPanel(on.pick: DefectId) {
   live minutes_left = clock.daylight.minutes_left(desk.site.work_ends)
@@ -58,7 +59,7 @@ view Schedule(plan: DayPlan, minutes_left: Int, on.pick: DefectId) {
             <Step
               class="proposed"
               repair={it.repair}
-              purpose="for {in_words(it.helps.map(function => "“{function.name}”"))}"
+              purpose="for {quoted_names(it.helps)}"
               on.pick={on.pick(it.repair.id)}
             />
           }

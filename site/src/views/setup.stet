@@ -13,7 +13,8 @@ import ../rules/copies
 import ../rules/days
 import ../rules/example
 import ../rules/observatory { Observatory }
-import ../rules/plant { Plant, tidy }
+import ../rules/plant { Plant }
+import ../rules/words { tidy }
 import ../screens
 
 var is_open = false

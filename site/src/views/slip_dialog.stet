@@ -10,7 +10,7 @@ import ../rules/faults { depends_on }
 import ../rules/intake { Slip }
 import ../rules/logbook { DefectId, Refusal }
 import ../rules/mentions { Mention }
-import ../rules/readiness
+import ../rules/plant { quoted_names }
 
 pub view ReportDialog(on.filed: DefectId, on.close) {
   var slip = Slip { date: days.date(desk.today) }
@@ -128,12 +128,10 @@ fn dependents(equipment: Mention) -> Text {
   if equipment.name.is_blank() { return "It counts as out until the repair is marked done." }
   part = desk.plant.find_part(equipment.name)
     else return "This is new equipment, so no vital function depends on it. Check the spelling."
-  names = desk.plant.functions
-    .filter(function => depends_on(function, part, desk.faults))
-    .map(function => "“{function.name}”")
-  if names.is_empty() {
+  functions = desk.plant.functions.filter(function => depends_on(function, part, desk.faults))
+  if functions.is_empty() {
     "No vital function depends on it."
   } else {
-    "Needed by {readiness.in_words(names)}."
+    "Needed by {quoted_names(functions)}."
   }
 }
