@@ -2,10 +2,8 @@
 import json
 import random
 import test_tabs { BrowserTab, css, open_tab }
-import ./rules/days
 import ./rules/defects { Decision, Measure }
-import ./rules/fixtures { drawn_logbook, plant_requiring }
-import ./rules/intake { Slip }
+import ./rules/fixtures { drawn_logbook, file_report, plant_requiring }
 import ./rules/logbook { Logbook }
 import ./rules/observatory { Observatory }
 import ./rules/plant { Function, Need, Way }
@@ -316,7 +314,7 @@ test "an estimate that's given meanwhile doesn't stop the cover, and is kept" {
 // Its one function needs the one part, so it can be covered only if it requires no backup.
 fn with_one_defect(equipment: Str, is_coverable: Bool) -> Observatory {
   var site = Observatory("Small")
-  Slip { equipment, title: "No heat", date: days.date(first_day) }.file_in(edit site)
+  file_report(edit site, equipment, "No heat", first_day)
   needs: List<Need> = [Need { name: "Heat", ways: [Way { role: :main, parts: [0] }] }]
   id = site.plant.new_id()
   site.plant.functions.push(Function {
@@ -346,8 +344,7 @@ fn make(change: Change, edit site: Observatory, is_coverable: Bool) {
   coat = Measure { what: "Coat", relies_on: [0], until: first_day + 1 }
   match change {
     :estimated => site.decide(0, :estimate(60, first_day + 2), first_day)
-    :another_reported =>
-      Slip { equipment: "Lamp", title: "Dim", date: days.date(first_day) }.file_in(edit site)
+    :another_reported => file_report(edit site, "Lamp", "Dim", first_day)
     :recased => site.plant.parts[0].name = "CONTROL ROOM HEATER"
     :retitled => site.decide(0, :correct("Smoke", 0), first_day)
     :moved => site.decide(0, :correct("No heat", site.plant.find_or_add_part("Motor")), first_day)

@@ -1,7 +1,6 @@
 // Typing the name of equipment, in any field.
 import test_tabs { BrowserTab, css }
-import ./rules/days
-import ./rules/intake { Slip }
+import ./rules/fixtures { file_report }
 import ./rules/observatory { Observatory }
 import ./steps {
   add_chip, begin_function, chips, edit_function, field, first_day, headline, open_example,
@@ -142,7 +141,7 @@ const spellings: [(Str, Str); 6] = [
 fn open_with_defect_in(equipment: Str) -> BrowserTab {
   var site = Observatory("Alike")
   _ = site.plant.find_or_add_parts(listed.map(name => Text(name)))
-  Slip { equipment, title: "Dead", date: days.date(first_day) }.file_in(edit site)
+  file_report(edit site, equipment, "Dead", first_day)
   open_with(site)
 }
 

@@ -1,9 +1,8 @@
 import ./days { Day }
 import ./defects { Decision, Measure }
 import ./example
-import ./fixtures { today }
+import ./fixtures { file_report, today }
 import ./hours { Work }
-import ./intake { Slip }
 
 fn saved() -> Text { json.encode(example.observatory(today)) }
 
@@ -89,9 +88,7 @@ test "an old copy names a repair and a new name that it lacks" {
 
 fn with_reports(reports: [(Str, Str)]) -> Observatory {
   var site = example.observatory(today)
-  for (equipment, title) in reports {
-    Slip { equipment, title, date: days.date(today) }.file_in(edit site)
-  }
+  for (equipment, title) in reports { file_report(edit site, equipment, title, today) }
 
   site
 }
@@ -117,7 +114,7 @@ test "a lost report is named even if it's repaired, or the copy's has another da
   var here = with_reports([("Ion pump", "Noisy")])
   here.decide(10, :mark_done, today)
   var copied = example.observatory(today)
-  Slip { equipment: "Ion pump", title: "Leaks", date: days.date(today - 1) }.file_in(edit copied)
+  file_report(edit copied, "Ion pump", "Leaks", today - 1)
   expect losses(here, copied).displaced
     == [Wording { ticket: "LOCAL-1", equipment: "Ion pump", title: "Noisy" }]
 }
@@ -138,7 +135,7 @@ type Step =
 fn carry_out(step: Step, edit site: Observatory, edit day: Day) {
   match step {
     :wait(nights) => day += nights
-    :report(equipment, title) => Slip { equipment, title, date: days.date(day) }.file_in(edit site)
+    :report(equipment, title) => file_report(edit site, equipment, title, day)
     :defer(id, nights, reason) => site.decide(id, :defer(day + nights, reason), day)
     :cover(id, nights, is_measure_only) => {
       measure = Measure { what: "Rope", relies_on: [site.plant.parts[id].id], until: day + nights }

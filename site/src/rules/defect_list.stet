@@ -9,6 +9,7 @@ import ./defects { Defect }
 import ./ditto
 import ./intake { Slip }
 import ./logbook { DefectId, Logbook }
+import ./mentions { Mention }
 import ./observatory { Observatory }
 import ./plant { PartId, Plant }
 import ./words { name_key, tidy }
@@ -96,7 +97,7 @@ spec fn is_on_record(slip: Slip, site: Observatory) -> Bool {
 spec fn is_record_of(slip: Slip, defect: Defect, plant: Plant) -> Bool {
   opaque
   slip.is_filed_as(defect, plant)
-    or (plant.is_called(defect.report.part, slip.equipment)
+    or (plant.is_called(defect.report.part, slip.equipment.name)
       and if slip.ticket.is_empty() {
         defect.is_open() and name_key(defect.report.title) == name_key(slip.title)
       } else {
@@ -134,9 +135,9 @@ spec fn is_ruled(
 
 // The plant has the equipment that the slip stands for, or the crew has said that it's new.
 spec fn is_vouched_for(slip: Slip, matches: Matches, plant: Plant) -> Bool {
-  plant.has_name(with_match(slip, matches).equipment)
-    or (matches.get(name_key(slip.equipment)) is some(chosen)
-      and name_key(chosen) == name_key(slip.equipment))
+  plant.has_name(with_match(slip, matches).equipment.name)
+    or (matches.get(name_key(slip.equipment.name)) is some(chosen)
+      and name_key(chosen) == name_key(slip.equipment.name))
 }
 
 // The two have one ticket, but aren't in the same words.
@@ -302,15 +303,16 @@ fn line_at_odds(earlier: [(Span, Slip)], slip: Slip) -> Int? {
 }
 
 fn with_match(slip: Slip, matches: Matches) -> Slip {
-  Slip { ..slip, equipment: matches.get(name_key(slip.equipment)) else slip.equipment }
+  name = matches.get(name_key(slip.equipment.name)) else slip.equipment.name
+  Slip { ..slip, equipment: Mention { ..slip.equipment, name } }
 }
 
 // A name that's matched to itself is new equipment. Any other match has to be in the plant, which
 // another tab may have changed since it was chosen.
 fn is_recognized(slip: Slip, matches: Matches, plant: Plant) -> Bool {
-  chosen =
-    matches.get(name_key(slip.equipment)) else return plant.find_part(slip.equipment) is not none
-  name_key(chosen) == name_key(slip.equipment) or plant.find_part(chosen) is not none
+  chosen = matches.get(name_key(slip.equipment.name))
+    else return plant.find_part(slip.equipment.name) is not none
+  name_key(chosen) == name_key(slip.equipment.name) or plant.find_part(chosen) is not none
 }
 
 data Sheet { layout: Layout, lines: List<(Span, Slip)> }
@@ -359,7 +361,7 @@ fn read_table(text: Str, dates: DateChoice?, today: Day) -> Sheet {
     date = cell_at(layout.date_at, reader.row)
     slip = Slip {
       ticket: cell_at(layout.ticket_at, reader.row),
-      equipment: cell_at(layout.equipment_at, reader.row),
+      equipment: Mention { name: cell_at(layout.equipment_at, reader.row) },
       title: cell_at(layout.defect_at, reader.row),
       date: if date.is_empty() { days.date(today) } else { time.Date.parse(date) },
     }
@@ -388,7 +390,7 @@ fn examine(
 
   if slip.problem(today) is some(problem) { return :problem(problem) }
   if is_unknown { return :unknown_equipment }
-  part = site.plant.find_part(slip.equipment)
+  part = site.plant.find_part(slip.equipment.name)
   id = twin_of(slip, part, site.logbook) else return :fresh
   twin = site.logbook.defects[id]
   if twin.report.part != part {

@@ -135,7 +135,7 @@ test "every row is read, whatever its cells hold" (picks: List<(TitleNumber, Boo
     title = awkward_titles[picks[at].0].replace("\n", " ").replace("  ", " ")
     expect slip == Slip {
       ticket: "T-{at}",
-      equipment: "Ion pump",
+      equipment: Mention { name: "Ion pump" },
       title: title.trim(),
       date: days.date(today),
     }
@@ -312,7 +312,7 @@ test "each thing is read from its best heading, and every other column is named"
   expect sheet.lines.map(line => line.1) == [
     Slip {
       ticket: cells[0],
-      equipment: cells[1],
+      equipment: Mention { name: cells[1] },
       title: cells[2],
       date: days.date(today - (best[3] else 0)),
     },

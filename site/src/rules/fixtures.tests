@@ -4,7 +4,10 @@ import json
 import random
 import ./days { Day }
 import ./defects { Decision, Measure, Report }
+import ./intake { Slip }
 import ./logbook { Logbook }
+import ./mentions { Mention }
+import ./observatory { Observatory }
 import ./plant { Function, Need, Part, PartId, Plant, Required, Way }
 
 pub const today: Day = 20_826  // Friday 8 January 2027.
@@ -63,6 +66,11 @@ pub fn plant_requiring(required: Required) -> Plant {
     functions: (functions() + [help]).map(function => Function { ..function, required }),
     next_id: 9,
   }
+}
+
+// Reports a defect with no ticket. The equipment may be new.
+pub fn file_report(edit site: Observatory, equipment: Str, title: Str, day: Day) {
+  Slip { equipment: Mention { name: equipment }, title, date: days.date(day) }.file_in(edit site)
 }
 
 // Puts a decision in the logbook unchecked, as saved data may have it. That can hold a measure

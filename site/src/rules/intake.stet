@@ -9,42 +9,38 @@ import ./observatory { Observatory }
 import ./plant { PartId, Plant }
 import ./words { tidy }
 
-// The ticket may be left blank. `meant` is as in a Mention.
+// The ticket may be left blank.
 pub data Slip {
   ticket: Text = "",
-  equipment: Text = "",
+  equipment: Mention = Mention { name: "" },
   title: Text = "",
   date: time.Date?,
-  meant: PartId? = none,
 }
 
 pub fn Slip.of(defect: Defect, plant: Plant) -> Slip {
   report = defect.report
   Slip {
     ticket: report.ticket,
-    equipment: plant.part_name(report.part),
+    equipment: Mention.of(report.part, plant),
     title: report.title,
     date: days.date(report.date),
-    meant: report.part,
   }
 }
-
-pub fn Slip.mention(self) -> Mention { Mention { name: @equipment, meant: @meant } }
 
 pub fn Slip.correction(self, edit plant: Plant) -> Decision {
   claim plant.extends(old plant)
   claim if (old plant).is_consistent() { plant.is_consistent() }
-  claim fails == @mention().is_renamed(old plant)
+  claim fails == @equipment.is_renamed(old plant)
   claim if succeeds {
-    result is :correct(_, part) and plant.is_called(part, @equipment)
+    result is :correct(_, part) and plant.is_called(part, @equipment.name)
   }
 
-  if @mention().is_renamed(plant) { fail Refusal.renamed }
-  :correct(tidy(@title), plant.find_or_add_part(@equipment))
+  if @equipment.is_renamed(plant) { fail Refusal.renamed }
+  :correct(tidy(@title), plant.find_or_add_part(@equipment.name))
 }
 
 pub fn Slip.problem(self, today: Day) -> Str? {
-  if @equipment.is_blank() { return "Say which equipment is out." }
+  if @equipment.name.is_blank() { return "Say which equipment is out." }
   if @title.is_blank() { return "Say what's wrong with it." }
   date = @date else return "Give the date it was reported, as in 2027-01-08."
 
@@ -54,7 +50,7 @@ pub fn Slip.problem(self, today: Day) -> Str? {
 
 pub spec fn Slip.is_filed_as(self, defect: Defect, plant: Plant) -> Bool {
   defect == Defect { report: defect.report }
-    and plant.is_called(defect.report.part, @equipment)
+    and plant.is_called(defect.report.part, @equipment.name)
     and defect.report.title == tidy(@title)
     and @date?.day_number() == defect.report.date
     and (@ticket.is_blank() or defect.report.ticket == tidy(@ticket))
@@ -64,19 +60,19 @@ pub spec fn Slip.is_filed_as(self, defect: Defect, plant: Plant) -> Bool {
 pub fn Slip.file_in(self, edit site: Observatory, reserved: [Text] = []) -> ignorable DefectId {
   claim site.extends(old site)
   claim if (old site).is_consistent() { site.is_consistent() }
-  claim if (old site).plant.has_name(@equipment) { site.plant == (old site).plant }
+  claim if (old site).plant.has_name(@equipment.name) { site.plant == (old site).plant }
   claim site.logbook.defects.size == (old site).logbook.defects.size + if succeeds { 1 } else { 0 }
   claim if succeeds {
     result == (old site).logbook.defects.size
       and @is_filed_as(site.logbook.defects[result], site.plant)
   }
 
-  claim if @mention().is_renamed((old site).plant) { fails }
+  claim if @equipment.is_renamed((old site).plant) { fails }
 
-  if @mention().is_renamed(site.plant) { fail Refusal.renamed }
+  if @equipment.is_renamed(site.plant) { fail Refusal.renamed }
   date = @date else panic("a slip is checked before it's filed")
   ticket = if @ticket.is_blank() { local_ticket(site.logbook, reserved) } else { tidy(@ticket) }
-  part = site.plant.find_or_add_part(@equipment)
+  part = site.plant.find_or_add_part(@equipment.name)
   site.logbook.report(Report { ticket, title: tidy(@title), part, date: date.day_number() })
 }
 

@@ -163,7 +163,7 @@ view Columns(layout: Layout, on.choose: DateChoice?) {
 }
 
 view Reviewed(row: Row, is_dated: Bool, edit answers: Answers) {
-  live name = row.slip.equipment
+  live name = row.slip.equipment.name
 
   fn choose(equipment: Str) {
     if equipment.is_empty() {

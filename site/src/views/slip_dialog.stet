@@ -81,7 +81,7 @@ view SlipDialog(
   var first = copy @slip
   live matches = desk.plant.parts
     .map(part => part.name)
-    .filter(name => text_search.contains(name, @slip.equipment))
+    .filter(name => text_search.contains(name, @slip.equipment.name))
 
   task guard_work {
     run while @slip != @first
@@ -90,8 +90,7 @@ view SlipDialog(
   }
 
   fn name_equipment(name: Str) {
-    @slip.equipment = name
-    @slip.meant = desk.plant.find_part(name)
+    @slip.equipment = Mention { name, meant: desk.plant.find_part(name) }
   }
 
   <dialog.AlertDialog aria-label={title} on.close={on.close()}>
@@ -102,14 +101,14 @@ view SlipDialog(
         <Combobox
           aria-label="Equipment"
           autofocus
-          text={@slip.equipment}
+          text={@slip.equipment.name}
           options={@matches}
           on.input={name_equipment(value)}
           on.pick={name_equipment(value)}
         >
           view row(name) { {name} }
         </Combobox>
-        <small class="muted" id="dependents">{dependents(@slip.mention())}</small>
+        <small class="muted" id="dependents">{dependents(@slip.equipment)}</small>
       </div>
       <label>"What's wrong" <input value={edit @slip.title}/></label>
       children()
