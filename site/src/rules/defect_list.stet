@@ -1,18 +1,16 @@
 // Reads a list of open defects from a tracker or a spreadsheet. A defect that's left out would make
 // a broken part look sound, so a list is loaded only when every row of it is understood.
-import csv
 import text_search
-import time
 import ./columns { DateChoice, Layout }
 import ./days { Day }
 import ./defects { Defect }
-import ./ditto
 import ./intake { Slip }
 import ./logbook { DefectId, Logbook }
 import ./mentions { Mention }
 import ./observatory { Observatory }
 import ./plant { PartId, Plant }
-import ./words { name_key, tidy }
+import ./sheet { Row, Sheet, Unreadable }
+import ./words { name_key }
 
 // What the crew says of a ticket that the list has as open, and that's marked done here.
 pub table Ruling | label: Str       | label_for_all: Str {
@@ -27,12 +25,8 @@ pub type Finding =
   | marked_done(DefectId, Ruling?)
   | problem(Text)
 
-// The lines of the list that a row was read from.
-pub data Span { first: Int, last: Int }
-
-pub data Row { key span: Span, slip: Slip, finding: Finding }
-pub data Review { layout: Layout = Layout {}, rows: List<Row> = [] }
-pub data Unreadable { message: Text }
+pub data Judgment { row: Row, finding: Finding }
+pub data Review { layout: Layout = Layout {}, judgments: List<Judgment> = [] }
 
 // The equipment that the crew has chosen for each unknown name, by the name's key.
 pub type Matches = Map<Text, Text>
@@ -56,8 +50,11 @@ pub fn Answers.rule_on(edit self, slip: Slip, ruling: Ruling) {
 // How many defects a list brings to the queue.
 pub data Tally { added: Int = 0, reopened: Int = 0 }
 
-pub fn Tally.of(rows: [Row]) -> Tally {
-  Tally { added: rows.count(row => row.finding == :fresh), reopened: Set.of(to_reopen(rows)).size }
+pub fn Tally.of(judgments: [Judgment]) -> Tally {
+  Tally {
+    added: judgments.count(it => it.finding == :fresh),
+    reopened: Set.of(to_reopen(judgments)).size,
+  }
 }
 
 pub fn Tally.total(self) -> Int { @added + @reopened }
@@ -67,8 +64,8 @@ pub fn Tally.in_words(self, place: Str = "") -> Text {
   if @reopened > 0 { "{added}, and {@reopened} reopened" } else { added }
 }
 
-fn to_reopen(rows: [Row]) -> List<DefectId> {
-  rows.filter_map(row => if row.finding is :marked_done(id, some(:reopen)) {
+fn to_reopen(judgments: [Judgment]) -> List<DefectId> {
+  judgments.filter_map(it => if it.finding is :marked_done(id, some(:reopen)) {
     some(id)
   } else {
     none
@@ -77,15 +74,17 @@ fn to_reopen(rows: [Row]) -> List<DefectId> {
 
 pub fn review(text: Str, answers: Answers, site: Observatory, today: Day) -> Review {
   var trial = copy site
-  sheet = read(text, answers.dates, today)
-  Review { layout: sheet.layout, rows: file_rows(sheet.lines, answers, edit trial, today) }
+  Sheet { layout, rows } = sheet.read(text, answers.dates, today)
+  Review { layout, judgments: file_rows(rows, answers, edit trial, today) }
 }
 
 pub fn Review.is_ready(self) -> Bool {
-  @layout.is_settled() and @rows.all(row => row.is_understood())
+  @layout.is_settled() and @judgments.all(it => it.is_understood())
 }
 
-pub fn Row.is_understood(self) -> Bool { @finding is :fresh | :known | :marked_done(_, some(_)) }
+pub fn Judgment.is_understood(self) -> Bool {
+  @finding is :fresh | :known | :marked_done(_, some(_))
+}
 
 // The logbook has the slip's defect, and it's open.
 spec fn is_on_record(slip: Slip, site: Observatory) -> Bool {
@@ -147,10 +146,10 @@ fn are_at_odds(one: Slip, other: Slip) -> Bool {
     and name_key(one.title) != name_key(other.title)
 }
 
-spec fn gives_each_defect_its_own_ticket(lines: [(Span, Slip)]) -> Bool {
+spec fn gives_each_defect_its_own_ticket(rows: [Row]) -> Bool {
   opaque
-  every at, line in lines {
-    every earlier in lines[..at] { not are_at_odds(earlier.1, line.1) }
+  every at, row in rows {
+    every earlier in rows[..at] { not are_at_odds(earlier.slip, row.slip) }
   }
 }
 
@@ -170,8 +169,8 @@ pub fn load(text: Str, answers: Answers, edit site: Observatory, today: Day) -> 
     defect == was
       or (not was.is_open()
         and defect == was.after(:reopen, today)
-        and any line in read(text, answers.dates, today).lines {
-          is_ruled(was, :reopen, line.1, answers, site.plant)
+        and any row in sheet.read(text, answers.dates, today).rows {
+          is_ruled(was, :reopen, row.slip, answers, site.plant)
         })
   }
 
@@ -183,98 +182,100 @@ pub fn load(text: Str, answers: Answers, edit site: Observatory, today: Day) -> 
   // it's repaired. Its row is left out or stays done, or a misspelled name passes for new
   // equipment.
   claim if succeeds {
-    every line in read(text, answers.dates, today).lines {
-      is_vouched_for(line.1, answers.matches, (old site).plant)
-        and (is_on_record(with_match(line.1, answers.matches), site)
+    every row in sheet.read(text, answers.dates, today).rows {
+      is_vouched_for(row.slip, answers.matches, (old site).plant)
+        and (is_on_record(with_match(row.slip, answers.matches), site)
           or any defect in site.logbook.defects {
-            is_ruled(defect, :repaired, line.1, answers, site.plant)
+            is_ruled(defect, :repaired, row.slip, answers, site.plant)
           })
     }
   }
 
   // Nor do two different defects share one record, where a single repair would close both.
   claim if succeeds {
-    gives_each_defect_its_own_ticket(read(text, answers.dates, today).lines)
+    gives_each_defect_its_own_ticket(sheet.read(text, answers.dates, today).rows)
   }
 
-  Sheet { layout, lines } = read(text, answers.dates, today)
+  Sheet { layout, rows } = sheet.read(text, answers.dates, today)
   if not layout.is_settled() {
     fail Unreadable { message: "Choose the column with the dates first." }
   }
 
   var trial = copy site
-  rows = file_rows(lines, answers, edit trial, today)
-  if not rows.all(row => row.is_understood()) {
+  judgments = file_rows(rows, answers, edit trial, today)
+  if not judgments.all(it => it.is_understood()) {
     fail Unreadable { message: "Some rows still need attention." }
   }
 
-  ids = to_reopen(rows)
+  ids = to_reopen(judgments)
   prove every id, was in (old site).logbook.defects {
     if ids.has(id) {
-      any line in lines { is_ruled(was, :reopen, line.1, answers, trial.plant) }
+      any row in rows { is_ruled(was, :reopen, row.slip, answers, trial.plant) }
     }
   }
 
   trial.logbook.reopen(ids)
 
-  prove every at, row in rows {
-    if row.finding is :marked_done(id, some(:repaired)) {
-      is_ruled(trial.logbook.defects[id], :repaired, lines[at].1, answers, trial.plant)
+  prove every at, judgment in judgments {
+    if judgment.finding is :marked_done(id, some(:repaired)) {
+      is_ruled(trial.logbook.defects[id], :repaired, rows[at].slip, answers, trial.plant)
     } else {
-      is_on_record(with_match(lines[at].1, answers.matches), trial)
+      is_on_record(with_match(rows[at].slip, answers.matches), trial)
     }
   }
 
   site = trial
-  Tally.of(rows)
+  Tally.of(judgments)
 }
 
 // Each fresh row is filed before the next is examined, so that a repeated row is noticed.
-fn file_rows(
-  lines: [(Span, Slip)],
-  answers: Answers,
-  edit site: Observatory,
-  today: Day,
-) -> List<Row> {
+fn file_rows(rows: [Row], answers: Answers, edit site: Observatory, today: Day) -> List<Judgment> {
   claim site.extends(old site)
   claim if (old site).is_consistent() { site.is_consistent() }
   claim site.logbook.defects.size
-    == (old site).logbook.defects.size + result.count(row => row.finding == :fresh)
-  claim result.size == lines.size
-  claim every at, row in result {
-    is_borne_out(row.finding, with_match(lines[at].1, answers.matches), site)
-      and (if row.is_understood() {
-        is_vouched_for(lines[at].1, answers.matches, (old site).plant)
+    == (old site).logbook.defects.size + result.count(it => it.finding == :fresh)
+  claim result.size == rows.size
+  claim every at, judgment in result {
+    is_borne_out(judgment.finding, with_match(rows[at].slip, answers.matches), site)
+      and (if judgment.is_understood() {
+        is_vouched_for(rows[at].slip, answers.matches, (old site).plant)
       })
-      and if row.finding is :marked_done(_, ruling) { ruling == answers.ruling_on(lines[at].1) }
+      and if judgment.finding is :marked_done(_, ruling) {
+        ruling == answers.ruling_on(rows[at].slip)
+      }
   }
 
-  claim if result.all(row => row.is_understood()) { gives_each_defect_its_own_ticket(lines) }
+  claim if result.all(it => it.is_understood()) { gives_each_defect_its_own_ticket(rows) }
 
   plant = copy site.plant
   matches = answers.matches
-  tickets = lines.map(line => line.1.ticket)
-  var rows = List<Row>()
-  for at, (span, slip) in lines {
-    invariant site.extends(old site) and rows.size == at
+  tickets = rows.map(row => row.slip.ticket)
+  var judgments = List<Judgment>()
+  for at, row in rows {
+    invariant site.extends(old site) and judgments.size == at
     invariant if (old site).is_consistent() { site.is_consistent() }
     invariant site.logbook.defects.size
-      == (old site).logbook.defects.size + rows.count(row => row.finding == :fresh)
-    invariant every done, row in rows {
-      is_borne_out(row.finding, with_match(lines[done].1, matches), site)
-        and (if row.is_understood() { is_vouched_for(lines[done].1, matches, plant) })
-        and if row.finding is :marked_done(_, ruling) { ruling == answers.ruling_on(lines[done].1) }
+      == (old site).logbook.defects.size + judgments.count(it => it.finding == :fresh)
+    invariant every done, judgment in judgments {
+      is_borne_out(judgment.finding, with_match(rows[done].slip, matches), site)
+        and (if judgment.is_understood() { is_vouched_for(rows[done].slip, matches, plant) })
+        and if judgment.finding is :marked_done(_, ruling) {
+          ruling == answers.ruling_on(rows[done].slip)
+        }
     }
 
-    invariant every done, row in rows {
-      if row.is_understood() {
-        every earlier in lines[..done] { not are_at_odds(earlier.1, lines[done].1) }
+    invariant every done, judgment in judgments {
+      if judgment.is_understood() {
+        every earlier in rows[..done] { not are_at_odds(earlier.slip, rows[done].slip) }
       }
     }
 
+    slip = row.slip
     matched = with_match(slip, matches)
-    finding = if line_at_odds(lines[..at], slip) is some(earlier) {
-      Finding.problem("Line {earlier} has the same ticket. Give each defect its own, or none.")
+    finding = if row_at_odds(rows[..at], slip) is some(earlier) {
+      Finding.problem(
+        "Line {earlier.span.first} has the same ticket. Give each defect its own, or none."
+      )
     } else {
       examine(matched, not is_recognized(slip, matches, plant), answers, site, today)
     }
@@ -283,23 +284,23 @@ fn file_rows(
       spec before = site
       id = matched.file_in(edit site, reserved: tickets) catch _ { panic("its ticket is free") }
       prove is_record_of(matched, site.logbook.defects[id], site.plant)
-      prove every done, row in rows {
-        is_borne_out(row.finding, with_match(lines[done].1, matches), site)
+      prove every done, judgment in judgments {
+        is_borne_out(judgment.finding, with_match(rows[done].slip, matches), site)
       } by {
-        records_are_kept(row.finding, with_match(lines[done].1, matches), before, site)
+        records_are_kept(judgment.finding, with_match(rows[done].slip, matches), before, site)
       }
     }
 
-    rows.push(Row { span, slip, finding })
+    judgments.push(Judgment { row, finding })
   }
 
-  rows
+  judgments
 }
 
-fn line_at_odds(earlier: [(Span, Slip)], slip: Slip) -> Int? {
-  claim (result is none) == every line in earlier { not are_at_odds(line.1, slip) }
+fn row_at_odds(earlier: [Row], slip: Slip) -> read Row? {
+  claim (result is none) == every row in earlier { not are_at_odds(row.slip, slip) }
 
-  earlier.first_where(line => are_at_odds(line.1, slip))?.0.first
+  earlier.first_where(row => are_at_odds(row.slip, slip))
 }
 
 fn with_match(slip: Slip, matches: Matches) -> Slip {
@@ -314,66 +315,6 @@ fn is_recognized(slip: Slip, matches: Matches, plant: Plant) -> Bool {
     else return plant.find_part(slip.equipment.name) is not none
   name_key(chosen) == name_key(slip.equipment.name) or plant.find_part(chosen) is not none
 }
-
-data Sheet { layout: Layout, lines: List<(Span, Slip)> }
-
-fn read(text: Str, dates: DateChoice?, today: Day) -> Sheet {
-  read_table(text, dates, today) catch e {
-    match e {
-      Unreadable(unreadable) => fail unreadable
-      csv.ParseError(error) => fail Unreadable {
-        message: "That can't be read as a table: {error}.",
-      }
-    }
-  }
-}
-
-fn read_table(text: Str, dates: DateChoice?, today: Day) -> Sheet {
-  separator = csv.guess_separator(text)
-  if ditto.first_line(text, Char(separator)) is some(line) {
-    fail Unreadable {
-      message: "The quote on line {line} looks like a ditto mark. Write the words out instead.",
-    }
-  }
-
-  var reader = csv.reader(text, separator)
-  headings: List<Text> = if reader.next() { reader.row } else { [] }
-  if columns.repeated(headings) is some(heading) {
-    fail Unreadable {
-      message: "The heading “{heading}” appears twice. Rename or remove one of them.",
-    }
-  }
-
-  layout = Layout(headings, dates)
-  if layout.equipment_at is none or layout.defect_at is none {
-    fail Unreadable {
-      message: "The first line has to name the columns, with “equipment” and “defect” among them.",
-    }
-  }
-
-  var slips = List<(Span, Slip)>()
-  while reader.next() {
-    if reader.row.size != headings.size {
-      fail csv.ParseError { line: reader.line, kind: :wrong_cell_count }
-    }
-
-    if reader.row.all(cell => cell.is_blank()) { continue }
-    date = cell_at(layout.date_at, reader.row)
-    slip = Slip {
-      ticket: cell_at(layout.ticket_at, reader.row),
-      equipment: Mention { name: cell_at(layout.equipment_at, reader.row) },
-      title: cell_at(layout.defect_at, reader.row),
-      date: if date.is_empty() { days.date(today) } else { time.Date.parse(date) },
-    }
-
-    line_breaks = reader.row.sum(cell => cell.bytes.count(byte => byte == '\n'))
-    slips.push((Span { first: reader.line, last: reader.line + line_breaks }, slip))
-  }
-
-  Sheet { layout, lines: slips }
-}
-
-fn cell_at(column: Int?, row: [Text]) -> Text { tidy(row[column else return ""]) }
 
 fn examine(
   slip: Slip,

@@ -6,29 +6,33 @@ import ./unsaved
 import ../desk
 import ../rules/columns { DateChoice, Layout }
 import ../rules/days
-import ../rules/defect_list { Answers, Review, Row, Ruling, Tally }
+import ../rules/defect_list { Answers, Finding, Review, Ruling, Tally }
+import ../rules/sheet { Row }
 import ../rules/words { in_words, name_key }
 
 const sample = "ticket,equipment,defect,reported\nD-120,Ion pump,Pressure is creeping up,\nD-121,Dome UPS,Fails its load test,\n"
 
-fn review(text: Str, answers: Answers) -> (Review, Text?) {
-  if text.is_blank() { return (Review {}, none) }
-  reviewed = defect_list.review(text, answers, desk.site, desk.today) catch unreadable {
-    return (Review {}, unreadable.message)
+// What the page makes of the text. If it can't be read at all, there's a problem and no rows.
+data Reading { review: Review = Review {}, problem: Text? = none }
+
+fn reading_of(text: Str, answers: Answers) -> Reading {
+  if text.is_blank() { return Reading {} }
+  review = defect_list.review(text, answers, desk.site, desk.today) catch unreadable {
+    return Reading { problem: unreadable.message }
   }
 
-  (reviewed, none)
+  Reading { review }
 }
 
 pub view LoadDialog(on.close) {
   var text = ""
   var answers = Answers {}
-  live reviewed = review(@text, @answers)
-  live rows = @reviewed.0.rows
-  live layout = @reviewed.0.layout
-  live coming = Tally.of(@rows).total()
-  live disputed = @rows.filter(row => row.finding is :marked_done(_, _))
-  live unclear = @rows.count(row => not row.is_understood())
+  live reading = reading_of(@text, @answers)
+  live judgments = @reading.review.judgments
+  live layout = @reading.review.layout
+  live coming = Tally.of(@judgments).total()
+  live disputed = @judgments.filter(it => it.finding is :marked_done(_, _))
+  live unclear = @judgments.count(it => not it.is_understood())
 
   task guard_work {
     run while not @text.is_blank()
@@ -70,7 +74,7 @@ pub view LoadDialog(on.close) {
   }
 
   fn rule_on_all(ruling: Ruling) {
-    for row in copy @disputed { @answers.rule_on(row.slip, ruling) }
+    for judgment in copy @disputed { @answers.rule_on(judgment.row.slip, ruling) }
   }
 
   <dialog.AlertDialog class="wide-dialog" aria-label="Load the open defects" on.close={cancel()}>
@@ -99,7 +103,7 @@ pub view LoadDialog(on.close) {
           "The columns are equipment and defect, and optionally ticket and reported."
         </small>
       </div>
-      if @reviewed.1 is some(message) { <p class="danger" role="alert">{message}</p> }
+      if @reading.problem is some(message) { <p class="danger" role="alert">{message}</p> }
       <Columns layout={@layout} on.choose={@answers.dates = value}/>
       if @disputed.size > 1 {
         <div class="row">
@@ -110,8 +114,13 @@ pub view LoadDialog(on.close) {
         </div>
       }
       <ul class="list rows">
-        for row in @rows {
-          <Reviewed row={row} is_dated={@layout.is_settled()} answers={edit @answers}/>
+        for judgment in @judgments key judgment.row.span {
+          <ReviewedRow
+            row={judgment.row}
+            finding={judgment.finding}
+            is_dated={@layout.is_settled()}
+            answers={edit @answers}
+          />
         }
       </ul>
       <footer class="row">
@@ -123,7 +132,7 @@ pub view LoadDialog(on.close) {
         <button class="end" on.click={cancel()}>"Cancel"</button>
         <button
           class="primary"
-          disabled={(@coming == 0 and @disputed.is_empty()) or not @reviewed.0.is_ready()}
+          disabled={(@coming == 0 and @disputed.is_empty()) or not @reading.review.is_ready()}
           on.click={load()}
         >
           "Load {@coming.with_noun("defect")}"
@@ -162,7 +171,7 @@ view Columns(layout: Layout, on.choose: DateChoice?) {
   }
 }
 
-view Reviewed(row: Row, is_dated: Bool, edit answers: Answers) {
+view ReviewedRow(row: Row, finding: Finding, is_dated: Bool, edit answers: Answers) {
   live name = row.slip.equipment.name
 
   fn choose(equipment: Str) {
@@ -183,12 +192,12 @@ view Reviewed(row: Row, is_dated: Bool, edit answers: Answers) {
           <strong class="warning">"Lines {row.span.first} to {row.span.last}"</strong>
         }
         if not row.slip.ticket.is_empty() { " · {row.slip.ticket}" }
-        if is_dated and row.finding == :fresh and row.slip.date is some(date) {
+        if is_dated and finding == :fresh and row.slip.date is some(date) {
           " · reported {days.short(date.day_number(), desk.today)}"
         }
       </small>
     </div>
-    if row.finding == :unknown_equipment or @answers.matches.has(name_key(@name)) {
+    if finding == :unknown_equipment or @answers.matches.has(name_key(@name)) {
       <select
         aria-label="Equipment on line {row.span.first}"
         value={@answers.matches.get(name_key(@name)) else ""}
@@ -201,7 +210,7 @@ view Reviewed(row: Row, is_dated: Bool, edit answers: Answers) {
         }
       </select>
     }
-    match row.finding {
+    match finding {
       :fresh => <span class="finding badge success">"New"</span>
       :unknown_equipment => <span class="finding badge warning">"Unknown name"</span>
       :known => <span class="finding badge">"Already loaded"</span>
