@@ -1,7 +1,8 @@
 // Deferring all that can wait, in one go.
 import json
 import test_tabs { BrowserTab, css, open_tab, wait }
-import ./rules/defect_list { Answers }
+import ./rules/defect_list
+import ./rules/list_review { Answers }
 import ./rules/words { name_key }
 import ./steps {
   example_day, facts, finish, fix_today, handover_lines, open_example, overwrite, pick,

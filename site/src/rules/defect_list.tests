@@ -1,12 +1,9 @@
 import ./columns { DateChoice }
 import ./example
 import ./fixtures { today }
+import ./list_review { Finding, Matches }
 import ./plant { Part }
-import ./words { tidy }
-
-fn findings(text: Str) -> List<Finding> {
-  review(text, Answers {}, example.observatory(today), today).judgments.map(it => it.finding)
-}
+import ./words { name_key, tidy }
 
 test "a Spanish spreadsheet is read, with its dates" {
   var site = example.observatory(today)
@@ -24,21 +21,6 @@ test "loading a list again changes nothing, so no deferral loses its history" {
   once = copy site
   expect load(text, Answers {}, edit site, today) == Tally { added: 0 } and site == once
   expect site.logbook.defects[0] == example.observatory(today).logbook.defects[0]
-}
-
-test "each kind of bad row is pointed out" {
-  expect findings(
-    "id,part,title,date\nD-081,Ion pump,x,\n1,Ion pump,,\n2,Ion pump,x,08/01/2027\n3,Ion pump,x,2028-01-01\n4,Ion pmp,x,"
-  )
-    == [
-      :problem("That ticket is already used for Oil pump 2."),
-      :problem("Say what's wrong with it."),
-      :problem("Give the date it was reported, as in 2027-01-08."),
-      :problem("The date it was reported is in the future."),
-      :unknown_equipment,
-    ]
-  expect findings("Ion pump,Noisy") fails Unreadable { .. }
-  expect findings("equipment,defect\nIon pump,Noisy,and hot") fails Unreadable { .. }
 }
 
 type Ticket = blank | new | taken
@@ -113,21 +95,11 @@ test "a name is loaded as new equipment once the crew says that it is" {
     == ["Kettle", "Kettle"]
 }
 
-test "a stray quote or a repeated column doesn't swallow a defect" {
-  expect findings("equipment,defect\nIon pump,\"Noisy\nDome UPS,Flat\n") fails Unreadable { .. }
-  expect findings("equipment,Equipment,defect\nIon pump,Dome UPS,Flat\n") fails Unreadable { .. }
-}
-
 test "a no-break space in a ticket's cell doesn't load its defect again" {
   var site = example.observatory(today)
   text = "ticket,equipment,defect\n\u{a0},Ion pump,Noisy\nD-081\u{a0},Oil pump 2,Weeping\n"
   expect load(text, Answers {}, edit site, today) == Tally { added: 1 }
   expect load(text, Answers {}, edit site, today) == Tally { added: 0 }
-}
-
-test "a second defect under one ticket isn't dropped as already loaded" {
-  expect findings("ticket,equipment,defect\nn/a,Ion pump,Noisy\nn/a,Ion pump,Leaks\n")
-    == [:fresh, :problem("Line 2 has the same ticket. Give each defect its own, or none.")]
 }
 
 test "a done ticket that's listed twice takes one ruling, and is reopened once, with no measure" {

@@ -6,7 +6,8 @@ import ./unsaved
 import ../desk
 import ../rules/columns { DateChoice, Layout }
 import ../rules/days
-import ../rules/defect_list { Answers, Finding, Review, Ruling, Tally }
+import ../rules/defect_list { Tally }
+import ../rules/list_review { Answers, Finding, Review, Ruling }
 import ../rules/sheet { Row }
 import ../rules/words { in_words, name_key }
 
@@ -17,7 +18,7 @@ data Reading { review: Review = Review {}, problem: Text? = none }
 
 fn reading_of(text: Str, answers: Answers) -> Reading {
   if text.is_blank() { return Reading {} }
-  review = defect_list.review(text, answers, desk.site, desk.today) catch unreadable {
+  review = list_review.review(text, answers, desk.site, desk.today) catch unreadable {
     return Reading { problem: unreadable.message }
   }
 
