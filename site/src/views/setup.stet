@@ -12,6 +12,7 @@ import ../desk
 import ../rules/copies
 import ../rules/days
 import ../rules/example
+import ../rules/losses { Losses }
 import ../rules/observatory { Observatory }
 import ../rules/plant { Plant }
 import ../rules/words { tidy }
@@ -52,7 +53,7 @@ action restore(files: List<File>) {
 
   // Nobody needs warning that their own logbook lacks the example's defects.
   if desk.site.is_example and not restored.is_example { return await ask_to_replace(restored) }
-  await ask_to_replace(restored, warnings: copies.losses(desk.site, restored).warnings())
+  await ask_to_replace(restored, warnings: Losses.of(desk.site, restored).warnings())
 }
 
 fn download_copy() {
