@@ -45,8 +45,9 @@ fn record(take before: Observatory, name: Str, is_replacement: Bool = false) {
   @last_step_name = name
 }
 
-// Every change goes through here. It's given the day as it is at this moment, since the last tick
-// may have been before a computer slept.
+// Every edit to the observatory goes through here, and so meets the claims in app.stet.
+// `replace_all` and `undo_last` don't, since they put a whole observatory in its place. The edit is
+// given the day as it is at this moment, since the last tick may have been before a computer slept.
 fn save<R: Owned, E>(make_change: pure fn(edit Observatory, Day) -> R fails E) -> (Observatory, R) {
   real_today = clock.read_today()
   @saved.change(it => {

@@ -36,7 +36,7 @@ pub fn candidates(queued: [Entry], today: Day) -> List<Entry> {
 // and each function that depends on it keeps its backups until the date.
 spec fn can_be_deferred(entry: Entry, site: Observatory, today: Day, until: Day) -> Bool {
   site.logbook.defects.get(entry.id) is some(defect)
-    and defect.unestimated() == entry.defect.unestimated()
+    and defect.without_estimate() == entry.defect.without_estimate()
     and defect.standing(today) == :queued
     and defect.measure_on(today) is none
     and site.logbook.can_do_without(defect.report.part, site.plant.functions, today, until)
@@ -185,7 +185,7 @@ fn defer_one(
   defect = site.logbook.defects.get(entry.id) else return :changed
   if defect.report != entry.defect.report { return :changed }
   if defect.standing(today) != :queued { return :decided(defect.standing(today)) }
-  if defect.unestimated() != entry.defect.unestimated() { return :changed }
+  if defect.without_estimate() != entry.defect.without_estimate() { return :changed }
 
   // A plain deferral would end the measure, and only a decision on this one defect may do that.
   if defect.measure_on(today) is not none { return :has_measure }

@@ -3,7 +3,8 @@ import ./faults { Fault }
 import ./plant { Need, Way }
 import ./tangles { drawn_functions, drawn_outages, tonight }
 
-// Tries every set, and ranks them as the ticket says.
+// Tries every set that fits. The best leaves the functions in the best state tonight, and a tie
+// goes to less work, then fewer repairs, then the earliest defect.
 fn best_by_trying_all(functions: [Function], outages: [Outage], minutes: Int) -> List<Int> {
   var sets: List<List<Repair>> = [[]]
   for repair in outages.filter_map(outage => outage.repair) {

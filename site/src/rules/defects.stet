@@ -196,11 +196,13 @@ pub fn Defect.after(self, decision: Decision, today: Day) -> Defect {
     :reopen => Defect { ..self, plan: :undecided, measure: none }
     :correct(title, part) => @corrected(title, part)
     :estimate(work_left, not_before) => Defect { ..self, work_left, not_before }
-    :mark_done => Defect { ..@unestimated(), plan: :done_on(today), measure: none }
+    :mark_done => Defect { ..@without_estimate(), plan: :done_on(today), measure: none }
   }
 }
 
-pub fn Defect.unestimated(self) -> Defect { Defect { ..self, work_left: none, not_before: none } }
+pub fn Defect.without_estimate(self) -> Defect {
+  Defect { ..self, work_left: none, not_before: none }
+}
 
 fn Defect.deferred(self, deferral: Deferral, take measure: Measure?) -> Defect {
   Defect {

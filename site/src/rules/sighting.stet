@@ -22,6 +22,6 @@ pub spec fn Sighting.is_true_of(self, site: Observatory) -> Bool {
 
 pub fn Sighting.is_outdated(self, book: Logbook, plant: Plant) -> Bool {
   now = book.defects.get(@id) else return true
-  now.unestimated() != @defect.unestimated()
+  now.without_estimate() != @defect.without_estimate()
     or name_key(plant.part_name(now.report.part)) != name_key(@equipment)
 }

@@ -42,7 +42,8 @@ pub fn drawn_outages(edit dice: random.Rng, count: Int, parts: Int) -> List<Outa
   })
 }
 
-// The ticket's first two tests, as a list in which the first difference decides and more is better.
+// Whether each function works with these repairs done, and then how many of its required backups
+// each has. Between two such lists the first difference decides, and more is better.
 pub fn tonight(functions: [Function], outages: [Outage], ids: [Int]) -> List<Int> {
   var faults = List<Fault>()
   for id, outage in outages {

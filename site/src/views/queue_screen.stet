@@ -82,7 +82,7 @@ pub view QueueScreen() {
       // The form starts over when the defect or the day changes, and not when its estimate or
       // something else does.
       <Case
-        key={(id, defect.unestimated(), desk.today)}
+        key={(id, defect.without_estimate(), desk.today)}
         id={id}
         defect={defect}
         on.settle={call_next()}
