@@ -19,7 +19,7 @@ pub fn make(id: DefectId, decision: Decision) -> Bool { make_with(id, (edit _, _
 // With `measure_only`, a cover's measure is recorded and nothing is deferred.
 pub fn defer(seen: Sighting, proposal: Proposal, measure_only: Bool = false) -> Bool {
   make_with(seen.id, (edit plant, book) => {
-    if seen.is_outdated(book, plant) { fail Refusal.changed }
+    if seen.has_changed(book) or seen.is_renamed(plant) { fail Refusal.changed }
     deferral = proposal.deferral(edit plant) else panic("the form isn't sent without a date")
     if measure_only and deferral is :cover(measure) { :record_measure(measure) } else { deferral }
   })

@@ -7,12 +7,13 @@ import ./logbook { DefectId, Logbook, Refusal }
 import ./observatory { Observatory }
 import ./plant { Function, PartId }
 import ./queue { Entry }
+import ./sighting { Sighting }
 import ./words { in_words, quoted, tidy }
 
 part batch_proofs
 
 // What the dialog holds. The ticked defects are as they were when it listed them.
-pub data Batch { ticked: List<Entry>, until: time.Date?, reason: Text }
+pub data Batch { ticked: List<Sighting>, until: time.Date?, reason: Text }
 
 pub table Mistake | message: Str {
   no_reason       | Refusal.no_reason.message
@@ -23,7 +24,7 @@ pub table Mistake | message: Str {
 // Why a ticked defect wasn't deferred.
 pub type Obstacle = decided(Standing) | changed | has_measure | leaves_short(functions: List<Text>)
 
-pub data Left { entry: Entry, obstacle: Obstacle }
+pub data Left { seen: Sighting, obstacle: Obstacle }
 pub data Outcome { until: Day, deferred: List<DefectId> = [], left: List<Left> = [] }
 
 pub fn candidates(queued: [Entry], today: Day) -> List<Entry> {
@@ -34,9 +35,9 @@ pub fn candidates(queued: [Entry], today: Day) -> List<Entry> {
 
 // The defect is in the queue as it was listed, apart from its estimate. It has no measure to lose,
 // and each function that depends on it keeps its backups until the date.
-spec fn can_be_deferred(entry: Entry, site: Observatory, today: Day, until: Day) -> Bool {
-  site.logbook.defects.get(entry.id) is some(defect)
-    and defect.without_estimate() == entry.defect.without_estimate()
+spec fn can_be_deferred(seen: Sighting, site: Observatory, today: Day, until: Day) -> Bool {
+  seen.is_recorded_in(site.logbook)
+    and site.logbook.defects.get(seen.id) is some(defect)
     and defect.standing(today) == :queued
     and defect.measure_on(today) is none
     and site.logbook.can_do_without(defect.report.part, site.plant.functions, today, until)
@@ -77,8 +78,8 @@ pub fn Batch.defer_in(self, edit site: Observatory, today: Day) -> Outcome {
   // So no defect's answer depends on the order, or on which others are ticked.
   claim if succeeds {
     every id: DefectId {
-      result.deferred.has(id) == any entry in @ticked {
-        entry.id == id and can_be_deferred(entry, old site, today, result.until)
+      result.deferred.has(id) == any seen in @ticked {
+        seen.id == id and can_be_deferred(seen, old site, today, result.until)
       }
     }
   }
@@ -91,8 +92,8 @@ pub fn Batch.defer_in(self, edit site: Observatory, today: Day) -> Outcome {
   }
 
   claim if succeeds {
-    result.deferred.size + result.left.size == @ticked.size and every entry in @ticked {
-      result.deferred.has(entry.id) or result.left.any(left => left.entry == entry)
+    result.deferred.size + result.left.size == @ticked.size and every seen in @ticked {
+      result.deferred.has(seen.id) or result.left.any(left => left.seen == seen)
     }
   }
 
@@ -110,7 +111,7 @@ pub fn Batch.defer_in(self, edit site: Observatory, today: Day) -> Outcome {
   if @ticked.is_empty() { fail Mistake.nothing_ticked }
 
   var outcome = Outcome { until }
-  for at, entry in @ticked {
+  for at, seen in @ticked {
     invariant outcome.until == until and outcome.deferred.size + outcome.left.size == at
     invariant identical(site, Observatory { ..old site, logbook: site.logbook })
     invariant defers_just(
@@ -129,28 +130,28 @@ pub fn Batch.defer_in(self, edit site: Observatory, today: Day) -> Outcome {
     invariant outcome.deferred.size
       == range_list(0, site.logbook.defects.size).count(id => outcome.deferred.has(id))
     invariant every done in @ticked[..at] {
-      outcome.deferred.has(done.id) or outcome.left.any(left => left.entry == done)
+      outcome.deferred.has(done.id) or outcome.left.any(left => left.seen == done)
     }
 
     proof safety_goes_by_faults(
       (old site).logbook,
       site.logbook,
-      entry.defect.report.part,
+      seen.defect.report.part,
       site.plant.functions,
       today,
       until,
     )
-    match defer_one(entry, edit site, reason, today, until) {
+    match defer_one(seen, edit site, reason, today, until) {
       none => {
         proof count_differs_at(
           range_list(0, site.logbook.defects.size),
-          entry.id,
+          seen.id,
           id => outcome.deferred.has(id),
-          id => (outcome.deferred + [entry.id]).has(id),
+          id => (outcome.deferred + [seen.id]).has(id),
         )
-        outcome.deferred.push(entry.id)
+        outcome.deferred.push(seen.id)
       }
-      some(obstacle) => outcome.left.push(Left { entry, obstacle })
+      some(obstacle) => outcome.left.push(Left { seen, obstacle })
     }
   }
 
@@ -158,18 +159,18 @@ pub fn Batch.defer_in(self, edit site: Observatory, today: Day) -> Outcome {
 }
 
 fn defer_one(
-  entry: Entry,
+  seen: Sighting,
   edit site: Observatory,
   reason: Str,
   today: Day,
   until: Day,
 ) -> Obstacle? {
   proved require today < until and not reason.is_blank()
-  claim (result is none) == can_be_deferred(entry, old site, today, until)
+  claim (result is none) == can_be_deferred(seen, old site, today, until)
   claim identical(site, Observatory { ..old site, logbook: site.logbook })
   claim if result is none {
     defers_just(
-      [entry.id],
+      [seen.id],
       Deferral { made: today, until, reason },
       (old site).logbook,
       site.logbook,
@@ -181,18 +182,17 @@ fn defer_one(
   claim has_same_faults((old site).logbook, site.logbook, today)
   claim if (old site).is_consistent() { site.is_consistent() }
 
-  // Another tab may have undone its report, or replaced the logbook, and given its id to another.
-  defect = site.logbook.defects.get(entry.id) else return :changed
-  if defect.report != entry.defect.report { return :changed }
+  // Unlike a cover, this doesn't ask whether the equipment `is_renamed`.
+  defect = seen.find_in(site.logbook) else return :changed
   if defect.standing(today) != :queued { return :decided(defect.standing(today)) }
-  if defect.without_estimate() != entry.defect.without_estimate() { return :changed }
+  if seen.has_changed(site.logbook) { return :changed }
 
   // A plain deferral would end the measure, and only a decision on this one defect may do that.
   if defect.measure_on(today) is not none { return :has_measure }
 
-  proof deferring_changes_no_fault(site.logbook, entry.id, site.plant.functions, today, until)
-  site.decide(entry.id, :defer(until, reason), today) catch _ {
-    short = site.logbook.objections(entry.defect.report.part, site.plant.functions, today, until)
+  proof deferring_changes_no_fault(site.logbook, seen.id, site.plant.functions, today, until)
+  site.decide(seen.id, :defer(until, reason), today) catch _ {
+    short = site.logbook.objections(seen.defect.report.part, site.plant.functions, today, until)
     return :leaves_short(short.map(function => function.name))
   }
 
@@ -203,7 +203,7 @@ fn defer_one(
 pub fn Outcome.in_words(self, today: Day) -> Text {
   var tickets_by_obstacle = Map<Obstacle, List<Text>>()
   for left in @left {
-    tickets_by_obstacle.get_or_insert(left.obstacle, []).push(left.entry.defect.report.ticket)
+    tickets_by_obstacle.get_or_insert(left.obstacle, []).push(left.seen.defect.report.ticket)
   }
 
   until = days.short(@until, today)

@@ -11,11 +11,12 @@ fn site_with(parts: [PartId]) -> Observatory {
 
 fn everything(site: Observatory, day: Day, nights: Int = 7) -> Batch {
   queued = queue.entries(site.logbook, :queued, site.plant.functions, day)
-  Batch { ticked: candidates(queued, day), until: days.date(day + nights), reason: " No  time " }
+  ticked = candidates(queued, day).map(entry => Sighting.of(entry.id, entry.defect, site.plant))
+  Batch { ticked, until: days.date(day + nights), reason: " No  time " }
 }
 
 fn obstacles(outcome: Outcome) -> List<(DefectId, Obstacle)> {
-  outcome.left.map(left => (left.entry.id, left.obstacle))
+  outcome.left.map(left => (left.seen.id, left.obstacle))
 }
 
 fn stand_in(nights: Int) -> Measure {
@@ -25,7 +26,7 @@ fn stand_in(nights: Int) -> Measure {
 test "only what can wait is listed, and only what's ticked is deferred" {
   var site = site_with([kettle, cooler, grid, kettle])
   var batch = everything(site, today)
-  expect batch.ticked.map(entry => entry.id) == [0, 2, 3]
+  expect batch.ticked.map(seen => seen.id) == [0, 2, 3]
 
   _ = batch.ticked.remove(1)
   var expected = copy site
@@ -109,7 +110,7 @@ test "each defect gets the answer that it would get alone" (seed: Int) {
   outcome = batch.defer_in(edit site, day)
   decision = Decision.defer(outcome.until, "No time")
   for id, defect in was.logbook.defects {
-    is_due = batch.ticked.any(entry => entry.id == id)
+    is_due = batch.ticked.any(seen => seen.id == id)
       and defect.measure_on(day) is none
       and was.logbook.refusal(id, decision, plant.functions, day) is none
     expect outcome.deferred.has(id) == is_due

@@ -10,19 +10,20 @@ import ../rules/batch { Batch, Mistake }
 import ../rules/days
 import ../rules/logbook { DefectId }
 import ../rules/queue { Entry }
+import ../rules/sighting { Sighting }
 
 data Row { id: DefectId, ticket: Text, equipment: Text, title: Text, has_measure: Bool }
 
 Row is fields.Fields
 
-fn row_of(entry: Entry) -> Row {
-  report = entry.defect.report
+fn row_of(seen: Sighting) -> Row {
+  report = seen.defect.report
   Row {
-    id: entry.id,
+    id: seen.id,
     ticket: report.ticket,
-    equipment: desk.plant.part_name(report.part),
+    equipment: seen.equipment,
     title: report.title,
-    has_measure: entry.defect.measure_on(desk.today) is not none,
+    has_measure: seen.defect.measure_on(desk.today) is not none,
   }
 }
 
@@ -30,10 +31,14 @@ pub view DeferAll(queued: [Entry], on.deferred: List<DefectId>) {
   live candidates = batch.candidates(queued, desk.today)
 
   // The list stays as it was opened, so nothing joins it unseen or leaves it unexplained.
-  var listed: List<Entry>? = none
+  var listed: List<Sighting>? = none
+
+  fn open() {
+    @listed = @candidates.map(entry => Sighting.of(entry.id, entry.defect, desk.plant))
+  }
 
   if not @candidates.is_empty() {
-    <button class="small defer-all" on.click={@listed = @candidates}>
+    <button class="small defer-all" on.click={open()}>
       <Icon name={icons.calendar_clock}/>"Defer all that can wait"
     </button>
   }
@@ -49,13 +54,13 @@ pub view DeferAll(queued: [Entry], on.deferred: List<DefectId>) {
   }
 }
 
-view BatchDialog(listed: [Entry], on.deferred: List<DefectId>, on.close) {
+view BatchDialog(listed: [Sighting], on.deferred: List<DefectId>, on.close) {
   claim never uses decisions.defer_batch except [send]
 
   var until: time.Date? = days.date(desk.today).plus_days(7)
   var reason = ""
   var mistake: Mistake? = none
-  var rows = listed.map(entry => row_of(entry))
+  var rows = listed.map(seen => row_of(seen))
   live columns = [
     data_table.column("ticket", "Ticket", sortable: false),
     data_table.column("equipment", "Equipment", sortable: false, cell_class: "wrap"),
@@ -69,7 +74,7 @@ view BatchDialog(listed: [Entry], on.deferred: List<DefectId>, on.close) {
   task tick_all { @table.select_all() }
 
   fn send() {
-    ticked = listed.filter(entry => @table.selected.has("{entry.id}"))
+    ticked = listed.filter(seen => @table.selected.has("{seen.id}"))
     outcome = decisions.defer_batch(Batch { ticked, until: @until, reason: @reason }) catch found {
       @mistake = found
       return
