@@ -33,18 +33,37 @@ import ./views/unreadable { UnreadableWarning }
 
 const config = site.Config { base: "./" }
 
-// These cover every handler on the page, including any that's added later.
-claim before desk.about_to_save(was, now, _) { changes.keeps_every_history(was, now) }
-claim before desk.about_to_save(was, now, today) { changes.defers_only_safely(was, now, today) }
-claim before desk.about_to_save(was, now, _) { changes.leaves_no_blanks(was, now) }
-claim before desk.about_to_save(was, now, _) { changes.revives_nothing(was, now) }
+// These claims cover every handler on the page, including any that's added later. The first three
+// groups say what every saved edit keeps to, and the last two say where an edit may come from.
 
-// So the page can always restore its own copy, and a real observatory keeps the real calendar.
+// The observatory as a whole.
+
+// It stays consistent, so the page can always restore its own copy, and a real observatory keeps
+// the real calendar.
 claim before desk.about_to_save(was, now, _) {
   if was.is_consistent() { now.is_consistent() }
 }
 
 claim before desk.about_to_save(was, now, _) { now.is_example == was.is_example }
+
+// The day in the claims below is the one that the clock gave as the change was made.
+claim before desk.about_to_save(was, _, today) {
+  any clock.read_today() returned real_today { today == real_today + was.days_skipped }
+}
+
+// A function is changed or dropped only by saving or deleting one. Moving one only changes their
+// order.
+claim before desk.about_to_save(was, now, _) {
+  now.plant.functions == was.plant.functions
+    or Outline.save_in returned _
+    or Observatory.remove_function returned _
+    or (Plant.move_function returned _ and is_permutation(now.plant.functions, was.plant.functions))
+}
+
+// A defect's record.
+
+claim before desk.about_to_save(was, now, _) { changes.keeps_every_history(was, now) }
+claim before desk.about_to_save(was, now, _) { changes.revives_nothing(was, now) }
 
 // A defect is closed only by marking that very defect done.
 claim before desk.about_to_save(was, now, today) {
@@ -64,8 +83,21 @@ claim before desk.about_to_save(was, now, today) {
     }
 }
 
-// And the decision is the crew's. It comes from one of their controls, and only the form for a
-// measure or for a correction can give it a measure or equipment.
+// Deferrals and measures.
+
+claim before desk.about_to_save(was, now, today) { changes.defers_only_safely(was, now, today) }
+claim before desk.about_to_save(was, now, _) { changes.leaves_no_blanks(was, now) }
+
+// A measure never stands in for a defect that nobody wrote it for.
+claim before desk.about_to_save(was, now, _) {
+  changes.sets_no_measure(was, now)
+    or any Sighting.of(_, _, _) returned seen { changes.sets_measure_only_on(seen, was, now) }
+}
+
+// Who may decide.
+
+// A decision comes from one of the crew's controls, and only the form for a measure or for a
+// correction can give it a measure or equipment.
 claim never uses Observatory.decide except [
   decisions.make_with,
   Batch.defer_in,
@@ -89,31 +121,10 @@ claim before decisions.make(_, decision) {
   decision is :fix_today | :mark_done | :reopen | :send_back | :remove_measure | :estimate(_, _)
 }
 
-// A measure never stands in for a defect that nobody wrote it for.
-claim before desk.about_to_save(was, now, _) {
-  every id, defect in now.logbook.defects {
-    defect.measure is none
-      or defect.measure == was.logbook.defects.get(id)?.measure
-      or any Sighting.of(_, _, _) returned seen { seen.id == id and seen.is_true_of(was) }
-  }
-}
-
 // Several defects are taken on at once only by accepting a plan.
 claim never uses Logbook.take_on except [DayPlan.accept]
 
-// A function is changed or dropped only by saving or deleting one. Moving one only changes their
-// order.
-claim before desk.about_to_save(was, now, _) {
-  now.plant.functions == was.plant.functions
-    or Outline.save_in returned _
-    or Observatory.remove_function returned _
-    or (Plant.move_function returned _ and is_permutation(now.plant.functions, was.plant.functions))
-}
-
-// The day in those claims is the one that the clock gave as the change was made.
-claim before desk.about_to_save(was, _, today) {
-  any clock.read_today() returned real_today { today == real_today + was.days_skipped }
-}
+// Who may save in any other way.
 
 // The logbook is replaced only with the crew's consent, and only by a copy that has been checked,
 // the example or an empty one.

@@ -4,6 +4,7 @@ import ./days { Day }
 import ./defects { Decision, Defect, Deferral, keeps_history }
 import ./logbook { DefectId }
 import ./observatory { Observatory }
+import ./sighting { Sighting }
 
 // No defect is lost, and each keeps its dates, its deferrals and its extensions.
 pub spec fn keeps_every_history(was: Observatory, now: Observatory) -> Bool {
@@ -58,6 +59,22 @@ pub spec fn keeps_equipment_and_measures(was: Observatory, now: Observatory) -> 
     defect.report.part == before.report.part
       and (defect.measure == before.measure or (not before.is_open() and defect.measure is none))
   }
+}
+
+// No defect has a measure that it didn't have before.
+pub spec fn sets_no_measure(was: Observatory, now: Observatory) -> Bool {
+  every id, defect in now.logbook.defects { not has_new_measure(id, defect, was) }
+}
+
+// Only the defect that the crew saw has a new measure, and it was still as they saw it.
+pub spec fn sets_measure_only_on(seen: Sighting, was: Observatory, now: Observatory) -> Bool {
+  seen.is_true_of(was) and every id, defect in now.logbook.defects {
+    id == seen.id or not has_new_measure(id, defect, was)
+  }
+}
+
+spec fn has_new_measure(id: DefectId, defect: Defect, was: Observatory) -> Bool {
+  defect.measure is not none and defect.measure != was.logbook.defects.get(id)?.measure
 }
 
 pub spec fn keeps_estimates(was: Observatory, now: Observatory) -> Bool {
