@@ -8,9 +8,9 @@ import ./rules/logbook { Logbook }
 import ./rules/observatory { Observatory }
 import ./rules/plant { Function, Need, Way }
 import ./steps {
-  add_chip, bring_in, correct, estimate, facts, field, first_day, headline, open_example, open_with,
-  overwrite, pick, propose_cover, rename_part, repair_the_spares, report, restrictions, saved,
-  saved_text, tickets, tiles, undo,
+  add_chip, bring_in, correct, estimate, facts, field, first_day, handover_lines, headline,
+  open_example, open_with, overwrite, pick, propose_cover, rename_part, repair_the_spares, report,
+  restrictions, saved, saved_text, tickets, tiles, undo,
 }
 
 with test_tabs
@@ -245,7 +245,7 @@ test "no screen names a part that's already out as the next failure" {
   }
 
   tab.click("Handover")
-  check_names(tab.texts(css(".handover-critical li")), book)
+  check_names(handover_lines(tab, "critical"), book)
 
   tab.click("Functions")
   parts = "[aria-label='Call for help'] .label"
@@ -260,7 +260,7 @@ test "no screen names a part that's already out as the next failure" {
 const changed = "That defect has changed, so nothing was saved. Look at it again."
 
 // Leaves "Add “Heater” as a new name?" open.
-fn press(tab: BrowserTab, ticket: Str, button: Str) {
+fn send_with_new_name(tab: BrowserTab, ticket: Str, button: Str) {
   propose_cover(tab, ticket, "Use the portable heater", [])
   tab.type(field("It relies on"), "Heater")
   tab.press("tab")
@@ -272,7 +272,7 @@ fn begin_to_cover_the_heater() -> (BrowserTab, BrowserTab) {
   repair_the_spares(tab)
   other = open_tab("/")
   report(other, "Control room heater", "No heat")
-  press(tab, "LOCAL-1", "Cover it")
+  send_with_new_name(tab, "LOCAL-1", "Cover it")
   (tab, other)
 }
 
@@ -295,7 +295,7 @@ test "a portable heater doesn't become the cover for a shutter motor" {
 
 test "another name for the defect's equipment stops the cover" {
   tab = open_example()
-  press(tab, "D-115", "Cover it")
+  send_with_new_name(tab, "D-115", "Cover it")
   rename_part(open_tab("/"), "Control room heater", "Office heater")
   tab.click("Add it")
   expect tab.is_visible(changed) and tickets(tab, "queued").has("D-115")
@@ -361,7 +361,11 @@ test "either button saves its measure just when the defect is as it was seen" {
   (change, is_coverable) = (Change.all[each(0..Change.all.size)], each(true, false))
   var site = with_one_defect("Control room heater", is_coverable)
   tab = open_with(site)
-  press(tab, "LOCAL-1", if is_coverable { "Cover it" } else { "Record the measure only" })
+  send_with_new_name(
+    tab,
+    "LOCAL-1",
+    if is_coverable { "Cover it" } else { "Record the measure only" },
+  )
 
   // The tab may not even have heard of the change.
   make(change, edit site, is_coverable)

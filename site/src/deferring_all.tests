@@ -50,7 +50,7 @@ test "all that can wait is deferred with one date and one reason" {
   pick(tab, "D-081")
   expect tab.value("Work left, hours") == "3" and tab.value("Not before") == "2027-03-04"
   tab.click("Handover")
-  expect tab.texts(css(".handover-deferred li")).filter(line => line.contains(truck)) == [
+  expect handover_lines(tab, "deferred").filter(line => line.contains(truck)) == [
     "D-081 Oil pump 2: Shaft seal is weeping oil. Deferred until 8 Mar ({truck}); reported 26 Jan, first due 9 Feb, 3 extensions.",
     "D-114 Engineering laptop: Laptop won't boot. Deferred until 8 Mar ({truck}); reported 1 Mar, first due 8 Mar, 0 extensions.",
     "D-115 Control room heater: Heater fan rattles. Deferred until 8 Mar ({truck}); reported 1 Mar, first due 8 Mar, 0 extensions.",

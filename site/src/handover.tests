@@ -1,6 +1,6 @@
 // The night operator's handover, and its note.
 import test_tabs { BrowserTab, css, wait }
-import ./steps { finish, fix_today, handover_lines, open_example, undo }
+import ./steps { finish, fix_today, handover_lines, open_example, restrictions, undo }
 
 with test_tabs
 
@@ -59,8 +59,7 @@ fn at_risk(tab: BrowserTab) -> List<Text> {
 
 test "the handover opens with each short function's restriction, and marks what's at risk" {
   tab = open_example()
-  tab.click("Handover")
-  expect tab.texts(css(".sheet > header + .handover-restrictions li")) == [
+  expect restrictions(tab) == [
     "Close the dome: Keep the dome closed",
     "Keep the camera cold: Check the camera's temperature every hour",
     "Call for help: No restriction is set for it.",

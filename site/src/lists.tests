@@ -184,7 +184,7 @@ test "columns that may have the dates are named, and hold up the list" {
   expect tab.texts(css("#ignored")) == ["Ignored columns: “Reported on” and “Owner”."]
 }
 
-const date_field = "Which column has the reported dates?"
+const date_question = "Which column has the reported dates?"
 
 test "the chosen column is checked like any date column, and each date is shown before it's loaded" {
   (choice, date, ignored) = each(
@@ -193,11 +193,11 @@ test "the chosen column is checked like any date column, and each date is shown 
   )
   tab = open_example()
   paste_list(tab, dated)
-  tab.type(date_field, "“Owner”")
+  tab.type(date_question, "“Owner”")
   expect tab.texts(css(".finding")) == ["Give the date it was reported, as in 2027-01-08."]
   expect tab.is_disabled(load_button())
 
-  tab.type(date_field, choice)
+  tab.type(date_question, choice)
   expect tab.texts(css("#ignored, .rows small")) == [ignored, "Line 2 · D-130 · reported {date}"]
   tab.click("Load 1 defect")
   pick(tab, "D-130")
@@ -209,13 +209,13 @@ test "beside a known date column, an ignored one is named and holds nothing up" 
   paste_list(tab, dated.replace("Reported on", "reported"))
   expect tab.texts(css("#ignored, .rows small"))
     == ["Ignored column: “Owner”.", "Line 2 · D-130 · reported 10 Jan"]
-  expect tab.is_enabled(load_button()) and not tab.is_visible(date_field)
+  expect tab.is_enabled(load_button()) and not tab.is_visible(date_question)
 }
 
 test "the choice of a column doesn't carry over to other headings" {
   tab = open_example()
   paste_list(tab, dated)
-  tab.type(date_field, "None, date them today")
+  tab.type(date_question, "None, date them today")
   tab.type(css("dialog textarea"), dated.replace("Owner", ""))
   expect tab.is_disabled(load_button())
   expect tab.texts(css("#ignored")) == ["Ignored columns: “Reported on” and column 5 (no heading)."]
@@ -227,7 +227,7 @@ test "of several headings that mean one thing, the best is used and the others a
     tab,
     "id,description,title,equipment,ticket,date,reported\n7,Rattles when cold,Noisy,Ion pump,D-130,2027-02-27,2027-02-20",
   )
-  expect refusal(tab) == "" and not tab.is_visible(date_field)
+  expect refusal(tab) == "" and not tab.is_visible(date_question)
   expect tab.texts(css("#ignored")) == ["Ignored columns: “id”, “description” and “date”."]
   tab.click("Load 1 defect")
   pick(tab, "D-130")

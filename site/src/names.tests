@@ -122,7 +122,7 @@ test "another part can still be clicked, or reached by the arrow keys" {
 }
 
 // Each name is listed after one that it could be taken for.
-const listed: [Str; 10] = [
+const alike_names: [Str; 10] = [
   "Dome UPS", "UPS", "Oil pump 10", "Oil pump 1", "Cupula fan", "Cúpula", "Hoist 2", "5 t",
   "Hoist 2,5 t", "Fan; north",
 ]
@@ -140,7 +140,7 @@ const spellings: [(Str, Str); 6] = [
 // The one defect is in this equipment.
 fn open_with_defect_in(equipment: Str) -> BrowserTab {
   var site = Observatory("Alike")
-  _ = site.plant.find_or_add_parts(listed.map(name => Text(name)))
+  _ = site.plant.find_or_add_parts(alike_names.map(name => Text(name)))
   file_report(edit site, equipment, "Dead", first_day)
   open_with(site)
 }

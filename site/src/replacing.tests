@@ -194,12 +194,12 @@ test "a copy can still be restored over data that's unreadable, or that couldn't
 
 // Any replacement.
 
-type Meanwhile = reported | reported_afresh | corrected
+type Written = reported | reported_afresh | corrected
 
 test "no replacement takes away what another tab has written since the question was asked" {
   set_time_limit(120s)
   replacement = each(Replacement.restored, Replacement.example, Replacement.empty)
-  meanwhile = each(Meanwhile.reported, Meanwhile.reported_afresh, Meanwhile.corrected)
+  meanwhile = each(Written.reported, Written.reported_afresh, Written.corrected)
   (tab, other) = (open_example(), open_tab("/"))
   report(other, "Control room heater", "No heat")
   offer_replacement(tab, replacement, download_copy(tab))

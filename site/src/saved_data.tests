@@ -1,8 +1,8 @@
 // Saved data that is old, damaged or unreadable.
 import test_tabs { css, open_tab }
 import ./steps {
-  bring_in, finish, open_example, plan_summary, proposed, reload_with, saved_text, shortfalls,
-  start_empty_logbook, time_left,
+  bring_in, finish, open_example, plan_summary, proposed, reload_with, restrictions, saved_text,
+  shortfalls, start_empty_logbook, time_left,
 }
 
 with test_tabs
@@ -20,9 +20,7 @@ test "data or a copy from before the day's plan opens undamaged, with nothing to
   expect shortfalls(tab).map(text => text.cut_text("No estimate: ").1 else "")
     == ["D-097, D-105, D-111.", "D-105, D-112.", "D-102, D-113."]
 
-  tab.click("Handover")
-  expect tab.texts(css(".handover-restrictions li"))[0]
-    == "Close the dome: No restriction is set for it."
+  expect restrictions(tab)[0] == "Close the dome: No restriction is set for it."
 }
 
 test "saved data that can be read, but would be refused as a copy, is reported and kept" {

@@ -22,7 +22,7 @@ test "Undo asks before it takes back a report from three hours ago" {
   expect not tickets(tab, "queued").has("LOCAL-1") and tab.is_disabled("Undo")
 }
 
-type Change =
+type Undoable =
   | repair
   | deferral
   | send_back
@@ -33,7 +33,7 @@ type Change =
   | skip
   | fresh_start
 
-fn make(tab: BrowserTab, change: Change) {
+fn carry_out(tab: BrowserTab, change: Undoable) {
   match change {
     :repair => finish(tab, "D-111")
     :deferral => put_off(tab, "D-115", "2027-03-05")
@@ -60,20 +60,20 @@ fn make(tab: BrowserTab, change: Change) {
 test "Undo names the step that it would take back, and then the one before" {
   set_time_limit(120s)
   (change, name) = each(
-    (Change.repair, "the repair of D-111, Portable shutter winch"),
-    (Change.deferral, "the deferral of D-115, Control room heater"),
-    (Change.send_back, "the return to the queue of D-102, VHF repeater"),
-    (Change.list, "loading a list (2 defects added)"),
-    (Change.function, "saving the function “Call for help”"),
-    (Change.deletion, "deleting the function “Call for help”"),
-    (Change.rename, "renaming Dome UPS to Battery"),
-    (Change.skip, "skipping to 3 Mar"),
-    (Change.fresh_start, "replacing Cerro Vizcacha (10 defects) with El Sauce (0 defects)"),
+    (Undoable.repair, "the repair of D-111, Portable shutter winch"),
+    (Undoable.deferral, "the deferral of D-115, Control room heater"),
+    (Undoable.send_back, "the return to the queue of D-102, VHF repeater"),
+    (Undoable.list, "loading a list (2 defects added)"),
+    (Undoable.function, "saving the function “Call for help”"),
+    (Undoable.deletion, "deleting the function “Call for help”"),
+    (Undoable.rename, "renaming Dome UPS to Battery"),
+    (Undoable.skip, "skipping to 3 Mar"),
+    (Undoable.fresh_start, "replacing Cerro Vizcacha (10 defects) with El Sauce (0 defects)"),
   )
   tab = open_example()
   tab.click("Skip to tomorrow")
   before = saved_text(tab)
-  make(tab, change)
+  carry_out(tab, change)
   after = saved_text(tab)
 
   for (answer, expected) in [("Keep it", after), ("Take it back", before)] {
